@@ -1,0 +1,36 @@
+# Notes
+
+## Open questions about the spec
+1. **May a side see the other's estimates?** The spec only says that it can't change them. Here it can see them, since it could work them out anyway by taking its own from the windows.
+2. **What does an estimate count for before it's entered?** Nothing. Every window that depends on it is marked provisional, and that witness is never shown as clear.
+3. **What if the secretary cuts an allowance below what a side has already estimated?** That's refused. The side has to shorten its estimates first, since nobody else may.
+4. **Should the time that a witness really took replace the estimates?** The spec builds windows from estimates alone, and so does the app. During a hearing, the teams narrow the later windows by setting their estimates to the time that they used.
+5. **Where do openings and the tribunal's own questions go?** Sitting hours are all counted as time for the two sides to question witnesses, so the secretary leaves other business out of them.
+
+## Rules that always hold
+Each person has one role in a hearing, and may have another in a different hearing.
+
+| Who | Sees | May change |
+|-|-|-|
+| The secretary | The whole hearing | Its details, sitting hours, witness list and order, allowances, and who takes part |
+| A side's team | The whole hearing | Its own estimates, and its own witnesses' available days |
+| A member of the tribunal | The whole hearing | Nothing |
+| A witness | Their own window and days, and the hearing's name and venue | Nothing |
+| Anyone else, even the site's admin | Nothing, not even that the hearing exists | Nothing |
+
+1. Nobody but a side's own team can change its estimates: not the other side, and not the secretary.
+2. A side's longest estimates never add up to more than its allowance.
+3. A shortest estimate is never more than its longest.
+4. Only the secretary sets the sitting hours, the witness order and the allowances.
+5. Only a witness's own side can say which days they're available.
+6. Only the secretary can let someone into a hearing, or put someone else out of it.
+7. A witness's earliest time comes from both sides' shortest estimates for all the earlier witnesses, and their latest from the longest. Only sitting hours count.
+8. Anyone who might be called after flying home is flagged. Nobody is shown as clear who could be needed when they aren't there.
+9. No minute is counted twice: a date is listed once, and its sessions don't overlap.
+10. A witness's email address is seen only by their own side.
+11. Nobody can alter the record of changes. It goes only when the whole hearing is deleted, as do the estimates.
+
+## Other rules that a user would notice
+- All dates and times are Singapore's, wherever the reader is.
+- Anyone with an account can open a hearing, and is then its secretary.
+- A role is given to an email address, in any mix of capitals, and is held by whoever has shown that the address is theirs. They needn't have an account yet.
