@@ -34,3 +34,5 @@ Each person has one role in a hearing, and may have another in a different heari
 - All dates and times are Singapore's, wherever the reader is.
 - Anyone with an account can open a hearing, and is then its secretary.
 - A role is given to an email address, in any mix of capitals, and is held by whoever has shown that the address is theirs. They needn't have an account yet.
+- The app sends no mail about a hearing. Whoever adds a person tells them.
+- Anyone but a secretary can leave a hearing. A secretary hands over by adding another, who removes them.

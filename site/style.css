@@ -16,6 +16,14 @@
   background: color-mix(in srgb, var(--side) 12%, transparent);
 }
 
+.side-name { color: var(--side, inherit) }
+
+.sections { display: flex; gap: 1.5rem; overflow-x: auto; box-shadow: inset 0 -1px var(--border) }
+.sections a { padding-block: 0.6rem; border-bottom: 2px solid transparent; color: var(--muted-foreground); font-weight: 500; text-decoration: none; white-space: nowrap }
+.sections a:hover { color: var(--foreground) }
+.sections a[aria-current] { border-color: var(--primary-text); color: var(--foreground) }
+
+.pairs { display: grid; gap: 1rem; grid-template-columns: repeat(auto-fit, minmax(min(26rem, 100%), 1fr)) }
 .account { color: inherit; text-decoration: none }
 .form-dialog { width: 34rem }
 .form-dialog > h2 { margin-bottom: 1rem }

@@ -44,3 +44,20 @@ pub fn Viewer.hearing(self, db: State) -> Hearing {
   stored = db.hearings.get(@hearing_id) else fail calls.not_found(no_such_hearing)
   stored.read(@reader) else panic("a hearing owns its rows")
 }
+
+// Each seat, with its address.
+pub fn Viewer.seats(self, db: State) -> List<(Text, Seat)> {
+  db.seats.all().under(@hearing_id).map(row => (row.key().1, row.value()))
+}
+
+// A secretary may remove anyone else, and the others only themselves. So a secretary is always
+// left.
+pub fn seat_to_remove(db: State, user: User, hearing_id: Str, address: Str) -> Seat {
+  if address != address_of(db, user) {
+    _ = secretary(db, user, hearing_id)
+  } else if viewer(db, user, hearing_id).seat.capacity == :secretary {
+    fail calls.forbidden("To hand a hearing over, add another secretary, who can then remove you.")
+  }
+
+  db.seats.get((hearing_id, address)) else fail calls.invalid("They've already been removed.")
+}

@@ -7,8 +7,8 @@ import ../share/parties { Capacity }
 import ./access
 import ./state { Seat, State }
 
-// `capacity` is the user's own.
-pub data Summary { key id: Text, details: Details, capacity: Capacity }
+// `capacity` and `address` are the user's own.
+pub data Summary { key id: Text, details: Details, capacity: Capacity, address: Text }
 
 export query mine(user: User, db: State) -> List<Summary> {
   access.hearing_ids(db, user).map(id => summary(user, db, id))
@@ -16,7 +16,12 @@ export query mine(user: User, db: State) -> List<Summary> {
 
 export query summary(user: User, db: State, id: Text) -> Summary {
   viewer = access.viewer(db, user, id)
-  Summary { id, details: viewer.hearing(db).details, capacity: viewer.seat.capacity }
+  Summary {
+    id,
+    details: viewer.hearing(db).details,
+    capacity: viewer.seat.capacity,
+    address: access.address_of(db, user),
+  }
 }
 
 // Makes the user the secretary of a new hearing, and returns its id.

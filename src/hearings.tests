@@ -1,11 +1,10 @@
 import test_tabs { css, open_tab }
 import server/scenarios { kill, start }
 import ./account { join_by_form, joined, signed_in }
+import ./cast { details }
 import ./main { play }
 
 with scenarios
-
-const details = Details { claimant: "Meridian", respondent: "Halden", reference: "", venue: "" }
 
 test "someone joins and opens a hearing, and a sign-out clears every tab" with test_tabs {
   play(() => {

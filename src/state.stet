@@ -76,8 +76,11 @@ pub State is saved_state.Stored {
     kept_hearings = tx.keeps_rule("only its secretary can change a hearing", only_secretary)
     proved require kept_hearings
 
-    seated_by_secretary =
-      seats.all_changes(before.seats, (key, _, _) => before.may_run(tx.user_id, key.0))
+    seated_by_secretary = seats.all_changes(before.seats, (key, _, seat) => {
+      is_leaving = seat is none and before.addresses.get(tx.user_id) == key.1
+      is_leaving or before.may_run(tx.user_id, key.0)
+    })
+
     kept_seats = tx.keeps_rule("only its secretary says who is in a hearing", seated_by_secretary)
     proved require kept_seats
   }

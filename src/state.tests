@@ -54,4 +54,6 @@ test "only its secretary can change a hearing" {
 test "only its secretary says who is in a hearing" {
   expect who_may(db => seat(edit db, "1", "stranger", :arbitrator)) == ["secretary"]
   expect who_may(db => seat(edit db, "1", "claimant_team", :respondent_team)) == ["secretary"]
+  expect who_may(db => db.seats.remove(("1", "arbitrator@example.com")))
+    == ["arbitrator", "secretary"]
 }

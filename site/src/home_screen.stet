@@ -1,6 +1,7 @@
 // The first screen lists someone's hearings, and lets them open another.
 import editing { Draft }
 import icons { Icon }
+import router
 import ../../share/hearing { Details }
 import ../../src/hearings { Summary }
 import ./details_form { DetailsFields }
@@ -30,7 +31,7 @@ view HomeScreen() at "/" in Shell {
 
 view HearingCard(summary: Summary) {
   <li class="card stack">
-    <h2><a href="/hearings/{summary.id}">{summary.details.title()}</a></h2>
+    <h2><a href="/hearings/{summary.id}/participants">{summary.details.title()}</a></h2>
     <p class="muted">{summary.details.subtitle()}</p>
     <span class="badge {summary.capacity.name}">{summary.capacity.label}</span>
   </li>
@@ -44,8 +45,8 @@ view NewHearing(on.close) {
       edits={edit @draft}
       key={1}
       on.submit={
-        _ = await Server.hearings.open(form)
-        on.close()
+        id = await Server.hearings.open(form)
+        router.push("/hearings/{id}/participants")
       }
     >
       <p class="muted">"You'll be its secretary. Only the people that you add can see it."</p>

@@ -1,0 +1,28 @@
+// The heading and the links that go above each screen of a hearing.
+import ../../src/hearings { Summary }
+
+// A section's name is the last part of its address.
+pub table Section | label: Str {
+  participants    | "Participants"
+}
+
+pub view HearingHeader(summary: Summary, current: Section) {
+  <title>"{current.label} · {summary.details.title()}"</title>
+  <header>
+    <hgroup>
+      <h1>{summary.details.title()}</h1>
+      <p>{summary.details.subtitle()}</p>
+    </hgroup>
+    <span class="badge screen-only {summary.capacity.name}">"You: {summary.capacity.label}"</span>
+  </header>
+  <nav class="sections screen-only" aria-label="This hearing">
+    for section in Section.all {
+      <a
+        href="/hearings/{summary.id}/{section.name}"
+        aria-current={if section == current { "page" }}
+      >
+        {section.label}
+      </a>
+    }
+  </nav>
+}

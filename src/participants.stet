@@ -1,0 +1,45 @@
+// Who takes part in a hearing.
+import calls { Seen }
+import email { Email }
+import server/backend { User }
+import ../share/hearing { Name }
+import ../share/parties { Capacity }
+import ./access
+import ./state { Seat, State }
+
+pub data Participant { key address: Text, name: Text, capacity: Capacity }
+
+fn Participant.new(address: Str, seat: Seat) -> Participant {
+  Participant { address, name: seat.name, capacity: seat.capacity }
+}
+
+export query list(user: User, db: State, id: Text) -> List<Participant> {
+  access.viewer(db, user, id).seats(db).map(((address, seat)) => Participant(address, seat))
+}
+
+export mutation add(
+  user: User,
+  edit db: State,
+  id: Text,
+  name: Name,
+  address: Email,
+  capacity: Capacity,
+) {
+  _ = access.secretary(db, user, id)
+  key = (copy id, state.address_from("{address}"))
+  if db.seats.get(key) is some(taken) {
+    fail calls.invalid(
+      "{taken.name} already has that address, and nobody can have two roles.",
+      field: "address",
+    )
+  }
+
+  db.seats.insert(key, Seat { name, capacity })
+}
+
+export mutation remove(user: User, edit db: State, id: Text, seen: Seen<Participant>) {
+  address = seen.value.address
+  seat = access.seat_to_remove(db, user, id, address)
+  seen.check_unchanged(Participant(address, seat))
+  db.seats.remove((id, address))
+}
