@@ -2,7 +2,7 @@
 // test the user themselves.
 import calls
 import server/backend { User }
-import server/private_rows { Reader }
+import server/private_rows { Private, Reader }
 import ../share/hearing { Hearing }
 import ./state { Seat, State }
 
@@ -40,9 +40,12 @@ pub fn hearing_ids(db: State, user: User) -> List<Text> {
   db.seats.all_with_key(it => it.address, address_of(db, user)).reversed().keys().map(key => key.0)
 }
 
+pub fn Viewer.open<T: Copy + Owned>(self, stored: Private<T>) -> T {
+  stored.read(@reader) else panic("that row belongs to another hearing")
+}
+
 pub fn Viewer.hearing(self, db: State) -> Hearing {
-  stored = db.hearings.get(@hearing_id) else fail calls.not_found(no_such_hearing)
-  stored.read(@reader) else panic("a hearing owns its rows")
+  @open(db.hearings.get(@hearing_id) else fail calls.not_found(no_such_hearing))
 }
 
 // Each seat, with its address.

@@ -4,7 +4,8 @@ import server/backend { Tx, User }
 import server/private_rows { Private }
 import ../share/hearing { Details, Hearing }
 import ../share/parties { Capacity }
-import ./access
+import ./access { Viewer }
+import ./record
 import ./state { Seat, State }
 
 // `capacity` and `address` are the user's own.
@@ -30,17 +31,34 @@ export mutation open(user: User, edit db: State, edit tx: Tx, details: Details) 
   name = db.names.get(user.id) else panic("a name is saved with each account")
   db.hearings.insert(id, Private(id, Hearing { details }))
   db.seats.insert((id, access.address_of(db, user)), Seat { name, capacity: :secretary })
+  record.add(edit db, tx, access.viewer(db, user, id), "Opened the hearing.")
   id
 }
 
 export mutation set_details(
   user: User,
   edit db: State,
+  edit tx: Tx,
   id: Text,
   change: Edit<Details>,
 ) -> Details {
-  var saved = access.secretary(db, user, id).hearing(db)
-  saved.details = change.over(saved.details)
-  db.hearings.put(id, Private(id, saved))
-  saved.details
+  secretary = access.secretary(db, user, id)
+  saved = secretary.hearing(db)
+  details = change.over(saved.details)
+  save(
+    edit db,
+    tx,
+    secretary,
+    Hearing { ..saved, details },
+    "Edited the hearing's name, number or venue.",
+  )
+  details
+}
+
+// Saves and records what a secretary has done, unless it changes nothing.
+pub fn save(edit db: State, tx: Tx, secretary: Viewer, changed: Hearing, description: Str) {
+  if changed == secretary.hearing(db) { return }
+  id = secretary.hearing_id
+  db.hearings.put(id, Private(id, changed))
+  record.add(edit db, tx, secretary, description)
 }

@@ -1,10 +1,11 @@
 // Who takes part in a hearing.
 import calls { Seen }
 import email { Email }
-import server/backend { User }
+import server/backend { Tx, User }
 import ../share/hearing { Name }
 import ../share/parties { Capacity }
 import ./access
+import ./record
 import ./state { Seat, State }
 
 pub data Participant { key address: Text, name: Text, capacity: Capacity }
@@ -20,12 +21,13 @@ export query list(user: User, db: State, id: Text) -> List<Participant> {
 export mutation add(
   user: User,
   edit db: State,
+  edit tx: Tx,
   id: Text,
   name: Name,
   address: Email,
   capacity: Capacity,
 ) {
-  _ = access.secretary(db, user, id)
+  secretary = access.secretary(db, user, id)
   key = (copy id, state.address_from("{address}"))
   if db.seats.get(key) is some(taken) {
     fail calls.invalid(
@@ -35,11 +37,13 @@ export mutation add(
   }
 
   db.seats.insert(key, Seat { name, capacity })
+  record.add(edit db, tx, secretary, "Added {name} ({key.1}): {capacity.label}.")
 }
 
-export mutation remove(user: User, edit db: State, id: Text, seen: Seen<Participant>) {
+export mutation remove(user: User, edit db: State, edit tx: Tx, id: Text, seen: Seen<Participant>) {
   address = seen.value.address
   seat = access.seat_to_remove(db, user, id, address)
   seen.check_unchanged(Participant(address, seat))
+  record.add(edit db, tx, access.viewer(db, user, id), "Removed {seat.name} ({address}).")
   db.seats.remove((id, address))
 }

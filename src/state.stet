@@ -19,6 +19,9 @@ pub SeatIndexes is store.Indexes<(Text, Text), Seat> {
   fn add_keys(edit self, key: (Text, Text), _seat: Seat) { @address.add(key.1) }
 }
 
+// One line of the record. It keeps a copy of its author's seat, which may later be taken away.
+pub data Entry { at: Moment, seat: Seat, text: Text }
+
 // The owner of each private row is its hearing.
 pub type State {
   pub names: store.Table<Text, UserName> = store.Table(),             // by user id
@@ -27,6 +30,9 @@ pub type State {
 
   // By hearing and address.
   pub seats: store.Table<(Text, Text), Seat, store.InMemory, SeatIndexes> = store.Table(),
+
+  // By hearing and number, which counts from 1.
+  pub record: store.Table<(Text, Int), Private<Entry>> = store.Table(),
 }
 
 pub State is store.Tables
@@ -57,7 +63,7 @@ pub State is saved_state.Stored {
   // This runs after every change, and nothing is saved if a rule is broken. Each `proved require`
   // also shows that no mutation can break that rule. state.tests breaks them all on purpose.
   fn rules(before: State, after: State, edit tx: saved_state.Tx) {
-    State { names, addresses, hearings, seats } = after
+    State { names, addresses, hearings, seats, record } = after
 
     only_own_name = names.all_changes(before.names, (member_id, _, _) => member_id == tx.user_id)
     tx.guard_rule(
@@ -83,10 +89,30 @@ pub State is saved_state.Stored {
 
     kept_seats = tx.keeps_rule("only its secretary says who is in a hearing", seated_by_secretary)
     proved require kept_seats
+
+    is_recorded = hearings.all_changes(
+      before.hearings,
+      (id, _, _) => after.has_recorded(before, id),
+    ) and seats.all_changes(before.seats, (key, _, _) => after.has_recorded(before, key.0))
+    kept_recorded = tx.keeps_rule("every change to a hearing is recorded", is_recorded)
+    proved require kept_recorded
+
+    record_is_fixed = record.all_changes(before.record, (key, old_entry, _) => {
+      old_entry is none or not hearings.has(key.0)
+    })
+
+    kept_record = tx.keeps_rule("nobody can alter a hearing's record", record_is_fixed)
+    proved require kept_record
   }
 }
 
 // Anyone may open a new hearing, and from then on it's run by its secretaries.
 fn State.may_run(self, user_id: Str, hearing_id: Str) -> Bool {
   not @hearings.has(hearing_id) or @seat_of(user_id, hearing_id)?.capacity == :secretary
+}
+
+// A hearing that has been deleted has no record left to add to.
+fn State.has_recorded(self, before: State, hearing_id: Str) -> Bool {
+  not @hearings.has(hearing_id)
+    or @record.count_under(hearing_id) > before.record.count_under(hearing_id)
 }

@@ -15,7 +15,12 @@ fn sample_state() -> State {
 
   sample.addresses.insert("stranger", "stranger@example.com")
   seat(edit sample, "2", "stranger", :secretary)
+  sample.record.insert(("1", 1), entry("Opened the hearing."))
   sample
+}
+
+fn entry(text: Str) -> Private<Entry> {
+  Private("1", Entry { at: Moment.epoch(), seat: Seat { name: "Mei", capacity: :secretary }, text })
 }
 
 fn seat(edit db: State, hearing_id: Str, user_id: Str, capacity: Capacity) {
@@ -31,9 +36,17 @@ fn broken_by(user_id: Str, role: Int = 0, make_edit: fn(edit State)) -> Text? {
   tx.broken_rule.map(rule => "{rule.text()}")
 }
 
-// Returns everyone whom the rules would let make this edit.
+// Returns everyone whom the rules would let make this edit to hearing "1", if they recorded it.
 fn who_may(make_edit: fn(edit State)) -> List<Text> {
-  sample_state().addresses.all().keys().filter(id => broken_by(id, make_edit) is none)
+  sample_state().addresses
+    .all()
+    .keys()
+    .filter(
+      id => broken_by(id, db => {
+        make_edit(edit db)
+        db.record.insert(("1", 2), entry("Did something."))
+      }) is none
+    )
 }
 
 test "only staff can set someone else's name" {
@@ -56,4 +69,16 @@ test "only its secretary says who is in a hearing" {
   expect who_may(db => seat(edit db, "1", "claimant_team", :respondent_team)) == ["secretary"]
   expect who_may(db => db.seats.remove(("1", "arbitrator@example.com")))
     == ["arbitrator", "secretary"]
+}
+
+test "every change to a hearing is recorded" {
+  rule = "every change to a hearing is recorded"
+  renamed = Hearing { details: Details { ..details, venue: "Elsewhere" } }
+  expect broken_by("secretary", db => db.hearings.put("1", Private("1", renamed))) == rule
+  expect broken_by("secretary", db => seat(edit db, "1", "stranger", :arbitrator)) == rule
+}
+
+test "nobody can alter a hearing's record" {
+  expect who_may(db => db.record.put(("1", 1), entry("Did nothing."))).is_empty()
+  expect who_may(db => db.record.remove(("1", 1))).is_empty()
 }

@@ -7,6 +7,7 @@ import ./account_screen
 import ./home_screen
 import ./participants_screen
 import ./people_screen
+import ./record_screen
 import ./reset_screens
 import ./welcome { Welcome }
 

@@ -4,6 +4,7 @@ import ../../src/hearings { Summary }
 // A section's name is the last part of its address.
 pub table Section | label: Str {
   participants    | "Participants"
+  record          | "Record"
 }
 
 pub view HearingHeader(summary: Summary, current: Section) {

@@ -1,0 +1,29 @@
+// The record of changes, from which each side can tell who moved a window, and when.
+import server/backend { Tx, User }
+import server/private_rows { Private }
+import ../share/parties { Capacity }
+import ./access { Viewer }
+import ./state { Entry, State }
+
+pub data Line { key number: Int, at: Moment, name: Text, capacity: Capacity, text: Text }
+
+// `next` is what to pass as `before` for the following page, if there is one.
+pub data RecordPage { lines: List<Line>, next: Text? }
+
+const page_size = 50
+
+export query newest(user: User, db: State, id: Text, before: Text?) -> RecordPage {
+  viewer = access.viewer(db, user, id)
+  page = db.record.all().under(id).reversed().page(before else "", page_size, (key, stored) => {
+    Entry { at, seat, text } = viewer.open(stored)
+    Line { number: key.1, at, name: seat.name, capacity: seat.capacity, text }
+  })
+
+  RecordPage { lines: page.items, next: page.next }
+}
+
+pub fn add(edit db: State, tx: Tx, viewer: Viewer, text: Str) {
+  id = viewer.hearing_id
+  entry = Entry { at: tx.now, seat: viewer.seat, text }
+  db.record.insert((id, db.record.count_under(id) + 1), Private(id, entry))
+}

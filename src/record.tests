@@ -1,0 +1,38 @@
+import calls { Seen }
+import test_tabs { css }
+import server/scenarios { wait }
+import ./cast { empty_hearing }
+import ./main { play }
+import ./participants
+
+with scenarios
+
+test "the record says who did what, newest first, in Singapore time" with test_tabs {
+  play(() => {
+    case = empty_hearing()
+    wait(8h + 5m)
+    case.ravi.send(Server.participants.remove(case.id, Seen.of(case.participant("ravi"))))
+
+    tab = case.open(case.clara, "record")
+    expect tab.texts(css("li p")) == [
+      "Removed ravi (ravi@example.com).",
+      "Added ravi (ravi@example.com): Respondent's team.",
+      "Added clara (clara@example.com): Claimant's team.",
+      "Opened the hearing.",
+    ]
+    expect tab.texts(css("li small"))[..2]
+      == ["ravi · Tue 2 Mar 2027, 01:05", "mei · Mon 1 Mar 2027, 17:00"]
+    expect tab.texts(css("li .badge"))[..2] == ["Respondent's team", "Tribunal secretary"]
+  })
+}
+
+test "the second page of the record starts where the first ends" with test_tabs {
+  play(() => {
+    case = empty_hearing()
+    for number in 1..=48 { case.seat("junior{number}", :claimant_team) }
+    tab = case.open(case.clara, "record")
+    expect tab.count(css("li p")) == 50
+    tab.click("Older changes")
+    expect tab.texts(css("li p")) == ["Opened the hearing."]
+  })
+}
