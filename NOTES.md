@@ -36,3 +36,5 @@ Each person has one role in a hearing, and may have another in a different heari
 - A role is given to an email address, in any mix of capitals, and is held by whoever has shown that the address is theirs. They needn't have an account yet.
 - The app sends no mail about a hearing. Whoever adds a person tells them.
 - Anyone but a secretary can leave a hearing. A secretary hands over by adding another, who removes them.
+- A day that has passed in Singapore can't be added as a sitting day. One that's already listed can still have its hours corrected, or be removed.
+- A hearing has up to 100 sitting days, each with up to 8 sessions.

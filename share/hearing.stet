@@ -1,4 +1,5 @@
 // Everything about a hearing that its secretary decides.
+import ./sitting_days { SittingDays }
 
 // A form shows the message that follows each `where`.
 pub type Name = Text
@@ -15,4 +16,4 @@ pub fn Details.subtitle(self) -> Text {
   parts.filter(part => not part.is_blank()).join(" · ")
 }
 
-pub data Hearing { details: Details }
+pub data Hearing { details: Details, days: SittingDays = [] }

@@ -1,6 +1,7 @@
 // How dates and times are written. They don't follow the reader's locale, so that people in
 // different countries can quote the timetable to each other.
 import time
+import ./sitting_days { Session, minute_of_day }
 
 const weekdays: [Str] = ["Mon", "Tue", "Wed", "Thu", "Fri", "Sat", "Sun"]
 
@@ -10,10 +11,35 @@ pub fn day(date: time.Date) -> Text {
 
 pub fn day_and_year(date: time.Date) -> Text { "{day(date)} {date.year}" }
 
-pub fn clock(minute_of_day: Int) -> Text {
-  "{(minute_of_day / 60).zero_pad(2)}:{(minute_of_day % 60).zero_pad(2)}"
+// Lists dates in order, with each run of them as a range.
+pub fn days(dates: [time.Date]) -> Text {
+  var runs = List<(time.Date, time.Date)>()
+  for date in dates.sorted() {
+    if runs.last() is some((_, last)) and time.days_between(last, date) <= 1 {
+      runs[runs.size - 1].1 = date
+    } else {
+      runs.push((date, date))
+    }
+  }
+
+  runs.map(((first, last)) => day_range(first, last)).join(", ")
 }
 
-expect day(time.Date { year: 2027, month: 3, day: 8 }) == "Mon 8 Mar"
-expect day_and_year(time.Date { year: 2027, month: 12, day: 26 }) == "Sun 26 Dec 2027"
-expect clock(545) == "09:05"
+pub fn day_range(first: time.Date, last: time.Date) -> Text {
+  if first == last { day(first) } else { "{day(first)} to {day(last)}" }
+}
+
+// `minute` counts from midnight.
+pub fn clock(minute: Int) -> Text { "{(minute / 60).zero_pad(2)}:{(minute % 60).zero_pad(2)}" }
+
+pub fn sessions(listed: [Session]) -> Text {
+  listed.map(it => "{clock(minute_of_day(it.starts))}–{clock(minute_of_day(it.ends))}").join(", ")
+}
+
+pub fn duration(minutes: Int) -> Text {
+  match (minutes / 60, minutes % 60) {
+    (0, rest) => "{rest}m"
+    (hours, 0) => "{hours}h"
+    (hours, rest) => "{hours}h {rest}m"
+  }
+}

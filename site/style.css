@@ -26,6 +26,14 @@
 .pairs { display: grid; gap: 1rem; grid-template-columns: repeat(auto-fit, minmax(min(26rem, 100%), 1fr)) }
 .account { color: inherit; text-decoration: none }
 .form-dialog { width: 34rem }
+.field { display: grid; gap: 0.25rem; align-content: start }
+.field-row { display: grid; gap: 1rem; grid-auto-flow: column; grid-auto-columns: minmax(0, 1fr) }
+.sessions { --gap: 0.5rem }
+.sessions input { flex: 1; width: 0 }
+.sessions .field-error { flex-basis: 100%; order: 1 }
+.sessions .link { width: fit-content }
+.ordinal { color: var(--muted-foreground); font-family: var(--font-heading); font-variant-numeric: lining-nums tabular-nums }
+.days .ordinal { min-width: 3.5rem }
 .form-dialog > h2 { margin-bottom: 1rem }
 
 .cards { display: grid; gap: 1rem; grid-template-columns: repeat(auto-fill, minmax(min(21rem, 100%), 1fr)); padding: 0; list-style: none }
