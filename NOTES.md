@@ -38,3 +38,4 @@ Each person has one role in a hearing, and may have another in a different heari
 - Anyone but a secretary can leave a hearing. A secretary hands over by adding another, who removes them.
 - A day that has passed in Singapore can't be added as a sitting day. One that's already listed can still have its hours corrected, or be removed.
 - A hearing has up to 100 sitting days, each with up to 8 sessions.
+- The secretary lists the witnesses, up to 100. Someone who appears twice is listed twice. A witness's side can't be changed.

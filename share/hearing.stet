@@ -1,5 +1,8 @@
 // Everything about a hearing that its secretary decides.
+import ./parties { Side }
 import ./sitting_days { SittingDays }
+
+pub const max_witnesses = 100
 
 // A form shows the message that follows each `where`.
 pub type Name = Text
@@ -16,4 +19,35 @@ pub fn Details.subtitle(self) -> Text {
   parts.filter(part => not part.is_blank()).join(" · ")
 }
 
-pub data Hearing { details: Details, days: SittingDays = [] }
+pub data Profile { name: Name, description: Remark }
+
+pub fn Profile.in_full(self) -> Text {
+  if @description.is_blank() { @name } else { "{@name}, {@description}" }
+}
+
+// One appearance. Someone who gives evidence twice is listed twice.
+pub data Witness { key id: Text, side: Side, profile: Profile }
+
+pub data Hearing {
+  details: Details,
+  days: SittingDays = [],
+  witnesses: List<Witness> = [],  // in the order that they're called
+}
+
+// Moves one witness to just before another, or else to the end. If either isn't listed, nobody
+// moves.
+pub fn reordered(order: [Witness], moved_id: Str, before_id: Text?) -> List<Witness> {
+  // Nobody is dropped or listed twice.
+  claim is_permutation(result, order)
+
+  from = order.find_where(witness => witness.id == moved_id) else return order
+  var others: List<Witness> = order
+  moved = others.remove(from)
+  to = match before_id {
+    some(id) => others.find_where(witness => witness.id == id) else return order
+    none => others.size
+  }
+
+  others.insert(to, moved)
+  others
+}

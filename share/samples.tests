@@ -1,5 +1,6 @@
 // Short ways to write the values that tests need.
 import time
+import ./hearing { Profile, Witness }
 import ./sitting_days { ClockTime, Session, SessionTimes, Sessions }
 
 // Scenes start on Monday 1 March 2027, so the 8th is the next Monday.
@@ -13,3 +14,8 @@ pub fn session(starts: Str, ends: Str) -> Session {
 
 // Three hours before lunch, and two after it.
 pub fn five_hours() -> Sessions { [session("10:00", "13:00"), session("14:00", "16:00")] }
+
+// Their name is also their id.
+pub fn witness(name: Str) -> Witness {
+  Witness { id: name, side: :claimant, profile: Profile { name, description: "" } }
+}

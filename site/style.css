@@ -36,6 +36,13 @@
 .days .ordinal { min-width: 3.5rem }
 .form-dialog > h2 { margin-bottom: 1rem }
 
+.witness { display: grid; min-width: 0; overflow-wrap: anywhere }
+.witness small { color: var(--muted-foreground) }
+.order-row { display: flex; flex: 1; flex-wrap: wrap; gap: 0.25rem 1rem; align-items: center }
+.order-row .ordinal { min-width: 1.25rem; text-align: end }
+.order-row .witness { flex: 1 1 12rem }
+.row-buttons { display: flex; margin-inline-start: auto }
+
 .cards { display: grid; gap: 1rem; grid-template-columns: repeat(auto-fill, minmax(min(21rem, 100%), 1fr)); padding: 0; list-style: none }
 .cards > li { position: relative; --gap: 0.5rem }
 .cards > li:hover { border-color: var(--primary) }

@@ -2,11 +2,12 @@
 import email { Email }
 import test_tabs { BrowserTab }
 import server/scenarios { TestClient }
-import ../share/hearing { Details }
-import ../share/parties { Capacity }
+import ../share/hearing { Details, Profile, Witness }
+import ../share/parties { Capacity, Side }
 import ./account { joined }
 import ./hearings
 import ./participants { Participant }
+import ./witnesses
 
 pub const details = Details { claimant: "Meridian", respondent: "Halden", reference: "", venue: "" }
 
@@ -35,4 +36,13 @@ pub fn Cast.participant(self, name: Str) -> Participant {
 
 pub fn Cast.open(self, person: TestClient, section: Str) -> BrowserTab {
   person.open_tab("/hearings/{@id}/{section}")
+}
+
+pub fn Cast.list(self, name: Str, side: Side) {
+  @mei.send(Server.witnesses.add(@id, Profile { name, description: "" }, side))
+}
+
+pub fn Cast.witness(self, name: Str) -> Witness {
+  listed = @mei.send(Server.witnesses.list(@id))
+  listed.first_where(witness => witness.profile.name == name) else panic("not a witness")
 }

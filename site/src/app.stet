@@ -11,6 +11,7 @@ import ./people_screen
 import ./record_screen
 import ./reset_screens
 import ./welcome { Welcome }
+import ./witnesses_screen
 
 // The page's settings, which an ordinary app leaves as they are.
 const config = site.Config {}

@@ -1,0 +1,115 @@
+// The witnesses, in the order that they'll be called. The secretary drags them into place.
+import calls
+import icons { Icon }
+import extra/sortable { Sortable }
+import widgets/dialog
+import ../../share/hearing { Witness }
+import ../../src/hearings
+import ../../src/witnesses
+import ./hearing_header { HearingHeader }
+import ./layout { Shell }
+import ./witness_forms { NewWitness, ProfileEditor }
+import ./witness_parts { WitnessName }
+
+view WitnessesScreen(id: Text) at "/hearings/{id}/witnesses" in Shell {
+  live summary = await Server.hearings.summary(id)
+  live listed = await Server.witnesses.list(id)
+  live is_secretary = @summary.capacity == :secretary
+  var is_adding = false
+
+  <HearingHeader summary={@summary} current={:witnesses}/>
+  <header>
+    <hgroup>
+      <h2>"Witness order"</h2>
+      <p>
+        if @is_secretary {
+          "Drag a witness to move them."
+        } else {
+          "The tribunal's secretary sets this order."
+        }
+      </p>
+    </hgroup>
+    if @is_secretary {
+      <button class="primary" on.click={@is_adding = true}>
+        <Icon name={icons.plus}/>"Add a witness"
+      </button>
+    }
+  </header>
+  if @listed.is_empty() {
+    <p class="empty">"The secretary hasn't listed any witnesses yet."</p>
+  } else if @is_secretary {
+    <MovableOrder id={id} listed={@listed}/>
+  } else {
+    <ol class="list">
+      for witness in @listed { <li><OrderRow witness={witness} listed={@listed}/></li> }
+    </ol>
+  }
+  if @is_adding { <NewWitness id={id} on.close={@is_adding = false}/> }
+}
+
+view MovableOrder(id: Text, listed: List<Witness>) {
+  // A move shows at once, and goes back if the server refuses it.
+  live shown = {
+    var order = listed
+    for call in Server.witnesses.move.pending {
+      order = hearing.reordered(order, call.args.witness_id, call.args.before_id)
+    }
+
+    order
+  }
+
+  <Sortable
+    items={@shown}
+    id={witness => witness.id}
+    name={witness => witness.profile.name}
+    label="Witness order"
+    by_handle_only={true}
+    on.move={Server.witnesses.move(id, value.id, value.before)}
+  >
+    view row(witness) {
+      <OrderRow witness={witness} listed={@shown}>
+        <WitnessButtons id={id} witness={witness}/>
+      </OrderRow>
+    }
+  </Sortable>
+}
+
+view OrderRow(witness: Witness, listed: List<Witness>, children: view()) {
+  <div class="order-row">
+    if listed.find(witness) is some(index) { <span class="ordinal">"{index + 1}"</span> }
+    <WitnessName witness={witness}/>
+    children()
+  </div>
+}
+
+view WitnessButtons(id: Text, witness: Witness) {
+  live decision = calls.deciding_on(witness)
+  live name = witness.profile.name
+  var is_editing = false
+
+  <div class="row-buttons">
+    <button class="ghost small" aria-label="Edit {@name}" on.click={@is_editing = true}>
+      "Edit"
+    </button>
+    <button
+      class="ghost small"
+      aria-label="Remove {@name}"
+      on.click={
+        detail = "If you list them again, both sides will have to enter their estimates afresh."
+        if await dialog.confirm(
+          "Take {@name} off the list?",
+          detail,
+          accept: "Remove",
+          is_destructive: true,
+        ) {
+          await Server.witnesses.remove(id, @decision.seen)
+        }
+      }
+    >
+      "Remove"
+    </button>
+  </div>
+  if @is_editing {
+    <ProfileEditor id={id} witness={witness} on.close={@is_editing = false}/>
+  }
+}

@@ -1,0 +1,95 @@
+// The secretary's list of witnesses, and the order in which they're called.
+import calls { Edit, Seen }
+import server/backend { Tx, User }
+import ../share/hearing { Hearing, Profile, Witness, max_witnesses }
+import ../share/parties { Side }
+import ./access
+import ./hearings
+import ./state { State }
+
+export query list(user: User, db: State, id: Text) -> List<Witness> {
+  access.viewer(db, user, id).hearing(db).witnesses
+}
+
+export mutation add(
+  user: User,
+  edit db: State,
+  edit tx: Tx,
+  id: Text,
+  profile: Profile,
+  side: Side,
+) {
+  secretary = access.secretary(db, user, id)
+  var changed = secretary.hearing(db)
+  if changed.witnesses.size >= max_witnesses {
+    fail calls.invalid("A hearing can have up to {max_witnesses} witnesses.")
+  }
+
+  changed.witnesses.push(Witness { id: tx.new_id(), side, profile })
+  hearings.save(edit db, tx, secretary, changed, "Listed {profile.name} for the {side.name}.")
+}
+
+// A witness's side can't be changed, since that would hand their travel plans to the other team.
+export mutation set_profile(
+  user: User,
+  edit db: State,
+  edit tx: Tx,
+  id: Text,
+  witness_id: Text,
+  change: Edit<Profile>,
+) -> Profile {
+  secretary = access.secretary(db, user, id)
+  var changed = secretary.hearing(db)
+  at = position_of(changed, witness_id)
+  former = changed.witnesses[at].profile
+  profile = change.over(former)
+  changed.witnesses[at].profile = profile
+  hearings.save(
+    edit db,
+    tx,
+    secretary,
+    changed,
+    "Changed “{former.in_full()}” to “{profile.in_full()}”.",
+  )
+  profile
+}
+
+// Puts a witness just before another, or else last. Unlike a position, that still means the same
+// if the list has changed since the secretary saw it.
+export mutation move(
+  user: User,
+  edit db: State,
+  edit tx: Tx,
+  id: Text,
+  witness_id: Text,
+  before_id: Text?,
+) {
+  secretary = access.secretary(db, user, id)
+  saved = secretary.hearing(db)
+  from = position_of(saved, witness_id)
+  if before_id is some(other) { _ = position_of(saved, other) }
+
+  changed = Hearing {
+    ..saved,
+    witnesses: hearing.reordered(saved.witnesses, witness_id, before_id),
+  }
+
+  to = position_of(changed, witness_id)
+  description =
+    "Moved {saved.witnesses[from].profile.name} from number {from + 1} to number {to + 1}."
+  hearings.save(edit db, tx, secretary, changed, description)
+}
+
+export mutation remove(user: User, edit db: State, edit tx: Tx, id: Text, seen: Seen<Witness>) {
+  secretary = access.secretary(db, user, id)
+  var changed = secretary.hearing(db)
+  at = position_of(changed, seen.value.id)
+  witness = changed.witnesses.remove(at)
+  seen.check_unchanged(witness)
+  hearings.save(edit db, tx, secretary, changed, "Took {witness.profile.name} off the list.")
+}
+
+pub fn position_of(saved: Hearing, witness_id: Str) -> Int {
+  saved.witnesses.find_where(witness => witness.id == witness_id)
+    else fail calls.invalid("That witness has been taken off the list.")
+}

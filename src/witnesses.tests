@@ -1,0 +1,71 @@
+import test_tabs { css }
+import server/scenarios { becomes_true }
+import ./cast { Cast, empty_hearing }
+import ./main { play }
+
+with scenarios
+
+fn three_witnesses() -> Cast {
+  case = empty_hearing()
+  case.list("Ana", :claimant)
+  case.list("Ben", :claimant)
+  case.list("Cho", :respondent)
+  case
+}
+
+test "the secretary lists a witness, corrects their name, and takes them off" with test_tabs {
+  play(() => {
+    case = empty_hearing()
+    tab = case.open(case.mei, "witnesses")
+    tab.click("Add a witness")
+    tab.type("Name", "Ana Tann")
+    tab.type("Description", "Master")
+    tab.type("Called by", "Respondent")
+    tab.click("Add")
+    tab.click("Edit Ana Tann")
+    tab.type("Name", "Ana Tan")
+    tab.click("Save")
+    expect tab.texts(css(".witness > *")) == ["Ana Tan", "Respondent · Master"]
+
+    tab.click("Remove Ana Tan")
+    tab.click("Remove")
+    expect tab.is_visible("The secretary hasn't listed any witnesses yet.")
+  })
+}
+
+test "a team's screen follows the secretary's change of order" with test_tabs {
+  play(() => {
+    case = three_witnesses()
+    (office, team) = (case.open(case.mei, "witnesses"), case.open(case.ravi, "witnesses"))
+    office.click("Move Ana")
+    office.press("arrowdown")
+    office.press("enter")
+    expect office.texts(css(".witness strong")) == ["Ben", "Ana", "Cho"]
+    expect becomes_true(15s, () => team.texts(css(".witness strong")) == ["Ben", "Ana", "Cho"])
+    expect team.texts(css(".ordinal")) == ["1", "2", "3"] and team.count(css("main button")) == 0
+  })
+}
+
+test "a move next to a witness who has since been removed is refused" {
+  play(() => {
+    case = three_witnesses()
+    (ana, cho) = (case.witness("Ana"), case.witness("Cho"))
+    case.mei.send(Server.witnesses.remove(case.id, Seen.of(ana)))
+    expect case.mei.send(Server.witnesses.move(case.id, cho.id, ana.id)) fails e
+      and e.message == "That witness has been taken off the list."
+  })
+}
+
+test "a team can't change the list, even for its own witnesses" {
+  play(() => {
+    case = three_witnesses()
+    (id, ana, other) = (case.id, case.witness("Ana"), Profile { name: "Dev", description: "" })
+    expect case.clara.send(Server.witnesses.add(id, other, :claimant)) fails e
+      and e.kind is :forbidden
+    expect case.clara.send(Server.witnesses.move(id, ana.id, none)) fails e and e.kind is :forbidden
+    expect case.clara.send(Server.witnesses.remove(id, Seen.of(ana))) fails e
+      and e.kind is :forbidden
+    renaming = Server.witnesses.set_profile(id, ana.id, Edit.of(ana.profile, other))
+    expect case.clara.send(renaming) fails e and e.kind is :forbidden
+  })
+}
