@@ -39,3 +39,5 @@ Each person has one role in a hearing, and may have another in a different heari
 - A day that has passed in Singapore can't be added as a sitting day. One that's already listed can still have its hours corrected, or be removed.
 - A hearing has up to 100 sitting days, each with up to 8 sessions.
 - The secretary lists the witnesses, up to 100. Someone who appears twice is listed twice. A witness's side can't be changed.
+- Estimates are whole minutes, and may be 0 for a witness whom a side won't question. An allowance is 0 until the secretary sets it.
+- Taking a witness off the list frees the time that both sides had estimated for them.

@@ -1,5 +1,6 @@
 // Everything about a hearing that its secretary decides.
-import ./parties { Side }
+import ./estimate { Estimates }
+import ./parties { BySide, Side }
 import ./sitting_days { SittingDays }
 
 pub const max_witnesses = 100
@@ -28,10 +29,34 @@ pub fn Profile.in_full(self) -> Text {
 // One appearance. Someone who gives evidence twice is listed twice.
 pub data Witness { key id: Text, side: Side, profile: Profile }
 
+pub type Hours = Int where 0 <= it <= 2_400, "Enter from 0 to 2,400 hours."
+pub type MinutesPast = Int where 0 <= it <= 59, "Enter from 0 to 59 minutes."
+
+// A side's total time for questioning witnesses.
+pub data Allowance { hours: Hours = 0, minutes: MinutesPast = 0 }
+
+pub fn Allowance.in_minutes(self) -> Int { @hours * 60 + @minutes }
+
 pub data Hearing {
   details: Details,
   days: SittingDays = [],
   witnesses: List<Witness> = [],  // in the order that they're called
+  allowances: BySide<Allowance> = BySide { claimant: Allowance {}, respondent: Allowance {} },
+}
+
+// An estimate for a witness who has been taken off the list no longer counts.
+pub fn Hearing.longest_total(self, estimates: Estimates) -> Int {
+  @witnesses.sum(witness => estimates.get(witness.id)?.longest else 0)
+}
+
+pub fn Hearing.allows(self, side: Side, estimates: Estimates) -> Bool {
+  // The store's rule and the mutations both call this, so only a claim would notice a slip in it.
+  spec allowed = if side is :claimant { @allowances.claimant } else { @allowances.respondent }
+  spec total =
+    @witnesses.sum(it => if estimates.get(it.id) is some(given) { given.longest } else { 0 })
+  claim result == (total <= allowed.hours * 60 + allowed.minutes)
+
+  @longest_total(estimates) <= @allowances.get(side).in_minutes()
 }
 
 // Moves one witness to just before another, or else to the end. If either isn't listed, nobody

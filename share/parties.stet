@@ -5,6 +5,15 @@ pub table Side | label: Str {
   respondent   | "Respondent"
 }
 
+pub data BySide<T> { claimant: T, respondent: T }
+
+pub fn BySide.get(self, side: Side) -> read T {
+  match side {
+    :claimant => @claimant
+    :respondent => @respondent
+  }
+}
+
 // A person has one of these in each hearing. It has nothing to do with the role of their account.
 pub table Capacity | label: Str {
   secretary        | "Tribunal secretary"

@@ -1,6 +1,7 @@
 // How dates and times are written. They don't follow the reader's locale, so that people in
 // different countries can quote the timetable to each other.
 import time
+import ./estimate { Estimate }
 import ./sitting_days { Session, minute_of_day }
 
 const weekdays: [Str] = ["Mon", "Tue", "Wed", "Thu", "Fri", "Sat", "Sun"]
@@ -41,5 +42,13 @@ pub fn duration(minutes: Int) -> Text {
     (0, rest) => "{rest}m"
     (hours, 0) => "{hours}h"
     (hours, rest) => "{hours}h {rest}m"
+  }
+}
+
+pub fn range(given: Estimate) -> Text {
+  if given.shortest == given.longest {
+    "{given.longest} min"
+  } else {
+    "{given.shortest}–{given.longest} min"
   }
 }

@@ -3,7 +3,9 @@
 import calls
 import server/backend { User }
 import server/private_rows { Private, Reader }
+import ../share/estimate { Estimates }
 import ../share/hearing { Hearing }
+import ../share/parties { Side }
 import ./state { Seat, State }
 
 // Someone who has a seat in a hearing. Only `viewer` makes one, and it opens that hearing's rows
@@ -31,6 +33,15 @@ pub fn secretary(db: State, user: User, hearing_id: Str) -> Viewer {
   found
 }
 
+pub fn team(db: State, user: User, hearing_id: Str, side: Side) -> Viewer {
+  found = viewer(db, user, hearing_id)
+  if found.seat.capacity.side() != side {
+    fail calls.forbidden("Only the {side.name}'s team can do that.")
+  }
+
+  found
+}
+
 pub fn address_of(db: State, user: User) -> Text {
   db.addresses.get(user.id) else panic("an address is saved with each account")
 }
@@ -46,6 +57,10 @@ pub fn Viewer.open<T: Copy + Owned>(self, stored: Private<T>) -> T {
 
 pub fn Viewer.hearing(self, db: State) -> Hearing {
   @open(db.hearings.get(@hearing_id) else fail calls.not_found(no_such_hearing))
+}
+
+pub fn Viewer.estimates(self, db: State, side: Side) -> Estimates {
+  @open(db.estimates.get((@hearing_id, side.name)) else return Estimates())
 }
 
 // Each seat, with its address.

@@ -1,10 +1,13 @@
 // The people and the hearing that most scenes start from.
+import calls { Edit, ExportCall }
 import email { Email }
 import test_tabs { BrowserTab }
 import server/scenarios { TestClient }
-import ../share/hearing { Details, Profile, Witness }
-import ../share/parties { Capacity, Side }
+import ../share/estimate { Minutes }
+import ../share/hearing { Allowance, Details, Profile, Witness }
+import ../share/parties { BySide, Capacity, Side }
 import ./account { joined }
+import ./estimates { SheetLine }
 import ./hearings
 import ./participants { Participant }
 import ./witnesses
@@ -21,6 +24,14 @@ pub fn empty_hearing() -> Cast {
   cast.seat("clara", :claimant_team)
   cast.seat("ravi", :respondent_team)
   cast
+}
+
+pub fn three_witnesses() -> Cast {
+  case = empty_hearing()
+  case.list("Ana", :claimant)
+  case.list("Ben", :claimant)
+  case.list("Cho", :respondent)
+  case
 }
 
 pub fn email_of(name: Str) -> Email { Email.read("{name}@example.com") else panic("not a name") }
@@ -45,4 +56,39 @@ pub fn Cast.list(self, name: Str, side: Side) {
 pub fn Cast.witness(self, name: Str) -> Witness {
   listed = @mei.send(Server.witnesses.list(@id))
   listed.first_where(witness => witness.profile.name == name) else panic("not a witness")
+}
+
+pub fn Cast.team(self, side: Side) -> TestClient {
+  if side is :claimant { @clara } else { @ravi }
+}
+
+pub fn allowances(claimant_hours: Int, respondent_hours: Int) -> BySide<Allowance> {
+  BySide {
+    claimant: Allowance { hours: claimant_hours },
+    respondent: Allowance { hours: respondent_hours },
+  }
+}
+
+pub fn Cast.allow(self, claimant_hours: Int, respondent_hours: Int) {
+  former = @mei.send(Server.estimates.allowed(@id))
+  change = Edit.of(former, allowances(claimant_hours, respondent_hours))
+  _ = @mei.send(Server.estimates.set_allowances(@id, change))
+}
+
+// The call that would change one line of a side's sheet, as that is now.
+pub fn Cast.estimating(
+  self,
+  side: Side,
+  name: Str,
+  shortest: Minutes?,
+  longest: Minutes?,
+) -> ExportCall<List<SheetLine>> {
+  typed = SheetLine { witness_id: @witness(name).id, shortest, longest }
+  former = @team(side).send(Server.estimates.my_sheet(@id))
+  sheet = former.map(line => if line.witness_id == typed.witness_id { typed } else { line })
+  Server.estimates.save(@id, side, Edit.of(former, sheet))
+}
+
+pub fn Cast.estimate(self, side: Side, name: Str, shortest: Minutes?, longest: Minutes?) {
+  _ = @team(side).send(@estimating(side, name, shortest, longest))
 }

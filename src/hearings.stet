@@ -2,8 +2,10 @@
 import calls { Edit }
 import server/backend { Tx, User }
 import server/private_rows { Private }
+import ../share/estimate { Estimates }
 import ../share/hearing { Details, Hearing }
-import ../share/parties { Capacity }
+import ../share/parties { Capacity, Side }
+import ../share/wording
 import ./access { Viewer }
 import ./record
 import ./state { Seat, State }
@@ -28,10 +30,10 @@ export query summary(user: User, db: State, id: Text) -> Summary {
 // Makes the user the secretary of a new hearing, and returns its id.
 export mutation open(user: User, edit db: State, edit tx: Tx, details: Details) -> Text {
   id = tx.new_id()
+  if db.hearings.has(id) { panic("a new id is never in use") }
   name = db.names.get(user.id) else panic("a name is saved with each account")
-  db.hearings.insert(id, Private(id, Hearing { details }))
   db.seats.insert((id, access.address_of(db, user)), Seat { name, capacity: :secretary })
-  record.add(edit db, tx, access.viewer(db, user, id), "Opened the hearing.")
+  put(edit db, tx, access.viewer(db, user, id), Hearing { details }, "Opened the hearing.")
   id
 }
 
@@ -57,8 +59,21 @@ export mutation set_details(
 
 // Saves and records what a secretary has done, unless it changes nothing.
 pub fn save(edit db: State, tx: Tx, secretary: Viewer, changed: Hearing, description: Str) {
-  if changed == secretary.hearing(db) { return }
+  if changed != secretary.hearing(db) { put(edit db, tx, secretary, changed, description) }
+}
+
+fn put(edit db: State, tx: Tx, secretary: Viewer, changed: Hearing, description: Str) {
+  check_allowance(changed, :claimant, secretary.estimates(db, :claimant))
+  check_allowance(changed, :respondent, secretary.estimates(db, :respondent))
   id = secretary.hearing_id
   db.hearings.put(id, Private(id, changed))
   record.add(edit db, tx, secretary, description)
+}
+
+fn check_allowance(changed: Hearing, side: Side, entered: Estimates) {
+  if changed.allows(side, entered) { return }
+  total = wording.duration(changed.longest_total(entered))
+  fail calls.invalid(
+    "The {side.name}'s longest estimates already add up to {total}. Its team has to shorten them before you can allow it less."
+  )
 }

@@ -4,6 +4,7 @@ import server/http
 import ./account
 import ./account_mail
 import ./days
+import ./estimates
 import ./hearings
 import ./participants
 import ./people
@@ -23,6 +24,7 @@ pub fn config() -> http.Config {
 pub fn add(edit router: backend.Router) {
   account.add_routes(edit router)
   days.add_routes(edit router)
+  estimates.add_routes(edit router)
   hearings.add_routes(edit router)
   participants.add_routes(edit router)
   people.add_routes(edit router)

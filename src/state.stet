@@ -1,11 +1,12 @@
 // What the server saves, and the rules that every change has to follow. Rows are held in memory,
 // and each change is synced to a log on disk before the reply is sent.
 import server/members
-import server/private_rows { Private }
+import server/private_rows { Private, Reader }
 import server/saved_state
 import server/store
+import ../share/estimate { Estimates }
 import ../share/hearing { Hearing, Name }
-import ../share/parties { Capacity }
+import ../share/parties { Capacity, Side }
 import ./roles { Role }
 
 pub type UserName = Name
@@ -30,6 +31,9 @@ pub type State {
 
   // By hearing and address.
   pub seats: store.Table<(Text, Text), Seat, store.InMemory, SeatIndexes> = store.Table(),
+
+  // By hearing and the side's name.
+  pub estimates: store.Table<(Text, Text), Private<Estimates>> = store.Table(),
 
   // By hearing and number, which counts from 1.
   pub record: store.Table<(Text, Int), Private<Entry>> = store.Table(),
@@ -63,7 +67,7 @@ pub State is saved_state.Stored {
   // This runs after every change, and nothing is saved if a rule is broken. Each `proved require`
   // also shows that no mutation can break that rule. state.tests breaks them all on purpose.
   fn rules(before: State, after: State, edit tx: saved_state.Tx) {
-    State { names, addresses, hearings, seats, record } = after
+    State { names, addresses, hearings, seats, estimates, record } = after
 
     only_own_name = names.all_changes(before.names, (member_id, _, _) => member_id == tx.user_id)
     tx.guard_rule(
@@ -90,10 +94,19 @@ pub State is saved_state.Stored {
     kept_seats = tx.keeps_rule("only its secretary says who is in a hearing", seated_by_secretary)
     proved require kept_seats
 
+    only_own_estimates = estimates.all_changes(before.estimates, (key, _, row) => {
+      before.acts_for(tx.user_id, key.0, key.1) or (row is none and not hearings.has(key.0))
+    })
+
+    kept_estimates = tx.keeps_rule("only a side can change its estimates", only_own_estimates)
+    proved require kept_estimates
+
     is_recorded = hearings.all_changes(
       before.hearings,
       (id, _, _) => after.has_recorded(before, id),
-    ) and seats.all_changes(before.seats, (key, _, _) => after.has_recorded(before, key.0))
+    )
+      and seats.all_changes(before.seats, (key, _, _) => after.has_recorded(before, key.0))
+      and estimates.all_changes(before.estimates, (key, _, _) => after.has_recorded(before, key.0))
     kept_recorded = tx.keeps_rule("every change to a hearing is recorded", is_recorded)
     proved require kept_recorded
 
@@ -103,6 +116,39 @@ pub State is saved_state.Stored {
 
     kept_record = tx.keeps_rule("nobody can alter a hearing's record", record_is_fixed)
     proved require kept_record
+  }
+
+  // This is also tested on the rows that a new release starts with.
+  fn invariants(before: State, after: State, edit checks: saved_state.Checks) {
+    // A side could go over by raising an estimate, or the secretary could by cutting an allowance.
+    is_within = after.hearings.all_changes(before.hearings, (id, _, _) => {
+      reader = private_rows.read_as(id)
+      after.is_within_allowance(reader, :claimant)
+        and after.is_within_allowance(reader, :respondent)
+    })
+      and after.estimates.all_changes(before.estimates, (key, _, _) => {
+        reader = private_rows.read_as(key.0)
+        Side.from_name(key.1) is some(side) and after.is_within_allowance(reader, side)
+      })
+
+    kept_within = checks.keeps_rule("a side's longest estimates fit its allowance", is_within)
+    proved require kept_within
+  }
+}
+
+fn State.is_within_allowance(self, reader: Reader, side: Side) -> Bool {
+  stored_hearing = @hearings.get(reader.owner) else return true
+  stored_estimates = @estimates.get((reader.owner, side.name)) else return true
+  stored_hearing.read(reader) is some(listed)
+    and stored_estimates.read(reader) is some(entered)
+    and listed.allows(side, entered)
+}
+
+fn State.acts_for(self, user_id: Str, hearing_id: Str, side_name: Str) -> Bool {
+  match @seat_of(user_id, hearing_id)?.capacity {
+    some(:claimant_team) => side_name == "claimant"
+    some(:respondent_team) => side_name == "respondent"
+    else => false
   }
 }
 

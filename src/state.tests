@@ -1,13 +1,28 @@
 // These tests break each rule on purpose. The mutations never do, so nothing else would notice if
 // one were weakened or removed.
+import ../share/estimate { Estimate }
 import ../share/hearing { Details }
+import ../share/samples { witness }
+import ./cast { allowances, details }
 
-const details = Details { claimant: "Meridian", respondent: "Halden", reference: "", venue: "" }
+fn allowing(hours: Int) -> Hearing {
+  Hearing {
+    details,
+    witnesses: [witness("ana"), witness("ben")],
+    allowances: allowances(hours, hours),
+  }
+}
+
+// The same longest estimate for both witnesses.
+fn estimating(longest: Int) -> Private<Estimates> {
+  Private("1", Map.of(allowing(0).witnesses, it => (it.id, Estimate { shortest: 0, longest })))
+}
 
 // Hearing "1" has a person in each capacity, whose id is its name. The stranger runs hearing "2".
 fn sample_state() -> State {
   var sample = State {}
-  for id in ["1", "2"] { sample.hearings.insert(id, Private(id, Hearing { details })) }
+  for id in ["1", "2"] { sample.hearings.insert(id, Private(id, allowing(2))) }
+  for side in Side.all { sample.estimates.insert(("1", side.name), estimating(45)) }
   for capacity in Capacity.all {
     sample.addresses.insert(capacity.name, "{capacity.name}@example.com")
     seat(edit sample, "1", capacity.name, capacity)
@@ -76,9 +91,20 @@ test "every change to a hearing is recorded" {
   renamed = Hearing { details: Details { ..details, venue: "Elsewhere" } }
   expect broken_by("secretary", db => db.hearings.put("1", Private("1", renamed))) == rule
   expect broken_by("secretary", db => seat(edit db, "1", "stranger", :arbitrator)) == rule
+  expect broken_by("claimant_team", db => db.estimates.remove(("1", "claimant"))) == rule
 }
 
 test "nobody can alter a hearing's record" {
   expect who_may(db => db.record.put(("1", 1), entry("Did nothing."))).is_empty()
   expect who_may(db => db.record.remove(("1", 1))).is_empty()
+}
+
+test "only a side can change its estimates" (side: Side) {
+  expect who_may(db => db.estimates.put(("1", side.name), estimating(60))) == ["{side.name}_team"]
+  expect who_may(db => db.estimates.remove(("1", side.name))) == ["{side.name}_team"]
+}
+
+test "a side's longest estimates fit its allowance" (side: Side) {
+  expect who_may(db => db.estimates.put(("1", side.name), estimating(61))).is_empty()
+  expect who_may(db => db.hearings.put("1", Private("1", allowing(1)))).is_empty()
 }

@@ -1,17 +1,9 @@
 import test_tabs { css }
 import server/scenarios { becomes_true }
-import ./cast { Cast, empty_hearing }
+import ./cast { empty_hearing, three_witnesses }
 import ./main { play }
 
 with scenarios
-
-fn three_witnesses() -> Cast {
-  case = empty_hearing()
-  case.list("Ana", :claimant)
-  case.list("Ben", :claimant)
-  case.list("Cho", :respondent)
-  case
-}
 
 test "the secretary lists a witness, corrects their name, and takes them off" with test_tabs {
   play(() => {

@@ -34,48 +34,43 @@ view DaysScreen(id: Text) at "/hearings/{id}/days" in Shell {
   }
   <ol class="list days">
     for index, day in @listed {
-      <DayRow id={id} number={index + 1} day={day} may_change={@is_secretary}/>
+      <li>
+        <span class="ordinal">"Day {index + 1}"</span>
+        <div>
+          <strong>{wording.day_and_year(day.date)}</strong>
+          <small>{wording.sessions(day.sessions)}</small>
+        </div>
+        <span class="number">{wording.duration(day.minutes())}</span>
+        if @is_secretary { <DayButtons id={id} day={day}/> }
+      </li>
     }
   </ol>
   if @is_adding { <NewDaysForm id={id} on.close={@is_adding = false}/> }
 }
 
-view DayRow(id: Text, number: Int, day: SittingDay, may_change: Bool) {
+view DayButtons(id: Text, day: SittingDay) {
   live decision = calls.deciding_on(day)
   live date = wording.day(day.date)
   var is_editing = false
 
-  <li>
-    <span class="ordinal">"Day {number}"</span>
-    <div>
-      <strong>{wording.day_and_year(day.date)}</strong>
-      <small>{wording.sessions(day.sessions)}</small>
-    </div>
-    <span class="number">{wording.duration(day.minutes())}</span>
-    if may_change {
-      <button class="ghost small" aria-label="Edit {@date}" on.click={@is_editing = true}>
-        "Edit"
-      </button>
-      <button
-        class="ghost small"
-        aria-label="Remove {@date}"
-        on.click={
-          detail = "Its witnesses will move to later days. A day that has passed can't be put back."
-          if await dialog.confirm(
-            "Remove {@date}?",
-            detail,
-            accept: "Remove",
-            is_destructive: true,
-          ) {
-            await Server.days.remove(id, @decision.seen)
-          }
+  <span class="row-buttons">
+    <button class="ghost small" aria-label="Edit {@date}" on.click={@is_editing = true}>
+      "Edit"
+    </button>
+    <button
+      class="ghost small"
+      aria-label="Remove {@date}"
+      on.click={
+        detail = "Its witnesses will move to later days. A day that has passed can't be put back."
+        if await dialog.confirm("Remove {@date}?", detail, accept: "Remove", is_destructive: true) {
+          await Server.days.remove(id, @decision.seen)
         }
-      >
-        "Remove"
-      </button>
-    }
-    if @is_editing {
-      <HoursEditor id={id} day={day} on.close={@is_editing = false}/>
-    }
-  </li>
+      }
+    >
+      "Remove"
+    </button>
+  </span>
+  if @is_editing {
+    <HoursEditor id={id} day={day} on.close={@is_editing = false}/>
+  }
 }

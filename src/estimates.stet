@@ -1,0 +1,119 @@
+// Each side's estimates, and the allowances that limit them.
+import calls { Edit }
+import server/backend { Tx, User }
+import server/private_rows { Private }
+import ../share/estimate { Estimate, Estimates, Minutes }
+import ../share/hearing { Allowance, Hearing }
+import ../share/parties { BySide, Side }
+import ../share/wording
+import ./access
+import ./hearings
+import ./record
+import ./state { State }
+import ./witnesses
+
+// One row of a team's form. Both parts are blank until there's an estimate.
+pub data SheetLine { key witness_id: Text, shortest: Minutes?, longest: Minutes? }
+
+// Lines go by id, so that a change to the witness order doesn't disturb a team that's typing.
+fn sheet_of(listed: Hearing, saved: Estimates) -> List<SheetLine> {
+  listed.witnesses.map(witness => witness.id).sorted().map(witness_id => SheetLine {
+    witness_id,
+    shortest: saved.get(witness_id)?.shortest,
+    longest: saved.get(witness_id)?.longest,
+  })
+}
+
+// It's empty for someone who isn't on a team.
+export query my_sheet(user: User, db: State, id: Text) -> List<SheetLine> {
+  viewer = access.viewer(db, user, id)
+  side = viewer.seat.capacity.side() else return []
+  sheet_of(viewer.hearing(db), viewer.estimates(db, side))
+}
+
+// The whole sheet is saved at once, so that a team can move time from one witness to another.
+export mutation save(
+  user: User,
+  edit db: State,
+  edit tx: Tx,
+  id: Text,
+  side: Side,
+  change: Edit<List<SheetLine>>,
+) -> List<SheetLine> {
+  team = access.team(db, user, id, side)
+  (listed, former) = (team.hearing(db), team.estimates(db, side))
+  entered = read_sheet(listed, change.over(sheet_of(listed, former)))
+  if not listed.allows(side, entered) { fail over_allowance(listed, side, entered) }
+
+  changes = describe_changes(listed, former, entered)
+  if not changes.is_empty() {
+    db.estimates.put((id, side.name), Private(id, entered))
+    record.add(edit db, tx, team, changes.join(" "))
+  }
+
+  sheet_of(listed, entered)
+}
+
+fn read_sheet(listed: Hearing, lines: [SheetLine]) -> Estimates {
+  var entered = Estimates()
+  for line in lines {
+    name = listed.witnesses[witnesses.position_of(listed, line.witness_id)].profile.name
+    if line.shortest is none and line.longest is none { continue }
+    (some(shortest), some(longest)) = (line.shortest, line.longest)
+      else fail calls.invalid("Give both a shortest and a longest estimate for {name}.")
+    if shortest > longest {
+      fail calls.invalid("Your shortest estimate for {name} is more than your longest.")
+    }
+
+    entered[line.witness_id] = Estimate { shortest, longest }
+  }
+
+  entered
+}
+
+fn over_allowance(listed: Hearing, side: Side, entered: Estimates) -> calls.CallError {
+  (total, allowed) = (listed.longest_total(entered), listed.allowances.get(side).in_minutes())
+  calls.invalid(
+    "Your longest estimates add up to {wording.duration(total)}, which is {wording.duration(total - allowed)} more than your allowance. Nothing was saved."
+  )
+}
+
+fn describe_changes(listed: Hearing, former: Estimates, entered: Estimates) -> List<Text> {
+  listed.witnesses.filter_map(witness => {
+    name = witness.profile.name
+    match (former.get(witness.id), entered.get(witness.id)) {
+      (none, some(now)) => some("Estimated {wording.range(now)} for {name}.")
+      (some(_), none) => some("Withdrew the estimate for {name}.")
+      (some(was), some(now)) if was != now =>
+        some("Changed {name} from {wording.range(was)} to {wording.range(now)}.")
+      else => none
+    }
+  })
+}
+
+export query allowed(user: User, db: State, id: Text) -> BySide<Allowance> {
+  access.viewer(db, user, id).hearing(db).allowances
+}
+
+// `hearings.save` refuses an allowance that's below what its side has already estimated.
+export mutation set_allowances(
+  user: User,
+  edit db: State,
+  edit tx: Tx,
+  id: Text,
+  change: Edit<BySide<Allowance>>,
+) -> BySide<Allowance> {
+  secretary = access.secretary(db, user, id)
+  saved = secretary.hearing(db)
+  allowances = change.over(saved.allowances)
+  shares =
+    Side.all.map(side => "the {side.name} {wording.duration(allowances.get(side).in_minutes())}")
+  hearings.save(
+    edit db,
+    tx,
+    secretary,
+    Hearing { ..saved, allowances },
+    "Allowed {shares.join(" and ")}.",
+  )
+  allowances
+}
