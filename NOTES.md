@@ -41,3 +41,4 @@ Each person has one role in a hearing, and may have another in a different heari
 - The secretary lists the witnesses, up to 100. Someone who appears twice is listed twice. A witness's side can't be changed.
 - Estimates are whole minutes, and may be 0 for a witness whom a side won't question. An allowance is 0 until the secretary sets it.
 - Taking a witness off the list frees the time that both sides had estimated for them.
+- A witness is called as soon as the last has finished, however little of the session is left. If none is left, they're called at the start of the next.

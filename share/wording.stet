@@ -1,13 +1,16 @@
 // How dates and times are written. They don't follow the reader's locale, so that people in
 // different countries can quote the timetable to each other.
 import time
+import ./calendar { LocalTime }
 import ./estimate { Estimate }
 import ./sitting_days { Session, minute_of_day }
 
 const weekdays: [Str] = ["Mon", "Tue", "Wed", "Thu", "Fri", "Sat", "Sun"]
 
+pub fn weekday(date: time.Date) -> Str { weekdays[date.weekday() - 1] }
+
 pub fn day(date: time.Date) -> Text {
-  "{weekdays[date.weekday() - 1]} {date.day} {time.month_names[date.month - 1].first_bytes(3)}"
+  "{weekday(date)} {date.day} {time.month_names[date.month - 1].first_bytes(3)}"
 }
 
 pub fn day_and_year(date: time.Date) -> Text { "{day(date)} {date.year}" }
@@ -32,6 +35,10 @@ pub fn day_range(first: time.Date, last: time.Date) -> Text {
 
 // `minute` counts from midnight.
 pub fn clock(minute: Int) -> Text { "{(minute / 60).zero_pad(2)}:{(minute % 60).zero_pad(2)}" }
+
+pub fn day_and_time(at: LocalTime) -> Text { "{day(at.date)}, {clock(at.minute)}" }
+
+pub fn weekday_and_time(at: LocalTime) -> Text { "{weekday(at.date)} {clock(at.minute)}" }
 
 pub fn sessions(listed: [Session]) -> Text {
   listed.map(it => "{clock(minute_of_day(it.starts))}–{clock(minute_of_day(it.ends))}").join(", ")

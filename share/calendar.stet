@@ -1,0 +1,81 @@
+// A hearing's own clock, which counts minutes from its start and stops whenever the tribunal rises.
+// Windows are worked out on that clock, and this turns them into dates and times.
+import time
+import ./sitting_days { Session, SittingDay, minute_of_day }
+
+// A time in Singapore. `minute` counts from midnight.
+pub data LocalTime { date: time.Date, minute: Int }
+
+// One session of one day. `earlier` is how many minutes the tribunal sits before it.
+pub data Sitting { date: time.Date, session: Session, earlier: Int }
+
+fn Sitting.time_after(self, elapsed: Int) -> LocalTime {
+  LocalTime { date: @date, minute: minute_of_day(@session.starts) + elapsed - @earlier }
+}
+
+fn Sitting.last_minute(self) -> Int { @earlier + @session.minutes() - 1 }
+
+spec fn length(sittings: [Sitting]) -> Int { sittings.sum(it => it.session.minutes()) }
+
+pub type Calendar { pub readonly sittings: List<Sitting> = [], pub readonly minutes: Int = 0 }
+  claim every i in 0..@sittings.size { @sittings[i].earlier == length(@sittings[..i]) }
+  claim @minutes == length(@sittings)
+
+pub fn Calendar.new(days: [SittingDay]) -> Calendar {
+  claim result.minutes == days.sum(day => day.minutes())
+  claim every sitting in result.sittings {
+    any day in days {
+      day.date == sitting.date and day.sessions.has(sitting.session)
+    }
+  }
+
+  var calendar = Calendar {}
+  for day in days {
+    for session in day.sessions { calendar.add(day.date, session) }
+  }
+
+  calendar
+}
+
+fn Calendar.add(edit self, date: time.Date, session: Session) {
+  @sittings.push(Sitting { date, session, earlier: @minutes })
+  @minutes += session.minutes()
+}
+
+// When the next witness is called, once the tribunal has sat for `elapsed` minutes. At the end of a
+// session that's the start of the next, and it's none if the hearing is over.
+pub fn Calendar.time_after(self, elapsed: Int) -> LocalTime? {
+  claim (result is not none) == (0 <= elapsed < @minutes)
+
+  // It's during a session, with exactly that much sitting time before it.
+  claim if result is some(at) {
+    any i in 0..@sittings.size {
+      Sitting { date, session, .. } = @sittings[i]
+      at.date == date
+        and minute_of_day(session.starts) <= at.minute < minute_of_day(session.ends)
+        and length(@sittings[..i]) + at.minute - minute_of_day(session.starts) == elapsed
+    }
+  }
+
+  for done, sitting in @sittings {
+    invariant elapsed < 0 or elapsed >= length(@sittings[..done])
+
+    if sitting.earlier <= elapsed <= sitting.last_minute() { return sitting.time_after(elapsed) }
+  }
+
+  none
+}
+
+// The latest time that the minutes from `first` through `last` reach in each session. Someone who
+// is there at each of these is there throughout, since nobody arrives in the middle of a day.
+pub fn Calendar.latest_times(self, first: Int, last: Int) -> List<LocalTime> {
+  claim every elapsed in first..=last {
+    if @time_after(elapsed) is some(at) {
+      any latest in result { latest.date == at.date and latest.minute >= at.minute }
+    }
+  }
+
+  @sittings
+    .filter(sitting => sitting.earlier <= last and first <= sitting.last_minute())
+    .map(sitting => sitting.time_after(min(last, sitting.last_minute())))
+}

@@ -1,0 +1,56 @@
+// All that a timetable is made from, and where that puts each witness on the hearing's own clock.
+import ./estimate { Estimate, Estimates }
+import ./hearing { Hearing, Witness }
+import ./parties { BySide, Side }
+
+pub data Plan { hearing: Hearing, estimates: BySide<Estimates> }
+
+pub fn Plan.estimate(self, side: Side, witness: Witness) -> Estimate? {
+  @estimates.get(side).get(witness.id)
+}
+
+pub fn Plan.has_both_estimates(self, witness: Witness) -> Bool {
+  @estimates.claimant.has(witness.id) and @estimates.respondent.has(witness.id)
+}
+
+// Both sides question each witness. An estimate that hasn't been given counts for nothing.
+pub fn Plan.shortest(self, witness: Witness) -> Int {
+  (@estimate(:claimant, witness)?.shortest else 0)
+    + (@estimate(:respondent, witness)?.shortest else 0)
+}
+
+pub fn Plan.longest(self, witness: Witness) -> Int {
+  (@estimate(:claimant, witness)?.longest else 0)
+    + (@estimate(:respondent, witness)?.longest else 0)
+}
+
+// A window in sitting minutes. The witness is called from `earliest` to `latest`, and is then
+// questioned for up to `longest`.
+pub data Span { earliest: Int, latest: Int, longest: Int }
+
+// Even a witness whom nobody questions has to be there to be called.
+pub fn Span.last_minute(self) -> Int { @latest + max(@longest - 1, 0) }
+
+pub fn Plan.span(self, position: Size) -> Span {
+  require position < @hearing.witnesses.size
+
+  earlier = @hearing.witnesses[..position]
+  Span {
+    earliest: earlier.sum(witness => @shortest(witness)),
+    latest: earlier.sum(witness => @longest(witness)),
+    longest: @longest(@hearing.witnesses[position]),
+  }
+}
+
+// However long the earlier witnesses really take, so long as each keeps to the estimates, the next
+// is never called outside their window.
+pub proof fn is_called_within_window(plan: Plan, taken: [Size]) {
+  require taken.size < plan.hearing.witnesses.size
+  require every i in 0..taken.size {
+    plan.shortest(plan.hearing.witnesses[i]) <= taken[i] <= plan.longest(plan.hearing.witnesses[i])
+  }
+
+  claim plan.span(taken.size).earliest <= taken.sum() <= plan.span(taken.size).latest
+
+  if taken.size > 0 { is_called_within_window(plan, taken[..taken.size - 1]) }
+}

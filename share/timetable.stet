@@ -1,0 +1,61 @@
+// Each witness's window. The page and the server both work it out with this code.
+import ./calendar { Calendar, LocalTime }
+import ./estimate { Estimate, Estimates }
+import ./hearing { Witness }
+import ./plan { Plan, Span }
+
+// A time is none if it would fall after the last sitting.
+pub data Appearance {
+  key number: Int,
+  witness: Witness,
+  span: Span,
+  earliest: LocalTime?,
+  latest: LocalTime?,
+  released_by: LocalTime?,
+  is_provisional: Bool,  // An estimate is missing, for this witness or an earlier one.
+}
+
+pub fn appearances(plan: Plan) -> List<Appearance> {
+  calendar = Calendar(plan.hearing.days)
+  List.filled_by(plan.hearing.witnesses.size, position => appearance(plan, calendar, position))
+}
+
+pub fn appearance(plan: Plan, calendar: Calendar, position: Size) -> Appearance {
+  require position < plan.hearing.witnesses.size
+
+  spec earlier = plan.hearing.witnesses[..position]
+  claim result.span.earliest == earlier.sum(it => {
+    given(plan.estimates.claimant, it).shortest + given(plan.estimates.respondent, it).shortest
+  })
+
+  claim result.span.latest == earlier.sum(it => {
+    given(plan.estimates.claimant, it).longest + given(plan.estimates.respondent, it).longest
+  })
+
+  claim result.earliest == calendar.time_after(result.span.earliest)
+  claim result.latest == calendar.time_after(result.span.latest)
+  claim result.witness == plan.hearing.witnesses[position]
+
+  (witness, span) = (plan.hearing.witnesses[position], plan.span(position))
+  Appearance {
+    number: position + 1,
+    witness,
+    span,
+    earliest: calendar.time_after(span.earliest),
+    latest: calendar.time_after(span.latest),
+    released_by: released_by(calendar, span),
+    is_provisional: not plan.hearing.witnesses[..position + 1].all(
+      it => plan.has_both_estimates(it)
+    ),
+  }
+}
+
+spec fn given(estimates: Estimates, witness: Witness) -> Estimate {
+  estimates.get(witness.id) else Estimate { shortest: 0, longest: 0 }
+}
+
+// Someone who finishes just as the tribunal rises is released then, and not at its next sitting.
+fn released_by(calendar: Calendar, span: Span) -> LocalTime? {
+  last = try calendar.time_after(span.last_minute())
+  if span.longest == 0 { last } else { LocalTime { ..last, minute: last.minute + 1 } }
+}
