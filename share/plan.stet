@@ -2,8 +2,15 @@
 import ./estimate { Estimate, Estimates }
 import ./hearing { Hearing, Witness }
 import ./parties { BySide, Side }
+import ./stay { Stay }
 
-pub data Plan { hearing: Hearing, estimates: BySide<Estimates> }
+pub data Plan {
+  hearing: Hearing,
+  estimates: BySide<Estimates>,
+  stays: Map<Text, Stay> = Map(),  // by witness id
+}
+
+pub fn Plan.stay(self, witness: Witness) -> Stay { @stays.get(witness.id) else Stay {} }
 
 pub fn Plan.estimate(self, side: Side, witness: Witness) -> Estimate? {
   @estimates.get(side).get(witness.id)

@@ -1,8 +1,11 @@
 // Each witness's window. The page and the server both work it out with this code.
+import time
 import ./calendar { Calendar, LocalTime }
 import ./estimate { Estimate, Estimates }
+import ./flags { Flag }
 import ./hearing { Witness }
 import ./plan { Plan, Span }
+import ./stay { Stay }
 
 // A time is none if it would fall after the last sitting.
 pub data Appearance {
@@ -13,6 +16,23 @@ pub data Appearance {
   latest: LocalTime?,
   released_by: LocalTime?,
   is_provisional: Bool,  // An estimate is missing, for this witness or an earlier one.
+  days_needed: List<time.Date>,
+  stay: Stay,
+  flags: List<Flag>,
+}
+
+pub type Status = flagged(Flag) | no_sitting_days | no_available_days | provisional | clear
+
+// A witness is only clear once there's nothing left to be entered that could flag them.
+pub fn Appearance.status(self) -> Status {
+  claim (result is :clear)
+    == (@flags.is_empty() and @stay.is_given() and not @is_provisional and @earliest is not none)
+  claim (result is :flagged(_)) == (@flags.size > 0)
+
+  if @flags.first() is some(worst) { return :flagged(worst) }
+  if @earliest is none { return :no_sitting_days }
+  if not @stay.is_given() { return :no_available_days }
+  if @is_provisional { :provisional } else { :clear }
 }
 
 pub fn appearances(plan: Plan) -> List<Appearance> {
@@ -35,8 +55,10 @@ pub fn appearance(plan: Plan, calendar: Calendar, position: Size) -> Appearance 
   claim result.earliest == calendar.time_after(result.span.earliest)
   claim result.latest == calendar.time_after(result.span.latest)
   claim result.witness == plan.hearing.witnesses[position]
+  claim result.flags == flags.raised(calendar, result.span, plan.stay(result.witness))
 
   (witness, span) = (plan.hearing.witnesses[position], plan.span(position))
+  so_far = plan.hearing.witnesses[..position + 1]
   Appearance {
     number: position + 1,
     witness,
@@ -44,9 +66,10 @@ pub fn appearance(plan: Plan, calendar: Calendar, position: Size) -> Appearance 
     earliest: calendar.time_after(span.earliest),
     latest: calendar.time_after(span.latest),
     released_by: released_by(calendar, span),
-    is_provisional: not plan.hearing.witnesses[..position + 1].all(
-      it => plan.has_both_estimates(it)
-    ),
+    is_provisional: not so_far.all(it => plan.has_both_estimates(it)),
+    days_needed: flags.days_needed(calendar, span),
+    stay: plan.stay(witness),
+    flags: flags.raised(calendar, span, plan.stay(witness)),
   }
 }
 

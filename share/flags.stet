@@ -1,0 +1,72 @@
+// What could go wrong with a witness's appearance.
+import time
+import ./calendar { Calendar }
+import ./plan { Span }
+import ./stay { Stay }
+
+// The worst come first.
+pub table Flag         | label: Str {
+  called_after_leaving | "Called after flying home"
+  may_have_left        | "May be called after flying home"
+  may_leave_part_heard | "May have to leave part-heard"
+  may_be_away          | "May be needed while away"
+  may_not_be_reached   | "May not be reached"
+  may_not_finish       | "May not finish"
+}
+
+pub fn raised(calendar: Calendar, span: Span, stay: Stay) -> List<Flag> {
+  require 0 <= span.earliest <= span.latest
+
+  // Anyone who might be called after flying home is flagged for that.
+  claim every elapsed in span.earliest..=span.latest {
+    if calendar.time_after(elapsed) is some(at) and stay.has_left(at) {
+      result.has(:called_after_leaving) or result.has(:may_have_left)
+    }
+  }
+
+  // A witness with no flag is there for every minute in which they could be called or questioned.
+  claim if result.is_empty() and stay.is_given() and calendar.minutes > 0 {
+    every elapsed in span.earliest..=span.last_minute() {
+      calendar.time_after(elapsed) is some(at) and stay.days.has(at.date) and not stay.has_left(at)
+    }
+  }
+
+  var flags = List<Flag>()
+  if leaving_flag(calendar, span, stay) is some(flag) { flags.push(flag) }
+  if calendar.latest_times(span.earliest, span.last_minute()).any(at => stay.is_away(at.date)) {
+    flags.push(:may_be_away)
+  }
+
+  if overrun_flag(calendar, span) is some(flag) { flags.push(flag) }
+  flags
+}
+
+fn leaving_flag(calendar: Calendar, span: Span, stay: Stay) -> Flag? {
+  first = span.earliest
+  if leaves_by(calendar, stay, first, first) { return :called_after_leaving }
+  if leaves_by(calendar, stay, first, span.latest) { return :may_have_left }
+  if leaves_by(calendar, stay, first, span.last_minute()) { return :may_leave_part_heard }
+  none
+}
+
+fn leaves_by(calendar: Calendar, stay: Stay, first: Int, last: Int) -> Bool {
+  calendar.latest_times(first, last).any(at => stay.has_left(at))
+}
+
+// Until there are sitting days, it would tell nobody anything to flag every witness.
+fn overrun_flag(calendar: Calendar, span: Span) -> Flag? {
+  if calendar.minutes == 0 { return none }
+  if span.latest >= calendar.minutes { return :may_not_be_reached }
+  if span.last_minute() >= calendar.minutes { return :may_not_finish }
+  none
+}
+
+// The days on which a witness could be called or questioned.
+pub fn days_needed(calendar: Calendar, span: Span) -> List<time.Date> {
+  var dates = List<time.Date>()
+  for at in calendar.latest_times(span.earliest, span.last_minute()) {
+    if dates.last() != at.date { dates.push(at.date) }
+  }
+
+  dates
+}

@@ -1,0 +1,28 @@
+// When a witness can be at the hearing, as their own side tells it.
+import time
+import ./calendar { LocalTime }
+import ./hearing { Remark }
+import ./sitting_days { ClockTime, max_days, minute_of_day }
+
+// There's room for days that are no longer sitting days, since only the side may remove those.
+pub type AvailableDays = List<time.Date> where it.size <= 2 * max_days, "That's too many days."
+
+// A witness flies home after the last of their `days`, or at `leaves_at` on that day.
+pub data Stay { days: AvailableDays = [], leaves_at: ClockTime? = none, note: Remark = "" }
+
+pub fn Stay.is_given(self) -> Bool { not @days.is_empty() }
+
+pub fn Stay.has_left(self, at: LocalTime) -> Bool {
+  claim result
+    == (@days.max() is some(last)
+      and (at.date > last
+        or (at.date == last and @leaves_at is some(leaves) and at.minute >= minute_of_day(leaves))))
+
+  if not @is_given() or @days.any(day => day > at.date) { return false }
+  not @days.has(at.date) or (@leaves_at is some(leaves) and at.minute >= minute_of_day(leaves))
+}
+
+// Whether they have yet to arrive, or are between two of their days.
+pub fn Stay.is_away(self, date: time.Date) -> Bool {
+  not @days.has(date) and @days.any(day => day > date)
+}
