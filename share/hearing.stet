@@ -1,4 +1,5 @@
 // Everything about a hearing that its secretary decides.
+import json { Json }
 import ./estimate { Estimates }
 import ./parties { BySide, Side }
 import ./sitting_days { SittingDays }
@@ -43,6 +44,9 @@ pub data Hearing {
   witnesses: List<Witness> = [],  // in the order that they're called
   allowances: BySide<Allowance> = BySide { claimant: Allowance {}, respondent: Allowance {} },
 }
+
+// Every participant is sent all of it, so nothing that's one side's secret belongs in it.
+pub Hearing is Json
 
 // An estimate for a witness who has been taken off the list no longer counts.
 pub fn Hearing.longest_total(self, estimates: Estimates) -> Int {

@@ -16,6 +16,16 @@ pub fn Plan.estimate(self, side: Side, witness: Witness) -> Estimate? {
   @estimates.get(side).get(witness.id)
 }
 
+pub fn Plan.with_estimates(self, side: Side, entered: Estimates) -> Plan {
+  var changed = self
+  match side {
+    :claimant => changed.estimates.claimant = entered
+    :respondent => changed.estimates.respondent = entered
+  }
+
+  changed
+}
+
 pub fn Plan.has_both_estimates(self, witness: Witness) -> Bool {
   @estimates.claimant.has(witness.id) and @estimates.respondent.has(witness.id)
 }

@@ -43,6 +43,22 @@
 .order-row .witness { flex: 1 1 12rem }
 .row-buttons { display: flex; margin-inline-start: auto }
 
+.allowance { display: grid; grid-template-columns: 1fr auto; gap: 0.5rem; align-items: baseline }
+.allowance small { color: var(--muted-foreground) }
+.allowance > :is(strong, small + small) { text-align: end }
+.allowance.over > :is(strong, .gauge) { --side: var(--destructive); color: var(--destructive) }
+.gauge { grid-column: 1 / -1; height: 0.5rem; overflow: hidden; border-radius: 1rem; background: var(--muted) }
+.gauge > div { height: 100%; background: var(--side); transition: width 0.2s }
+
+.sheet { max-width: none; grid-template-columns: minmax(0, 1fr) }
+.sheet > footer { position: sticky; bottom: 0; z-index: 2; order: 1; align-items: center; padding-block: 0.75rem; border-top: 1px solid var(--border); background: var(--background) }
+.sheet > footer p { flex: 1 1 16rem; color: var(--muted-foreground) }
+.sheet > footer strong { color: var(--foreground) }
+.minutes { display: inline-grid; grid-template-columns: 3.75rem auto 3.75rem auto; gap: 0.2rem 0.4rem; align-items: center; color: var(--muted-foreground) }
+.minutes input { grid-row: 1; width: 100%; min-width: 0; text-align: end }
+.minutes input ~ input { grid-column: 3 }
+.minutes .field-error { grid-area: 2 / 1 / auto / -1; white-space: normal }
+
 .cards { display: grid; gap: 1rem; grid-template-columns: repeat(auto-fill, minmax(min(21rem, 100%), 1fr)); padding: 0; list-style: none }
 .cards > li { position: relative; --gap: 0.5rem }
 .cards > li:hover { border-color: var(--primary) }

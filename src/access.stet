@@ -5,7 +5,8 @@ import server/backend { User }
 import server/private_rows { Private, Reader }
 import ../share/estimate { Estimates }
 import ../share/hearing { Hearing }
-import ../share/parties { Side }
+import ../share/parties { BySide, Side }
+import ../share/plan { Plan }
 import ./state { Seat, State }
 
 // Someone who has a seat in a hearing. Only `viewer` makes one, and it opens that hearing's rows
@@ -61,6 +62,16 @@ pub fn Viewer.hearing(self, db: State) -> Hearing {
 
 pub fn Viewer.estimates(self, db: State, side: Side) -> Estimates {
   @open(db.estimates.get((@hearing_id, side.name)) else return Estimates())
+}
+
+pub fn Viewer.plan(self, db: State) -> Plan {
+  Plan {
+    hearing: @hearing(db),
+    estimates: BySide {
+      claimant: @estimates(db, :claimant),
+      respondent: @estimates(db, :respondent),
+    },
+  }
 }
 
 // Each seat, with its address.

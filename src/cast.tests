@@ -6,10 +6,13 @@ import server/scenarios { TestClient }
 import ../share/estimate { Minutes }
 import ../share/hearing { Allowance, Details, Profile, Witness }
 import ../share/parties { BySide, Capacity, Side }
+import ../share/samples { march }
 import ./account { joined }
+import ./days { weekdays }
 import ./estimates { SheetLine }
 import ./hearings
 import ./participants { Participant }
+import ./plans
 import ./witnesses
 
 pub const details = Details { claimant: "Meridian", respondent: "Halden", reference: "", venue: "" }
@@ -31,6 +34,21 @@ pub fn three_witnesses() -> Cast {
   case.list("Ana", :claimant)
   case.list("Ben", :claimant)
   case.list("Cho", :respondent)
+  case
+}
+
+// The tribunal sits from 10:00 to 13:00 and 14:00 to 16:00, on Monday 8 and Tuesday 9 March.
+// Between the two sides, Ana takes 70 to 150 minutes, Ben 45 to 90, and Cho 100 to 200.
+pub fn estimated_hearing() -> Cast {
+  case = three_witnesses()
+  case.mei.send(Server.days.add(case.id, weekdays(march(8), march(9))))
+  case.allow(5, 5)
+  case.estimate(:claimant, "Ana", 10, 30)
+  case.estimate(:respondent, "Ana", 60, 120)
+  case.estimate(:claimant, "Ben", 15, 60)
+  case.estimate(:respondent, "Ben", 30, 30)
+  case.estimate(:claimant, "Cho", 80, 140)
+  case.estimate(:respondent, "Cho", 20, 60)
   case
 }
 
@@ -70,7 +88,7 @@ pub fn allowances(claimant_hours: Int, respondent_hours: Int) -> BySide<Allowanc
 }
 
 pub fn Cast.allow(self, claimant_hours: Int, respondent_hours: Int) {
-  former = @mei.send(Server.estimates.allowed(@id))
+  former = @mei.send(Server.plans.get(@id)).hearing.allowances
   change = Edit.of(former, allowances(claimant_hours, respondent_hours))
   _ = @mei.send(Server.estimates.set_allowances(@id, change))
 }

@@ -91,10 +91,6 @@ fn describe_changes(listed: Hearing, former: Estimates, entered: Estimates) -> L
   })
 }
 
-export query allowed(user: User, db: State, id: Text) -> BySide<Allowance> {
-  access.viewer(db, user, id).hearing(db).allowances
-}
-
 // `hearings.save` refuses an allowance that's below what its side has already estimated.
 export mutation set_allowances(
   user: User,

@@ -1,8 +1,9 @@
 import calls { Seen }
 import tasks
-import server/scenarios
+import test_tabs { css }
+import server/scenarios { becomes_true, wait }
 import ./account { joined }
-import ./cast { Cast, allowances, three_witnesses }
+import ./cast { Cast, allowances, estimated_hearing, three_witnesses }
 import ./main { play }
 
 with scenarios
@@ -112,5 +113,89 @@ test "an estimate is saved and recorded once, even if the server crashes or its 
     _ = same_call.send(saving)
     lines = case.ravi.send(Server.record.newest(case.id, none)).lines
     expect longest_total(case) == 20 and lines.count(line => line.name == "clara") == 1
+  })
+}
+
+// ## Through the page
+
+test "the secretary sets the allowances, and is warned if they're more than the sittings"
+    with test_tabs {
+  play(() => {
+    case = estimated_hearing()
+    tab = case.open(case.mei, "estimates")
+    expect tab.count(css("main input")) == 0
+    tab.click("Set allowances")
+    tab.type("Respondent's hours", "6")
+    tab.type("Respondent's minutes", "15")
+    expect tab.is_visible("Together, that's 1h 15m more than the tribunal sits.")
+    tab.click("Save")
+    expect tab.texts(css(".allowance strong")) == ["1h 10m left", "2h 45m left"]
+    expect tab.texts(css(".allowance small"))
+      == ["Longest estimates: 3h 50m of 5h", "Longest estimates: 3h 30m of 6h 15m"]
+  })
+}
+
+test "a team previews its change, which the other side sees once it's saved" with test_tabs {
+  play(() => {
+    case = estimated_hearing()
+    (ours, theirs) = (case.open(case.ravi, "estimates"), case.open(case.clara, "estimates"))
+    expect ours.value("Longest for Ana") == "120" and ours.count(css("main input")) == 6
+    ours.type("Longest for Ana", "180")
+    moved: List<Text> = ["Mon 8 Mar, 10:00", "Mon 8 Mar, 14:30", "Tue 9 Mar, 10:00"]
+    expect ours.texts(css(".latest")) == moved and ours.is_visible("30m left")
+    wait(15s)
+    expect theirs.texts(css(".latest"))
+      == ["Mon 8 Mar, 10:00", "Mon 8 Mar, 12:30", "Mon 8 Mar, 15:00"]
+
+    ours.set_network(:lost_reply(1))
+    ours.click("Save estimates")
+    expect becomes_true(45s, () => ours.is_visible("Your estimates are saved."))
+    expect becomes_true(15s, () => theirs.texts(css(".latest")) == moved)
+    expect theirs.is_visible("60–180 min")
+  })
+}
+
+test "a team that's over its allowance keeps its typing, and can move time or discard it"
+    with test_tabs {
+  play(() => {
+    case = estimated_hearing()
+    tab = case.open(case.clara, "estimates")
+    tab.type("Longest for Ana", "110")
+    tab.click("Save estimates")
+    expect tab.has_text(css("form"), "10m more than your allowance") and tab.is_visible("10m over")
+
+    if each(true, false) {
+      tab.type("Longest for Cho", "130")
+      tab.click("Save estimates")
+      expect longest_total(case) == 300
+    } else {
+      tab.click("Discard")
+      expect tab.value("Longest for Ana") == "30" and tab.is_visible("1h 10m left")
+    }
+  })
+}
+
+test "typing stays with its witness while the order changes and a colleague saves" with test_tabs {
+  play(() => {
+    case = estimated_hearing()
+    tab = case.open(case.clara, "estimates")
+    tab.type("Longest for Ana", "35")
+    case.mei.send(Server.witnesses.move(case.id, case.witness("Ana").id, none))
+    case.estimate(:claimant, "Ben", 15, 61)
+    expect becomes_true(15s, () => tab.value("Longest for Ben") == "61")
+
+    // The first press is stopped, to point out what the colleague changed.
+    for _ in 0..2 { tab.click("Save estimates") }
+    expect case.clara.send(Server.estimates.my_sheet(case.id)).map(line => line.longest)
+      == [35, 61, 140]
+  })
+}
+
+test "a team can't set the allowances" with test_tabs {
+  play(() => {
+    case = estimated_hearing()
+    expect not case.open(case.clara, "estimates").is_visible("Set allowances")
+    raising = Server.estimates.set_allowances(case.id, Edit.of(allowances(5, 5), allowances(9, 5)))
+    expect case.clara.send(raising) fails e and e.kind is :forbidden
   })
 }

@@ -8,6 +8,7 @@ import ./estimates
 import ./hearings
 import ./participants
 import ./people
+import ./plans
 import ./record
 import ./reset
 import ./state { database }
@@ -28,6 +29,7 @@ pub fn add(edit router: backend.Router) {
   hearings.add_routes(edit router)
   participants.add_routes(edit router)
   people.add_routes(edit router)
+  plans.add_routes(edit router)
   record.add_routes(edit router)
   reset.add_routes(edit router)
   witnesses.add_routes(edit router)

@@ -5,6 +5,7 @@ import site
 import ./layout { Layout }
 import ./account_screen
 import ./days_screen
+import ./estimates_screen
 import ./home_screen
 import ./participants_screen
 import ./people_screen

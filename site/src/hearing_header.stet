@@ -3,6 +3,7 @@ import ../../src/hearings { Summary }
 
 // A section's name is the last part of its address.
 pub table Section | label: Str {
+  estimates       | "Estimates"
   witnesses       | "Witness order"
   days            | "Sitting hours"
   participants    | "Participants"

@@ -1,0 +1,75 @@
+// How much of its time each side has estimated, and the secretary's form for setting that time.
+import editing { Draft }
+import ../../share/hearing { Allowance }
+import ../../share/parties { BySide, Side }
+import ../../share/plan { Plan }
+import ../../share/wording
+import ../../src/estimates
+import ./layout { Field, FormButtons, FormDialog }
+
+pub view AllowanceMeters(plan: Plan) {
+  <div class="pairs">
+    for side in Side.all { <AllowanceMeter plan={plan} side={side}/> }
+  </div>
+}
+
+view AllowanceMeter(plan: Plan, side: Side) {
+  live allowed = plan.hearing.allowances.get(side).in_minutes()
+  live used = plan.hearing.longest_total(plan.estimates.get(side))
+  live missing = plan.hearing.witnesses.count(witness => plan.estimate(side, witness) is none)
+
+  <div class="card allowance {side.name}" class.over={@used > @allowed}>
+    <h3 class="side-name">{side.label}</h3>
+    <strong>{time_left(plan, side)}</strong>
+    <div class="gauge"><div style.width="{min(100, @used * 100 / max(@allowed, 1))}%"></div></div>
+    <small>"Longest estimates: {wording.duration(@used)} of {wording.duration(@allowed)}"</small>
+    if @missing > 0 { <small>"{@missing} still to enter"</small> }
+  </div>
+}
+
+pub fn time_left(plan: Plan, side: Side) -> Text {
+  allowed = plan.hearing.allowances.get(side).in_minutes()
+  left = allowed - plan.hearing.longest_total(plan.estimates.get(side))
+  if allowed == 0 { return "No allowance yet" }
+  if left < 0 { "{wording.duration(-left)} over" } else { "{wording.duration(left)} left" }
+}
+
+pub view AllowanceEditor(id: Text, saved: BySide<Allowance>, sitting_minutes: Int, on.close) {
+  var draft = Draft.of(saved)
+
+  <FormDialog title="Each side's total time" on.close={on.close()}>
+    <form
+      edits={edit @draft}
+      key={id}
+      on.submit={
+        await Server.estimates.set_allowances(id, form)
+        on.close()
+      }
+    >
+      <p class="muted">"The tribunal sits for {wording.duration(sitting_minutes)} in all."</p>
+      <AllowanceFields side={:claimant} allowance={edit @draft.claimant}/>
+      <AllowanceFields side={:respondent} allowance={edit @draft.respondent}/>
+      if @draft.value() is some(typed) {
+        excess = typed.claimant.in_minutes() + typed.respondent.in_minutes() - sitting_minutes
+        if excess > 0 {
+          <p class="alert warning">
+            "Together, that's {wording.duration(excess)} more than the tribunal sits."
+          </p>
+        }
+      }
+      <FormButtons accept="Save" on.cancel={on.close()}/>
+    </form>
+  </FormDialog>
+}
+
+view AllowanceFields(side: Side, edit allowance: Draft<Allowance>) {
+  <div class="field-row">
+    <Field label="{side.label}'s hours" inputmode="numeric" value={edit @allowance.hours} required/>
+    <Field
+      label="{side.label}'s minutes"
+      inputmode="numeric"
+      value={edit @allowance.minutes}
+      required
+    />
+  </div>
+}
