@@ -44,3 +44,4 @@ Each person has one role in a hearing, and may have another in a different heari
 - A witness is called as soon as the last has finished, however little of the session is left. If none is left, they're called at the start of the next.
 - A witness flies home after their last available day, or at a time on that day if their side gives one. With no days given, they're shown as awaiting them.
 - A witness is also flagged if they could have to leave part-heard, could be needed on an earlier day when they're away, or might not be reached or finish before the last sitting ends.
+- A sitting day that's added later counts as unavailable for every witness, until their side ticks it.

@@ -1,5 +1,6 @@
 // Everything about a hearing that its secretary decides.
 import json { Json }
+import time
 import ./estimate { Estimates }
 import ./parties { BySide, Side }
 import ./sitting_days { SittingDays }
@@ -47,6 +48,8 @@ pub data Hearing {
 
 // Every participant is sent all of it, so nothing that's one side's secret belongs in it.
 pub Hearing is Json
+
+pub fn Hearing.dates(self) -> List<time.Date> { @days.map(day => day.date) }
 
 // An estimate for a witness who has been taken off the list no longer counts.
 pub fn Hearing.longest_total(self, estimates: Estimates) -> Int {

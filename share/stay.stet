@@ -1,4 +1,5 @@
 // When a witness can be at the hearing, as their own side tells it.
+import json { Json }
 import time
 import ./calendar { LocalTime }
 import ./hearing { Remark }
@@ -9,6 +10,8 @@ pub type AvailableDays = List<time.Date> where it.size <= 2 * max_days, "That's 
 
 // A witness flies home after the last of their `days`, or at `leaves_at` on that day.
 pub data Stay { days: AvailableDays = [], leaves_at: ClockTime? = none, note: Remark = "" }
+
+pub Stay is Json
 
 pub fn Stay.is_given(self) -> Bool { not @days.is_empty() }
 

@@ -4,6 +4,7 @@ import time
 import ./calendar { LocalTime }
 import ./estimate { Estimate }
 import ./sitting_days { Session, minute_of_day }
+import ./stay { Stay }
 
 const weekdays: [Str] = ["Mon", "Tue", "Wed", "Thu", "Fri", "Sat", "Sun"]
 
@@ -58,4 +59,10 @@ pub fn range(given: Estimate) -> Text {
   } else {
     "{given.shortest}–{given.longest} min"
   }
+}
+
+pub fn availability(given: Stay) -> Text {
+  if not given.is_given() { return "No days given" }
+  leaves = given.leaves_at else return days(given.days)
+  "{days(given.days)}, leaving by {clock(minute_of_day(leaves))}"
 }

@@ -31,7 +31,7 @@
 .sessions { --gap: 0.5rem }
 .sessions input { flex: 1; width: 0 }
 .sessions .field-error { flex-basis: 100%; order: 1 }
-.sessions .link { width: fit-content }
+form .link { width: fit-content }
 .ordinal { color: var(--muted-foreground); font-family: var(--font-heading); font-variant-numeric: lining-nums tabular-nums }
 .days .ordinal { min-width: 3.5rem }
 .form-dialog > h2 { margin-bottom: 1rem }
@@ -59,6 +59,20 @@
 .minutes input ~ input { grid-column: 3 }
 .minutes .field-error { grid-area: 2 / 1 / auto / -1; white-space: normal }
 
+.list > .stay { display: grid; grid-template-columns: 17rem minmax(0, 1fr) auto; gap: 0.75rem 1.5rem }
+.stay > div { display: grid; gap: 0.4rem; justify-items: start }
+.day-strip { display: flex; flex-wrap: wrap; gap: 3px }
+.day-strip > span { width: 3.6rem; padding-block: 0.35rem; border-radius: 4px; font-size: 0.8rem; text-align: center }
+.mark-needed { background: var(--side, var(--primary-text)); color: var(--background); font-weight: 600 }
+.mark-clash { background: var(--destructive); color: var(--background); font-weight: 600; text-decoration: line-through }
+.mark-spare { background: color-mix(in srgb, var(--side, var(--primary-text)) 18%, transparent) }
+.mark-off { outline: 1px dashed var(--input); outline-offset: -1px; color: var(--muted-foreground) }
+.day-choices { display: grid; grid-template-columns: repeat(auto-fill, minmax(8.5rem, 1fr)); gap: 0.5rem }
+
+.key { display: flex; flex-wrap: wrap; gap: 0.25rem 1rem; color: var(--muted-foreground); font-size: 0.8rem }
+.key span { display: flex; gap: 0.4rem; align-items: center }
+.key i { width: 1.1rem; height: 0.75rem; border-radius: 3px }
+
 .cards { display: grid; gap: 1rem; grid-template-columns: repeat(auto-fill, minmax(min(21rem, 100%), 1fr)); padding: 0; list-style: none }
 .cards > li { position: relative; --gap: 0.5rem }
 .cards > li:hover { border-color: var(--primary) }
@@ -70,6 +84,10 @@
 .welcome > :first-child { max-width: 28rem; font-size: 1.1rem }
 .welcome h1 { font-size: 2.6rem; line-height: 1.1 }
 .welcome svg { width: 3rem; height: 3rem; color: var(--primary-text) }
+
+@media screen and (max-width: 48rem) {
+  .list > .stay { grid-template-columns: minmax(0, 1fr) }
+}
 
 @media print { .screen-only { display: none } }
 

@@ -4,10 +4,12 @@ import calls
 import server/backend { User }
 import server/private_rows { Private, Reader }
 import ../share/estimate { Estimates }
-import ../share/hearing { Hearing }
+import ../share/hearing { Hearing, Witness }
 import ../share/parties { BySide, Side }
 import ../share/plan { Plan }
+import ../share/stay { Stay }
 import ./state { Seat, State }
+import ./witnesses
 
 // Someone who has a seat in a hearing. Only `viewer` makes one, and it opens that hearing's rows
 // alone.
@@ -43,6 +45,12 @@ pub fn team(db: State, user: User, hearing_id: Str, side: Side) -> Viewer {
   found
 }
 
+// Returns a witness, if the user is on the team that calls them.
+pub fn own_witness(db: State, user: User, hearing_id: Str, witness_id: Str) -> (Viewer, Witness) {
+  witness = witnesses.find(viewer(db, user, hearing_id).hearing(db), witness_id)
+  (team(db, user, hearing_id, witness.side), witness)
+}
+
 pub fn address_of(db: State, user: User) -> Text {
   db.addresses.get(user.id) else panic("an address is saved with each account")
 }
@@ -64,9 +72,15 @@ pub fn Viewer.estimates(self, db: State, side: Side) -> Estimates {
   @open(db.estimates.get((@hearing_id, side.name)) else return Estimates())
 }
 
+pub fn Viewer.stay(self, db: State, witness: Witness) -> Stay {
+  @open(db.stays.get(state.witness_key(@hearing_id, witness)) else return Stay {})
+}
+
 pub fn Viewer.plan(self, db: State) -> Plan {
+  listed = @hearing(db)
   Plan {
-    hearing: @hearing(db),
+    stays: Map.of(listed.witnesses, witness => (witness.id, @stay(db, witness))),
+    hearing: listed,
     estimates: BySide {
       claimant: @estimates(db, :claimant),
       respondent: @estimates(db, :respondent),

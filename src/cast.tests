@@ -7,12 +7,14 @@ import ../share/estimate { Minutes }
 import ../share/hearing { Allowance, Details, Profile, Witness }
 import ../share/parties { BySide, Capacity, Side }
 import ../share/samples { march }
+import ../share/stay { Stay }
 import ./account { joined }
 import ./days { weekdays }
 import ./estimates { SheetLine }
 import ./hearings
 import ./participants { Participant }
 import ./plans
+import ./stays
 import ./witnesses
 
 pub const details = Details { claimant: "Meridian", respondent: "Halden", reference: "", venue: "" }
@@ -109,4 +111,11 @@ pub fn Cast.estimating(
 
 pub fn Cast.estimate(self, side: Side, name: Str, shortest: Minutes?, longest: Minutes?) {
   _ = @team(side).send(@estimating(side, name, shortest, longest))
+}
+
+pub fn Cast.make_available(self, name: Str, days_of_march: [Int]) {
+  witness = @witness(name)
+  former = @mei.send(Server.plans.get(@id)).stay(witness)
+  change = Edit.of(former, Stay { days: days_of_march.map(march) })
+  _ = @team(witness.side).send(Server.stays.save(@id, witness.id, change))
 }

@@ -57,7 +57,7 @@ export mutation save(
 fn read_sheet(listed: Hearing, lines: [SheetLine]) -> Estimates {
   var entered = Estimates()
   for line in lines {
-    name = listed.witnesses[witnesses.position_of(listed, line.witness_id)].profile.name
+    name = witnesses.find(listed, line.witness_id).profile.name
     if line.shortest is none and line.longest is none { continue }
     (some(shortest), some(longest)) = (line.shortest, line.longest)
       else fail calls.invalid("Give both a shortest and a longest estimate for {name}.")

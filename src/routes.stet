@@ -12,6 +12,7 @@ import ./plans
 import ./record
 import ./reset
 import ./state { database }
+import ./stays
 import ./witnesses
 
 // To keep one user from filling the server, add `calls_per_tenant` (`stet doc OVERLOAD`).
@@ -32,6 +33,7 @@ pub fn add(edit router: backend.Router) {
   plans.add_routes(edit router)
   record.add_routes(edit router)
   reset.add_routes(edit router)
+  stays.add_routes(edit router)
   witnesses.add_routes(edit router)
   backend.add_sign_out(edit router, database)
   router.background(() => account_mail.send_codes(database))

@@ -5,8 +5,9 @@ import server/private_rows { Private, Reader }
 import server/saved_state
 import server/store
 import ../share/estimate { Estimates }
-import ../share/hearing { Hearing, Name }
+import ../share/hearing { Hearing, Name, Witness }
 import ../share/parties { Capacity, Side }
+import ../share/stay { Stay }
 import ./roles { Role }
 
 pub type UserName = Name
@@ -23,6 +24,13 @@ pub SeatIndexes is store.Indexes<(Text, Text), Seat> {
 // One line of the record. It keeps a copy of its author's seat, which may later be taken away.
 pub data Entry { at: Moment, seat: Seat, text: Text }
 
+// The hearing, the name of the witness's side, and their id.
+pub type WitnessKey = (Text, Text, Text)
+
+pub fn witness_key(hearing_id: Str, witness: Witness) -> WitnessKey {
+  (hearing_id, witness.side.name, witness.id)
+}
+
 // The owner of each private row is its hearing.
 pub type State {
   pub names: store.Table<Text, UserName> = store.Table(),             // by user id
@@ -34,6 +42,8 @@ pub type State {
 
   // By hearing and the side's name.
   pub estimates: store.Table<(Text, Text), Private<Estimates>> = store.Table(),
+
+  pub stays: store.Table<WitnessKey, Private<Stay>> = store.Table(),
 
   // By hearing and number, which counts from 1.
   pub record: store.Table<(Text, Int), Private<Entry>> = store.Table(),
@@ -67,7 +77,7 @@ pub State is saved_state.Stored {
   // This runs after every change, and nothing is saved if a rule is broken. Each `proved require`
   // also shows that no mutation can break that rule. state.tests breaks them all on purpose.
   fn rules(before: State, after: State, edit tx: saved_state.Tx) {
-    State { names, addresses, hearings, seats, estimates, record } = after
+    State { names, addresses, hearings, seats, estimates, stays, record } = after
 
     only_own_name = names.all_changes(before.names, (member_id, _, _) => member_id == tx.user_id)
     tx.guard_rule(
@@ -101,12 +111,21 @@ pub State is saved_state.Stored {
     kept_estimates = tx.keeps_rule("only a side can change its estimates", only_own_estimates)
     proved require kept_estimates
 
+    only_own_stays = stays.all_changes(before.stays, (key, _, row) => {
+      before.acts_for(tx.user_id, key.0, key.1)
+        or (row is none and not after.lists(private_rows.read_as(key.0), key.2))
+    })
+
+    kept_stays = tx.keeps_rule("only a witness's own side can give their days", only_own_stays)
+    proved require kept_stays
+
     is_recorded = hearings.all_changes(
       before.hearings,
       (id, _, _) => after.has_recorded(before, id),
     )
       and seats.all_changes(before.seats, (key, _, _) => after.has_recorded(before, key.0))
       and estimates.all_changes(before.estimates, (key, _, _) => after.has_recorded(before, key.0))
+      and stays.all_changes(before.stays, (key, _, _) => after.has_recorded(before, key.0))
     kept_recorded = tx.keeps_rule("every change to a hearing is recorded", is_recorded)
     proved require kept_recorded
 
@@ -142,6 +161,11 @@ fn State.is_within_allowance(self, reader: Reader, side: Side) -> Bool {
   stored_hearing.read(reader) is some(listed)
     and stored_estimates.read(reader) is some(entered)
     and listed.allows(side, entered)
+}
+
+fn State.lists(self, reader: Reader, witness_id: Str) -> Bool {
+  stored = @hearings.get(reader.owner) else return false
+  stored.read(reader) is some(listed) and listed.witnesses.any(witness => witness.id == witness_id)
 }
 
 fn State.acts_for(self, user_id: Str, hearing_id: Str, side_name: Str) -> Bool {

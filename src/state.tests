@@ -30,6 +30,7 @@ fn sample_state() -> State {
 
   sample.addresses.insert("stranger", "stranger@example.com")
   seat(edit sample, "2", "stranger", :secretary)
+  sample.stays.insert(("1", "claimant", "ana"), Private("1", Stay {}))
   sample.record.insert(("1", 1), entry("Opened the hearing."))
   sample
 }
@@ -107,4 +108,10 @@ test "only a side can change its estimates" (side: Side) {
 test "a side's longest estimates fit its allowance" (side: Side) {
   expect who_may(db => db.estimates.put(("1", side.name), estimating(61))).is_empty()
   expect who_may(db => db.hearings.put("1", Private("1", allowing(1)))).is_empty()
+}
+
+test "only a witness's own side can give their days" {
+  key: WitnessKey = ("1", "claimant", "ana")
+  expect who_may(db => db.stays.put(key, Private("1", Stay { note: "SQ608" }))) == ["claimant_team"]
+  expect who_may(db => db.stays.remove(key)) == ["claimant_team"]
 }

@@ -83,13 +83,18 @@ export mutation move(
 export mutation remove(user: User, edit db: State, edit tx: Tx, id: Text, seen: Seen<Witness>) {
   secretary = access.secretary(db, user, id)
   var changed = secretary.hearing(db)
-  at = position_of(changed, seen.value.id)
-  witness = changed.witnesses.remove(at)
+  witness = find(changed, seen.value.id)
   seen.check_unchanged(witness)
+  changed.witnesses.retain(other => other.id != witness.id)
+  db.stays.remove(state.witness_key(id, witness))
   hearings.save(edit db, tx, secretary, changed, "Took {witness.profile.name} off the list.")
 }
 
-pub fn position_of(saved: Hearing, witness_id: Str) -> Int {
+pub fn find(saved: Hearing, witness_id: Str) -> Witness {
+  saved.witnesses[position_of(saved, witness_id)]
+}
+
+fn position_of(saved: Hearing, witness_id: Str) -> Int {
   saved.witnesses.find_where(witness => witness.id == witness_id)
     else fail calls.invalid("That witness has been taken off the list.")
 }

@@ -4,6 +4,7 @@ import calls { CallError }
 import site
 import ./layout { Layout }
 import ./account_screen
+import ./availability_screen
 import ./days_screen
 import ./estimates_screen
 import ./home_screen

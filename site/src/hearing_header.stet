@@ -4,6 +4,7 @@ import ../../src/hearings { Summary }
 // A section's name is the last part of its address.
 pub table Section | label: Str {
   estimates       | "Estimates"
+  availability    | "Availability"
   witnesses       | "Witness order"
   days            | "Sitting hours"
   participants    | "Participants"

@@ -1,0 +1,76 @@
+// Each witness's days, beside the days on which they could be needed. A team edits its own
+// witnesses'.
+import ../../share/parties { Side }
+import ../../share/plan { Plan }
+import ../../share/timetable { Appearance }
+import ../../share/wording
+import ../../src/hearings
+import ../../src/plans
+import ./day_strip { DayStrip, DayStripKey }
+import ./hearing_header { HearingHeader }
+import ./layout { Shell }
+import ./stay_form { StayEditor }
+import ./witness_parts { StatusBadge, WitnessName }
+
+view AvailabilityScreen(id: Text) at "/hearings/{id}/availability" in Shell {
+  live summary = await Server.hearings.summary(id)
+  live saved = await Server.plans.get(id)
+  live appearances = timetable.appearances(@saved)
+  live own_side = @summary.capacity.side()
+
+  <HearingHeader summary={@summary} current={:availability}/>
+  <header>
+    <hgroup>
+      <h2>"Availability"</h2>
+      <p>"Each side says when its own witnesses can attend."</p>
+    </hgroup>
+    <DayStripKey/>
+  </header>
+  for side in Side.all.sorted_by(it => it != @own_side) {
+    called = @appearances.filter(it => it.witness.side == side)
+    <div class="stack {side.name}">
+      <h3 class="side-name">
+        if side == @own_side { "Your witnesses" } else { "{side.label}'s witnesses" }
+      </h3>
+      if called.is_empty() { <p class="muted">"The secretary hasn't listed any yet."</p> }
+      <ul class="list">
+        for appearance in called key appearance.witness.id {
+          <StayRow id={id} saved={@saved} appearance={appearance} is_own={side == @own_side}/>
+        }
+      </ul>
+    </div>
+  }
+}
+
+view StayRow(id: Text, saved: Plan, appearance: Appearance, is_own: Bool) {
+  live name = appearance.witness.profile.name
+  var is_editing = false
+
+  <li class="stay">
+    <div>
+      <WitnessName witness={appearance.witness}/>
+      <StatusBadge status={appearance.status()}/>
+    </div>
+    <div>
+      <DayStrip
+        dates={saved.hearing.dates()}
+        stay={appearance.stay}
+        needed={appearance.days_needed}
+      />
+      <small class="stay-days">
+        {wording.availability(appearance.stay)}
+        if not appearance.stay.note.is_blank() { " · {appearance.stay.note}" }
+      </small>
+    </div>
+    if is_own {
+      <span class="row-buttons">
+        <button class="small" aria-label="Set days for {@name}" on.click={@is_editing = true}>
+          "Set days"
+        </button>
+      </span>
+    }
+    if @is_editing {
+      <StayEditor id={id} saved={saved} appearance={appearance} on.close={@is_editing = false}/>
+    }
+  </li>
+}

@@ -1,0 +1,38 @@
+// A team's word on when its own witnesses are available.
+import calls { Edit }
+import server/backend { Tx, User }
+import server/private_rows { Private }
+import ../share/stay { Stay }
+import ../share/wording
+import ./access
+import ./record
+import ./state { State }
+
+// allow(mass-assignment): Every part of a Stay is the team's to set.
+export mutation save(
+  user: User,
+  edit db: State,
+  edit tx: Tx,
+  id: Text,
+  witness_id: Text,
+  change: Edit<Stay>,
+) -> Stay {
+  (team, witness) = access.own_witness(db, user, id, witness_id)
+  former = team.stay(db, witness)
+  entered = change.over(former)
+  if entered.leaves_at is not none and not entered.is_given() {
+    fail calls.invalid("Tick the day on which they leave, or clear the time.")
+  }
+
+  if entered != former {
+    db.stays.put(state.witness_key(id, witness), Private(id, entered))
+    record.add(
+      edit db,
+      tx,
+      team,
+      "Set {witness.profile.name}'s days: {wording.availability(entered)}.",
+    )
+  }
+
+  entered
+}

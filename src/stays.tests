@@ -1,0 +1,86 @@
+import calls { Seen }
+import test_tabs { css }
+import server/scenarios
+import ../share/samples { clock_time, five_hours, march }
+import ../share/sitting_days { SittingDay }
+import ./cast { estimated_hearing }
+import ./days
+import ./main { play }
+
+with scenarios
+
+test "a team gives a witness's days, and each change moves their flag" with test_tabs {
+  play(() => {
+    case = estimated_hearing()
+    tab = case.open(case.ravi, "availability")
+    expect tab.texts(css(".witness strong")) == ["Cho", "Ana", "Ben"]
+    expect tab.texts(css(".stay .badge"))[0] == "Awaiting available days"
+
+    // Cho is called on Monday from 11:55 to 15:00, and may go on until 12:20 on Tuesday.
+    tab.click("Set days for Cho")
+    tab.click("Mon 8 Mar")
+    tab.click("Save")
+    expect tab.texts(css(".stay .badge"))[0] == "May have to leave part-heard"
+    expect tab.texts(css(".stay .mark-clash")) == ["Tue 9"]
+
+    tab.click("Set days for Cho")
+    tab.type("Has to leave by", "15:00")
+    tab.type("Note", "SQ608")
+    tab.click("Save")
+    expect tab.texts(css(".stay .badge"))[0] == "May be called after flying home"
+
+    tab.click("Set days for Cho")
+    tab.click("Tick every day")
+    tab.click("Save")
+    expect tab.texts(css(".stay .badge"))[0] == "Clear"
+    expect tab.texts(css(".stay-days"))[0] == "Mon 8 Mar to Tue 9 Mar, leaving by 15:00 · SQ608"
+    expect tab.texts(css(".stay .mark-needed")) == ["Mon 8", "Tue 9", "Mon 8", "Mon 8"]
+  })
+}
+
+test "only a witness's own side can give their days" with test_tabs {
+  play(() => {
+    case = estimated_hearing()
+    saving = Server.stays.save(
+      case.id,
+      case.witness("Ana").id,
+      Edit.of(Stay {}, Stay { days: [march(8)] }),
+    )
+    for other in [case.ravi, case.mei] {
+      expect not case.open(other, "availability").is_visible("Set days for Ana")
+      expect other.send(saving) fails e and e.message == "Only the claimant's team can do that."
+    }
+  })
+}
+
+test "a time of leaving needs a day, and a colleague's days aren't overwritten unseen" {
+  play(() => {
+    case = estimated_hearing()
+    ana = case.witness("Ana").id
+    only_a_time = Edit.of(Stay {}, Stay { leaves_at: clock_time("12:00") })
+    expect case.clara.send(Server.stays.save(case.id, ana, only_a_time)) fails e
+      and e.message == "Tick the day on which they leave, or clear the time."
+
+    case.make_available("Ana", [8])
+    expect case.clara.send(
+      Server.stays.save(case.id, ana, Edit.of(Stay {}, Stay { days: [march(9)] }))
+    ) fails e and e.code == "changed_elsewhere"
+  })
+}
+
+test "a day that's no longer a sitting day can still be unticked" with test_tabs {
+  play(() => {
+    case = estimated_hearing()
+    case.make_available("Ana", [8, 9])
+    case.mei.send(Server.days.remove(case.id, Seen.of(SittingDay {
+      date: march(9),
+      sessions: five_hours(),
+    })))
+
+    tab = case.open(case.clara, "availability")
+    tab.click("Set days for Ana")
+    tab.click("Tue 9 Mar (not sitting)")
+    tab.click("Save")
+    expect tab.texts(css(".stay-days"))[0] == "Mon 8 Mar"
+  })
+}
