@@ -27,3 +27,8 @@ pub table Capacity.side(self) -> Side? {
   :respondent_team => :respondent
   _                => none
 }
+
+pub table Side.team(self) -> Capacity {
+  :claimant   => :claimant_team
+  :respondent => :respondent_team
+}

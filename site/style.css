@@ -59,6 +59,11 @@ form .link { width: fit-content }
 .minutes input ~ input { grid-column: 3 }
 .minutes .field-error { grid-area: 2 / 1 / auto / -1; white-space: normal }
 
+.to-do { --gap: 0.5rem }
+.flags { padding-block: 0.25rem; border-inline-start: 3px solid var(--destructive) }
+.flags > li > div { display: grid; flex: 1 1 22rem; gap: 0.25rem }
+.flags .reason { color: var(--muted-foreground) }
+
 .list > .stay { display: grid; grid-template-columns: 17rem minmax(0, 1fr) auto; gap: 0.75rem 1.5rem }
 .stay > div { display: grid; gap: 0.4rem; justify-items: start }
 .day-strip { display: flex; flex-wrap: wrap; gap: 3px }

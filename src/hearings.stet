@@ -10,8 +10,14 @@ import ./access { Viewer }
 import ./record
 import ./state { Seat, State }
 
-// `capacity` and `address` are the user's own.
-pub data Summary { key id: Text, details: Details, capacity: Capacity, address: Text }
+// `capacity` and `address` are the user's own, and `seated` has everyone's capacities.
+pub data Summary {
+  key id: Text,
+  details: Details,
+  capacity: Capacity,
+  address: Text,
+  seated: List<Capacity>,
+}
 
 export query mine(user: User, db: State) -> List<Summary> {
   access.hearing_ids(db, user).map(id => summary(user, db, id))
@@ -24,6 +30,7 @@ export query summary(user: User, db: State, id: Text) -> Summary {
     details: viewer.hearing(db).details,
     capacity: viewer.seat.capacity,
     address: access.address_of(db, user),
+    seated: viewer.seats(db).map(((_, seat)) => seat.capacity),
   }
 }
 

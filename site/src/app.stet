@@ -12,6 +12,7 @@ import ./participants_screen
 import ./people_screen
 import ./record_screen
 import ./reset_screens
+import ./timetable_screen
 import ./welcome { Welcome }
 import ./witnesses_screen
 

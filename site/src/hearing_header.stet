@@ -3,6 +3,7 @@ import ../../src/hearings { Summary }
 
 // A section's name is the last part of its address.
 pub table Section | label: Str {
+  timetable       | "Timetable"
   estimates       | "Estimates"
   availability    | "Availability"
   witnesses       | "Witness order"

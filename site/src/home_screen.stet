@@ -31,7 +31,7 @@ view HomeScreen() at "/" in Shell {
 
 view HearingCard(summary: Summary) {
   <li class="card stack">
-    <h2><a href="/hearings/{summary.id}/participants">{summary.details.title()}</a></h2>
+    <h2><a href="/hearings/{summary.id}/timetable">{summary.details.title()}</a></h2>
     <p class="muted">{summary.details.subtitle()}</p>
     <span class="badge {summary.capacity.name}">{summary.capacity.label}</span>
   </li>
@@ -46,7 +46,7 @@ view NewHearing(on.close) {
       key={1}
       on.submit={
         id = await Server.hearings.open(form)
-        router.push("/hearings/{id}/participants")
+        router.push("/hearings/{id}/timetable")
       }
     >
       <p class="muted">"You'll be its secretary. Only the people that you add can see it."</p>

@@ -6,7 +6,6 @@ import ../../share/timetable { Appearance }
 import ../../share/wording
 import ../../src/stays
 import ./layout { Field, FormButtons, FormDialog }
-import ./witness_parts { CallTime }
 
 pub view StayEditor(id: Text, saved: Plan, appearance: Appearance, on.close) {
   var draft = Draft.of(appearance.stay)

@@ -14,21 +14,21 @@ pub fn drawn_column(field: Str, label: Str) -> Column {
   data_table.column(field, label, has_data: false)
 }
 
-// `cell` draws the screen's own `columns`. There's no sorting, since the order is the timetable's.
+// `cell` draws the screen's own `columns`, which go before the window, and `later_columns`. There's
+// no sorting, since the order is the timetable's.
 pub view WitnessTable(
   appearances: List<Appearance>,
   columns: List<Column>,
+  later_columns: List<Column> = [],
   label: Str,
   cell: view(Appearance, Text),
 ) {
   live rows = appearances.map(it => Row { id: it.witness.id, name: it.witness.profile.name })
   live all_columns = [data_table.column("name", "Witness", sortable: false, cell_class: "wrap")]
     + columns
-    + [
-      drawn_column("earliest", "Earliest call"),
-      drawn_column("latest", "Latest call"),
-      drawn_column("status", "Status"),
-    ]
+    + [drawn_column("earliest", "Earliest call"), drawn_column("latest", "Latest call")]
+    + later_columns
+    + [drawn_column("status", "Status")]
   live table = data_table.table(@rows, row => row.id, @all_columns, data_table.Query {
     page_size: hearing.max_witnesses,
   })

@@ -1,0 +1,58 @@
+// The witnesses who are flagged, and why.
+import ../../share/calendar { LocalTime }
+import ../../share/flags { Flag }
+import ../../share/sitting_days { minute_of_day }
+import ../../share/stay { Stay }
+import ../../share/timetable { Appearance }
+import ../../share/wording
+import ./witness_parts { StatusBadge }
+
+pub view FlagList(appearances: List<Appearance>) {
+  flagged = appearances.filter(it => not it.flags.is_empty())
+
+  if flagged.is_empty() { return }
+  <ul class="card list flags" aria-label="Flagged witnesses">
+    for appearance in flagged key appearance.witness.id {
+      <li>
+        <div>
+          <div class="row">
+            <strong>{appearance.witness.profile.name}</strong>
+            <StatusBadge status={appearance.status()}/>
+          </div>
+          <p class="reason">{reasons(appearance)}</p>
+        </div>
+      </li>
+    }
+  </ul>
+}
+
+pub fn reasons(appearance: Appearance) -> Text {
+  appearance.flags.map(flag => reason(appearance, flag)).join(" ")
+}
+
+fn reason(appearance: Appearance, flag: Flag) -> Text {
+  leaves = leaving(appearance.stay)
+  match flag {
+    :called_after_leaving =>
+      "{leaves}, but can't be called until {time_or_end(appearance.earliest)}."
+    :may_have_left => "{leaves}, but might not be called until {time_or_end(appearance.latest)}."
+    :may_leave_part_heard =>
+      "{leaves}, but might not be released until {time_or_end(appearance.released_by)}."
+    :may_be_away => {
+      away = appearance.days_needed.filter(date => appearance.stay.is_away(date))
+      "Could be needed on {wording.days(away)}, but isn't available then."
+    }
+    :may_not_be_reached => "The last sitting could end before they're called."
+    :may_not_finish => "The last sitting could end before their evidence does."
+  }
+}
+
+fn leaving(stay: Stay) -> Text {
+  date = stay.days.max() else return ""
+  leaves = stay.leaves_at else return "Leaves after {wording.day(date)}"
+  "Leaves on {wording.day(date)} at {wording.clock(minute_of_day(leaves))}"
+}
+
+fn time_or_end(at: LocalTime?) -> Text {
+  at.map(wording.day_and_time) else "after the last sitting"
+}

@@ -1,0 +1,91 @@
+// A hearing's main screen, which has every witness's window and whatever needs attention.
+import icons { Icon }
+import ../../share/calendar { Calendar }
+import ../../share/plan { Plan }
+import ../../share/timetable { Appearance }
+import ../../share/wording
+import ../../src/hearings
+import ../../src/plans
+import ./flag_list { FlagList }
+import ./hearing_header { HearingHeader }
+import ./layout { Shell }
+import ./to_do { ToDoList }
+import ./witness_parts { CallTime }
+import ./witness_table { WitnessTable, drawn_column }
+
+view TimetableScreen(id: Text) at "/hearings/{id}/timetable" in Shell {
+  live summary = await Server.hearings.summary(id)
+  live saved = await Server.plans.get(id)
+  live appearances = timetable.appearances(@saved)
+
+  <HearingHeader summary={@summary} current={:timetable}/>
+  if not @appearances.is_empty() { <Totals plan={@saved} appearances={@appearances}/> }
+  <ToDoList summary={@summary} plan={@saved}/>
+  <FlagList appearances={@appearances}/>
+  <header>
+    <hgroup>
+      <h2>"Windows"</h2>
+      <p>"The earliest and latest that each witness could be called, in Singapore time."</p>
+    </hgroup>
+    <button class="ghost screen-only" on.click={Window.print()}>
+      <Icon name={icons.printer}/>"Print"
+    </button>
+  </header>
+  <WindowTable plan={@saved} appearances={@appearances}/>
+}
+
+view Totals(plan: Plan, appearances: List<Appearance>) {
+  live sitting = Calendar(plan.hearing.days).minutes
+  live shortest = plan.hearing.witnesses.sum(witness => plan.shortest(witness))
+  live longest = plan.hearing.witnesses.sum(witness => plan.longest(witness))
+  live flagged = appearances.count(it => it.status() is :flagged(_))
+
+  <dl class="stats">
+    <div>
+      <dt>"Sitting time"</dt>
+      <dd>{wording.duration(@sitting)}</dd>
+      <dd>"over {plan.hearing.days.size.with_noun("day", "days")}"</dd>
+    </div>
+    <div>
+      <dt>"At the shortest estimates"</dt>
+      <dd>{wording.duration(@shortest)}</dd>
+      <Margin minutes={@sitting - @shortest}/>
+    </div>
+    <div>
+      <dt>"At the longest estimates"</dt>
+      <dd>{wording.duration(@longest)}</dd>
+      <Margin minutes={@sitting - @longest}/>
+    </div>
+    <div>
+      <dt>"Witnesses clear"</dt>
+      <dd>"{appearances.count(it => it.status() is :clear)} of {appearances.size}"</dd>
+      <dd class.danger={@flagged > 0}>"{@flagged} flagged"</dd>
+    </div>
+  </dl>
+}
+
+view Margin(minutes: Int) {
+  if minutes < 0 {
+    <dd class="danger">"{wording.duration(-minutes)} too long"</dd>
+  } else {
+    <dd>"{wording.duration(minutes)} to spare"</dd>
+  }
+}
+
+view WindowTable(plan: Plan, appearances: List<Appearance>) {
+  <WitnessTable
+    appearances={appearances}
+    columns={[drawn_column("length", "Questioning")]}
+    later_columns={[drawn_column("released", "Released by")]}
+    label="Windows"
+  >
+    view cell(appearance, field) {
+      if field == "released" {
+        <CallTime at={appearance.released_by} class="released"/>
+      } else {
+        (shortest, longest) = (plan.shortest(appearance.witness), plan.longest(appearance.witness))
+        <span class="length">"{wording.duration(shortest)} to {wording.duration(longest)}"</span>
+      }
+    }
+  </WitnessTable>
+}

@@ -1,0 +1,93 @@
+// These read back the timetable screen. cast.tests has the estimates that the answers come from.
+import test_tabs { css }
+import server/scenarios { becomes_true, kill, start }
+import ./account { joined }
+import ./cast { details, estimated_hearing }
+import ./hearings
+import ./main { play }
+
+with scenarios
+
+test "the timetable has each witness's window, and still does after a restart" with test_tabs {
+  play(() => {
+    case = estimated_hearing()
+    case.make_available("Ana", [8])
+    case.make_available("Cho", [8])
+    kill()
+    start([])
+
+    tab = case.open(case.clara, "timetable")
+    expect tab.texts(css(".length")) == ["1h 10m to 2h 30m", "45m to 1h 30m", "1h 40m to 3h 20m"]
+    expect tab.texts(css(".earliest"))
+      == ["Mon 8 Mar, 10:00", "Mon 8 Mar, 11:10", "Mon 8 Mar, 11:55"]
+    expect tab.texts(css(".latest")) == ["Mon 8 Mar, 10:00", "Mon 8 Mar, 12:30", "Mon 8 Mar, 15:00"]
+    expect tab.texts(css(".released"))
+      == ["Mon 8 Mar, 12:30", "Mon 8 Mar, 15:00", "Tue 9 Mar, 12:20"]
+    expect tab.texts(css("td .badge"))
+      == ["Clear", "Awaiting available days", "May have to leave part-heard"]
+    expect tab.texts(css(".stats dd")) == [
+      "10h", "over 2 days", "3h 35m", "6h 25m to spare", "7h 20m", "2h 40m to spare", "1 of 3",
+      "1 flagged",
+    ]
+  })
+}
+
+test "one side's longer estimate flags the other's witness, on a screen that's already open"
+    with test_tabs {
+  play(() => {
+    case = estimated_hearing()
+    case.make_available("Ben", [8])
+    case.allow(5, 8)
+    tab = case.open(case.clara, "timetable")
+    expect tab.count(css(".flags")) == 0
+
+    case.estimate(:respondent, "Ana", 60, 285)
+    expect becomes_true(15s, () => tab.texts(css(".flags strong")) == ["Ben", "Cho"])
+    expect tab.texts(css(".flags .reason")) == [
+      "Leaves after Mon 8 Mar, but might not be called until Tue 9 Mar, 10:15.",
+      "The last sitting could end before their evidence does.",
+    ]
+    expect tab.is_visible("5m too long")
+  })
+}
+
+test "each flag gives the day or the time that's at stake" with test_tabs {
+  play(() => {
+    case = estimated_hearing()
+    case.make_available("Ana", [9])
+    case.make_available("Ben", [5])
+    case.make_available("Cho", [8])
+    expect case.open(case.mei, "timetable").texts(css(".flags .reason")) == [
+      "Could be needed on Mon 8 Mar, but isn't available then.",
+      "Leaves after Fri 5 Mar, but can't be called until Mon 8 Mar, 11:10.",
+      "Leaves after Mon 8 Mar, but might not be released until Tue 9 Mar, 12:20.",
+    ]
+  })
+}
+
+test "a new hearing tells its secretary what to do" with test_tabs {
+  play(() => {
+    mei = joined("mei")
+    tab = mei.open_tab("/hearings/{mei.send(Server.hearings.open(details))}/timetable")
+    expect tab.texts(css(".to-do a")) == [
+      "Set the sitting hours", "List the witnesses", "Give each side its allowance",
+      "Add the claimant's team", "Add the respondent's team",
+    ]
+  })
+}
+
+test "nobody is clear while an estimate before theirs is missing, and its team is named"
+    with test_tabs {
+  play(() => {
+    case = estimated_hearing()
+    for name in ["Ana", "Cho"] { case.make_available(name, [8, 9]) }
+    case.estimate(:respondent, "Ben", none, none)
+    tab = case.open(case.ravi, "timetable")
+    expect tab.texts(css("td .badge")) == ["Clear", "Awaiting available days", "Provisional"]
+    expect tab.texts(css(".to-do p")) == [
+      "Give available days for 1 of the claimant's witnesses",
+      "Enter the respondent's estimates for 1 witness",
+    ]
+    expect tab.count(css(".to-do a")) == 1
+  })
+}
