@@ -1,5 +1,5 @@
 // These read back the timetable screen. cast.tests has the estimates that the answers come from.
-import test_tabs { css }
+import test_tabs { BrowserTab, css }
 import server/scenarios { becomes_true, kill, start }
 import ./account { joined }
 import ./cast { details, estimated_hearing }
@@ -17,6 +17,7 @@ test "the timetable has each witness's window, and still does after a restart" w
     start([])
 
     tab = case.open(case.clara, "timetable")
+    tab.click("Table")
     expect tab.texts(css(".length")) == ["1h 10m to 2h 30m", "45m to 1h 30m", "1h 40m to 3h 20m"]
     expect tab.texts(css(".earliest"))
       == ["Mon 8 Mar, 10:00", "Mon 8 Mar, 11:10", "Mon 8 Mar, 11:55"]
@@ -83,11 +84,36 @@ test "nobody is clear while an estimate before theirs is missing, and its team i
     for name in ["Ana", "Cho"] { case.make_available(name, [8, 9]) }
     case.estimate(:respondent, "Ben", none, none)
     tab = case.open(case.ravi, "timetable")
+    tab.click("Table")
     expect tab.texts(css("td .badge")) == ["Clear", "Awaiting available days", "Provisional"]
     expect tab.texts(css(".to-do p")) == [
       "Give available days for 1 of the claimant's witnesses",
       "Enter the respondent's estimates for 1 witness",
     ]
     expect tab.count(css(".to-do a")) == 1
+  })
+}
+
+// Where one of Cho's bars starts and how wide it is.
+fn bar(tab: BrowserTab, kind: Str) -> Text? {
+  tab.attribute(css(".chart-row.respondent .{kind}"), "style")
+}
+
+test "the chart draws a window to scale, and marks the part for which its witness is away"
+    with test_tabs {
+  play(() => {
+    case = estimated_hearing()
+    case.estimate(:claimant, "Ana", 15, 30)
+    case.estimate(:claimant, "Cho", 80, 150)
+    case.make_available("Cho", [8])
+
+    // Of 600 minutes, Cho is called from 120 to 240, leaves at 300, and is released by 450.
+    tab = case.open(case.ravi, "timetable")
+    expect tab.texts(css(".day-name")) == ["Mon 8 Mar", "Tue 9 Mar"]
+    expect bar(tab, "called") == "left: 20%; width: 20%;"
+    expect bar(tab, "questioned") == "left: 20%; width: 55%;"
+    expect bar(tab, "absent") == "left: 50%; width: 50%;"
+    expect bar(tab, "clash") == "left: 50%; width: 25%;"
+    expect tab.is_visible("Mon 8 Mar, 12:00 – Mon 8 Mar, 15:00")
   })
 }

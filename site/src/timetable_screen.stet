@@ -1,11 +1,13 @@
 // A hearing's main screen, which has every witness's window and whatever needs attention.
 import icons { Icon }
+import widgets/tabs
 import ../../share/calendar { Calendar }
 import ../../share/plan { Plan }
 import ../../share/timetable { Appearance }
 import ../../share/wording
 import ../../src/hearings
 import ../../src/plans
+import ./chart { Chart }
 import ./flag_list { FlagList }
 import ./hearing_header { HearingHeader }
 import ./layout { Shell }
@@ -13,7 +15,15 @@ import ./to_do { ToDoList }
 import ./witness_parts { CallTime }
 import ./witness_table { WitnessTable, drawn_column }
 
-view TimetableScreen(id: Text) at "/hearings/{id}/timetable" in Shell {
+table Display | label: Str {
+  chart       | "Chart"
+  list        | "Table"
+}
+
+view TimetableScreen(
+  id: Text,
+  edit display: Display = :chart,
+) at "/hearings/{id}/timetable" in Shell {
   live summary = await Server.hearings.summary(id)
   live saved = await Server.plans.get(id)
   live appearances = timetable.appearances(@saved)
@@ -27,11 +37,29 @@ view TimetableScreen(id: Text) at "/hearings/{id}/timetable" in Shell {
       <h2>"Windows"</h2>
       <p>"The earliest and latest that each witness could be called, in Singapore time."</p>
     </hgroup>
+    <tabs.Tabs
+      id="display"
+      class="screen-only"
+      aria-label="Display"
+      items={Display.all}
+      selected={@display}
+      on.select={@display = value}
+    >
+      view label(choice) { {choice.label} }
+    </tabs.Tabs>
     <button class="ghost screen-only" on.click={Window.print()}>
       <Icon name={icons.printer}/>"Print"
     </button>
   </header>
-  <WindowTable plan={@saved} appearances={@appearances}/>
+  <tabs.Panel id="display">
+    if @appearances.is_empty() or @saved.hearing.days.is_empty() {
+      <p class="empty">"The windows will appear here once there are sitting days and witnesses."</p>
+    } else if @display is :chart {
+      <Chart plan={@saved} appearances={@appearances}/>
+    } else {
+      <WindowTable plan={@saved} appearances={@appearances}/>
+    }
+  </tabs.Panel>
 }
 
 view Totals(plan: Plan, appearances: List<Appearance>) {
