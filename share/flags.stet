@@ -1,6 +1,6 @@
 // What could go wrong with a witness's appearance.
 import time
-import ./calendar { Calendar }
+import ./calendar { Calendar, LocalTime }
 import ./plan { Span }
 import ./stay { Stay }
 
@@ -63,10 +63,13 @@ fn overrun_flag(calendar: Calendar, span: Span) -> Flag? {
 
 // The days on which a witness could be called or questioned.
 pub fn days_needed(calendar: Calendar, span: Span) -> List<time.Date> {
-  var dates = List<time.Date>()
-  for at in calendar.latest_times(span.earliest, span.last_minute()) {
-    if dates.last() != at.date { dates.push(at.date) }
-  }
-
-  dates
+  dates_of(calendar.latest_times(span.earliest, span.last_minute()))
 }
+
+// The days on which they could be needed at a time when they aren't there.
+pub fn days_missed(calendar: Calendar, span: Span, stay: Stay) -> List<time.Date> {
+  needed = calendar.latest_times(span.earliest, span.last_minute())
+  dates_of(needed.filter(at => stay.has_left(at) or stay.is_away(at.date)))
+}
+
+fn dates_of(times: [LocalTime]) -> List<time.Date> { Set.of(times.map(at => at.date)).keys() }

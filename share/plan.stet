@@ -26,6 +26,12 @@ pub fn Plan.with_estimates(self, side: Side, entered: Estimates) -> Plan {
   changed
 }
 
+pub fn Plan.with_move(self, witness_id: Str, before_id: Text?) -> Plan {
+  var changed = self
+  changed.hearing.witnesses = hearing.reordered(@hearing.witnesses, witness_id, before_id)
+  changed
+}
+
 pub fn Plan.has_both_estimates(self, witness: Witness) -> Bool {
   @estimates.claimant.has(witness.id) and @estimates.respondent.has(witness.id)
 }

@@ -17,6 +17,7 @@ pub data Appearance {
   released_by: LocalTime?,
   is_provisional: Bool,  // An estimate is missing, for this witness or an earlier one.
   days_needed: List<time.Date>,
+  days_missed: List<time.Date>,
   stay: Stay,
   flags: List<Flag>,
 }
@@ -58,6 +59,7 @@ pub fn appearance(plan: Plan, calendar: Calendar, position: Size) -> Appearance 
   claim result.flags == flags.raised(calendar, result.span, plan.stay(result.witness))
 
   (witness, span) = (plan.hearing.witnesses[position], plan.span(position))
+  stay = plan.stay(witness)
   so_far = plan.hearing.witnesses[..position + 1]
   Appearance {
     number: position + 1,
@@ -68,8 +70,9 @@ pub fn appearance(plan: Plan, calendar: Calendar, position: Size) -> Appearance 
     released_by: released_by(calendar, span),
     is_provisional: not so_far.all(it => plan.has_both_estimates(it)),
     days_needed: flags.days_needed(calendar, span),
-    stay: plan.stay(witness),
-    flags: flags.raised(calendar, span, plan.stay(witness)),
+    days_missed: flags.days_missed(calendar, span, stay),
+    stay,
+    flags: flags.raised(calendar, span, stay),
   }
 }
 

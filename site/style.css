@@ -19,6 +19,9 @@
 .side-name { color: var(--side, inherit) }
 
 .sections { display: flex; gap: 1.5rem; overflow-x: auto; box-shadow: inset 0 -1px var(--border) }
+.sections ~ :is(header, hgroup) { margin-block: 1.75rem 0 }
+.sections + .stats { margin-block: 0.75rem 1.5rem }
+.sections + .stats > div { border: 0 }
 .sections a { padding-block: 0.6rem; border-bottom: 2px solid transparent; color: var(--muted-foreground); font-weight: 500; text-decoration: none; white-space: nowrap }
 .sections a:hover { color: var(--foreground) }
 .sections a[aria-current] { border-color: var(--primary-text); color: var(--foreground) }
@@ -40,7 +43,10 @@ form .link { width: fit-content }
 .witness small { color: var(--muted-foreground) }
 .order-row { display: flex; flex: 1; flex-wrap: wrap; gap: 0.25rem 1rem; align-items: center }
 .order-row .ordinal { min-width: 1.25rem; text-align: end }
-.order-row .witness { flex: 1 1 12rem }
+.order-row .witness { flex: 1 1 8rem }
+.order-row .available { flex: 0 1 18rem; color: var(--muted-foreground) }
+.order-row .window { flex: 0 1 17rem; padding-block: 0.25rem }
+.window { display: grid; gap: 0.2rem; justify-items: start; font-size: 0.85rem; font-variant-numeric: tabular-nums }
 .row-buttons { display: flex; margin-inline-start: auto }
 
 .allowance { display: grid; grid-template-columns: 1fr auto; gap: 0.5rem; align-items: baseline }
@@ -52,14 +58,15 @@ form .link { width: fit-content }
 
 .sheet { max-width: none; grid-template-columns: minmax(0, 1fr) }
 .sheet > footer { position: sticky; bottom: 0; z-index: 2; order: 1; align-items: center; padding-block: 0.75rem; border-top: 1px solid var(--border); background: var(--background) }
-.sheet > footer p { flex: 1 1 16rem; color: var(--muted-foreground) }
+.sheet > footer p { flex: 1 1 16rem; max-width: none; align-self: center; color: var(--muted-foreground) }
 .sheet > footer strong { color: var(--foreground) }
 .minutes { display: inline-grid; grid-template-columns: 3.75rem auto 3.75rem auto; gap: 0.2rem 0.4rem; align-items: center; color: var(--muted-foreground) }
-.minutes input { grid-row: 1; width: 100%; min-width: 0; text-align: end }
+.minutes input { grid-row: 1; width: 100%; min-width: 0; text-align: end; scroll-margin-bottom: 8rem }
 .minutes input ~ input { grid-column: 3 }
 .minutes .field-error { grid-area: 2 / 1 / auto / -1; white-space: normal }
 
-.to-do { --gap: 0.5rem }
+.to-do { --gap: 0; padding-block: 1rem 0.25rem }
+.stays { --gap: 0.25rem }
 .flags { padding-block: 0.25rem; border-inline-start: 3px solid var(--destructive) }
 .flags > li > div { display: grid; flex: 1 1 22rem; gap: 0.25rem }
 .flags .reason { color: var(--muted-foreground) }
@@ -92,6 +99,7 @@ form .link { width: fit-content }
 
 @media screen and (max-width: 48rem) {
   .list > .stay { grid-template-columns: minmax(0, 1fr) }
+  .order-row :is(.available, .window) { flex-basis: 100% }
 }
 
 @media print { .screen-only { display: none } }

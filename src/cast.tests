@@ -74,7 +74,7 @@ pub fn Cast.list(self, name: Str, side: Side) {
 }
 
 pub fn Cast.witness(self, name: Str) -> Witness {
-  listed = @mei.send(Server.witnesses.list(@id))
+  listed = @mei.send(Server.plans.get(@id)).hearing.witnesses
   listed.first_where(witness => witness.profile.name == name) else panic("not a witness")
 }
 

@@ -114,6 +114,7 @@ test "the chart draws a window to scale, and marks the part for which its witnes
     expect bar(tab, "questioned") == "left: 20%; width: 55%;"
     expect bar(tab, "absent") == "left: 50%; width: 50%;"
     expect bar(tab, "clash") == "left: 50%; width: 25%;"
-    expect tab.is_visible("Mon 8 Mar, 12:00 – Mon 8 Mar, 15:00")
+    expect tab.texts(css(".window p"))
+      == ["Mon 8 Mar, 10:00", "Mon 8 Mar, 11:15 to 12:30", "Mon 8 Mar, 12:00 to 15:00"]
   })
 }

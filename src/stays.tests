@@ -28,6 +28,7 @@ test "a team gives a witness's days, and each change moves their flag" with test
     tab.type("Note", "SQ608")
     tab.click("Save")
     expect tab.texts(css(".stay .badge"))[0] == "May be called after flying home"
+    expect tab.texts(css(".stay .mark-clash")) == ["Mon 8", "Tue 9"]
 
     tab.click("Set days for Cho")
     tab.click("Tick every day")

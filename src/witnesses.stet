@@ -7,10 +7,6 @@ import ./access
 import ./hearings
 import ./state { State }
 
-export query list(user: User, db: State, id: Text) -> List<Witness> {
-  access.viewer(db, user, id).hearing(db).witnesses
-}
-
 export mutation add(
   user: User,
   edit db: State,

@@ -1,6 +1,6 @@
 import test_tabs { css }
 import server/scenarios { becomes_true }
-import ./cast { empty_hearing, three_witnesses }
+import ./cast { empty_hearing, estimated_hearing, three_witnesses }
 import ./main { play }
 
 with scenarios
@@ -27,12 +27,13 @@ test "the secretary lists a witness, corrects their name, and takes them off" wi
 
 test "a team's screen follows the secretary's change of order" with test_tabs {
   play(() => {
-    case = three_witnesses()
+    case = estimated_hearing()
     (office, team) = (case.open(case.mei, "witnesses"), case.open(case.ravi, "witnesses"))
     office.click("Move Ana")
     office.press("arrowdown")
     office.press("enter")
     expect office.texts(css(".witness strong")) == ["Ben", "Ana", "Cho"]
+    expect office.texts(css(".window p"))[1] == "Mon 8 Mar, 10:45 to 11:30"
     expect becomes_true(15s, () => team.texts(css(".witness strong")) == ["Ben", "Ana", "Cho"])
     expect team.texts(css(".ordinal")) == ["1", "2", "3"] and team.count(css("main button")) == 0
   })

@@ -28,7 +28,7 @@ view AvailabilityScreen(id: Text) at "/hearings/{id}/availability" in Shell {
   </header>
   for side in Side.all.sorted_by(it => it != @own_side) {
     called = @appearances.filter(it => it.witness.side == side)
-    <div class="stack {side.name}">
+    <div class="stack stays {side.name}">
       <h3 class="side-name">
         if side == @own_side { "Your witnesses" } else { "{side.label}'s witnesses" }
       </h3>
@@ -52,11 +52,7 @@ view StayRow(id: Text, saved: Plan, appearance: Appearance, is_own: Bool) {
       <StatusBadge status={appearance.status()}/>
     </div>
     <div>
-      <DayStrip
-        dates={saved.hearing.dates()}
-        stay={appearance.stay}
-        needed={appearance.days_needed}
-      />
+      <DayStrip dates={saved.hearing.dates()} appearance={appearance}/>
       <small class="stay-days">
         {wording.availability(appearance.stay)}
         if not appearance.stay.note.is_blank() { " · {appearance.stay.note}" }

@@ -1,7 +1,6 @@
 .chart { display: grid; margin: 0; print-color-adjust: exact }
 .chart-row { display: grid; grid-template-columns: 15rem minmax(0, 1fr) 16.5rem; column-gap: 1rem; align-items: center; border-bottom: 1px solid var(--border); break-inside: avoid }
-.chart-row > :not(.track) { padding-block: 0.5rem }
-.chart-times { display: grid; gap: 0.2rem; justify-items: start; font-size: 0.85rem; font-variant-numeric: tabular-nums }
+.chart-row > :global(:not(.track)) { padding-block: 0.5rem }
 figcaption { margin-top: 0.75rem }
 
 .track { position: relative; grid-column: 2; align-self: stretch; min-height: 2rem }
@@ -18,16 +17,13 @@ figcaption { margin-top: 0.75rem }
 .absent { background: repeating-linear-gradient(135deg, var(--border) 0 1.5px, transparent 1.5px 6px) }
 .overrun { background: color-mix(in srgb, var(--destructive) 14%, transparent) }
 
-@media (max-width: 60rem) {
+@media screen and (max-width: 60rem) {
   .chart-row { grid-template-columns: minmax(0, 1fr) }
   .track { grid-column: 1 }
+  .chart-row > :global(.window) { display: flex; flex-wrap: wrap; justify-content: space-between }
   .chart-head { position: sticky; top: var(--look-bars); z-index: 1; background: var(--background) }
-  .chart-times { display: flex; flex-wrap: wrap; justify-content: space-between }
 }
 
 @media print {
   .chart-row { grid-template-columns: 11rem minmax(0, 1fr) 14rem }
-  .track { grid-column: 2 }
-  .chart-head { position: static }
-  .chart-times { font-size: 0.75rem }
 }

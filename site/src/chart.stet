@@ -4,7 +4,7 @@ import ../../share/plan { Plan }
 import ../../share/timetable { Appearance }
 import ../../share/wording
 import ./chart_ranges { Range, absences, day_ranges }
-import ./witness_parts { CallTime, StatusBadge, WitnessName }
+import ./witness_parts { WindowAndStatus, WitnessName }
 
 pub view Chart(plan: Plan, appearances: List<Appearance>) {
   live calendar = Calendar(plan.hearing.days)
@@ -27,16 +27,7 @@ pub view Chart(plan: Plan, appearances: List<Appearance>) {
           <WitnessName witness={appearance.witness}/>
         </div>
         <Track appearance={appearance} calendar={@calendar} length={@length}/>
-        <div class="chart-times">
-          <span>
-            <CallTime at={appearance.earliest} class="earliest"/>
-            if appearance.latest != appearance.earliest {
-              " – "
-              <CallTime at={appearance.latest} class="latest"/>
-            }
-          </span>
-          <StatusBadge status={appearance.status()}/>
-        </div>
+        <WindowAndStatus appearance={appearance}/>
       </div>
     }
     <figcaption class="key">

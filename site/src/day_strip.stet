@@ -1,6 +1,6 @@
 // A box for each sitting day, which shows whether a witness is available and could be needed.
 import time
-import ../../share/stay { Stay }
+import ../../share/timetable { Appearance }
 import ../../share/wording
 
 table Mark | label: Str {
@@ -10,19 +10,16 @@ table Mark | label: Str {
   off      | "Not available"
 }
 
-// Until a witness's days are given, none of them is a clash.
-fn mark_for(date: time.Date, stay: Stay, needed: [time.Date]) -> Mark {
-  if not needed.has(date) {
-    return if stay.days.has(date) { :spare } else { :off }
-  }
-
-  if stay.days.has(date) or not stay.is_given() { :needed } else { :clash }
+fn mark_for(date: time.Date, appearance: Appearance) -> Mark {
+  if appearance.days_missed.has(date) { return :clash }
+  if appearance.days_needed.has(date) { return :needed }
+  if appearance.stay.days.has(date) { :spare } else { :off }
 }
 
-pub view DayStrip(dates: List<time.Date>, stay: Stay, needed: List<time.Date>) {
+pub view DayStrip(dates: List<time.Date>, appearance: Appearance) {
   <div class="day-strip">
     for date in dates key date {
-      mark = mark_for(date, stay, needed)
+      mark = mark_for(date, appearance)
       <span class="mark-{mark.name}" role="img" aria-label="{wording.day(date)}: {mark.label}">
         "{wording.weekday(date)} {date.day}"
       </span>

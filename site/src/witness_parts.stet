@@ -3,8 +3,10 @@ import icons { Icon }
 import ../../share/calendar { LocalTime }
 import ../../share/flags { Flag }
 import ../../share/hearing { Witness }
-import ../../share/timetable { Status }
+import ../../share/timetable { Appearance, Status }
 import ../../share/wording
+
+const no_time = "No sitting time left"
 
 pub view WitnessName(witness: Witness) {
   <div class="witness {witness.side.name}">
@@ -21,7 +23,7 @@ pub view CallTime(at: LocalTime?, ...span) {
     if at is some(known) {
       {wording.day_and_time(known)}
     } else {
-      <span class="muted">"No sitting time"</span>
+      <span class="muted">{no_time}</span>
     }
   </span>
 }
@@ -40,4 +42,22 @@ table icon_for(flag: Flag) -> icons.Drawing {
   :called_after_leaving or :may_have_left or :may_leave_part_heard => icons.plane_takeoff
   :may_be_away                           => icons.calendar_x
   :may_not_be_reached or :may_not_finish => icons.hourglass
+}
+
+pub view WindowAndStatus(appearance: Appearance) {
+  <div class="window">
+    <p>{window_text(appearance)}</p>
+    <StatusBadge status={appearance.status()}/>
+  </div>
+}
+
+fn window_text(appearance: Appearance) -> Text {
+  earliest = appearance.earliest else return no_time
+  from = wording.day_and_time(earliest)
+  match appearance.latest {
+    none => "{from} at the earliest"
+    some(latest) if latest == earliest => from
+    some(latest) if latest.date == earliest.date => "{from} to {wording.clock(latest.minute)}"
+    some(latest) => "{from} to {wording.day_and_time(latest)}"
+  }
 }

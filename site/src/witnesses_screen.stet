@@ -4,16 +4,20 @@ import icons { Icon }
 import extra/sortable { Sortable }
 import widgets/dialog
 import ../../share/hearing { Witness }
+import ../../share/plan { Plan }
+import ../../share/timetable { Appearance }
+import ../../share/wording
 import ../../src/hearings
+import ../../src/plans
 import ../../src/witnesses
 import ./hearing_header { HearingHeader }
 import ./layout { Shell }
 import ./witness_forms { NewWitness, ProfileEditor }
-import ./witness_parts { WitnessName }
+import ./witness_parts { WindowAndStatus, WitnessName }
 
 view WitnessesScreen(id: Text) at "/hearings/{id}/witnesses" in Shell {
   live summary = await Server.hearings.summary(id)
-  live listed = await Server.witnesses.list(id)
+  live saved = await Server.plans.get(id)
   live is_secretary = @summary.capacity == :secretary
   var is_adding = false
 
@@ -23,7 +27,7 @@ view WitnessesScreen(id: Text) at "/hearings/{id}/witnesses" in Shell {
       <h2>"Witness order"</h2>
       <p>
         if @is_secretary {
-          "Drag a witness to move them."
+          "Drag a witness by the handle, and every window follows."
         } else {
           "The tribunal's secretary sets this order."
         }
@@ -35,49 +39,53 @@ view WitnessesScreen(id: Text) at "/hearings/{id}/witnesses" in Shell {
       </button>
     }
   </header>
-  if @listed.is_empty() {
+  if @saved.hearing.witnesses.is_empty() {
     <p class="empty">"The secretary hasn't listed any witnesses yet."</p>
   } else if @is_secretary {
-    <MovableOrder id={id} listed={@listed}/>
+    <MovableOrder id={id} saved={@saved}/>
   } else {
     <ol class="list">
-      for witness in @listed { <li><OrderRow witness={witness} listed={@listed}/></li> }
+      for appearance in timetable.appearances(@saved) {
+        <li><OrderRow appearance={appearance}/></li>
+      }
     </ol>
   }
   if @is_adding { <NewWitness id={id} on.close={@is_adding = false}/> }
 }
 
-view MovableOrder(id: Text, listed: List<Witness>) {
+view MovableOrder(id: Text, saved: Plan) {
   // A move shows at once, and goes back if the server refuses it.
   live shown = {
-    var order = listed
+    var moved = saved
     for call in Server.witnesses.move.pending {
-      order = hearing.reordered(order, call.args.witness_id, call.args.before_id)
+      moved = moved.with_move(call.args.witness_id, call.args.before_id)
     }
 
-    order
+    timetable.appearances(moved)
   }
 
   <Sortable
     items={@shown}
-    id={witness => witness.id}
-    name={witness => witness.profile.name}
+    id={appearance => appearance.witness.id}
+    name={appearance => appearance.witness.profile.name}
     label="Witness order"
     by_handle_only={true}
     on.move={Server.witnesses.move(id, value.id, value.before)}
   >
-    view row(witness) {
-      <OrderRow witness={witness} listed={@shown}>
-        <WitnessButtons id={id} witness={witness}/>
+    view row(appearance) {
+      <OrderRow appearance={appearance}>
+        <WitnessButtons id={id} witness={appearance.witness}/>
       </OrderRow>
     }
   </Sortable>
 }
 
-view OrderRow(witness: Witness, listed: List<Witness>, children: view()) {
+view OrderRow(appearance: Appearance, children: view()) {
   <div class="order-row">
-    if listed.find(witness) is some(index) { <span class="ordinal">"{index + 1}"</span> }
-    <WitnessName witness={witness}/>
+    <span class="ordinal">"{appearance.number}"</span>
+    <WitnessName witness={appearance.witness}/>
+    <small class="available">"Available: {wording.availability(appearance.stay)}"</small>
+    <WindowAndStatus appearance={appearance}/>
     children()
   </div>
 }
