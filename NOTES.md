@@ -45,3 +45,4 @@ Each person has one role in a hearing, and may have another in a different heari
 - A witness flies home after their last available day, or at a time on that day if their side gives one. With no days given, they're shown as awaiting them.
 - A witness is also flagged if they could have to leave part-heard, could be needed on an earlier day when they're away, or might not be reached or finish before the last sitting ends.
 - A sitting day that's added later counts as unavailable for every witness, until their side ticks it.
+- For a flagged witness, the app suggests the nearest place in the order that lifts their flags and gives nobody a new one. It only tries moving that one witness, and ignores which side calls whom.

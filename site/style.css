@@ -69,6 +69,9 @@ form .link { width: fit-content }
 .stays { --gap: 0.25rem }
 .flags { padding-block: 0.25rem; border-inline-start: 3px solid var(--destructive) }
 .flags > li > div { display: grid; flex: 1 1 22rem; gap: 0.25rem }
+.flags > li { flex-wrap: wrap }
+.flags > li > * { align-self: center }
+.flags .remedy { flex: 0 1 18rem; font-size: 0.85rem }
 .flags .reason { color: var(--muted-foreground) }
 
 .list > .stay { display: grid; grid-template-columns: 17rem minmax(0, 1fr) auto; gap: 0.75rem 1.5rem }

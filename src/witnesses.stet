@@ -3,6 +3,7 @@ import calls { Edit, Seen }
 import server/backend { Tx, User }
 import ../share/hearing { Hearing, Profile, Witness, max_witnesses }
 import ../share/parties { Side }
+import ../share/suggestion { Suggestion }
 import ./access
 import ./hearings
 import ./state { State }
@@ -74,6 +75,24 @@ export mutation move(
   description =
     "Moved {saved.witnesses[from].profile.name} from number {from + 1} to number {to + 1}."
   hearings.save(edit db, tx, secretary, changed, description)
+}
+
+// An estimate may have changed since the move was suggested, so that it would now do harm.
+export mutation move_as_suggested(
+  user: User,
+  edit db: State,
+  edit tx: Tx,
+  id: Text,
+  seen: Suggestion,
+) {
+  current = access.secretary(db, user, id).plan(db)
+  if suggestion.find(current, seen.witness_id) != seen {
+    fail calls.invalid(
+      "The timetable has changed since that move was suggested, so nobody was moved."
+    )
+  }
+
+  move(user, edit db, edit tx, id, seen.witness_id, seen.before_id)
 }
 
 export mutation remove(user: User, edit db: State, edit tx: Tx, id: Text, seen: Seen<Witness>) {

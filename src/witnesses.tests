@@ -62,3 +62,35 @@ test "a team can't change the list, even for its own witnesses" {
     expect case.clara.send(renaming) fails e and e.kind is :forbidden
   })
 }
+
+test "everyone sees a move that would lift a flag, and the secretary can make it" with test_tabs {
+  play(() => {
+    case = estimated_hearing()
+    case.make_available("Cho", [8])
+    (office, team) = (case.open(case.mei, "timetable"), case.open(case.ravi, "timetable"))
+    expect team.is_visible("Calling them before Ana would lift this, and raise no other flag.")
+    expect not team.is_visible("Move Cho to number 1")
+
+    office.click("Move Cho to number 1")
+    expect office.texts(css(".witness strong")) == ["Cho", "Ana", "Ben"]
+    expect office.count(css(".flags")) == 0
+  })
+}
+
+test "a suggested move is refused from a team, or once it would flag someone else" {
+  play(() => {
+    case = estimated_hearing()
+    case.make_available("Cho", [8])
+    seen = Suggestion {
+      witness_id: case.witness("Cho").id,
+      before_id: case.witness("Ana").id,
+      number: 1,
+    }
+
+    moving = Server.witnesses.move_as_suggested(case.id, seen)
+    expect case.ravi.send(moving) fails e and e.kind is :forbidden
+
+    case.make_available("Ana", [8])
+    expect case.mei.send(moving) fails e and e.message.starts_with("The timetable has changed")
+  })
+}

@@ -1,13 +1,18 @@
-// The witnesses who are flagged, and why.
+// The witnesses who are flagged, why, and what would help.
 import ../../share/calendar { LocalTime }
 import ../../share/flags { Flag }
+import ../../share/hearing { Witness }
+import ../../share/plan { Plan }
 import ../../share/sitting_days { minute_of_day }
 import ../../share/stay { Stay }
+import ../../share/suggestion
 import ../../share/timetable { Appearance }
 import ../../share/wording
+import ../../src/hearings { Summary }
+import ../../src/witnesses
 import ./witness_parts { StatusBadge }
 
-pub view FlagList(appearances: List<Appearance>) {
+pub view FlagList(summary: Summary, plan: Plan, appearances: List<Appearance>) {
   flagged = appearances.filter(it => not it.flags.is_empty())
 
   if flagged.is_empty() { return }
@@ -21,9 +26,29 @@ pub view FlagList(appearances: List<Appearance>) {
           </div>
           <p class="reason">{reasons(appearance)}</p>
         </div>
+        <Remedy summary={summary} plan={plan} witness={appearance.witness}/>
       </li>
     }
   </ul>
+}
+
+view Remedy(summary: Summary, plan: Plan, witness: Witness) {
+  live found = suggestion.find(plan, witness.id)
+
+  suggested = @found else return
+  next = plan.hearing.witnesses.first_where(it => it.id == suggested.before_id)
+  place: Text = if next is some(other) { "before {other.profile.name}" } else { "last" }
+
+  <p class="remedy">"Calling them {place} would lift this, and raise no other flag."</p>
+  if summary.capacity == :secretary {
+    <button
+      class="small screen-only"
+      aria-label="Move {witness.profile.name} to number {suggested.number}"
+      on.click={await Server.witnesses.move_as_suggested(summary.id, suggested)}
+    >
+      "Move to number {suggested.number}"
+    </button>
+  }
 }
 
 pub fn reasons(appearance: Appearance) -> Text {

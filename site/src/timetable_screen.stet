@@ -31,7 +31,7 @@ view TimetableScreen(
   <HearingHeader summary={@summary} current={:timetable}/>
   if not @appearances.is_empty() { <Totals plan={@saved} appearances={@appearances}/> }
   <ToDoList summary={@summary} plan={@saved}/>
-  <FlagList appearances={@appearances}/>
+  <FlagList summary={@summary} plan={@saved} appearances={@appearances}/>
   <header>
     <hgroup>
       <h2>"Windows"</h2>

@@ -1,0 +1,51 @@
+import ./samples { march, two_day_plan }
+import ./stay { Stay }
+import ./timetable
+
+test "a witness is moved no further than they need to be, and not at another's expense" {
+  var plan = two_day_plan([(60, 100), (60, 150), (60, 100)])
+  plan.stays["3"] = Stay { days: [march(8)] }
+  expect find(plan, "3") == Suggestion { witness_id: "3", before_id: "2", number: 2 }
+  expect find(plan, "1") is none
+
+  plan.stays["2"] = Stay { days: [march(8)] }
+  expect find(plan, "3") is none
+}
+
+test "a witness who arrives late can be moved to the end" {
+  var plan = two_day_plan([(60, 100), (150, 150), (150, 200)])
+  plan.stays["1"] = Stay { days: [march(9)] }
+  expect find(plan, "1") == Suggestion { witness_id: "1", before_id: none, number: 3 }
+}
+
+// Makes the move, and works out the whole timetable again.
+fn is_good_move(plan: Plan, from: Int, to: Int) -> Bool {
+  var moved = copy plan
+  mover = moved.hearing.witnesses.remove(from)
+  moved.hearing.witnesses.insert(to, mover)
+  (before, after) = (timetable.appearances(plan), timetable.appearances(moved))
+  after[to].flags.is_empty() and after.all(now => {
+    before.any(was => was.witness == now.witness and now.flags.all(flag => was.flags.has(flag)))
+  })
+}
+
+type HalfHours = Int where 0 <= it <= 4
+data Traveler { shortest: HalfHours, extra: HalfHours, has_monday: Bool, has_tuesday: Bool }
+
+test "a suggestion agrees with trying every place" (travelers: [Traveler; 5]) {
+  var plan = two_day_plan(travelers.map(it => (30 * it.shortest, 30 * (it.shortest + it.extra))))
+  for index, it in travelers {
+    days = [8, 9].filter(day => if day == 8 { it.has_monday } else { it.has_tuesday })
+    plan.stays["{index + 1}"] = Stay { days: days.map(march) }
+  }
+
+  for from, witness in plan.hearing.witnesses {
+    good = [0, 1, 2, 3, 4].filter(to => is_good_move(plan, from, to))
+    nearest = if good.has(from) { none } else { good.min_by(to => (to - from).abs()) }
+    found = find(plan, witness.id)
+    expect found.map(it => it.number - 1) == nearest
+    if found is some(it) {
+      expect plan.with_move(it.witness_id, it.before_id).hearing.witnesses[it.number - 1] == witness
+    }
+  }
+}
