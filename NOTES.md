@@ -13,16 +13,16 @@ Each person has one role in a hearing, and may have another in a different heari
 | Who | Sees | May change |
 |-|-|-|
 | The secretary | The whole hearing | Its details, sitting hours, witness list and order, allowances, and who takes part |
-| A side's team | The whole hearing | Its own estimates, and its own witnesses' available days |
+| A side's team | The whole hearing | Its own estimates, and its own witnesses' available days and email addresses |
 | A member of the tribunal | The whole hearing | Nothing |
-| A witness | Their own window and days, and the hearing's name and venue | Nothing |
+| A witness | Their own window and days, and the hearing's name, venue and sitting dates | Nothing |
 | Anyone else, even the site's admin | Nothing, not even that the hearing exists | Nothing |
 
 1. Nobody but a side's own team can change its estimates: not the other side, and not the secretary.
 2. A side's longest estimates never add up to more than its allowance.
 3. A shortest estimate is never more than its longest.
 4. Only the secretary sets the sitting hours, the witness order and the allowances.
-5. Only a witness's own side can say which days they're available.
+5. Only a witness's own side can say which days they're available, or let them sign in to see their window.
 6. Only the secretary can let someone into a hearing, or put someone else out of it.
 7. A witness's earliest time comes from both sides' shortest estimates for all the earlier witnesses, and their latest from the longest. Only sitting hours count.
 8. Anyone who might be called after flying home is flagged. Nobody is shown as clear who could be needed when they aren't there.

@@ -26,7 +26,7 @@ pub fn Plan.with_estimates(self, side: Side, entered: Estimates) -> Plan {
   changed
 }
 
-pub fn Plan.with_move(self, witness_id: Str, before_id: Text?) -> Plan {
+pub fn Plan.with_move(take self, witness_id: Str, before_id: Text?) -> Plan {
   var changed = self
   changed.hearing.witnesses = hearing.reordered(@hearing.witnesses, witness_id, before_id)
   changed

@@ -65,6 +65,8 @@ form .link { width: fit-content }
 .minutes input ~ input { grid-column: 3 }
 .minutes .field-error { grid-area: 2 / 1 / auto / -1; white-space: normal }
 
+.witness-notice .stats { grid-template-columns: repeat(auto-fit, minmax(15rem, 1fr)) }
+
 .to-do { --gap: 0; padding-block: 1rem 0.25rem }
 .stays { --gap: 0.25rem }
 .flags { padding-block: 0.25rem; border-inline-start: 3px solid var(--destructive) }

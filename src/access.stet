@@ -1,29 +1,31 @@
 // Who may see and do what. Queries and mutations get their rows from these functions, and don't
 // test the user themselves.
 import calls
+import email { Email }
 import server/backend { User }
 import server/private_rows { Private, Reader }
+import ../share/calendar { Calendar }
 import ../share/estimate { Estimates }
 import ../share/hearing { Hearing, Witness }
-import ../share/parties { BySide, Side }
+import ../share/parties { Side }
 import ../share/plan { Plan }
 import ../share/stay { Stay }
-import ./state { Seat, State }
+import ../share/timetable
+import ./contacts { Notice }
+import ./rows
+import ./state { Entry, Seat, State, WitnessKey }
 import ./witnesses
 
 // Someone who has a seat in a hearing. Only `viewer` makes one, and it opens that hearing's rows
 // alone.
 pub check Viewer { pub readonly hearing_id: Text, pub readonly seat: Seat, reader: Reader }
 
-// A stranger gets the same answer whether or not the hearing exists.
-const no_such_hearing = "There's no such hearing, or you aren't taking part in it."
-
 pub fn viewer(db: State, user: User, hearing_id: Str) -> Viewer {
   claim succeeds
     == (db.addresses.row(user.id) is some(address) and db.seats.has((hearing_id, address)))
   claim if succeeds { result.reader.owner == hearing_id }
 
-  seat = db.seat_of(user.id, hearing_id) else fail calls.not_found(no_such_hearing)
+  seat = db.seat_of(user.id, hearing_id) else fail rows.no_such_hearing()
   Viewer { hearing_id, seat, reader: private_rows.read_as(hearing_id) }
 }
 
@@ -36,9 +38,11 @@ pub fn secretary(db: State, user: User, hearing_id: Str) -> Viewer {
   found
 }
 
+pub fn Viewer.acts_for(self, side: Side) -> Bool { @seat.capacity.side() == side }
+
 pub fn team(db: State, user: User, hearing_id: Str, side: Side) -> Viewer {
   found = viewer(db, user, hearing_id)
-  if found.seat.capacity.side() != side {
+  if not found.acts_for(side) {
     fail calls.forbidden("Only the {side.name}'s team can do that.")
   }
 
@@ -51,48 +55,6 @@ pub fn own_witness(db: State, user: User, hearing_id: Str, witness_id: Str) -> (
   (team(db, user, hearing_id, witness.side), witness)
 }
 
-pub fn address_of(db: State, user: User) -> Text {
-  db.addresses.get(user.id) else panic("an address is saved with each account")
-}
-
-// The hearings in which the user has a seat, newest first.
-pub fn hearing_ids(db: State, user: User) -> List<Text> {
-  db.seats.all_with_key(it => it.address, address_of(db, user)).reversed().keys().map(key => key.0)
-}
-
-pub fn Viewer.open<T: Copy + Owned>(self, stored: Private<T>) -> T {
-  stored.read(@reader) else panic("that row belongs to another hearing")
-}
-
-pub fn Viewer.hearing(self, db: State) -> Hearing {
-  @open(db.hearings.get(@hearing_id) else fail calls.not_found(no_such_hearing))
-}
-
-pub fn Viewer.estimates(self, db: State, side: Side) -> Estimates {
-  @open(db.estimates.get((@hearing_id, side.name)) else return Estimates())
-}
-
-pub fn Viewer.stay(self, db: State, witness: Witness) -> Stay {
-  @open(db.stays.get(state.witness_key(@hearing_id, witness)) else return Stay {})
-}
-
-pub fn Viewer.plan(self, db: State) -> Plan {
-  listed = @hearing(db)
-  Plan {
-    stays: Map.of(listed.witnesses, witness => (witness.id, @stay(db, witness))),
-    hearing: listed,
-    estimates: BySide {
-      claimant: @estimates(db, :claimant),
-      respondent: @estimates(db, :respondent),
-    },
-  }
-}
-
-// Each seat, with its address.
-pub fn Viewer.seats(self, db: State) -> List<(Text, Seat)> {
-  db.seats.all().under(@hearing_id).map(row => (row.key().1, row.value()))
-}
-
 // A secretary may remove anyone else, and the others only themselves. So a secretary is always
 // left.
 pub fn seat_to_remove(db: State, user: User, hearing_id: Str, address: Str) -> Seat {
@@ -103,4 +65,67 @@ pub fn seat_to_remove(db: State, user: User, hearing_id: Str, address: Str) -> S
   }
 
   db.seats.get((hearing_id, address)) else fail calls.invalid("They've already been removed.")
+}
+
+pub fn address_of(db: State, user: User) -> Text {
+  db.addresses.get(user.id) else panic("an address is saved with each account")
+}
+
+// The hearings in which the user has a seat, newest first.
+pub fn hearing_ids(db: State, user: User) -> List<Text> {
+  db.seats.all_with_key(it => it.address, address_of(db, user)).reversed().keys().map(key => key.0)
+}
+
+// ## What a participant may read
+
+pub fn Viewer.entry(self, stored: Private<Entry>) -> Entry { rows.open(@reader, stored) }
+
+pub fn Viewer.hearing(self, db: State) -> Hearing { rows.read_hearing(db, @reader) }
+
+pub fn Viewer.estimates(self, db: State, side: Side) -> Estimates {
+  rows.read_estimates(db, @reader, side)
+}
+
+pub fn Viewer.stay(self, db: State, witness: Witness) -> Stay {
+  rows.read_stay(db, @reader, witness)
+}
+
+pub fn Viewer.plan(self, db: State) -> Plan { rows.read_plan(db, @reader) }
+
+// Only a witness's own side is told their address.
+pub fn Viewer.email_of(self, db: State, witness: Witness) -> Email? {
+  claim if result is not none { @seat.capacity == witness.side.team() }
+
+  if not @acts_for(witness.side) { return none }
+  rows.open(@reader, try db.contacts.get(state.witness_key(@hearing_id, witness)))
+}
+
+// Each seat, with its address.
+pub fn Viewer.seats(self, db: State) -> List<(Text, Seat)> {
+  db.seats.all().under(@hearing_id).map(row => (row.key().1, row.value()))
+}
+
+// ## What a witness may read
+
+// The appearances that a team has shared with the user.
+pub fn witness_keys(db: State, user: User) -> List<WitnessKey> {
+  db.contacts.all_with_key(it => it.address, address_of(db, user)).keys()
+}
+
+// A witness has no seat, so they never get a Viewer. This returns just what they may see.
+pub fn notice(db: State, user: User, key: WitnessKey) -> Notice? {
+  claim before rows.read_plan(_, used) {
+    db.contacts.row(key) is some(stored)
+      and stored.read(used) is some(shared_with)
+      and db.addresses.row(user.id) == state.address_from("{shared_with}")
+  }
+
+  reader = private_rows.read_as(key.0)
+  address = rows.open(reader, try db.contacts.get(key))
+  if state.address_from("{address}") != address_of(db, user) { return none }
+
+  whole = rows.read_plan(db, reader)
+  position = try whole.hearing.witnesses.find_where(witness => witness.id == key.2)
+  appearance = timetable.appearance(whole, Calendar(whole.hearing.days), position)
+  Notice { details: whole.hearing.details, dates: whole.hearing.dates(), appearance }
 }

@@ -9,6 +9,7 @@ import ../share/parties { BySide, Capacity, Side }
 import ../share/samples { march }
 import ../share/stay { Stay }
 import ./account { joined }
+import ./contacts { Contact }
 import ./days { weekdays }
 import ./estimates { SheetLine }
 import ./hearings
@@ -118,4 +119,10 @@ pub fn Cast.make_available(self, name: Str, days_of_march: [Int]) {
   former = @mei.send(Server.plans.get(@id)).stay(witness)
   change = Edit.of(former, Stay { days: days_of_march.map(march) })
   _ = @team(witness.side).send(Server.stays.save(@id, witness.id, change))
+}
+
+// The call that would first share a witness's window, with `account`@example.com.
+pub fn Cast.sharing(self, name: Str, account: Str) -> ExportCall<Contact> {
+  change = Edit.of(Contact { address: none }, Contact { address: email_of(account) })
+  Server.contacts.save(@id, @witness(name).id, change)
 }

@@ -20,6 +20,7 @@ import ./state { database }
 // Only these can look inside a hearing's saved rows.
 claim never uses private_rows.read_as except [
   access.viewer,
+  access.notice,
   state.State.rules,
   state.State.invariants,
 ]

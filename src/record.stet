@@ -15,7 +15,7 @@ const page_size = 50
 export query newest(user: User, db: State, id: Text, before: Text?) -> RecordPage {
   viewer = access.viewer(db, user, id)
   page = db.record.all().under(id).reversed().page(before else "", page_size, (key, stored) => {
-    Entry { at, seat, text } = viewer.open(stored)
+    Entry { at, seat, text } = viewer.entry(stored)
     Line { number: key.1, at, name: seat.name, capacity: seat.capacity, text }
   })
 

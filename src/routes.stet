@@ -3,6 +3,7 @@ import server/backend
 import server/http
 import ./account
 import ./account_mail
+import ./contacts
 import ./days
 import ./estimates
 import ./hearings
@@ -25,6 +26,7 @@ pub fn config() -> http.Config {
 // A file's add_routes serves its queries and mutations.
 pub fn add(edit router: backend.Router) {
   account.add_routes(edit router)
+  contacts.add_routes(edit router)
   days.add_routes(edit router)
   estimates.add_routes(edit router)
   hearings.add_routes(edit router)

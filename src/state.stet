@@ -1,5 +1,6 @@
 // What the server saves, and the rules that every change has to follow. Rows are held in memory,
 // and each change is synced to a log on disk before the reply is sent.
+import email { Email }
 import server/members
 import server/private_rows { Private, Reader }
 import server/saved_state
@@ -31,6 +32,15 @@ pub fn witness_key(hearing_id: Str, witness: Witness) -> WitnessKey {
   (hearing_id, witness.side.name, witness.id)
 }
 
+pub data ContactIndexes { address: store.Index<Text> }
+
+pub ContactIndexes is store.Indexes<WitnessKey, Private<Email>> {
+  fn add_keys(edit self, _key: WitnessKey, stored: Private<Email>) {
+    address = address_from("{stored.read_for_index(@address)}")
+    @address.add(address)
+  }
+}
+
 // The owner of each private row is its hearing.
 pub type State {
   pub names: store.Table<Text, UserName> = store.Table(),             // by user id
@@ -44,6 +54,8 @@ pub type State {
   pub estimates: store.Table<(Text, Text), Private<Estimates>> = store.Table(),
 
   pub stays: store.Table<WitnessKey, Private<Stay>> = store.Table(),
+  pub contacts: store.Table<WitnessKey, Private<Email>, store.InMemory, ContactIndexes> =
+    store.Table(),
 
   // By hearing and number, which counts from 1.
   pub record: store.Table<(Text, Int), Private<Entry>> = store.Table(),
@@ -77,7 +89,7 @@ pub State is saved_state.Stored {
   // This runs after every change, and nothing is saved if a rule is broken. Each `proved require`
   // also shows that no mutation can break that rule. state.tests breaks them all on purpose.
   fn rules(before: State, after: State, edit tx: saved_state.Tx) {
-    State { names, addresses, hearings, seats, estimates, stays, record } = after
+    State { names, addresses, hearings, seats, estimates, stays, contacts, record } = after
 
     only_own_name = names.all_changes(before.names, (member_id, _, _) => member_id == tx.user_id)
     tx.guard_rule(
@@ -119,6 +131,14 @@ pub State is saved_state.Stored {
     kept_stays = tx.keeps_rule("only a witness's own side can give their days", only_own_stays)
     proved require kept_stays
 
+    only_own_contacts = contacts.all_changes(before.contacts, (key, _, row) => {
+      before.acts_for(tx.user_id, key.0, key.1)
+        or (row is none and not after.lists(private_rows.read_as(key.0), key.2))
+    })
+
+    kept_contacts = tx.keeps_rule("only a witness's own side can let them in", only_own_contacts)
+    proved require kept_contacts
+
     is_recorded = hearings.all_changes(
       before.hearings,
       (id, _, _) => after.has_recorded(before, id),
@@ -126,6 +146,7 @@ pub State is saved_state.Stored {
       and seats.all_changes(before.seats, (key, _, _) => after.has_recorded(before, key.0))
       and estimates.all_changes(before.estimates, (key, _, _) => after.has_recorded(before, key.0))
       and stays.all_changes(before.stays, (key, _, _) => after.has_recorded(before, key.0))
+      and contacts.all_changes(before.contacts, (key, _, _) => after.has_recorded(before, key.0))
     kept_recorded = tx.keeps_rule("every change to a hearing is recorded", is_recorded)
     proved require kept_recorded
 

@@ -3,7 +3,7 @@
 import ../share/estimate { Estimate }
 import ../share/hearing { Details }
 import ../share/samples { witness }
-import ./cast { allowances, details }
+import ./cast { allowances, details, email_of }
 
 fn allowing(hours: Int) -> Hearing {
   Hearing {
@@ -114,4 +114,9 @@ test "only a witness's own side can give their days" {
   key: WitnessKey = ("1", "claimant", "ana")
   expect who_may(db => db.stays.put(key, Private("1", Stay { note: "SQ608" }))) == ["claimant_team"]
   expect who_may(db => db.stays.remove(key)) == ["claimant_team"]
+}
+
+test "only a witness's own side can let them in" {
+  address = Private("1", email_of("ana"))
+  expect who_may(db => db.contacts.put(("1", "claimant", "ana"), address)) == ["claimant_team"]
 }

@@ -4,7 +4,7 @@ import server/backend { Tx, User }
 import ../share/hearing { Hearing, Profile, Witness, max_witnesses }
 import ../share/parties { Side }
 import ../share/suggestion { Suggestion }
-import ./access
+import ./access { Viewer }
 import ./hearings
 import ./state { State }
 
@@ -61,7 +61,10 @@ export mutation move(
   witness_id: Text,
   before_id: Text?,
 ) {
-  secretary = access.secretary(db, user, id)
+  save_move(edit db, tx, access.secretary(db, user, id), witness_id, before_id)
+}
+
+fn save_move(edit db: State, tx: Tx, secretary: Viewer, witness_id: Str, before_id: Text?) {
   saved = secretary.hearing(db)
   from = position_of(saved, witness_id)
   if before_id is some(other) { _ = position_of(saved, other) }
@@ -85,14 +88,14 @@ export mutation move_as_suggested(
   id: Text,
   seen: Suggestion,
 ) {
-  current = access.secretary(db, user, id).plan(db)
-  if suggestion.find(current, seen.witness_id) != seen {
+  secretary = access.secretary(db, user, id)
+  if suggestion.find(secretary.plan(db), seen.witness_id) != seen {
     fail calls.invalid(
       "The timetable has changed since that move was suggested, so nobody was moved."
     )
   }
 
-  move(user, edit db, edit tx, id, seen.witness_id, seen.before_id)
+  save_move(edit db, tx, secretary, seen.witness_id, seen.before_id)
 }
 
 export mutation remove(user: User, edit db: State, edit tx: Tx, id: Text, seen: Seen<Witness>) {
@@ -102,6 +105,7 @@ export mutation remove(user: User, edit db: State, edit tx: Tx, id: Text, seen: 
   seen.check_unchanged(witness)
   changed.witnesses.retain(other => other.id != witness.id)
   db.stays.remove(state.witness_key(id, witness))
+  db.contacts.remove(state.witness_key(id, witness))
   hearings.save(edit db, tx, secretary, changed, "Took {witness.profile.name} off the list.")
 }
 

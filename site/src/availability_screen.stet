@@ -4,8 +4,10 @@ import ../../share/parties { Side }
 import ../../share/plan { Plan }
 import ../../share/timetable { Appearance }
 import ../../share/wording
+import ../../src/contacts { Contact }
 import ../../src/hearings
 import ../../src/plans
+import ./contact_form { ContactEditor }
 import ./day_strip { DayStrip, DayStripKey }
 import ./hearing_header { HearingHeader }
 import ./layout { Shell }
@@ -15,6 +17,7 @@ import ./witness_parts { StatusBadge, WitnessName }
 view AvailabilityScreen(id: Text) at "/hearings/{id}/availability" in Shell {
   live summary = await Server.hearings.summary(id)
   live saved = await Server.plans.get(id)
+  live ours = await Server.contacts.ours(id)
   live appearances = timetable.appearances(@saved)
   live own_side = @summary.capacity.side()
 
@@ -35,17 +38,20 @@ view AvailabilityScreen(id: Text) at "/hearings/{id}/availability" in Shell {
       if called.is_empty() { <p class="muted">"The secretary hasn't listed any yet."</p> }
       <ul class="list">
         for appearance in called key appearance.witness.id {
-          <StayRow id={id} saved={@saved} appearance={appearance} is_own={side == @own_side}/>
+          <StayRow
+            id={id}
+            saved={@saved}
+            appearance={appearance}
+            contact={@ours.get(appearance.witness.id)}
+          />
         }
       </ul>
     </div>
   }
 }
 
-view StayRow(id: Text, saved: Plan, appearance: Appearance, is_own: Bool) {
-  live name = appearance.witness.profile.name
-  var is_editing = false
-
+// Only the witness's own team has their `contact`.
+view StayRow(id: Text, saved: Plan, appearance: Appearance, contact: Contact?) {
   <li class="stay">
     <div>
       <WitnessName witness={appearance.witness}/>
@@ -57,16 +63,36 @@ view StayRow(id: Text, saved: Plan, appearance: Appearance, is_own: Bool) {
         {wording.availability(appearance.stay)}
         if not appearance.stay.note.is_blank() { " · {appearance.stay.note}" }
       </small>
+      if contact?.address is some(address) { <small>"Shared with {address}"</small> }
     </div>
-    if is_own {
-      <span class="row-buttons">
-        <button class="small" aria-label="Set days for {@name}" on.click={@is_editing = true}>
-          "Set days"
-        </button>
-      </span>
-    }
-    if @is_editing {
-      <StayEditor id={id} saved={saved} appearance={appearance} on.close={@is_editing = false}/>
+    if contact is some(own) {
+      <OwnButtons id={id} saved={saved} appearance={appearance} contact={own}/>
     }
   </li>
+}
+
+view OwnButtons(id: Text, saved: Plan, appearance: Appearance, contact: Contact) {
+  live name = appearance.witness.profile.name
+  var is_editing = false
+  var is_sharing = false
+
+  <span class="row-buttons">
+    <button class="ghost small" aria-label="Share with {@name}" on.click={@is_sharing = true}>
+      "Share with witness"
+    </button>
+    <button class="small" aria-label="Set days for {@name}" on.click={@is_editing = true}>
+      "Set days"
+    </button>
+  </span>
+  if @is_editing {
+    <StayEditor id={id} saved={saved} appearance={appearance} on.close={@is_editing = false}/>
+  }
+  if @is_sharing {
+    <ContactEditor
+      id={id}
+      witness={appearance.witness}
+      contact={contact}
+      on.close={@is_sharing = false}
+    />
+  }
 }

@@ -1,24 +1,33 @@
-// The first screen lists someone's hearings, and lets them open another.
+// The first screen lists someone's hearings, and their own windows if they're a witness.
 import editing { Draft }
 import icons { Icon }
 import router
 import ../../share/hearing { Details }
+import ../../src/contacts
 import ../../src/hearings { Summary }
 import ./details_form { DetailsFields }
 import ./layout { FormButtons, FormDialog, Shell }
+import ./notice_card { NoticeCard }
 
 view HomeScreen() at "/" in Shell {
   live mine = await Server.hearings.mine()
+  live notices = await Server.contacts.my_notices()
+  live is_only_witness = @mine.is_empty() and not @notices.is_empty()
+  live title = if @is_only_witness { "When you're needed" } else { "Your hearings" }
   var is_opening = false
 
-  <title>"Your hearings"</title>
+  <title>{@title}</title>
   <header>
-    <h1>"Your hearings"</h1>
-    <button class="primary" on.click={@is_opening = true}>
+    <h1>{@title}</h1>
+    <button
+      class={if @is_only_witness { "ghost" } else { "primary" }}
+      on.click={@is_opening = true}
+    >
       <Icon name={icons.plus}/>"New hearing"
     </button>
   </header>
-  if @mine.is_empty() {
+  for notice in @notices key notice.appearance.witness.id { <NoticeCard notice={notice}/> }
+  if @mine.is_empty() and @notices.is_empty() {
     <p class="empty">
       "You aren't in any hearings yet. One will appear here as soon as your email address is added to it. If you're a tribunal's secretary, start a new one."
     </p>

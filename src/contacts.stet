@@ -1,0 +1,53 @@
+// A team can let each of its witnesses sign in, to follow their own window.
+import calls { Edit }
+import email { Email }
+import time
+import server/backend { Tx, User }
+import server/private_rows { Private }
+import ../share/hearing { Details }
+import ../share/timetable { Appearance }
+import ./access
+import ./record
+import ./state { State }
+
+pub data Contact { address: Email? }
+
+// All that a witness is shown of a hearing. `dates` are its sitting days.
+pub data Notice { details: Details, dates: List<time.Date>, appearance: Appearance }
+
+export query my_notices(user: User, db: State) -> List<Notice> {
+  access.witness_keys(db, user).filter_map(key => access.notice(db, user, key))
+}
+
+// The contacts for the user's own side's witnesses, by witness id.
+export query ours(user: User, db: State, id: Text) -> Map<Text, Contact> {
+  viewer = access.viewer(db, user, id)
+  called = viewer.hearing(db).witnesses.filter(witness => viewer.acts_for(witness.side))
+  Map.of(called, witness => (witness.id, Contact { address: viewer.email_of(db, witness) }))
+}
+
+// The other side reads the record, so that doesn't give the address.
+export mutation save(
+  user: User,
+  edit db: State,
+  edit tx: Tx,
+  id: Text,
+  witness_id: Text,
+  change: Edit<Contact>,
+) -> Contact {
+  (team, witness) = access.own_witness(db, user, id, witness_id)
+  former = Contact { address: team.email_of(db, witness) }
+  entered = change.over(former)
+  if entered == former { return entered }
+
+  (key, name) = (state.witness_key(id, witness), witness.profile.name)
+  if entered.address is some(address) {
+    db.contacts.put(key, Private(id, address))
+    record.add(edit db, tx, team, "Let {name} sign in to see their own window.")
+  } else {
+    db.contacts.remove(key)
+    record.add(edit db, tx, team, "Stopped sharing {name}'s window with them.")
+  }
+
+  entered
+}
