@@ -18,7 +18,9 @@ import ./witnesses
 
 // Someone who has a seat in a hearing. Only `viewer` makes one, and it opens that hearing's rows
 // alone.
-pub check Viewer { pub readonly hearing_id: Text, pub readonly seat: Seat, reader: Reader }
+pub check Viewer { pub readonly seat: Seat, reader: Reader }
+
+pub fn Viewer.hearing_id(self) -> Str { @reader.owner }
 
 pub fn viewer(db: State, user: User, hearing_id: Str) -> Viewer {
   claim succeeds
@@ -26,7 +28,7 @@ pub fn viewer(db: State, user: User, hearing_id: Str) -> Viewer {
   claim if succeeds { result.reader.owner == hearing_id }
 
   seat = db.seat_of(user.id, hearing_id) else fail rows.no_such_hearing()
-  Viewer { hearing_id, seat, reader: private_rows.read_as(hearing_id) }
+  Viewer { seat, reader: private_rows.read_as(hearing_id) }
 }
 
 pub fn secretary(db: State, user: User, hearing_id: Str) -> Viewer {
@@ -97,12 +99,12 @@ pub fn Viewer.email_of(self, db: State, witness: Witness) -> Email? {
   claim if result is not none { @seat.capacity == witness.side.team() }
 
   if not @acts_for(witness.side) { return none }
-  rows.open(@reader, try db.contacts.get(state.witness_key(@hearing_id, witness)))
+  rows.open(@reader, try db.contacts.get(state.witness_key(@hearing_id(), witness)))
 }
 
 // Each seat, with its address.
 pub fn Viewer.seats(self, db: State) -> List<(Text, Seat)> {
-  db.seats.all().under(@hearing_id).map(row => (row.key().1, row.value()))
+  db.seats.all().under(@hearing_id()).map(row => (row.key().1, row.value()))
 }
 
 // ## What a witness may read

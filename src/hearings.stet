@@ -70,9 +70,12 @@ pub fn save(edit db: State, tx: Tx, secretary: Viewer, changed: Hearing, descrip
 }
 
 fn put(edit db: State, tx: Tx, secretary: Viewer, changed: Hearing, description: Str) {
+  claim if succeeds { db.is_within_allowance(secretary.hearing_id(), :claimant) }
+  claim if succeeds { db.is_within_allowance(secretary.hearing_id(), :respondent) }
+
   check_allowance(changed, :claimant, secretary.estimates(db, :claimant))
   check_allowance(changed, :respondent, secretary.estimates(db, :respondent))
-  id = secretary.hearing_id
+  id = secretary.hearing_id()
   db.hearings.put(id, Private(id, changed))
   record.add(edit db, tx, secretary, description)
 }

@@ -23,7 +23,7 @@ export query newest(user: User, db: State, id: Text, before: Text?) -> RecordPag
 }
 
 pub fn add(edit db: State, tx: Tx, viewer: Viewer, text: Str) {
-  id = viewer.hearing_id
+  id = viewer.hearing_id()
   entry = Entry { at: tx.now, seat: viewer.seat, text }
   db.record.insert((id, db.record.count_under(id) + 1), Private(id, entry))
 }

@@ -1,8 +1,10 @@
 // What the server saves, and the rules that every change has to follow. Rows are held in memory,
 // and each change is synced to a log on disk before the reply is sent.
+part rules
+
 import email { Email }
 import server/members
-import server/private_rows { Private, Reader }
+import server/private_rows { Private }
 import server/saved_state
 import server/store
 import ../share/estimate { Estimates }
@@ -89,7 +91,17 @@ pub State is saved_state.Stored {
   // This runs after every change, and nothing is saved if a rule is broken. Each `proved require`
   // also shows that no mutation can break that rule. state.tests breaks them all on purpose.
   fn rules(before: State, after: State, edit tx: saved_state.Tx) {
-    State { names, addresses, hearings, seats, estimates, stays, contacts, record } = after
+    // A new table won't compile until it's listed here, as a reminder to give it a rule.
+    State {
+      names,
+      addresses,
+      hearings: _,
+      seats: _,
+      estimates: _,
+      stays: _,
+      contacts: _,
+      record: _,
+    } = after
 
     only_own_name = names.all_changes(before.names, (member_id, _, _) => member_id == tx.user_id)
     tx.guard_rule(
@@ -103,107 +115,46 @@ pub State is saved_state.Stored {
 
     tx.guard_rule("a person's address is the one that they sign in with", is_own_address)
 
-    only_secretary =
-      hearings.all_changes(before.hearings, (id, _, _) => before.may_run(tx.user_id, id))
-    kept_hearings = tx.keeps_rule("only its secretary can change a hearing", only_secretary)
+    user_id = copy tx.user_id
+    kept_hearings = tx.keeps_rule(
+      "only its secretary can change a hearing",
+      only_secretary_runs(before, after, user_id),
+    )
     proved require kept_hearings
 
-    seated_by_secretary = seats.all_changes(before.seats, (key, _, seat) => {
-      is_leaving = seat is none and before.addresses.get(tx.user_id) == key.1
-      is_leaving or before.may_run(tx.user_id, key.0)
-    })
-
-    kept_seats = tx.keeps_rule("only its secretary says who is in a hearing", seated_by_secretary)
+    kept_seats = tx.keeps_rule(
+      "only its secretary says who is in a hearing",
+      only_secretary_seats(before, after, user_id),
+    )
     proved require kept_seats
 
-    only_own_estimates = estimates.all_changes(before.estimates, (key, _, row) => {
-      before.acts_for(tx.user_id, key.0, key.1) or (row is none and not hearings.has(key.0))
-    })
-
-    kept_estimates = tx.keeps_rule("only a side can change its estimates", only_own_estimates)
+    kept_estimates = tx.keeps_rule(
+      "only a side can change its estimates",
+      only_own_estimates(before, after, user_id),
+    )
     proved require kept_estimates
 
-    only_own_stays = stays.all_changes(before.stays, (key, _, row) => {
-      before.acts_for(tx.user_id, key.0, key.1)
-        or (row is none and not after.lists(private_rows.read_as(key.0), key.2))
-    })
-
-    kept_stays = tx.keeps_rule("only a witness's own side can give their days", only_own_stays)
-    proved require kept_stays
-
-    only_own_contacts = contacts.all_changes(before.contacts, (key, _, row) => {
-      before.acts_for(tx.user_id, key.0, key.1)
-        or (row is none and not after.lists(private_rows.read_as(key.0), key.2))
-    })
-
-    kept_contacts = tx.keeps_rule("only a witness's own side can let them in", only_own_contacts)
-    proved require kept_contacts
-
-    is_recorded = hearings.all_changes(
-      before.hearings,
-      (id, _, _) => after.has_recorded(before, id),
+    kept_witnesses = tx.keeps_rule(
+      "only a witness's own side can give their days or their address",
+      only_own_witnesses(before, after, user_id),
     )
-      and seats.all_changes(before.seats, (key, _, _) => after.has_recorded(before, key.0))
-      and estimates.all_changes(before.estimates, (key, _, _) => after.has_recorded(before, key.0))
-      and stays.all_changes(before.stays, (key, _, _) => after.has_recorded(before, key.0))
-      and contacts.all_changes(before.contacts, (key, _, _) => after.has_recorded(before, key.0))
-    kept_recorded = tx.keeps_rule("every change to a hearing is recorded", is_recorded)
+    proved require kept_witnesses
+
+    kept_recorded =
+      tx.keeps_rule("every change to a hearing is recorded", is_recorded(before, after))
     proved require kept_recorded
 
-    record_is_fixed = record.all_changes(before.record, (key, old_entry, _) => {
-      old_entry is none or not hearings.has(key.0)
-    })
-
-    kept_record = tx.keeps_rule("nobody can alter a hearing's record", record_is_fixed)
+    kept_record =
+      tx.keeps_rule("nobody can alter a hearing's record", record_only_grows(before, after))
     proved require kept_record
   }
 
   // This is also tested on the rows that a new release starts with.
   fn invariants(before: State, after: State, edit checks: saved_state.Checks) {
-    // A side could go over by raising an estimate, or the secretary could by cutting an allowance.
-    is_within = after.hearings.all_changes(before.hearings, (id, _, _) => {
-      reader = private_rows.read_as(id)
-      after.is_within_allowance(reader, :claimant)
-        and after.is_within_allowance(reader, :respondent)
-    })
-      and after.estimates.all_changes(before.estimates, (key, _, _) => {
-        reader = private_rows.read_as(key.0)
-        Side.from_name(key.1) is some(side) and after.is_within_allowance(reader, side)
-      })
-
-    kept_within = checks.keeps_rule("a side's longest estimates fit its allowance", is_within)
+    kept_within = checks.keeps_rule(
+      "a side's longest estimates fit its allowance",
+      estimates_fit(before, after),
+    )
     proved require kept_within
   }
-}
-
-fn State.is_within_allowance(self, reader: Reader, side: Side) -> Bool {
-  stored_hearing = @hearings.get(reader.owner) else return true
-  stored_estimates = @estimates.get((reader.owner, side.name)) else return true
-  stored_hearing.read(reader) is some(listed)
-    and stored_estimates.read(reader) is some(entered)
-    and listed.allows(side, entered)
-}
-
-fn State.lists(self, reader: Reader, witness_id: Str) -> Bool {
-  stored = @hearings.get(reader.owner) else return false
-  stored.read(reader) is some(listed) and listed.witnesses.any(witness => witness.id == witness_id)
-}
-
-fn State.acts_for(self, user_id: Str, hearing_id: Str, side_name: Str) -> Bool {
-  match @seat_of(user_id, hearing_id)?.capacity {
-    some(:claimant_team) => side_name == "claimant"
-    some(:respondent_team) => side_name == "respondent"
-    else => false
-  }
-}
-
-// Anyone may open a new hearing, and from then on it's run by its secretaries.
-fn State.may_run(self, user_id: Str, hearing_id: Str) -> Bool {
-  not @hearings.has(hearing_id) or @seat_of(user_id, hearing_id)?.capacity == :secretary
-}
-
-// A hearing that has been deleted has no record left to add to.
-fn State.has_recorded(self, before: State, hearing_id: Str) -> Bool {
-  not @hearings.has(hearing_id)
-    or @record.count_under(hearing_id) > before.record.count_under(hearing_id)
 }

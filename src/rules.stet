@@ -1,0 +1,96 @@
+// What each of the rules in state.stet tests. Each looks only at the rows that a change has
+// touched.
+part of state
+
+fn only_secretary_runs(before: State, after: State, user_id: Str) -> Bool {
+  after.hearings.all_changes(before.hearings, (id, _, _) => before.may_run(user_id, id))
+}
+
+fn only_secretary_seats(before: State, after: State, user_id: Str) -> Bool {
+  after.seats.all_changes(before.seats, ((id, address), _, seat) => {
+    is_leaving = seat is none and before.addresses.get(user_id) == address
+    is_leaving or before.may_run(user_id, id)
+  })
+}
+
+// Anyone may open a new hearing, and from then on it's run by its secretaries.
+fn State.may_run(self, user_id: Str, hearing_id: Str) -> Bool {
+  not @hearings.has(hearing_id) or @seat_of(user_id, hearing_id)?.capacity == :secretary
+}
+
+fn only_own_estimates(before: State, after: State, user_id: Str) -> Bool {
+  after.estimates.all_changes(before.estimates, ((id, side_name), _, row) => {
+    before.acts_for(user_id, id, side_name) or (row is none and not after.hearings.has(id))
+  })
+}
+
+fn only_own_witnesses(before: State, after: State, user_id: Str) -> Bool {
+  own_stays = after.stays.all_changes(before.stays, (key, _, row) => {
+    before.acts_for(user_id, key.0, key.1) or (row is none and not after.lists(key))
+  })
+
+  own_contacts = after.contacts.all_changes(before.contacts, (key, _, row) => {
+    before.acts_for(user_id, key.0, key.1) or (row is none and not after.lists(key))
+  })
+
+  own_stays and own_contacts
+}
+
+// The mutations go by `Capacity.side`. This doesn't, so that one slip can't get past both.
+fn State.acts_for(self, user_id: Str, hearing_id: Str, side_name: Str) -> Bool {
+  match @seat_of(user_id, hearing_id)?.capacity {
+    some(:claimant_team) => side_name == "claimant"
+    some(:respondent_team) => side_name == "respondent"
+    else => false
+  }
+}
+
+fn State.lists(self, key: WitnessKey) -> Bool {
+  (hearing_id, _, witness_id) = key
+  stored = @hearings.get(hearing_id) else return false
+  stored.read(private_rows.read_as(hearing_id)) is some(listed)
+    and listed.witnesses.any(witness => witness.id == witness_id)
+}
+
+fn is_recorded(before: State, after: State) -> Bool {
+  State { hearings, seats, estimates, stays, contacts, .. } = after
+  hearings.all_changes(before.hearings, (id, _, _) => after.has_recorded(before, id))
+    and seats.all_changes(before.seats, (key, _, _) => after.has_recorded(before, key.0))
+    and estimates.all_changes(before.estimates, (key, _, _) => after.has_recorded(before, key.0))
+    and stays.all_changes(before.stays, (key, _, _) => after.has_recorded(before, key.0))
+    and contacts.all_changes(before.contacts, (key, _, _) => after.has_recorded(before, key.0))
+}
+
+// A hearing that has been deleted has no record left to add to.
+fn State.has_recorded(self, before: State, hearing_id: Str) -> Bool {
+  not @hearings.has(hearing_id)
+    or @record.count_under(hearing_id) > before.record.count_under(hearing_id)
+}
+
+fn record_only_grows(before: State, after: State) -> Bool {
+  after.record.all_changes(before.record, ((id, _), old_entry, _) => {
+    old_entry is none or not after.hearings.has(id)
+  })
+}
+
+// A side could go over by raising an estimate, or the secretary could put it over by a cut.
+fn estimates_fit(before: State, after: State) -> Bool {
+  cuts_fit = after.hearings.all_changes(before.hearings, (id, _, _) => {
+    after.is_within_allowance(id, :claimant) and after.is_within_allowance(id, :respondent)
+  })
+
+  raises_fit = after.estimates.all_changes(before.estimates, ((id, side_name), _, _) => {
+    Side.from_name(side_name) is some(side) and after.is_within_allowance(id, side)
+  })
+
+  cuts_fit and raises_fit
+}
+
+pub fn State.is_within_allowance(self, hearing_id: Str, side: Side) -> Bool {
+  stored_hearing = @hearings.get(hearing_id) else return true
+  stored_estimates = @estimates.get((hearing_id, side.name)) else return true
+  reader = private_rows.read_as(hearing_id)
+  stored_hearing.read(reader) is some(listed)
+    and stored_estimates.read(reader) is some(entered)
+    and listed.allows(side, entered)
+}
