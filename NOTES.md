@@ -12,7 +12,7 @@ Each person has one role in a hearing, and may have another in a different heari
 
 | Who | Sees | May change |
 |-|-|-|
-| The secretary | The whole hearing | Its details, sitting hours, witness list and order, allowances, and who takes part |
+| The secretary | The whole hearing | Its details, sitting hours, witness list and order, allowances, and who takes part. They may also delete it |
 | A side's team | The whole hearing | Its own estimates, and its own witnesses' available days and email addresses |
 | A member of the tribunal | The whole hearing | Nothing |
 | A witness | Their own window and days, and the hearing's name, venue and sitting dates | Nothing |

@@ -1,5 +1,5 @@
 // Opening a hearing, and finding the ones that someone takes part in.
-import calls { Edit }
+import calls { Edit, Seen }
 import server/backend { Tx, User }
 import server/private_rows { Private }
 import ../share/estimate { Estimates }
@@ -62,6 +62,16 @@ export mutation set_details(
     "Edited the hearing's name, number or venue.",
   )
   details
+}
+
+export mutation delete(user: User, edit db: State, id: Text, seen: Seen<Details>) {
+  seen.check_unchanged(access.secretary(db, user, id).hearing(db).details)
+  db.hearings.remove(id)
+  _ = db.seats.remove_range(:under(id))
+  _ = db.estimates.remove_range(:under(id))
+  _ = db.stays.remove_range(:under(id))
+  _ = db.contacts.remove_range(:under(id))
+  _ = db.record.remove_range(:under(id))
 }
 
 // Saves and records what a secretary has done, unless it changes nothing.

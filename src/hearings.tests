@@ -1,7 +1,8 @@
 import test_tabs { css, open_tab }
 import server/scenarios { kill, start }
 import ./account { join_by_form, joined, signed_in }
-import ./cast { details }
+import ./cast { details, empty_hearing, estimated_hearing }
+import ./contacts
 import ./main { play }
 
 with scenarios
@@ -42,5 +43,42 @@ test "not even the site's admin can see a hearing that they aren't in" {
     (id, admin) = (joined("mei").send(Server.hearings.open(details)), signed_in("admin"))
     expect admin.send(Server.hearings.mine()).is_empty()
     expect admin.send(Server.hearings.summary(id)) fails e and e.kind is :not_found
+  })
+}
+
+test "the secretary renames a hearing, and deletes it without touching their other one"
+    with test_tabs {
+  play(() => {
+    (case, cho) = (estimated_hearing(), joined("cho"))
+    case.make_available("Cho", [8])
+    _ = case.ravi.send(case.sharing("Cho", "cho"))
+    other_id = case.mei.send(Server.hearings.open(details))
+
+    tab = case.open(case.mei, "timetable")
+    tab.click("Hearing settings")
+    tab.click("Edit name and venue")
+    tab.type("Respondent", "Halden AS")
+    tab.click("Save")
+    expect tab.texts(css("h1")) == ["Meridian v Halden AS"]
+
+    tab.click("Hearing settings")
+    tab.click("Delete this hearing")
+    tab.click("Delete")
+    expect tab.texts(css(".cards h2")) == ["Meridian v Halden"]
+    expect case.ravi.send(Server.hearings.mine()).is_empty()
+    expect cho.send(Server.contacts.my_notices()).is_empty()
+    expect case.mei.send(Server.record.newest(other_id, none)).lines.size == 1
+  })
+}
+
+test "a team can't rename or delete a hearing" with test_tabs {
+  play(() => {
+    case = empty_hearing()
+    expect not case.open(case.ravi, "timetable").is_visible("Hearing settings")
+    change = Edit.of(details, Details { ..details, venue: "Oslo" })
+    expect case.ravi.send(Server.hearings.set_details(case.id, change)) fails e
+      and e.kind is :forbidden
+    expect case.ravi.send(Server.hearings.delete(case.id, Seen.of(details))) fails e
+      and e.kind is :forbidden
   })
 }

@@ -1,5 +1,6 @@
 // The heading and the links that go above each screen of a hearing.
 import ../../src/hearings { Summary }
+import ./hearing_menu { HearingMenu }
 
 // A section's name is the last part of its address.
 pub table Section | label: Str {
@@ -20,6 +21,7 @@ pub view HearingHeader(summary: Summary, current: Section) {
       <p>{summary.details.subtitle()}</p>
     </hgroup>
     <span class="badge screen-only {summary.capacity.name}">"You: {summary.capacity.label}"</span>
+    if summary.capacity == :secretary { <HearingMenu id={summary.id} details={summary.details}/> }
   </header>
   <nav class="sections screen-only" aria-label="This hearing">
     for section in Section.all {
