@@ -79,8 +79,8 @@ fn estimates_fit(before: State, after: State) -> Bool {
     after.is_within_allowance(id, :claimant) and after.is_within_allowance(id, :respondent)
   })
 
-  raises_fit = after.estimates.all_changes(before.estimates, ((id, side_name), _, _) => {
-    Side.from_name(side_name) is some(side) and after.is_within_allowance(id, side)
+  raises_fit = after.estimates.all_changes(before.estimates, ((id, side_name), _, row) => {
+    row is none or (Side.from_name(side_name) is some(side) and after.is_within_allowance(id, side))
   })
 
   cuts_fit and raises_fit
