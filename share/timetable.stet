@@ -24,6 +24,16 @@ pub data Appearance {
 
 pub type Status = flagged(Flag) | no_sitting_days | no_available_days | provisional | clear
 
+pub fn Status.label(self) -> Str {
+  match self {
+    :flagged(flag) => flag.label
+    :no_sitting_days => "Awaiting sitting days"
+    :no_available_days => "Awaiting available days"
+    :provisional => "Provisional"
+    :clear => "Clear"
+  }
+}
+
 // A witness is only clear once there's nothing left to be entered that could flag them.
 pub fn Appearance.status(self) -> Status {
   claim (result is :clear)

@@ -118,3 +118,17 @@ test "the chart draws a window to scale, and marks the part for which its witnes
       == ["Mon 8 Mar, 10:00", "Mon 8 Mar, 11:15 to 12:30", "Mon 8 Mar, 12:00 to 15:00"]
   })
 }
+
+test "the spreadsheet has each witness's window and estimates" with test_tabs {
+  play(() => {
+    case = estimated_hearing()
+    case.make_available("Cho", [8])
+    tab = case.open(case.clara, "timetable")
+    tab.click("Download")
+    lines = tab.downloads()[0].text().replace("\"", "").lines().map(line => Text(line))
+    expect lines.size == 4 and tab.downloads()[0].name == "Meridian v Halden.csv"
+    expect lines[3]
+      == "3,Cho,Respondent,2027-03-08 11:55,2027-03-08 15:00,2027-03-09 12:20,"
+        + "Mon 8 Mar,May have to leave part-heard,Yes,80,140,20,60"
+  })
+}

@@ -11,6 +11,7 @@ import ./chart { Chart }
 import ./flag_list { FlagList }
 import ./hearing_header { HearingHeader }
 import ./layout { Shell }
+import ./spreadsheet
 import ./to_do { ToDoList }
 import ./witness_parts { CallTime }
 import ./witness_table { WitnessTable, drawn_column }
@@ -49,6 +50,9 @@ view TimetableScreen(
     </tabs.Tabs>
     <button class="ghost screen-only" on.click={Window.print()}>
       <Icon name={icons.printer}/>"Print"
+    </button>
+    <button class="ghost screen-only" on.click={spreadsheet.download(@saved)}>
+      <Icon name={icons.download}/>"Download"
     </button>
   </header>
   <tabs.Panel id="display">

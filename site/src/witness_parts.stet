@@ -31,10 +31,8 @@ pub view CallTime(at: LocalTime?, ...span) {
 pub view StatusBadge(status: Status) {
   match status {
     :flagged(flag) => <span class="badge danger"><Icon name={icon_for(flag)}/>{flag.label}</span>
-    :no_sitting_days => <span class="badge">"Awaiting sitting days"</span>
-    :no_available_days => <span class="badge warning">"Awaiting available days"</span>
-    :provisional => <span class="badge warning">"Provisional"</span>
-    :clear => <span class="badge success"><Icon name={icons.check}/>"Clear"</span>
+    :clear => <span class="badge success"><Icon name={icons.check}/>{status.label()}</span>
+    else => <span class="badge warning">{status.label()}</span>
   }
 }
 
