@@ -1,13 +1,22 @@
+import calls { Edit, Seen }
 import server/access_test { Customer }
+import server/request_search
 import server/scenarios { TestClient, anonymous }
 import server/two_worlds
-import ../share/hearing { Details }
+import ../share/hearing { Details, Profile }
+import ../share/samples { clock_time, five_hours, march, session }
+import ../share/sitting_days { Sessions, SittingDay }
+import ../share/stay { Stay }
+import ../share/suggestion { Suggestion }
 import ./account { joined, signed_in }
-import ./cast { details, email_of }
+import ./cast { Cast, allowances, details, email_of, three_witnesses }
+import ./contacts { Contact }
+import ./days { weekdays }
 import ./main { play }
 import ./people { invited }
 import ./hearings
-import ./participants
+import ./stays
+import ./estimates
 
 // This fails if anyone in one hearing can see or change another, or use what's only for staff. It
 // finds each export by itself.
@@ -34,10 +43,71 @@ test "only staff can tell what a member's email address is" with scenarios {
   })
 }
 
+test "only a witness's own side can tell what their email address is" with scenarios {
+  set_time_limit(5m)
+  two_worlds.run(play, worlds => {
+    case = three_witnesses()
+    _ = worlds.secretly_either(
+      owner: case.ravi,
+      outsiders: [case.clara, case.mei],
+      () => case.ravi.post_call(case.sharing("Cho", "cho")),
+      () => case.ravi.post_call(case.sharing("Cho", "min")),
+    )
+    for outsider in [case.clara, case.mei] { try_writes(outsider, case) }
+  })
+}
+
+test "a stranger can't tell what's in a hearing, and nor can the site's admin" with scenarios {
+  set_time_limit(5m)
+  two_worlds.run(play, worlds => {
+    case = three_witnesses()
+    case.allow(5, 5)
+    outsiders = [joined("mal"), signed_in("admin"), anonymous()]
+    _ = worlds.secretly_either(
+      owner: case.ravi,
+      outsiders: outsiders,
+      () => case.ravi.post_call(case.estimating(:respondent, "Ana", 10, 20)),
+      () => case.ravi.post_call(case.estimating(:respondent, "Ben", 30, 40)),
+    )
+    for outsider in outsiders { try_writes(outsider, case) }
+  })
+}
+
+// The tests above can't make up these calls by themselves. The first guesses Cho's address.
+fn try_writes(outsider: TestClient, case: Cast) {
+  (id, cho) = (case.id, case.witness("Cho"))
+  guess = Edit.of(Contact { address: email_of("cho") }, Contact { address: none })
+  _ = outsider.post_call(Server.contacts.save(id, cho.id, guess))
+  _ = outsider.post_call(Server.stays.save(id, cho.id, Edit.of(Stay {}, Stay { days: [march(8)] })))
+  _ = outsider.post_call(
+    Server.witnesses.set_profile(id, cho.id, Edit.of(cho.profile, cho.profile))
+  )
+  _ = outsider.post_call(
+    Server.estimates.set_allowances(id, Edit.of(allowances(0, 0), allowances(0, 0)))
+  )
+  _ = outsider.post_call(case.estimating(:claimant, "Cho", 0, 0))
+  _ = outsider.post_call(Server.days.add(id, weekdays(march(8), none)))
+  _ = outsider.post_call(Server.days.set_hours(id, march(8), Edit.of(five_hours(), five_hours())))
+  _ = outsider.post_call(Server.days.remove(id, Seen.of(SittingDay {
+    date: march(8),
+    sessions: five_hours(),
+  })))
+}
+
+test "no request breaks a rule or panics" (seed: request_search.Seed) with scenarios {
+  set_time_limit(5m)
+  request_search.run(play, seed, set_up_users, requests: 150)
+}
+
 // List what a lower role may use after `except`, so that a route that's added later is refused too.
 const only_for_admins = """
   /_calls/people/* except /_calls/people/list /_calls/people/invite /_calls/people/withdraw
   /_calls/people/set_disabled
+  """
+
+const not_for_witnesses = """
+  /_calls/* except /_calls/contacts/my_notices /_calls/hearings/mine /_calls/hearings/open
+  /_calls/account/* /_calls/reset/* /_calls/session /_calls/sign_out
   """
 
 // This is called for each of two users, on one server. If the test can't make an export work, it
@@ -47,19 +117,53 @@ fn set_up_users(name: Str) -> Customer {
   expect signed_out.post("/_calls/sign_out", "").status() == 204
   ((clerk, _), (leaver, leaver_id)) =
     (invited("clerk-{name}", :staff), invited("left-{name}", :staff))
-  set_up_hearing(user, name)
+  witness = joined("witness-{name}")
+  case = set_up_hearing(user, name)
   Customer {
-    people: [user],
+    people: [user, case.clara, case.ravi, copy witness],
     staff: [copy admin, copy clerk],  // They may see every user's data.
     staff_only: ["/_calls/people/*"],
-    refused: [(signed_out, "/_calls/account/my_name"), (clerk, only_for_admins)],
+    refused: [
+      (signed_out, "/_calls/account/my_name"),
+      (clerk, only_for_admins),
+      (witness, not_for_witnesses),
+    ],
     leavers: [(leaver, admin.new_call(Server.people.set_disabled(leaver_id, true)))],
   }
 }
 
-fn set_up_hearing(secretary: TestClient, name: Str) {
+// Sends one request that works to each export that the test can't work out by itself.
+fn set_up_hearing(secretary: TestClient, name: Str) -> Cast {
   id = secretary.send(Server.hearings.open(Details { ..details, claimant: "{name} Shipping" }))
-  secretary.send(
-    Server.participants.add(id, "Judge {name}", email_of("a-judge-{name}"), :arbitrator)
-  )
+  case = Cast { id, mei: secretary, clara: joined("clara-{name}"), ravi: joined("ravi-{name}") }
+  case.seat("a-judge-{name}", :arbitrator)
+  case.seat("clara-{name}", :claimant_team)
+  case.seat("ravi-{name}", :respondent_team)
+
+  secretary.send(Server.days.add(id, weekdays(march(8), march(10))))
+  morning: Sessions = [session("10:00", "12:00")]
+  _ = secretary.send(Server.days.set_hours(id, march(10), Edit.of(five_hours(), morning)))
+  secretary.send(Server.days.remove(id, Seen.of(SittingDay { date: march(10), sessions: morning })))
+  set_up_witnesses(case, name)
+  case
+}
+
+fn set_up_witnesses(case: Cast, name: Str) {
+  for first_name in ["Ana", "Ben"] { case.list("{first_name} {name}", :claimant) }
+  (ana, ben) = (case.witness("Ana {name}"), case.witness("Ben {name}"))
+  case.allow(9, 9)
+  case.estimate(:claimant, ana.profile.name, 10, 300)
+  monday = Stay { days: [march(8)], leaves_at: clock_time("15:00") }
+  _ = case.clara.send(Server.stays.save(case.id, ben.id, Edit.of(Stay {}, monday)))
+  _ = case.clara.send(case.sharing(ben.profile.name, "witness-{name}"))
+
+  case.mei.send(Server.witnesses.move_as_suggested(case.id, Suggestion {
+    witness_id: ben.id,
+    before_id: ana.id,
+    number: 1,
+  }))
+
+  case.mei.send(Server.witnesses.move(case.id, ben.id, none))
+  described = Edit.of(ana.profile, Profile { ..ana.profile, description: "Master of the {name}" })
+  _ = case.mei.send(Server.witnesses.set_profile(case.id, ana.id, described))
 }

@@ -13,10 +13,6 @@ import ./state { State }
 // A run of days that have the same hours. With no `last`, it's one day.
 pub data NewDays { first: time.Date, last: time.Date?, sits_at_weekends: Bool, sessions: Sessions }
 
-export query list(user: User, db: State, id: Text) -> List<SittingDay> {
-  access.viewer(db, user, id).hearing(db).days
-}
-
 export mutation add(user: User, edit db: State, edit tx: Tx, id: Text, wanted: NewDays) {
   secretary = access.secretary(db, user, id)
   saved = secretary.hearing(db)

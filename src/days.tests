@@ -3,6 +3,7 @@ import server/scenarios { wait }
 import ../share/samples { five_hours, march, session }
 import ./cast { empty_hearing }
 import ./main { play }
+import ./plans
 
 with scenarios
 
@@ -44,7 +45,7 @@ test "sessions that overlap or run backward are explained" with test_tabs {
     tab.type("Session 1 ends", "11:16")
     tab.click("Add")
     expect tab.has_text(css("dialog"), "no earlier than the one before it ends")
-    expect case.mei.send(Server.days.list(case.id)).is_empty()
+    expect case.mei.send(Server.plans.get(case.id)).hearing.days.is_empty()
   })
 }
 
@@ -66,7 +67,8 @@ test "days are kept in order, and dates that make no sense are refused" {
         and e.message.starts_with(reason)
     }
 
-    expect case.mei.send(Server.days.list(case.id)).map(day => day.date) == [march(8), march(10)]
+    expect case.mei.send(Server.plans.get(case.id)).hearing.days.map(day => day.date)
+      == [march(8), march(10)]
   })
 }
 
@@ -80,7 +82,7 @@ test "a day that has passed in Singapore can't be added, but its hours can be co
 
     sat_late: Sessions = [session("10:00", "19:00")]
     _ = case.mei.send(Server.days.set_hours(case.id, march(1), Edit.of(five_hours(), sat_late)))
-    expect case.mei.send(Server.days.list(case.id))[0].sessions == sat_late
+    expect case.mei.send(Server.plans.get(case.id)).hearing.days[0].sessions == sat_late
   })
 }
 

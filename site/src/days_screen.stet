@@ -6,13 +6,15 @@ import ../../share/sitting_days { SittingDay }
 import ../../share/wording
 import ../../src/days
 import ../../src/hearings
+import ../../src/plans
 import ./day_forms { HoursEditor, NewDaysForm }
 import ./hearing_header { HearingHeader }
 import ./layout { Shell }
 
 view DaysScreen(id: Text) at "/hearings/{id}/days" in Shell {
   live summary = await Server.hearings.summary(id)
-  live listed = await Server.days.list(id)
+  live saved = await Server.plans.get(id)
+  live listed = @saved.hearing.days
   live is_secretary = @summary.capacity == :secretary
   var is_adding = false
 
