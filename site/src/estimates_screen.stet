@@ -3,18 +3,18 @@ import editing { Draft }
 import extra/data_table
 import widgets/toasts
 import ../../share/estimate { Estimate, Estimates }
-import ../../share/hearing { Witness }
 import ../../share/parties { Side }
 import ../../share/plan { Plan }
 import ../../share/timetable
-import ../../share/wording
 import ../../src/estimates { SheetLine }
 import ../../src/hearings
 import ../../src/plans
 import ./allowances { AllowanceEditor, AllowanceMeters }
 import ./hearing_header { HearingHeader }
 import ./layout { Shell }
-import ./witness_table { WitnessTable, drawn_column }
+import ./witness_table { Topic, WitnessCell, WitnessTable, columns, one_page, rows }
+
+const topics: List<Topic> = [:claimant, :respondent, :earliest, :latest, :status]
 
 view EstimatesScreen(id: Text) at "/hearings/{id}/estimates" in Shell {
   live summary = await Server.hearings.summary(id)
@@ -38,9 +38,7 @@ view EstimatesScreen(id: Text) at "/hearings/{id}/estimates" in Shell {
     <SheetForm id={id} side={side} saved={@saved} sheet={@sheet}/>
   } else {
     <AllowanceMeters plan={@saved}/>
-    <EstimatesTable plan={@saved}>
-      view entry(side, witness) { <SavedEstimate given={@saved.estimate(side, witness)}/> }
-    </EstimatesTable>
+    <WitnessTable plan={@saved} topics={topics} label="Estimates"/>
   }
   if @is_allowing {
     <AllowanceEditor
@@ -56,6 +54,8 @@ view SheetForm(id: Text, side: Side, saved: Plan, sheet: List<SheetLine>) {
   var draft = Draft.of(sheet)
   live preview =
     saved.with_estimates(side, typed_estimates(@draft.filter_map(line => line.value())))
+  live appearances = timetable.appearances(@preview)
+  live table = data_table.table(rows(saved), row => row.id, columns(topics), one_page)
   live is_edited = @draft.value() != sheet
 
   <form
@@ -68,16 +68,17 @@ view SheetForm(id: Text, side: Side, saved: Plan, sheet: List<SheetLine>) {
     }
   >
     <AllowanceMeters plan={@preview}/>
-    <EstimatesTable plan={@preview}>
-      view entry(whose, witness) {
-        if whose == side
-            and @draft.find_where(line => line.witness_id.value() == witness.id) is some(at) {
-          <LineFields name={witness.profile.name} line={edit @draft[at]}/>
+    <data_table.Table table={@table} label="Estimates">
+      view cell(row, field) {
+        if field == side.name {
+          at = @draft.find_where(line => line.witness_id.value() == row.id) else return
+          <LineFields name={row.name} line={edit @draft[at]}/>
         } else {
-          <SavedEstimate given={saved.estimate(whose, witness)}/>
+          appearance = @appearances.first_where(it => it.witness.id == row.id) else return
+          <WitnessCell plan={saved} appearance={appearance} field={field}/>
         }
       }
-    </EstimatesTable>
+    </data_table.Table>
     <footer>
       <p role="status">
         if @is_edited {
@@ -113,25 +114,4 @@ view LineFields(name: Str, edit line: Draft<SheetLine>) {
     <input inputmode="numeric" aria-label="Longest for {name}" value={edit @line.longest}/>
     "min"
   </span>
-}
-
-view SavedEstimate(given: Estimate?) {
-  if given is some(range) {
-    {wording.range(range)}
-  } else {
-    <span class="muted">"Not entered"</span>
-  }
-}
-
-view EstimatesTable(plan: Plan, entry: view(Side, Witness)) {
-  live columns: List<data_table.Column> =
-    Side.all.map(side => drawn_column(side.name, "{side.label}'s estimate"))
-
-  <WitnessTable appearances={timetable.appearances(plan)} columns={@columns} label="Estimates">
-    view cell(appearance, field) {
-      if Side.from_name(field) is some(side) {
-        <span class="estimate">entry(side, appearance.witness)</span>
-      }
-    }
-  </WitnessTable>
 }

@@ -13,8 +13,7 @@ import ./hearing_header { HearingHeader }
 import ./layout { Shell }
 import ./spreadsheet
 import ./to_do { ToDoList }
-import ./witness_parts { CallTime }
-import ./witness_table { WitnessTable, drawn_column }
+import ./witness_table { WitnessTable }
 
 table Display | label: Str {
   chart       | "Chart"
@@ -61,7 +60,11 @@ view TimetableScreen(
     } else if @display is :chart {
       <Chart plan={@saved} appearances={@appearances}/>
     } else {
-      <WindowTable plan={@saved} appearances={@appearances}/>
+      <WitnessTable
+        plan={@saved}
+        topics={[:length, :earliest, :latest, :released, :status]}
+        label="Windows"
+      />
     }
   </tabs.Panel>
 }
@@ -102,22 +105,4 @@ view Margin(minutes: Int) {
   } else {
     <dd>"{wording.duration(minutes)} to spare"</dd>
   }
-}
-
-view WindowTable(plan: Plan, appearances: List<Appearance>) {
-  <WitnessTable
-    appearances={appearances}
-    columns={[drawn_column("length", "Questioning")]}
-    later_columns={[drawn_column("released", "Released by")]}
-    label="Windows"
-  >
-    view cell(appearance, field) {
-      if field == "released" {
-        <CallTime at={appearance.released_by} class="released"/>
-      } else {
-        (shortest, longest) = (plan.shortest(appearance.witness), plan.longest(appearance.witness))
-        <span class="length">"{wording.duration(shortest)} to {wording.duration(longest)}"</span>
-      }
-    }
-  </WitnessTable>
 }

@@ -1,37 +1,42 @@
-// A table with a row for each witness, which ends with their window and its status.
+// A table with a row for each witness. There's no sorting, since the order is the timetable's.
 import fields
-import extra/data_table { Column }
-import ../../share/hearing
+import extra/data_table { Column, Query }
+import ../../share/estimate { Estimate }
+import ../../share/hearing { max_witnesses }
+import ../../share/plan { Plan }
 import ../../share/timetable { Appearance }
+import ../../share/wording
 import ./witness_parts { CallTime, StatusBadge, WitnessName }
 
-data Row { id: Text, name: Text }
-
-Row is fields.Fields
-
-// A column whose cells the screen draws.
-pub fn drawn_column(field: Str, label: Str) -> Column {
-  data_table.column(field, label, has_data: false)
+// The columns that can follow the witness's name.
+pub table Topic | heading: Str {
+  claimant      | "Claimant's estimate"
+  respondent    | "Respondent's estimate"
+  length        | "Questioning"
+  earliest      | "Earliest call"
+  latest        | "Latest call"
+  released      | "Released by"
+  status        | "Status"
 }
 
-// `cell` draws the screen's own `columns`, which go before the window, and `later_columns`. There's
-// no sorting, since the order is the timetable's.
-pub view WitnessTable(
-  appearances: List<Appearance>,
-  columns: List<Column>,
-  later_columns: List<Column> = [],
-  label: Str,
-  cell: view(Appearance, Text),
-) {
-  live rows = appearances.map(it => Row { id: it.witness.id, name: it.witness.profile.name })
-  live all_columns = [data_table.column("name", "Witness", sortable: false, cell_class: "wrap")]
-    + columns
-    + [drawn_column("earliest", "Earliest call"), drawn_column("latest", "Latest call")]
-    + later_columns
-    + [drawn_column("status", "Status")]
-  live table = data_table.table(@rows, row => row.id, @all_columns, data_table.Query {
-    page_size: hearing.max_witnesses,
-  })
+pub data WitnessRow { id: Text, name: Text }
+
+pub WitnessRow is fields.Fields
+
+pub const one_page = Query { page_size: max_witnesses }
+
+pub fn rows(plan: Plan) -> List<WitnessRow> {
+  plan.hearing.witnesses.map(it => WitnessRow { id: it.id, name: it.profile.name })
+}
+
+pub fn columns(topics: [Topic]) -> List<Column> {
+  [data_table.column("name", "Witness", sortable: false, cell_class: "wrap")]
+    + topics.map(topic => data_table.column(topic.name, topic.heading, has_data: false))
+}
+
+pub view WitnessTable(plan: Plan, topics: List<Topic>, label: Str) {
+  live appearances = timetable.appearances(plan)
+  live table = data_table.table(rows(plan), row => row.id, columns(topics), one_page)
 
   <data_table.Table
     table={@table}
@@ -39,17 +44,36 @@ pub view WitnessTable(
     empty="The secretary hasn't listed any witnesses yet."
   >
     view cell(row, field) {
-      appearance = appearances.first_where(it => it.witness.id == row.id) else return
-      match field {
-        "name" => <div class="order-row">
-          <span class="ordinal">"{appearance.number}"</span>
-          <WitnessName witness={appearance.witness}/>
-        </div>
-        "earliest" => <CallTime at={appearance.earliest} class="earliest"/>
-        "latest" => <CallTime at={appearance.latest} class="latest"/>
-        "status" => <StatusBadge status={appearance.status()}/>
-        else => cell(appearance, field)
-      }
+      appearance = @appearances.first_where(it => it.witness.id == row.id) else return
+      <WitnessCell plan={plan} appearance={appearance} field={field}/>
     }
   </data_table.Table>
+}
+
+pub view WitnessCell(plan: Plan, appearance: Appearance, field: Str) {
+  witness = appearance.witness
+
+  match Topic.from_name(field) {
+    none => <div class="order-row">
+      <span class="ordinal">"{appearance.number}"</span>
+      <WitnessName witness={witness}/>
+    </div>
+    some(:claimant) => <EstimateText given={plan.estimate(:claimant, witness)}/>
+    some(:respondent) => <EstimateText given={plan.estimate(:respondent, witness)}/>
+    some(:length) => <span class="length">
+      "{wording.duration(plan.shortest(witness))} to {wording.duration(plan.longest(witness))}"
+    </span>
+    some(:earliest) => <CallTime at={appearance.earliest} class="earliest"/>
+    some(:latest) => <CallTime at={appearance.latest} class="latest"/>
+    some(:released) => <CallTime at={appearance.released_by} class="released"/>
+    some(:status) => <StatusBadge status={appearance.status()}/>
+  }
+}
+
+view EstimateText(given: Estimate?) {
+  if given is some(range) {
+    {wording.range(range)}
+  } else {
+    <span class="muted">"Not entered"</span>
+  }
 }
