@@ -18,8 +18,9 @@
 
 .side-name { color: var(--side, inherit) }
 
+/* The links between a hearing's screens */
 .sections { display: flex; gap: 1.5rem; overflow-x: auto; box-shadow: inset 0 -1px var(--border) }
-.sections ~ :is(header, hgroup) { margin-block: 1.75rem 0 }
+.sections ~ :is(header, hgroup) { margin-block: 1.75rem 1rem }
 .sections + .stats { margin-block: 0.75rem 1.5rem }
 .sections + .stats > div { border: 0 }
 .sections a { padding-block: 0.6rem; border-bottom: 2px solid transparent; color: var(--muted-foreground); font-weight: 500; text-decoration: none; white-space: nowrap }
@@ -28,6 +29,8 @@
 
 .pairs { display: grid; gap: 1rem; grid-template-columns: repeat(auto-fit, minmax(min(26rem, 100%), 1fr)) }
 .account { color: inherit; text-decoration: none }
+
+/* Forms */
 .form-dialog { width: 34rem }
 .field { display: grid; gap: 0.25rem; align-content: start }
 .field-row { display: grid; gap: 1rem; grid-auto-flow: column; grid-auto-columns: minmax(0, 1fr) }
@@ -39,16 +42,19 @@ form .link { width: fit-content }
 .days .ordinal { min-width: 3.5rem }
 .form-dialog > h2 { margin-bottom: 1rem }
 
+/* A witness, on whichever screen */
 .witness { display: grid; min-width: 0; overflow-wrap: anywhere }
 .witness small { color: var(--muted-foreground) }
 .order-row { display: flex; flex: 1; flex-wrap: wrap; gap: 0.25rem 1rem; align-items: center }
 .order-row .ordinal { min-width: 1.25rem; text-align: end }
 .order-row .witness { flex: 1 1 8rem }
-.order-row .available { flex: 0 1 18rem; color: var(--muted-foreground) }
+.order-row .stay-days { flex: 0 1 18rem; color: var(--muted-foreground) }
 .order-row .window { flex: 0 1 17rem; padding-block: 0.25rem }
 .window { display: grid; gap: 0.2rem; justify-items: start; font-size: 0.85rem; font-variant-numeric: tabular-nums }
-.row-buttons { display: flex; margin-inline-start: auto }
+.window p { margin: 0 }
+.row-buttons { gap: 0.25rem; display: flex; margin-inline-start: auto }
 
+/* Estimates */
 .allowance { display: grid; grid-template-columns: 1fr auto; gap: 0.5rem; align-items: baseline }
 .allowance small { color: var(--muted-foreground) }
 .allowance > :is(strong, small + small) { text-align: end }
@@ -58,17 +64,20 @@ form .link { width: fit-content }
 
 .sheet { max-width: none; grid-template-columns: minmax(0, 1fr) }
 .sheet > footer { position: sticky; bottom: 0; z-index: 2; order: 1; align-items: center; padding-block: 0.75rem; border-top: 1px solid var(--border); background: var(--background) }
-.sheet > footer p { flex: 1 1 16rem; max-width: none; align-self: center; color: var(--muted-foreground) }
+.sheet > .form-error { position: sticky; bottom: var(--footer-height, 4.25rem); z-index: 3; max-width: none }
+.sheet > footer p { flex: 1 1 16rem; max-width: none; margin: 0; align-self: center; color: var(--muted-foreground) }
 .sheet > footer strong { color: var(--foreground) }
 .minutes { display: inline-grid; grid-template-columns: 3.75rem auto 3.75rem auto; gap: 0.2rem 0.4rem; align-items: center; color: var(--muted-foreground) }
 .minutes input { grid-row: 1; width: 100%; min-width: 0; text-align: end; scroll-margin-bottom: 8rem }
 .minutes input ~ input { grid-column: 3 }
 .minutes .field-error { grid-area: 2 / 1 / auto / -1; white-space: normal }
 
+/* A witness's own window */
+.witness-notice > * { max-width: none; margin-block: 0 }
 .witness-notice .stats { grid-template-columns: repeat(auto-fit, minmax(15rem, 1fr)) }
 
+/* The timetable. Its chart is styled in src/chart.css */
 .to-do { --gap: 0; padding-block: 1rem 0.25rem }
-.stays { --gap: 0.25rem }
 .flags { padding-block: 0.25rem; border-inline-start: 3px solid var(--destructive) }
 .flags > li > div { display: grid; flex: 1 1 22rem; gap: 0.25rem }
 .flags > li { flex-wrap: wrap }
@@ -76,6 +85,8 @@ form .link { width: fit-content }
 .flags .remedy { flex: 0 1 18rem; font-size: 0.85rem }
 .flags .reason { color: var(--muted-foreground) }
 
+/* Availability */
+.stays { --gap: 0.25rem }
 .list > .stay { display: grid; grid-template-columns: 17rem minmax(0, 1fr) auto; gap: 0.75rem 1.5rem }
 .stay > div { display: grid; gap: 0.4rem; justify-items: start }
 .day-strip { display: flex; flex-wrap: wrap; gap: 3px }
@@ -90,6 +101,7 @@ form .link { width: fit-content }
 .key span { display: flex; gap: 0.4rem; align-items: center }
 .key i { width: 1.1rem; height: 0.75rem; border-radius: 3px }
 
+/* The list of hearings */
 .cards { display: grid; gap: 1rem; grid-template-columns: repeat(auto-fill, minmax(min(21rem, 100%), 1fr)); padding: 0; list-style: none }
 .cards > li { position: relative; --gap: 0.5rem }
 .cards > li:hover { border-color: var(--primary) }
@@ -97,14 +109,18 @@ form .link { width: fit-content }
 .cards h2 a { color: inherit; text-decoration: none }
 .cards h2 a::after { content: ""; position: absolute; inset: 0 }
 
+/* Signing in */
 .welcome { display: flex; flex-wrap: wrap; gap: 2rem 5rem; place-content: center; align-items: center; min-height: 100dvh; padding: 1.5rem }
 .welcome > :first-child { max-width: 28rem; font-size: 1.1rem }
+.welcome .sign-in { margin: 0 }
 .welcome h1 { font-size: 2.6rem; line-height: 1.1 }
 .welcome svg { width: 3rem; height: 3rem; color: var(--primary-text) }
 
 @media screen and (max-width: 48rem) {
+  .sections { flex-wrap: wrap; gap: 0 1.25rem }
+  .sheet { --footer-height: 7.75rem }
   .list > .stay { grid-template-columns: minmax(0, 1fr) }
-  .order-row :is(.available, .window) { flex-basis: 100% }
+  .order-row :is(.stay-days, .window) { flex-basis: 100% }
 }
 
 @media print { .screen-only { display: none } }

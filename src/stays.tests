@@ -34,7 +34,8 @@ test "a team gives a witness's days, and each change moves their flag" with test
     tab.click("Tick every day")
     tab.click("Save")
     expect tab.texts(css(".stay .badge"))[0] == "Clear"
-    expect tab.texts(css(".stay-days"))[0] == "Mon 8 Mar to Tue 9 Mar, leaving by 15:00 · SQ608"
+    expect tab.texts(css(".stay-days"))[0]
+      == "Available Mon 8 Mar to Tue 9 Mar, leaving by 15:00 · SQ608"
     expect tab.texts(css(".stay .mark-needed")) == ["Mon 8", "Tue 9", "Mon 8", "Mon 8"]
   })
 }
@@ -82,6 +83,6 @@ test "a day that's no longer a sitting day can still be unticked" with test_tabs
     tab.click("Set days for Ana")
     tab.click("Tue 9 Mar (not sitting)")
     tab.click("Save")
-    expect tab.texts(css(".stay-days"))[0] == "Mon 8 Mar"
+    expect tab.texts(css(".stay-days"))[0] == "Available Mon 8 Mar"
   })
 }

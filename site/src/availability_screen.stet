@@ -3,7 +3,6 @@
 import ../../share/parties { Side }
 import ../../share/plan { Plan }
 import ../../share/timetable { Appearance }
-import ../../share/wording
 import ../../src/contacts { Contact }
 import ../../src/hearings
 import ../../src/plans
@@ -12,7 +11,7 @@ import ./day_strip { DayStrip, DayStripKey }
 import ./hearing_header { HearingHeader }
 import ./layout { Shell }
 import ./stay_form { StayEditor }
-import ./witness_parts { StatusBadge, WitnessName }
+import ./witness_parts { StatusBadge, StayText, WitnessName }
 
 view AvailabilityScreen(id: Text) at "/hearings/{id}/availability" in Shell {
   live summary = await Server.hearings.summary(id)
@@ -59,10 +58,7 @@ view StayRow(id: Text, saved: Plan, appearance: Appearance, contact: Contact?) {
     </div>
     <div>
       <DayStrip dates={saved.hearing.dates()} appearance={appearance}/>
-      <small class="stay-days">
-        {wording.availability(appearance.stay)}
-        if not appearance.stay.note.is_blank() { " · {appearance.stay.note}" }
-      </small>
+      <StayText stay={appearance.stay}/>
       if contact?.address is some(address) { <small>"Shared with {address}"</small> }
     </div>
     if contact is some(own) {

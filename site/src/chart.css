@@ -20,7 +20,7 @@ figcaption { margin-top: 0.75rem }
 @media screen and (max-width: 60rem) {
   .chart-row { grid-template-columns: minmax(0, 1fr) }
   .track { grid-column: 1 }
-  .chart-row > :global(.window) { display: flex; flex-wrap: wrap; justify-content: space-between }
+  .chart-row > :global(.window) { display: flex; flex-wrap: wrap; justify-content: space-between; align-items: center }
   .chart-head { position: sticky; top: var(--look-bars); z-index: 1; background: var(--background) }
 }
 

@@ -51,7 +51,7 @@ view Remedy(summary: Summary, plan: Plan, witness: Witness) {
   }
 }
 
-pub fn reasons(appearance: Appearance) -> Text {
+fn reasons(appearance: Appearance) -> Text {
   appearance.flags.map(flag => reason(appearance, flag)).join(" ")
 }
 

@@ -1,7 +1,7 @@
 // What a witness sees of their own appearance.
 import ../../src/contacts { Notice }
 import ./day_strip { DayStrip, DayStripKey }
-import ./witness_parts { CallTime, StatusBadge }
+import ./witness_parts { CallTime, StatusBadge, StayText }
 
 pub view NoticeCard(notice: Notice) {
   live appearance = notice.appearance
@@ -22,7 +22,7 @@ pub view NoticeCard(notice: Notice) {
     </dl>
     if not @appearance.flags.is_empty() {
       <p class="alert danger">
-        "Your evidence may not fit the days that you have. Speak to your lawyers before you travel."
+        "Your evidence may not fit the time available. Speak to your lawyers before you travel."
       </p>
     }
     if @appearance.is_provisional {
@@ -30,6 +30,7 @@ pub view NoticeCard(notice: Notice) {
         "Some estimates have yet to be entered, so expect these times to move later."
       </p>
     }
+    <StayText stay={@appearance.stay}/>
     <DayStrip dates={notice.dates} appearance={@appearance}/>
     <DayStripKey/>
     <small class="muted">

@@ -3,6 +3,7 @@ import icons { Icon }
 import ../../share/calendar { LocalTime }
 import ../../share/flags { Flag }
 import ../../share/hearing { Witness }
+import ../../share/stay { Stay }
 import ../../share/timetable { Appearance, Status }
 import ../../share/wording
 
@@ -58,4 +59,12 @@ fn window_text(appearance: Appearance) -> Text {
     some(latest) if latest.date == earliest.date => "{from} to {wording.clock(latest.minute)}"
     some(latest) => "{from} to {wording.day_and_time(latest)}"
   }
+}
+
+pub view StayText(stay: Stay) {
+  <small class="stay-days">
+    if stay.is_given() { "Available " }
+    {wording.availability(stay)}
+    if not stay.note.is_blank() { " · {stay.note}" }
+  </small>
 }

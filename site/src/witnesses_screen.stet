@@ -6,14 +6,13 @@ import widgets/dialog
 import ../../share/hearing { Witness }
 import ../../share/plan { Plan }
 import ../../share/timetable { Appearance }
-import ../../share/wording
 import ../../src/hearings
 import ../../src/plans
 import ../../src/witnesses
 import ./hearing_header { HearingHeader }
 import ./layout { Shell }
 import ./witness_forms { NewWitness, ProfileEditor }
-import ./witness_parts { WindowAndStatus, WitnessName }
+import ./witness_parts { StayText, WindowAndStatus, WitnessName }
 
 view WitnessesScreen(id: Text) at "/hearings/{id}/witnesses" in Shell {
   live summary = await Server.hearings.summary(id)
@@ -84,7 +83,7 @@ view OrderRow(appearance: Appearance, children: view()) {
   <div class="order-row">
     <span class="ordinal">"{appearance.number}"</span>
     <WitnessName witness={appearance.witness}/>
-    <small class="available">"Available: {wording.availability(appearance.stay)}"</small>
+    <StayText stay={appearance.stay}/>
     <WindowAndStatus appearance={appearance}/>
     children()
   </div>
