@@ -1,11 +1,15 @@
 import ./samples { march, two_day_plan }
 import ./wording
 
+fn weekday_and_time(at: LocalTime) -> Text {
+  "{wording.weekday(at.date)} {wording.clock(at.minute)}"
+}
+
 // Each witness's earliest and latest call, and when they're released.
 fn windows(plan: Plan) -> List<Text> {
   appearances(plan).map(it => {
     [it.earliest, it.latest, it.released_by]
-      .map(at => at.map(wording.weekday_and_time) else "never")
+      .map(at => at.map(weekday_and_time) else "never")
       .join(", ")
   })
 }

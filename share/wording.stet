@@ -3,6 +3,7 @@
 import time
 import ./calendar { LocalTime }
 import ./estimate { Estimate }
+import ./singapore
 import ./sitting_days { Session, minute_of_day }
 import ./stay { Stay }
 
@@ -39,7 +40,9 @@ pub fn clock(minute: Int) -> Text { "{(minute / 60).zero_pad(2)}:{(minute % 60).
 
 pub fn day_and_time(at: LocalTime) -> Text { "{day(at.date)}, {clock(at.minute)}" }
 
-pub fn weekday_and_time(at: LocalTime) -> Text { "{weekday(at.date)} {clock(at.minute)}" }
+pub fn moment(at: Moment) -> Text {
+  "{day_and_year(singapore.date(at))}, {clock(singapore.minute_of_day(at))}"
+}
 
 pub fn sessions(listed: [Session]) -> Text {
   listed.map(it => "{clock(minute_of_day(it.starts))}–{clock(minute_of_day(it.ends))}").join(", ")

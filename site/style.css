@@ -105,7 +105,6 @@ form .link { width: fit-content }
 .cards { display: grid; gap: 1rem; grid-template-columns: repeat(auto-fill, minmax(min(21rem, 100%), 1fr)); padding: 0; list-style: none }
 .cards > li { position: relative; --gap: 0.5rem }
 .cards > li:hover { border-color: var(--primary) }
-.cards .badge { width: fit-content }
 .cards h2 a { color: inherit; text-decoration: none }
 .cards h2 a::after { content: ""; position: absolute; inset: 0 }
 

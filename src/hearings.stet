@@ -1,10 +1,12 @@
 // Opening a hearing, and finding the ones that someone takes part in.
 import calls { Edit, Seen }
+import time
 import server/backend { Tx, User }
 import server/private_rows { Private }
 import ../share/estimate { Estimates }
 import ../share/hearing { Details, Hearing }
 import ../share/parties { Capacity, Side }
+import ../share/timetable
 import ../share/wording
 import ./access { Viewer }
 import ./record
@@ -17,10 +19,18 @@ pub data Summary {
   capacity: Capacity,
   address: Text,
   seated: List<Capacity>,
+  changed_at: Moment,
 }
 
-export query mine(user: User, db: State) -> List<Summary> {
-  access.hearing_ids(db, user).map(id => summary(user, db, id))
+// `dates` are the sitting days, and `flagged` counts witnesses.
+pub data Listing { summary: Summary, dates: List<time.Date>, flagged: Int }
+
+export query mine(user: User, db: State) -> List<Listing> {
+  access.hearing_ids(db, user).map(id => {
+    plan = access.viewer(db, user, id).plan(db)
+    flagged = timetable.appearances(plan).count(it => it.status() is :flagged(_))
+    Listing { summary: summary(user, db, id), dates: plan.hearing.dates(), flagged }
+  })
 }
 
 export query summary(user: User, db: State, id: Text) -> Summary {
@@ -31,6 +41,7 @@ export query summary(user: User, db: State, id: Text) -> Summary {
     capacity: viewer.seat.capacity,
     address: access.address_of(db, user),
     seated: viewer.seats(db).map(((_, seat)) => seat.capacity),
+    changed_at: record.last_change(db, viewer),
   }
 }
 

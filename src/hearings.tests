@@ -1,5 +1,5 @@
 import test_tabs { css, open_tab }
-import server/scenarios { kill, start }
+import server/scenarios { kill, start, wait }
 import ./account { join_by_form, joined, signed_in }
 import ./cast { details, empty_hearing, estimated_hearing }
 import ./contacts
@@ -80,5 +80,19 @@ test "a team can't rename or delete a hearing" with test_tabs {
       and e.kind is :forbidden
     expect case.ravi.send(Server.hearings.delete(case.id, Seen.of(details))) fails e
       and e.kind is :forbidden
+  })
+}
+
+test "a hearing is listed with its dates and flags, and says when it last changed" with test_tabs {
+  play(() => {
+    case = estimated_hearing()
+    case.make_available("Ana", [8])
+    wait(2h)
+    case.make_available("Cho", [8])
+    wait(1h)
+    tab = case.ravi.open_tab("/")
+    expect tab.is_visible("Mon 8 Mar to Tue 9 Mar 2027") and tab.is_visible("1 witness flagged")
+    tab.click("Meridian v Halden")
+    expect tab.is_visible("Last changed Mon 1 Mar 2027, 19:00.")
   })
 }

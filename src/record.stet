@@ -22,6 +22,13 @@ export query newest(user: User, db: State, id: Text, before: Text?) -> RecordPag
   RecordPage { lines: page.items, next: page.next }
 }
 
+pub fn last_change(db: State, viewer: Viewer) -> Moment {
+  id = viewer.hearing_id()
+  newest_entry =
+    db.record.get((id, db.record.count_under(id))) else panic("opening a hearing is recorded")
+  viewer.entry(newest_entry).at
+}
+
 pub fn add(edit db: State, tx: Tx, viewer: Viewer, text: Str) {
   id = viewer.hearing_id()
   entry = Entry { at: tx.now, seat: viewer.seat, text }

@@ -3,8 +3,9 @@ import editing { Draft }
 import icons { Icon }
 import router
 import ../../share/hearing { Details }
+import ../../share/wording
 import ../../src/contacts
-import ../../src/hearings { Summary }
+import ../../src/hearings { Listing }
 import ./details_form { DetailsFields }
 import ./layout { FormButtons, FormDialog, Shell }
 import ./notice_card { NoticeCard }
@@ -33,16 +34,28 @@ view HomeScreen() at "/" in Shell {
     </p>
   }
   <ul class="cards">
-    for summary in @mine { <HearingCard summary={summary}/> }
+    for listing in @mine key listing.summary.id { <HearingCard listing={listing}/> }
   </ul>
   if @is_opening { <NewHearing on.close={@is_opening = false}/> }
 }
 
-view HearingCard(summary: Summary) {
+view HearingCard(listing: Listing) {
+  summary = listing.summary
+
   <li class="card stack">
     <h2><a href="/hearings/{summary.id}/timetable">{summary.details.title()}</a></h2>
     <p class="muted">{summary.details.subtitle()}</p>
-    <span class="badge {summary.capacity.name}">{summary.capacity.label}</span>
+    if (listing.dates.first(), listing.dates.last()) is (some(first), some(last)) {
+      <p>"{wording.day_range(first, last)} {last.year}"</p>
+    }
+    <div class="row">
+      <span class="badge {summary.capacity.name}">{summary.capacity.label}</span>
+      if listing.flagged > 0 {
+        <span class="badge danger">
+          "{listing.flagged.with_noun("witness", "witnesses")} flagged"
+        </span>
+      }
+    </div>
   </li>
 }
 

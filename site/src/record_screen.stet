@@ -1,5 +1,4 @@
 // Every change to a hearing, newest first.
-import ../../share/singapore
 import ../../share/wording
 import ../../src/hearings
 import ../../src/record { Line }
@@ -27,12 +26,10 @@ view RecordScreen(id: Text, before: Text? = none) at "/hearings/{id}/record" in 
 }
 
 view RecordLine(line: Line) {
-  day = wording.day_and_year(singapore.date(line.at))
-
   <li>
     <div>
       <p>{line.text}</p>
-      <small>"{line.name} · {day}, {wording.clock(singapore.minute_of_day(line.at))}"</small>
+      <small>"{line.name} · {wording.moment(line.at)}"</small>
     </div>
     <span class="badge {line.capacity.name}">{line.capacity.label}</span>
   </li>

@@ -36,6 +36,7 @@ view TimetableScreen(
     <hgroup>
       <h2>"Windows"</h2>
       <p>"The earliest and latest that each witness could be called, in Singapore time."</p>
+      <p>"Last changed {wording.moment(@summary.changed_at)}."</p>
     </hgroup>
     <tabs.Tabs
       id="display"
