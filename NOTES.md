@@ -2,7 +2,7 @@
 
 ## Open questions about the spec
 1. **May a side see the other's estimates?** The spec only says that it can't change them. Here it can see them, since it could work them out anyway by taking its own from the windows.
-2. **What does an estimate count for before it's entered?** Nothing. Every window that depends on it is marked provisional, and that witness is never shown as clear.
+2. **What does an estimate count for before it's entered?** Nothing. The timetable says whose estimates are missing, and neither that witness nor any later one is shown as clear.
 3. **What if the secretary cuts an allowance below what a side has already estimated?** That's refused. The side has to shorten its estimates first, since nobody else may.
 4. **Should the time that a witness really took replace the estimates?** The spec builds windows from estimates alone, and so does the app. During a hearing, the teams narrow the later windows by setting their estimates to the time that they used.
 5. **Where do openings and the tribunal's own questions go?** Sitting hours are all counted as time for the two sides to question witnesses, so the secretary leaves other business out of them.
@@ -42,7 +42,7 @@ Each person has one role in a hearing, and may have another in a different heari
 - Estimates are whole minutes, and may be 0 for a witness whom a side won't question. An allowance is 0 until the secretary sets it.
 - Taking a witness off the list frees the time that both sides had estimated for them.
 - A witness is called as soon as the last has finished, however little of the session is left. If none is left, they're called at the start of the next.
-- A witness flies home after their last available day, or at a time on that day if their side gives one. With no days given, they're shown as awaiting them.
+- A witness flies home after their last available day, or at a time on that day if their side gives one. With no days given, they're shown as awaiting them, so a side uses the note to say that a witness can't come at all.
 - A witness is also flagged if they could have to leave part-heard, could be needed on an earlier day when they're away, or might not be reached or finish before the last sitting ends.
 - A sitting day that's added later counts as unavailable for every witness, until their side ticks it.
 - For a flagged witness, the app suggests the nearest place in the order that lifts their flags and gives nobody a new one. It only tries moving that one witness, and ignores which side calls whom.

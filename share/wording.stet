@@ -11,9 +11,9 @@ const weekdays: [Str] = ["Mon", "Tue", "Wed", "Thu", "Fri", "Sat", "Sun"]
 
 pub fn weekday(date: time.Date) -> Str { weekdays[date.weekday() - 1] }
 
-pub fn day(date: time.Date) -> Text {
-  "{weekday(date)} {date.day} {time.month_names[date.month - 1].first_bytes(3)}"
-}
+pub fn month(date: time.Date) -> Str { time.month_names[date.month - 1].first_bytes(3) }
+
+pub fn day(date: time.Date) -> Text { "{weekday(date)} {date.day} {month(date)}" }
 
 pub fn day_and_year(date: time.Date) -> Text { "{day(date)} {date.year}" }
 

@@ -28,6 +28,7 @@
 .sections a[aria-current] { border-color: var(--primary-text); color: var(--foreground) }
 
 .pairs { display: grid; gap: 1rem; grid-template-columns: repeat(auto-fit, minmax(min(26rem, 100%), 1fr)) }
+.list small { white-space: normal }
 .account { color: inherit; text-decoration: none }
 
 /* Forms */
@@ -64,7 +65,7 @@ form .link { width: fit-content }
 
 .sheet { max-width: none; grid-template-columns: minmax(0, 1fr) }
 .sheet > footer { position: sticky; bottom: 0; z-index: 2; order: 1; align-items: center; padding-block: 0.75rem; border-top: 1px solid var(--border); background: var(--background) }
-.sheet > .form-error { position: sticky; bottom: var(--footer-height, 4.25rem); z-index: 3; max-width: none }
+.sheet > .form-error { position: sticky; bottom: var(--footer-height, 3.55rem); z-index: 3; max-width: none }
 .sheet > footer p { flex: 1 1 16rem; max-width: none; margin: 0; align-self: center; color: var(--muted-foreground) }
 .sheet > footer strong { color: var(--foreground) }
 .minutes { display: inline-grid; grid-template-columns: 3.75rem auto 3.75rem auto; gap: 0.2rem 0.4rem; align-items: center; color: var(--muted-foreground) }
@@ -117,7 +118,7 @@ form .link { width: fit-content }
 
 @media screen and (max-width: 48rem) {
   .sections { flex-wrap: wrap; gap: 0 1.25rem }
-  .sheet { --footer-height: 7.75rem }
+  .sheet { --footer-height: 7.25rem }
   .list > .stay { grid-template-columns: minmax(0, 1fr) }
   .order-row :is(.stay-days, .window) { flex-basis: 100% }
 }

@@ -7,7 +7,13 @@ figcaption { margin-top: 0.75rem }
 .track > div { position: absolute; inset-block: 0 }
 .day, .day-name { border-left: 1px solid var(--border) }
 .track:has(.day) { border-right: 1px solid var(--border) }
-.day-name { overflow: hidden; align-content: center; padding-inline: 0.3rem 0; color: var(--muted-foreground); font-size: 0.75rem; font-weight: 500; line-height: 1rem }
+.day-name { container-type: inline-size; align-content: center; text-align: center; white-space: nowrap; color: var(--muted-foreground); font-size: 0.75rem; font-weight: 500; line-height: 1rem }
+
+/* A day's name gets shorter as its column gets narrower. */
+@container (width < 4.5rem) { .weekday { display: block } }
+@container (width < 2.75rem) { .month { display: none } }
+@container (width < 1.7rem) { .weekday { display: none } }
+@container (width < 0.85rem) { .date { display: none } }
 
 .track > :is(.called, .questioned, .clash) { min-width: 4px; height: 1.1rem; margin-block: auto; border-radius: 3px }
 .track > .clash { height: 0.25rem; translate: 0 0.85rem }

@@ -16,7 +16,11 @@ pub view Chart(plan: Plan, appearances: List<Appearance>) {
     <div class="chart-row chart-head">
       <div class="track">
         for (date, range) in day_ranges(@calendar) key date {
-          <Bar class="day-name" range={range} length={@length}>{wording.day(date)}</Bar>
+          <Bar class="day-name" range={range} length={@length}>
+            <span class="weekday">"{wording.weekday(date)} "</span>
+            <span class="date">"{date.day}"</span>
+            <span class="month">" {wording.month(date)}"</span>
+          </Bar>
         }
       </div>
     </div>

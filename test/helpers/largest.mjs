@@ -1,0 +1,104 @@
+// Fills a hearing with 100 days of 8 sessions and 100 witnesses, and checks the last one's window.
+import assert from "node:assert/strict";
+import { spawn } from "node:child_process";
+import { once } from "node:events";
+import { mkdtempSync, rmSync } from "node:fs";
+import { createServer } from "node:net";
+import { tmpdir } from "node:os";
+import { join } from "node:path";
+import { setTimeout as sleep } from "node:timers/promises";
+
+const probe = createServer().listen(0, "127.0.0.1");
+await once(probe, "listening");
+const port = probe.address().port;
+await once(probe.close(), "close");
+
+const origin = `http://127.0.0.1:${port}`;
+const folder = mkdtempSync(join(tmpdir(), "hearing-"));
+const env = { ...process.env, PORT: port, DATA: join(folder, "data"), SMTP: "log" };
+const server = spawn(process.argv[2], { env, timeout: 120_000 });
+let log = "";
+for (const stream of [server.stdout, server.stderr]) stream.on("data", (text) => (log += text));
+
+async function until(attempt) {
+  for (let tries = 0; tries < 300; tries++) {
+    const found = await attempt();
+    if (found) return found;
+    await sleep(100);
+  }
+  throw new Error(`Gave up waiting. The server's log:\n${log}`);
+}
+
+// Creates an account, with the code that the server prints, and returns a way to call as them.
+async function joined(name) {
+  let cookie = "";
+  async function call(path, args = {}) {
+    const headers = { "content-type": "application/json", origin, cookie };
+    const body = JSON.stringify(args);
+    const reply = await fetch(`${origin}/_calls/${path}`, { method: "POST", headers, body });
+    cookie = reply.headers.getSetCookie().map((it) => it.split(";")[0]).join("; ") || cookie;
+    const text = await reply.text();
+    if (!reply.ok) throw new Error(`${path}: ${text}`);
+    return text && JSON.parse(text);
+  }
+
+  const account = { name, email: `${name}@example.com`, password: "a-password" };
+  const seen = log.length;
+  await call("account/join", account);
+  const [, code] = await until(() => log.slice(seen).match(/code to join"\nmail: +(\S+)\n/));
+  await call("account/join", { ...account, code });
+  return call;
+}
+
+async function run() {
+  await until(() => fetch(`${origin}/healthz`).catch(() => null));
+  const [mei, clara] = [await joined("mei"), await joined("clara")];
+  const details = { claimant: "Meridian", respondent: "Halden", reference: "", venue: "" };
+  const id = await mei("hearings/open", { details });
+  const address = "clara@example.com";
+  await mei("participants/add", { id, name: "Clara", address, capacity: "claimant_team" });
+
+  const day = (n) => new Date(Date.now() + (n + 7) * 86_400_000).toISOString().slice(0, 10);
+  const days = Array.from({ length: 100 }, (_, n) => day(n));
+  const hours = [10, 11, 12, 13, 14, 15, 16, 17];
+  const sessions = hours.map((hour) => ({ starts: `${hour}:00`, ends: `${hour}:45` }));
+  const wanted = { first: days[0], last: days[99], sits_at_weekends: true, sessions };
+  await mei("days/add", { id, wanted });
+
+  const list = (name) =>
+    mei("witnesses/add", { id, profile: { name, description: "" }, side: "claimant" });
+  for (let n = 1; n <= 100; n++) await list(`Witness ${n}`);
+  await assert.rejects(list("One too many"), /up to 100 witnesses/);
+
+  const was = (await mei("plans/get", { id })).hearing.allowances;
+  const now = { ...was, claimant: { hours: 600, minutes: 0 } };
+  await mei("estimates/set_allowances", { id, change: { was, now } });
+
+  // Each witness takes from a minute to a whole day, so the windows are as wide as they can be.
+  const blank = await clara("estimates/my_sheet", { id });
+  const filled = blank.map((line) => ({ ...line, shortest: 1, longest: 360 }));
+  await clara("estimates/save", { id, side: "claimant", change: { was: blank, now: filled } });
+  for (const { witness_id } of blank) {
+    const change = { was: { days: [], note: "" }, now: { days: days.slice(0, 50), note: "" } };
+    await clara("stays/save", { id, witness_id, change });
+  }
+
+  const { witness_id } = blank[99];
+  await clara("contacts/save", { id, witness_id, change: { was: {}, now: { address } } });
+  const [{ appearance }] = await clara("contacts/my_notices");
+  assert.deepEqual(appearance.earliest, { date: days[0], minute: 12 * 60 + 9 });
+  assert.deepEqual(appearance.latest, { date: days[99], minute: 10 * 60 });
+
+  console.time("the whole timetable");
+  assert.equal((await mei("hearings/mine"))[0].flagged, 50);
+  console.timeEnd("the whole timetable");
+}
+
+const stopped = once(server, "exit");
+try {
+  await run();
+} finally {
+  server.kill();
+  await stopped;
+  rmSync(folder, { recursive: true });
+}
