@@ -22,6 +22,8 @@ pub type Calendar { pub readonly sittings: List<Sitting> = [], pub readonly minu
   claim @minutes == length(@sittings)
 
 pub fn Calendar.new(days: [SittingDay]) -> Calendar {
+  claim result.sittings.map(it => (it.date, it.session))
+    == days.flat_map(day => day.sessions.map(session => (day.date, session)))
   claim result.minutes == days.sum(day => day.minutes())
   claim every sitting in result.sittings {
     any day in days {

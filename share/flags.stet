@@ -26,7 +26,7 @@ pub fn raised(calendar: Calendar, span: Span, stay: Stay) -> List<Flag> {
 
   // A witness with no flag is there for every minute in which they could be called or questioned.
   claim if result.is_empty() and stay.is_given() and calendar.minutes > 0 {
-    every elapsed in span.earliest..=span.last_minute() {
+    every elapsed in span.earliest..span.latest + max(span.longest, 1) {
       calendar.time_after(elapsed) is some(at) and stay.days.has(at.date) and not stay.has_left(at)
     }
   }

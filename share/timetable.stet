@@ -47,6 +47,11 @@ pub fn Appearance.status(self) -> Status {
 }
 
 pub fn appearances(plan: Plan) -> List<Appearance> {
+  claim result.size == plan.hearing.witnesses.size
+  claim every i in 0..result.size {
+    result[i] == appearance(plan, Calendar(plan.hearing.days), i)
+  }
+
   calendar = Calendar(plan.hearing.days)
   List.filled_by(plan.hearing.witnesses.size, position => appearance(plan, calendar, position))
 }
@@ -66,6 +71,10 @@ pub fn appearance(plan: Plan, calendar: Calendar, position: Size) -> Appearance 
   claim result.earliest == calendar.time_after(result.span.earliest)
   claim result.latest == calendar.time_after(result.span.latest)
   claim result.witness == plan.hearing.witnesses[position]
+  claim result.span.longest
+    == given(plan.estimates.claimant, result.witness).longest
+      + given(plan.estimates.respondent, result.witness).longest
+  claim result.stay == (plan.stays.get(result.witness.id) else Stay {})
   claim result.flags == flags.raised(calendar, result.span, plan.stay(result.witness))
 
   (witness, span) = (plan.hearing.witnesses[position], plan.span(position))

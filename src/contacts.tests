@@ -23,6 +23,8 @@ test "a witness follows their own window, until their team stops sharing it" wit
     case.estimate(:claimant, "Ana", none, none)
     expect becomes_true(15s, () => tab.texts(css("dd"))[0] == "Mon 8 Mar, 11:45")
     expect tab.has_text(css(".alert"), "expect these times to move later")
+    case.make_available("Cho", [8])
+    expect becomes_true(15s, () => tab.has_text(css("main"), "Speak to your lawyers"))
 
     team.click("Share with Cho")
     team.type("Their email", "")

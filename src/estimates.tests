@@ -124,6 +124,9 @@ test "the secretary sets the allowances, and is warned if they're more than the 
     case = estimated_hearing()
     tab = case.open(case.mei, "estimates")
     expect tab.count(css("main input")) == 0
+    expect tab.texts(css(".estimate"))
+      == ["10–30 min", "60–120 min", "15–60 min", "30 min", "80–140 min", "20–60 min"]
+    expect tab.attribute(css(".respondent .gauge > div"), "style") == "width: 70%;"
     tab.click("Set allowances")
     tab.type("Respondent's hours", "6")
     tab.type("Respondent's minutes", "15")
@@ -197,5 +200,27 @@ test "a team can't set the allowances" with test_tabs {
     expect not case.open(case.clara, "estimates").is_visible("Set allowances")
     raising = Server.estimates.set_allowances(case.id, Edit.of(allowances(5, 5), allowances(9, 5)))
     expect case.clara.send(raising) fails e and e.kind is :forbidden
+  })
+}
+
+test "a team keeps its typing while the secretary swaps one witness for another" with test_tabs {
+  play(() => {
+    case = estimated_hearing()
+    tab = case.open(case.clara, "estimates")
+    tab.type("Longest for Ana", "35")
+    case.mei.send(Server.witnesses.remove(case.id, Seen.of(case.witness("Ben"))))
+    case.list("Dev", :respondent)
+    expect becomes_true(15s, () => tab.texts(css(".witness strong")) == ["Ana", "Cho", "Dev"])
+    expect tab.count(css(".allowance small", text: "1 still to enter")) == 2
+
+    tab.type("Shortest for Dev", "0")
+    tab.type("Longest for Dev", "0")
+
+    // The form asks before it saves over a list that has changed.
+    tab.click("Save estimates")
+    tab.click("Keep mine")
+    tab.click("Save estimates")
+    expect case.clara.send(Server.estimates.my_sheet(case.id)).map(line => line.longest)
+      == [35, 140, 0]
   })
 }

@@ -132,3 +132,16 @@ test "the spreadsheet has each witness's window and estimates" with test_tabs {
         + "Mon 8 Mar,May have to leave part-heard,Yes,80,140,20,60"
   })
 }
+
+test "the chart runs on past the last sitting if the evidence could" with test_tabs {
+  play(() => {
+    case = estimated_hearing()
+    case.allow(5, 12)
+    case.estimate(:respondent, "Ana", 60, 480)  // That makes 800 minutes in all.
+    tab = case.open(case.mei, "timetable")
+    expect bar(tab, "overrun") == "left: 75%; width: 25%;"
+    expect tab.texts(css(".window p"))[1..]
+      == ["Mon 8 Mar, 11:10 to Tue 9 Mar, 14:30", "Mon 8 Mar, 11:55 at the earliest"]
+    expect tab.texts(css(".flags .reason")) == ["The last sitting could end before they're called."]
+  })
+}

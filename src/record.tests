@@ -1,9 +1,10 @@
 import calls { Seen }
 import test_tabs { css }
 import server/scenarios { wait }
-import ./cast { empty_hearing }
+import ./cast { empty_hearing, estimated_hearing }
 import ./main { play }
 import ./participants
+import ./witnesses
 
 with scenarios
 
@@ -34,5 +35,15 @@ test "the second page of the record starts where the first ends" with test_tabs 
     expect tab.count(css("li p")) == 50
     tab.click("Older changes")
     expect tab.texts(css("li p")) == ["Opened the hearing."]
+  })
+}
+
+test "the record gives a witness's new place and days" {
+  play(() => {
+    case = estimated_hearing()
+    case.make_available("Cho", [9, 8])
+    case.mei.send(Server.witnesses.move(case.id, case.witness("Ana").id, none))
+    expect case.clara.send(Server.record.newest(case.id, none)).lines[..2].map(line => line.text)
+      == ["Moved Ana from number 1 to number 3.", "Set Cho's days: Mon 8 Mar to Tue 9 Mar."]
   })
 }

@@ -73,6 +73,18 @@ fn record_only_grows(before: State, after: State) -> Bool {
   })
 }
 
+fn leaves_nothing_behind(before: State, after: State) -> Bool {
+  State { hearings, seats, estimates, stays, contacts, record, .. } = after
+  hearings.all_changes(before.hearings, (id, _, row) => {
+    row is not none
+      or (seats.count_under(id) == 0
+        and estimates.count_under(id) == 0
+        and stays.count_under(id) == 0
+        and contacts.count_under(id) == 0
+        and record.count_under(id) == 0)
+  })
+}
+
 // A side could go over by raising an estimate, or the secretary could put it over by a cut.
 fn estimates_fit(before: State, after: State) -> Bool {
   cuts_fit = after.hearings.all_changes(before.hearings, (id, _, _) => {

@@ -69,6 +69,13 @@ pub State is store.Tables
 pub fn address_from(email: Str) -> Text { email.lower_ascii() }
 
 pub fn State.seat_of(self, user_id: Str, hearing_id: Str) -> Seat? {
+  // The rules and the mutations both call this, so only a claim would notice a slip in it.
+  claim if @addresses.row(user_id) is some(address) {
+    result == @seats.row((hearing_id, address))
+  } else {
+    result is none
+  }
+
   @seats.get((hearing_id, try @addresses.get(user_id)))
 }
 
@@ -147,6 +154,10 @@ pub State is saved_state.Stored {
     kept_record =
       tx.keeps_rule("nobody can alter a hearing's record", record_only_grows(before, after))
     proved require kept_record
+
+    kept_deletion =
+      tx.keeps_rule("a deleted hearing leaves no rows", leaves_nothing_behind(before, after))
+    proved require kept_deletion
   }
 
   // This is also tested on the rows that a new release starts with.

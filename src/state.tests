@@ -77,7 +77,20 @@ test "nobody can take over another person's address" {
 test "only its secretary can change a hearing" {
   renamed = Hearing { details: Details { ..details, venue: "Elsewhere" } }
   expect who_may(db => db.hearings.put("1", Private("1", renamed))) == ["secretary"]
-  expect who_may(db => db.hearings.remove("1")) == ["secretary"]
+}
+
+test "only its secretary can delete a hearing, and then none of its rows are left" {
+  everyone = sample_state().addresses.all().keys()
+  expect everyone.filter(id => broken_by(id, delete_hearing) is none) == ["secretary"]
+  expect broken_by("secretary", db => db.hearings.remove("1")) == "a deleted hearing leaves no rows"
+}
+
+fn delete_hearing(edit db: State) {
+  db.hearings.remove("1")
+  _ = db.seats.remove_range(:under("1"))
+  db.estimates.clear()
+  db.stays.clear()
+  db.record.clear()
 }
 
 test "only its secretary says who is in a hearing" {

@@ -86,3 +86,12 @@ test "a day that's no longer a sitting day can still be unticked" with test_tabs
     expect tab.texts(css(".stay-days"))[0] == "Available Mon 8 Mar"
   })
 }
+
+test "a day on which a witness is available but not needed is marked as spare" with test_tabs {
+  play(() => {
+    case = estimated_hearing()
+    for name in ["Ana", "Ben"] { case.make_available(name, [8, 9]) }
+    tab = case.open(case.mei, "availability")
+    expect tab.texts(css(".stay .mark-spare")) == ["Tue 9", "Tue 9"]
+  })
+}

@@ -72,7 +72,7 @@ pub view WitnessCell(plan: Plan, appearance: Appearance, field: Str) {
 
 view EstimateText(given: Estimate?) {
   if given is some(range) {
-    {wording.range(range)}
+    <span class="estimate">{wording.range(range)}</span>
   } else {
     <span class="muted">"Not entered"</span>
   }
