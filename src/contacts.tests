@@ -55,3 +55,15 @@ test "only a witness's own side can share their window" with test_tabs {
     }
   })
 }
+
+test "each witness is sent only their own window, and a stranger none" {
+  play(() => {
+    case = estimated_hearing()
+    _ = case.ravi.send(case.sharing("Cho", "cho"))
+    _ = case.clara.send(case.sharing("Ben", "ben"))
+    for (account, shown) in [("cho", "Cho"), ("ben", "Ben"), ("mal", "")] {
+      notices = joined(account).send(Server.contacts.my_notices())
+      expect notices.map(it => it.appearance.witness.profile.name).join(", ") == shown
+    }
+  })
+}
