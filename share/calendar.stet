@@ -20,6 +20,14 @@ spec fn length(sittings: [Sitting]) -> Int { sittings.sum(it => it.session.minut
 pub type Calendar { pub readonly sittings: List<Sitting> = [], pub readonly minutes: Int = 0 }
   claim every i in 0..@sittings.size { @sittings[i].earlier == length(@sittings[..i]) }
   claim @minutes == length(@sittings)
+  claim every sitting in @sittings {
+    0 <= sitting.earlier and sitting.earlier + sitting.session.minutes() <= @minutes
+  }
+  claim every j in 0..@sittings.size {
+    every i in 0..j {
+      @sittings[i].earlier + @sittings[i].session.minutes() <= @sittings[j].earlier
+    }
+  }
 
 pub fn Calendar.new(days: [SittingDay]) -> Calendar {
   claim result.sittings.map(it => (it.date, it.session))
@@ -59,6 +67,11 @@ pub fn Calendar.time_after(self, elapsed: Int) -> LocalTime? {
     }
   }
 
+  // No minute of any session is skipped.
+  claim every sitting in @sittings {
+    if sitting.earlier <= elapsed <= sitting.last_minute() { result == sitting.time_after(elapsed) }
+  }
+
   for done, sitting in @sittings {
     invariant elapsed < 0 or elapsed >= length(@sittings[..done])
 
@@ -74,6 +87,20 @@ pub fn Calendar.latest_times(self, first: Int, last: Int) -> List<LocalTime> {
   claim every elapsed in first..=last {
     if @time_after(elapsed) is some(at) {
       any latest in result { latest.date == at.date and latest.minute >= at.minute }
+    }
+  }
+
+  // Each of them is one of those minutes.
+  claim if first <= last {
+    every latest in result {
+      any elapsed in first..=last { @time_after(elapsed) == latest }
+    }
+  }
+
+  prove every sitting in @sittings {
+    if sitting.earlier <= last {
+      reached = min(last, sitting.last_minute())
+      @time_after(reached) == sitting.time_after(reached)
     }
   }
 

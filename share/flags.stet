@@ -25,9 +25,16 @@ pub fn raised(calendar: Calendar, span: Span, stay: Stay) -> List<Flag> {
   }
 
   // A witness with no flag is there for every minute in which they could be called or questioned.
-  claim if result.is_empty() and stay.is_given() and calendar.minutes > 0 {
+  claim if result.is_empty() and stay.days.size > 0 and calendar.minutes > 0 {
     every elapsed in span.earliest..span.latest + max(span.longest, 1) {
-      calendar.time_after(elapsed) is some(at) and stay.days.has(at.date) and not stay.has_left(at)
+      calendar.time_after(elapsed) is some(at) and stay.is_there(at)
+    }
+  }
+
+  // Nobody is flagged unless they'd miss one of those minutes, or the sittings end before it.
+  claim if not result.is_empty() {
+    any elapsed in span.earliest..span.latest + max(span.longest, 1) {
+      if calendar.time_after(elapsed) is some(at) { stay.days.size > 0 and not stay.is_there(at) }
     }
   }
 
@@ -63,13 +70,36 @@ fn overrun_flag(calendar: Calendar, span: Span) -> Flag? {
 
 // The days on which a witness could be called or questioned.
 pub fn days_needed(calendar: Calendar, span: Span) -> List<time.Date> {
+  proved require span.earliest <= span.latest
+  claim every date: time.Date {
+    result.has(date) == any elapsed in span.earliest..span.latest + max(span.longest, 1) {
+      calendar.time_after(elapsed)?.date == date
+    }
+  }
+
   dates_of(calendar.latest_times(span.earliest, span.last_minute()))
 }
 
 // The days on which they could be needed at a time when they aren't there.
 pub fn days_missed(calendar: Calendar, span: Span, stay: Stay) -> List<time.Date> {
+  proved require span.earliest <= span.latest
+  claim every date: time.Date {
+    result.has(date) == any elapsed in span.earliest..span.latest + max(span.longest, 1) {
+      calendar.time_after(elapsed) is some(at)
+        and at.date == date
+        and stay.days.size > 0
+        and not stay.is_there(at)
+    }
+  }
+
   needed = calendar.latest_times(span.earliest, span.last_minute())
-  dates_of(needed.filter(at => stay.has_left(at) or stay.is_away(at.date)))
+  dates_of(needed.filter(at => stay.misses(at)))
 }
 
-fn dates_of(times: [LocalTime]) -> List<time.Date> { Set.of(times.map(at => at.date)).keys() }
+fn dates_of(times: [LocalTime]) -> List<time.Date> {
+  claim every date: time.Date {
+    result.has(date) == any at in times { at.date == date }
+  }
+
+  Set.of(times.map(at => at.date)).keys()
+}

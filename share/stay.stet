@@ -29,3 +29,19 @@ pub fn Stay.has_left(self, at: LocalTime) -> Bool {
 pub fn Stay.is_away(self, date: time.Date) -> Bool {
   not @days.has(date) and @days.any(day => day > date)
 }
+
+// What the claims mean by "there". It shares nothing with the code that they check.
+pub spec fn Stay.is_there(self, at: LocalTime) -> Bool {
+  is_last_day = @days.max() == at.date
+  @days.has(at.date)
+    and not (is_last_day
+      and @leaves_at is some(leaves)
+      and at.minute >= leaves.hour * 60 + leaves.minute)
+}
+
+// Someone whose days haven't been given isn't yet known to miss anything.
+pub fn Stay.misses(self, at: LocalTime) -> Bool {
+  claim result == (@days.size > 0 and not @is_there(at))
+
+  @has_left(at) or @is_away(at.date)
+}

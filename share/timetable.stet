@@ -76,6 +76,8 @@ pub fn appearance(plan: Plan, calendar: Calendar, position: Size) -> Appearance 
       + given(plan.estimates.respondent, result.witness).longest
   claim result.stay == (plan.stays.get(result.witness.id) else Stay {})
   claim result.flags == flags.raised(calendar, result.span, plan.stay(result.witness))
+  claim result.days_needed == flags.days_needed(calendar, result.span)
+  claim result.days_missed == flags.days_missed(calendar, result.span, result.stay)
 
   (witness, span) = (plan.hearing.witnesses[position], plan.span(position))
   stay = plan.stay(witness)
