@@ -1,10 +1,14 @@
 // A hearing's own clock, which counts minutes from its start and stops whenever the tribunal rises.
 // Windows are worked out on that clock, and this turns them into dates and times.
 import time
-import ./sitting_days { Session, SittingDay, minute_of_day }
+import ./sitting_days { Session, SittingDays, minute_of_day }
 
 // A time in Singapore. `minute` counts from midnight.
 pub data LocalTime { date: time.Date, minute: Int }
+
+pub spec fn LocalTime.is_before(self, other: LocalTime) -> Bool {
+  @date < other.date or (@date == other.date and @minute < other.minute)
+}
 
 // One session of one day. `earlier` is how many minutes the tribunal sits before it.
 pub data Sitting { date: time.Date, session: Session, earlier: Int }
@@ -14,6 +18,10 @@ fn Sitting.time_after(self, elapsed: Int) -> LocalTime {
 }
 
 fn Sitting.last_minute(self) -> Int { @earlier + @session.minutes() - 1 }
+
+spec fn Sitting.is_over_by(self, date: time.Date, next: Session) -> Bool {
+  @date < date or (@date == date and minute_of_day(@session.ends) <= minute_of_day(next.starts))
+}
 
 spec fn length(sittings: [Sitting]) -> Int { sittings.sum(it => it.session.minutes()) }
 
@@ -28,8 +36,14 @@ pub type Calendar { pub readonly sittings: List<Sitting> = [], pub readonly minu
       @sittings[i].earlier + @sittings[i].session.minutes() <= @sittings[j].earlier
     }
   }
+  // The sessions are in order, and none overlap.
+  claim every j in 0..@sittings.size {
+    every i in 0..j {
+      @sittings[i].is_over_by(@sittings[j].date, @sittings[j].session)
+    }
+  }
 
-pub fn Calendar.new(days: [SittingDay]) -> Calendar {
+pub fn Calendar.new(days: SittingDays) -> Calendar {
   claim result.sittings.map(it => (it.date, it.session))
     == days.flat_map(day => day.sessions.map(session => (day.date, session)))
   claim result.minutes == days.sum(day => day.minutes())
@@ -40,14 +54,28 @@ pub fn Calendar.new(days: [SittingDay]) -> Calendar {
   }
 
   var calendar = Calendar {}
-  for day in days {
-    for session in day.sessions { calendar.add(day.date, session) }
+  for at, day in days {
+    invariant if at < days.size {
+      every sitting in calendar.sittings { sitting.date < days[at].date }
+    }
+
+    for next, session in day.sessions {
+      invariant if next < day.sessions.size {
+        every sitting in calendar.sittings { sitting.is_over_by(day.date, day.sessions[next]) }
+      }
+
+      invariant every sitting in calendar.sittings { sitting.date <= day.date }
+
+      calendar.add(day.date, session)
+    }
   }
 
   calendar
 }
 
 fn Calendar.add(edit self, date: time.Date, session: Session) {
+  proved require every sitting in @sittings { sitting.is_over_by(date, session) }
+
   @sittings.push(Sitting { date, session, earlier: @minutes })
   @minutes += session.minutes()
 }
@@ -79,6 +107,14 @@ pub fn Calendar.time_after(self, elapsed: Int) -> LocalTime? {
   }
 
   none
+}
+
+// Each minute on the hearing's clock is later in Singapore than the last, so none is counted twice.
+pub proof fn runs_forward(calendar: Calendar, sooner: Int, later: Int) {
+  claim if calendar.time_after(sooner) is some(first)
+      and calendar.time_after(later) is some(second) {
+    first.is_before(second) == (sooner < later)
+  }
 }
 
 // The latest time that the minutes from `first` through `last` reach in each session. Someone who

@@ -6,7 +6,12 @@ pub const max_sessions = 8
 
 pub type ClockTime = time.TimeOfDay where it.second == 0 and it.ms == 0, "Leave out the seconds."
 
-pub fn minute_of_day(at: time.TimeOfDay) -> Int { at.hour * 60 + at.minute }
+pub fn minute_of_day(at: time.TimeOfDay) -> Int {
+  // The calendar and its claims both call this, so they wouldn't notice a slip in it.
+  claim result == at.ms_since_midnight() / 60_000
+
+  at.hour * 60 + at.minute
+}
 
 // A stretch of evidence with no break in it.
 pub data SessionTimes { starts: ClockTime, ends: ClockTime }

@@ -1,10 +1,12 @@
 // Each witness's window. The page and the server both work it out with this code.
+part promises
+
 import time
-import ./calendar { Calendar, LocalTime }
+import ./calendar { Calendar, LocalTime, runs_forward }
 import ./estimate { Estimate, Estimates }
 import ./flags { Flag }
 import ./hearing { Witness }
-import ./plan { Plan, Span }
+import ./plan { Plan, Span, is_called_within_window }
 import ./stay { Stay }
 
 // A time is none if it would fall after the last sitting.
@@ -70,6 +72,7 @@ pub fn appearance(plan: Plan, calendar: Calendar, position: Size) -> Appearance 
 
   claim result.earliest == calendar.time_after(result.span.earliest)
   claim result.latest == calendar.time_after(result.span.latest)
+  claim result.released_by == released_by(calendar, result.span)
   claim result.witness == plan.hearing.witnesses[position]
   claim result.span.longest
     == given(plan.estimates.claimant, result.witness).longest
@@ -103,6 +106,18 @@ spec fn given(estimates: Estimates, witness: Witness) -> Estimate {
 
 // Someone who finishes just as the tribunal rises is released then, and not at its next sitting.
 fn released_by(calendar: Calendar, span: Span) -> LocalTime? {
+  proved require span.latest >= 0 and span.longest >= 0
+
+  // There's a time unless the sittings could run out first.
+  claim (result is not none) == (span.latest + max(span.longest, 1) <= calendar.minutes)
+
+  // It's the end of the last minute of questioning, if everyone takes their longest.
+  claim if span.longest == 0 {
+    result == calendar.time_after(span.latest)
+  } else if calendar.time_after(span.latest + span.longest - 1) is some(last) {
+    result?.date == last.date and result?.minute == last.minute + 1
+  }
+
   last = try calendar.time_after(span.last_minute())
   if span.longest == 0 { last } else { LocalTime { ..last, minute: last.minute + 1 } }
 }

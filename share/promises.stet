@@ -1,0 +1,42 @@
+// What a witness can rely on when they book a flight. Nothing calls these, and `stet prove` proves
+// each for every plan. They start from how the hearing could really run: `taken` is how many
+// minutes each witness turns out to take, and `elapsed` counts the minutes sat so far.
+part of timetable
+
+spec fn keeps_to_estimates(plan: Plan, taken: [Size]) -> Bool {
+  taken.size <= plan.hearing.witnesses.size and every i in 0..taken.size {
+    ours = given(plan.estimates.claimant, plan.hearing.witnesses[i])
+    theirs = given(plan.estimates.respondent, plan.hearing.witnesses[i])
+    ours.shortest + theirs.shortest <= taken[i] <= ours.longest + theirs.longest
+  }
+}
+
+spec fn is_called(taken: [Size], position: Size, elapsed: Int) -> Bool {
+  position < taken.size and elapsed == taken[..position].sum()
+}
+
+spec fn is_questioned(taken: [Size], position: Size, elapsed: Int) -> Bool {
+  position < taken.size and 0 <= elapsed - taken[..position].sum() < taken[position]
+}
+
+// A witness is never needed before their earliest time, after their release, or on a day that isn't
+// marked for them.
+pub proof fn is_only_needed_when_told(plan: Plan, taken: [Size], position: Size, elapsed: Int) {
+  require keeps_to_estimates(plan, taken)
+  require is_called(taken, position, elapsed) or is_questioned(taken, position, elapsed)
+
+  spec clock = Calendar(plan.hearing.days)
+  spec told = appearance(plan, clock, position)
+  claim if clock.time_after(elapsed) is some(at) {
+    told.days_needed.has(at.date) and told.earliest is some(earliest) and not at.is_before(earliest)
+  }
+
+  claim if told.released_by is some(released) {
+    clock.time_after(elapsed) is some(at)
+      and (at.is_before(released) or (at == released and taken[position] == 0))
+  }
+
+  is_called_within_window(plan, taken[..position])
+  runs_forward(clock, elapsed, told.span.earliest)
+  runs_forward(clock, elapsed, told.span.last_minute())
+}
