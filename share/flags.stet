@@ -17,10 +17,10 @@ pub table Flag         | label: Str {
 pub fn raised(calendar: Calendar, span: Span, stay: Stay) -> List<Flag> {
   require 0 <= span.earliest <= span.latest
 
-  // Anyone who might be called after flying home is flagged for that.
+  // Anyone who might be called after flying home is flagged for that, ahead of anything else.
   claim every elapsed in span.earliest..=span.latest {
     if calendar.time_after(elapsed) is some(at) and stay.has_left(at) {
-      result.has(:called_after_leaving) or result.has(:may_have_left)
+      result.first() is some(:called_after_leaving | :may_have_left)
     }
   }
 

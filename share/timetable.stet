@@ -41,6 +41,7 @@ pub fn Appearance.status(self) -> Status {
   claim (result is :clear)
     == (@flags.is_empty() and @stay.is_given() and not @is_provisional and @earliest is not none)
   claim (result is :flagged(_)) == (@flags.size > 0)
+  claim if result is :flagged(shown) { shown == @flags[0] }
 
   if @flags.first() is some(worst) { return :flagged(worst) }
   if @earliest is none { return :no_sitting_days }
@@ -78,6 +79,10 @@ pub fn appearance(plan: Plan, calendar: Calendar, position: Size) -> Appearance 
     == given(plan.estimates.claimant, result.witness).longest
       + given(plan.estimates.respondent, result.witness).longest
   claim result.stay == (plan.stays.get(result.witness.id) else Stay {})
+  claim result.is_provisional == any it in plan.hearing.witnesses[..position + 1] {
+    plan.estimates.claimant.get(it.id) is none or plan.estimates.respondent.get(it.id) is none
+  }
+
   claim result.flags == flags.raised(calendar, result.span, plan.stay(result.witness))
   claim result.days_needed == flags.days_needed(calendar, result.span)
   claim result.days_missed == flags.days_missed(calendar, result.span, result.stay)

@@ -61,6 +61,10 @@ fn every_sitting_minute() -> List<LocalTime> {
   minutes
 }
 
+fn days_among(minutes: [LocalTime]) -> List<time.Date> {
+  [march(8), march(9)].filter(date => minutes.any(at => at.date == date))
+}
+
 // Tens of minutes often add up to just the end of a session.
 type Tens = Int where 0 <= it <= 15
 type DayOfMarch = Int where 7 <= it <= 10
@@ -103,6 +107,10 @@ test "windows and flags agree with going through the hearing a minute at a time"
     }
 
     expect (found.status() is :clear) == is_always_there
+
+    needed = minutes[min(quickest, minutes.size)..min(slowest + max(longest, 1), minutes.size)]
+    missed = needed.filter(at => not traveler.days.is_empty() and not traveler.is_there(at))
+    expect (found.days_needed, found.days_missed) == (days_among(needed), days_among(missed))
 
     quickest += 10 * traveler.shortest
     slowest += longest
