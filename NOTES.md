@@ -6,6 +6,7 @@
 3. **What if the secretary cuts an allowance below what a side has already estimated?** That's refused. The side has to shorten its estimates first, since nobody else may.
 4. **Should the time that a witness really took replace the estimates?** The spec builds windows from estimates alone, and so does the app. During a hearing, the teams narrow the later windows by setting their estimates to the time that they used.
 5. **Where do openings and the tribunal's own questions go?** Sitting hours are all counted as time for the two sides to question witnesses, so the secretary leaves other business out of them.
+6. **May a witness see the case's number, or their place in the order?** The table below has never listed those, so neither is sent. Nor are the estimates, though a witness who knows the sitting hours can work out their totals from the window.
 
 ## Rules that always hold
 Each person has one role in a hearing, and may have another in a different hearing.
@@ -43,6 +44,7 @@ Each person has one role in a hearing, and may have another in a different heari
 - Taking a witness off the list frees the time that both sides had estimated for them.
 - A witness is called as soon as the last has finished, however little of the session is left. If none is left, they're called at the start of the next.
 - A witness flies home after their last available day, or at a time on that day if their side gives one. With no days given, they're shown as awaiting them, so a side uses the note to say that a witness can't come at all.
+- A witness's window comes with their name and side, their time of release, their worst flag, the days on which they could be needed, and their side's note on their days.
 - A witness is also flagged if they could have to leave part-heard, could be needed on an earlier day when they're away, or might not be reached or finish before the last sitting ends.
 - A sitting day that's added later counts as unavailable for every witness, until their side ticks it.
 - For a flagged witness, the app suggests the nearest place in the order that lifts their flags and gives nobody a new one. It only tries moving that one witness, and ignores which side calls whom.

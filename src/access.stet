@@ -4,14 +4,12 @@ import calls
 import email { Email }
 import server/backend { User }
 import server/private_rows { Private, Reader }
-import ../share/calendar { Calendar }
 import ../share/estimate { Estimates }
 import ../share/hearing { Hearing, Witness }
+import ../share/notice { Notice }
 import ../share/parties { Side }
 import ../share/plan { Plan }
 import ../share/stay { Stay }
-import ../share/timetable
-import ./contacts { Notice }
 import ./rows
 import ./state { Entry, Seat, State, WitnessKey }
 import ./witnesses
@@ -115,7 +113,7 @@ pub fn witness_keys(db: State, user: User) -> List<WitnessKey> {
 }
 
 // A witness has no seat, so they never get a Viewer. This returns just what they may see.
-pub fn notice(db: State, user: User, key: WitnessKey) -> Notice? {
+pub fn notice_for(db: State, user: User, key: WitnessKey) -> Notice? {
   claim before rows.read_plan(_, used) {
     db.contacts.row(key) is some(stored)
       and stored.read(used) is some(shared_with)
@@ -128,6 +126,5 @@ pub fn notice(db: State, user: User, key: WitnessKey) -> Notice? {
 
   whole = rows.read_plan(db, reader)
   position = try whole.hearing.witnesses.find_where(witness => witness.id == key.2)
-  appearance = timetable.appearance(whole, Calendar(whole.hearing.days), position)
-  Notice { details: whole.hearing.details, dates: whole.hearing.dates(), appearance }
+  Notice(whole, position)
 }

@@ -1,22 +1,17 @@
 // A team can let each of its witnesses sign in, to follow their own window.
 import calls { Edit }
 import email { Email }
-import time
 import server/backend { Tx, User }
 import server/private_rows { Private }
-import ../share/hearing { Details }
-import ../share/timetable { Appearance }
+import ../share/notice { Notice }
 import ./access
 import ./record
 import ./state { State }
 
 pub data Contact { address: Email? }
 
-// All that a witness is shown of a hearing. `dates` are its sitting days.
-pub data Notice { details: Details, dates: List<time.Date>, appearance: Appearance }
-
 export query my_notices(user: User, db: State) -> List<Notice> {
-  access.witness_keys(db, user).filter_map(key => access.notice(db, user, key))
+  access.witness_keys(db, user).filter_map(key => access.notice_for(db, user, key))
 }
 
 // The contacts for the user's own side's witnesses, by witness id.

@@ -1,8 +1,10 @@
 import calls { Seen }
 import test_tabs { css }
 import server/scenarios { becomes_true }
+import ../share/hearing { Details }
 import ./account { joined }
-import ./cast { estimated_hearing }
+import ./cast { details, estimated_hearing }
+import ./hearings
 import ./main { play }
 import ./plans
 import ./witnesses
@@ -25,6 +27,8 @@ test "a witness follows their own window, until their team stops sharing it" wit
     expect tab.has_text(css(".alert"), "expect these times to move later")
     case.make_available("Cho", [8])
     expect becomes_true(15s, () => tab.has_text(css("main"), "Speak to your lawyers"))
+    expect tab.texts(css(".day-strip .mark-needed")) == ["Mon 8"]
+    expect tab.texts(css(".day-strip .mark-clash")) == ["Tue 9"]
 
     team.click("Share with Cho")
     team.type("Their email", "")
@@ -63,7 +67,40 @@ test "each witness is sent only their own window, and a stranger none" {
     _ = case.clara.send(case.sharing("Ben", "ben"))
     for (account, shown) in [("cho", "Cho"), ("ben", "Ben"), ("mal", "")] {
       notices = joined(account).send(Server.contacts.my_notices())
-      expect notices.map(it => it.appearance.witness.profile.name).join(", ") == shown
+      expect notices.map(it => it.name).join(", ") == shown
     }
+  })
+}
+
+// Before you add a field here, see that NOTES.md lets a witness see it.
+test "a witness is sent what NOTES.md lists, and nothing more" {
+  play(() => {
+    case = estimated_hearing()
+    named = Details { ..details, reference: "ARB 14/27", venue: "Maxwell Chambers" }
+    _ = case.mei.send(Server.hearings.set_details(case.id, Edit.of(details, named)))
+    case.make_available("Cho", [8])
+    _ = case.ravi.send(case.sharing("Cho", "cho"))
+    expect joined("cho").post_call(Server.contacts.my_notices()).body
+      == [
+        `[{"title":"Meridian v Halden","venue":"Maxwell Chambers",`,
+        `"dates":["2027-03-08","2027-03-09"],"name":"Cho","side":"respondent",`,
+        `"earliest":{"date":"2027-03-08","minute":715},"latest":{"date":"2027-03-08","minute":900},`,
+        `"released_by":{"date":"2027-03-09","minute":740},`,
+        `"status":{"flagged":"may_leave_part_heard"},"is_provisional":false,`,
+        `"days_needed":["2027-03-08","2027-03-09"],"days_missed":["2027-03-09"],`,
+        `"stay":{"days":["2027-03-08"],"note":""}}]`,
+      ].join("")
+  })
+}
+
+test "someone who appears twice is shown both windows, which follow the order" with test_tabs {
+  play(() => {
+    case = estimated_hearing()
+    for name in ["Ana", "Ben"] { _ = case.clara.send(case.sharing(name, "ana")) }
+    case.mei.send(Server.witnesses.move(case.id, case.witness("Ana").id, none))
+    expect joined("ana").open_tab("/").texts(css("dd")) == [
+      "Mon 8 Mar, 12:25", "Mon 8 Mar, 15:50", "Tue 9 Mar, 12:20",
+      "Mon 8 Mar, 10:00", "Mon 8 Mar, 10:00", "Mon 8 Mar, 11:30",
+    ]
   })
 }

@@ -20,7 +20,7 @@ import ./state { database }
 // Only these can look inside a hearing's saved rows.
 claim never uses private_rows.read_as except [
   access.viewer,
-  access.notice,
+  access.notice_for,
   state.State.rules,
   state.State.invariants,
 ]

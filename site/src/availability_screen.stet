@@ -57,7 +57,12 @@ view StayRow(id: Text, saved: Plan, appearance: Appearance, contact: Contact?) {
       <StatusBadge status={appearance.status()}/>
     </div>
     <div>
-      <DayStrip dates={saved.hearing.dates()} appearance={appearance}/>
+      <DayStrip
+        dates={saved.hearing.dates()}
+        available={appearance.stay.days}
+        needed={appearance.days_needed}
+        missed={appearance.days_missed}
+      />
       <StayText stay={appearance.stay}/>
       if contact?.address is some(address) { <small>"Shared with {address}"</small> }
     </div>

@@ -1,6 +1,5 @@
 // A box for each sitting day, which shows whether a witness is available and could be needed.
 import time
-import ../../share/timetable { Appearance }
 import ../../share/wording
 
 table Mark | label: Str {
@@ -10,16 +9,22 @@ table Mark | label: Str {
   off      | "Not available"
 }
 
-fn mark_for(date: time.Date, appearance: Appearance) -> Mark {
-  if appearance.days_missed.has(date) { return :clash }
-  if appearance.days_needed.has(date) { return :needed }
-  if appearance.stay.days.has(date) { :spare } else { :off }
+table mark_for(is_available: Bool, is_needed: Bool, is_missed: Bool) -> Mark {
+  _    | _    | true => :clash
+  _    | true | _    => :needed
+  true | _    | _    => :spare
+  _    | _    | _    => :off
 }
 
-pub view DayStrip(dates: List<time.Date>, appearance: Appearance) {
+pub view DayStrip(
+  dates: List<time.Date>,
+  available: List<time.Date>,
+  needed: List<time.Date>,
+  missed: List<time.Date>,
+) {
   <div class="day-strip">
     for date in dates key date {
-      mark = mark_for(date, appearance)
+      mark = mark_for(available.has(date), needed.has(date), missed.has(date))
       <span class="mark-{mark.name}" role="img" aria-label="{wording.day(date)}: {mark.label}">
         "{wording.weekday(date)} {date.day}"
       </span>

@@ -27,7 +27,7 @@ view HomeScreen() at "/" in Shell {
       <Icon name={icons.plus}/>"New hearing"
     </button>
   </header>
-  for notice in @notices key notice.appearance.witness.id { <NoticeCard notice={notice}/> }
+  for index, notice in @notices key index { <NoticeCard notice={notice}/> }
   if @mine.is_empty() and @notices.is_empty() {
     <p class="empty">
       "You aren't in any hearings yet. One will appear here as soon as your email address is added to it. If you're a tribunal's secretary, start a new one."

@@ -85,9 +85,9 @@ async function run() {
 
   const { witness_id } = blank[99];
   await clara("contacts/save", { id, witness_id, change: { was: {}, now: { address } } });
-  const [{ appearance }] = await clara("contacts/my_notices");
-  assert.deepEqual(appearance.earliest, { date: days[0], minute: 12 * 60 + 9 });
-  assert.deepEqual(appearance.latest, { date: days[99], minute: 10 * 60 });
+  const [notice] = await clara("contacts/my_notices");
+  assert.deepEqual(notice.earliest, { date: days[0], minute: 12 * 60 + 9 });
+  assert.deepEqual(notice.latest, { date: days[99], minute: 10 * 60 });
 
   console.time("the whole timetable");
   assert.equal((await mei("hearings/mine"))[0].flagged, 50);
