@@ -11,6 +11,7 @@ import ../share/wording
 import ./access { Viewer }
 import ./record
 import ./state { Seat, State }
+import ./witness_lists { may_become }
 
 // `capacity` and `address` are the user's own, and `seated` has everyone's capacities.
 pub data Summary {
@@ -87,12 +88,22 @@ export mutation delete(user: User, edit db: State, id: Text, seen: Seen<Details>
 
 // Saves and records what a secretary has done, unless it changes nothing.
 pub fn save(edit db: State, tx: Tx, secretary: Viewer, changed: Hearing, description: Str) {
+  proved require may_become(
+    state.witnesses_in(db.hearings.row(secretary.hearing_id())),
+    changed.witnesses,
+  )
+
   if changed != secretary.hearing(db) { put(edit db, tx, secretary, changed, description) }
 }
 
 fn put(edit db: State, tx: Tx, secretary: Viewer, changed: Hearing, description: Str) {
   claim if succeeds { db.is_within_allowance(secretary.hearing_id(), :claimant) }
   claim if succeeds { db.is_within_allowance(secretary.hearing_id(), :respondent) }
+  claim if succeeds {
+    state.witnesses_in(db.hearings.row(secretary.hearing_id())) == changed.witnesses
+  }
+
+  claim db.hearings.differs_only_at(old db.hearings, secretary.hearing_id())
 
   check_allowance(changed, :claimant, secretary.estimates(db, :claimant))
   check_allowance(changed, :respondent, secretary.estimates(db, :respondent))

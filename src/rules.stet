@@ -52,6 +52,38 @@ fn State.lists(self, key: WitnessKey) -> Bool {
     and listed.witnesses.any(witness => witness.id == witness_id)
 }
 
+// `only_own_witnesses` goes by the side in a row's key. The next three make that the witness's own.
+fn rows_have_witnesses(before: State, after: State) -> Bool {
+  after.stays.all_changes(before.stays, (key, _, row) => row is none or after.lists_for_side(key))
+    and after.contacts.all_changes(before.contacts, (key, _, row) => {
+      row is none or after.lists_for_side(key)
+    })
+}
+
+fn witnesses_keep_sides(before: State, after: State) -> Bool {
+  after.hearings.all_changes(before.hearings, (_, old_row, row) => {
+    keep_sides(witnesses_in(old_row), witnesses_in(row))
+  })
+}
+
+// A release starts with no old rows, so it refuses any hearing that already lists an id twice.
+fn ids_are_unique(before: State, after: State) -> Bool {
+  after.hearings.all_changes(before.hearings, (_, old_row, row) => {
+    have_own_ids(witnesses_in(row)) or not have_own_ids(witnesses_in(old_row))
+  })
+}
+
+fn State.lists_for_side(self, key: WitnessKey) -> Bool {
+  (hearing_id, side_name, witness_id) = key
+  witnesses_in(@hearings.get(hearing_id))
+    .any(it => it.id == witness_id and it.side.name == side_name)
+}
+
+pub fn witnesses_in(row: Private<Hearing>?) -> List<Witness> {
+  stored = row else return []
+  stored.read(private_rows.read_as(stored.owner))?.witnesses else []
+}
+
 fn is_recorded(before: State, after: State) -> Bool {
   State { hearings, seats, estimates, stays, contacts, .. } = after
   hearings.all_changes(before.hearings, (id, _, _) => after.has_recorded(before, id))

@@ -12,6 +12,7 @@ import ../share/hearing { Hearing, Name, Witness }
 import ../share/parties { Capacity, Side }
 import ../share/stay { Stay }
 import ./roles { Role }
+import ./witness_lists { have_own_ids, keep_sides }
 
 pub type UserName = Name
 
@@ -147,6 +148,10 @@ pub State is saved_state.Stored {
     )
     proved require kept_witnesses
 
+    kept_sides =
+      tx.keeps_rule("a listed witness keeps their side", witnesses_keep_sides(before, after))
+    proved require kept_sides
+
     kept_recorded =
       tx.keeps_rule("every change to a hearing is recorded", is_recorded(before, after))
     proved require kept_recorded
@@ -167,5 +172,14 @@ pub State is saved_state.Stored {
       estimates_fit(before, after),
     )
     proved require kept_within
+
+    kept_ids = checks.keeps_rule("no witness's id is listed twice", ids_are_unique(before, after))
+    proved require kept_ids
+
+    kept_listed = checks.keeps_rule(
+      "days and addresses are only saved for a listed witness, under their own side",
+      rows_have_witnesses(before, after),
+    )
+    proved require kept_listed
   }
 }

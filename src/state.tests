@@ -133,3 +133,31 @@ test "only a witness's own side can let them in" {
   address = Private("1", email_of("ana"))
   expect who_may(db => db.contacts.put(("1", "claimant", "ana"), address)) == ["claimant_team"]
 }
+
+// Gives hearing "1" this list, as its secretary, and returns the rule that's broken.
+fn broken_by_listing(witnesses: List<Witness>) -> Text? {
+  broken_by("secretary", db => {
+    db.hearings.put("1", Private("1", Hearing { ..allowing(9), witnesses }))
+    db.record.insert(("1", 2), entry("Changed the list."))
+  })
+}
+
+test "a listed witness keeps their side" {
+  (ana, ben) = (witness("ana"), witness("ben"))
+  expect broken_by_listing([ben, ana, Witness { ..witness("cho"), side: :respondent }]) is none
+  expect broken_by_listing([ben, Witness { ..ana, side: :respondent }])
+    == "a listed witness keeps their side"
+}
+
+test "no witness's id is listed twice" {
+  (ana, cho, rule) = (witness("ana"), witness("cho"), "no witness's id is listed twice")
+  expect broken_by_listing([ana, cho, ana]) == rule
+  expect broken_by_listing([ana, cho, Witness { ..cho, side: :respondent }]) == rule
+  expect broken_by_listing([ana, Witness { ..ana, id: "ana again" }]) is none
+}
+
+test "a side can't save rows under its own name for a witness who isn't its own" {
+  key: WitnessKey = each(("1", "respondent", "ana"), ("1", "claimant", "nobody"))
+  expect who_may(db => db.stays.put(key, Private("1", Stay {}))).is_empty()
+  expect who_may(db => db.contacts.put(key, Private("1", email_of("spy")))).is_empty()
+}

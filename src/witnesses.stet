@@ -7,6 +7,7 @@ import ../share/suggestion { Suggestion }
 import ./access { Viewer }
 import ./hearings
 import ./state { State }
+import ./witness_lists
 
 export mutation add(
   user: User,
@@ -22,7 +23,10 @@ export mutation add(
     fail calls.invalid("A hearing can have up to {max_witnesses} witnesses.")
   }
 
-  changed.witnesses.push(Witness { id: tx.new_id(), side, profile })
+  added = Witness { id: tx.new_id(), side, profile }
+  if changed.witnesses.any(it => it.id == added.id) { panic("a new id is never in use") }
+  proof witness_lists.may_add(changed.witnesses, added)
+  changed.witnesses.push(added)
   hearings.save(edit db, tx, secretary, changed, "Listed {profile.name} for the {side.name}.")
 }
 
@@ -40,7 +44,9 @@ export mutation set_profile(
   at = position_of(changed, witness_id)
   former = changed.witnesses[at].profile
   profile = change.over(former)
+  spec listed = changed.witnesses
   changed.witnesses[at].profile = profile
+  proof witness_lists.may_edit_profiles(listed, changed.witnesses)
   hearings.save(
     edit db,
     tx,
@@ -69,10 +75,9 @@ fn save_move(edit db: State, tx: Tx, secretary: Viewer, witness_id: Str, before_
   from = position_of(saved, witness_id)
   if before_id is some(other) { _ = position_of(saved, other) }
 
-  changed = Hearing {
-    ..saved,
-    witnesses: hearing.reordered(saved.witnesses, witness_id, before_id),
-  }
+  order = hearing.reordered(saved.witnesses, witness_id, before_id)
+  proof witness_lists.may_reorder(saved.witnesses, order)
+  changed = Hearing { ..saved, witnesses: order }
 
   to = position_of(changed, witness_id)
   description =
@@ -103,6 +108,7 @@ export mutation remove(user: User, edit db: State, edit tx: Tx, id: Text, seen: 
   var changed = secretary.hearing(db)
   witness = find(changed, seen.value.id)
   seen.check_unchanged(witness)
+  proof witness_lists.may_remove(changed.witnesses, witness.id)
   changed.witnesses.retain(other => other.id != witness.id)
   db.stays.remove(state.witness_key(id, witness))
   db.contacts.remove(state.witness_key(id, witness))

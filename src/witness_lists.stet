@@ -1,0 +1,60 @@
+// What the store's rules ask of a hearing's list of witnesses, and why each edit of it passes.
+import ../share/hearing { Witness }
+
+pub fn keep_sides(former: [Witness], listed: [Witness]) -> Bool {
+  claim result == sides_are_kept(former, listed)
+
+  listed.all(witness => {
+    not former.any(it => it.id == witness.id)
+      or former.any(it => it.id == witness.id and it.side == witness.side)
+  })
+}
+
+pub fn have_own_ids(listed: [Witness]) -> Bool {
+  claim result == ids_differ(listed)
+
+  listed.all(witness => listed.count(it => it.id == witness.id) <= 1)
+}
+
+pub spec fn sides_are_kept(former: [Witness], listed: [Witness]) -> Bool {
+  opaque
+  every witness in listed {
+    if any it in former { it.id == witness.id } {
+      any it in former { it.id == witness.id and it.side == witness.side }
+    }
+  }
+}
+
+pub spec fn ids_differ(listed: [Witness]) -> Bool {
+  opaque
+  every witness in listed { listed.count(it => it.id == witness.id) <= 1 }
+}
+
+pub spec fn may_become(former: [Witness], listed: [Witness]) -> Bool {
+  claim if former == listed { result }
+
+  sides_are_kept(former, listed) and if ids_differ(former) { ids_differ(listed) }
+}
+
+pub proof fn may_add(former: [Witness], added: Witness) {
+  require every it in former { it.id != added.id }
+  claim may_become(former, former + [added])
+}
+
+pub proof fn may_reorder(former: [Witness], listed: [Witness]) {
+  require is_permutation(listed, former)
+  claim may_become(former, listed)
+}
+
+pub proof fn may_edit_profiles(former: [Witness], listed: [Witness]) {
+  require listed.size == former.size
+  require every i in 0..former.size {
+    listed[i].id == former[i].id and listed[i].side == former[i].side
+  }
+
+  claim may_become(former, listed)
+}
+
+pub proof fn may_remove(former: [Witness], id: Str) {
+  claim may_become(former, former.filter(it => it.id != id))
+}
