@@ -23,8 +23,8 @@ Each person has one role in a hearing, and may have another in a different heari
 2. A side's longest estimates never add up to more than its allowance.
 3. A shortest estimate is never more than its longest.
 4. Only the secretary sets the sitting hours, the witness order and the allowances.
-5. Only a witness's own side can say which days they're available, or let them sign in to see their window.
-6. Only the secretary can let someone into a hearing, or put someone else out of it.
+5. Only a witness's own side can say which days they're available, or let them sign in to see their window. A listed witness keeps their side, and no two share an id.
+6. Only the secretary can let someone into a hearing, or put someone else out of it. A hearing always has a secretary.
 7. A witness's earliest time comes from both sides' shortest estimates for all the earlier witnesses, and their latest from the longest. Only sitting hours count.
 8. Anyone who might be called after flying home is flagged. Nobody is shown as clear who could be needed when they aren't there.
 9. No minute is counted twice: a date is listed once, and its sessions don't overlap.
@@ -39,7 +39,7 @@ Each person has one role in a hearing, and may have another in a different heari
 - Anyone but a secretary can leave a hearing. A secretary hands over by adding another, who removes them.
 - A day that has passed in Singapore can't be added as a sitting day. One that's already listed can still have its hours corrected, or be removed.
 - A hearing has up to 100 sitting days, each with up to 8 sessions.
-- The secretary lists the witnesses, up to 100. Someone who appears twice is listed twice. A witness's side can't be changed.
+- The secretary lists the witnesses, up to 100. Someone who appears twice is listed twice.
 - Estimates are whole minutes, and may be 0 for a witness whom a side won't question. An allowance is 0 until the secretary sets it.
 - Taking a witness off the list frees the time that both sides had estimated for them.
 - A witness is called as soon as the last has finished, however little of the session is left. If none is left, they're called at the start of the next.

@@ -46,4 +46,9 @@ export mutation remove(user: User, edit db: State, edit tx: Tx, id: Text, seen: 
   seen.check_unchanged(Participant(address, seat))
   record.add(edit db, tx, access.viewer(db, user, id), "Removed {seat.name} ({address}).")
   db.seats.remove((id, address))
+
+  // Only another secretary can remove one.
+  prove if seat.capacity == :secretary {
+    db.seat_of(user.id, id)?.capacity == :secretary and db.has_secretary(id)
+  }
 }

@@ -1,3 +1,4 @@
+import tasks
 import test_tabs { css }
 import server/scenarios { becomes_true }
 import ./account { joined }
@@ -65,5 +66,23 @@ test "anyone can leave but a secretary, so a hearing always has one" with test_t
 
     leaving = Server.participants.remove(case.id, Seen.of(case.participant("mei")))
     expect case.mei.send(leaving) fails e and e.message.contains("another secretary")
+  })
+}
+
+test "when two secretaries remove each other at once, just one of them is left" {
+  play(() => {
+    (case, sam) = (empty_hearing(), joined("sam"))
+    case.seat("sam", :secretary)
+    secretaries = [case.mei, sam]
+    removals = ["sam", "mei"].map(
+      name => Server.participants.remove(case.id, Seen.of(case.participant(name)))
+    )
+    simulate(only: [], () => {
+      statuses = tasks.map_index(2, i => secretaries[i].post_call(removals[i]).status())
+      left =
+        case.clara.send(Server.participants.list(case.id)).filter(it => it.capacity is :secretary)
+      expect statuses.sorted() == [200, 404]
+      expect left.map(it => it.name) == [if statuses[0] == 200 { "mei" } else { "sam" }]
+    })
   })
 }

@@ -18,6 +18,29 @@ fn State.may_run(self, user_id: Str, hearing_id: Str) -> Bool {
   not @hearings.has(hearing_id) or @seat_of(user_id, hearing_id)?.capacity == :secretary
 }
 
+// A hearing could be opened without a secretary, or could lose its last one.
+fn keeps_a_secretary(before: State, after: State) -> Bool {
+  opens_with_one = after.hearings.all_changes(before.hearings, (id, old_row, row) => {
+    old_row is not none or row is none or after.has_secretary(id)
+  })
+
+  one_is_left = after.seats.all_changes(before.seats, ((id, _), old_seat, _) => {
+    old_seat?.capacity != :secretary or not after.hearings.has(id) or after.has_secretary(id)
+  })
+
+  opens_with_one and one_is_left
+}
+
+pub fn State.has_secretary(self, hearing_id: Str) -> Bool {
+  claim result == any seated: Text { @seats.row((hearing_id, seated))?.capacity == :secretary }
+
+  for (_, address) in @seats.all().under(hearing_id).keys() {
+    if @seats.get((hearing_id, address))?.capacity == :secretary { return true }
+  }
+
+  false
+}
+
 fn only_own_estimates(before: State, after: State, user_id: Str) -> Bool {
   after.estimates.all_changes(before.estimates, ((id, side_name), _, row) => {
     before.acts_for(user_id, id, side_name) or (row is none and not after.hearings.has(id))

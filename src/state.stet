@@ -173,6 +173,10 @@ pub State is saved_state.Stored {
     )
     proved require kept_within
 
+    kept_secretary =
+      checks.keeps_rule("a hearing always has a secretary", keeps_a_secretary(before, after))
+    proved require kept_secretary
+
     kept_ids = checks.keeps_rule("no witness's id is listed twice", ids_are_unique(before, after))
     proved require kept_ids
 

@@ -100,6 +100,25 @@ test "only its secretary says who is in a hearing" {
     == ["arbitrator", "secretary"]
 }
 
+test "a hearing always has a secretary" {
+  expect who_may(db => db.seats.remove(("1", "secretary@example.com"))).is_empty()
+  expect who_may(db => seat(edit db, "1", "secretary", :arbitrator)).is_empty()
+  expect who_may(db => {
+    seat(edit db, "1", "stranger", :secretary)
+    db.seats.remove(("1", "secretary@example.com"))
+  }) == ["secretary"]
+}
+
+test "a hearing can't be opened without a secretary" (capacity: Capacity) {
+  broken = broken_by("stranger", db => {
+    db.hearings.insert("3", Private("3", Hearing { details }))
+    seat(edit db, "3", "stranger", capacity)
+    db.record.insert(("3", 1), entry("Opened the hearing."))
+  })
+
+  expect broken == if capacity is :secretary { none } else { "a hearing always has a secretary" }
+}
+
 test "every change to a hearing is recorded" {
   rule = "every change to a hearing is recorded"
   renamed = Hearing { details: Details { ..details, venue: "Elsewhere" } }
