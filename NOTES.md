@@ -29,7 +29,7 @@ Each person has one role in a hearing, and may have another in a different heari
 8. Anyone who might be called after flying home is flagged. Nobody is shown as clear who could be needed when they aren't there.
 9. No minute is counted twice: a date is listed once, and its sessions don't overlap.
 10. A witness's email address is seen only by their own side.
-11. Every change to a hearing is recorded, and nobody can alter that record. It goes only when the whole hearing is deleted, as do the estimates.
+11. Every change to a hearing is recorded with its true author and time, and nobody can alter that record. It goes only when the whole hearing is deleted, as do the estimates.
 
 ## Other rules that a user would notice
 - All dates and times are Singapore's, wherever the reader is.

@@ -24,6 +24,7 @@ pub fn viewer(db: State, user: User, hearing_id: Str) -> Viewer {
   claim succeeds
     == (db.addresses.row(user.id) is some(address) and db.seats.has((hearing_id, address)))
   claim if succeeds { result.reader.owner == hearing_id }
+  claim if succeeds { db.seat_of(user.id, hearing_id) == result.seat }
 
   seat = db.seat_of(user.id, hearing_id) else fail rows.no_such_hearing()
   Viewer { seat, reader: private_rows.read_as(hearing_id) }

@@ -128,6 +128,19 @@ fn record_only_grows(before: State, after: State) -> Bool {
   })
 }
 
+// Otherwise the record could be changed in effect, by an entry that's slipped in among the older
+// ones, backdated, or put in someone else's name. Whoever opens a hearing only has a seat
+// afterward.
+fn entries_are_genuine(before: State, after: State, user_id: Str, now: Moment) -> Bool {
+  after.record.all_changes(before.record, ((id, number), _, row) => {
+    stored = row else return true
+    entry = stored.read(private_rows.read_as(id)) else return false
+    is_by_user =
+      before.seat_of(user_id, id) == entry.seat or after.seat_of(user_id, id) == entry.seat
+    is_by_user and entry.at == now and number > before.record.count_under(id)
+  })
+}
+
 fn leaves_nothing_behind(before: State, after: State) -> Bool {
   State { hearings, seats, estimates, stays, contacts, record, .. } = after
   hearings.all_changes(before.hearings, (id, _, row) => {

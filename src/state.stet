@@ -163,6 +163,12 @@ pub State is saved_state.Stored {
     kept_deletion =
       tx.keeps_rule("a deleted hearing leaves no rows", leaves_nothing_behind(before, after))
     proved require kept_deletion
+
+    kept_genuine = tx.keeps_rule(
+      "a new entry comes last, with its true author and time",
+      entries_are_genuine(before, after, user_id, tx.now),
+    )
+    proved require kept_genuine
   }
 
   // This is also tested on the rows that a new release starts with.

@@ -35,8 +35,13 @@ fn sample_state() -> State {
   sample
 }
 
-fn entry(text: Str) -> Private<Entry> {
-  Private("1", Entry { at: Moment.epoch(), seat: Seat { name: "Mei", capacity: :secretary }, text })
+fn entry(
+  text: Str,
+  capacity: Capacity = :secretary,
+  hearing_id: Str = "1",
+  at: Moment = Moment.epoch(),
+) -> Private<Entry> {
+  Private(hearing_id, Entry { at, seat: Seat { name: "Someone", capacity }, text })
 }
 
 fn seat(edit db: State, hearing_id: Str, user_id: Str, capacity: Capacity) {
@@ -53,17 +58,19 @@ fn broken_by(user_id: Str, role: Int = 0, make_edit: fn(edit State)) -> Text? {
 }
 
 // Returns everyone whom the rules would let make this edit to hearing "1", if they recorded it.
+// The stranger can't write a true entry, but that mustn't be all that stops them.
 fn who_may(make_edit: fn(edit State)) -> List<Text> {
-  sample_state().addresses
-    .all()
-    .keys()
-    .filter(
-      id => broken_by(id, db => {
-        make_edit(edit db)
-        db.record.insert(("1", 2), entry("Did something."))
-      }) is none
-    )
+  sample_state().addresses.all().keys().filter(id => {
+    broken = broken_by(id, db => {
+      make_edit(edit db)
+      db.record.insert(("1", 2), entry("Did something.", Capacity.from_name(id) else :secretary))
+    })
+
+    broken is none or (id == "stranger" and broken == true_entries)
+  })
 }
+
+const true_entries = "a new entry comes last, with its true author and time"
 
 test "only staff can set someone else's name" {
   expect who_may(db => db.names.put("arbitrator", "Ann")) == ["arbitrator"]
@@ -113,7 +120,7 @@ test "a hearing can't be opened without a secretary" (capacity: Capacity) {
   broken = broken_by("stranger", db => {
     db.hearings.insert("3", Private("3", Hearing { details }))
     seat(edit db, "3", "stranger", capacity)
-    db.record.insert(("3", 1), entry("Opened the hearing."))
+    db.record.insert(("3", 1), entry("Opened the hearing.", capacity, "3"))
   })
 
   expect broken == if capacity is :secretary { none } else { "a hearing always has a secretary" }
@@ -125,11 +132,29 @@ test "every change to a hearing is recorded" {
   expect broken_by("secretary", db => db.hearings.put("1", Private("1", renamed))) == rule
   expect broken_by("secretary", db => seat(edit db, "1", "stranger", :arbitrator)) == rule
   expect broken_by("claimant_team", db => db.estimates.remove(("1", "claimant"))) == rule
+
+  key: WitnessKey = ("1", "claimant", "ana")
+  expect broken_by("claimant_team", db => db.stays.remove(key)) == rule
+  expect broken_by("claimant_team", db => db.contacts.put(key, Private("1", email_of("ana"))))
+    == rule
 }
 
 test "nobody can alter a hearing's record" {
   expect who_may(db => db.record.put(("1", 1), entry("Did nothing."))).is_empty()
   expect who_may(db => db.record.remove(("1", 1))).is_empty()
+}
+
+test "a new entry comes last, with its true author and time" {
+  for (user_id, number, added) in [
+    ("claimant_team", 2, entry("Cut the respondent's time.")),
+    ("stranger", 2, entry("Looked in.")),
+    ("secretary", 0, entry("Gave notice first.")),
+    ("secretary", 2, entry("Gave notice in time.", at: Moment.epoch() - 1h)),
+  ] {
+    expect broken_by(user_id, db => db.record.insert(("1", number), added)) == true_entries
+  }
+
+  expect broken_by("secretary", db => db.record.insert(("1", 2), entry("Gave notice."))) is none
 }
 
 test "only a side can change its estimates" (side: Side) {
