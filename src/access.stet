@@ -113,6 +113,22 @@ pub fn witness_keys(db: State, user: User) -> List<WitnessKey> {
   db.contacts.all_with_key(it => it.address, address_of(db, user)).keys()
 }
 
+pub spec fn is_shared_with(db: State, user: User, key: WitnessKey) -> Bool {
+  rows.inside(db.contacts.row(key)) is some(given)
+    and db.addresses.row(user.id) is some(own)
+    and own.bytes == "{given.local_part}@{given.domain}".lower_ascii().bytes
+}
+
+// Whether `told` is what the saved plan gives for the very witness that `key` names.
+pub spec fn is_notice_of(db: State, key: WitnessKey, told: Notice) -> Bool {
+  (id, side_name, witness_id) = key
+  rows.read_plan(db, private_rows.read_as(id)) returns saved
+    and any position in 0..saved.hearing.witnesses.size {
+      own = saved.hearing.witnesses[position]
+      own.id == witness_id and own.side.name == side_name and told == Notice(saved, position)
+    }
+}
+
 // A witness has no seat, so they never get a Viewer. This returns just what they may see.
 pub fn notice_for(db: State, user: User, key: WitnessKey) -> Notice? {
   claim before rows.read_plan(_, used) {
@@ -121,11 +137,19 @@ pub fn notice_for(db: State, user: User, key: WitnessKey) -> Notice? {
       and db.addresses.row(user.id) == state.address_from("{shared_with}")
   }
 
+  claim if succeeds and result is some(told) {
+    is_shared_with(db, user, key) and is_notice_of(db, key, told)
+  }
+
+  claim if is_shared_with(db, user, key) and db.lists_for_side(key) {
+    succeeds and result is not none
+  }
+
   reader = private_rows.read_as(key.0)
   address = rows.open(reader, try db.contacts.get(key))
   if state.address_from("{address}") != address_of(db, user) { return none }
 
   whole = rows.read_plan(db, reader)
-  position = try whole.hearing.witnesses.find_where(witness => witness.id == key.2)
+  position = try whole.hearing.witnesses.find_where(it => it.id == key.2 and it.side.name == key.1)
   Notice(whole, position)
 }

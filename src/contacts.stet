@@ -6,11 +6,19 @@ import server/private_rows { Private }
 import ../share/notice { Notice }
 import ./access
 import ./record
-import ./state { State }
+import ./state { State, WitnessKey }
 
 pub data Contact { address: Email? }
 
 export query my_notices(user: User, db: State) -> List<Notice> {
+  claim if succeeds {
+    every told in result {
+      any key: WitnessKey {
+        access.is_shared_with(db, user, key) and access.is_notice_of(db, key, told)
+      }
+    }
+  }
+
   access.witness_keys(db, user).filter_map(key => access.notice_for(db, user, key))
 }
 

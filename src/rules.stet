@@ -96,7 +96,7 @@ fn ids_are_unique(before: State, after: State) -> Bool {
   })
 }
 
-fn State.lists_for_side(self, key: WitnessKey) -> Bool {
+pub fn State.lists_for_side(self, key: WitnessKey) -> Bool {
   (hearing_id, side_name, witness_id) = key
   witnesses_in(@hearings.get(hearing_id))
     .any(it => it.id == witness_id and it.side.name == side_name)

@@ -58,3 +58,11 @@ pub proof fn may_edit_profiles(former: [Witness], listed: [Witness]) {
 pub proof fn may_remove(former: [Witness], id: Str) {
   claim may_become(former, former.filter(it => it.id != id))
 }
+
+pub proof fn id_finds_one(listed: [Witness]) {
+  claim if ids_differ(listed) {
+    every j in 0..listed.size {
+      every i in 0..j { listed[i].id != listed[j].id }
+    }
+  }
+}
