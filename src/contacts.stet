@@ -4,8 +4,10 @@ import email { Email }
 import server/backend { Tx, User }
 import server/private_rows { Private }
 import ../share/notice { Notice }
+import ../share/parties { Side }
 import ./access
 import ./record
+import ./rows
 import ./state { State, WitnessKey }
 
 pub data Contact { address: Email? }
@@ -24,6 +26,17 @@ export query my_notices(user: User, db: State) -> List<Notice> {
 
 // The contacts for the user's own side's witnesses, by witness id.
 export query ours(user: User, db: State, id: Text) -> Map<Text, Contact> {
+  spec capacity = db.seat_of(user.id, id)?.capacity
+  claim if succeeds {
+    every witness_id, contact in result {
+      any side: Side {
+        capacity == side.team()
+          and db.lists_for_side((id, side.name, witness_id))
+          and contact.address == rows.inside(db.contacts.row((id, side.name, witness_id)))
+      }
+    }
+  }
+
   viewer = access.viewer(db, user, id)
   called = viewer.hearing(db).witnesses.filter(witness => viewer.acts_for(witness.side))
   Map.of(called, witness => (witness.id, Contact { address: viewer.email_of(db, witness) }))
