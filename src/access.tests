@@ -1,14 +1,14 @@
 import calls { Edit, Seen }
 import server/access_test { Customer }
 import server/request_search
-import server/scenarios { TestClient, anonymous }
+import server/scenarios { TestClient, anonymous, checkpoint }
 import server/two_worlds
 import ../share/hearing { Details, Profile }
 import ../share/samples { clock_time, five_hours, march, session }
 import ../share/sitting_days { Sessions, SittingDay }
 import ../share/stay { Stay }
 import ../share/suggestion { Suggestion }
-import ./account { joined, signed_in }
+import ./account { joined, mailed_code, signed_in }
 import ./cast { Cast, allowances, details, email_of, three_witnesses }
 import ./contacts { Contact }
 import ./days { weekdays }
@@ -17,6 +17,8 @@ import ./people { invited }
 import ./hearings
 import ./stays
 import ./estimates
+import ./participants
+import ./reset
 
 // This fails if anyone in one hearing can see or change another, or use what's only for staff. It
 // finds each export by itself.
@@ -33,13 +35,20 @@ test "each route keeps hearings apart" with scenarios {
 test "only staff can tell what a member's email address is" with scenarios {
   set_time_limit(5m)
   two_worlds.run(play, worlds => {
-    (admin, (bo, _)) = (signed_in("admin"), invited("bo"))
+    (admin, (bo, _), case) = (signed_in("admin"), invited("bo"), three_witnesses())
+    outsiders = [bo, anonymous()]
     _ = worlds.secretly_either(
       owner: admin,
-      outsiders: [bo, anonymous()],
+      outsiders: outsiders,
       () => admin.post_call(Server.people.invite("Ann", "ann@example.com", :member)),
       () => admin.post_call(Server.people.invite("Ann", "amy@example.com", :member)),
     )
+
+    // Seating an address mustn't show whether it has an account.
+    own_id = bo.send(Server.hearings.open(details))
+    bo.send(Server.participants.add(own_id, "Ann", email_of("ann"), :arbitrator))
+    try_writes(outsiders, case)
+    _ = bo.post_call(Server.witnesses.remove(case.id, Seen.of(case.witness("Ana"))))
   })
 }
 
@@ -53,7 +62,7 @@ test "only a witness's own side can tell what their email address is" with scena
       () => case.ravi.post_call(case.sharing("Cho", "cho")),
       () => case.ravi.post_call(case.sharing("Cho", "min")),
     )
-    for outsider in [case.clara, case.mei] { try_writes(outsider, case) }
+    try_writes([case.clara, case.mei], case)
   })
 }
 
@@ -69,12 +78,27 @@ test "a stranger can't tell what's in a hearing, and nor can the site's admin" w
       () => case.ravi.post_call(case.estimating(:respondent, "Ana", 10, 20)),
       () => case.ravi.post_call(case.estimating(:respondent, "Ben", 30, 40)),
     )
-    for outsider in outsiders { try_writes(outsider, case) }
+    try_writes(outsiders, case)
   })
 }
 
-// The tests above can't make up these calls by themselves. The first guesses Cho's address.
-fn try_writes(outsider: TestClient, case: Cast) {
+// The tests above can't make up these calls by themselves.
+fn try_writes(outsiders: [TestClient], case: Cast) {
+  for index, outsider in outsiders {
+    try_hearing_writes(outsider, case)
+    reset_password(outsider, "forgetful{index}")
+  }
+}
+
+// This is done to a spare account, since it signs that account out.
+fn reset_password(sender: TestClient, name: Str) {
+  (_, since) = (joined(name), checkpoint())
+  sender.send(Server.reset.send_link("{name}@example.com"))
+  sender.send(Server.reset.set_password(mailed_code(name, since), "a-password"))
+}
+
+// The first of these guesses Cho's address.
+fn try_hearing_writes(outsider: TestClient, case: Cast) {
   (id, cho) = (case.id, case.witness("Cho"))
   guess = Edit.of(Contact { address: email_of("cho") }, Contact { address: none })
   _ = outsider.post_call(Server.contacts.save(id, cho.id, guess))
@@ -85,6 +109,9 @@ fn try_writes(outsider: TestClient, case: Cast) {
   _ = outsider.post_call(
     Server.estimates.set_allowances(id, Edit.of(allowances(0, 0), allowances(0, 0)))
   )
+  _ = outsider.post_call(Server.witnesses.move(id, cho.id, case.witness("Ana").id))
+  suggested = Suggestion { witness_id: cho.id, before_id: none, number: 3 }
+  _ = outsider.post_call(Server.witnesses.move_as_suggested(id, suggested))
   _ = outsider.post_call(case.estimating(:claimant, "Cho", 0, 0))
   _ = outsider.post_call(Server.days.add(id, weekdays(march(8), none)))
   _ = outsider.post_call(Server.days.set_hours(id, march(8), Edit.of(five_hours(), five_hours())))
@@ -118,7 +145,7 @@ fn set_up_users(name: Str) -> Customer {
   ((clerk, _), (leaver, leaver_id)) =
     (invited("clerk-{name}", :staff), invited("left-{name}", :staff))
   witness = joined("witness-{name}")
-  case = set_up_hearing(user, name)
+  case = set_up_hearing(user, witness, name)
   Customer {
     people: [user, case.clara, case.ravi, copy witness],
     staff: [copy admin, copy clerk],  // They may see every user's data.
@@ -133,12 +160,19 @@ fn set_up_users(name: Str) -> Customer {
 }
 
 // Sends one request that works to each export that the test can't work out by itself.
-fn set_up_hearing(secretary: TestClient, name: Str) -> Cast {
+fn set_up_hearing(secretary: TestClient, witness: TestClient, name: Str) -> Cast {
   id = secretary.send(Server.hearings.open(Details { ..details, claimant: "{name} Shipping" }))
   case = Cast { id, mei: secretary, clara: joined("clara-{name}"), ravi: joined("ravi-{name}") }
   case.seat("a-judge-{name}", :arbitrator)
   case.seat("clara-{name}", :claimant_team)
   case.seat("ravi-{name}", :respondent_team)
+  for first_name in ["Ana", "Ben"] { case.list("{first_name} {name}", :claimant) }
+  _ = case.clara.send(case.sharing("Ben {name}", "witness-{name}"))
+
+  // These two are empty for a secretary, so this shows who has something to read in them. It has to
+  // come before the writes that only work once, or the witness wouldn't try those.
+  expect witness.send(Server.contacts.my_notices()).size == 1
+  expect case.clara.send(Server.contacts.ours(id)).size == 2
 
   secretary.send(Server.days.add(id, weekdays(march(8), march(10))))
   morning: Sessions = [session("10:00", "12:00")]
@@ -149,13 +183,11 @@ fn set_up_hearing(secretary: TestClient, name: Str) -> Cast {
 }
 
 fn set_up_witnesses(case: Cast, name: Str) {
-  for first_name in ["Ana", "Ben"] { case.list("{first_name} {name}", :claimant) }
   (ana, ben) = (case.witness("Ana {name}"), case.witness("Ben {name}"))
   case.allow(9, 9)
   case.estimate(:claimant, ana.profile.name, 10, 300)
   monday = Stay { days: [march(8)], leaves_at: clock_time("15:00") }
   _ = case.clara.send(Server.stays.save(case.id, ben.id, Edit.of(Stay {}, monday)))
-  _ = case.clara.send(case.sharing(ben.profile.name, "witness-{name}"))
 
   case.mei.send(Server.witnesses.move_as_suggested(case.id, Suggestion {
     witness_id: ben.id,
