@@ -1,7 +1,7 @@
 import calls { Edit, Seen }
 import server/access_test { Customer }
 import server/request_search
-import server/scenarios { TestClient, anonymous, checkpoint }
+import server/scenarios { Reply, TestClient, anonymous, checkpoint }
 import server/two_worlds
 import ../share/hearing { Details, Profile }
 import ../share/samples { clock_time, five_hours, march, session }
@@ -9,7 +9,7 @@ import ../share/sitting_days { Sessions, SittingDay }
 import ../share/stay { Stay }
 import ../share/suggestion { Suggestion }
 import ./account { joined, mailed_code, signed_in }
-import ./cast { Cast, allowances, details, email_of, three_witnesses }
+import ./cast { Cast, allowances, details, email_of, estimated_hearing, three_witnesses }
 import ./contacts { Contact }
 import ./days { weekdays }
 import ./main { play }
@@ -47,7 +47,7 @@ test "only staff can tell what a member's email address is" with scenarios {
     // Seating an address mustn't show whether it has an account.
     own_id = bo.send(Server.hearings.open(details))
     bo.send(Server.participants.add(own_id, "Ann", email_of("ann"), :arbitrator))
-    try_writes(outsiders, case)
+    try_writes(outsiders, case, case.id)
     _ = bo.post_call(Server.witnesses.remove(case.id, Seen.of(case.witness("Ana"))))
   })
 }
@@ -62,7 +62,7 @@ test "only a witness's own side can tell what their email address is" with scena
       () => case.ravi.post_call(case.sharing("Cho", "cho")),
       () => case.ravi.post_call(case.sharing("Cho", "min")),
     )
-    try_writes([case.clara, case.mei], case)
+    try_writes([case.clara, case.mei], case, case.id)
   })
 }
 
@@ -78,14 +78,56 @@ test "a stranger can't tell what's in a hearing, and nor can the site's admin" w
       () => case.ravi.post_call(case.estimating(:respondent, "Ana", 10, 20)),
       () => case.ravi.post_call(case.estimating(:respondent, "Ben", 30, 40)),
     )
-    try_writes(outsiders, case)
+    try_writes(outsiders, case, case.id)
   })
 }
 
-// The tests above can't make up these calls by themselves.
-fn try_writes(outsiders: [TestClient], case: Cast) {
+test "a stranger can't tell that a hearing exists" with scenarios {
+  set_time_limit(5m)
+  two_worlds.run(play, worlds => {
+    (case, outsiders) = (three_witnesses(), [joined("mal")])
+    deleted_id = case.mei.send(Server.hearings.open(details))
+    _ = worlds.secretly(
+      owner: case.mei,
+      outsiders: outsiders,
+      () => case.mei.post_call(Server.hearings.delete(deleted_id, Seen.of(details))),
+    )
+    try_writes(outsiders, case, deleted_id)
+  })
+}
+
+test "a witness can't tell anything that leaves their own window as it is" with scenarios {
+  set_time_limit(5m)
+  two_worlds.run(play, worlds => {
+    (case, outsiders) = (estimated_hearing(), [joined("cho")])
+    _ = case.ravi.send(case.sharing("Cho", "cho"))
+    _ = worlds.secretly(owner: case.clara, outsiders: outsiders, () => change_all_around_cho(case))
+    try_writes(outsiders, case, case.id)
+  })
+}
+
+// Ben's time goes to Ana, in other shares, so Cho becomes number 2 and is called at the same times.
+fn change_all_around_cho(case: Cast) -> Reply {
+  case.mei.send(Server.witnesses.remove(case.id, Seen.of(case.witness("Ben"))))
+  case.allow(9, 8)
+  case.estimate(:claimant, "Ana", 100, 200)
+  case.estimate(:respondent, "Ana", 15, 40)
+  case.estimate(:claimant, "Cho", 0, 140)
+  case.make_available("Ana", [5])
+  _ = case.clara.send(case.sharing("Ana", "ana"))
+  case.seat("judge", :arbitrator)
+
+  cho = case.witness("Cho")
+  described = Edit.of(cho.profile, Profile { ..cho.profile, description: "Hostile" })
+  _ = case.mei.send(Server.witnesses.set_profile(case.id, cho.id, described))
+  numbered = Edit.of(details, Details { ..details, reference: "ARB 14/27" })
+  case.mei.post_call(Server.hearings.set_details(case.id, numbered))
+}
+
+// The tests above can't make up these calls by themselves. They're sent to the hearing `id`.
+fn try_writes(outsiders: [TestClient], case: Cast, id: Str) {
   for index, outsider in outsiders {
-    try_hearing_writes(outsider, case)
+    try_hearing_writes(outsider, case, id)
     reset_password(outsider, "forgetful{index}")
   }
 }
@@ -98,8 +140,8 @@ fn reset_password(sender: TestClient, name: Str) {
 }
 
 // The first of these guesses Cho's address.
-fn try_hearing_writes(outsider: TestClient, case: Cast) {
-  (id, cho) = (case.id, case.witness("Cho"))
+fn try_hearing_writes(outsider: TestClient, case: Cast, id: Str) {
+  cho = case.witness("Cho")
   guess = Edit.of(Contact { address: email_of("cho") }, Contact { address: none })
   _ = outsider.post_call(Server.contacts.save(id, cho.id, guess))
   _ = outsider.post_call(Server.stays.save(id, cho.id, Edit.of(Stay {}, Stay { days: [march(8)] })))
