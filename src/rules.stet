@@ -75,12 +75,29 @@ fn State.lists(self, key: WitnessKey) -> Bool {
     and listed.witnesses.any(witness => witness.id == witness_id)
 }
 
-// `only_own_witnesses` goes by the side in a row's key. The next three make that the witness's own.
+// `only_own_witnesses` goes by the side in a row's key. The next four make that the witness's own.
 fn rows_have_witnesses(before: State, after: State) -> Bool {
   after.stays.all_changes(before.stays, (key, _, row) => row is none or after.lists_for_side(key))
     and after.contacts.all_changes(before.contacts, (key, _, row) => {
       row is none or after.lists_for_side(key)
     })
+}
+
+// `ids_are_unique` sees to it that no list has an id twice, but a proof starts from any rows.
+fn witnesses_take_their_rows(before: State, after: State) -> Bool {
+  after.hearings.all_changes(before.hearings, (id, old_row, row) => {
+    (former, listed) = (witnesses_in(old_row), witnesses_in(row))
+    row is none
+      or former.all(witness => {
+        listed.any(it => it.id == witness.id) or not after.has_rows_for(id, witness)
+      })
+      or not have_own_ids(former)
+  })
+}
+
+fn State.has_rows_for(self, hearing_id: Str, witness: Witness) -> Bool {
+  key: WitnessKey = (hearing_id, witness.side.name, witness.id)
+  @stays.has(key) or @contacts.has(key)
 }
 
 fn witnesses_keep_sides(before: State, after: State) -> Bool {

@@ -152,6 +152,12 @@ pub State is saved_state.Stored {
       tx.keeps_rule("a listed witness keeps their side", witnesses_keep_sides(before, after))
     proved require kept_sides
 
+    kept_cleared = tx.keeps_rule(
+      "a witness who is taken off the list leaves no days or address",
+      witnesses_take_their_rows(before, after),
+    )
+    proved require kept_cleared
+
     kept_recorded =
       tx.keeps_rule("every change to a hearing is recorded", is_recorded(before, after))
     proved require kept_recorded

@@ -82,7 +82,7 @@ test "nobody can take over another person's address" {
 }
 
 test "only its secretary can change a hearing" {
-  renamed = Hearing { details: Details { ..details, venue: "Elsewhere" } }
+  renamed = Hearing { ..allowing(2), details: Details { ..details, venue: "Elsewhere" } }
   expect who_may(db => db.hearings.put("1", Private("1", renamed))) == ["secretary"]
 }
 
@@ -128,7 +128,7 @@ test "a hearing can't be opened without a secretary" (capacity: Capacity) {
 
 test "every change to a hearing is recorded" {
   rule = "every change to a hearing is recorded"
-  renamed = Hearing { details: Details { ..details, venue: "Elsewhere" } }
+  renamed = Hearing { ..allowing(2), details: Details { ..details, venue: "Elsewhere" } }
   expect broken_by("secretary", db => db.hearings.put("1", Private("1", renamed))) == rule
   expect broken_by("secretary", db => seat(edit db, "1", "stranger", :arbitrator)) == rule
   expect broken_by("claimant_team", db => db.estimates.remove(("1", "claimant"))) == rule
@@ -204,4 +204,10 @@ test "a side can't save rows under its own name for a witness who isn't its own"
   key: WitnessKey = each(("1", "respondent", "ana"), ("1", "claimant", "nobody"))
   expect who_may(db => db.stays.put(key, Private("1", Stay {}))).is_empty()
   expect who_may(db => db.contacts.put(key, Private("1", email_of("spy")))).is_empty()
+}
+
+test "a witness who is taken off the list leaves no days or address" {
+  expect broken_by_listing([witness("ana")]) is none
+  expect broken_by_listing([witness("ben")])
+    == "a witness who is taken off the list leaves no days or address"
 }

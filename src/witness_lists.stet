@@ -36,14 +36,20 @@ pub spec fn may_become(former: [Witness], listed: [Witness]) -> Bool {
   sides_are_kept(former, listed) and if ids_differ(former) { ids_differ(listed) }
 }
 
+pub spec fn keeps_ids(former: [Witness], listed: [Witness]) -> Bool {
+  every witness in former {
+    any it in listed { it.id == witness.id }
+  }
+}
+
 pub proof fn may_add(former: [Witness], added: Witness) {
   require every it in former { it.id != added.id }
-  claim may_become(former, former + [added])
+  claim may_become(former, former + [added]) and keeps_ids(former, former + [added])
 }
 
 pub proof fn may_reorder(former: [Witness], listed: [Witness]) {
   require is_permutation(listed, former)
-  claim may_become(former, listed)
+  claim may_become(former, listed) and keeps_ids(former, listed)
 }
 
 pub proof fn may_edit_profiles(former: [Witness], listed: [Witness]) {
@@ -52,7 +58,7 @@ pub proof fn may_edit_profiles(former: [Witness], listed: [Witness]) {
     listed[i].id == former[i].id and listed[i].side == former[i].side
   }
 
-  claim may_become(former, listed)
+  claim may_become(former, listed) and keeps_ids(former, listed)
 }
 
 pub proof fn may_remove(former: [Witness], id: Str) {
