@@ -97,7 +97,11 @@ pub fn Calendar.time_after(self, elapsed: Int) -> LocalTime? {
 
   // No minute of any session is skipped.
   claim every sitting in @sittings {
-    if sitting.earlier <= elapsed <= sitting.last_minute() { result == sitting.time_after(elapsed) }
+    starts = minute_of_day(sitting.session.starts)
+    minute = starts + elapsed - sitting.earlier
+    if starts <= minute < minute_of_day(sitting.session.ends) {
+      result is some(at) and at.date == sitting.date and at.minute == minute
+    }
   }
 
   for done, sitting in @sittings {

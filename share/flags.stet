@@ -38,6 +38,11 @@ pub fn raised(calendar: Calendar, span: Span, stay: Stay) -> List<Flag> {
     }
   }
 
+  // Each flag but an overrun comes from one of these two tests.
+  prove every at: LocalTime {
+    if stay.has_left(at) or stay.is_away(at.date) { stay.days.size > 0 and not stay.is_there(at) }
+  }
+
   var flags = List<Flag>()
   if leaving_flag(calendar, span, stay) is some(flag) { flags.push(flag) }
   if calendar.latest_times(span.earliest, span.last_minute()).any(at => stay.is_away(at.date)) {

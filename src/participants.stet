@@ -41,6 +41,8 @@ export mutation add(
 }
 
 export mutation remove(user: User, edit db: State, edit tx: Tx, id: Text, seen: Seen<Participant>) {
+  claim if succeeds and seen.value.capacity == :secretary { db.has_secretary(id) }
+
   address = seen.value.address
   seat = access.seat_to_remove(db, user, id, address)
   seen.check_unchanged(Participant(address, seat))

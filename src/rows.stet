@@ -57,6 +57,8 @@ pub fn read_plan(db: State, reader: Reader) -> Plan {
   claim if succeeds { is_saved_plan(db, reader.owner, result) }
 
   listed = read_hearing(db, reader)
+
+  // No witness's days are overwritten by another's, since no two have the same id.
   proof witness_lists.id_finds_one(listed.witnesses)
   Plan {
     stays: Map.of(listed.witnesses, witness => (witness.id, read_stay(db, reader, witness))),

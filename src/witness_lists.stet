@@ -16,6 +16,9 @@ pub fn have_own_ids(listed: [Witness]) -> Bool {
   listed.all(witness => listed.count(it => it.id == witness.id) <= 1)
 }
 
+// ## For the proofs
+
+// These two are opaque, so that a mutation's proof goes by the lemmas below.
 pub spec fn sides_are_kept(former: [Witness], listed: [Witness]) -> Bool {
   opaque
   every witness in listed {
@@ -30,6 +33,7 @@ pub spec fn ids_differ(listed: [Witness]) -> Bool {
   every witness in listed { listed.count(it => it.id == witness.id) <= 1 }
 }
 
+// What `hearings.save` asks of a changed list.
 pub spec fn may_become(former: [Witness], listed: [Witness]) -> Bool {
   claim if former == listed { result }
 
