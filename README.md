@@ -18,25 +18,42 @@ Create an account, with the code that the server prints, and open a hearing. Its
 share/ works out the timetable, for both the page and the server. Start reading at share/timetable.stet. src/ is the server, with its rules in state.stet and access.stet, and site/ is the page.
 
 ## What's proved
-For every mutation, taking Stet's store on trust:
-- Only a side's own team changes its estimates, or its witnesses' days and email addresses. The secretary can only take a witness off the list, or delete the whole hearing, which leaves none of its rows in the app's tables.
+A proof says nothing of a call that panics. Stet's store and its sign-in are taken on trust.
+
+**Of every mutation** (src/state.stet). These are also checked at each save.
+- Only a side's own team changes its estimates, or its witnesses' days and email addresses. The secretary can only take a witness off the list, which removes their days and address, or delete the whole hearing, which leaves none of its rows in the app's tables.
+- A listed witness keeps their side, no two have the same id, and days and addresses are only saved under the witness's own side.
 - A side's longest estimates for the listed witnesses never add up to more than its allowance.
 - Only the secretary changes the sitting hours, the witness list and order, the allowances or who takes part, except that a person may leave.
-- Each change to a hearing adds to its record, and no entry is altered while the hearing exists. What an entry says is only tested.
+- A hearing always has a secretary's seat. That doesn't show that its holder can still sign in.
+- Each change to a hearing adds to its record. A new entry comes last, with its author's name and role and the time of the change, and no entry is altered while the hearing exists.
 
-For any hearing that the timetable's code is given:
-- A witness's earliest and latest times fall in a session, after exactly as much sitting time as both sides' earlier shortest and longest estimates add up to. There's no time only if the sittings run out first.
-- If the earlier witnesses keep to their estimates, the next is called within their window.
-- A witness is flagged for flying home if any sitting minute of their window comes after they've left.
-- Once there are sitting days, a witness who has available days and no flag is there for every minute in which they could be called or questioned.
+**Of every timetable** (share/promises.stet, and the claims beside the code). These stop at the values that the page is given to draw.
+- A witness's earliest and latest times fall in a session, after exactly as much sitting time as both sides' earlier shortest and longest estimates add up to. There's no time only if the sittings run out first. No sitting minute is skipped or counted twice.
+- "Released by" is when their questioning ends if everyone takes their longest. The days marked as needed are just those with a minute in which they could be called or questioned, and once their days are given, those marked as away are just the ones on which they'd miss such a minute.
+- If everyone keeps to the estimates, with a missing one counted as 0, a witness is called within their window, and isn't needed after their release or on an unmarked day. If they could be called after flying home, that's the status that they get.
+- A witness who is "Clear" is there for every minute in which they could be called or questioned, and the tribunal is still sitting. That holds however long a side takes where it has entered no estimate.
+- Nobody is flagged unless they'd miss such a minute, or the sittings could end first.
 
-Types check on every save that no shortest estimate is over its longest, and that no sessions overlap.
+**Of what's sent** (src/rows.stet, access.stet, contacts.stet and privacy.stet). These stop at what a query returns, before it's turned into JSON.
+- Everyone with a seat gets the hearing's plan, with each side's own estimates and each witness's own days.
+- A notice only goes to the address that's saved for that witness, and has the times, days and status that the saved plan gives for them.
+- Each query that takes a hearing's id gives anyone without a seat the same refusal, whether or not the hearing exists.
+- None of those queries tells anyone outside a witness's side their email address. privacy.stet lists the queries by hand, so a new one isn't covered until it's added there.
+- Apart from the store's rules, only two functions can open a hearing's private rows, and both check who's asking. Its list of participants isn't among those rows.
+
+## What's checked as it runs
+- Types refuse a shortest estimate that's over its longest, a date that's listed twice, and sessions that overlap.
+- The store refuses to save an address for a person unless it's the one that they sign in with, and lets only staff set someone else's name.
+- A new release doesn't start on saved rows that are over an allowance, lack a secretary, list an id twice, or have days or an address under the wrong side.
 
 ## What's only tested
-- That strangers can't see a hearing, that a witness sees only their own window, and that their address stays with their side. A hearing's rows, apart from its list of participants, are private, and the functions that open them are proved to check who's asking. The replies are tested by calling each export as an outsider.
-- That nobody is flagged needlessly, that a missing estimate keeps a witness from being clear, the time of release, and the suggested moves. Flags and moves are compared with slow, plain models.
-- That a mutation accepts and saves what it should, and that saved rows are read back into the right timetable. That includes stale screens, races, lost replies and crashes.
-- Everything on the page, and the spreadsheet.
+- That the list of someone's hearings, and the mutations' replies and refusals, give nothing away, and that saving a witness's address doesn't copy it to where others can read it. src/access.tests plays a scene with and without each secret, and compares all that an outsider is sent. Nothing checks how long a reply takes.
+- That a witness is sent only what NOTES.md lists, and every notice that's been shared with them.
+- That a mutation accepts and saves what it should, and what its entry in the record says. src/model.tests compares the server with a plain model, and scenes cover stale screens, races, lost replies and crashes.
+- Which flag a witness gets, if they can't be called after flying home.
+- The suggested moves, which are compared with trying every place.
+- Everything on the page, including the chart and the preview of a change, and the spreadsheet.
 
 ## Stet's parts
 The page uses the starter's look, data_table, sortable, dialog, menus, tabs, toasts, avatar and icons. It leaves these:
