@@ -224,3 +224,20 @@ test "a team keeps its typing while the secretary swaps one witness for another"
       == [35, 140, 0]
   })
 }
+
+test "a team can still save if a witness whom it was estimating is taken off the list"
+    with test_tabs {
+  play(() => {
+    case = estimated_hearing()
+    tab = case.open(case.clara, "estimates")
+    tab.type("Longest for Ana", "35")
+    tab.type("Longest for Ben", "65")
+    case.mei.send(Server.witnesses.remove(case.id, Seen.of(case.witness("Ben"))))
+    expect becomes_true(15s, () => tab.texts(css(".witness strong")) == ["Ana", "Cho"])
+
+    tab.click("Save estimates")
+    tab.click("Keep mine")
+    tab.click("Save estimates")
+    expect longest_total(case) == 35 + 140
+  })
+}
