@@ -5,6 +5,7 @@ import server/scenarios { becomes_true, wait }
 import ./account { joined }
 import ./cast { Cast, allowances, estimated_hearing, three_witnesses }
 import ./main { play }
+import ./plans
 
 with scenarios
 
@@ -239,5 +240,52 @@ test "a team can still save if a witness whom it was estimating is taken off the
     tab.click("Keep mine")
     tab.click("Save estimates")
     expect longest_total(case) == 35 + 140
+  })
+}
+
+// What's done to one witness's row while Clara has the form open.
+type Meanwhile = nothing | removed | moved | relisted | estimated_by_colleague
+type Row = Int where 0 <= it <= 2
+
+fn interfere(case: Cast, name: Str, meanwhile: Meanwhile) {
+  witness = case.witness(name)
+  match meanwhile {
+    :nothing => {}
+    :removed | :relisted => case.mei.send(Server.witnesses.remove(case.id, Seen.of(witness)))
+    :moved => case.mei.send(Server.witnesses.move(case.id, witness.id, none))
+    :estimated_by_colleague => case.estimate(:claimant, name, 1, 2)
+  }
+
+  if meanwhile is :relisted { case.list(name, witness.side) }
+}
+
+test "whatever others do meanwhile, a team can save the figures that its form shows" (
+  rows: [Meanwhile; 3],
+  contested: Row,
+  keeps_own: Bool,
+) with test_tabs {
+  set_time_limit(2m)
+  play(() => {
+    (case, names) = (estimated_hearing(), ["Ana", "Ben", "Cho"])
+    case.allow(9, 9)
+    tab = case.open(case.clara, "estimates")
+    for at, row in rows {
+      if at == contested or row is :nothing { tab.type("Longest for {names[at]}", "{100 + at}") }
+    }
+
+    for at, row in rows { interfere(case, names[at], row) }
+    wait(15s)
+    tab.click("Save estimates")
+    answer = if keeps_own { "Keep mine" } else { "Use theirs" }
+    if tab.is_visible(answer) { tab.click(answer) }
+
+    listed = tab.texts(css(".witness strong"))
+    shown = listed.map(name => tab.value("Longest for {name}").to_int())
+    tab.click("Save estimates")
+    saved = case.ravi.send(Server.plans.get(case.id))
+    expect saved.hearing.witnesses.map(
+      it => saved.estimate(:claimant, it).map(given => Int(given.longest))
+    ) == shown
+    expect not tab.is_visible("Discard")
   })
 }
