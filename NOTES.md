@@ -41,7 +41,7 @@ Each person has one role in a hearing, and may have another in a different heari
 - A hearing has up to 100 sitting days, each with up to 8 sessions.
 - The secretary lists the witnesses, up to 100. Someone who appears twice is listed twice.
 - Estimates are whole minutes, and may be 0 for a witness whom a side won't question. An allowance is 0 until the secretary sets it.
-- Taking a witness off the list frees the time that both sides had estimated for them, and removes their days and email address.
+- Taking a witness off the list frees the time that both sides had estimated for them, and removes their days and email address. An estimate that a team was still typing for them is dropped when it saves the rest.
 - A witness is called as soon as the last has finished, however little of the session is left. If none is left, they're called at the start of the next.
 - A witness flies home after their last available day, or at a time on that day if their side gives one. With no days given, they're shown as awaiting them, so a side uses the note to say that a witness can't come at all.
 - A witness's window comes with their name and side, their time of release, their worst flag, the days on which they could be needed, and their side's note on their days.

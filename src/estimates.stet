@@ -10,7 +10,6 @@ import ./access
 import ./hearings
 import ./record
 import ./state { State }
-import ./witnesses
 
 // One row of a team's form. Both parts are blank until there's an estimate.
 pub data SheetLine { key witness_id: Text, shortest: Minutes?, longest: Minutes? }
@@ -57,7 +56,9 @@ export mutation save(
 fn read_sheet(listed: Hearing, lines: [SheetLine]) -> Estimates {
   var entered = Estimates()
   for line in lines {
-    name = witnesses.find(listed, line.witness_id).profile.name
+    // A form can keep the line of a witness who has been taken off the list, with no row to clear.
+    witness = listed.witnesses.first_where(it => it.id == line.witness_id) else continue
+    name = witness.profile.name
     if line.shortest is none and line.longest is none { continue }
     (some(shortest), some(longest)) = (line.shortest, line.longest)
       else fail calls.invalid("Give both a shortest and a longest estimate for {name}.")

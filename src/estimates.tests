@@ -6,6 +6,7 @@ import ./account { joined }
 import ./cast { Cast, allowances, estimated_hearing, three_witnesses }
 import ./main { play }
 import ./plans
+import ./witnesses
 
 with scenarios
 
