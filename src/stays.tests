@@ -95,3 +95,18 @@ test "a day on which a witness is available but not needed is marked as spare" w
     expect tab.texts(css(".stay .mark-spare")) == ["Tue 9", "Tue 9"]
   })
 }
+
+test "ticking every day doesn't bring a witness's flight forward" with test_tabs {
+  play(() => {
+    case = estimated_hearing()
+    wednesday = Stay { days: [march(9), march(10)], leaves_at: clock_time("10:00") }
+    _ = case.ravi.send(
+      Server.stays.save(case.id, case.witness("Cho").id, Edit.of(Stay {}, wednesday))
+    )
+
+    tab = case.open(case.ravi, "availability")
+    for button in ["Set days for Cho", "Tick every day", "Save"] { tab.click(button) }
+    expect tab.texts(css(".stay-days"))[0] == "Available Mon 8 Mar to Wed 10 Mar, leaving by 10:00"
+    expect tab.texts(css(".stay .badge"))[0] == "Clear"
+  })
+}
