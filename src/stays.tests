@@ -6,6 +6,7 @@ import ../share/sitting_days { SittingDay }
 import ./cast { estimated_hearing }
 import ./days
 import ./main { play }
+import ./plans
 
 with scenarios
 
@@ -108,5 +109,41 @@ test "ticking every day doesn't bring a witness's flight forward" with test_tabs
     for button in ["Set days for Cho", "Tick every day", "Save"] { tab.click(button) }
     expect tab.texts(css(".stay-days"))[0] == "Available Mon 8 Mar to Wed 10 Mar, leaving by 10:00"
     expect tab.texts(css(".stay .badge"))[0] == "Clear"
+  })
+}
+
+// The tribunal sits on the 8th and the 9th.
+type DayOfMarch = Int where 7 <= it <= 10
+type Press = tick_every_day | flip(DayOfMarch)
+
+test "the form changes only the days that the team asks it to" (
+  given: [DayOfMarch; 3],
+  presses: [Press; 3],
+) with test_tabs {
+  set_time_limit(2m)
+  play(() => {
+    case = estimated_hearing()
+    case.make_available("Cho", Set.of(given.map(day => Int(day))).keys())
+    tab = case.open(case.ravi, "availability")
+    tab.click("Set days for Cho")
+
+    var wanted = Set.of(given.map(day => march(day)))
+    for press in presses {
+      match press {
+        :tick_every_day => {
+          tab.click("Tick every day")
+          for day in [8, 9] { _ = wanted.add(march(day)) }
+        }
+        :flip(day) if day is 8 | 9 or given.has(day) => {
+          tab.click(css("input[value='{march(day)}']"))
+          if not wanted.add(march(day)) { _ = wanted.swap_remove(march(day)) }
+        }
+        :flip(_) => {}
+      }
+    }
+
+    tab.click("Save")
+    saved = case.mei.send(Server.plans.get(case.id)).stay(case.witness("Cho"))
+    expect saved.days.sorted() == wanted.keys().sorted()
   })
 }
