@@ -1,7 +1,9 @@
 // A team's form for one of its witnesses' days.
+import calls
 import editing { Draft }
 import time
 import ../../share/plan { Plan }
+import ../../share/stay { AvailableDays }
 import ../../share/timetable { Appearance }
 import ../../share/wording
 import ../../src/stays
@@ -15,6 +17,12 @@ pub view StayEditor(id: Text, saved: Plan, appearance: Appearance, on.close) {
   // unticked.
   live offered: List<time.Date> =
     (@sitting + Set.of(appearance.stay.days).keys().filter(day => not @sitting.has(day))).sorted()
+
+  fn tick_every_day() {
+    ticked = @draft.days.value() else []
+    days = @offered.filter(day => @sitting.has(day) or ticked.has(day))
+    @draft.days.set(AvailableDays.of(days) else fail calls.invalid("That's too many days."))
+  }
 
   <FormDialog title="When can {appearance.witness.profile.name} attend?" on.close={on.close()}>
     <form
@@ -43,7 +51,7 @@ pub view StayEditor(id: Text, saved: Plan, appearance: Appearance, on.close) {
           </label>
         }
       </fieldset>
-      <button type="button" class="link" on.click={@draft.days.set(@sitting)}>
+      <button type="button" class="link" on.click={tick_every_day()}>
         "Tick every day"
       </button>
       <Field
