@@ -1,15 +1,20 @@
 import calls { Edit, Seen }
 import test_tabs { css }
 import server/scenarios { wait }
-import ../share/hearing { Details }
-import ../share/samples { march }
+import ../share/hearing { Details, Profile }
+import ../share/samples { clock_time, five_hours, march, session }
+import ../share/sitting_days { Sessions }
 import ../share/stay { Stay }
-import ./cast { Cast, details, empty_hearing, estimated_hearing }
+import ./cast { Cast, allowances, details, email_of, empty_hearing, estimated_hearing }
+import ./contacts { Contact }
+import ./days { weekdays }
+import ./estimates { SheetLine }
 import ./main { play }
 import ./participants
 import ./witnesses
 import ./stays
 import ./hearings
+import ./plans
 
 with scenarios
 
@@ -84,5 +89,105 @@ test "ticking the same days in another order isn't recorded as a change" {
     before = entries(case)
     case.make_available("Cho", [8, 9])
     expect entries(case) == before
+  })
+}
+
+// ## The record tells any two changes apart
+
+type Topic =
+  | party
+  | label
+  | allowance
+  | new_day
+  | hours
+  | lost_day
+  | listing
+  | profile
+  | order
+  | delisting
+  | estimate
+  | days
+  | leaving
+  | note
+  | sharing
+
+// For most topics, `which` picks a witness, a day or a field, and `value` is what it's given.
+type Bit = Int where 0 <= it <= 1
+
+// Ana is listed first and second.
+fn another_hearing(people: Cast) -> Cast {
+  case = Cast { ..people, id: people.mei.send(Server.hearings.open(details)) }
+  case.seat("clara", :claimant_team)
+  for name in ["Ana", "Ana", "Ben", "Cho"] { case.list(name, :claimant) }
+  case.mei.send(Server.days.add(case.id, weekdays(march(8), march(9))))
+  case.allow(5, 5)
+  case
+}
+
+fn change(case: Cast, topic: Topic, which: Bit, value: Bit) {
+  (id, mei, saved) = (case.id, case.mei, case.mei.send(Server.plans.get(case.id)).hearing)
+  (witness, day, text) = (saved.witnesses[which], saved.days[which], Text("Text {value}"))
+  match topic {
+    :party | :label => {
+      var typed = details
+      match (topic, which) {
+        (:party, 0) => typed.claimant = text
+        (:party, _) => typed.respondent = text
+        (_, 0) => typed.reference = text
+        else => typed.venue = text
+      }
+
+      _ = mei.send(Server.hearings.set_details(id, Edit.of(details, typed)))
+    }
+    :allowance => case.allow(6 + which, 6 + value)
+    :new_day => mei.send(Server.days.add(id, weekdays(march(15 + which), march(17 + value))))
+    :hours => {
+      shorter = Edit<Sessions>.of(five_hours(), [session("09:00", "1{value}:00")])
+      _ = mei.send(Server.days.set_hours(id, day.date, shorter))
+    }
+    :lost_day => mei.send(Server.days.remove(id, Seen.of(day)))
+    :listing => case.list(text, if which == 0 { :claimant } else { :respondent })
+    :profile => {
+      described = Edit.of(witness.profile, Profile { ..witness.profile, description: text })
+      _ = mei.send(Server.witnesses.set_profile(id, witness.id, described))
+    }
+    :order => mei.send(Server.witnesses.move(id, witness.id, saved.witnesses.get(3 + value)?.id))
+    :delisting => mei.send(Server.witnesses.remove(id, Seen.of(witness)))
+    :estimate => {
+      blank = case.clara.send(Server.estimates.my_sheet(id))
+      line = SheetLine { witness_id: witness.id, shortest: Int(value), longest: 5 }
+      _ = case.clara.send(Server.estimates.save(id, :claimant, Edit.of(blank, [line])))
+    }
+    :days | :leaving | :note => {
+      stay = match topic {
+        :days => Stay { days: [march(8 + value)] }
+        :leaving => Stay { days: [march(8)], leaves_at: clock_time("1{value}:00") }
+        else => Stay { note: text }
+      }
+
+      _ = case.clara.send(Server.stays.save(id, witness.id, Edit.of(Stay {}, stay)))
+    }
+    :sharing => {
+      shared = Edit.of(Contact { address: none }, Contact { address: email_of("ana") })
+      _ = case.clara.send(Server.contacts.save(id, witness.id, shared))
+    }
+  }
+}
+
+test "different changes to the same hearing are recorded in different words" {
+  topic = each(Topic.all)
+  play(() => {
+    people = empty_hearing()
+    values = if topic is :lost_day | :delisting | :sharing { 1 } else { 2 }
+    var recorded = List<Text>()
+    for which in 0..2 {
+      for value in 0..values {
+        case = another_hearing(people)
+        change(case, topic, which, value)
+        recorded.push(entries(case)[0])
+      }
+    }
+
+    expect Set.of(recorded).keys() == recorded
   })
 }
