@@ -39,7 +39,7 @@ Each person has one role in a hearing, and may have another in a different heari
 - Anyone but a secretary can leave a hearing. A secretary hands over by adding another, who removes them.
 - A day that has passed in Singapore can't be added as a sitting day. One that's already listed can still have its hours corrected, or be removed.
 - A hearing has up to 100 sitting days, each with up to 8 sessions.
-- The secretary lists the witnesses, up to 100. Someone who appears twice is listed twice.
+- The secretary lists the witnesses, up to 100. Someone who appears twice is listed twice, and the record tells the two apart by their numbers.
 - Estimates are whole minutes, and may be 0 for a witness whom a side won't question. An allowance is 0 until the secretary sets it.
 - Taking a witness off the list frees the time that both sides had estimated for them, and removes their days and email address. An estimate that a team was still typing for them is dropped when it saves the rest.
 - A witness is called as soon as the last has finished, however little of the session is left. If none is left, they're called at the start of the next.
@@ -48,3 +48,4 @@ Each person has one role in a hearing, and may have another in a different heari
 - A witness is also flagged if they could have to leave part-heard, could be needed on an earlier day when they're away, or might not be reached or finish before the last sitting ends.
 - A sitting day that's added later counts as unavailable for every witness, until their side ticks it.
 - For a flagged witness, the app suggests the nearest place in the order that lifts their flags and gives nobody a new one. It only tries moving that one witness, and ignores which side calls whom.
+- The record gives each new value, including a side's note on a witness, but never a witness's email address. A note stays there after it's cleared.

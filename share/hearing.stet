@@ -51,6 +51,14 @@ pub Hearing is Json
 
 pub fn Hearing.dates(self) -> List<time.Date> { @days.map(day => day.date) }
 
+// Names an appearance, with its place in the order if another has the same name.
+pub fn Hearing.name_of(self, witness: Witness) -> Text {
+  name = witness.profile.name
+  if @witnesses.count(it => it.profile.name == name) <= 1 { return name }
+  position = @witnesses.find_where(it => it.id == witness.id) else panic("the witness is listed")
+  "{name} (number {position + 1})"
+}
+
 // An estimate for a witness who has been taken off the list no longer counts.
 pub fn Hearing.longest_total(self, estimates: Estimates) -> Int {
   @witnesses.sum(witness => estimates.get(witness.id)?.longest else 0)

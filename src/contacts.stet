@@ -56,7 +56,7 @@ export mutation save(
   entered = change.over(former)
   if entered == former { return entered }
 
-  (key, name) = (state.witness_key(id, witness), witness.profile.name)
+  (key, name) = (state.witness_key(id, witness), team.hearing(db).name_of(witness))
   if entered.address is some(address) {
     db.contacts.put(key, Private(id, address))
     record.add(edit db, tx, team, "Let {name} sign in to see their own window.")

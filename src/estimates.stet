@@ -58,7 +58,7 @@ fn read_sheet(listed: Hearing, lines: [SheetLine]) -> Estimates {
   for line in lines {
     // A form can keep the line of a witness who has been taken off the list, with no row to clear.
     witness = listed.witnesses.first_where(it => it.id == line.witness_id) else continue
-    name = witness.profile.name
+    name = listed.name_of(witness)
     if line.shortest is none and line.longest is none { continue }
     (some(shortest), some(longest)) = (line.shortest, line.longest)
       else fail calls.invalid("Give both a shortest and a longest estimate for {name}.")
@@ -81,7 +81,7 @@ fn over_allowance(listed: Hearing, side: Side, entered: Estimates) -> calls.Call
 
 fn describe_changes(listed: Hearing, former: Estimates, entered: Estimates) -> List<Text> {
   listed.witnesses.filter_map(witness => {
-    name = witness.profile.name
+    name = listed.name_of(witness)
     match (former.get(witness.id), entered.get(witness.id)) {
       (none, some(now)) => some("Estimated {wording.range(now)} for {name}.")
       (some(_), none) => some("Withdrew the estimate for {name}.")

@@ -66,14 +66,20 @@ export mutation set_details(
   secretary = access.secretary(db, user, id)
   saved = secretary.hearing(db)
   details = change.over(saved.details)
-  save(
-    edit db,
-    tx,
-    secretary,
-    Hearing { ..saved, details },
-    "Edited the hearing's name, number or venue.",
-  )
+  description = describe_changes(saved.details, details)
+  save(edit db, tx, secretary, Hearing { ..saved, details }, description)
   details
+}
+
+fn describe_changes(former: Details, details: Details) -> Text {
+  // A new field won't compile until it's listed here.
+  Details { claimant, respondent, reference, venue } = details
+  record.sentences([
+    record.describe_text("the claimant's name", former.claimant, claimant),
+    record.describe_text("the respondent's name", former.respondent, respondent),
+    record.describe_text("the case number", former.reference, reference),
+    record.describe_text("the venue", former.venue, venue),
+  ])
 }
 
 export mutation delete(user: User, edit db: State, id: Text, seen: Seen<Details>) {

@@ -34,3 +34,11 @@ pub fn add(edit db: State, tx: Tx, viewer: Viewer, text: Str) {
   entry = Entry { at: tx.now, seat: viewer.seat, text }
   db.record.insert((id, db.record.count_under(id) + 1), Private(id, entry))
 }
+
+// What an entry says of a text that someone typed, or none if they left it as it was.
+pub fn describe_text(what: Str, former: Str, entered: Str) -> Text? {
+  if entered == former { return none }
+  if entered.is_empty() { "Cleared {what}." } else { "Changed {what} to “{entered}”." }
+}
+
+pub fn sentences(parts: [Text?]) -> Text { parts.filter_map(part => part).join(" ") }

@@ -24,15 +24,21 @@ export mutation save(
     fail calls.invalid("Tick the day on which they leave, or clear the time.")
   }
 
-  if entered != former {
-    db.stays.put(state.witness_key(id, witness), Private(id, entered))
-    record.add(
-      edit db,
-      tx,
-      team,
-      "Set {witness.profile.name}'s days: {wording.availability(entered)}.",
-    )
-  }
+  description = describe_changes(team.hearing(db).name_of(witness), former, entered)
+  if description.is_empty() { return former }
 
+  db.stays.put(state.witness_key(id, witness), Private(id, entered))
+  record.add(edit db, tx, team, description)
   entered
+}
+
+// The order in which days were ticked makes no difference.
+fn describe_changes(name: Str, former: Stay, entered: Stay) -> Text {
+  // A new field won't compile until it's listed here.
+  Stay { days, leaves_at, note } = entered
+  are_days_changed = days.sorted() != former.days.sorted() or leaves_at != former.leaves_at
+  record.sentences([
+    if are_days_changed { "Set {name}'s days: {wording.availability(entered)}." } else { none },
+    record.describe_text("the note for {name}", former.note, note),
+  ])
 }

@@ -52,7 +52,7 @@ export mutation set_profile(
     tx,
     secretary,
     changed,
-    "Changed “{former.in_full()}” to “{profile.in_full()}”.",
+    "Changed number {at + 1} from “{former.in_full()}” to “{profile.in_full()}”.",
   )
   profile
 }
@@ -108,11 +108,12 @@ export mutation remove(user: User, edit db: State, edit tx: Tx, id: Text, seen: 
   var changed = secretary.hearing(db)
   witness = find(changed, seen.value.id)
   seen.check_unchanged(witness)
+  description: Text = "Took {changed.name_of(witness)} off the list."
   proof witness_lists.may_remove(changed.witnesses, witness.id)
   changed.witnesses.retain(other => other.id != witness.id)
   db.stays.remove(state.witness_key(id, witness))
   db.contacts.remove(state.witness_key(id, witness))
-  hearings.save(edit db, tx, secretary, changed, "Took {witness.profile.name} off the list.")
+  hearings.save(edit db, tx, secretary, changed, description)
 }
 
 pub fn find(saved: Hearing, witness_id: Str) -> Witness {

@@ -37,7 +37,7 @@ view Remedy(summary: Summary, plan: Plan, witness: Witness) {
 
   suggested = @found else return
   next = plan.hearing.witnesses.first_where(it => it.id == suggested.before_id)
-  place: Text = if next is some(other) { "before {other.profile.name}" } else { "last" }
+  place: Text = if next is some(other) { "before {plan.hearing.name_of(other)}" } else { "last" }
 
   <p class="remedy">"Calling them {place} would lift this, and raise no other flag."</p>
   if summary.capacity == :secretary {

@@ -63,7 +63,7 @@ pub view StayEditor(id: Text, saved: Plan, appearance: Appearance, on.close) {
       <Field
         label="Note"
         value={edit @draft.note}
-        hint="Such as their flight. The tribunal, the other side and the witness can read this."
+        hint="Such as their flight. The tribunal, the other side and the witness can read this, and it stays in the record."
       />
       <FormButtons accept="Save" on.cancel={on.close()}/>
     </form>

@@ -26,7 +26,7 @@ pub WitnessRow is fields.Fields
 pub const one_page = Query { page_size: max_witnesses }
 
 pub fn rows(plan: Plan) -> List<WitnessRow> {
-  plan.hearing.witnesses.map(it => WitnessRow { id: it.id, name: it.profile.name })
+  plan.hearing.witnesses.map(it => WitnessRow { id: it.id, name: plan.hearing.name_of(it) })
 }
 
 pub fn columns(topics: [Topic]) -> List<Column> {
