@@ -3,7 +3,7 @@ import test_tabs { css }
 import server/scenarios { becomes_true }
 import ../share/hearing { Details }
 import ./account { joined }
-import ./cast { details, estimated_hearing }
+import ./cast { details, estimated_hearing, three_witnesses }
 import ./hearings
 import ./main { play }
 import ./plans
@@ -102,5 +102,14 @@ test "someone who appears twice is shown both windows, which follow the order" w
       "Mon 8 Mar, 12:25", "Mon 8 Mar, 15:50", "Tue 9 Mar, 12:20",
       "Mon 8 Mar, 10:00", "Mon 8 Mar, 10:00", "Mon 8 Mar, 11:30",
     ]
+  })
+}
+
+test "a witness isn't told that time has run out before any sittings are set" with test_tabs {
+  play(() => {
+    case = three_witnesses()
+    _ = case.ravi.send(case.sharing("Cho", "cho"))
+    expect joined("cho").open_tab("/").texts(css("dd"))
+      == ["Not known yet", "Not known yet", "Not known yet"]
   })
 }

@@ -147,3 +147,15 @@ test "the form changes only the days that the team asks it to" (
     expect saved.days.sorted() == wanted.keys().sorted()
   })
 }
+
+test "a witness isn't shown as unavailable before their side has given any days" with test_tabs {
+  play(() => {
+    case = estimated_hearing()
+    case.make_available("Ana", [8])
+    tab = case.open(case.mei, "availability")
+
+    // Neither Ana nor Ben is needed on Tuesday, but only Ana is known to be away then.
+    expect tab.texts(css(".stay .mark-off")) == ["Tue 9"]
+    expect tab.attribute(css(".stay .mark-unknown"), "aria-label") == "Tue 9 Mar: Not known yet"
+  })
+}
