@@ -1,8 +1,10 @@
 // These read back the timetable screen. cast.tests has the estimates that the answers come from.
 import test_tabs { BrowserTab, css }
 import server/scenarios { becomes_true, kill, start }
+import ../share/samples { march }
 import ./account { joined }
-import ./cast { details, estimated_hearing }
+import ./cast { details, estimated_hearing, three_witnesses }
+import ./days { weekdays }
 import ./hearings
 import ./main { play }
 
@@ -143,5 +145,44 @@ test "the chart runs on past the last sitting if the evidence could" with test_t
     expect tab.texts(css(".window p"))[1..]
       == ["Mon 8 Mar, 11:10 to Tue 9 Mar, 14:30", "Mon 8 Mar, 11:55 at the earliest"]
     expect tab.texts(css(".flags .reason")) == ["The last sitting could end before they're called."]
+  })
+}
+
+test "every screen says that time has run out, or a witness is away, just when that's known"
+    with test_tabs {
+  (has_sittings, has_estimate, has_days) = (each(false, true), each(false, true), each(false, true))
+  play(() => {
+    case = three_witnesses()
+    _ = case.ravi.send(case.sharing("Cho", "cho"))
+    case.allow(10, 10)
+    if has_sittings {
+      case.mei.send(Server.days.add(case.id, weekdays(march(8), march(9))))
+    }
+
+    if has_estimate { case.estimate(:claimant, "Ana", 600, 600) }
+    if has_days { case.make_available("Cho", [8]) }
+
+    card = joined("cho").open_tab("/")
+    var shown: List<Text> = [card.screen()]
+    tab = case.open(case.clara, "timetable")
+    tab.click("Download")
+    shown.push(tab.downloads()[0].text())
+    for link in ["Chart", "Table", "Estimates", "Witness order"] {
+      tab.click(link)
+      shown.push(tab.screen())
+    }
+
+    for text in shown {
+      has_run_out = text.contains("No sitting time left") or text.contains("After the last sitting")
+      expect has_run_out == (has_sittings and has_estimate)
+    }
+
+    tab.click("Availability")
+    for marked in [
+      tab.count(css(".day-strip .mark-off")),
+      card.count(css(".day-strip .mark-off")),
+    ] {
+      expect (marked > 0) == (has_sittings and has_days)
+    }
   })
 }
