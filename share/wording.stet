@@ -7,6 +7,9 @@ import ./singapore
 import ./sitting_days { Session, minute_of_day }
 import ./stay { Stay }
 
+// For what can't be worked out until more has been entered.
+pub const unknown = "Not known yet"
+
 const weekdays: [Str] = ["Mon", "Tue", "Wed", "Thu", "Fri", "Sat", "Sun"]
 
 pub fn weekday(date: time.Date) -> Str { weekdays[date.weekday() - 1] }

@@ -96,6 +96,7 @@ form .link { width: fit-content }
 .mark-clash { background: var(--destructive); color: var(--background); font-weight: 600; text-decoration: line-through }
 .mark-spare { background: color-mix(in srgb, var(--side, var(--primary-text)) 18%, transparent) }
 .mark-off { outline: 1px dashed var(--input); outline-offset: -1px; color: var(--muted-foreground) }
+.mark-unknown { background: var(--muted); color: var(--muted-foreground) }
 .day-choices { display: grid; grid-template-columns: repeat(auto-fill, minmax(8.5rem, 1fr)); gap: 0.5rem }
 
 .key { display: flex; flex-wrap: wrap; gap: 0.25rem 1rem; color: var(--muted-foreground); font-size: 0.8rem }

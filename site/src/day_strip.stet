@@ -7,13 +7,15 @@ table Mark | label: Str {
   clash    | "Could be needed, but away"
   spare    | "Available"
   off      | "Not available"
+  unknown  | wording.unknown
 }
 
-table mark_for(is_available: Bool, is_needed: Bool, is_missed: Bool) -> Mark {
-  _    | _    | true => :clash
-  _    | true | _    => :needed
-  true | _    | _    => :spare
-  _    | _    | _    => :off
+table mark_for(is_missed: Bool, is_needed: Bool, is_available: Bool, has_days: Bool) -> Mark {
+  true | _    | _    | _    => :clash
+  _    | true | _    | _    => :needed
+  _    | _    | true | _    => :spare
+  _    | _    | _    | true => :off
+  _    | _    | _    | _    => :unknown
 }
 
 pub view DayStrip(
@@ -24,7 +26,7 @@ pub view DayStrip(
 ) {
   <div class="day-strip">
     for date in dates key date {
-      mark = mark_for(available.has(date), needed.has(date), missed.has(date))
+      mark = mark_for(missed.has(date), needed.has(date), available.has(date), available.size > 0)
       <span class="mark-{mark.name}" role="img" aria-label="{wording.day(date)}: {mark.label}">
         "{wording.weekday(date)} {date.day}"
       </span>

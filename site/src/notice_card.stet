@@ -14,9 +14,16 @@ pub view NoticeCard(notice: Notice) {
       <span class="end"><StatusBadge status={notice.status}/></span>
     </div>
     <dl class="stats">
-      <div><dt>"Be ready from"</dt><dd><CallTime at={notice.earliest}/></dd></div>
-      <div><dt>"Called at the latest"</dt><dd><CallTime at={notice.latest}/></dd></div>
-      <div><dt>"Released by"</dt><dd><CallTime at={notice.released_by}/></dd></div>
+      <div>
+        <dt>"Be ready from"</dt><dd><CallTime at={notice.earliest} status={notice.status}/></dd>
+      </div>
+      <div>
+        <dt>"Called at the latest"</dt>
+        <dd><CallTime at={notice.latest} status={notice.status}/></dd>
+      </div>
+      <div>
+        <dt>"Released by"</dt><dd><CallTime at={notice.released_by} status={notice.status}/></dd>
+      </div>
     </dl>
     if notice.status is :flagged(_) {
       <p class="alert danger">

@@ -27,9 +27,9 @@ fn cells(plan: Plan, appearance: Appearance) -> List<Text> {
     "{appearance.number}",
     appearance.witness.profile.name,
     appearance.witness.side.label,
-    time_cell(appearance.earliest),
-    time_cell(appearance.latest),
-    time_cell(appearance.released_by),
+    time_cell(appearance, appearance.earliest),
+    time_cell(appearance, appearance.latest),
+    time_cell(appearance, appearance.released_by),
     wording.availability(appearance.stay),
     appearance.status().label(),
     if appearance.is_provisional { "No" } else { "Yes" },
@@ -43,7 +43,8 @@ fn cells(plan: Plan, appearance: Appearance) -> List<Text> {
   row
 }
 
-fn time_cell(at: LocalTime?) -> Text {
+fn time_cell(appearance: Appearance, at: LocalTime?) -> Text {
+  if appearance.status() is :no_sitting_days { return wording.unknown }
   known = at else return "After the last sitting"
   "{known.date} {wording.clock(known.minute)}"
 }

@@ -51,9 +51,7 @@ pub view StayEditor(id: Text, saved: Plan, appearance: Appearance, on.close) {
           </label>
         }
       </fieldset>
-      <button type="button" class="link" on.click={tick_every_day()}>
-        "Tick every day"
-      </button>
+      <button type="button" class="link" on.click={tick_every_day()}>"Tick every day"</button>
       <Field
         label="Has to leave by"
         type="time"

@@ -7,7 +7,9 @@ import ../../share/stay { Stay }
 import ../../share/timetable { Appearance, Status }
 import ../../share/wording
 
-const no_time = "No sitting time left"
+fn no_time(status: Status) -> Text {
+  if status is :no_sitting_days { wording.unknown } else { "No sitting time left" }
+}
 
 pub view WitnessName(witness: Witness) {
   <div class="witness {witness.side.name}">
@@ -19,12 +21,12 @@ pub view WitnessName(witness: Witness) {
   </div>
 }
 
-pub view CallTime(at: LocalTime?, ...span) {
+pub view CallTime(at: LocalTime?, status: Status, ...span) {
   <span ...>
     if at is some(known) {
       {wording.day_and_time(known)}
     } else {
-      <span class="muted">{no_time}</span>
+      <span class="muted">{no_time(status)}</span>
     }
   </span>
 }
@@ -51,7 +53,7 @@ pub view WindowAndStatus(appearance: Appearance) {
 }
 
 fn window_text(appearance: Appearance) -> Text {
-  earliest = appearance.earliest else return no_time
+  earliest = appearance.earliest else return no_time(appearance.status())
   from = wording.day_and_time(earliest)
   match appearance.latest {
     none => "{from} at the earliest"

@@ -51,7 +51,7 @@ pub view WitnessTable(plan: Plan, topics: List<Topic>, label: Str) {
 }
 
 pub view WitnessCell(plan: Plan, appearance: Appearance, field: Str) {
-  witness = appearance.witness
+  (witness, status) = (appearance.witness, appearance.status())
 
   match Topic.from_name(field) {
     none => <div class="order-row">
@@ -63,10 +63,10 @@ pub view WitnessCell(plan: Plan, appearance: Appearance, field: Str) {
     some(:length) => <span class="length">
       "{wording.duration(plan.shortest(witness))} to {wording.duration(plan.longest(witness))}"
     </span>
-    some(:earliest) => <CallTime at={appearance.earliest} class="earliest"/>
-    some(:latest) => <CallTime at={appearance.latest} class="latest"/>
-    some(:released) => <CallTime at={appearance.released_by} class="released"/>
-    some(:status) => <StatusBadge status={appearance.status()}/>
+    some(:earliest) => <CallTime at={appearance.earliest} status={status} class="earliest"/>
+    some(:latest) => <CallTime at={appearance.latest} status={status} class="latest"/>
+    some(:released) => <CallTime at={appearance.released_by} status={status} class="released"/>
+    some(:status) => <StatusBadge status={status}/>
   }
 }
 
