@@ -1,4 +1,5 @@
-import ./samples { march, two_day_plan }
+import ./samples { march, session, two_day_plan }
+import ./sitting_days { SittingDay }
 import ./stay { Stay }
 import ./timetable
 
@@ -47,5 +48,23 @@ test "a suggestion agrees with trying every place" (travelers: [Traveler; 5]) {
     if found is some(it) {
       expect plan.with_move(it.witness_id, it.before_id).hearing.witnesses[it.number - 1] == witness
     }
+  }
+}
+
+// The page does this whenever the plan changes. Stet fails a test that takes over 30 seconds.
+test "looking for everyone's move doesn't take long, even in the largest hearing" {
+  var plan = two_day_plan(List.filled_by(100, at => (0, if at == 0 { 35_800 } else { 1 })))
+  dates = march(8).through(march(8).plus_days(99) else panic("that's a date"))
+  sessions = List.filled_by(8, at => session("1{at}:00", "1{at}:45"))
+  plan.hearing.days = dates.map(date => SittingDay { date, sessions })
+
+  // Everyone could be needed on any day, and misses the last but one. They all arrived long ago.
+  earlier = dates.filter_map(date => date.plus_days(-100))
+  for it in copy plan.hearing.witnesses {
+    plan.stays[it.id] = Stay { days: earlier + dates[..98] + dates[99..] }
+  }
+
+  for id in plan.hearing.witnesses[1..].map(it => it.id) {
+    expect find(plan, id) == Suggestion { witness_id: id, before_id: "1", number: 1 }
   }
 }
