@@ -1,5 +1,6 @@
 // A hearing's own clock, which counts minutes from its start and stops whenever the tribunal rises.
 // Windows are worked out on that clock, and this turns them into dates and times.
+import cost
 import time
 import ./sitting_days { Session, SittingDays, minute_of_day }
 
@@ -136,6 +137,9 @@ pub fn Calendar.latest_times(self, first: Int, last: Int) -> List<LocalTime> {
       any elapsed in first..=last { @time_after(elapsed) == latest }
     }
   }
+
+  claim result.size <= @sittings.size
+  claim cost.steps() <= 10 * (@sittings.size + 1)
 
   prove every sitting in @sittings {
     if sitting.earlier <= last {

@@ -1,4 +1,5 @@
 // What could go wrong with a witness's appearance.
+import cost
 import time
 import ./calendar { Calendar, LocalTime }
 import ./plan { Span }
@@ -37,6 +38,9 @@ pub fn raised(calendar: Calendar, span: Span, stay: Stay) -> List<Flag> {
       if calendar.time_after(elapsed) is some(at) { stay.days.size > 0 and not stay.is_there(at) }
     }
   }
+
+  // Suggesting moves calls this thousands of times, so it mustn't read every day for each sitting.
+  claim cost.steps() <= 50 * calendar.sittings.size + 2 * stay.days.size * stay.days.size + 500
 
   // Each flag but an overrun comes from one of these two tests.
   prove every at: LocalTime {
