@@ -49,7 +49,7 @@ pub fn raised(calendar: Calendar, span: Span, stay: Stay) -> List<Flag> {
 
   var flags = List<Flag>()
   if leaving_flag(calendar, span, stay) is some(flag) { flags.push(flag) }
-  if calendar.latest_times(span.earliest, span.last_minute()).any(at => stay.is_away(at.date)) {
+  if stay.is_away_at_any(calendar.latest_times(span.earliest, span.last_minute())) {
     flags.push(:may_be_away)
   }
 
@@ -66,7 +66,7 @@ fn leaving_flag(calendar: Calendar, span: Span, stay: Stay) -> Flag? {
 }
 
 fn leaves_by(calendar: Calendar, stay: Stay, first: Int, last: Int) -> Bool {
-  calendar.latest_times(first, last).any(at => stay.has_left(at))
+  stay.has_left_by_any(calendar.latest_times(first, last))
 }
 
 // Until there are sitting days, it would tell nobody anything to flag every witness.
@@ -102,7 +102,7 @@ pub fn days_missed(calendar: Calendar, span: Span, stay: Stay) -> List<time.Date
   }
 
   needed = calendar.latest_times(span.earliest, span.last_minute())
-  dates_of(needed.filter(at => stay.misses(at)))
+  dates_of(stay.missed_among(needed))
 }
 
 fn dates_of(times: [LocalTime]) -> List<time.Date> {

@@ -45,3 +45,33 @@ pub fn Stay.misses(self, at: LocalTime) -> Bool {
 
   @has_left(at) or @is_away(at.date)
 }
+
+// ## The same questions about many times at once, without going through the days for each
+
+pub fn Stay.has_left_by_any(self, times: [LocalTime]) -> Bool {
+  claim result == times.any(at => @has_left(at))
+
+  last = @days.max() else return false
+  times.any(at => @is_after_leaving(at, last))
+}
+
+pub fn Stay.is_away_at_any(self, times: [LocalTime]) -> Bool {
+  claim result == times.any(at => @is_away(at.date))
+
+  last = @days.max() else return false
+  given = Set.of(@days)
+  times.any(at => at.date < last and not given.has(at.date))
+}
+
+pub fn Stay.missed_among(self, times: [LocalTime]) -> List<LocalTime> {
+  claim result == times.filter(at => @misses(at))
+
+  last = @days.max() else return []
+  given = Set.of(@days)
+  times.filter(at => @is_after_leaving(at, last) or not given.has(at.date))
+}
+
+fn Stay.is_after_leaving(self, at: LocalTime, last_day: time.Date) -> Bool {
+  if at.date != last_day { return at.date > last_day }
+  @leaves_at is some(leaves) and at.minute >= minute_of_day(leaves)
+}

@@ -20,22 +20,26 @@ pub fn find(plan: Plan, witness_id: Str) -> Suggestion? {
 }
 
 // Moves a witness past one neighbor at a time, earlier if `step` is -1 and later if it's 1. However
-// far they go, a neighbor whom they've passed is shifted by the same amount. So the search ends at
-// the first neighbor who would get a new flag.
+// far they go, a neighbor whom they've passed is shifted by the same amount. So if the first place
+// that clears them would give a neighbor a new flag, so would any further one.
 fn nearest_place(plan: Plan, calendar: Calendar, from: Size, step: Int) -> Int? {
   mover = plan.hearing.witnesses[from]
-  var place: Int = from, span = plan.span(from)
+  stay = plan.stay(mover)
+  var place: Int = from, span = plan.span(from), passed = List<Int>()
   loop {
     place += step
-    neighbor = try plan.hearing.witnesses.get(place)
-    (their_span, their_stay) = (plan.span(place), plan.stay(neighbor))
-    had = flags.raised(calendar, their_span, their_stay)
-    would_have = flags.raised(calendar, shifted(their_span, plan, mover, -step), their_stay)
-    if not would_have.all(flag => had.has(flag)) { return none }
-
-    span = shifted(span, plan, neighbor, step)
-    if flags.raised(calendar, span, plan.stay(mover)).is_empty() { return place }
+    span = shifted(span, plan, try plan.hearing.witnesses.get(place), step)
+    passed.push(place)
+    if flags.raised(calendar, span, stay).is_empty() { break }
   }
+
+  if passed.any(at => gets_new_flag(plan, calendar, at, mover, -step)) { none } else { place }
+}
+
+fn gets_new_flag(plan: Plan, calendar: Calendar, at: Size, mover: Witness, sign: Int) -> Bool {
+  (span, stay) = (plan.span(at), plan.stay(plan.hearing.witnesses[at]))
+  had = flags.raised(calendar, span, stay)
+  flags.raised(calendar, shifted(span, plan, mover, sign), stay).any(flag => not had.has(flag))
 }
 
 // A span once `other` has been put ahead of it, if `sign` is 1, or behind it, if that's -1.
