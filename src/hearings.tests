@@ -1,7 +1,7 @@
 import test_tabs { css, open_tab }
 import server/scenarios { kill, start, wait }
 import ./account { join_by_form, joined, signed_in }
-import ./cast { details, empty_hearing, estimated_hearing }
+import ./cast { Cast, details, empty_hearing, estimated_hearing }
 import ./contacts
 import ./main { play }
 
@@ -94,5 +94,24 @@ test "a hearing is listed with its dates and flags, and says when it last change
     expect tab.is_visible("Mon 8 Mar to Tue 9 Mar 2027") and tab.is_visible("1 witness flagged")
     tab.click("Meridian v Halden")
     expect tab.is_visible("Last changed Mon 1 Mar 2027, 19:00.")
+  })
+}
+
+// Opens a hearing in which Vic is both an arbitrator and a witness, without asking him.
+fn involve_vic(people: Cast, name: Str) {
+  id = people.mei.send(Server.hearings.open(Details { ..details, claimant: name }))
+  case = Cast { ..people, id }
+  case.seat("clara", :claimant_team)
+  case.seat("vic", :arbitrator)
+  case.list(name, :claimant)
+  _ = case.clara.send(case.sharing(name, "vic"))
+}
+
+test "strangers can't make someone's first screen as long as they like" with test_tabs {
+  play(() => {
+    people = empty_hearing()
+    for _ in 0..20 { involve_vic(people, "Junk") }
+    tab = joined("vic").open_tab("/")
+    expect (tab.count(css(".cards li")), tab.count(css(".witness-notice"))) == (12, 12)
   })
 }
