@@ -4,6 +4,7 @@ import email { Email }
 import server/backend { Tx, User }
 import server/private_rows { Private }
 import ../share/notice { Notice }
+import ../share/paging
 import ../share/parties { Side }
 import ./access
 import ./record
@@ -13,6 +14,7 @@ import ./state { State, WitnessKey }
 pub data Contact { address: Email? }
 
 export query my_notices(user: User, db: State) -> List<Notice> {
+  claim if succeeds { result.size <= paging.page_size }
   claim if succeeds {
     every told in result {
       any key: WitnessKey {

@@ -5,6 +5,7 @@ import server/backend { Tx, User }
 import server/private_rows { Private }
 import ../share/estimate { Estimates }
 import ../share/hearing { Details, Hearing }
+import ../share/paging
 import ../share/parties { Capacity, Side }
 import ../share/timetable
 import ../share/wording
@@ -27,6 +28,8 @@ pub data Summary {
 pub data Listing { summary: Summary, dates: List<time.Date>, flagged: Int }
 
 export query mine(user: User, db: State) -> List<Listing> {
+  claim if succeeds { result.size <= paging.page_size }
+
   access.hearing_ids(db, user).map(id => {
     plan = access.viewer(db, user, id).plan(db)
     flagged = timetable.appearances(plan).count(it => it.status() is :flagged(_))
