@@ -49,3 +49,4 @@ Each person has one role in a hearing, and may have another in a different heari
 - A sitting day that's added later counts as unavailable for every witness, until their side ticks it.
 - For a flagged witness, the app suggests the nearest place in the order that lifts their flags and gives nobody a new one. It only tries moving that one witness, and ignores which side calls whom.
 - The record gives each new value, including a side's note on a witness, but never a witness's email address. A note stays there after it's cleared.
+- The first screen shows 12 hearings at a time, newest first, and 12 of a witness's windows, oldest hearing first.

@@ -213,7 +213,7 @@ fn set_up_hearing(secretary: TestClient, witness: TestClient, name: Str) -> Cast
 
   // These two are empty for a secretary, so this shows who has something to read in them. It has to
   // come before the writes that only work once, or the witness wouldn't try those.
-  expect witness.send(Server.contacts.my_notices()).size == 1
+  expect witness.send(Server.contacts.my_notices(1)).items.size == 1
   expect case.clara.send(Server.contacts.ours(id)).size == 2
 
   secretary.send(Server.days.add(id, weekdays(march(8), march(10))))

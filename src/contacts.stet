@@ -4,7 +4,7 @@ import email { Email }
 import server/backend { Tx, User }
 import server/private_rows { Private }
 import ../share/notice { Notice }
-import ../share/paging
+import ../share/paging { PageNumber, Paged }
 import ../share/parties { Side }
 import ./access
 import ./record
@@ -13,17 +13,19 @@ import ./state { State, WitnessKey }
 
 pub data Contact { address: Email? }
 
-export query my_notices(user: User, db: State) -> List<Notice> {
-  claim if succeeds { result.size <= paging.page_size }
+export query my_notices(user: User, db: State, page: PageNumber) -> Paged<Notice> {
+  claim if succeeds { result.items.size <= paging.page_size }
   claim if succeeds {
-    every told in result {
+    every told in result.items {
       any key: WitnessKey {
         access.is_shared_with(db, user, key) and access.is_notice_of(db, key, told)
       }
     }
   }
 
-  access.witness_keys(db, user).filter_map(key => access.notice_for(db, user, key))
+  keys = paging.page_of(access.witness_keys(db, user), page)
+  items = keys.items.filter_map(key => access.notice_for(db, user, key))
+  Paged { items, has_more: keys.has_more }
 }
 
 // The contacts for the user's own side's witnesses, by witness id.

@@ -41,12 +41,12 @@ test "a witness is sent nothing of the others, and nothing at all once they're o
   play(() => {
     (case, cho) = (estimated_hearing(), joined("cho"))
     _ = case.ravi.send(case.sharing("Cho", "cho"))
-    reply = cho.post_call(Server.contacts.my_notices())
+    reply = cho.post_call(Server.contacts.my_notices(1))
     expect reply.contains("Cho") and not reply.contains("Ana") and not reply.contains("ravi")
     expect cho.send(Server.plans.get(case.id)) fails e and e.kind is :not_found
 
     case.mei.send(Server.witnesses.remove(case.id, Seen.of(case.witness("Cho"))))
-    expect cho.send(Server.contacts.my_notices()).is_empty()
+    expect cho.send(Server.contacts.my_notices(1)).items.is_empty()
   })
 }
 
@@ -66,7 +66,7 @@ test "each witness is sent only their own window, and a stranger none" {
     _ = case.ravi.send(case.sharing("Cho", "cho"))
     _ = case.clara.send(case.sharing("Ben", "ben"))
     for (account, shown) in [("cho", "Cho"), ("ben", "Ben"), ("mal", "")] {
-      notices = joined(account).send(Server.contacts.my_notices())
+      notices = joined(account).send(Server.contacts.my_notices(1)).items
       expect notices.map(it => it.name).join(", ") == shown
     }
   })
@@ -80,15 +80,15 @@ test "a witness is sent what NOTES.md lists, and nothing more" {
     _ = case.mei.send(Server.hearings.set_details(case.id, Edit.of(details, named)))
     case.make_available("Cho", [8])
     _ = case.ravi.send(case.sharing("Cho", "cho"))
-    expect joined("cho").post_call(Server.contacts.my_notices()).body
+    expect joined("cho").post_call(Server.contacts.my_notices(1)).body
       == [
-        `[{"title":"Meridian v Halden","venue":"Maxwell Chambers",`,
+        `{"items":[{"title":"Meridian v Halden","venue":"Maxwell Chambers",`,
         `"dates":["2027-03-08","2027-03-09"],"name":"Cho","side":"respondent",`,
         `"earliest":{"date":"2027-03-08","minute":715},"latest":{"date":"2027-03-08","minute":900},`,
         `"released_by":{"date":"2027-03-09","minute":740},`,
         `"status":{"flagged":"may_leave_part_heard"},"is_provisional":false,`,
         `"days_needed":["2027-03-08","2027-03-09"],"days_missed":["2027-03-09"],`,
-        `"stay":{"days":["2027-03-08"],"note":""}}]`,
+        `"stay":{"days":["2027-03-08"],"note":""}}],"has_more":false}`,
       ].join("")
   })
 }

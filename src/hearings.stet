@@ -5,7 +5,7 @@ import server/backend { Tx, User }
 import server/private_rows { Private }
 import ../share/estimate { Estimates }
 import ../share/hearing { Details, Hearing }
-import ../share/paging
+import ../share/paging { PageNumber, Paged }
 import ../share/parties { Capacity, Side }
 import ../share/timetable
 import ../share/wording
@@ -14,7 +14,7 @@ import ./record
 import ./state { Seat, State }
 import ./witness_lists { may_become }
 
-// `capacity` and `address` are the user's own, and `seated` has everyone's capacities.
+// `capacity` and `address` are the user's own, and `seated` has the capacities that anyone holds.
 pub data Summary {
   key id: Text,
   details: Details,
@@ -27,24 +27,28 @@ pub data Summary {
 // `dates` are the sitting days, and `flagged` counts witnesses.
 pub data Listing { summary: Summary, dates: List<time.Date>, flagged: Int }
 
-export query mine(user: User, db: State) -> List<Listing> {
-  claim if succeeds { result.size <= paging.page_size }
+export query mine(user: User, db: State, page: PageNumber) -> Paged<Listing> {
+  claim if succeeds { result.items.size <= paging.page_size }
 
-  access.hearing_ids(db, user).map(id => {
+  ids = paging.page_of(access.hearing_ids(db, user), page)
+  items = ids.items.map(id => {
     plan = access.viewer(db, user, id).plan(db)
     flagged = timetable.appearances(plan).count(it => it.status() is :flagged(_))
     Listing { summary: summary(user, db, id), dates: plan.hearing.dates(), flagged }
   })
+
+  Paged { items, has_more: ids.has_more }
 }
 
 export query summary(user: User, db: State, id: Text) -> Summary {
   viewer = access.viewer(db, user, id)
+  seats = viewer.seats(db)
   Summary {
     id,
     details: viewer.hearing(db).details,
     capacity: viewer.seat.capacity,
     address: access.address_of(db, user),
-    seated: viewer.seats(db).map(((_, seat)) => seat.capacity),
+    seated: Capacity.all.filter(held => seats.any(((_, seat)) => seat.capacity == held)),
     changed_at: record.last_change(db, viewer),
   }
 }

@@ -34,14 +34,14 @@ test "a hearing is opened once, even if that's sent again after the server is ki
     kill()
     start([])
     expect same_call.send(Server.hearings.open(details)) == id
-    expect mei.send(Server.hearings.mine()).size == 1
+    expect mei.send(Server.hearings.mine(1)).items.size == 1
   })
 }
 
 test "not even the site's admin can see a hearing that they aren't in" {
   play(() => {
     (id, admin) = (joined("mei").send(Server.hearings.open(details)), signed_in("admin"))
-    expect admin.send(Server.hearings.mine()).is_empty()
+    expect admin.send(Server.hearings.mine(1)).items.is_empty()
     expect admin.send(Server.hearings.summary(id)) fails e and e.kind is :not_found
   })
 }
@@ -65,8 +65,8 @@ test "the secretary renames a hearing, and deletes it without touching their oth
     tab.click("Delete this hearing")
     tab.click("Delete")
     expect tab.texts(css(".cards h2")) == ["Meridian v Halden"]
-    expect case.ravi.send(Server.hearings.mine()).is_empty()
-    expect cho.send(Server.contacts.my_notices()).is_empty()
+    expect case.ravi.send(Server.hearings.mine(1)).items.is_empty()
+    expect cho.send(Server.contacts.my_notices(1)).items.is_empty()
     expect case.mei.send(Server.record.newest(other_id, none)).lines.size == 1
   })
 }
@@ -113,5 +113,27 @@ test "strangers can't make someone's first screen as long as they like" with tes
     for _ in 0..20 { involve_vic(people, "Junk") }
     tab = joined("vic").open_tab("/")
     expect (tab.count(css(".cards li")), tab.count(css(".witness-notice"))) == (12, 12)
+  })
+}
+
+test "each of someone's hearings and windows is on just one page" with test_tabs {
+  count = each(12, 13, 25)
+  play(() => {
+    people = empty_hearing()
+    names = List.filled_by(count, number => Text("Case {number}"))
+    for name in names { involve_vic(people, name) }
+
+    tab = joined("vic").open_tab("/")
+    var titles = List<Text>(), headings = List<Text>()
+    for page in 0..count.ceil_div(12) {
+      if page > 0 { tab.click("Next page") }
+      expect tab.is_visible("Previous page") == (page > 0)
+      titles += tab.texts(css(".cards h2"))
+      headings += tab.texts(css(".witness-notice h2"))
+    }
+
+    expect not tab.is_visible("Next page")
+    expect titles == names.reversed().map(name => Text("{name} v Halden"))
+    expect headings == names.map(name => Text("{name}, for the claimant"))
   })
 }

@@ -110,7 +110,8 @@ fn contact(is_shared: Bool) -> Contact {
 }
 
 fn read_back(case: Cast, judge: TestClient, cho: TestClient) -> Model {
-  (saved, notices) = (judge.send(Server.plans.get(case.id)), cho.send(Server.contacts.my_notices()))
+  (saved, notices) =
+    (judge.send(Server.plans.get(case.id)), cho.send(Server.contacts.my_notices(1)).items)
   lines = saved.hearing.witnesses.map(it => Line {
     name: it.profile.name,
     side: it.side,

@@ -70,6 +70,6 @@ test "an invitation that's withdrawn no longer leads to its address's seat" with
     admin.send(Server.people.withdraw(id_of(admin, "ann")))
     expect anonymous().send(Server.reset.set_password(code, "a-password")) fails e
       and e.code == "bad-link"
-    expect joined("ann").send(Server.hearings.mine()).size == 1
+    expect joined("ann").send(Server.hearings.mine(1)).items.size == 1
   })
 }

@@ -3,6 +3,7 @@ import editing { Draft }
 import icons { Icon }
 import router
 import ../../share/hearing { Details }
+import ../../share/paging { PageNumber }
 import ../../share/wording
 import ../../src/contacts
 import ../../src/hearings { Listing }
@@ -10,10 +11,10 @@ import ./details_form { DetailsFields }
 import ./layout { FormButtons, FormDialog, Shell }
 import ./notice_card { NoticeCard }
 
-view HomeScreen() at "/" in Shell {
-  live mine = await Server.hearings.mine()
-  live notices = await Server.contacts.my_notices()
-  live is_only_witness = @mine.is_empty() and not @notices.is_empty()
+view HomeScreen(page: PageNumber = 1) at "/" in Shell {
+  live mine = await Server.hearings.mine(page)
+  live notices = await Server.contacts.my_notices(page)
+  live is_only_witness = @mine.items.is_empty() and not @notices.items.is_empty()
   live title = if @is_only_witness { "When you're needed" } else { "Your hearings" }
   var is_opening = false
 
@@ -27,15 +28,24 @@ view HomeScreen() at "/" in Shell {
       <Icon name={icons.plus}/>"New hearing"
     </button>
   </header>
-  for index, notice in @notices key index { <NoticeCard notice={notice}/> }
-  if @mine.is_empty() and @notices.is_empty() {
+  for index, notice in @notices.items key index { <NoticeCard notice={notice}/> }
+  if page == 1 and @mine.items.is_empty() and @notices.items.is_empty() {
     <p class="empty">
       "You aren't in any hearings yet. One will appear here as soon as your email address is added to it. If you're a tribunal's secretary, start a new one."
     </p>
   }
   <ul class="cards">
-    for listing in @mine key listing.summary.id { <HearingCard listing={listing}/> }
+    for listing in @mine.items key listing.summary.id { <HearingCard listing={listing}/> }
   </ul>
+
+  has_more = @mine.has_more or @notices.has_more
+
+  if page > 1 or has_more {
+    <nav class="row" aria-label="Pages">
+      if page > 1 { <a href="/?page={page - 1}">"Previous page"</a> }
+      if has_more { <a href="/?page={page + 1}" class="end">"Next page"</a> }
+    </nav>
+  }
   if @is_opening { <NewHearing on.close={@is_opening = false}/> }
 }
 

@@ -85,12 +85,12 @@ async function run() {
 
   const { witness_id } = blank[99];
   await clara("contacts/save", { id, witness_id, change: { was: {}, now: { address } } });
-  const [notice] = await clara("contacts/my_notices");
+  const [notice] = (await clara("contacts/my_notices", { page: 1 })).items;
   assert.deepEqual(notice.earliest, { date: days[0], minute: 12 * 60 + 9 });
   assert.deepEqual(notice.latest, { date: days[99], minute: 10 * 60 });
 
   console.time("the whole timetable");
-  assert.equal((await mei("hearings/mine"))[0].flagged, 50);
+  assert.equal((await mei("hearings/mine", { page: 1 })).items[0].flagged, 50);
   console.timeEnd("the whole timetable");
 }
 
