@@ -1,4 +1,5 @@
 // Fills a hearing with 100 days of 8 sessions and 100 witnesses, and checks the last one's window.
+// It then goes on saving until the day's limit is reached.
 import assert from "node:assert/strict";
 import { spawn } from "node:child_process";
 import { once } from "node:events";
@@ -92,6 +93,16 @@ async function run() {
   console.time("the whole timetable");
   assert.equal((await mei("hearings/mine", { page: 1 })).items[0].flagged, 50);
   console.timeEnd("the whole timetable");
+
+  // After all that, a team can change every estimate hundreds of times in a day, but not for ever.
+  let [sheet, saves] = [filled, 0];
+  await assert.rejects(async () => {
+    for (; saves < 2_000; saves++) {
+      const change = { was: sheet, now: sheet.map((line) => ({ ...line, shortest: saves % 2 })) };
+      sheet = await clara("estimates/save", { id, side: "claimant", change });
+    }
+  }, /too many changes/);
+  assert.ok(saves >= 500, `only ${saves} saves were allowed`);
 }
 
 const stopped = once(server, "exit");
