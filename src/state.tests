@@ -157,6 +157,21 @@ test "a new entry comes last, with its true author and time" {
   expect broken_by("secretary", db => db.record.insert(("1", 2), entry("Gave notice."))) is none
 }
 
+type Hundreds = Int where 1 <= it <= 60
+type Kilobytes = Int where 0 <= it <= 4
+
+// Every change is recorded, so this covers any mutation. An entry counts for its text and 1 KB.
+test "an account can record 5 MB in a day, and no more" (count: Hundreds, size: Kilobytes) {
+  added = entry("x".repeat(1_000 * size))
+  broken = broken_by("secretary", db => {
+    for number in 0..100 * count { db.record.insert(("1", 2 + number), added) }
+  })
+
+  // The secretary has already made one entry, so reaching 5 MB with these goes over.
+  is_over = 100 * count * (size + 1) >= 5_000
+  expect broken == if is_over { "an account keeps to its daily limit" } else { none }
+}
+
 test "only a side can change its estimates" (side: Side) {
   expect who_may(db => db.estimates.put(("1", side.name), estimating(60))) == ["{side.name}_team"]
   expect who_may(db => db.estimates.remove(("1", side.name))) == ["{side.name}_team"]
