@@ -50,3 +50,4 @@ Each person has one role in a hearing, and may have another in a different heari
 - For a flagged witness, the app suggests the nearest place in the order that lifts their flags and gives nobody a new one. It only tries moving that one witness, and ignores which side calls whom.
 - The record gives each new value, including a side's note on a witness, but never a witness's email address. A note stays there after it's cleared.
 - The first screen shows 12 hearings at a time, newest first, and 12 of a witness's windows, oldest hearing first.
+- An account can add up to 5 MB to records in a Singapore day, with each change counted as 1 KB more than its entry. That's nearly 5,000 ordinary changes, or over 100 changes to every estimate in the largest hearing. It can also send up to 5,000 saves in 24 hours, whether or not they change anything.

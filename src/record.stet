@@ -15,7 +15,7 @@ const page_size = 50
 export query newest(user: User, db: State, id: Text, before: Text?) -> RecordPage {
   viewer = access.viewer(db, user, id)
   page = db.record.all().under(id).reversed().page(before else "", page_size, (key, stored) => {
-    Entry { at, seat, text } = viewer.entry(stored)
+    Entry { at, seat, text, .. } = viewer.entry(stored)
     Line { number: key.1, at, name: seat.name, capacity: seat.capacity, text }
   })
 
@@ -31,7 +31,7 @@ pub fn last_change(db: State, viewer: Viewer) -> Moment {
 
 pub fn add(edit db: State, tx: Tx, viewer: Viewer, text: Str) {
   id = viewer.hearing_id()
-  entry = Entry { at: tx.now, seat: viewer.seat, text }
+  entry = Entry { at: tx.now, seat: viewer.seat, text, author_id: tx.user_id }
   db.record.insert((id, db.record.count_under(id) + 1), Private(id, entry))
 }
 

@@ -1,7 +1,8 @@
 import calls { Edit, Seen }
 import test_tabs { css }
-import server/scenarios { wait }
+import server/scenarios { kill, start, wait }
 import ../share/hearing { Details, Profile }
+import ../share/parties { Side }
 import ../share/samples { clock_time, five_hours, march, session }
 import ../share/sitting_days { Sessions }
 import ../share/stay { Stay }
@@ -90,6 +91,35 @@ test "ticking the same days in another order isn't recorded as a change" {
     case.make_available("Cho", [8, 9])
     expect entries(case) == before
   })
+}
+
+test "someone who reaches the day's limit holds nobody else up, and starts afresh at midnight" {
+  set_time_limit(2m)
+  play(() => {
+    case = empty_hearing()
+    for _ in 0..100 { case.list("𠮷".repeat(100), :claimant) }
+    case.allow(5, 5)
+
+    var saves = 0
+    while saves < 200 and estimate_everyone(case, :claimant, saves % 2) == 200 { saves += 1 }
+
+    // Each entry has about 45 KB.
+    expect 100 <= saves < 120
+    kill()
+    start([])
+    wait(6h)
+    expect estimate_everyone(case, :claimant, 2) == 409
+    expect estimate_everyone(case, :respondent, 2) == 200
+    wait(1h)
+    expect estimate_everyone(case, :claimant, 2) == 200
+  })
+}
+
+// Returns the reply's status.
+fn estimate_everyone(case: Cast, side: Side, minutes: Int) -> Int {
+  former = case.team(side).send(Server.estimates.my_sheet(case.id))
+  sheet = former.map(line => SheetLine { ..line, shortest: minutes, longest: minutes })
+  case.team(side).post_call(Server.estimates.save(case.id, side, Edit.of(former, sheet))).status()
 }
 
 // ## The record tells any two changes apart

@@ -152,9 +152,12 @@ fn entries_are_genuine(before: State, after: State, user_id: Str, now: Moment) -
   after.record.all_changes(before.record, ((id, number), _, row) => {
     stored = row else return true
     entry = stored.read(private_rows.read_as(id)) else return false
-    is_by_user =
+    has_own_seat =
       before.seat_of(user_id, id) == entry.seat or after.seat_of(user_id, id) == entry.seat
-    is_by_user and entry.at == now and number > before.record.count_under(id)
+    has_own_seat
+      and entry.author_id == user_id
+      and entry.at == now
+      and number > before.record.count_under(id)
   })
 }
 

@@ -3,6 +3,7 @@
 part rules
 
 import email { Email }
+import time
 import server/members
 import server/private_rows { Private }
 import server/saved_state
@@ -10,6 +11,7 @@ import server/store
 import ../share/estimate { Estimates }
 import ../share/hearing { Hearing, Name, Witness }
 import ../share/parties { Capacity, Side }
+import ../share/singapore
 import ../share/stay { Stay }
 import ./roles { Role }
 import ./witness_lists { have_own_ids, keep_sides }
@@ -26,7 +28,24 @@ pub SeatIndexes is store.Indexes<(Text, Text), Seat> {
 }
 
 // One line of the record. It keeps a copy of its author's seat, which may later be taken away.
-pub data Entry { at: Moment, seat: Seat, text: Text }
+// Entries from the earliest releases have no `author_id`.
+pub data Entry { at: Moment, seat: Seat, text: Text, author_id: Text? = none }
+
+// Anyone can join, and the record is kept in memory, so each account has a limit for the day. An
+// entry counts for its text, and something for the rows that were saved with it.
+const max_daily_bytes = 5_000_000
+const bytes_per_change = 1_000
+
+// By author, and the date in Singapore.
+pub data EntryIndexes { daily_bytes: store.Index<(Text, time.Date)> }
+
+pub EntryIndexes is store.Indexes<(Text, Int), Private<Entry>> {
+  fn add_keys(edit self, _key: (Text, Int), stored: Private<Entry>) {
+    Entry { at, text, author_id, .. } = copy stored.read_for_index(@daily_bytes)
+    id = author_id else return
+    @daily_bytes.add_amount((id, singapore.date(at)), text.size + bytes_per_change)
+  }
+}
 
 // The hearing, the name of the witness's side, and their id.
 pub type WitnessKey = (Text, Text, Text)
@@ -61,7 +80,8 @@ pub type State {
     store.Table(),
 
   // By hearing and number, which counts from 1.
-  pub record: store.Table<(Text, Int), Private<Entry>> = store.Table(),
+  pub record: store.Table<(Text, Int), Private<Entry>, store.InMemory, EntryIndexes> =
+    store.Table(),
 }
 
 pub State is store.Tables
@@ -89,6 +109,8 @@ pub const store_options: saved_state.Options = saved_state.Options {
     names: :confirmed_emails,
     top_role: Role.admin.rank(),  // so that an admin who leaves can be removed by another
   },
+  // Even a save that changes nothing has its reply kept for a day.
+  max_idempotency_keys_per_caller: max_daily_bytes / bytes_per_change,
 }
 
 pub State is saved_state.Stored {
@@ -175,6 +197,13 @@ pub State is saved_state.Stored {
       entries_are_genuine(before, after, user_id, tx.now),
     )
     proved require kept_genuine
+
+    used = after.record.sum_by(it => it.daily_bytes, (user_id, singapore.date(tx.now)))
+    tx.guard_rule(
+      "an account keeps to its daily limit",
+      used <= max_daily_bytes,
+      message: "You've made too many changes today. Try again after midnight in Singapore.",
+    )
   }
 
   // This is also tested on the rows that a new release starts with.

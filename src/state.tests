@@ -40,8 +40,10 @@ fn entry(
   capacity: Capacity = :secretary,
   hearing_id: Str = "1",
   at: Moment = Moment.epoch(),
+  by: Str? = none,
 ) -> Private<Entry> {
-  Private(hearing_id, Entry { at, seat: Seat { name: "Someone", capacity }, text })
+  author_id = Text(by else capacity.name)
+  Private(hearing_id, Entry { at, seat: Seat { name: "Someone", capacity }, text, author_id })
 }
 
 fn seat(edit db: State, hearing_id: Str, user_id: Str, capacity: Capacity) {
@@ -120,7 +122,7 @@ test "a hearing can't be opened without a secretary" (capacity: Capacity) {
   broken = broken_by("stranger", db => {
     db.hearings.insert("3", Private("3", Hearing { details }))
     seat(edit db, "3", "stranger", capacity)
-    db.record.insert(("3", 1), entry("Opened the hearing.", capacity, "3"))
+    db.record.insert(("3", 1), entry("Opened the hearing.", capacity, "3", by: "stranger"))
   })
 
   expect broken == if capacity is :secretary { none } else { "a hearing always has a secretary" }
@@ -146,8 +148,9 @@ test "nobody can alter a hearing's record" {
 
 test "a new entry comes last, with its true author and time" {
   for (user_id, number, added) in [
-    ("claimant_team", 2, entry("Cut the respondent's time.")),
-    ("stranger", 2, entry("Looked in.")),
+    ("claimant_team", 2, entry("Cut the respondent's time.", by: "claimant_team")),
+    ("stranger", 2, entry("Looked in.", by: "stranger")),
+    ("secretary", 2, entry("Used up their limit.", by: "claimant_team")),
     ("secretary", 0, entry("Gave notice first.")),
     ("secretary", 2, entry("Gave notice in time.", at: Moment.epoch() - 1h)),
   ] {
@@ -169,7 +172,8 @@ test "an account can record 5 MB in a day, and no more" (count: Hundreds, size: 
 
   // The secretary has already made one entry, so reaching 5 MB with these goes over.
   is_over = 100 * count * (size + 1) >= 5_000
-  expect broken == if is_over { "an account keeps to its daily limit" } else { none }
+  refusal = "You've made too many changes today. Try again after midnight in Singapore."
+  expect broken == if is_over { refusal } else { none }
 }
 
 test "only a side can change its estimates" (side: Side) {
