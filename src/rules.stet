@@ -9,7 +9,8 @@ fn only_secretary_runs(before: State, after: State, user_id: Str) -> Bool {
 fn only_secretary_seats(before: State, after: State, user_id: Str) -> Bool {
   after.seats.all_changes(before.seats, ((id, address), _, seat) => {
     is_leaving = seat is none and before.addresses.get(user_id) == address
-    is_leaving or before.may_run(user_id, id)
+    is_opening = not before.hearings.has(id) and after.hearings.has(id)
+    is_leaving or is_opening or before.seat_of(user_id, id)?.capacity == :secretary
   })
 }
 
@@ -157,7 +158,7 @@ fn entries_are_genuine(before: State, after: State, user_id: Str, now: Moment) -
     has_own_seat
       and entry.author_id == user_id
       and entry.at == now
-      and number > before.record.count_under(id)
+      and before.record.count_under(id) < number <= after.record.count_under(id)
   })
 }
 

@@ -109,6 +109,11 @@ test "only its secretary says who is in a hearing" {
     == ["arbitrator", "secretary"]
 }
 
+test "nobody can be seated in a hearing that doesn't exist" {
+  expect broken_by("stranger", db => seat(edit db, "3", "arbitrator", :arbitrator))
+    == "only its secretary says who is in a hearing"
+}
+
 test "a hearing always has a secretary" {
   expect who_may(db => db.seats.remove(("1", "secretary@example.com"))).is_empty()
   expect who_may(db => seat(edit db, "1", "secretary", :arbitrator)).is_empty()
@@ -152,6 +157,7 @@ test "a new entry comes last, with its true author and time" {
     ("stranger", 2, entry("Looked in.", by: "stranger")),
     ("secretary", 2, entry("Used up their limit.", by: "claimant_team")),
     ("secretary", 0, entry("Gave notice first.")),
+    ("secretary", 3, entry("Left room for another.")),
     ("secretary", 2, entry("Gave notice in time.", at: Moment.epoch() - 1h)),
   ] {
     expect broken_by(user_id, db => db.record.insert(("1", number), added)) == true_entries
