@@ -113,3 +113,17 @@ test "a witness isn't told that time has run out before any sittings are set" wi
       == ["Not known yet", "Not known yet", "Not known yet"]
   })
 }
+
+test "a removed person keeps a window that's shared with them, and the secretary is warned"
+    with test_tabs {
+  play(() => {
+    case = estimated_hearing()
+    _ = case.ravi.send(case.sharing("Cho", "ravi"))
+    office = case.open(case.mei, "participants")
+    office.click("Remove ravi")
+    expect office.has_text(css("dialog"), "apart from any witness's window")
+    office.click("Remove")
+    expect case.ravi.send(Server.plans.get(case.id)) fails e and e.kind is :not_found
+    expect case.ravi.send(Server.contacts.my_notices(1)).items.map(it => it.name) == ["Cho"]
+  })
+}

@@ -58,7 +58,7 @@ view RemoveButton(id: Text, person: Participant) {
     class="ghost small"
     aria-label="Remove {person.name}"
     on.click={
-      detail = "They'll no longer see this hearing. What they've entered will stay."
+      detail = "They'll no longer see this hearing, apart from any witness's window that a team has shared with them. What they've entered will stay."
       if await dialog.confirm(
         "Remove {person.name}?",
         detail,
