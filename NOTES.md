@@ -8,8 +8,16 @@
 5. **Where do openings and the tribunal's own questions go?** Sitting hours are all counted as time for the two sides to question witnesses, so the secretary leaves other business out of them.
 6. **May a witness see the case's number, or their place in the order?** The table below has never listed those, so neither is sent. Nor are the estimates, though a witness who knows the sitting hours can work out their totals from the window.
 
+The next five each allow some harm, so please answer them before a release.
+
+7. **Should a side approve who joins its team?** The secretary alone decides. So they can seat a second address of their own, or the other side's lawyer's, and that can change the side's estimates and read its witnesses' addresses. The seat and any change are recorded. The alternative is that a team accepts each newcomer after its first.
+8. **Should removing someone also end the windows that are shared with them?** It doesn't, since a party's representative may go on as a witness. So a lawyer who shared windows with their own address keeps them until the team clears them. The alternative lets the secretary cut off a side's witness, against rule 5.
+9. **Should people accept a hearing before it's shown to them?** They aren't asked. So anyone can show a witness a made-up window under the real hearing's name, and the witness can't remove it or see who sent it. Junk can also push a lawyer's hearings onto later pages. The alternatives are an invitation that names its sender, or letting only staff open hearings.
+10. **Is a renamed witness the same person?** Yes, so that a spelling can be corrected. If the secretary types a substitute's name over it, they inherit the estimates and days, may be shown as clear, and are shown to the first witness. The alternative is that the side confirms the days and address after a rename.
+11. **Who takes over if the only secretary's account is disabled or lost?** Nobody. The teams carry on, but the order, hours, allowances and participants are stuck until it's enabled. Letting staff appoint another would let them into private hearings, so for now give each hearing two secretaries.
+
 ## Rules that always hold
-Each person has one role in a hearing, and may have another in a different hearing.
+Each address has at most one of the first three roles in a hearing, and may have another in a different hearing. A team can share a window with any address, even one that has a role.
 
 | Who | Sees | May change |
 |-|-|-|
@@ -34,7 +42,7 @@ Each person has one role in a hearing, and may have another in a different heari
 ## Other rules that a user would notice
 - All dates and times are Singapore's, wherever the reader is.
 - Anyone with an account can open a hearing, and is then its secretary.
-- A role is given to an email address, in any mix of capitals, and is held by whoever has shown that the address is theirs. They needn't have an account yet.
+- A role is given to an email address, in any mix of capitals, and is held by whoever has shown that the address is theirs. They needn't have an account yet. Only ADMIN_EMAIL is taken on the operator's word.
 - The app sends no mail about a hearing. Whoever adds a person tells them.
 - Anyone but a secretary can leave a hearing. A secretary hands over by adding another, who removes them.
 - A day that has passed in Singapore can't be added as a sitting day. One that's already listed can still have its hours corrected, or be removed.

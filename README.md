@@ -21,12 +21,12 @@ share/ works out the timetable, for both the page and the server. Start reading 
 A proof says nothing of a call that panics. Stet's store and its sign-in are taken on trust.
 
 **Of every mutation** (src/state.stet). These are also checked at each save.
-- Only a side's own team changes its estimates, or its witnesses' days and email addresses. The secretary can only take a witness off the list, which removes their days and address, or delete the whole hearing, which leaves none of its rows in the app's tables.
+- Only a side's own team changes its estimates, or its witnesses' days and email addresses. The secretary can only take a witness off the list, which removes their days and address, or delete the whole hearing, which leaves none of its rows in the app's tables. A team is whichever addresses the secretary has seated on it, so this doesn't stop a dishonest secretary (NOTES.md, question 7).
 - A listed witness keeps their side, no two have the same id, and days and addresses are only saved under the witness's own side.
 - A side's longest estimates for the listed witnesses never add up to more than its allowance.
 - Only the secretary changes the sitting hours, the witness list and order, the allowances or who takes part, except that a person may leave.
 - A hearing always has a secretary's seat. That doesn't show that its holder can still sign in.
-- Each change to a hearing adds to its record. A new entry comes last, with its author's name and role and the time of the change, and no entry is altered while the hearing exists.
+- Each change to a hearing adds to its record. A new entry takes the next number, with its author's account, name and role and the time of the change, and no entry is altered while the hearing exists. What an entry says is only tested.
 
 **Of every timetable** (share/promises.stet, and the claims beside the code). These stop at the values that the page is given to draw.
 - A witness's earliest and latest times fall in a session, after exactly as much sitting time as both sides' earlier shortest and longest estimates add up to. There's no time only if the sittings run out first. No sitting minute is skipped or counted twice.
@@ -34,17 +34,20 @@ A proof says nothing of a call that panics. Stet's store and its sign-in are tak
 - If everyone keeps to the estimates, with a missing one counted as 0, a witness is called within their window, and isn't needed after their release or on an unmarked day. If they could be called after flying home, that's the status that they get.
 - A witness who is "Clear" is there for every minute in which they could be called or questioned, and the tribunal is still sitting. That holds however long a side takes where it has entered no estimate.
 - Nobody is flagged unless they'd miss such a minute, or the sittings could end first.
+- Working out a witness's flags takes at most 50 steps for each session, plus a cost that depends only on how many days they've given. The time for a whole timetable and its suggestions isn't proved.
 
-**Of what's sent** (src/rows.stet, access.stet, contacts.stet and privacy.stet). These stop at what a query returns, before it's turned into JSON.
+**Of what's sent** (src/rows.stet, access.stet, contacts.stet, hearings.stet and privacy.stet). These stop at what a query returns, before it's turned into JSON.
 - Everyone with a seat gets the hearing's plan, with each side's own estimates and each witness's own days.
 - A notice only goes to the address that's saved for that witness, and has the times, days and status that the saved plan gives for them.
+- The first screen is sent at most a page of hearings and a page of notices. That the pages leave none out is only tested.
 - Each query that takes a hearing's id gives anyone without a seat the same refusal, whether or not the hearing exists.
-- None of those queries tells anyone outside a witness's side their email address. privacy.stet lists the queries by hand, so a new one isn't covered until it's added there.
+- None of those queries tells anyone outside a witness's side their email address. privacy.stet lists the queries by hand, so until a new one is added there, it's only tested, by src/access.tests.
 - Apart from the store's rules, only two functions can open a hearing's private rows, and both check who's asking. Its list of participants isn't among those rows.
 
 ## What's checked as it runs
 - Types refuse a shortest estimate that's over its longest, a date that's listed twice, and sessions that overlap.
 - The store refuses to save an address for a person unless it's the one that they sign in with, and lets only staff set someone else's name.
+- The store refuses a change that would take its author over the day's limit on the record.
 - A new release doesn't start on saved rows that are over an allowance, lack a secretary, list an id twice, or have days or an address under the wrong side.
 
 ## What's only tested
@@ -64,6 +67,8 @@ The page uses the starter's look, data_table, sortable, dialog, menus, tabs, toa
 
 ## Putting it online
 Stet's pages are experimental. Whoever can read the server's data folder can read every hearing.
+
+Each account has a daily limit on what it saves, but anyone can make more accounts, and nothing limits how often they read. If that's abused, set `anyone_may_join` to false in share/joining.stet.
 
 For a hosting service, run `stet release --verify --target x86_64-linux-gnu` and then `stet deploy docker`, which adds a Dockerfile and out/backup. Ship everything in out/, and give it these settings. `stet doc DEPLOY BACKUPS` has the rest.
 - HOST=0.0.0.0 serves other machines, and PORT is 8080 by default. HOSTS lists the names that people call it by, separated by commas, such as notes.example.com or a router's nas.lan or nas.fritz.box. The server refuses any other, apart from an address or a local name such as localhost.
