@@ -276,6 +276,12 @@ test "whatever others do meanwhile, a team can save the figures that its form sh
 
     for at, row in rows { interfere(case, names[at], row) }
     wait(15s)
+    if rows.all(row => row is :removed) {
+      expect tab.is_visible("The secretary hasn't listed any witnesses yet.")
+      expect not tab.is_visible("Save estimates")
+      return
+    }
+
     tab.click("Save estimates")
     answer = if keeps_own { "Keep mine" } else { "Use theirs" }
     if tab.is_visible(answer) { tab.click(answer) }
