@@ -66,6 +66,12 @@ fn leaving_flag(calendar: Calendar, span: Span, stay: Stay) -> Flag? {
 }
 
 fn leaves_by(calendar: Calendar, stay: Stay, first: Int, last: Int) -> Bool {
+  claim if result and first <= last {
+    any elapsed in first..=last {
+      calendar.time_after(elapsed) is some(at) and stay.has_left(at)
+    }
+  }
+
   stay.has_left_by_any(calendar.latest_times(first, last))
 }
 
