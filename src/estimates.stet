@@ -53,11 +53,12 @@ export mutation save(
   sheet_of(listed, entered)
 }
 
+// This ignores the line of a witness who is off the list. A form can keep one, with no row to
+// clear.
 fn read_sheet(listed: Hearing, lines: [SheetLine]) -> Estimates {
   var entered = Estimates()
-  for line in lines {
-    // A form can keep the line of a witness who has been taken off the list, with no row to clear.
-    witness = listed.witnesses.first_where(it => it.id == line.witness_id) else continue
+  for witness in listed.witnesses {
+    line = lines.last_where(it => it.witness_id == witness.id) else continue
     name = listed.name_of(witness)
     if line.shortest is none and line.longest is none { continue }
     (some(shortest), some(longest)) = (line.shortest, line.longest)
