@@ -1,17 +1,9 @@
 # Notes
 
 ## Open questions about the spec
-1. **May a side see the other's estimates?** The spec only says that it can't change them. Here it can see them, since it could work them out anyway by taking its own from the windows.
-2. **What does an estimate count for before it's entered?** Nothing. The timetable says whose estimates are missing, and neither that witness nor any later one is shown as clear.
-3. **What if the secretary cuts an allowance below what a side has already estimated?** That's refused. The side has to shorten its estimates first, since nobody else may.
-4. **Should the time that a witness really took replace the estimates?** The spec builds windows from estimates alone, and so does the app. During a hearing, the teams narrow the later windows by setting their estimates to the time that they used.
-5. **Where do openings and the tribunal's own questions go?** Sitting hours are all counted as time for the two sides to question witnesses, so the secretary leaves other business out of them.
-6. **May a witness see the case's number, or their place in the order?** The table below has never listed those, so neither is sent. Nor are the estimates, though a witness who knows the sitting hours can work out their totals from the window.
-
-The next five each allow some harm, so please answer them before a release.
+The owner has answered these, and each goes once its answer is built.
 
 7. **Should a side approve who joins its team?** The secretary alone decides. So they can seat a second address of their own, or the other side's lawyer's, and that can change the side's estimates and read its witnesses' addresses. The seat and any change are recorded. The alternative is that a team accepts each newcomer after its first.
-8. **Should removing someone also end the windows that are shared with them?** It doesn't, since a party's representative may go on as a witness. So a lawyer who shared windows with their own address keeps them until the team clears them. The alternative lets the secretary cut off a side's witness, against rule 5.
 9. **Should people accept a hearing before it's shown to them?** They aren't asked. So anyone can show a witness a made-up window under the real hearing's name, and the witness can't remove it or see who sent it. Junk can also push a lawyer's hearings onto later pages. The alternatives are an invitation that names its sender, or letting only staff open hearings.
 10. **Is a renamed witness the same person?** Yes, so that a spelling can be corrected. If the secretary types a substitute's name over it, they inherit the estimates and days, may be shown as clear, and are shown to the first witness. The alternative is that the side confirms the days and address after a rename.
 11. **Who takes over if the only secretary's account is disabled or lost?** Nobody. The teams carry on, but the order, hours, allowances and participants are stuck until it's enabled. Letting staff appoint another would let them into private hearings, so for now give each hearing two secretaries.
@@ -22,13 +14,13 @@ Each address has at most one of the first three roles in a hearing, and may have
 | Who | Sees | May change |
 |-|-|-|
 | The secretary | The whole hearing | Its details, sitting hours, witness list and order, allowances, and who takes part. They may also delete it |
-| A side's team | The whole hearing | Its own estimates, and its own witnesses' available days and email addresses |
+| A side's team | The whole hearing, including the other side's estimates | Its own estimates, and its own witnesses' available days and email addresses |
 | A member of the tribunal | The whole hearing | Nothing |
 | A witness | Their own window and days, and the hearing's name, venue and sitting dates | Nothing |
 | Anyone else, even the site's admin | Nothing, not even that the hearing exists | Nothing |
 
 1. Nobody but a side's own team can change its estimates: not the other side, and not the secretary.
-2. A side's longest estimates never add up to more than its allowance.
+2. A side's longest estimates never add up to more than its allowance. So the secretary can't cut one below what its side has estimated, until the side shortens those.
 3. A shortest estimate is never more than its longest.
 4. Only the secretary sets the sitting hours, the witness order and the allowances.
 5. Only a witness's own side can say which days they're available, or let them sign in to see their window. A listed witness keeps their side, and no two share an id.
@@ -45,14 +37,18 @@ Each address has at most one of the first three roles in a hearing, and may have
 - A role is given to an email address, in any mix of capitals, and is held by whoever has shown that the address is theirs. They needn't have an account yet. Only ADMIN_EMAIL is taken on the operator's word.
 - The app sends no mail about a hearing. Whoever adds a person tells them.
 - Anyone but a secretary can leave a hearing. A secretary hands over by adding another, who removes them.
+- Removing someone doesn't end a witness's window that's shared with them, even one that they shared themselves. Only the team can clear that.
+- Sitting hours all count as time for the two sides to question witnesses, so the secretary leaves openings and the tribunal's own questions out of them.
 - A day that has passed in Singapore can't be added as a sitting day. One that's already listed can still have its hours corrected, or be removed.
 - A hearing has up to 100 sitting days, each with up to 8 sessions.
 - The secretary lists the witnesses, up to 100. Someone who appears twice is listed twice, and the record tells the two apart by their numbers.
 - Estimates are whole minutes, and may be 0 for a witness whom a side won't question. An allowance is 0 until the secretary sets it.
+- An estimate that hasn't been entered counts for nothing. The timetable says whose are missing, and neither that witness nor any later one is shown as clear.
+- Windows come from estimates alone, and not from the time that a witness really took. During a hearing, the teams narrow the later windows by setting their estimates to the time that they used.
 - Taking a witness off the list frees the time that both sides had estimated for them, and removes their days and email address. An estimate that a team was still typing for them is dropped when it saves the rest.
 - A witness is called as soon as the last has finished, however little of the session is left. If none is left, they're called at the start of the next.
 - A witness flies home after their last available day, or at a time on that day if their side gives one. With no days given, they're shown as awaiting them, so a side uses the note to say that a witness can't come at all.
-- A witness's window comes with their name and side, their time of release, their worst flag, the days on which they could be needed, and their side's note on their days.
+- A witness's window comes with their name and side, their time of release, their worst flag, the days on which they could be needed, and their side's note on their days. They aren't sent the case's number, their place in the order or the estimates, though one who knows the sitting hours can work out the totals.
 - A witness is also flagged if they could have to leave part-heard, could be needed on an earlier day when they're away, or might not be reached or finish before the last sitting ends.
 - A sitting day that's added later counts as unavailable for every witness, until their side ticks it.
 - For a flagged witness, the app suggests the nearest place in the order that lifts their flags and gives nobody a new one. It only tries moving that one witness, and ignores which side calls whom.
