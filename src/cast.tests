@@ -55,6 +55,14 @@ pub fn estimated_hearing() -> Cast {
   case
 }
 
+// Everyone is available on both days, and so is clear. Clara has shared Ben's window with him.
+pub fn clear_hearing() -> Cast {
+  case = estimated_hearing()
+  for name in ["Ana", "Ben", "Cho"] { case.make_available(name, [8, 9]) }
+  _ = case.clara.send(case.sharing("Ben", "ben"))
+  case
+}
+
 pub fn email_of(name: Str) -> Email { Email.read("{name}@example.com") else panic("not a name") }
 
 pub fn Cast.seat(self, name: Str, capacity: Capacity) {

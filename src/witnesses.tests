@@ -1,6 +1,8 @@
 import test_tabs { css }
 import server/scenarios { becomes_true }
-import ./cast { empty_hearing, estimated_hearing, three_witnesses }
+import ./account { joined }
+import ./cast { clear_hearing, empty_hearing, estimated_hearing, three_witnesses }
+import ./contacts
 import ./main { play }
 
 with scenarios
@@ -92,5 +94,19 @@ test "a suggested move is refused from a team, or once it would flag someone els
 
     case.make_available("Ana", [8])
     expect case.mei.send(moving) fails e and e.message.starts_with("The timetable has changed")
+  })
+}
+
+// ## Substitutes
+
+test "typing over a name doesn't by itself hand on a witness's days and window" with test_tabs {
+  play(() => {
+    case = clear_hearing()
+    tab = case.open(case.mei, "witnesses")
+    tab.click("Edit Ben")
+    tab.type("Name", "Dev")
+    tab.click("Save")
+    expect joined("ben").send(Server.contacts.my_notices(1)).items.map(it => it.name) == ["Ben"]
+    expect case.open(case.ravi, "witnesses").texts(css(".witness strong")) == ["Ana", "Ben", "Cho"]
   })
 }
