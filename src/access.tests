@@ -119,7 +119,7 @@ fn change_all_around_cho(case: Cast) -> Reply {
 
   cho = case.witness("Cho")
   described = Edit.of(cho.profile, Profile { ..cho.profile, description: "Hostile" })
-  _ = case.mei.send(Server.witnesses.set_profile(case.id, cho.id, described))
+  _ = case.mei.send(Server.witnesses.set_profile(case.id, cho.id, none, described))
   numbered = Edit.of(details, Details { ..details, reference: "ARB 14/27" })
   case.mei.post_call(Server.hearings.set_details(case.id, numbered))
 }
@@ -146,7 +146,7 @@ fn try_hearing_writes(outsider: TestClient, case: Cast, id: Str) {
   _ = outsider.post_call(Server.contacts.save(id, cho.id, guess))
   _ = outsider.post_call(Server.stays.save(id, cho.id, Edit.of(Stay {}, Stay { days: [march(8)] })))
   _ = outsider.post_call(
-    Server.witnesses.set_profile(id, cho.id, Edit.of(cho.profile, cho.profile))
+    Server.witnesses.set_profile(id, cho.id, none, Edit.of(cho.profile, cho.profile))
   )
   _ = outsider.post_call(
     Server.estimates.set_allowances(id, Edit.of(allowances(0, 0), allowances(0, 0)))
@@ -239,5 +239,5 @@ fn set_up_witnesses(case: Cast, name: Str) {
 
   case.mei.send(Server.witnesses.move(case.id, ben.id, none))
   described = Edit.of(ana.profile, Profile { ..ana.profile, description: "Master of the {name}" })
-  _ = case.mei.send(Server.witnesses.set_profile(case.id, ana.id, described))
+  _ = case.mei.send(Server.witnesses.set_profile(case.id, ana.id, none, described))
 }

@@ -16,7 +16,7 @@ import ./main { play }
 import ./plans
 import ./record
 import ./stays
-import ./witnesses
+import ./witnesses { Renaming }
 
 // Small numbers often reach an allowance exactly, or repeat what's already saved.
 type Few = Int where 0 <= it <= 3
@@ -26,6 +26,8 @@ type Change =
   | list(side: Side)
   | remove
   | move_last
+  | rename(answer: Renaming?)
+  | describe
   | allow(claimant_hours: Few, respondent_hours: Few)
   | estimate(side: Side, hours: (Few, Few)?)
   | give_day(after_monday: Few)
@@ -38,6 +40,7 @@ data Step { change: Change, at: Few, sender: Person? }
 data Line {
   name: Text,
   side: Side,
+  description: Text = "",
   hours: [(Int, Int)?; 2] = [none, none],
   day: Int? = none,
   is_shared: Bool = false,
@@ -51,6 +54,9 @@ fn Model.after(self, change: Change, at: Int, new_name: Str) -> Model {
     :list(side) => next.lines.push(Line { name: new_name, side })
     :remove => _ = next.lines.remove(at)
     :move_last => next.lines = @lines[..at] + @lines[at + 1..] + [@lines[at]]
+    :rename(some(:substitute)) => next.lines[at] = Line { name: new_name, side: @lines[at].side }
+    :rename(_) => next.lines[at] = Line { ..@lines[at], name: new_name, description: "" }
+    :describe => next.lines[at].description = new_name
     :allow(claimant, respondent) => next.allowed = [claimant, respondent]
     :estimate(side, hours) =>
       next.lines[at].hours[Int(side)] = hours.map(it => (Int(it.0), Int(it.1)))
@@ -86,6 +92,14 @@ fn send(sender: TestClient, case: Cast, change: Change, line: Line, new_name: St
       sender.post_call(Server.witnesses.add(id, Profile { name: new_name, description: "" }, side))
     :remove => sender.post_call(Server.witnesses.remove(id, Seen.of(witness)))
     :move_last => sender.post_call(Server.witnesses.move(id, witness.id, none))
+    :rename(answer) => {
+      edited = Edit.of(witness.profile, Profile { name: new_name, description: "" })
+      sender.post_call(Server.witnesses.set_profile(id, witness.id, answer, edited))
+    }
+    :describe => {
+      edited = Edit.of(witness.profile, Profile { name: line.name, description: new_name })
+      sender.post_call(Server.witnesses.set_profile(id, witness.id, none, edited))
+    }
     :allow(claimant, respondent) => {
       edited = Edit.of(saved.hearing.allowances, allowances(claimant, respondent))
       sender.post_call(Server.estimates.set_allowances(id, edited))
@@ -115,6 +129,7 @@ fn read_back(case: Cast, judge: TestClient, cho: TestClient) -> Model {
   lines = saved.hearing.witnesses.map(it => Line {
     name: it.profile.name,
     side: it.side,
+    description: it.profile.description,
     hours: [
       in_hours(saved.estimates.claimant.get(it.id)),
       in_hours(saved.estimates.respondent.get(it.id)),
@@ -148,7 +163,8 @@ test "the server accepts, saves and records just what a plain model does" (steps
       (rightful, wanted) = (model.who_may(step.change, at), model.after(step.change, at, new_name))
       sender = step.sender else rightful
       status = send(clients[Int(sender)], case, step.change, model.lines[at], new_name).status()
-      expect status == status_for(sender, sender == rightful, wanted.is_valid())
+      is_valid = wanted.is_valid() and step.change is not :rename(none)
+      expect status == status_for(sender, sender == rightful, is_valid)
 
       if status == 200 and wanted != model {
         model = wanted

@@ -179,7 +179,7 @@ fn change(case: Cast, topic: Topic, which: Bit, value: Bit) {
     :listing => case.list(text, if which == 0 { :claimant } else { :respondent })
     :profile => {
       described = Edit.of(witness.profile, Profile { ..witness.profile, description: text })
-      _ = mei.send(Server.witnesses.set_profile(id, witness.id, described))
+      _ = mei.send(Server.witnesses.set_profile(id, witness.id, none, described))
     }
     :order => mei.send(Server.witnesses.move(id, witness.id, saved.witnesses.get(3 + value)?.id))
     :delisting => mei.send(Server.witnesses.remove(id, Seen.of(witness)))

@@ -30,6 +30,9 @@ export mutation add(
   hearings.save(edit db, tx, secretary, changed, "Listed {profile.name} for the {side.name}.")
 }
 
+// What the secretary says that a new name is.
+pub type Renaming = same_person | substitute
+
 // A witness's side can't be changed, since that would hand their travel plans to the other team.
 export mutation set_profile(
   user: User,
@@ -37,8 +40,19 @@ export mutation set_profile(
   edit tx: Tx,
   id: Text,
   witness_id: Text,
+  renaming: Renaming?,
   change: Edit<Profile>,
 ) -> Profile {
+  // Estimates, days and addresses are saved under a witness's id. So an id only goes to another
+  // name on the secretary's word that it's the same person.
+  spec was_listed = state.witnesses_in((old db).hearings.row(id))
+  claim if succeeds and renaming != :same_person {
+    every witness in state.witnesses_in(db.hearings.row(id)) {
+      was_listed.all(it => it.id != witness.id)
+        or was_listed.any(it => it.id == witness.id and it.profile.name == witness.profile.name)
+    }
+  }
+
   secretary = access.secretary(db, user, id)
   var changed = secretary.hearing(db)
   at = position_of(changed, witness_id)

@@ -60,7 +60,7 @@ test "a team can't change the list, even for its own witnesses" {
     expect case.clara.send(Server.witnesses.move(id, ana.id, none)) fails e and e.kind is :forbidden
     expect case.clara.send(Server.witnesses.remove(id, Seen.of(ana))) fails e
       and e.kind is :forbidden
-    renaming = Server.witnesses.set_profile(id, ana.id, Edit.of(ana.profile, other))
+    renaming = Server.witnesses.set_profile(id, ana.id, none, Edit.of(ana.profile, other))
     expect case.clara.send(renaming) fails e and e.kind is :forbidden
   })
 }
