@@ -5,7 +5,6 @@ The owner has answered these, and each goes once its answer is built.
 
 7. **Should a side approve who joins its team?** The secretary alone decides. So they can seat a second address of their own, or the other side's lawyer's, and that can change the side's estimates and read its witnesses' addresses. The seat and any change are recorded. The alternative is that a team accepts each newcomer after its first.
 9. **Should people accept a hearing before it's shown to them?** They aren't asked. So anyone can show a witness a made-up window under the real hearing's name, and the witness can't remove it or see who sent it. Junk can also push a lawyer's hearings onto later pages. The alternatives are an invitation that names its sender, or letting only staff open hearings.
-10. **Is a renamed witness the same person?** Yes, so that a spelling can be corrected. If the secretary types a substitute's name over it, they inherit the estimates and days, may be shown as clear, and are shown to the first witness. The alternative is that the side confirms the days and address after a rename.
 11. **Who takes over if the only secretary's account is disabled or lost?** Nobody. The teams carry on, but the order, hours, allowances and participants are stuck until it's enabled. Letting staff appoint another would let them into private hearings, so for now give each hearing two secretaries.
 
 ## Rules that always hold
@@ -30,6 +29,7 @@ Each address has at most one of the first three roles in a hearing, and may have
 9. No minute is counted twice: a date is listed once, and its sessions don't overlap.
 10. A witness's email address is seen only by their own side.
 11. Every change to a hearing is recorded with its true author and time, and nobody can alter that record. It goes only when the whole hearing is deleted, as do the estimates.
+12. A substitute never gets the estimates, days, note or address of the witness whom they replace, even from a screen that was opened earlier.
 
 ## Other rules that a user would notice
 - All dates and times are Singapore's, wherever the reader is.
@@ -46,6 +46,7 @@ Each address has at most one of the first three roles in a hearing, and may have
 - An estimate that hasn't been entered counts for nothing. The timetable says whose are missing, and neither that witness nor any later one is shown as clear.
 - Windows come from estimates alone, and not from the time that a witness really took. During a hearing, the teams narrow the later windows by setting their estimates to the time that they used.
 - Taking a witness off the list frees the time that both sides had estimated for them, and removes their days and email address. An estimate that a team was still typing for them is dropped when it saves the rest.
+- To change a witness's name at all, the secretary has to say whether it's the same person, who keeps everything, or a substitute. A substitute takes the first witness's place and side, with the description that's in the form, and the first is taken off the list. That's one entry in the record, and works on a full list.
 - A witness is called as soon as the last has finished, however little of the session is left. If none is left, they're called at the start of the next.
 - A witness flies home after their last available day, or at a time on that day if their side gives one. With no days given, they're shown as awaiting them, so a side uses the note to say that a witness can't come at all.
 - A witness's window comes with their name and side, their time of release, their worst flag, the days on which they could be needed, and their side's note on their days. They aren't sent the case's number, their place in the order or the estimates, though one who knows the sitting hours can work out the totals.

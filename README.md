@@ -7,7 +7,10 @@ A hearing timetable for a Singapore arbitration, built from both sides' estimate
 - **Arbitrators,** like everyone above, follow the timetable as it changes, print or download it, and read the record of who changed what.
 - **A witness** can sign in to see their own window.
 
-NOTES.md has the rules, and the questions that the spec leaves open.
+NOTES.md has the rules.
+
+## What it can't check
+- **It takes the secretary's word on whether a new name is the same person or a substitute.** If they call a substitute the same person, the substitute keeps the first witness's estimates, days and shared window. The record gives both names either way.
 
 ## Starting it
     stet run --watch    # serves it at http://127.0.0.1:8081, and needs Node 22.15 or later

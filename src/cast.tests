@@ -16,7 +16,7 @@ import ./hearings
 import ./participants { Participant }
 import ./plans
 import ./stays
-import ./witnesses
+import ./witnesses { Renaming }
 
 pub const details = Details { claimant: "Meridian", respondent: "Halden", reference: "", venue: "" }
 
@@ -85,6 +85,13 @@ pub fn Cast.list(self, name: Str, side: Side) {
 pub fn Cast.witness(self, name: Str) -> Witness {
   listed = @mei.send(Server.plans.get(@id)).hearing.witnesses
   listed.first_where(witness => witness.profile.name == name) else panic("not a witness")
+}
+
+// The call that would give a witness a new name.
+pub fn Cast.renaming(self, name: Str, new_name: Str, answer: Renaming?) -> ExportCall<Profile> {
+  witness = @witness(name)
+  change = Edit.of(witness.profile, Profile { ..witness.profile, name: new_name })
+  Server.witnesses.set_profile(@id, witness.id, answer, change)
 }
 
 pub fn Cast.team(self, side: Side) -> TestClient {

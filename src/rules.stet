@@ -101,6 +101,25 @@ fn State.has_rows_for(self, hearing_id: Str, witness: Witness) -> Bool {
   @stays.has(key) or @contacts.has(key)
 }
 
+// A side's row can still have an estimate for someone who has left the list, under their id.
+fn newcomers_have_nothing(before: State, after: State) -> Bool {
+  after.hearings.all_changes(before.hearings, (id, old_row, row) => {
+    former = witnesses_in(old_row)
+    witnesses_in(row).all(witness => {
+      former.any(it => it.id == witness.id)
+        or not (after.has_rows_for(id, witness) or after.has_estimate_for(id, witness))
+    })
+  })
+}
+
+fn State.has_estimate_for(self, hearing_id: Str, witness: Witness) -> Bool {
+  Side.all.any(side => {
+    @estimates.get((hearing_id, side.name)) is some(stored)
+      and stored.read(private_rows.read_as(hearing_id)) is some(entered)
+      and entered.has(witness.id)
+  })
+}
+
 fn witnesses_keep_sides(before: State, after: State) -> Bool {
   after.hearings.all_changes(before.hearings, (_, old_row, row) => {
     keep_sides(witnesses_in(old_row), witnesses_in(row))

@@ -180,6 +180,11 @@ pub State is saved_state.Stored {
     )
     proved require kept_cleared
 
+    tx.guard_rule(
+      "a witness joins the list with no estimates, days or address",
+      newcomers_have_nothing(before, after),
+    )
+
     kept_recorded =
       tx.keeps_rule("every change to a hearing is recorded", is_recorded(before, after))
     proved require kept_recorded

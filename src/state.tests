@@ -236,3 +236,23 @@ test "a witness who is taken off the list leaves no days or address" {
   expect broken_by_listing([witness("ben")])
     == "a witness who is taken off the list leaves no days or address"
 }
+
+test "a witness joins the list with no estimates, days or address" (side: Side) {
+  table_name = each("estimates", "stays", "contacts")
+  var before = sample_state(), tx = saved_state.fake_tx("secretary", Moment.epoch(), 0)
+  key: WitnessKey = ("1", "claimant", "dev")
+  left_over = Map.of(["dev"], id => (Text(id), Estimate { shortest: 0, longest: 5 }))
+  match table_name {
+    "estimates" => before.estimates.put(("1", side.name), Private("1", left_over))
+    "stays" => before.stays.put(key, Private("1", Stay {}))
+    else => before.contacts.put(key, Private("1", email_of("ben")))
+  }
+
+  var after = copy before
+  witnesses: List<Witness> = [witness("ana"), witness("dev")]
+  after.hearings.put("1", Private("1", Hearing { ..allowing(2), witnesses }))
+  after.record.insert(("1", 2), entry("Put in a substitute."))
+  saved_state.run_rules(before, after, edit tx)
+  expect tx.broken_rule.map(rule => "{rule.text()}")
+    == "a witness joins the list with no estimates, days or address"
+}

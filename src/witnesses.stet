@@ -58,6 +58,16 @@ export mutation set_profile(
   at = position_of(changed, witness_id)
   former = changed.witnesses[at].profile
   profile = change.over(former)
+  if renaming == :substitute {
+    added = Witness { id: tx.new_id(), side: changed.witnesses[at].side, profile }
+    put_in_substitute(edit db, tx, secretary, at, added)
+    return profile
+  }
+
+  if profile.name != former.name and renaming is none {
+    fail calls.invalid("Say whether this is the same person or a substitute.", field: "renaming")
+  }
+
   spec listed = changed.witnesses
   changed.witnesses[at].profile = profile
   proof witness_lists.may_edit_profiles(listed, changed.witnesses)
@@ -69,6 +79,21 @@ export mutation set_profile(
     "Changed number {at + 1} from “{former.in_full()}” to “{profile.in_full()}”.",
   )
   profile
+}
+
+// A substitute has an id of their own, so nothing that was entered for the first witness is theirs,
+// even if it's sent later.
+fn put_in_substitute(edit db: State, tx: Tx, secretary: Viewer, at: Int, added: Witness) {
+  var changed = secretary.hearing(db)
+  if changed.witnesses.any(it => it.id == added.id) { panic("a new id is never in use") }
+  replaced = copy changed.witnesses[at]
+  spec listed = changed.witnesses
+  changed.witnesses[at] = added
+  proof witness_lists.may_replace(listed, changed.witnesses, at)
+  remove_rows(edit db, secretary.hearing_id(), replaced)
+  (first, second) = (replaced.profile.in_full(), added.profile.in_full())
+  description = "Replaced number {at + 1}, “{first}”, with a substitute, “{second}”."
+  hearings.save(edit db, tx, secretary, changed, description)
 }
 
 // Puts a witness just before another, or else last. Unlike a position, that still means the same
@@ -125,9 +150,14 @@ export mutation remove(user: User, edit db: State, edit tx: Tx, id: Text, seen: 
   description: Text = "Took {changed.name_of(witness)} off the list."
   proof witness_lists.may_remove(changed.witnesses, witness.id)
   changed.witnesses.retain(other => other.id != witness.id)
-  db.stays.remove(state.witness_key(id, witness))
-  db.contacts.remove(state.witness_key(id, witness))
+  remove_rows(edit db, id, witness)
   hearings.save(edit db, tx, secretary, changed, description)
+}
+
+// Only a side may change its estimates, so those stay in its row, and no longer count.
+fn remove_rows(edit db: State, hearing_id: Str, witness: Witness) {
+  db.stays.remove(state.witness_key(hearing_id, witness))
+  db.contacts.remove(state.witness_key(hearing_id, witness))
 }
 
 pub fn find(saved: Hearing, witness_id: Str) -> Witness {

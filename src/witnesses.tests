@@ -1,9 +1,11 @@
-import test_tabs { css }
+import test_tabs { BrowserTab, css }
 import server/scenarios { becomes_true }
 import ./account { joined }
-import ./cast { clear_hearing, empty_hearing, estimated_hearing, three_witnesses }
+import ./cast { Cast, clear_hearing, empty_hearing, estimated_hearing, three_witnesses }
 import ./contacts
 import ./main { play }
+import ./plans
+import ./record
 
 with scenarios
 
@@ -18,6 +20,7 @@ test "the secretary lists a witness, corrects their name, and takes them off" wi
     tab.click("Add")
     tab.click("Edit Ana Tann")
     tab.type("Name", "Ana Tan")
+    tab.click("The same person")
     tab.click("Save")
     expect tab.texts(css(".witness > *")) == ["Ana Tan", "Respondent · Master"]
 
@@ -108,5 +111,111 @@ test "typing over a name doesn't by itself hand on a witness's days and window" 
     tab.click("Save")
     expect joined("ben").send(Server.contacts.my_notices(1)).items.map(it => it.name) == ["Ben"]
     expect case.open(case.ravi, "witnesses").texts(css(".witness strong")) == ["Ana", "Ben", "Cho"]
+  })
+}
+
+// Each witness's name, window and status.
+fn windows(tab: BrowserTab) -> List<Text> {
+  (names, times) = (tab.texts(css(".witness strong")), tab.texts(css(".window p")))
+  statuses = tab.texts(css(".window .badge"))
+  List.filled_by(names.size, at => Text("{names[at]}: {times[at]}, {statuses[at]}"))
+}
+
+fn entries(case: Cast) -> List<Text> {
+  case.ravi.send(Server.record.newest(case.id, none)).lines.map(line => line.text)
+}
+
+test "a new name isn't saved without an answer, and the same person keeps everything"
+    with test_tabs {
+  play(() => {
+    case = clear_hearing()
+    (tab, before) = (case.open(case.mei, "witnesses"), entries(case))
+    tab.click("Edit Ben")
+    tab.type("Name", "Benn")
+    expect not tab.is_checked("The same person") and not tab.is_checked("A substitute")
+    tab.click("Save")
+    expect tab.is_visible("Say whether this is the same person or a substitute.")
+    expect entries(case) == before
+
+    tab.click("The same person")
+    tab.click("Save")
+    expect windows(tab) == [
+      "Ana: Mon 8 Mar, 10:00, Clear",
+      "Benn: Mon 8 Mar, 11:10 to 12:30, Clear",
+      "Cho: Mon 8 Mar, 11:55 to 15:00, Clear",
+    ]
+    expect joined("ben").open_tab("/").is_visible("Benn, for the claimant")
+  })
+}
+
+test "changing only a description asks nothing, and an answer goes with the name that it was for"
+    with test_tabs {
+  play(() => {
+    case = clear_hearing()
+    tab = case.open(case.mei, "witnesses")
+    tab.click("Edit Ben")
+    tab.type("Description", "Master")
+    expect not tab.is_visible("A substitute")
+    tab.type("Name", "Dev")
+    tab.click("A substitute")
+    tab.type("Name", "Ben")
+    tab.click("Save")
+    expect entries(case)[0] == "Changed number 2 from “Ben” to “Ben, Master”."
+    expect windows(tab)[1] == "Ben: Mon 8 Mar, 11:10 to 12:30, Clear"
+
+    tab.click("Edit Ben")
+    tab.type("Name", "Dev")
+    expect not tab.is_checked("The same person") and not tab.is_checked("A substitute")
+  })
+}
+
+test "a substitute takes a witness's place and side, and nothing else" with test_tabs {
+  play(() => {
+    case = clear_hearing()
+    (tab, before) = (case.open(case.mei, "witnesses"), entries(case))
+    tab.click("Edit Ben")
+    tab.type("Name", "Dev")
+    expect tab.has_text(css("dialog"), "This takes Ben off the list, with both sides' estimates")
+    tab.click("A substitute")
+    tab.click("Save")
+    expect tab.count(css("dialog[open]")) == 0
+    expect windows(tab) == [
+      "Ana: Mon 8 Mar, 10:00, Clear",
+      "Dev: Mon 8 Mar, 11:10 to 12:30, Awaiting available days",
+      "Cho: Mon 8 Mar, 11:10 to 12:30, Provisional",
+    ]
+    expect tab.texts(css(".witness small")) == ["Claimant", "Claimant", "Respondent"]
+    expect entries(case) == ["Replaced number 2, “Ben”, with a substitute, “Dev”."] + before
+    expect joined("ben").send(Server.contacts.my_notices(1)).items.is_empty()
+
+    saved = case.mei.send(Server.plans.get(case.id))
+    expect Side.all.map(side => saved.hearing.longest_total(saved.estimates.get(side)))
+      == [170, 180]
+
+    case.make_available("Dev", [8, 9])
+    case.estimate(:claimant, "Dev", 20, 40)
+    case.estimate(:respondent, "Dev", 30, 50)
+    tab.reload()
+    expect windows(tab) == [
+      "Ana: Mon 8 Mar, 10:00, Clear",
+      "Dev: Mon 8 Mar, 11:10 to 12:30, Clear",
+      "Cho: Mon 8 Mar, 12:00 to 15:00, Clear",
+    ]
+  })
+}
+
+test "only the secretary can put in a substitute, and can on a full list" {
+  play(() => {
+    case = clear_hearing()
+    case.seat("judge", :arbitrator)
+    for number in 4..=100 { case.list("Witness {number}", :respondent) }
+    replacing = case.renaming("Ben", "Dev", :substitute)
+    for other in [case.clara, case.ravi, joined("judge")] {
+      expect other.send(replacing) fails e and e.kind is :forbidden
+    }
+
+    _ = case.mei.send(replacing)
+    listed = case.mei.send(Server.plans.get(case.id)).hearing.witnesses
+    expect listed.size == 100 and listed[1].profile.name == "Dev"
   })
 }

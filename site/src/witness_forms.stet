@@ -1,4 +1,5 @@
-// The secretary's forms for listing a witness, and correcting their name.
+// The secretary's forms for listing a witness, and for correcting their name or putting in a
+// substitute.
 import editing { Draft }
 import ../../share/hearing { Witness }
 import ../../share/parties { Side }
@@ -45,7 +46,33 @@ pub view ProfileEditor(id: Text, witness: Witness, on.close) {
     >
       <Field label="Name" value={edit @draft.name} required/>
       <Field label="Description" value={edit @draft.description}/>
+      if @draft.name.text() != witness.profile.name { <RenamingChoice witness={witness}/> }
       <FormButtons accept="Save" on.cancel={on.close()}/>
     </form>
   </FormDialog>
+}
+
+// Neither answer is chosen beforehand, or put back from an earlier visit.
+view RenamingChoice(witness: Witness) {
+  name = witness.profile.name
+
+  <fieldset name="renaming" class="renaming">
+    <legend>"You've changed the name. Who is this?"</legend>
+    <div>
+      <label>
+        <input type="radio" name="renaming" value="same_person" data-never-store=""/>
+        "The same person"
+      </label>
+      <small>"Their estimates, days, note and email address are all kept."</small>
+    </div>
+    <div>
+      <label>
+        <input type="radio" name="renaming" value="substitute" data-never-store=""/>
+        "A substitute"
+      </label>
+      <small>
+        "This takes {name} off the list, with both sides' estimates for them, their days, their note and their email address, so they'll no longer see a window. The substitute takes their place for the {witness.side.name}, and starts with none of those."
+      </small>
+    </div>
+  </fieldset>
 }
