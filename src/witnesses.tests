@@ -1,11 +1,15 @@
+import tasks
 import test_tabs { BrowserTab, css }
-import server/scenarios { becomes_true }
+import server/scenarios { becomes_true, wait }
+import ../share/samples { march }
+import ../share/stay { Stay }
 import ./account { joined }
 import ./cast { Cast, clear_hearing, empty_hearing, estimated_hearing, three_witnesses }
 import ./contacts
 import ./main { play }
 import ./plans
 import ./record
+import ./stays
 
 with scenarios
 
@@ -217,5 +221,106 @@ test "only the secretary can put in a substitute, and can on a full list" {
     _ = case.mei.send(replacing)
     listed = case.mei.send(Server.plans.get(case.id)).hearing.witnesses
     expect listed.size == 100 and listed[1].profile.name == "Dev"
+  })
+}
+
+// ## A substitute, and screens that were opened earlier
+
+fn expect_nothing_for(case: Cast, name: Str) {
+  (saved, witness) = (case.mei.send(Server.plans.get(case.id)), case.witness(name))
+  expect saved.stay(witness) == Stay {}
+  expect Side.all.all(side => saved.estimate(side, witness) is none)
+  expect case.clara.send(Server.contacts.ours(case.id))[witness.id].address is none
+}
+
+test "days or an address that were typed for a witness aren't saved for their substitute"
+    with test_tabs {
+  (button, field, typed) =
+    each(("Set days for Ben", "Note", "SQ608"), ("Share with Ben", "Their email", "b@example.com"))
+  play(() => {
+    case = clear_hearing()
+    tab = case.open(case.clara, "availability")
+    tab.click(button)
+    tab.type(field, typed)
+
+    // Clara's save is on its way when Dev is put in.
+    tab.set_network(:late_request(5s))
+    tab.click("Save")
+    _ = case.mei.send(case.renaming("Ben", "Dev", :substitute))
+    wait(15s)
+    expect tab.has_text(css("body"), "That witness has been taken off the list.")
+    expect_nothing_for(case, "Dev")
+
+    tab.click(button.replace("Ben", "Dev"))
+    expect tab.value(field) == ""
+  })
+}
+
+// What has become of a team's screen by the time that it saves.
+type Screen = stale | caught_up | reloaded
+
+test "a team that was estimating a witness can save the rest, and the substitute gets nothing"
+    with test_tabs {
+  screen = each(Screen.all)
+  play(() => {
+    case = clear_hearing()
+    tab = case.open(case.ravi, "estimates")
+    for (name, shortest, longest) in [("Ben", "40", "40"), ("Cho", "25", "60")] {
+      tab.type("Shortest for {name}", shortest)
+      tab.type("Longest for {name}", longest)
+    }
+
+    if screen is :stale {
+      tab.set_network(:late_request(5s))
+      tab.click("Save estimates")
+    }
+
+    _ = case.mei.send(case.renaming("Ben", "Dev", :substitute))
+    wait(15s)
+    if screen is :reloaded { tab.reload() }
+    expect tab.value("Shortest for Dev") == "" and tab.value("Longest for Dev") == ""
+
+    tab.click("Save estimates")
+    if tab.is_visible("Keep mine") {
+      tab.click("Keep mine")
+      tab.click("Save estimates")
+    }
+
+    given = case.mei.send(Server.plans.get(case.id)).estimate(:respondent, case.witness("Cho"))
+    expect given?.shortest == 25 and given?.longest == 60
+    expect_nothing_for(case, "Dev")
+  })
+}
+
+test "another secretary's late correction doesn't rename the substitute" {
+  play(() => {
+    (case, sam) = (clear_hearing(), joined("sam"))
+    case.seat("sam", :secretary)
+    late = case.renaming("Ben", "Benn", each(Renaming.all))
+    _ = case.mei.send(case.renaming("Ben", "Dev", :substitute))
+    expect sam.send(late) fails e and e.message == "That witness has been taken off the list."
+  })
+}
+
+test "whatever is saved for a witness just as they're replaced, the substitute gets none of it" {
+  play(() => {
+    case = clear_hearing()
+    (ben, both_days) = (case.witness("Ben").id, Stay { days: [march(8), march(9)] })
+    noting =
+      Server.stays.save(case.id, ben, Edit.of(both_days, Stay { ..both_days, note: "SQ608" }))
+    estimating = case.estimating(:respondent, "Ben", 40, 40)
+    replacing = case.renaming("Ben", "Dev", :substitute)
+    simulate(only: [], () => {
+      replies = tasks.map_index(3, i => match i {
+        0 => case.mei.post_call(replacing)
+        1 => case.clara.post_call(noting)
+        else => case.ravi.post_call(estimating)
+      })
+
+      expect replies[0].status() == 200
+      expect replies[1].status() == 200 or replies[1].contains("has been taken off the list")
+      expect replies[2].status() == 200 or replies[2].contains("changed_elsewhere")
+      expect_nothing_for(case, "Dev")
+    })
   })
 }
