@@ -41,7 +41,7 @@
 form .link { width: fit-content }
 .ordinal { color: var(--muted-foreground); font-family: var(--font-heading); font-variant-numeric: lining-nums tabular-nums }
 .days .ordinal { min-width: 3.5rem }
-.renaming small { display: block; color: var(--muted-foreground) }
+.renaming label + small { display: block; color: var(--muted-foreground) }
 .form-dialog > h2 { margin-bottom: 1rem }
 
 /* A witness, on whichever screen */
