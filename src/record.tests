@@ -6,12 +6,13 @@ import ../share/parties { Side }
 import ../share/samples { clock_time, five_hours, march, session }
 import ../share/sitting_days { Sessions }
 import ../share/stay { Stay }
+import ./account { joined }
 import ./cast { Cast, allowances, details, email_of, empty_hearing, estimated_hearing }
 import ./contacts { Contact }
 import ./days { weekdays }
 import ./estimates { SheetLine }
 import ./main { play }
-import ./participants
+import ./participants { Participant }
 import ./witnesses
 import ./stays
 import ./hearings
@@ -35,6 +36,29 @@ test "the record says who did what, newest first, in Singapore time" with test_t
     expect tab.texts(css("li small"))[..2]
       == ["ravi · Tue 2 Mar 2027, 01:05", "mei · Mon 1 Mar 2027, 17:00"]
     expect tab.texts(css("li .badge"))[..2] == ["Respondent's team", "Tribunal secretary"]
+  })
+}
+
+test "an entry tells two people of the same name apart, even once one is removed" with test_tabs {
+  play(() => {
+    case = estimated_hearing()
+    case.mei.send(Server.participants.add(case.id, "clara", email_of("mei2"), :claimant_team))
+    Cast { ..case, clara: joined("mei2") }.estimate(:claimant, "Ana", 1, 2)
+    case.estimate(:claimant, "Ben", 15, 50)
+    second = Participant { ..case.participant("clara"), address: "mei2@example.com" }
+    case.mei.send(Server.participants.remove(case.id, Seen.of(second)))
+
+    tab = case.open(case.ravi, "record")
+    expect tab.texts(css("li p"))[..3] == [
+      "Removed clara (mei2@example.com).",
+      "Changed Ben from 15–60 min to 15–50 min.",
+      "Changed Ana from 10–30 min to 1–2 min.",
+    ]
+    expect tab.texts(css("li small"))[..3] == [
+      "mei, mei@example.com · Mon 1 Mar 2027, 17:00",
+      "clara, clara@example.com · Mon 1 Mar 2027, 17:00",
+      "clara, mei2@example.com · Mon 1 Mar 2027, 17:00",
+    ]
   })
 }
 
