@@ -169,6 +169,8 @@ test "the server accepts, saves and records just what a plain model does" (steps
       if status == 200 and wanted != model {
         model = wanted
         entries += 1
+        newest = judge.send(Server.record.newest(case.id, none)).lines[0]
+        expect newest.address == "{sender.name}@example.com"
       }
 
       expect read_back(case, judge, cho) == model

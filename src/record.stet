@@ -3,20 +3,43 @@ import server/backend { Tx, User }
 import server/private_rows { Private }
 import ../share/parties { Capacity }
 import ./access { Viewer }
+import ./rows
 import ./state { Entry, State }
 
-pub data Line { key number: Int, at: Moment, name: Text, capacity: Capacity, text: Text }
+// The secretary typed `name`, so it's `address` that tells who the author was.
+pub data Line {
+  key number: Int,
+  at: Moment,
+  name: Text,
+  address: Text?,
+  capacity: Capacity,
+  text: Text,
+}
 
 // `next` is what to pass as `before` for the following page, if there is one.
 pub data RecordPage { lines: List<Line>, next: Text? }
 
 const page_size = 50
 
+// Whether that's the sign-in address of the account that made an entry, or none if it names none.
+pub spec fn is_by(db: State, hearing_id: Str, number: Int, address: Text?) -> Bool {
+  rows.inside(db.record.row((hearing_id, number))) is some(entry)
+    and if entry.author_id is some(author) {
+      address == db.addresses.row(author)
+    } else {
+      address is none
+    }
+}
+
 export query newest(user: User, db: State, id: Text, before: Text?) -> RecordPage {
+  claim if succeeds {
+    every line in result.lines { is_by(db, id, line.number, line.address) }
+  }
+
   viewer = access.viewer(db, user, id)
   page = db.record.all().under(id).reversed().page(before else "", page_size, (key, stored) => {
     Entry { at, seat, text, .. } = viewer.entry(stored)
-    Line { number: key.1, at, name: seat.name, capacity: seat.capacity, text }
+    Line { number: key.1, at, name: seat.name, address: none, capacity: seat.capacity, text }
   })
 
   RecordPage { lines: page.items, next: page.next }
