@@ -3,7 +3,6 @@
 ## Open questions about the spec
 The owner has answered these, and each goes once its answer is built.
 
-7. **Should a side approve who joins its team?** The secretary alone decides. So they can seat a second address of their own, or the other side's lawyer's, and that can change the side's estimates and read its witnesses' addresses. The seat and any change are recorded. The alternative is that a team accepts each newcomer after its first.
 9. **Should people accept a hearing before it's shown to them?** They aren't asked. So anyone can show a witness a made-up window under the real hearing's name, and the witness can't remove it or see who sent it. Junk can also push a lawyer's hearings onto later pages. The alternatives are an invitation that names its sender, or letting only staff open hearings.
 11. **Who takes over if the only secretary's account is disabled or lost?** Nobody. The teams carry on, but the order, hours, allowances and participants are stuck until it's enabled. Letting staff appoint another would let them into private hearings, so for now give each hearing two secretaries.
 
@@ -23,13 +22,14 @@ Each address has at most one of the first three roles in a hearing, and may have
 3. A shortest estimate is never more than its longest.
 4. Only the secretary sets the sitting hours, the witness order and the allowances.
 5. Only a witness's own side can say which days they're available, or let them sign in to see their window. A listed witness keeps their side, and no two share an id.
-6. Only the secretary can let someone into a hearing, or put someone else out of it. A hearing always has a secretary.
+6. Only the secretary can let someone into a hearing, or put someone else out of it. They alone decide who joins a team. A hearing always has a secretary.
 7. A witness's earliest time comes from both sides' shortest estimates for all the earlier witnesses, and their latest from the longest. Only sitting hours count.
 8. Anyone who might be called after flying home is flagged. Nobody is shown as clear who could be needed when they aren't there.
 9. No minute is counted twice: a date is listed once, and its sessions don't overlap.
 10. A witness's email address is seen only by their own side.
 11. Every change to a hearing is recorded with its true author and time, and nobody can alter that record. It goes only when the whole hearing is deleted, as do the estimates.
 12. A substitute never gets the estimates, days, note or address of the witness whom they replace, even from a screen that was opened earlier.
+13. An address that's shown as an entry's author is the one that this person was signed in with. Nobody can choose it.
 
 ## Other rules that a user would notice
 - All dates and times are Singapore's, wherever the reader is.
@@ -53,6 +53,7 @@ Each address has at most one of the first three roles in a hearing, and may have
 - A witness is also flagged if they could have to leave part-heard, could be needed on an earlier day when they're away, or might not be reached or finish before the last sitting ends.
 - A sitting day that's added later counts as unavailable for every witness, until their side ticks it.
 - For a flagged witness, the app suggests the nearest place in the order that lifts their flags and gives nobody a new one. It only tries moving that one witness, and ignores which side calls whom.
+- Each entry shows its author's sign-in address beside their name, even after they've been removed. It says "not recorded" for an entry that was saved without its author's account.
 - The record gives each new value, including a side's note on a witness, but never a witness's email address. A note stays there after it's cleared.
 - The first screen shows 12 hearings at a time, newest first, and 12 of a witness's windows, oldest hearing first.
 - An account can add up to 5 MB to records in a Singapore day, with each change counted as 1 KB more than its entry. That's nearly 5,000 ordinary changes, or over 100 changes to every estimate in the largest hearing. It can also send up to 5,000 saves in 24 hours, whether or not they change anything.

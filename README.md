@@ -11,6 +11,7 @@ NOTES.md has the rules.
 
 ## What it can't check
 - **It takes the secretary's word on whether a new name is the same person or a substitute.** If they call a substitute the same person, the substitute keeps the first witness's estimates, days and shared window. The record gives both names either way.
+- **The secretary alone decides who is on a team,** and types their names. So they can seat a second address of their own under a lawyer's name. The record shows the sign-in address of each entry's author.
 
 ## Starting it
     stet run --watch    # serves it at http://127.0.0.1:8081, and needs Node 22.15 or later
@@ -24,7 +25,7 @@ share/ works out the timetable, for both the page and the server. Start reading 
 A proof says nothing of a call that panics. Stet's store and its sign-in are taken on trust.
 
 **Of every mutation** (src/state.stet). These are also checked at each save.
-- Only a side's own team changes its estimates, or its witnesses' days and email addresses. The secretary can only take a witness off the list, which removes their days and address, or delete the whole hearing, which leaves none of its rows in the app's tables. A team is whichever addresses the secretary has seated on it, so this doesn't stop a dishonest secretary (NOTES.md, question 7).
+- Only a side's own team changes its estimates, or its witnesses' days and email addresses. The secretary can only take a witness off the list, which removes their days and address, or delete the whole hearing, which leaves none of its rows in the app's tables. A team is whichever addresses the secretary has seated on it, so this doesn't stop a dishonest secretary.
 - A listed witness keeps their side, no two have the same id, and days and addresses are only saved under the witness's own side.
 - A side's longest estimates for the listed witnesses never add up to more than its allowance.
 - Only the secretary changes the sitting hours, the witness list and order, the allowances or who takes part, except that a person may leave.

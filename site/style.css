@@ -30,6 +30,8 @@
 .pairs { display: grid; gap: 1rem; grid-template-columns: repeat(auto-fit, minmax(min(26rem, 100%), 1fr)) }
 .list small { white-space: normal }
 .account { color: inherit; text-decoration: none }
+.sign-in-address { padding: 0.1rem 0.4rem; border-radius: 4px; background: var(--muted); color: var(--foreground); font-family: ui-monospace, monospace; overflow-wrap: anywhere; box-decoration-break: clone }
+.sign-in-address svg { display: inline; width: 1em; height: 1em; margin-inline-end: 0.35em; vertical-align: -0.15em }
 
 /* Forms */
 .form-dialog { width: 34rem }

@@ -38,8 +38,9 @@ export query newest(user: User, db: State, id: Text, before: Text?) -> RecordPag
 
   viewer = access.viewer(db, user, id)
   page = db.record.all().under(id).reversed().page(before else "", page_size, (key, stored) => {
-    Entry { at, seat, text, .. } = viewer.entry(stored)
-    Line { number: key.1, at, name: seat.name, address: none, capacity: seat.capacity, text }
+    Entry { at, seat, text, author_id } = viewer.entry(stored)
+    address = db.sign_in_address(author_id)
+    Line { number: key.1, at, name: seat.name, address, capacity: seat.capacity, text }
   })
 
   RecordPage { lines: page.items, next: page.next }

@@ -33,8 +33,10 @@ test "the record says who did what, newest first, in Singapore time" with test_t
       "Added clara (clara@example.com): Claimant's team.",
       "Opened the hearing.",
     ]
-    expect tab.texts(css("li small"))[..2]
-      == ["ravi · Tue 2 Mar 2027, 01:05", "mei · Mon 1 Mar 2027, 17:00"]
+    expect tab.texts(css("li small"))[..2] == [
+      "ravi, ravi@example.com · Tue 2 Mar 2027, 01:05",
+      "mei, mei@example.com · Mon 1 Mar 2027, 17:00",
+    ]
     expect tab.texts(css("li .badge"))[..2] == ["Respondent's team", "Tribunal secretary"]
   })
 }

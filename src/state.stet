@@ -100,6 +100,9 @@ pub fn State.seat_of(self, user_id: Str, hearing_id: Str) -> Seat? {
   @seats.get((hearing_id, try @addresses.get(user_id)))
 }
 
+// Rows say who did something by their account's id, which older ones may not have.
+pub fn State.sign_in_address(self, user_id: Text?) -> Text? { @addresses.get(try user_id) }
+
 pub const database = saved_state.Database<State>.new()
 
 // Users sign in with an email address that they've shown is theirs. Their session is in a cookie.
@@ -138,6 +141,13 @@ pub State is saved_state.Stored {
       "only staff can set someone else's name",
       only_own_name or tx.role >= Role.staff.rank(),
     )
+
+    // What someone did earlier is shown with the address that their account has now.
+    is_fixed = addresses.all_changes(before.addresses, (_, former, address) => {
+      former is none or address is none or address == former
+    })
+
+    tx.guard_rule("an account's address never changes", is_fixed)
 
     is_own_address = addresses.all_changes(before.addresses, (member_id, _, address) => {
       address == tx.members.get(member_id).map(member => address_from(member.name))

@@ -81,6 +81,13 @@ test "only staff can set someone else's name" {
 
 test "nobody can take over another person's address" {
   expect who_may(db => db.addresses.put("stranger", "secretary@example.com")).is_empty()
+  expect broken_by("newcomer", db => db.addresses.put("newcomer", "secretary@example.com"))
+    == "a person's address is the one that they sign in with"
+}
+
+test "an account's address never changes" {
+  expect broken_by("stranger", db => db.addresses.put("stranger", "other@example.com"))
+    == "an account's address never changes"
 }
 
 test "only its secretary can change a hearing" {

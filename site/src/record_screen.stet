@@ -4,6 +4,7 @@ import ../../src/hearings
 import ../../src/record { Line }
 import ./hearing_header { HearingHeader }
 import ./layout { Shell }
+import ./sign_in_address { SignInAddress }
 
 view RecordScreen(id: Text, before: Text? = none) at "/hearings/{id}/record" in Shell {
   live summary = await Server.hearings.summary(id)
@@ -29,7 +30,9 @@ view RecordLine(line: Line) {
   <li>
     <div>
       <p>{line.text}</p>
-      <small>"{line.name} · {wording.moment(line.at)}"</small>
+      <small>
+        <bdi>{line.name}</bdi>", "<SignInAddress address={line.address}/>" · {wording.moment(line.at)}"
+      </small>
     </div>
     <span class="badge {line.capacity.name}">{line.capacity.label}</span>
   </li>

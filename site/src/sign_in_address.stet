@@ -1,0 +1,10 @@
+// Says who really did something. It's drawn so that a name or a venue can't be typed to look like it.
+import icons { Icon }
+
+pub view SignInAddress(address: Text?) {
+  if address is some(known) {
+    <span class="sign-in-address"><Icon name={icons.mail}/><bdi>{known}</bdi></span>
+  } else {
+    <em>"not recorded"</em>
+  }
+}
