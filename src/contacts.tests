@@ -3,9 +3,10 @@ import test_tabs { css }
 import server/scenarios { becomes_true }
 import ../share/hearing { Details }
 import ./account { joined }
-import ./cast { details, estimated_hearing, three_witnesses }
+import ./cast { Cast, clear_hearing, details, email_of, estimated_hearing, three_witnesses }
 import ./hearings
 import ./main { play }
+import ./participants
 import ./plans
 import ./witnesses
 
@@ -125,5 +126,50 @@ test "a removed person keeps a window that's shared with them, and the secretary
     office.click("Remove")
     expect case.ravi.send(Server.plans.get(case.id)) fails e and e.kind is :not_found
     expect case.ravi.send(Server.contacts.my_notices(1)).items.map(it => it.name) == ["Cho"]
+  })
+}
+
+// ## Who sent it
+
+// Eve copies the hearing's name, seats a second address of hers as "Clara", and sends Ben a window.
+fn false_hearing(real: Cast) -> Cast {
+  eve = joined("eve")
+  id = eve.send(Server.hearings.open(details))
+  case = Cast { id, mei: eve, clara: joined("eve2"), ravi: real.ravi }
+  case.list("Ben", :claimant)
+  eve.send(Server.participants.add(id, "Clara", email_of("eve2"), :claimant_team))
+  case.seat("ravi", :respondent_team)
+  _ = case.clara.send(case.sharing("Ben", "ben"))
+  case
+}
+
+test "a witness can tell a false window by its sender, even once the real one has left"
+    with test_tabs {
+  play(() => {
+    case = clear_hearing()
+    _ = false_hearing(case)
+    tab = joined("ben").open_tab("/")
+    senders: List<Text> = ["Sent by clara@example.com", "Sent by eve2@example.com"]
+    expect tab.texts(css(".witness-notice .origin")) == senders
+
+    case.mei.send(Server.participants.remove(case.id, Seen.of(case.participant("clara"))))
+    tab.reload()
+    expect tab.texts(css(".witness-notice .origin")) == senders
+  })
+}
+
+test "a lawyer can tell a false hearing by who opened it, even once they've handed it over"
+    with test_tabs {
+  play(() => {
+    case = clear_hearing()
+    fake = false_hearing(case)
+    tab = case.ravi.open_tab("/")
+    openers: List<Text> = ["Opened by eve@example.com", "Opened by mei@example.com"]
+    expect tab.texts(css(".cards .origin")) == openers
+
+    fake.seat("mei", :secretary)
+    case.mei.send(Server.participants.remove(fake.id, Seen.of(fake.participant("eve"))))
+    tab.reload()
+    expect tab.texts(css(".cards .origin")) == openers
   })
 }
