@@ -21,6 +21,7 @@ pub data Notice {
   days_needed: List<time.Date>,
   days_missed: List<time.Date>,
   stay: Stay,
+  sender: Text?,  // the sign-in address of whoever shared it, if that was recorded
 }
 
 pub fn Notice.new(plan: Plan, position: Size) -> Notice {
@@ -49,5 +50,6 @@ pub fn Notice.new(plan: Plan, position: Size) -> Notice {
     days_needed: own.days_needed,
     days_missed: own.days_missed,
     stay: own.stay,
+    sender: none,
   }
 }

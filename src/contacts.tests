@@ -173,3 +173,45 @@ test "a lawyer can tell a false hearing by who opened it, even once they've hand
     expect tab.texts(css(".cards .origin")) == openers
   })
 }
+
+type Lawyer = clara | colin
+type Act = set(by: Lawyer, address: Inbox?) | give_days(by: Lawyer) | respell | leave(by: Lawyer)
+type Inbox = ben | ben2
+
+test "a window's sender is whoever last set its address, whatever else is done" (acts: [Act; 6]) {
+  set_time_limit(2m)
+  play(() => {
+    case = three_witnesses()
+    case.seat("colin", :claimant_team)
+    (id, ben) = (case.id, case.witness("Ben").id)
+    (lawyers, inboxes) = ([case.clara, joined("colin")], [joined("ben"), joined("ben2")])
+    var shared: (Inbox, Lawyer)? = none, gone = List<Lawyer>(), name = Text("Ben")
+    for act in acts {
+      match act {
+        :set(by, _) | :give_days(by) | :leave(by) if gone.has(by) => {}
+        :set(by, address) => {
+          change = Edit.of(contact_for(shared?.0), contact_for(address))
+          _ = lawyers[Int(by)].send(Server.contacts.save(id, ben, change))
+          if address != shared?.0 { shared = address.map(inbox => (inbox, by)) }
+        }
+        :give_days(by) => Cast { ..case, clara: lawyers[Int(by)] }.make_available(name, [8])
+        :respell => {
+          _ = case.mei.send(case.renaming(name, "{name}n", :same_person))
+          name += "n"
+        }
+        :leave(by) => {
+          case.mei.send(Server.participants.remove(id, Seen.of(case.participant(by.name))))
+          gone.push(by)
+        }
+      }
+
+      for inbox in Inbox.all {
+        notices = inboxes[Int(inbox)].send(Server.contacts.my_notices(1)).items
+        expect notices.map(it => it.sender else "nobody").join(", ")
+          == if shared is some((to, by)) and to == inbox { "{by.name}@example.com" } else { "" }
+      }
+    }
+  })
+}
+
+fn contact_for(inbox: Inbox?) -> Contact { Contact { address: inbox.map(it => email_of(it.name)) } }

@@ -24,17 +24,20 @@ pub data Summary {
   changed_at: Moment,
 }
 
-// `dates` are the sitting days, and `flagged` counts witnesses.
-pub data Listing { summary: Summary, dates: List<time.Date>, flagged: Int }
+// `dates` are the sitting days, `flagged` counts witnesses, and `opener` is a sign-in address.
+pub data Listing { summary: Summary, dates: List<time.Date>, flagged: Int, opener: Text? }
 
 export query mine(user: User, db: State, page: PageNumber) -> Paged<Listing> {
   claim if succeeds { result.items.size <= paging.page_size }
+  claim if succeeds {
+    every listing in result.items { record.is_by(db, listing.summary.id, 1, listing.opener) }
+  }
 
   ids = paging.page_of(access.hearing_ids(db, user), page)
   items = ids.items.map(id => {
     plan = access.viewer(db, user, id).plan(db)
     flagged = timetable.appearances(plan).count(it => it.status() is :flagged(_))
-    Listing { summary: summary(user, db, id), dates: plan.hearing.dates(), flagged }
+    Listing { summary: summary(user, db, id), dates: plan.hearing.dates(), flagged, opener: none }
   })
 
   Paged { items, has_more: ids.has_more }
