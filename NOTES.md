@@ -3,7 +3,6 @@
 ## Open questions about the spec
 The owner has answered these, and each goes once its answer is built.
 
-9. **Should people accept a hearing before it's shown to them?** They aren't asked. So anyone can show a witness a made-up window under the real hearing's name, and the witness can't remove it or see who sent it. Junk can also push a lawyer's hearings onto later pages. The alternatives are an invitation that names its sender, or letting only staff open hearings.
 11. **Who takes over if the only secretary's account is disabled or lost?** Nobody. The teams carry on, but the order, hours, allowances and participants are stuck until it's enabled. Letting staff appoint another would let them into private hearings, so for now give each hearing two secretaries.
 
 ## Rules that always hold
@@ -14,7 +13,7 @@ Each address has at most one of the first three roles in a hearing, and may have
 | The secretary | The whole hearing | Its details, sitting hours, witness list and order, allowances, and who takes part. They may also delete it |
 | A side's team | The whole hearing, including the other side's estimates | Its own estimates, and its own witnesses' available days and email addresses |
 | A member of the tribunal | The whole hearing | Nothing |
-| A witness | Their own window and days, and the hearing's name, venue and sitting dates | Nothing |
+| A witness | Their own window and days, its sender's address, and the hearing's name, venue and sitting dates | Nothing |
 | Anyone else, even the site's admin | Nothing, not even that the hearing exists | Nothing |
 
 1. Nobody but a side's own team can change its estimates: not the other side, and not the secretary.
@@ -29,7 +28,7 @@ Each address has at most one of the first three roles in a hearing, and may have
 10. A witness's email address is seen only by their own side.
 11. Every change to a hearing is recorded with its true author and time, and nobody can alter that record. It goes only when the whole hearing is deleted, as do the estimates.
 12. A substitute never gets the estimates, days, note or address of the witness whom they replace, even from a screen that was opened earlier.
-13. An address that's shown as an entry's author is the one that this person was signed in with. Nobody can choose it.
+13. An address that's shown as a window's sender, a hearing's opener or an entry's author is the one that this person was signed in with. Nobody can choose it.
 
 ## Other rules that a user would notice
 - All dates and times are Singapore's, wherever the reader is.
@@ -55,5 +54,6 @@ Each address has at most one of the first three roles in a hearing, and may have
 - For a flagged witness, the app suggests the nearest place in the order that lifts their flags and gives nobody a new one. It only tries moving that one witness, and ignores which side calls whom.
 - Each entry shows its author's sign-in address beside their name, even after they've been removed. It says "not recorded" for an entry that was saved without its author's account.
 - The record gives each new value, including a side's note on a witness, but never a witness's email address. A note stays there after it's cleared.
+- Nobody has to accept a hearing or a window. Each hearing on the first screen shows the sign-in address of whoever opened it, and each window that of the team member who last set the address that it's shared with, even after they've left. Either says "not recorded" if it was saved without that. Saving the same address again changes nothing, so to put their own name to a window, a lawyer clears the address and shares it again.
 - The first screen shows 12 hearings at a time, newest first, and 12 of a witness's windows, oldest hearing first.
 - An account can add up to 5 MB to records in a Singapore day, with each change counted as 1 KB more than its entry. That's nearly 5,000 ordinary changes, or over 100 changes to every estimate in the largest hearing. It can also send up to 5,000 saves in 24 hours, whether or not they change anything.

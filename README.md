@@ -11,6 +11,7 @@ NOTES.md has the rules.
 
 ## What it can't check
 - **It takes the secretary's word on whether a new name is the same person or a substitute.** If they call a substitute the same person, the substitute keeps the first witness's estimates, days and shared window. The record gives both names either way.
+- **A false hearing can still be sent, and the address is how to tell.** Anyone can open a hearing under a real one's name, and add any address to it or share a window with one. Each window shows its sender's sign-in address, and each hearing on the first screen its opener's. Compare that with the address that you know for them.
 - **The secretary alone decides who is on a team,** and types their names. So they can seat a second address of their own under a lawyer's name. The record shows the sign-in address of each entry's author.
 
 ## Starting it

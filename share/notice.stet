@@ -24,7 +24,7 @@ pub data Notice {
   sender: Text?,  // the sign-in address of whoever shared it, if that was recorded
 }
 
-pub fn Notice.new(plan: Plan, position: Size) -> Notice {
+pub fn Notice.new(plan: Plan, position: Size, sender: Text?) -> Notice {
   require position < plan.hearing.witnesses.size
 
   // A witness is told just what the timetable tells the lawyers about them.
@@ -34,6 +34,7 @@ pub fn Notice.new(plan: Plan, position: Size) -> Notice {
     == (listed.earliest, listed.latest, listed.released_by)
   claim result.status == listed.status() and result.is_provisional == listed.is_provisional
   claim result.days_needed == listed.days_needed and result.days_missed == listed.days_missed
+  claim result.sender == sender
 
   own = timetable.appearance(plan, Calendar(plan.hearing.days), position)
   Notice {
@@ -50,6 +51,6 @@ pub fn Notice.new(plan: Plan, position: Size) -> Notice {
     days_needed: own.days_needed,
     days_missed: own.days_missed,
     stay: own.stay,
-    sender: none,
+    sender,
   }
 }

@@ -32,6 +32,7 @@
 .account { color: inherit; text-decoration: none }
 .sign-in-address { padding: 0.1rem 0.4rem; border-radius: 4px; background: var(--muted); color: var(--foreground); font-family: ui-monospace, monospace; overflow-wrap: anywhere; box-decoration-break: clone }
 .sign-in-address svg { display: inline; width: 1em; height: 1em; margin-inline-end: 0.35em; vertical-align: -0.15em }
+.origin { color: var(--muted-foreground); font-size: 0.85rem }
 
 /* Forms */
 .form-dialog { width: 34rem }

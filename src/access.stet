@@ -11,7 +11,7 @@ import ../share/parties { Side }
 import ../share/plan { Plan }
 import ../share/stay { Stay }
 import ./rows
-import ./state { Entry, Seat, State, WitnessKey }
+import ./state { Entry, Seat, Sharing, State, WitnessKey }
 import ./witnesses
 
 // Someone who has a seat in a hearing. Only `viewer` makes one, and it opens that hearing's rows
@@ -98,7 +98,7 @@ pub fn Viewer.email_of(self, db: State, witness: Witness) -> Email? {
   claim if result is not none { @seat.capacity == witness.side.team() }
 
   if not @acts_for(witness.side) { return none }
-  rows.open(@reader, try db.contacts.get(state.witness_key(@hearing_id(), witness)))
+  rows.open(@reader, try db.contacts.get(state.witness_key(@hearing_id(), witness))).address
 }
 
 // Each seat, with its address.
@@ -114,7 +114,7 @@ pub fn witness_keys(db: State, user: User) -> List<WitnessKey> {
 }
 
 pub spec fn is_shared_with(db: State, user: User, key: WitnessKey) -> Bool {
-  rows.inside(db.contacts.row(key)) is some(given)
+  rows.inside(db.contacts.row(key))?.address is some(given)
     and db.addresses.row(user.id) is some(own)
     and own.bytes == "{given.local_part}@{given.domain}".lower_ascii().bytes
 }
@@ -125,7 +125,19 @@ pub spec fn is_notice_of(db: State, key: WitnessKey, told: Notice) -> Bool {
   rows.read_plan(db, private_rows.read_as(id)) returns saved
     and any position in 0..saved.hearing.witnesses.size {
       own = saved.hearing.witnesses[position]
-      own.id == witness_id and own.side.name == side_name and told == Notice(saved, position)
+      own.id == witness_id
+        and own.side.name == side_name
+        and told == Notice(saved, position, told.sender)
+    }
+}
+
+// Whether that's the sign-in address of the account that shared a window, or none if it names none.
+pub spec fn is_sent_by(db: State, key: WitnessKey, address: Text?) -> Bool {
+  rows.inside(db.contacts.row(key)) is some(sharing)
+    and if sharing.sender_id is some(sender) {
+      address == db.addresses.row(sender)
+    } else {
+      address is none
     }
 }
 
@@ -133,12 +145,14 @@ pub spec fn is_notice_of(db: State, key: WitnessKey, told: Notice) -> Bool {
 pub fn notice_for(db: State, user: User, key: WitnessKey) -> Notice? {
   claim before rows.read_plan(_, used) {
     db.contacts.row(key) is some(stored)
-      and stored.read(used) is some(shared_with)
-      and db.addresses.row(user.id) == state.address_from("{shared_with}")
+      and stored.read(used) is some(shared)
+      and db.addresses.row(user.id) == state.address_from("{shared.address}")
   }
 
   claim if succeeds and result is some(told) {
-    is_shared_with(db, user, key) and is_notice_of(db, key, told)
+    is_shared_with(db, user, key)
+      and is_notice_of(db, key, told)
+      and is_sent_by(db, key, told.sender)
   }
 
   claim if is_shared_with(db, user, key) and db.lists_for_side(key) {
@@ -146,10 +160,10 @@ pub fn notice_for(db: State, user: User, key: WitnessKey) -> Notice? {
   }
 
   reader = private_rows.read_as(key.0)
-  address = rows.open(reader, try db.contacts.get(key))
+  Sharing { address, sender_id } = rows.open(reader, try db.contacts.get(key))
   if state.address_from("{address}") != address_of(db, user) { return none }
 
   whole = rows.read_plan(db, reader)
   position = try whole.hearing.witnesses.find_where(it => it.id == key.2 and it.side.name == key.1)
-  Notice(whole, position)
+  Notice(whole, position, db.sign_in_address(sender_id))
 }

@@ -9,7 +9,7 @@ import ../share/parties { Side }
 import ./access
 import ./record
 import ./rows
-import ./state { State, WitnessKey }
+import ./state { Sharing, State, WitnessKey }
 
 pub data Contact { address: Email? }
 
@@ -18,7 +18,9 @@ export query my_notices(user: User, db: State, page: PageNumber) -> Paged<Notice
   claim if succeeds {
     every told in result.items {
       any key: WitnessKey {
-        access.is_shared_with(db, user, key) and access.is_notice_of(db, key, told)
+        access.is_shared_with(db, user, key)
+          and access.is_notice_of(db, key, told)
+          and access.is_sent_by(db, key, told.sender)
       }
     }
   }
@@ -36,7 +38,7 @@ export query ours(user: User, db: State, id: Text) -> Map<Text, Contact> {
       any side: Side {
         capacity == side.team()
           and db.lists_for_side((id, side.name, witness_id))
-          and contact.address == rows.inside(db.contacts.row((id, side.name, witness_id)))
+          and contact.address == rows.inside(db.contacts.row((id, side.name, witness_id)))?.address
       }
     }
   }
@@ -62,7 +64,7 @@ export mutation save(
 
   (key, name) = (state.witness_key(id, witness), team.hearing(db).name_of(witness))
   if entered.address is some(address) {
-    db.contacts.put(key, Private(id, address))
+    db.contacts.put(key, Private(id, Sharing { address, sender_id: tx.user_id }))
     record.add(edit db, tx, team, "Let {name} sign in to see their own window.")
   } else {
     db.contacts.remove(key)

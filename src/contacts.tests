@@ -43,7 +43,8 @@ test "a witness is sent nothing of the others, and nothing at all once they're o
     (case, cho) = (estimated_hearing(), joined("cho"))
     _ = case.ravi.send(case.sharing("Cho", "cho"))
     reply = cho.post_call(Server.contacts.my_notices(1))
-    expect reply.contains("Cho") and not reply.contains("Ana") and not reply.contains("ravi")
+    rest = reply.body.replace(`"sender":"ravi@example.com"`, "")
+    expect rest.contains("Cho") and ["Ana", "ravi", "clara", "mei"].all(it => not rest.contains(it))
     expect cho.send(Server.plans.get(case.id)) fails e and e.kind is :not_found
 
     case.mei.send(Server.witnesses.remove(case.id, Seen.of(case.witness("Cho"))))
@@ -89,7 +90,7 @@ test "a witness is sent what NOTES.md lists, and nothing more" {
         `"released_by":{"date":"2027-03-09","minute":740},`,
         `"status":{"flagged":"may_leave_part_heard"},"is_provisional":false,`,
         `"days_needed":["2027-03-08","2027-03-09"],"days_missed":["2027-03-09"],`,
-        `"stay":{"days":["2027-03-08"],"note":""}}],"has_more":false}`,
+        `"stay":{"days":["2027-03-08"],"note":""},"sender":"ravi@example.com"}],"has_more":false}`,
       ].join("")
   })
 }

@@ -35,9 +35,10 @@ export query mine(user: User, db: State, page: PageNumber) -> Paged<Listing> {
 
   ids = paging.page_of(access.hearing_ids(db, user), page)
   items = ids.items.map(id => {
-    plan = access.viewer(db, user, id).plan(db)
+    viewer = access.viewer(db, user, id)
+    (plan, opener) = (viewer.plan(db), record.opener(db, viewer))
     flagged = timetable.appearances(plan).count(it => it.status() is :flagged(_))
-    Listing { summary: summary(user, db, id), dates: plan.hearing.dates(), flagged, opener: none }
+    Listing { summary: summary(user, db, id), dates: plan.hearing.dates(), flagged, opener }
   })
 
   Paged { items, has_more: ids.has_more }

@@ -1,7 +1,6 @@
 // Proves what the queries give away. Nothing calls this code. It calls the exports themselves, and
 // compares their refusals too.
 import calls { CallError }
-import email { Email }
 import error
 import server/backend { User }
 import server/private_rows { Private }
@@ -13,7 +12,7 @@ import ./participants { Participant }
 import ./plans
 import ./record { RecordPage }
 import ./rows
-import ./state { State, WitnessKey }
+import ./state { Sharing, State, WitnessKey }
 
 // Every query that takes a hearing's id. Add a case for each new one.
 pub type Query = summary | plan | participants | sheet | contacts | record(before: Text?)
@@ -70,7 +69,7 @@ pub fn address_changes_no_reply(
   id: Text,
   asked: Query,
   key: WitnessKey,
-  other: Email?,
+  other: Sharing?,
 ) -> ProofOnly<Bool> fails nothing {
   claim result
 
@@ -85,8 +84,8 @@ pub fn address_changes_no_reply(
   if asked is :contacts { return proof_only(true) }
 
   before = reply_to(db, user, id, asked)
-  if other is some(address) {
-    db.contacts.put(key, Private(key.0, address))
+  if other is some(sharing) {
+    db.contacts.put(key, Private(key.0, sharing))
   } else {
     db.contacts.remove(key)
   }

@@ -46,6 +46,12 @@ export query newest(user: User, db: State, id: Text, before: Text?) -> RecordPag
   RecordPage { lines: page.items, next: page.next }
 }
 
+// The sign-in address of whoever opened a hearing, which is its first entry.
+pub fn opener(db: State, viewer: Viewer) -> Text? {
+  first = db.record.get((viewer.hearing_id(), 1)) else panic("opening a hearing is recorded")
+  db.sign_in_address(viewer.entry(first).author_id)
+}
+
 pub fn last_change(db: State, viewer: Viewer) -> Moment {
   id = viewer.hearing_id()
   newest_entry =

@@ -60,6 +60,13 @@ fn only_own_witnesses(before: State, after: State, user_id: Str) -> Bool {
   own_stays and own_contacts
 }
 
+fn senders_are_genuine(before: State, after: State, user_id: Str) -> Bool {
+  after.contacts.all_changes(before.contacts, (key, _, row) => {
+    stored = row else return true
+    stored.read(private_rows.read_as(key.0)) is some(sharing) and sharing.sender_id == user_id
+  })
+}
+
 // The mutations go by `Capacity.side`. This doesn't, so that one slip can't get past both.
 fn State.acts_for(self, user_id: Str, hearing_id: Str, side_name: Str) -> Bool {
   match @seat_of(user_id, hearing_id)?.capacity {

@@ -54,11 +54,20 @@ pub fn witness_key(hearing_id: Str, witness: Witness) -> WitnessKey {
   (hearing_id, witness.side.name, witness.id)
 }
 
+// The address that a window is shared with, and the account that last set it.
+pub data Sharing { address: Email, sender_id: Text? }
+
+// Earlier releases saved only the address.
+pub Sharing is store.Row {
+  version = 2
+  fn upgrade(take old: Email) -> Sharing { Sharing { address: old, sender_id: none } }
+}
+
 pub data ContactIndexes { address: store.Index<Text> }
 
-pub ContactIndexes is store.Indexes<WitnessKey, Private<Email>> {
-  fn add_keys(edit self, _key: WitnessKey, stored: Private<Email>) {
-    address = address_from("{stored.read_for_index(@address)}")
+pub ContactIndexes is store.Indexes<WitnessKey, Private<Sharing>> {
+  fn add_keys(edit self, _key: WitnessKey, stored: Private<Sharing>) {
+    address = address_from("{stored.read_for_index(@address).address}")
     @address.add(address)
   }
 }
@@ -76,7 +85,7 @@ pub type State {
   pub estimates: store.Table<(Text, Text), Private<Estimates>> = store.Table(),
 
   pub stays: store.Table<WitnessKey, Private<Stay>> = store.Table(),
-  pub contacts: store.Table<WitnessKey, Private<Email>, store.InMemory, ContactIndexes> =
+  pub contacts: store.Table<WitnessKey, Private<Sharing>, store.InMemory, ContactIndexes> =
     store.Table(),
 
   // By hearing and number, which counts from 1.
@@ -179,6 +188,12 @@ pub State is saved_state.Stored {
       only_own_witnesses(before, after, user_id),
     )
     proved require kept_witnesses
+
+    kept_senders = tx.keeps_rule(
+      "a window is shared in its true sender's name",
+      senders_are_genuine(before, after, user_id),
+    )
+    proved require kept_senders
 
     kept_sides =
       tx.keeps_rule("a listed witness keeps their side", witnesses_keep_sides(before, after))

@@ -46,6 +46,10 @@ fn entry(
   Private(hearing_id, Entry { at, seat: Seat { name: "Someone", capacity }, text, author_id })
 }
 
+fn shared(name: Str, by: Text? = none) -> Private<Sharing> {
+  Private("1", Sharing { address: email_of(name), sender_id: by })
+}
+
 fn seat(edit db: State, hearing_id: Str, user_id: Str, capacity: Capacity) {
   db.seats.put((hearing_id, "{user_id}@example.com"), Seat { name: "Someone", capacity })
 }
@@ -149,7 +153,7 @@ test "every change to a hearing is recorded" {
 
   key: WitnessKey = ("1", "claimant", "ana")
   expect broken_by("claimant_team", db => db.stays.remove(key)) == rule
-  expect broken_by("claimant_team", db => db.contacts.put(key, Private("1", email_of("ana"))))
+  expect broken_by("claimant_team", db => db.contacts.put(key, shared("ana", by: "claimant_team")))
     == rule
 }
 
@@ -206,8 +210,18 @@ test "only a witness's own side can give their days" {
 }
 
 test "only a witness's own side can let them in" {
-  address = Private("1", email_of("ana"))
-  expect who_may(db => db.contacts.put(("1", "claimant", "ana"), address)) == ["claimant_team"]
+  key: WitnessKey = ("1", "claimant", "ana")
+  allowed = sample_state().addresses.all().keys().filter(id => {
+    who_may(db => db.contacts.put(key, shared("ana", by: id))).has(id)
+  })
+
+  expect allowed == ["claimant_team"]
+}
+
+test "a window is shared in its true sender's name" {
+  sharing = shared("ana", by: each(none, some("secretary")))
+  expect broken_by("claimant_team", db => db.contacts.put(("1", "claimant", "ana"), sharing))
+    == "a window is shared in its true sender's name"
 }
 
 // Gives hearing "1" this list, as its secretary, and returns the rule that's broken.
@@ -235,7 +249,7 @@ test "no witness's id is listed twice" {
 test "a side can't save rows under its own name for a witness who isn't its own" {
   key: WitnessKey = each(("1", "respondent", "ana"), ("1", "claimant", "nobody"))
   expect who_may(db => db.stays.put(key, Private("1", Stay {}))).is_empty()
-  expect who_may(db => db.contacts.put(key, Private("1", email_of("spy")))).is_empty()
+  expect who_may(db => db.contacts.put(key, shared("spy", by: "{key.1}_team"))).is_empty()
 }
 
 test "a witness who is taken off the list leaves no days or address" {
@@ -252,7 +266,7 @@ test "a witness joins the list with no estimates, days or address" (side: Side) 
   match table_name {
     "estimates" => before.estimates.put(("1", side.name), Private("1", left_over))
     "stays" => before.stays.put(key, Private("1", Stay {}))
-    else => before.contacts.put(key, Private("1", email_of("ben")))
+    else => before.contacts.put(key, shared("ben", by: "claimant_team"))
   }
 
   var after = copy before

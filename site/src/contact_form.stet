@@ -17,7 +17,7 @@ pub view ContactEditor(id: Text, witness: Witness, contact: Contact, on.close) {
       }
     >
       <p class="muted">
-        "Send them this site's address yourself. When they sign in with the email below, they'll see their own window as it changes, but not the estimates or the other witnesses."
+        "Send them this site's address yourself. When they sign in with the email below, they'll see their own window as it changes, and that it came from your sign-in address, but not the estimates or the other witnesses."
       </p>
       <Field
         label="Their email"

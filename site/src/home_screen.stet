@@ -10,6 +10,7 @@ import ../../src/hearings { Listing }
 import ./details_form { DetailsFields }
 import ./layout { FormButtons, FormDialog, Shell }
 import ./notice_card { NoticeCard }
+import ./sign_in_address { SignInAddress }
 
 view HomeScreen(page: PageNumber = 1) at "/" in Shell {
   live mine = await Server.hearings.mine(page)
@@ -66,6 +67,7 @@ view HearingCard(listing: Listing) {
         </span>
       }
     </div>
+    <p class="origin">"Opened by "<SignInAddress address={listing.opener}/></p>
   </li>
 }
 

@@ -1,10 +1,12 @@
 // What a witness sees of their own appearance.
 import ../../share/notice { Notice }
 import ./day_strip { DayStrip, DayStripKey }
+import ./sign_in_address { SignInAddress }
 import ./witness_parts { CallTime, StatusBadge, StayText }
 
 pub view NoticeCard(notice: Notice) {
   <article class="card stack witness-notice">
+    <p class="origin">"Sent by "<SignInAddress address={notice.sender}/></p>
     <div class="row">
       <hgroup>
         <h2>"{notice.name}, for the {notice.side.name}"</h2>

@@ -31,7 +31,9 @@ view RecordLine(line: Line) {
     <div>
       <p>{line.text}</p>
       <small>
-        <bdi>{line.name}</bdi>", "<SignInAddress address={line.address}/>" · {wording.moment(line.at)}"
+        <bdi>{line.name}</bdi>", "
+        <SignInAddress address={line.address}/>
+        " · {wording.moment(line.at)}"
       </small>
     </div>
     <span class="badge {line.capacity.name}">{line.capacity.label}</span>

@@ -1,4 +1,5 @@
-// Says who really did something. It's drawn so that a name or a venue can't be typed to look like it.
+// Says who really did something. It's drawn so that a name or a venue can't be typed to look like
+// it.
 import icons { Icon }
 
 pub view SignInAddress(address: Text?) {
