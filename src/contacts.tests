@@ -150,7 +150,7 @@ test "a witness can tell a false window by its sender, even once the real one ha
     case = clear_hearing()
     _ = false_hearing(case)
     tab = joined("ben").open_tab("/")
-    senders: List<Text> = ["Sent by clara@example.com", "Sent by eve2@example.com"]
+    senders: List<Text> = ["Sender: clara@example.com", "Sender: eve2@example.com"]
     expect tab.texts(css(".witness-notice .origin")) == senders
 
     case.mei.send(Server.participants.remove(case.id, Seen.of(case.participant("clara"))))
@@ -165,7 +165,7 @@ test "a lawyer can tell a false hearing by who opened it, even once they've hand
     case = clear_hearing()
     fake = false_hearing(case)
     tab = case.ravi.open_tab("/")
-    openers: List<Text> = ["Opened by eve@example.com", "Opened by mei@example.com"]
+    openers: List<Text> = ["Opened by: eve@example.com", "Opened by: mei@example.com"]
     expect tab.texts(css(".cards .origin")) == openers
 
     fake.seat("mei", :secretary)

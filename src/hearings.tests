@@ -19,7 +19,7 @@ test "someone joins and opens a hearing, and a sign-out clears every tab" with t
     tab.click("Open the hearing")
     tab.visit("/")
     expect tab.texts(css(".cards li > *"))
-      == ["Meridian v Halden", "ARB 14/27", "Tribunal secretary", "Opened by mei@example.com"]
+      == ["Meridian v Halden", "ARB 14/27", "Tribunal secretary", "Opened by: mei@example.com"]
 
     open_tab("/").click("Sign out")
     expect tab.is_visible("Sign in") and not tab.is_visible("Meridian v Halden")

@@ -67,7 +67,7 @@ view HearingCard(listing: Listing) {
         </span>
       }
     </div>
-    <p class="origin">"Opened by "<SignInAddress address={listing.opener}/></p>
+    <p class="origin">"Opened by: "<SignInAddress address={listing.opener}/></p>
   </li>
 }
 

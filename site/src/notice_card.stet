@@ -6,7 +6,7 @@ import ./witness_parts { CallTime, StatusBadge, StayText }
 
 pub view NoticeCard(notice: Notice) {
   <article class="card stack witness-notice">
-    <p class="origin">"Sent by "<SignInAddress address={notice.sender}/></p>
+    <p class="origin">"Sender: "<SignInAddress address={notice.sender}/></p>
     <div class="row">
       <hgroup>
         <h2>"{notice.name}, for the {notice.side.name}"</h2>

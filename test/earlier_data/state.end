@@ -1,0 +1,2 @@
+
+2026073168 21341 35 2 5258
