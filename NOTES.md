@@ -55,5 +55,6 @@ Each address has at most one of the first three roles in a hearing, and may have
 - Each entry shows its author's sign-in address beside their name, even after they've been removed. It says "not recorded" for an entry that was saved without its author's account.
 - The record gives each new value, including a side's note on a witness, but never a witness's email address. A note stays there after it's cleared.
 - Nobody has to accept a hearing or a window. Each hearing on the first screen shows the sign-in address of whoever opened it, and each window that of the team member who last set the address that it's shared with, even after they've left. Either says "not recorded" if it was saved without that. Saving the same address again changes nothing, so to put their own name to a window, a lawyer clears the address and shares it again.
+- A sender's, opener's or author's address is marked if it has any letter outside ASCII, since some look just like ordinary ones.
 - The first screen shows 12 hearings at a time, newest first, and 12 of a witness's windows, oldest hearing first.
 - An account can add up to 5 MB to records in a Singapore day, with each change counted as 1 KB more than its entry. That's nearly 5,000 ordinary changes, or over 100 changes to every estimate in the largest hearing. It can also send up to 5,000 saves in 24 hours, whether or not they change anything.

@@ -216,3 +216,15 @@ test "a window's sender is whoever last set its address, whatever else is done" 
 }
 
 fn contact_for(inbox: Inbox?) -> Contact { Contact { address: inbox.map(it => email_of(it.name)) } }
+
+test "an address is marked if its letters only look like the real one's" with test_tabs {
+  play(() => {
+    (case, double) = (three_witnesses(), joined("m\u{435}i"))
+    Cast { ..case, id: double.send(Server.hearings.open(details)), mei: double }.seat(
+      "ravi",
+      :respondent_team,
+    )
+    expect case.ravi.open_tab("/").texts(css(".origin"))
+      == ["Opened by: m\u{435}i@example.com Has unusual letters", "Opened by: mei@example.com"]
+  })
+}

@@ -5,6 +5,11 @@ import icons { Icon }
 pub view SignInAddress(address: Text?) {
   if address is some(known) {
     <span class="sign-in-address"><Icon name={icons.mail}/><bdi>{known}</bdi></span>
+
+    // An account's address can have a Cyrillic "а", which nobody could tell from a Latin one.
+    if known.bytes.any(byte => byte > 127) {
+      " "<span class="badge warning">"Has unusual letters"</span>
+    }
   } else {
     <em>"not recorded"</em>
   }
