@@ -1,9 +1,7 @@
 # Notes
 
 ## Open questions about the spec
-The owner has answered these, and each goes once its answer is built.
-
-11. **Who takes over if the only secretary's account is disabled or lost?** Nobody. The teams carry on, but the order, hours, allowances and participants are stuck until it's enabled. Letting staff appoint another would let them into private hearings, so for now give each hearing two secretaries.
+There are none.
 
 ## Rules that always hold
 Each address has at most one of the first three roles in a hearing, and may have another in a different hearing. A team can share a window with any address, even one that has a role.
@@ -36,6 +34,7 @@ Each address has at most one of the first three roles in a hearing, and may have
 - A role is given to an email address, in any mix of capitals, and is held by whoever has shown that the address is theirs. They needn't have an account yet. Only ADMIN_EMAIL is taken on the operator's word.
 - The app sends no mail about a hearing. Whoever adds a person tells them.
 - Anyone but a secretary can leave a hearing. A secretary hands over by adding another, who removes them.
+- Nobody takes over from a secretary whose account is lost or disabled, and staff stay out of hearings. So while a hearing has just one secretary, Participants tells them to add a second, and why. A seat counts whether or not its holder has an account yet.
 - Removing someone doesn't end a witness's window that's shared with them, even one that they shared themselves. Only the team can clear that.
 - Sitting hours all count as time for the two sides to question witnesses, so the secretary leaves openings and the tribunal's own questions out of them.
 - A day that has passed in Singapore can't be added as a sitting day. One that's already listed can still have its hours corrected, or be removed.

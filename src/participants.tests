@@ -86,3 +86,24 @@ test "when two secretaries remove each other at once, just one of them is left" 
     })
   })
 }
+
+test "a lone secretary is advised to add a second, for as long as there's none" with test_tabs {
+  play(() => {
+    (case, advice) = (empty_hearing(), "You're this hearing's only secretary, so add a second.")
+    office = case.open(case.mei, "participants")
+    expect office.has_text(css(".alert"), advice)
+    expect office.has_text(css(".alert"), "nobody can take over")
+    expect not case.open(case.clara, "participants").has_text(css("main"), advice)
+
+    office.click("Add a person")
+    office.type("Name", "Sam")
+    office.type("Email", "sam@example.com")
+    office.type("Role", "Tribunal secretary")
+    office.click("Add")
+    expect not office.has_text(css("main"), advice)
+
+    office.click("Remove Sam")
+    office.click("Remove")
+    expect office.has_text(css(".alert"), advice)
+  })
+}

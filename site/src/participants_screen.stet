@@ -28,6 +28,11 @@ view ParticipantsScreen(id: Text) at "/hearings/{id}/participants" in Shell {
       </button>
     }
   </header>
+  if @is_secretary and @everyone.count(person => person.capacity == :secretary) == 1 {
+    <p class="alert warning">
+      "You're this hearing's only secretary, so add a second. If your account is lost or disabled, nobody can take over, not even the site's staff, and the witness order, sitting hours, allowances and participants can't be changed."
+    </p>
+  }
   <div class="pairs">
     for capacity in Capacity.all {
       seated = @everyone.filter(person => person.capacity == capacity)
