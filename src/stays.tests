@@ -159,3 +159,13 @@ test "a witness isn't shown as unavailable before their side has given any days"
     expect tab.attribute(css(".stay .mark-unknown"), "aria-label") == "Tue 9 Mar: Not known yet"
   })
 }
+
+// A day gets its color from the side's class around it.
+test "the key shows a day that could be needed in its side's color" with test_tabs {
+  play(() => {
+    case = estimated_hearing()
+    tab = case.open(case.mei, "availability")
+    expect tab.count(css(".respondent .day-strip .mark-needed")) == 2
+    expect tab.count(css(".respondent .key .mark-needed")) == 1
+  })
+}
