@@ -3,7 +3,7 @@ import test_tabs { BrowserTab, css }
 import server/scenarios { becomes_true, kill, start }
 import ../share/samples { march }
 import ./account { joined }
-import ./cast { details, estimated_hearing, three_witnesses }
+import ./cast { clear_hearing, details, estimated_hearing, three_witnesses }
 import ./days { weekdays }
 import ./hearings
 import ./main { play }
@@ -183,6 +183,34 @@ test "every screen says that time has run out, or a witness is away, just when t
       card.count(css(".day-strip .mark-off")),
     ] {
       expect (marked > 0) == (has_sittings and has_days)
+    }
+  })
+}
+
+// Counts the marks that take their color from the claimant, from the respondent, and from neither.
+fn by_color(tab: BrowserTab, within: Str, mark: Str) -> List<Int> {
+  sided = ["claimant", "respondent"].map(side => {
+    tab.count(css("{within} .{mark}:is(.{side}, .{side} *)"))
+  })
+
+  sided + [tab.count(css("{within} .{mark}")) - sided.sum()]
+}
+
+test "every key has each mark in just the colors in which it's drawn" with test_tabs {
+  play(() => {
+    case = clear_hearing()
+    case.make_available("Cho", [8, 9, 10])
+    case.mei.send(Server.days.add(case.id, weekdays(march(10), none)))
+    strip = ["mark-needed", "mark-spare"]
+    for (tab, drawing, marks) in [
+      (case.open(case.mei, "timetable"), ".track", ["called", "questioned"]),
+      (case.open(case.clara, "availability"), ".day-strip", strip),
+      (joined("ben").open_tab("/"), ".day-strip", strip),
+    ] {
+      for mark in marks {
+        drawn = by_color(tab, drawing, mark).map(count => count > 0)
+        expect drawn.has(true) and by_color(tab, ".key", mark).map(count => count > 0) == drawn
+      }
     }
   })
 }
