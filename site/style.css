@@ -103,7 +103,7 @@ form .link { width: fit-content }
 .mark-unknown { background: var(--muted); color: var(--muted-foreground) }
 .day-choices { display: grid; grid-template-columns: repeat(auto-fill, minmax(8.5rem, 1fr)); gap: 0.5rem }
 
-.key { display: flex; flex-wrap: wrap; gap: 0.25rem 1rem; color: var(--muted-foreground); font-size: 0.8rem }
+.key { display: flex; flex-wrap: wrap; gap: 0.25rem 1rem; max-width: none; color: var(--muted-foreground); font-size: 0.8rem }
 .key span { display: flex; gap: 0.4rem; align-items: center }
 .key i { width: 1.1rem; height: 0.75rem; border-radius: 3px }
 

@@ -26,7 +26,6 @@ view AvailabilityScreen(id: Text) at "/hearings/{id}/availability" in Shell {
       <h2>"Availability"</h2>
       <p>"Each side says when its own witnesses can attend."</p>
     </hgroup>
-    <DayStripKey/>
   </header>
   for side in Side.all.sorted_by(it => it != @own_side) {
     called = @appearances.filter(it => it.witness.side == side)
@@ -34,7 +33,11 @@ view AvailabilityScreen(id: Text) at "/hearings/{id}/availability" in Shell {
       <h3 class="side-name">
         if side == @own_side { "Your witnesses" } else { "{side.label}'s witnesses" }
       </h3>
-      if called.is_empty() { <p class="muted">"The secretary hasn't listed any yet."</p> }
+      if called.is_empty() {
+        <p class="muted">"The secretary hasn't listed any yet."</p>
+      } else {
+        <DayStripKey/>
+      }
       <ul class="list">
         for appearance in called key appearance.witness.id {
           <StayRow

@@ -17,6 +17,7 @@ figcaption { margin-top: 0.75rem }
 
 .track > :is(.called, .questioned, .clash) { min-width: 4px; height: 1.1rem; margin-block: auto; border-radius: 3px }
 .track > .clash { height: 0.25rem; translate: 0 0.85rem }
+.key i.clash { height: 0.25rem }
 .called { background: var(--side, var(--primary-text)) }
 .questioned { background: color-mix(in srgb, var(--side, var(--primary-text)) 32%, var(--background)) }
 .clash { background: var(--destructive) }

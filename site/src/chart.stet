@@ -1,5 +1,6 @@
 // The windows as bars on the hearing's own clock, so breaks and nights take up no room.
 import ../../share/calendar { Calendar }
+import ../../share/parties { Side }
 import ../../share/plan { Plan }
 import ../../share/timetable { Appearance }
 import ../../share/wording
@@ -35,8 +36,10 @@ pub view Chart(plan: Plan, appearances: List<Appearance>) {
       </div>
     }
     <figcaption class="key">
-      <span><i class="called"></i>"Could be called"</span>
-      <span><i class="questioned"></i>"Could still be giving evidence"</span>
+      for side in Side.all if appearances.any(it => it.witness.side == side) {
+        <span class="{side.name}"><i class="called"></i>"{side.label}'s witness could be called"</span>
+        <span class="{side.name}"><i class="questioned"></i>"Could still be giving evidence"</span>
+      }
       <span><i class="absent"></i>"Not available"</span>
       <span><i class="clash"></i>"Could be needed, but away"</span>
       if @length > @calendar.minutes {

@@ -34,6 +34,7 @@ pub view DayStrip(
   </div>
 }
 
+// The marks take their color from the side that they're drawn in, so put this beside its strips.
 pub view DayStripKey() {
   <p class="key">
     for mark in Mark.all { <span><i class="mark-{mark.name}"></i>{mark.label}</span> }
