@@ -97,6 +97,15 @@ test "a hearing is listed with its dates and flags, and says when it last change
   })
 }
 
+test "a hearing's address with no section opens its timetable" with test_tabs {
+  play(() => {
+    case = estimated_hearing()
+    tab = case.ravi.open_tab("/hearings/{case.id}")
+    expect tab.title() == "Timetable · Meridian v Halden"
+    expect tab.address() == "/hearings/{case.id}/timetable"
+  })
+}
+
 // Opens a hearing in which Vic is both an arbitrator and a witness, without asking him.
 fn involve_vic(people: Cast, name: Str) {
   id = people.mei.send(Server.hearings.open(Details { ..details, claimant: name }))
