@@ -1,6 +1,6 @@
 import test_tabs { css, open_tab }
 import server/scenarios { kill, start, wait }
-import ./account { join_by_form, joined, signed_in }
+import ./account { join_by_form, joined, sign_in_by_form, signed_in }
 import ./cast { Cast, details, empty_hearing, estimated_hearing }
 import ./contacts
 import ./main { play }
@@ -103,6 +103,33 @@ test "a hearing's address with no section opens its timetable" with test_tabs {
     tab = case.ravi.open_tab("/hearings/{case.id}")
     expect tab.title() == "Timetable · Meridian v Halden"
     expect tab.address() == "/hearings/{case.id}/timetable"
+  })
+}
+
+test "whoever follows a hearing's short address sees what the timetable's would show them"
+    with test_tabs {
+  (name, ending) = (each("mei", "ravi", "stranger", "visitor"), each("", "/"))
+  play(() => {
+    case = estimated_hearing()
+    tab = match name {
+      "mei" | "ravi" => signed_in(name).open_tab("/")
+      "stranger" => joined(name).open_tab("/")
+      else => open_tab("/")
+    }
+
+    tab.visit("/hearings/{case.id}/timetable")
+    expected = tab.screen()
+    tab.visit("/")
+    tab.visit("/hearings/{case.id}{ending}")
+    expect tab.screen() == expected
+
+    if name == "visitor" {
+      sign_in_by_form(tab, "ravi", "a-password")
+      expect tab.title() == "Timetable · Meridian v Halden"
+    }
+
+    tab.back()
+    expect tab.address() == "/"
   })
 }
 
