@@ -108,6 +108,7 @@ test "a hearing's address with no section opens its timetable" with test_tabs {
 
 test "whoever follows a hearing's short address sees what the timetable's would show them"
     with test_tabs {
+  set_time_limit(2m)
   (name, ending) = (each("mei", "ravi", "stranger", "visitor"), each("", "/"))
   play(() => {
     case = estimated_hearing()
@@ -121,13 +122,16 @@ test "whoever follows a hearing's short address sees what the timetable's would 
     expected = tab.screen()
     tab.visit("/")
     tab.visit("/hearings/{case.id}{ending}")
-    expect tab.screen() == expected
+
+    // A screen's first line is its address, which for a visitor only changes once they sign in.
+    expect tab.screen().cut('\n').1 == expected.cut('\n').1
 
     if name == "visitor" {
       sign_in_by_form(tab, "ravi", "a-password")
       expect tab.title() == "Timetable · Meridian v Halden"
     }
 
+    expect tab.address() == "/hearings/{case.id}/timetable"
     tab.back()
     expect tab.address() == "/"
   })

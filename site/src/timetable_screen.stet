@@ -1,5 +1,6 @@
 // A hearing's main screen, which has every witness's window and whatever needs attention.
 import icons { Icon }
+import router
 import widgets/tabs
 import ../../share/calendar { Calendar }
 import ../../share/plan { Plan }
@@ -18,6 +19,12 @@ import ./witness_table { WitnessTable }
 table Display | label: Str {
   chart       | "Chart"
   list        | "Table"
+}
+
+view HearingWithNoSection(id: Text) at "/hearings/{id}" in Shell {
+  task open_timetable { router.replace("/hearings/{id}/timetable") }
+
+  <title>"Timetable"</title>
 }
 
 view TimetableScreen(
