@@ -33,24 +33,26 @@ pub spec fn is_by(db: State, hearing_id: Str, number: Int, address: Text?) -> Bo
 
 export query newest(user: User, db: State, id: Text, before: Text?) -> RecordPage {
   claim if succeeds {
-    every line in result.lines { is_by(db, id, line.number, line.address) }
+    every it in result.lines { is_by(db, id, it.number, it.address) }
   }
 
   viewer = access.viewer(db, user, id)
-  page = db.record.all().under(id).reversed().page(before else "", page_size, (key, stored) => {
-    Entry { at, seat, text, author_id } = viewer.entry(stored)
-    address = db.sign_in_address(author_id)
-    Line { number: key.1, at, name: seat.name, address, capacity: seat.capacity, text }
-  })
+  walk = db.record.all().under(id).reversed()
+  page = walk.page(before else "", page_size, (key, _) => key.1)
+  RecordPage { lines: page.items.map(number => line(db, viewer, number)), next: page.next }
+}
 
-  RecordPage { lines: page.items, next: page.next }
+fn line(db: State, viewer: Viewer, number: Int) -> Line {
+  claim result.number == number and is_by(db, viewer.hearing_id(), number, result.address)
+
+  stored = db.record.get((viewer.hearing_id(), number)) else panic("no such entry")
+  Entry { at, seat, text, author_id } = viewer.entry(stored)
+  address = db.sign_in_address(author_id)
+  Line { number, at, name: seat.name, address, capacity: seat.capacity, text }
 }
 
 // The sign-in address of whoever opened a hearing, which is its first entry.
-pub fn opener(db: State, viewer: Viewer) -> Text? {
-  first = db.record.get((viewer.hearing_id(), 1)) else panic("opening a hearing is recorded")
-  db.sign_in_address(viewer.entry(first).author_id)
-}
+pub fn opener(db: State, viewer: Viewer) -> Text? { line(db, viewer, 1).address }
 
 pub fn last_change(db: State, viewer: Viewer) -> Moment {
   id = viewer.hearing_id()

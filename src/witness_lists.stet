@@ -65,10 +65,9 @@ pub proof fn may_edit_profiles(former: [Witness], listed: [Witness]) {
   claim may_become(former, listed) and keeps_ids(former, listed)
 }
 
-pub proof fn may_replace(former: [Witness], listed: [Witness], at: Int) {
-  require listed.size == former.size and 0 <= at < former.size
-  require every i in 0..former.size { i == at or listed[i] == former[i] }
-  require every it in former { it.id != listed[at].id }
+pub proof fn may_replace(former: [Witness], id: Str, added: Witness, listed: [Witness]) {
+  require every it in former { it.id != added.id }
+  require is_permutation(listed, former.filter(it => it.id != id) + [added])
   claim may_become(former, listed)
 }
 

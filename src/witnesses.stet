@@ -56,44 +56,30 @@ export mutation set_profile(
   secretary = access.secretary(db, user, id)
   var changed = secretary.hearing(db)
   at = position_of(changed, witness_id)
-  former = changed.witnesses[at].profile
-  profile = change.over(former)
-  if renaming == :substitute {
-    added = Witness { id: tx.new_id(), side: changed.witnesses[at].side, profile }
-    put_in_substitute(edit db, tx, secretary, at, added)
-    return profile
-  }
-
-  if profile.name != former.name and renaming is none {
+  former = copy changed.witnesses[at]
+  profile = change.over(former.profile)
+  if profile.name != former.profile.name and renaming is none {
     fail calls.invalid("Say whether this is the same person or a substitute.", field: "renaming")
   }
 
   spec listed = changed.witnesses
-  changed.witnesses[at].profile = profile
-  proof witness_lists.may_edit_profiles(listed, changed.witnesses)
-  hearings.save(
-    edit db,
-    tx,
-    secretary,
-    changed,
-    "Changed number {at + 1} from “{former.in_full()}” to “{profile.in_full()}”.",
-  )
-  profile
-}
+  (was, now) = (former.profile.in_full(), profile.in_full())
+  var description: Text = "Changed number {at + 1} from “{was}” to “{now}”."
+  if renaming == :substitute {
+    // With an id of their own, they get nothing that was entered for the first, even if it's late.
+    added = Witness { id: tx.new_id(), side: former.side, profile }
+    if changed.witnesses.any(it => it.id == added.id) { panic("a new id is never in use") }
+    take_off(edit db, id, edit changed, former)
+    changed.witnesses.insert(at, added)
+    proof witness_lists.may_replace(listed, former.id, changed.witnesses[at], changed.witnesses)
+    description = "Replaced number {at + 1}, “{was}”, with a substitute, “{now}”."
+  } else {
+    changed.witnesses[at].profile = profile
+    proof witness_lists.may_edit_profiles(listed, changed.witnesses)
+  }
 
-// A substitute has an id of their own, so nothing that was entered for the first witness is theirs,
-// even if it's sent later.
-fn put_in_substitute(edit db: State, tx: Tx, secretary: Viewer, at: Int, added: Witness) {
-  var changed = secretary.hearing(db)
-  if changed.witnesses.any(it => it.id == added.id) { panic("a new id is never in use") }
-  replaced = copy changed.witnesses[at]
-  spec listed = changed.witnesses
-  changed.witnesses[at] = added
-  proof witness_lists.may_replace(listed, changed.witnesses, at)
-  remove_rows(edit db, secretary.hearing_id(), replaced)
-  (first, second) = (replaced.profile.in_full(), added.profile.in_full())
-  description = "Replaced number {at + 1}, “{first}”, with a substitute, “{second}”."
   hearings.save(edit db, tx, secretary, changed, description)
+  profile
 }
 
 // Puts a witness just before another, or else last. Unlike a position, that still means the same
@@ -149,13 +135,13 @@ export mutation remove(user: User, edit db: State, edit tx: Tx, id: Text, seen: 
   seen.check_unchanged(witness)
   description: Text = "Took {changed.name_of(witness)} off the list."
   proof witness_lists.may_remove(changed.witnesses, witness.id)
-  changed.witnesses.retain(other => other.id != witness.id)
-  remove_rows(edit db, id, witness)
+  take_off(edit db, id, edit changed, witness)
   hearings.save(edit db, tx, secretary, changed, description)
 }
 
 // Only a side may change its estimates, so those stay in its row, and no longer count.
-fn remove_rows(edit db: State, hearing_id: Str, witness: Witness) {
+fn take_off(edit db: State, hearing_id: Str, edit changed: Hearing, witness: Witness) {
+  changed.witnesses.retain(other => other.id != witness.id)
   db.stays.remove(state.witness_key(hearing_id, witness))
   db.contacts.remove(state.witness_key(hearing_id, witness))
 }

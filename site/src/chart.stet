@@ -37,7 +37,9 @@ pub view Chart(plan: Plan, appearances: List<Appearance>) {
     }
     <figcaption class="key">
       for side in Side.all if appearances.any(it => it.witness.side == side) {
-        <span class="{side.name}"><i class="called"></i>"{side.label}'s witness could be called"</span>
+        <span class="{side.name}">
+          <i class="called"></i>"{side.label}'s witness could be called"
+        </span>
         <span class="{side.name}"><i class="questioned"></i>"Could still be giving evidence"</span>
       }
       <span><i class="absent"></i>"Not available"</span>
