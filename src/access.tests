@@ -148,6 +148,8 @@ fn try_hearing_writes(outsider: TestClient, case: Cast, id: Str) {
   _ = outsider.post_call(
     Server.witnesses.set_profile(id, cho.id, none, Edit.of(cho.profile, cho.profile))
   )
+  replaced = Edit.of(cho.profile, Profile { name: "Dev", description: "" })
+  _ = outsider.post_call(Server.witnesses.set_profile(id, cho.id, :substitute, replaced))
   _ = outsider.post_call(
     Server.estimates.set_allowances(id, Edit.of(allowances(0, 0), allowances(0, 0)))
   )

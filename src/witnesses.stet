@@ -56,13 +56,12 @@ export mutation set_profile(
   // A substitute has the first witness's place and side, under an id that nobody on the list had.
   claim if succeeds and renaming == :substitute {
     is_listed = state.witnesses_in(db.hearings.row(id))
-    is_listed.all(it => it.id != witness_id)
-      and any place in 0..was_listed.size {
-        was_listed[place].id == witness_id
-          and is_listed.get(place) is some(second)
-          and (second.side, second.profile) == (was_listed[place].side, result)
-          and was_listed.all(it => it.id != second.id)
-      }
+    is_listed.all(it => it.id != witness_id) and any place in 0..was_listed.size {
+      was_listed[place].id == witness_id
+        and is_listed.get(place) is some(second)
+        and (second.side, second.profile) == (was_listed[place].side, result)
+        and was_listed.all(it => it.id != second.id)
+    }
   }
 
   secretary = access.secretary(db, user, id)

@@ -1,5 +1,5 @@
 // Fills a hearing with 100 days of 8 sessions and 100 witnesses, and checks the last one's window.
-// It then goes on saving until the day's limit is reached.
+// It puts in a substitute for that one, and then goes on saving until the day's limit is reached.
 import assert from "node:assert/strict";
 import { spawn } from "node:child_process";
 import { once } from "node:events";
@@ -89,20 +89,36 @@ async function run() {
   const [notice] = (await clara("contacts/my_notices", { page: 1 })).items;
   assert.deepEqual(notice.earliest, { date: days[0], minute: 12 * 60 + 9 });
   assert.deepEqual(notice.latest, { date: days[99], minute: 10 * 60 });
+  assert.equal(notice.sender, address);
 
   console.time("the whole timetable");
-  assert.equal((await mei("hearings/mine", { page: 1 })).items[0].flagged, 50);
+  const [listing] = (await mei("hearings/mine", { page: 1 })).items;
   console.timeEnd("the whole timetable");
+  assert.deepEqual([listing.flagged, listing.opener], [50, "mei@example.com"]);
+
+  const profile = (name) => ({ name, description: "" });
+  const change = { was: profile("Witness 100"), now: profile("Dev") };
+  console.time("a substitute");
+  await mei("witnesses/set_profile", { id, witness_id, renaming: "substitute", change });
+  console.timeEnd("a substitute");
+  assert.deepEqual((await clara("contacts/my_notices", { page: 1 })).items, []);
+  const before = await clara("estimates/my_sheet", { id });
+  assert.deepEqual([before.length, before.filter((line) => line.longest).length], [100, 99]);
 
   // After all that, a team can change every estimate hundreds of times in a day, but not for ever.
-  let [sheet, saves] = [filled, 0];
+  let [sheet, saves] = [before, 0];
   await assert.rejects(async () => {
     for (; saves < 2_000; saves++) {
-      const change = { was: sheet, now: sheet.map((line) => ({ ...line, shortest: saves % 2 })) };
-      sheet = await clara("estimates/save", { id, side: "claimant", change });
+      const now = sheet.map((line) => ({ ...line, shortest: saves % 2, longest: 360 }));
+      sheet = await clara("estimates/save", { id, side: "claimant", change: { was: sheet, now } });
     }
   }, /too many changes/);
   assert.ok(saves >= 500, `only ${saves} saves were allowed`);
+
+  console.time("a page of the record");
+  const { lines } = await mei("record/newest", { id });
+  console.timeEnd("a page of the record");
+  assert.deepEqual(lines.map((line) => line.address), Array(50).fill(address));
 }
 
 const stopped = once(server, "exit");
