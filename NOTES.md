@@ -27,6 +27,7 @@ Each address has at most one of the first three roles in a hearing, and may have
 11. Every change to a hearing is recorded with its true author and time, and nobody can alter that record. It goes only when the whole hearing is deleted, as do the estimates.
 12. A substitute never gets the estimates, days, note or address of the witness whom they replace, even from a screen that was opened earlier.
 13. An address that's shown as a window's sender, a hearing's opener or an entry's author is the one that this person was signed in with. Nobody can choose it.
+14. The only address that a witness is sent is that of their own window's sender.
 
 ## Other rules that a user would notice
 - All dates and times are Singapore's, wherever the reader is.

@@ -2,10 +2,10 @@
 
 A hearing timetable for a Singapore arbitration, built from both sides' estimates. It gives each witness the earliest and latest time they could be called, and flags anyone who might be called after flying home.
 
-- **The secretary** sets the sitting hours, the witness order and each side's allowance, and can lift a flag with a suggested move.
+- **The secretary** sets the sitting hours, the witness order and each side's allowance, and can put in a substitute or lift a flag with a suggested move.
 - **Each team** enters its estimates, previewing the windows as it types, and gives its own witnesses' days.
 - **Arbitrators,** like everyone above, follow the timetable as it changes, print or download it, and read the record of who changed what.
-- **A witness** can sign in to see their own window.
+- **A witness** can sign in to see their own window, and who sent it.
 
 NOTES.md has the rules.
 
@@ -26,12 +26,17 @@ share/ works out the timetable, for both the page and the server. Start reading 
 A proof says nothing of a call that panics. Stet's store and its sign-in are taken on trust.
 
 **Of every mutation** (src/state.stet). These are also checked at each save.
-- Only a side's own team changes its estimates, or its witnesses' days and email addresses. The secretary can only take a witness off the list, which removes their days and address, or delete the whole hearing, which leaves none of its rows in the app's tables. A team is whichever addresses the secretary has seated on it, so this doesn't stop a dishonest secretary.
+- Only a side's own team changes its estimates, or its witnesses' days and email addresses. The secretary can only take a witness off the list, with or without a substitute, which removes their days and address, or delete the whole hearing, which leaves none of its rows in the app's tables. A team is whichever addresses the secretary has seated on it, so this doesn't stop a dishonest secretary.
 - A listed witness keeps their side, no two have the same id, and days and addresses are only saved under the witness's own side.
+- A witness's email address is always saved with the account that set it.
 - A side's longest estimates for the listed witnesses never add up to more than its allowance.
 - Only the secretary changes the sitting hours, the witness list and order, the allowances or who takes part, except that a person may leave.
 - A hearing always has a secretary's seat. That doesn't show that its holder can still sign in.
 - Each change to a hearing adds to its record. A new entry takes the next number, with its author's account, name and role and the time of the change, and no entry is altered while the hearing exists. What an entry says is only tested.
+
+**Of editing a witness** (src/witnesses.stet). Estimates, days and addresses are saved under a witness's id.
+- An edit only gives an id a new name if the secretary said that it's the same person.
+- A substitute is listed in the first witness's place and for their side, under an id that nobody on the list had, and the first is no longer listed. That the others stay as they were is only tested.
 
 **Of every timetable** (share/promises.stet, and the claims beside the code). These stop at the values that the page is given to draw.
 - A witness's earliest and latest times fall in a session, after exactly as much sitting time as both sides' earlier shortest and longest estimates add up to. There's no time only if the sittings run out first. No sitting minute is skipped or counted twice.
@@ -41,9 +46,10 @@ A proof says nothing of a call that panics. Stet's store and its sign-in are tak
 - Nobody is flagged unless they'd miss such a minute, or the sittings could end first.
 - Working out a witness's flags takes at most 50 steps for each session, plus a cost that depends only on how many days they've given. The time for a whole timetable and its suggestions isn't proved.
 
-**Of what's sent** (src/rows.stet, access.stet, contacts.stet, hearings.stet and privacy.stet). These stop at what a query returns, before it's turned into JSON.
+**Of what's sent** (src/rows.stet, access.stet, contacts.stet, hearings.stet, record.stet and privacy.stet). These stop at what a query returns, before it's turned into JSON.
 - Everyone with a seat gets the hearing's plan, with each side's own estimates and each witness's own days.
 - A notice only goes to the address that's saved for that witness, and has the times, days and status that the saved plan gives for them.
+- A window's sender and an entry's author are the address of the account that was saved with it, and a hearing's opener is the author of its first entry. Where no account was saved, no address is sent.
 - The first screen is sent at most a page of hearings and a page of notices. That the pages leave none out is only tested.
 - Each query that takes a hearing's id gives anyone without a seat the same refusal, whether or not the hearing exists.
 - None of those queries tells anyone outside a witness's side their email address. privacy.stet lists the queries by hand, so until a new one is added there, it's only tested, by src/access.tests.
@@ -51,7 +57,8 @@ A proof says nothing of a call that panics. Stet's store and its sign-in are tak
 
 ## What's checked as it runs
 - Types refuse a shortest estimate that's over its longest, a date that's listed twice, and sessions that overlap.
-- The store refuses to save an address for a person unless it's the one that they sign in with, and lets only staff set someone else's name.
+- The store refuses to save an address for a person unless it's the one that they sign in with, or to change it afterward, and lets only staff set someone else's name.
+- The store refuses to add a witness to the list if their id already has estimates, days or an address. That's how a substitute is known to start with none.
 - The store refuses a change that would take its author over the day's limit on the record.
 - A new release doesn't start on saved rows that are over an allowance, lack a secretary, list an id twice, or have days or an address under the wrong side.
 
@@ -59,6 +66,8 @@ A proof says nothing of a call that panics. Stet's store and its sign-in are tak
 - That the list of someone's hearings, and the mutations' replies and refusals, give nothing away, and that saving a witness's address doesn't copy it to where others can read it. src/access.tests plays a scene with and without each secret, and compares all that an outsider is sent. Nothing checks how long a reply takes.
 - That a witness is sent only what NOTES.md lists, and every notice that's been shared with them.
 - That a mutation accepts and saves what it should, and what its entry in the record says. src/model.tests compares the server with a plain model, and scenes cover stale screens, races, lost replies and crashes.
+- That a window's sender only changes when its address does.
+- That data from earlier releases opens, and shows "not recorded" where it should. src/upgrade.tests starts on files that two of them saved.
 - Which flag a witness gets, if they can't be called after flying home.
 - The suggested moves, which are compared with trying every place.
 - Everything on the page, including the chart and the preview of a change, and the spreadsheet.
@@ -74,6 +83,8 @@ The page uses the starter's look, data_table, sortable, dialog, menus, tabs, toa
 Stet's pages are experimental. Whoever can read the server's data folder can read every hearing.
 
 Each account has a daily limit on what it saves, but anyone can make more accounts, and nothing limits how often they read. If that's abused, set `anyone_may_join` to false in share/joining.stet.
+
+Take a backup before upgrading from a release that showed no senders, since going back to it takes one. Windows that it shared say "not recorded" until their team clears the address and shares them again.
 
 For a hosting service, run `stet release --verify --target x86_64-linux-gnu` and then `stet deploy docker`, which adds a Dockerfile and out/backup. Ship everything in out/, and give it these settings. `stet doc DEPLOY BACKUPS` has the rest.
 - HOST=0.0.0.0 serves other machines, and PORT is 8080 by default. HOSTS lists the names that people call it by, separated by commas, such as notes.example.com or a router's nas.lan or nas.fritz.box. The server refuses any other, apart from an address or a local name such as localhost.
