@@ -148,8 +148,12 @@ fn try_hearing_writes(outsider: TestClient, case: Cast, id: Str) {
   _ = outsider.post_call(
     Server.witnesses.set_profile(id, cho.id, none, Edit.of(cho.profile, cho.profile))
   )
-  replaced = Edit.of(cho.profile, Profile { name: "Dev", description: "" })
-  _ = outsider.post_call(Server.witnesses.set_profile(id, cho.id, :substitute, replaced))
+
+  // This works for the secretary, so it keeps the name, and leaves Cho's secret address in place.
+  ana = case.witness("Ana")
+  _ = outsider.post_call(
+    Server.witnesses.set_profile(id, ana.id, :substitute, Edit.of(ana.profile, ana.profile))
+  )
   _ = outsider.post_call(
     Server.estimates.set_allowances(id, Edit.of(allowances(0, 0), allowances(0, 0)))
   )
