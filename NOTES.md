@@ -8,26 +8,30 @@ Each address has at most one of the first three roles in a hearing, and may have
 
 | Who | Sees | May change |
 |-|-|-|
-| The secretary | The whole hearing | Its details, sitting hours, witness list and order, allowances, and who takes part. They may also delete it |
+| The secretary | The whole hearing | Its details, sitting hours, witness list and order, allowances, recorded times, and who takes part. They may also delete it |
 | A side's team | The whole hearing, including the other side's estimates | Its own estimates, and its own witnesses' available days and email addresses |
 | A member of the tribunal | The whole hearing | Nothing |
-| A witness | Their own window and days, its sender's address, and the hearing's name, venue and sitting dates | Nothing |
+| A witness | Their own window and days, whether they're released or part-heard, the window's sender's address, and the hearing's name, venue and sitting dates | Nothing |
 | Anyone else, even the site's admin | Nothing, not even that the hearing exists | Nothing |
 
 1. Nobody but a side's own team can change its estimates: not the other side, and not the secretary.
-2. A side's longest estimates never add up to more than its allowance. So the secretary can't cut one below what its side has estimated, until the side shortens those.
+2. A side's longest estimates for the witnesses who aren't released never add up to more than its allowance. So the secretary can't cut one below those, or undo a release that would bring them over it, until the side shortens them.
 3. A shortest estimate is never more than its longest.
-4. Only the secretary sets the sitting hours, the witness order and the allowances.
+4. Only the secretary sets the sitting hours, the witness order and the allowances, and records time. Recording never changes an estimate or an allowance.
 5. Only a witness's own side can say which days they're available, or let them sign in to see their window. A listed witness keeps their side, and no two share an id.
 6. Only the secretary can let someone into a hearing, or put someone else out of it. They alone decide who joins a team. A hearing always has a secretary.
-7. A witness's earliest time comes from both sides' shortest estimates for all the earlier witnesses, and their latest from the longest. Only sitting hours count.
-8. Anyone who might be called after flying home is flagged. Nobody is shown as clear who could be needed when they aren't there.
-9. No minute is counted twice: a date is listed once, and its sessions don't overlap.
+7. Windows count on from the last recorded time, or else from the first sitting, and nobody is called or resumes before it. A witness's earliest time comes from the shortest that's still to come from both sides for all the earlier witnesses, and their latest from the longest. Only sitting hours count.
+8. Anyone who might be called after flying home is flagged. Nobody is shown as clear who could still be needed when they aren't there.
+9. No minute is counted twice: a date is listed once, and its sessions don't overlap. Up to the last recorded time, every sitting minute counts exactly once, for the claimant, the respondent or the tribunal.
 10. A witness's email address is seen only by their own side.
 11. Every change to a hearing is recorded with its true author and time, and nobody can alter that record. It goes only when the whole hearing is deleted, as do the estimates.
 12. A substitute never gets the estimates, days, note or address of the witness whom they replace, even from a screen that was opened earlier.
 13. An address that's shown as a window's sender, a hearing's opener or an entry's author is the one that this person was signed in with. Nobody can choose it.
-14. The only address that a witness is sent is that of their own window's sender.
+14. The only address that a witness is sent is that of their own window's sender. They're sent nobody's minutes.
+15. A witness only has recorded time if everyone before them is released. That time is in a session or at either end of one, and isn't before the previous release. The two sides' minutes fit in the sitting time since then, or since the first sitting began. Any change that would break this is refused, and says whose figures it would break.
+16. Nobody with recorded time is moved, removed or replaced by a substitute, and nobody is moved ahead of them.
+17. A released witness's estimates don't change.
+18. No save of estimates or allowances puts a side over, or further over. A side is over by however much its used and planned time exceed its allowance, where its planned time is the longest that's still to come from it. An overrun is always recorded.
 
 ## Other rules that a user would notice
 - All dates and times are Singapore's, wherever the reader is.
@@ -37,21 +41,24 @@ Each address has at most one of the first three roles in a hearing, and may have
 - Anyone but a secretary can leave a hearing. A secretary hands over by adding another, who removes them.
 - Nobody takes over from a secretary whose account is lost or disabled, and staff stay out of hearings. So while a hearing has just one secretary, Participants tells them to add a second, and why. A seat counts whether or not its holder has an account yet.
 - Removing someone doesn't end a witness's window that's shared with them, even one that they shared themselves. Only the team can clear that.
-- Sitting hours all count as time for the two sides to question witnesses, so the secretary leaves openings and the tribunal's own questions out of them.
+- Sitting hours that are still to come all count as time for the two sides to question witnesses. Of those up to the last recorded time, whatever neither side used is the tribunal's.
 - A day that has passed in Singapore can't be added as a sitting day. One that's already listed can still have its hours corrected, or be removed.
 - A hearing has up to 100 sitting days, each with up to 8 sessions.
 - The secretary lists the witnesses, up to 100. Someone who appears twice is listed twice, and the record tells the two apart by their numbers.
 - Estimates are whole minutes, and may be 0 for a witness whom a side won't question. An allowance is 0 until the secretary sets it.
 - An estimate that hasn't been entered counts for nothing. The timetable says whose are missing, and neither that witness nor any later one is shown as clear.
-- Windows come from estimates alone, and not from the time that a witness really took. During a hearing, the teams narrow the later windows by setting their estimates to the time that they used.
+- For the first witness who isn't released, the secretary records a date and time, each side's whole minutes on them in all, and whether they're released or part-heard. They can correct anyone's figures, and take back the last witness's, which clears them even if that witness was part-heard before.
+- A released witness has no window or flags, and nothing is awaited for them. Their estimates count for nothing, even if missing. One that a team was still typing for them is dropped when it saves the rest.
+- A part-heard witness resumes at the first sitting minute from their recorded time, and is flagged as if called then. They're never shown as clear: "Part-heard" stands alone if nothing is flagged or awaited. What's still to come from a side is each of its estimates less its minutes used, and never below 0, so a team that needs longer raises its estimate for the whole appearance.
+- Once time is recorded, a side's time left is its allowance less its time used, and never below 0. The totals at the shortest and longest estimates include the time already sat, and the spreadsheet gains columns for what's recorded.
 - Taking a witness off the list frees the time that both sides had estimated for them, and removes their days and email address. An estimate that a team was still typing for them is dropped when it saves the rest.
-- To change a witness's name at all, the secretary has to say whether it's the same person, who keeps everything, or a substitute. A substitute takes the first witness's place and side, with the description that's in the form, and the first is taken off the list. That's one entry in the record, and works on a full list.
+- To change a witness's name at all, the secretary has to say whether it's the same person, who keeps everything, or a substitute. A substitute takes the first witness's place and side, with the description that's in the form, and the first is taken off the list. That's one entry in the record, and works on a full list. For someone with recorded time, the only answer is the same person. To recall them, the secretary lists them again.
 - A witness is called as soon as the last has finished, however little of the session is left. If none is left, they're called at the start of the next.
 - A witness flies home after their last available day, or at a time on that day if their side gives one. With no days given, they're shown as awaiting them, so a side uses the note to say that a witness can't come at all.
 - A witness's window comes with their name and side, their time of release, their worst flag, the days on which they could be needed, and their side's note on their days. They aren't sent the case's number, their place in the order or the estimates, though one who knows the sitting hours can work out the totals.
 - A witness is also flagged if they could have to leave part-heard, could be needed on an earlier day when they're away, or might not be reached or finish before the last sitting ends.
 - A sitting day that's added later counts as unavailable for every witness, until their side ticks it.
-- For a flagged witness, the app suggests the nearest place in the order that lifts their flags and gives nobody a new one. It only tries moving that one witness, and ignores which side calls whom.
+- For a flagged witness, the app suggests the nearest place in the order that lifts their flags and gives nobody a new one. It only tries moving that one witness, suggests no move that rule 16 forbids, and ignores which side calls whom.
 - Each entry shows its author's sign-in address beside their name, even after they've been removed. It says "not recorded" for an entry that was saved without its author's account.
 - The record gives each new value, including a side's note on a witness, but never a witness's email address. A note stays there after it's cleared.
 - Nobody has to accept a hearing or a window. Each hearing on the first screen shows the sign-in address of whoever opened it, and each window that of the team member who last set the address that it's shared with, even after they've left. Either says "not recorded" if it was saved without that. Saving the same address again changes nothing, so to put their own name to a window, a lawyer clears the address and shares it again.
