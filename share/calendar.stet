@@ -7,7 +7,7 @@ import ./sitting_days { Session, SittingDays, minute_of_day }
 // A time in Singapore. `minute` counts from midnight.
 pub data LocalTime { date: time.Date, minute: Int }
 
-pub spec fn LocalTime.is_before(self, other: LocalTime) -> Bool {
+pub fn LocalTime.is_before(self, other: LocalTime) -> Bool {
   @date < other.date or (@date == other.date and @minute < other.minute)
 }
 
@@ -16,6 +16,14 @@ pub data Sitting { date: time.Date, session: Session, earlier: Int }
 
 fn Sitting.time_after(self, elapsed: Int) -> LocalTime {
   LocalTime { date: @date, minute: minute_of_day(@session.starts) + elapsed - @earlier }
+}
+
+fn Sitting.start(self) -> LocalTime {
+  LocalTime { date: @date, minute: minute_of_day(@session.starts) }
+}
+
+fn Sitting.end(self) -> LocalTime {
+  LocalTime { date: @date, minute: minute_of_day(@session.ends) }
 }
 
 fn Sitting.last_minute(self) -> Int { @earlier + @session.minutes() - 1 }
@@ -112,6 +120,31 @@ pub fn Calendar.time_after(self, elapsed: Int) -> LocalTime? {
   }
 
   none
+}
+
+// How many minutes the tribunal has sat by that time.
+pub fn Calendar.elapsed_by(self, at: LocalTime) -> Int {
+  claim 0 <= result <= @minutes
+  claim every elapsed: Int {
+    if @time_after(elapsed) is some(sat) { sat.is_before(at) == (elapsed < result) }
+  }
+
+  next = @sittings.first_where(it => not it.end().is_before(at)) else return @minutes
+  if at.is_before(next.start()) {
+    next.earlier
+  } else {
+    next.earlier + at.minute - next.start().minute
+  }
+}
+
+// Whether that's in a session, or at either end of one.
+pub fn Calendar.is_in_session(self, at: LocalTime) -> Bool {
+  claim result == any it in @sittings {
+    it.date == at.date
+      and minute_of_day(it.session.starts) <= at.minute <= minute_of_day(it.session.ends)
+  }
+
+  @sittings.any(it => not at.is_before(it.start()) and not it.end().is_before(at))
 }
 
 // Each minute on the hearing's clock is later in Singapore than the last, so none is counted twice.
