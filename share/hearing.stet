@@ -4,6 +4,7 @@ import time
 import ./estimate { Estimates }
 import ./parties { BySide, Side }
 import ./sitting_days { SittingDays }
+import ./timing { Timing }
 
 pub const max_witnesses = 100
 
@@ -29,7 +30,16 @@ pub fn Profile.in_full(self) -> Text {
 }
 
 // One appearance. Someone who gives evidence twice is listed twice.
-pub data Witness { key id: Text, side: Side, profile: Profile }
+pub data Witness { key id: Text, side: Side, profile: Profile, timing: Timing? = none }
+
+pub fn Witness.is_released(self) -> Bool { @timing?.outcome == :released }
+
+// The minutes that a side has used on them.
+pub fn Witness.used(self, side: Side) -> Int { (@timing else return 0).used.get(side) }
+
+pub fn last_timing(order: [Witness]) -> Timing? {
+  order.last_where(witness => witness.timing is not none)?.timing
+}
 
 pub type Hours = Int where 0 <= it <= 2_400, "Enter from 0 to 2,400 hours."
 pub type MinutesPast = Int where 0 <= it <= 59, "Enter from 0 to 59 minutes."

@@ -1,10 +1,11 @@
 // Short ways to write the values that tests need.
 import time
-import ./estimate { Estimate, Estimates }
+import ./estimate { Estimate, Estimates, Minutes }
 import ./hearing { Details, Hearing, Profile, Witness }
 import ./parties { BySide }
 import ./plan { Plan }
 import ./sitting_days { ClockTime, Session, SessionTimes, Sessions, SittingDay }
+import ./timing { Timing }
 
 // Scenes start on Monday 1 March 2027, so the 8th is the next Monday.
 pub fn march(day: Int) -> time.Date { time.Date.of(2027, 3, day) else panic("not in March") }
@@ -17,6 +18,20 @@ pub fn session(starts: Str, ends: Str) -> Session {
 
 // Three hours before lunch, and two after it.
 pub fn five_hours() -> Sessions { [session("10:00", "13:00"), session("14:00", "16:00")] }
+
+// At that time on a day of March, with each side's minutes.
+pub fn released(day: Int, at: Str, claimant: Minutes, respondent: Minutes) -> Timing {
+  Timing {
+    date: march(day),
+    clock: clock_time(at),
+    used: BySide { claimant, respondent },
+    outcome: :released,
+  }
+}
+
+pub fn part_heard(day: Int, at: Str, claimant: Minutes, respondent: Minutes) -> Timing {
+  Timing { ..released(day, at, claimant, respondent), outcome: :part_heard }
+}
 
 // Their name is also their id.
 pub fn witness(name: Str) -> Witness {

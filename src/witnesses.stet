@@ -78,7 +78,7 @@ export mutation set_profile(
   var description: Text = "Changed number {at + 1} from “{was}” to “{now}”."
   if renaming == :substitute {
     // With an id of their own, they get nothing that was entered for the first, even if it's late.
-    added = Witness { id: tx.new_id(), side: former.side, profile }
+    added = Witness { id: tx.new_id(), side: former.side, profile, timing: none }
     if changed.witnesses.any(it => it.id == added.id) { panic("a new id is never in use") }
     take_off(edit db, id, edit changed, former)
     changed.witnesses.insert(at, added)
