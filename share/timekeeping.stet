@@ -25,6 +25,19 @@ pub fn tribunal_total(calendar: Calendar, order: [Witness]) -> Int {
   elapsed(calendar, order) - order.sum(it => it.used(:claimant) + it.used(:respondent))
 }
 
+// The first witness with recorded time who wouldn't be in the same place in a changed list.
+pub fn displaced(former: [Witness], listed: [Witness]) -> Witness? {
+  claim (result is none) == every i in 0..former.size {
+    if former[i].timing is not none { i < listed.size and listed[i].id == former[i].id }
+  }
+
+  for position, witness in former {
+    if witness.timing is not none and listed.get(position)?.id != witness.id { return witness }
+  }
+
+  none
+}
+
 // Says whose figures can't stand, and why. It's none if they all can.
 pub fn objection(listed: Hearing) -> Text? {
   calendar = Calendar(listed.days)

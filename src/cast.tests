@@ -1,13 +1,15 @@
 // The people and the hearing that most scenes start from.
-import calls { Edit, ExportCall }
+import calls { Edit, ExportCall, Seen }
 import email { Email }
 import test_tabs { BrowserTab }
 import server/scenarios { TestClient }
 import ../share/estimate { Minutes }
 import ../share/hearing { Allowance, Details, Profile, Witness }
 import ../share/parties { BySide, Capacity, Side }
-import ../share/samples { march }
+import ../share/plan { Plan }
+import ../share/samples { march, part_heard, released }
 import ../share/stay { Stay }
+import ../share/timing { Timing }
 import ./account { joined }
 import ./contacts { Contact }
 import ./days { weekdays }
@@ -15,7 +17,9 @@ import ./estimates { SheetLine }
 import ./hearings
 import ./participants { Participant }
 import ./plans
+import ./record
 import ./stays
+import ./timings
 import ./witnesses { Renaming }
 
 pub const details = Details { claimant: "Meridian", respondent: "Halden", reference: "", venue: "" }
@@ -61,6 +65,37 @@ pub fn clear_hearing() -> Cast {
   for name in ["Ana", "Ben", "Cho"] { case.make_available(name, [8, 9]) }
   _ = case.clara.send(case.sharing("Ben", "ben"))
   case
+}
+
+// Ben is only available on Monday, and everyone is clear. Clara has shared Ana's window with her.
+pub fn running_hearing() -> Cast {
+  case = estimated_hearing()
+  for name in ["Ana", "Cho"] { case.make_available(name, [8, 9]) }
+  case.make_available("Ben", [8])
+  _ = case.clara.send(case.sharing("Ana", "ana"))
+  case
+}
+
+pub fn ana_released() -> Cast {
+  case = running_hearing()
+  case.record("Ana", released(8, "11:45", 15, 70))
+  case
+}
+
+// Ana and Ben are released, and Dev has been listed last, with nothing entered.
+pub fn cho_part_heard() -> Cast {
+  case = ana_released()
+  case.list("Dev", :claimant)
+  case.record("Ben", released(8, "14:10", 50, 30))
+  case.record("Cho", part_heard(8, "16:00", 60, 25))
+  case
+}
+
+pub fn Cast.plan(self) -> Plan { @mei.send(Server.plans.get(@id)) }
+
+// The newest comes first.
+pub fn Cast.entries(self) -> List<Text> {
+  @ravi.send(Server.record.newest(@id, none)).lines.map(line => line.text)
 }
 
 pub fn email_of(name: Str) -> Email { Email.read("{name}@example.com") else panic("not a name") }
@@ -140,4 +175,16 @@ pub fn Cast.make_available(self, name: Str, days_of_march: [Int]) {
 pub fn Cast.sharing(self, name: Str, account: Str) -> ExportCall<Contact> {
   change = Edit.of(Contact { address: none }, Contact { address: email_of(account) })
   Server.contacts.save(@id, @witness(name).id, change)
+}
+
+// The call that would record or correct a witness's time, as that is now.
+pub fn Cast.recording(self, name: Str, given: Timing) -> ExportCall<Timing?> {
+  witness = @witness(name)
+  Server.timings.save(@id, witness.id, Edit.of(witness.timing, some(given)))
+}
+
+pub fn Cast.record(self, name: Str, given: Timing) { _ = @mei.send(@recording(name, given)) }
+
+pub fn Cast.take_back(self, name: Str) {
+  @mei.send(Server.timings.take_back(@id, Seen.of(@witness(name))))
 }

@@ -7,6 +7,7 @@ import ../share/estimate { Estimates }
 import ../share/hearing { Details, Hearing }
 import ../share/paging { PageNumber, Paged }
 import ../share/parties { Capacity, Side }
+import ../share/timekeeping
 import ../share/timetable
 import ../share/wording
 import ./access { Viewer }
@@ -110,7 +111,14 @@ pub fn save(edit db: State, tx: Tx, secretary: Viewer, changed: Hearing, descrip
     changed.witnesses,
   )
 
-  if changed != secretary.hearing(db) { put(edit db, tx, secretary, changed, description) }
+  saved = secretary.hearing(db)
+  if timekeeping.displaced(saved.witnesses, changed.witnesses) is some(heard) {
+    fail calls.invalid(
+      "{saved.name_of(heard)} has recorded time, so can't be moved, removed or replaced, and nobody can be moved ahead of them."
+    )
+  }
+
+  if changed != saved { put(edit db, tx, secretary, changed, description) }
 }
 
 fn put(edit db: State, tx: Tx, secretary: Viewer, changed: Hearing, description: Str) {
@@ -122,6 +130,7 @@ fn put(edit db: State, tx: Tx, secretary: Viewer, changed: Hearing, description:
 
   claim db.hearings.differs_only_at(old db.hearings, secretary.hearing_id())
 
+  if timekeeping.objection(changed) is some(reason) { fail calls.invalid(reason) }
   check_allowance(changed, :claimant, secretary.estimates(db, :claimant))
   check_allowance(changed, :respondent, secretary.estimates(db, :respondent))
   id = secretary.hearing_id()

@@ -14,6 +14,7 @@ import ./record
 import ./reset
 import ./state { database }
 import ./stays
+import ./timings
 import ./witnesses
 
 // To keep one user from filling the server, add `calls_per_tenant` (`stet doc OVERLOAD`).
@@ -36,6 +37,7 @@ pub fn add(edit router: backend.Router) {
   record.add_routes(edit router)
   reset.add_routes(edit router)
   stays.add_routes(edit router)
+  timings.add_routes(edit router)
   witnesses.add_routes(edit router)
   backend.add_sign_out(edit router, database)
   router.background(() => account_mail.send_codes(database))

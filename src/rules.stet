@@ -133,6 +133,19 @@ fn witnesses_keep_sides(before: State, after: State) -> Bool {
   })
 }
 
+fn heard_keep_places(before: State, after: State) -> Bool {
+  after.hearings.all_changes(before.hearings, (_, old_row, row) => {
+    row is none or timekeeping.displaced(witnesses_in(old_row), witnesses_in(row)) is none
+  })
+}
+
+fn timings_fit(before: State, after: State) -> Bool {
+  after.hearings.all_changes(before.hearings, (id, _, row) => {
+    stored = row else return true
+    stored.read(private_rows.read_as(id)) is some(listed) and timekeeping.objection(listed) is none
+  })
+}
+
 // A release starts with no old rows, so it refuses any hearing that already lists an id twice.
 fn ids_are_unique(before: State, after: State) -> Bool {
   after.hearings.all_changes(before.hearings, (_, old_row, row) => {

@@ -13,6 +13,7 @@ import ../share/hearing { Hearing, Name, Witness }
 import ../share/parties { Capacity, Side }
 import ../share/singapore
 import ../share/stay { Stay }
+import ../share/timekeeping
 import ./roles { Role }
 import ./witness_lists { have_own_ids, keep_sides }
 
@@ -199,6 +200,12 @@ pub State is saved_state.Stored {
       tx.keeps_rule("a listed witness keeps their side", witnesses_keep_sides(before, after))
     proved require kept_sides
 
+    kept_places = tx.keeps_rule(
+      "a witness with recorded time keeps their place",
+      heard_keep_places(before, after),
+    )
+    proved require kept_places
+
     kept_cleared = tx.keeps_rule(
       "a witness who is taken off the list leaves no days or address",
       witnesses_take_their_rows(before, after),
@@ -243,6 +250,9 @@ pub State is saved_state.Stored {
       estimates_fit(before, after),
     )
     proved require kept_within
+
+    kept_times = checks.keeps_rule("recorded times fit the sittings", timings_fit(before, after))
+    proved require kept_times
 
     kept_secretary =
       checks.keeps_rule("a hearing always has a secretary", keeps_a_secretary(before, after))

@@ -2,7 +2,8 @@
 // one were weakened or removed.
 import ../share/estimate { Estimate }
 import ../share/hearing { Details }
-import ../share/samples { witness }
+import ../share/samples { five_hours, march, released, witness }
+import ../share/sitting_days { SittingDay }
 import ./cast { allowances, details, email_of }
 
 fn allowing(hours: Int) -> Hearing {
@@ -276,4 +277,48 @@ test "a witness joins the list with no estimates, days or address" (side: Side) 
   saved_state.run_rules(before, after, edit tx)
   expect tx.broken_rule.map(rule => "{rule.text()}")
     == "a witness joins the list with no estimates, days or address"
+}
+
+// ## Recorded time
+
+// Ana is released, and each side has used 30 minutes on her.
+fn under_way(hours: Int) -> Hearing {
+  var listed = Hearing {
+    ..allowing(hours),
+    days: [SittingDay { date: march(8), sessions: five_hours() }],
+  }
+
+  listed.witnesses[0].timing = released(8, "11:00", 30, 30)
+  listed
+}
+
+// Returns the rule that's broken if someone makes and records this edit of a hearing that's under
+// way.
+fn broken_under_way(capacity: Capacity, make_edit: fn(edit State)) -> Text? {
+  var before = sample_state(), tx = saved_state.fake_tx(capacity.name, Moment.epoch(), 0)
+  before.hearings.put("1", Private("1", under_way(2)))
+  var after = copy before
+  make_edit(edit after)
+  after.record.insert(("1", 2), entry("Did something.", capacity))
+  saved_state.run_rules(before, after, edit tx)
+  tx.broken_rule.map(rule => "{rule.text()}")
+}
+
+fn broken_by_saving(changed: Hearing) -> Text? {
+  broken_under_way(:secretary, db => db.hearings.put("1", Private("1", changed)))
+}
+
+test "only its secretary records a hearing's time" {
+  expect who_may(db => db.hearings.put("1", Private("1", under_way(2)))) == ["secretary"]
+}
+
+test "recorded times fit the sittings" {
+  expect broken_by_saving(Hearing { ..under_way(2), days: [] }) == "recorded times fit the sittings"
+}
+
+test "a witness with recorded time keeps their place" {
+  (ana, ben) = (witness("ana"), witness("ben"))
+  expect broken_by_saving(Hearing { ..under_way(2), witnesses: [ana, ben] }) is none
+  expect broken_by_saving(Hearing { ..under_way(2), witnesses: [ben, ana] })
+    == "a witness with recorded time keeps their place"
 }

@@ -161,7 +161,7 @@ pub fn find(saved: Hearing, witness_id: Str) -> Witness {
   saved.witnesses[position_of(saved, witness_id)]
 }
 
-fn position_of(saved: Hearing, witness_id: Str) -> Int {
+pub fn position_of(saved: Hearing, witness_id: Str) -> Int {
   saved.witnesses.find_where(witness => witness.id == witness_id)
     else fail calls.invalid("That witness has been taken off the list.")
 }

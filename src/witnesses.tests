@@ -125,21 +125,17 @@ fn windows(tab: BrowserTab) -> List<Text> {
   List.filled_by(names.size, at => Text("{names[at]}: {times[at]}, {statuses[at]}"))
 }
 
-fn entries(case: Cast) -> List<Text> {
-  case.ravi.send(Server.record.newest(case.id, none)).lines.map(line => line.text)
-}
-
 test "a new name isn't saved without an answer, and the same person keeps everything"
     with test_tabs {
   play(() => {
     case = clear_hearing()
-    (tab, before) = (case.open(case.mei, "witnesses"), entries(case))
+    (tab, before) = (case.open(case.mei, "witnesses"), case.entries())
     tab.click("Edit Ben")
     tab.type("Name", "Benn")
     expect not tab.is_checked("The same person") and not tab.is_checked("A substitute")
     tab.click("Save")
     expect tab.is_visible("Say whether this is the same person or a substitute.")
-    expect entries(case) == before
+    expect case.entries() == before
 
     tab.click("The same person")
     tab.click("Save")
@@ -164,7 +160,7 @@ test "changing only a description asks nothing, and an answer goes with the name
     tab.click("A substitute")
     tab.type("Name", "Ben")
     tab.click("Save")
-    expect entries(case)[0] == "Changed number 2 from “Ben” to “Ben, Master”."
+    expect case.entries()[0] == "Changed number 2 from “Ben” to “Ben, Master”."
     expect windows(tab)[1] == "Ben: Mon 8 Mar, 11:10 to 12:30, Clear"
 
     tab.click("Edit Ben")
@@ -176,7 +172,7 @@ test "changing only a description asks nothing, and an answer goes with the name
 test "a substitute takes a witness's place and side, and nothing else" with test_tabs {
   play(() => {
     case = clear_hearing()
-    (tab, before) = (case.open(case.mei, "witnesses"), entries(case))
+    (tab, before) = (case.open(case.mei, "witnesses"), case.entries())
     tab.click("Edit Ben")
     tab.type("Name", "Dev")
     expect tab.has_text(css("dialog"), "This takes Ben off the list, with both sides' estimates")
@@ -189,7 +185,7 @@ test "a substitute takes a witness's place and side, and nothing else" with test
       "Cho: Mon 8 Mar, 11:10 to 12:30, Provisional",
     ]
     expect tab.texts(css(".witness small")) == ["Claimant", "Claimant", "Respondent"]
-    expect entries(case) == ["Replaced number 2, “Ben”, with a substitute, “Dev”."] + before
+    expect case.entries() == ["Replaced number 2, “Ben”, with a substitute, “Dev”."] + before
     expect joined("ben").send(Server.contacts.my_notices(1)).items.is_empty()
 
     saved = case.mei.send(Server.plans.get(case.id))

@@ -1,0 +1,173 @@
+// These start from cast.tests's `running_hearing`. Minutes are the claimant's, then the
+// respondent's.
+import tasks
+import server/scenarios { kill, start }
+import ../share/calendar { Calendar }
+import ../share/plan { Plan }
+import ../share/samples { five_hours, march, part_heard, released, session }
+import ../share/sitting_days { Sessions, SittingDay }
+import ../share/timekeeping
+import ./account { joined }
+import ./cast { Cast, ana_released, cho_part_heard, running_hearing }
+import ./days
+import ./main { play }
+
+with scenarios
+
+fn tribunal_time(case: Cast) -> Int {
+  listed = case.plan().hearing
+  timekeeping.tribunal_total(Calendar(listed.days), listed.witnesses)
+}
+
+test "recording, correcting and taking back each go in the record, and change nothing else" {
+  play(() => {
+    case = running_hearing()
+    (before, earlier) = (case.plan(), case.entries())
+    case.record("Ana", part_heard(8, "11:00", 15, 30))
+    for _ in 0..2 { case.record("Ana", released(8, "11:45", 15, 70)) }
+    case.record("Ana", released(8, "11:50", 16, 70))
+    kill()
+    start([])
+
+    var expected = copy before
+    expected.hearing.witnesses[0].timing = released(8, "11:50", 16, 70)
+    expect case.plan() == expected
+    case.take_back("Ana")
+    expect case.plan() == before
+    expect case.entries()
+      == [
+        "Took back that Ana was released at Mon 8 Mar, 11:50, with 16 min for the claimant and 70 min for the respondent.",
+        "Corrected Ana to released at Mon 8 Mar, 11:50, with 16 min for the claimant and 70 min for the respondent.",
+        "Recorded Ana as released at Mon 8 Mar, 11:45, with 15 min for the claimant and 70 min for the respondent.",
+        "Recorded Ana as part-heard at Mon 8 Mar, 11:00, with 15 min for the claimant and 30 min for the respondent.",
+      ] + earlier
+  })
+}
+
+test "figures that don't fit are refused, and so is anyone but the secretary" {
+  play(() => {
+    case = running_hearing()
+    case.seat("judge", :arbitrator)
+    before = (case.plan(), case.entries())
+    for (name, given, reason) in [
+      (
+        "Ana",
+        released(8, "13:30", 15, 70),
+        "Ana's time, Mon 8 Mar, 13:30, wouldn't be in a session",
+      ),
+      ("Ana", released(8, "11:00", 30, 31), "Ana's 61 min wouldn't fit in the 60 min"),
+      ("Ben", released(8, "11:00", 0, 0), "Ben can't have recorded time unless Ana"),
+    ] {
+      expect case.record(name, given) fails e and e.message.starts_with(reason)
+    }
+
+    recording = case.recording("Ana", released(8, "13:00", 30, 150))
+    for other in [case.clara, case.ravi, joined("judge")] {
+      expect other.send(recording) fails e and e.kind is :forbidden
+    }
+
+    expect joined("ana").send(recording) fails e and e.kind is :not_found
+    expect (case.plan(), case.entries()) == before
+
+    _ = case.mei.send(recording)
+    taking_back = Server.timings.take_back(case.id, Seen.of(case.witness("Ana")))
+    expect case.clara.send(taking_back) fails e and e.kind is :forbidden
+  })
+}
+
+test "only the last witness can be part-heard or taken back, but anyone can be corrected" {
+  play(() => {
+    case = cho_part_heard()
+    expect case.record("Dev", released(9, "11:00", 0, 0)) fails e
+      and e.message.starts_with("Dev can't have recorded time unless Cho")
+    expect case.take_back("Ben") fails e
+      and e.message.starts_with("Cho can't have recorded time unless Ben")
+    expect case.record("Ben", part_heard(8, "14:10", 50, 30)) fails e
+      and e.message.starts_with("Cho can't have recorded time unless Ben")
+    expect case.record("Ana", released(8, "11:51", 15, 70)) fails e
+      and e.message.starts_with("Ben's 80 min wouldn't fit in the 79 min")
+
+    expect tribunal_time(case) == 50
+    case.record("Ana", released(8, "11:50", 15, 70))
+    expect tribunal_time(case) == 50
+  })
+}
+
+test "nobody with recorded time is moved, removed, replaced or overtaken" {
+  name = each("Ana", "Cho")
+  play(() => {
+    case = cho_part_heard()
+    (id, before, heard, dev) = (case.id, case.plan(), case.witness(name), case.witness("Dev"))
+    for reply in [
+      case.mei.post_call(Server.witnesses.move(id, heard.id, none)),
+      case.mei.post_call(Server.witnesses.remove(id, Seen.of(heard))),
+      case.mei.post_call(case.renaming(name, "Eve", :substitute)),
+      case.mei.post_call(Server.witnesses.move(id, dev.id, heard.id)),
+    ] {
+      expect reply.status() == 400 and reply.contains("{name} has recorded time")
+    }
+
+    expect case.plan() == before
+
+    // A name can be corrected, and someone can be recalled.
+    _ = case.mei.send(case.renaming(name, "Anna", :same_person))
+    expect case.witness("Anna").timing == heard.timing
+    case.list("Ben", :claimant)
+    case.mei.send(Server.witnesses.move(id, dev.id, none))
+    expect case.plan().hearing.witnesses[3..].map(it => it.profile.name) == ["Ben", "Dev"]
+  })
+}
+
+fn set_monday_morning(case: Cast, starts: Str, ends: Str) {
+  hours: Sessions = [session(starts, ends), session("14:00", "16:00")]
+  _ = case.mei.send(Server.days.set_hours(case.id, march(8), Edit.of(five_hours(), hours)))
+}
+
+test "the sittings can only change so that recorded figures still fit" {
+  play(() => {
+    case = ana_released()
+    monday = Seen.of(SittingDay { date: march(8), sessions: five_hours() })
+    outside = "Ana's time, Mon 8 Mar, 11:45, wouldn't be in a session."
+    expect case.mei.send(Server.days.remove(case.id, monday)) fails e and e.message == outside
+    expect set_monday_morning(case, "10:00", "11:30") fails e and e.message == outside
+    expect set_monday_morning(case, "10:21", "13:00") fails e
+      and e.message.starts_with("Ana's 85 min wouldn't fit in the 84 min")
+
+    set_monday_morning(case, "10:20", "13:00")
+    expect tribunal_time(case) == 0
+  })
+}
+
+test "a late save or taking back doesn't undo another secretary's figures" {
+  play(() => {
+    case = running_hearing()
+    late_save = case.recording("Ana", released(8, "11:00", 5, 5))
+    case.record("Ana", part_heard(8, "11:30", 15, 60))
+    late_undo = Server.timings.take_back(case.id, Seen.of(case.witness("Ana")))
+    case.record("Ana", released(8, "11:45", 15, 70))
+    expect case.mei.post_call(late_save).contains("changed_elsewhere")
+    expect case.mei.post_call(late_undo).contains("changed_elsewhere")
+    expect case.witness("Ana").timing == released(8, "11:45", 15, 70)
+  })
+}
+
+test "when secretaries record Ben, move Cho ahead and take back Ana at once, Ben's fits or fails" {
+  play(() => {
+    (case, sam) = (ana_released(), joined("sam"))
+    case.seat("sam", :secretary)
+    recording = case.recording("Ben", released(8, "14:10", 50, 30))
+    moving = Server.witnesses.move(case.id, case.witness("Cho").id, case.witness("Ben").id)
+    taking_back = Server.timings.take_back(case.id, Seen.of(case.witness("Ana")))
+    simulate(only: [], () => {
+      statuses = tasks.map_index(3, i => match i {
+        0 => case.mei.post_call(recording).status()
+        1 => sam.post_call(moving).status()
+        else => sam.post_call(taking_back).status()
+      })
+
+      heard = case.plan().hearing.witnesses.filter(it => it.timing is not none)
+      expect statuses == if heard.is_empty() { [400, 200, 200] } else { [200, 400, 400] }
+      expect heard.is_empty() or heard.map(it => it.profile.name) == ["Ana", "Ben"]
+    })
+  })
+}
