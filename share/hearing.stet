@@ -1,7 +1,7 @@
 // Everything about a hearing that its secretary decides.
 import json { Json }
 import time
-import ./estimate { Estimates }
+import ./estimate { Estimates, Minutes }
 import ./parties { BySide, Side }
 import ./sitting_days { SittingDays }
 import ./timing { Timing }
@@ -36,6 +36,11 @@ pub fn Witness.is_released(self) -> Bool { @timing?.outcome == :released }
 
 // The minutes that a side has used on them.
 pub fn Witness.used(self, side: Side) -> Int { (@timing else return 0).used.get(side) }
+
+// What's left of the minutes that a side has estimated for their whole appearance.
+pub fn Witness.still_to_come(self, side: Side, estimated: Minutes) -> Int {
+  if @is_released() { 0 } else { max(estimated - @used(side), 0) }
+}
 
 pub fn last_timing(order: [Witness]) -> Timing? {
   order.last_where(witness => witness.timing is not none)?.timing

@@ -6,6 +6,7 @@ import ./parties { Side }
 import ./plan { Plan }
 import ./stay { Stay }
 import ./timetable { Status }
+import ./timing { Outcome }
 
 pub data Notice {
   title: Text,
@@ -16,6 +17,7 @@ pub data Notice {
   earliest: LocalTime?,
   latest: LocalTime?,
   released_by: LocalTime?,
+  outcome: Outcome?,  // Their minutes aren't sent.
   status: Status,
   is_provisional: Bool,
   days_needed: List<time.Date>,
@@ -34,6 +36,7 @@ pub fn Notice.new(plan: Plan, position: Size, sender: Text?) -> Notice {
     == (listed.earliest, listed.latest, listed.released_by)
   claim result.status == listed.status() and result.is_provisional == listed.is_provisional
   claim result.days_needed == listed.days_needed and result.days_missed == listed.days_missed
+  claim result.outcome == listed.witness.timing?.outcome
   claim result.sender == sender
 
   own = timetable.appearance(plan, Calendar(plan.hearing.days), position)
@@ -46,6 +49,7 @@ pub fn Notice.new(plan: Plan, position: Size, sender: Text?) -> Notice {
     earliest: own.earliest,
     latest: own.latest,
     released_by: own.released_by,
+    outcome: own.witness.timing?.outcome,
     status: own.status(),
     is_provisional: own.is_provisional,
     days_needed: own.days_needed,

@@ -1,8 +1,10 @@
 // All that a timetable is made from, and where that puts each witness on the hearing's own clock.
+import ./calendar { Calendar }
 import ./estimate { Estimate, Estimates }
 import ./hearing { Hearing, Witness }
 import ./parties { BySide, Side }
 import ./stay { Stay }
+import ./timekeeping
 
 pub data Plan {
   hearing: Hearing,
@@ -32,19 +34,19 @@ pub fn Plan.with_move(take self, witness_id: Str, before_id: Text?) -> Plan {
   changed
 }
 
-pub fn Plan.has_both_estimates(self, witness: Witness) -> Bool {
-  @estimates.claimant.has(witness.id) and @estimates.respondent.has(witness.id)
+pub fn Plan.awaits_estimate(self, side: Side, witness: Witness) -> Bool {
+  not witness.is_released() and @estimate(side, witness) is none
 }
 
-// Both sides question each witness. An estimate that hasn't been given counts for nothing.
+// What's still to come from both sides. An estimate that hasn't been given counts for nothing.
 pub fn Plan.shortest(self, witness: Witness) -> Int {
-  (@estimate(:claimant, witness)?.shortest else 0)
-    + (@estimate(:respondent, witness)?.shortest else 0)
+  witness.still_to_come(:claimant, @estimate(:claimant, witness)?.shortest else 0)
+    + witness.still_to_come(:respondent, @estimate(:respondent, witness)?.shortest else 0)
 }
 
 pub fn Plan.longest(self, witness: Witness) -> Int {
-  (@estimate(:claimant, witness)?.longest else 0)
-    + (@estimate(:respondent, witness)?.longest else 0)
+  witness.still_to_come(:claimant, @estimate(:claimant, witness)?.longest else 0)
+    + witness.still_to_come(:respondent, @estimate(:respondent, witness)?.longest else 0)
 }
 
 // A window in sitting minutes. The witness is called from `earliest` to `latest`, and is then
@@ -54,26 +56,33 @@ pub data Span { earliest: Int, latest: Int, longest: Int }
 // Even a witness whom nobody questions has to be there to be called.
 pub fn Span.last_minute(self) -> Int { @latest + max(@longest - 1, 0) }
 
-pub fn Plan.span(self, position: Size) -> Span {
+// It counts on from the last recorded time.
+pub fn Plan.span(self, calendar: Calendar, position: Size) -> Span {
   require position < @hearing.witnesses.size
 
   earlier = @hearing.witnesses[..position]
+  start = timekeeping.elapsed(calendar, @hearing.witnesses)
   Span {
-    earliest: earlier.sum(witness => @shortest(witness)),
-    latest: earlier.sum(witness => @longest(witness)),
+    earliest: start + earlier.sum(witness => @shortest(witness)),
+    latest: start + earlier.sum(witness => @longest(witness)),
     longest: @longest(@hearing.witnesses[position]),
   }
 }
 
 // However long the earlier witnesses really take, so long as each keeps to the estimates, the next
 // is never called outside their window.
-pub proof fn is_called_within_window(plan: Plan, taken: [Size]) {
+pub proof fn is_called_within_window(plan: Plan, calendar: Calendar, taken: [Size]) {
   require taken.size < plan.hearing.witnesses.size
   require every i in 0..taken.size {
     plan.shortest(plan.hearing.witnesses[i]) <= taken[i] <= plan.longest(plan.hearing.witnesses[i])
   }
 
-  claim plan.span(taken.size).earliest <= taken.sum() <= plan.span(taken.size).latest
+  spec span = plan.span(calendar, taken.size)
+  claim span.earliest
+    <= timekeeping.elapsed(calendar, plan.hearing.witnesses) + taken.sum()
+    <= span.latest
 
-  if taken.size > 0 { is_called_within_window(plan, taken[..taken.size - 1]) }
+  if taken.size > 0 {
+    is_called_within_window(plan, calendar, taken[..taken.size - 1])
+  }
 }

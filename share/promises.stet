@@ -1,39 +1,49 @@
 // What a witness can rely on when they book a flight. Nothing calls these, and `stet prove` proves
 // each for every plan. They start from how the hearing could really run: `taken` is how many
-// minutes each witness turns out to take, and `elapsed` counts the minutes sat so far.
+// minutes each witness turns out to take after the last recorded time, and `elapsed` counts the
+// minutes sat so far.
 part of timetable
 
 spec fn keeps_to_estimates(plan: Plan, taken: [Size]) -> Bool {
   taken.size <= plan.hearing.witnesses.size and every i in 0..taken.size {
-    ours = given(plan.estimates.claimant, plan.hearing.witnesses[i])
-    theirs = given(plan.estimates.respondent, plan.hearing.witnesses[i])
-    ours.shortest + theirs.shortest <= taken[i] <= ours.longest + theirs.longest
+    witness = plan.hearing.witnesses[i]
+    fewest_to_come(plan, witness) <= taken[i] <= most_to_come(plan, witness)
   }
 }
 
-// The same, except that a side which has yet to enter an estimate could take any time at all.
+// The same, except that a side which has yet to enter an estimate could take any time at all, until
+// that witness is released.
 spec fn could_happen(plan: Plan, taken: [Size]) -> Bool {
   taken.size <= plan.hearing.witnesses.size and every i in 0..taken.size {
-    ours = plan.estimates.claimant.get(plan.hearing.witnesses[i].id)
-    theirs = plan.estimates.respondent.get(plan.hearing.witnesses[i].id)
-    taken[i] >= (ours?.shortest else 0) + (theirs?.shortest else 0)
-      and if ours is some(one) and theirs is some(other) { taken[i] <= one.longest + other.longest }
+    witness = plan.hearing.witnesses[i]
+    has_both = plan.estimates.claimant.has(witness.id) and plan.estimates.respondent.has(witness.id)
+    taken[i] >= fewest_to_come(plan, witness)
+      and if has_both or witness.timing?.outcome == :released {
+        taken[i] <= most_to_come(plan, witness)
+      }
   }
 }
 
-spec fn is_called(taken: [Size], position: Size, elapsed: Int) -> Bool {
-  position < taken.size and elapsed == taken[..position].sum()
+spec fn turn_comes(plan: Plan, taken: [Size], position: Size) -> Int {
+  timekeeping.elapsed(Calendar(plan.hearing.days), plan.hearing.witnesses) + taken[..position].sum()
 }
 
-spec fn is_questioned(taken: [Size], position: Size, elapsed: Int) -> Bool {
-  position < taken.size and 0 <= elapsed - taken[..position].sum() < taken[position]
+// A part-heard witness is called again when they resume.
+spec fn is_called(plan: Plan, taken: [Size], position: Size, elapsed: Int) -> Bool {
+  position < taken.size
+    and plan.hearing.witnesses[position].timing?.outcome != :released
+    and elapsed == turn_comes(plan, taken, position)
+}
+
+spec fn is_questioned(plan: Plan, taken: [Size], position: Size, elapsed: Int) -> Bool {
+  position < taken.size and 0 <= elapsed - turn_comes(plan, taken, position) < taken[position]
 }
 
 // A witness is never needed before their earliest time, after their release, or on a day that isn't
 // marked for them.
 pub proof fn is_only_needed_when_told(plan: Plan, taken: [Size], position: Size, elapsed: Int) {
   require keeps_to_estimates(plan, taken)
-  require is_called(taken, position, elapsed) or is_questioned(taken, position, elapsed)
+  require is_called(plan, taken, position, elapsed) or is_questioned(plan, taken, position, elapsed)
 
   spec clock = Calendar(plan.hearing.days)
   spec told = appearance(plan, clock, position)
@@ -46,25 +56,26 @@ pub proof fn is_only_needed_when_told(plan: Plan, taken: [Size], position: Size,
       and (at.is_before(released) or (at == released and taken[position] == 0))
   }
 
-  is_called_within_window(plan, taken[..position])
-  runs_forward(clock, elapsed, told.span.earliest)
-  runs_forward(clock, elapsed, told.span.last_minute())
+  is_called_within_window(plan, clock, taken[..position])
+  runs_forward(clock, elapsed, plan.span(clock, position).earliest)
+  runs_forward(clock, elapsed, plan.span(clock, position).last_minute())
 }
 
-// Nobody is shown as clear who could be needed when they aren't there, or after the last sitting.
+// Nobody is shown as clear, or as just part-heard, who could still be needed when they aren't
+// there, or after the last sitting.
 pub proof fn is_there_if_clear(plan: Plan, taken: [Size], position: Size, elapsed: Int) {
   require could_happen(plan, taken)
-  require is_called(taken, position, elapsed) or is_questioned(taken, position, elapsed)
+  require is_called(plan, taken, position, elapsed) or is_questioned(plan, taken, position, elapsed)
 
   spec clock = Calendar(plan.hearing.days)
-  claim if appearance(plan, clock, position).status() is :clear {
+  claim if appearance(plan, clock, position).status() is :clear | :part_heard {
     clock.time_after(elapsed) is some(at)
       and plan.stays.get(plan.hearing.witnesses[position].id) is some(own)
       and own.is_there(at)
   }
 
   if not appearance(plan, clock, position).is_provisional {
-    is_called_within_window(plan, taken[..position])
+    is_called_within_window(plan, clock, taken[..position])
   }
 }
 
@@ -75,7 +86,7 @@ pub proof fn is_flagged_if_called_after_leaving(
   position: Size,
   elapsed: Int,
 ) {
-  require keeps_to_estimates(plan, taken) and is_called(taken, position, elapsed)
+  require keeps_to_estimates(plan, taken) and is_called(plan, taken, position, elapsed)
 
   spec clock = Calendar(plan.hearing.days)
   claim if clock.time_after(elapsed) is some(at)
@@ -84,5 +95,5 @@ pub proof fn is_flagged_if_called_after_leaving(
     appearance(plan, clock, position).status() is :flagged(:called_after_leaving | :may_have_left)
   }
 
-  is_called_within_window(plan, taken[..position])
+  is_called_within_window(plan, clock, taken[..position])
 }

@@ -1,4 +1,5 @@
-// Finds the shortest move that would clear a flagged witness, at nobody else's expense.
+// Finds the shortest move that would clear a flagged witness, at nobody else's expense. Nobody
+// with recorded time is moved or passed.
 import ./calendar { Calendar }
 import ./flags
 import ./hearing { Witness }
@@ -10,8 +11,11 @@ pub data Suggestion { witness_id: Text, before_id: Text?, number: Int }
 pub fn find(plan: Plan, witness_id: Str) -> Suggestion? {
   order = plan.hearing.witnesses
   from = try order.find_where(witness => witness.id == witness_id)
+  if order[from].timing is not none { return none }
   calendar = Calendar(plan.hearing.days)
-  if flags.raised(calendar, plan.span(from), plan.stay(order[from])).is_empty() { return none }
+  if flags.raised(calendar, plan.span(calendar, from), plan.stay(order[from])).is_empty() {
+    return none
+  }
 
   places = [-1, 1].filter_map(step => nearest_place(plan, calendar, from, step))
   to = try places.min_by(place => (place - from).abs())
@@ -25,10 +29,12 @@ pub fn find(plan: Plan, witness_id: Str) -> Suggestion? {
 fn nearest_place(plan: Plan, calendar: Calendar, from: Size, step: Int) -> Int? {
   mover = plan.hearing.witnesses[from]
   stay = plan.stay(mover)
-  var place: Int = from, span = plan.span(from), passed = List<Int>()
+  var place: Int = from, span = plan.span(calendar, from), passed = List<Int>()
   loop {
     place += step
-    span = shifted(span, plan, try plan.hearing.witnesses.get(place), step)
+    neighbor = try plan.hearing.witnesses.get(place)
+    if neighbor.timing is not none { return none }
+    span = shifted(span, plan, neighbor, step)
     passed.push(place)
     if flags.raised(calendar, span, stay).is_empty() { break }
   }
@@ -37,7 +43,7 @@ fn nearest_place(plan: Plan, calendar: Calendar, from: Size, step: Int) -> Int? 
 }
 
 fn gets_new_flag(plan: Plan, calendar: Calendar, at: Size, mover: Witness, sign: Int) -> Bool {
-  (span, stay) = (plan.span(at), plan.stay(plan.hearing.witnesses[at]))
+  (span, stay) = (plan.span(calendar, at), plan.stay(plan.hearing.witnesses[at]))
   had = flags.raised(calendar, span, stay)
   flags.raised(calendar, shifted(span, plan, mover, sign), stay).any(flag => not had.has(flag))
 }

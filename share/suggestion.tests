@@ -1,4 +1,4 @@
-import ./samples { march, session, two_day_plan }
+import ./samples { march, part_heard, released, session, two_day_plan }
 import ./sitting_days { SittingDay }
 import ./stay { Stay }
 import ./timetable
@@ -17,6 +17,17 @@ test "a witness who arrives late can be moved to the end" {
   var plan = two_day_plan([(60, 100), (150, 150), (150, 200)])
   plan.stays["1"] = Stay { days: [march(9)] }
   expect find(plan, "1") == Suggestion { witness_id: "1", before_id: none, number: 3 }
+}
+
+test "nobody with recorded time is moved or passed, even if that would lift a flag" {
+  var plan = two_day_plan([(60, 200), (60, 150), (150, 150)])
+  plan.stays["1"] = Stay { days: [march(9)] }
+  plan.stays["2"] = Stay { days: [march(8)] }
+  expect find(plan, "2")?.number == 1
+
+  plan.hearing.witnesses[0].timing = part_heard(8, "11:40", 5, 5)
+  expect timetable.appearances(plan)[..2].all(it => not it.flags.is_empty())
+  expect find(plan, "1") is none and find(plan, "2") is none
 }
 
 // Makes the move, and works out the whole timetable again.
@@ -40,8 +51,17 @@ test "a suggestion agrees with trying every place" (travelers: [Traveler; 5]) {
     plan.stays["{index + 1}"] = Stay { days: days.map(march) }
   }
 
+  heard = each(0, 1, 2)
+  if heard > 0 {
+    plan.hearing.witnesses[0].timing = released(8, "11:00", 20, 20)
+  }
+
+  if heard > 1 {
+    plan.hearing.witnesses[1].timing = part_heard(8, "12:00", 30, 0)
+  }
+
   for from, witness in plan.hearing.witnesses {
-    good = [0, 1, 2, 3, 4].filter(to => is_good_move(plan, from, to))
+    good = [0, 1, 2, 3, 4].filter(to => min(from, to) >= heard and is_good_move(plan, from, to))
     nearest = if good.has(from) { none } else { good.min_by(to => (to - from).abs()) }
     found = find(plan, witness.id)
     expect found.map(it => it.number - 1) == nearest

@@ -8,45 +8,63 @@ import ./flags { Flag }
 import ./hearing { Witness }
 import ./plan { Plan, Span, is_called_within_window }
 import ./stay { Stay }
+import ./timekeeping
+import ./timing { Outcome }
 
-// A time is none if it would fall after the last sitting.
+// A time is none if it would fall after the last sitting. A part-heard witness is "called" when
+// they resume. A released one has the defaults, and `released_by` is when that was.
 pub data Appearance {
   key number: Int,
   witness: Witness,
-  span: Span,
-  earliest: LocalTime?,
-  latest: LocalTime?,
+  span: Span? = none,
+  earliest: LocalTime? = none,
+  latest: LocalTime? = none,
   released_by: LocalTime?,
-  is_provisional: Bool,  // An estimate is missing, for this witness or an earlier one.
-  days_needed: List<time.Date>,
-  days_missed: List<time.Date>,
+  is_provisional: Bool = false,  // An estimate is awaited, for this witness or an earlier one.
+  days_needed: List<time.Date> = [],
+  days_missed: List<time.Date> = [],
   stay: Stay,
-  flags: List<Flag>,
+  flags: List<Flag> = [],
 }
 
-pub type Status = flagged(Flag) | no_sitting_days | no_available_days | provisional | clear
+pub type Status =
+  | released
+  | flagged(Flag)
+  | no_sitting_days
+  | no_available_days
+  | provisional
+  | part_heard
+  | clear
 
 pub fn Status.label(self) -> Str {
   match self {
+    :released => Outcome.released.label
     :flagged(flag) => flag.label
     :no_sitting_days => "Awaiting sitting days"
     :no_available_days => "Awaiting available days"
     :provisional => "Provisional"
+    :part_heard => Outcome.part_heard.label
     :clear => "Clear"
   }
 }
 
-// A witness is only clear once there's nothing left to be entered that could flag them.
+// A witness is only clear once there's nothing left to be entered that could flag them. One who
+// is part-heard isn't called clear, since their estimates may already be used up.
 pub fn Appearance.status(self) -> Status {
-  claim (result is :clear)
-    == (@flags.is_empty() and @stay.is_given() and not @is_provisional and @earliest is not none)
+  spec is_settled =
+    @flags.is_empty() and @stay.is_given() and not @is_provisional and @earliest is not none
+  claim (result is :clear) == (is_settled and @witness.timing is none)
+  claim (result is :part_heard) == (is_settled and @witness.timing?.outcome == :part_heard)
+  claim (result is :released) == (@flags.is_empty() and @witness.timing?.outcome == :released)
   claim (result is :flagged(_)) == (@flags.size > 0)
   claim if result is :flagged(shown) { shown == @flags[0] }
 
   if @flags.first() is some(worst) { return :flagged(worst) }
+  if @witness.is_released() { return :released }
   if @earliest is none { return :no_sitting_days }
   if not @stay.is_given() { return :no_available_days }
-  if @is_provisional { :provisional } else { :clear }
+  if @is_provisional { return :provisional }
+  if @witness.timing is none { :clear } else { :part_heard }
 }
 
 pub fn appearances(plan: Plan) -> List<Appearance> {
@@ -62,46 +80,84 @@ pub fn appearances(plan: Plan) -> List<Appearance> {
 pub fn appearance(plan: Plan, calendar: Calendar, position: Size) -> Appearance {
   require position < plan.hearing.witnesses.size
 
-  spec earlier = plan.hearing.witnesses[..position]
-  claim result.span.earliest == earlier.sum(it => {
-    given(plan.estimates.claimant, it).shortest + given(plan.estimates.respondent, it).shortest
-  })
-
-  claim result.span.latest == earlier.sum(it => {
-    given(plan.estimates.claimant, it).longest + given(plan.estimates.respondent, it).longest
-  })
-
-  claim result.earliest == calendar.time_after(result.span.earliest)
-  claim result.latest == calendar.time_after(result.span.latest)
-  claim result.released_by == released_by(calendar, result.span)
   claim result.witness == plan.hearing.witnesses[position]
-  claim result.span.longest
-    == given(plan.estimates.claimant, result.witness).longest
-      + given(plan.estimates.respondent, result.witness).longest
   claim result.stay == (plan.stays.get(result.witness.id) else Stay {})
-  claim result.is_provisional == any it in plan.hearing.witnesses[..position + 1] {
-    plan.estimates.claimant.get(it.id) is none or plan.estimates.respondent.get(it.id) is none
+  claim (result.span is none) == (result.witness.timing?.outcome == :released)
+  claim if result.span is some(span) {
+    earlier = plan.hearing.witnesses[..position]
+    start = timekeeping.elapsed(calendar, plan.hearing.witnesses)
+    span.earliest == start + earlier.sum(it => fewest_to_come(plan, it))
+      and span.latest == start + earlier.sum(it => most_to_come(plan, it))
+      and span.longest == most_to_come(plan, result.witness)
   }
 
-  claim result.flags == flags.raised(calendar, result.span, plan.stay(result.witness))
-  claim result.days_needed == flags.days_needed(calendar, result.span)
-  claim result.days_missed == flags.days_missed(calendar, result.span, result.stay)
+  claim if result.span is some(span) {
+    result.earliest == calendar.time_after(span.earliest)
+      and result.latest == calendar.time_after(span.latest)
+      and result.released_by == released_by(calendar, span)
+      and result.flags == flags.raised(calendar, span, result.stay)
+      and result.days_needed == flags.days_needed(calendar, span)
+      and result.days_missed == flags.days_missed(calendar, span, result.stay)
+  } else {
+    result.earliest is none
+      and result.latest is none
+      and result.released_by == result.witness.timing?.at()
+      and result.flags.is_empty()
+      and result.days_needed.is_empty()
+      and result.days_missed.is_empty()
+  }
 
-  (witness, span) = (plan.hearing.witnesses[position], plan.span(position))
-  stay = plan.stay(witness)
+  claim result.is_provisional
+    == (result.span is not none and any it in plan.hearing.witnesses[..position + 1] {
+      it.timing?.outcome != :released
+        and (plan.estimates.claimant.get(it.id) is none
+          or plan.estimates.respondent.get(it.id) is none)
+    })
+
+  witness = plan.hearing.witnesses[position]
+  (number, stay) = (position + 1, plan.stay(witness))
+  if witness.is_released() {
+    return Appearance { number, witness, stay, released_by: witness.timing?.at() }
+  }
+
+  span = plan.span(calendar, position)
   so_far = plan.hearing.witnesses[..position + 1]
   Appearance {
-    number: position + 1,
+    number,
     witness,
     span,
     earliest: calendar.time_after(span.earliest),
     latest: calendar.time_after(span.latest),
     released_by: released_by(calendar, span),
-    is_provisional: not so_far.all(it => plan.has_both_estimates(it)),
+    is_provisional: so_far.any(
+      it => plan.awaits_estimate(:claimant, it) or plan.awaits_estimate(:respondent, it)
+    ),
     days_needed: flags.days_needed(calendar, span),
     days_missed: flags.days_missed(calendar, span, stay),
     stay,
     flags: flags.raised(calendar, span, stay),
+  }
+}
+
+// What the claims mean by "still to come". These share nothing with the code that they check.
+spec fn fewest_to_come(plan: Plan, witness: Witness) -> Int {
+  (ours, theirs) =
+    (given(plan.estimates.claimant, witness), given(plan.estimates.respondent, witness))
+  less_used(witness, ours.shortest, theirs.shortest)
+}
+
+spec fn most_to_come(plan: Plan, witness: Witness) -> Int {
+  (ours, theirs) =
+    (given(plan.estimates.claimant, witness), given(plan.estimates.respondent, witness))
+  less_used(witness, ours.longest, theirs.longest)
+}
+
+spec fn less_used(witness: Witness, claimant: Int, respondent: Int) -> Int {
+  match witness.timing {
+    none => claimant + respondent
+    some(heard) if heard.outcome is :released => 0
+    some(heard) =>
+      max(claimant - heard.used.claimant, 0) + max(respondent - heard.used.respondent, 0)
   }
 }
 

@@ -1,4 +1,7 @@
-import ./samples { march, two_day_plan }
+import ./estimate { Minutes }
+import ./parties { BySide }
+import ./samples { clock_time, march, part_heard, released, two_day_plan }
+import ./timing { Timing }
 import ./wording
 
 fn weekday_and_time(at: LocalTime) -> Text {
@@ -46,6 +49,31 @@ test "a hearing may have no days, or no witnesses" {
   expect windows(two_day_plan([])).is_empty()
 }
 
+test "windows count on from the last recorded time, on whichever side of a break it's given" {
+  var plan = two_day_plan([(60, 200), (30, 60), (10, 30)])
+  at = each("13:00", "14:00")
+  plan.hearing.witnesses[0].timing = released(8, at, 30, 150)
+  expect windows(plan) == [
+    "never, never, Mon {at}",
+    "Mon 14:00, Mon 14:00, Mon 15:00",
+    "Mon 14:30, Mon 15:00, Mon 15:30",
+  ]
+}
+
+test "one side's overrun on a part-heard witness takes nothing from the other's time to come" {
+  var plan = two_day_plan([(60, 200), (30, 60)])
+  plan.hearing.witnesses[0].timing = part_heard(8, "12:30", 130, 10)
+  expect windows(plan) == ["Mon 12:30, Mon 12:30, Mon 15:00", "Mon 12:50, Mon 15:00, Mon 16:00"]
+}
+
+test "a release as the last sitting ends flags whoever is left, and nothing is awaited for it" {
+  var plan = two_day_plan([(60, 200), (0, 0)])
+  _ = plan.estimates.claimant.swap_remove("1")
+  plan.hearing.witnesses[0].timing = released(9, "16:00", 0, 0)
+  expect appearances(plan).map(it => it.status()) == [:released, :flagged(:may_not_be_reached)]
+  expect appearances(plan).all(it => not it.is_provisional)
+}
+
 // ## A plain model, which lists every minute that the tribunal sits
 
 fn every_sitting_minute() -> List<LocalTime> {
@@ -79,8 +107,47 @@ fn Traveler.is_there(self, at: LocalTime) -> Bool {
   @days.any(day => day == at.date.day) and not @is_home(at)
 }
 
+// The tens of minutes that each side and the tribunal turn out to take on a witness.
+data Heard { claimant: Tens, respondent: Tens, tribunal: Tens }
+
+// Records these for the first witnesses, for as long as the sittings last, and returns the minutes
+// sat.
+fn hear(edit plan: Plan, history: [Heard], last: Outcome) -> Int {
+  minutes = every_sitting_minute()
+  var sat = 0, count = 0
+  for heard in history {
+    next = sat + 10 * (heard.claimant + heard.respondent + heard.tribunal)
+    at = minutes.get(next) else break
+    if count == plan.hearing.witnesses.size { break }
+    used = BySide<Minutes> { claimant: 10 * heard.claimant, respondent: 10 * heard.respondent }
+    plan.hearing.witnesses[count].timing = Timing {
+      date: at.date,
+      clock: clock_time(wording.clock(at.minute)),
+      used,
+      outcome: :released,
+    }
+
+    sat = next
+    count += 1
+  }
+
+  if count > 0 and edit plan.hearing.witnesses[count - 1].timing is some(newest) {
+    newest.outcome = last
+  }
+
+  sat
+}
+
+// Each side has estimated half of these minutes.
+fn left_of(estimated: Int, heard: Timing?) -> Int {
+  used = heard?.used else return estimated
+  max(estimated / 2 - used.claimant, 0) + max(estimated / 2 - used.respondent, 0)
+}
+
 test "windows and flags agree with going through the hearing a minute at a time" (
   travelers: [Traveler; 5],
+  history: List<Heard>,
+  last: Outcome,
 ) {
   var plan = two_day_plan(travelers.map(it => (10 * it.shortest, 10 * (it.shortest + it.extra))))
   for index, traveler in travelers {
@@ -90,10 +157,17 @@ test "windows and flags agree with going through the hearing a minute at a time"
   }
 
   minutes = every_sitting_minute()
-  var quickest = 0, slowest = 0
+  sat = hear(edit plan, if each(false, true) { history } else { [] }, last)
+  expect timekeeping.objection(plan.hearing) is none
+  var quickest = sat, slowest = sat
   for index, found in appearances(plan) {
-    traveler = travelers[index]
-    longest = 10 * (traveler.shortest + traveler.extra)
+    (traveler, heard) = (travelers[index], plan.hearing.witnesses[index].timing)
+    if heard?.outcome == :released {
+      expect found.status() is :released and found.days_needed.is_empty()
+      continue
+    }
+
+    longest = left_of(10 * (traveler.shortest + traveler.extra), heard)
     expect (found.earliest, found.latest) == (minutes.get(quickest), minutes.get(slowest))
 
     may_be_home = any i in quickest..=slowest {
@@ -106,13 +180,13 @@ test "windows and flags agree with going through the hearing a minute at a time"
       minutes.get(i) is some(at) and traveler.is_there(at)
     }
 
-    expect (found.status() is :clear) == is_always_there
+    expect (found.status() == if heard is none { :clear } else { :part_heard }) == is_always_there
 
     needed = minutes[min(quickest, minutes.size)..min(slowest + max(longest, 1), minutes.size)]
     missed = needed.filter(at => not traveler.days.is_empty() and not traveler.is_there(at))
     expect (found.days_needed, found.days_missed) == (days_among(needed), days_among(missed))
 
-    quickest += 10 * traveler.shortest
+    quickest += left_of(10 * traveler.shortest, heard)
     slowest += longest
   }
 }

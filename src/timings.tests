@@ -3,7 +3,6 @@
 import tasks
 import server/scenarios { kill, start }
 import ../share/calendar { Calendar }
-import ../share/plan { Plan }
 import ../share/samples { five_hours, march, part_heard, released, session }
 import ../share/sitting_days { Sessions, SittingDay }
 import ../share/timekeeping

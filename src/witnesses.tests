@@ -8,7 +8,6 @@ import ./cast { Cast, clear_hearing, empty_hearing, estimated_hearing, three_wit
 import ./contacts
 import ./main { play }
 import ./plans
-import ./record
 import ./stays
 
 with scenarios

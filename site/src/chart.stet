@@ -11,7 +11,7 @@ pub view Chart(plan: Plan, appearances: List<Appearance>) {
   live calendar = Calendar(plan.hearing.days)
 
   // The chart runs on past the last sitting if the evidence could.
-  live length = max(@calendar.minutes, (appearances.last()?.span.last_minute() else 0) + 1)
+  live length = max(@calendar.minutes, (appearances.last()?.span?.last_minute() else 0) + 1)
 
   <figure class="chart">
     <div class="chart-row chart-head">
@@ -53,8 +53,6 @@ pub view Chart(plan: Plan, appearances: List<Appearance>) {
 
 // The row's text says the same for a screen reader.
 view Track(appearance: Appearance, calendar: Calendar, length: Int) {
-  span = appearance.span
-  needed = Range { from: span.earliest, to: span.last_minute() + 1 }
   away = absences(calendar, appearance.stay)
 
   <div class="track" aria-hidden="true">
@@ -65,10 +63,13 @@ view Track(appearance: Appearance, calendar: Calendar, length: Int) {
       <Bar class="overrun" range={Range { from: calendar.minutes, to: length }} length={length}/>
     }
     for range in away key range.from { <Bar class="absent" range={range} length={length}/> }
-    <Bar class="questioned" range={needed} length={length}/>
-    <Bar class="called" range={Range { from: span.earliest, to: span.latest }} length={length}/>
-    for range in away.filter_map(it => it.overlap(needed)) key range.from {
-      <Bar class="clash" range={range} length={length}/>
+    if appearance.span is some(span) {
+      needed = Range { from: span.earliest, to: span.last_minute() + 1 }
+      <Bar class="questioned" range={needed} length={length}/>
+      <Bar class="called" range={Range { from: span.earliest, to: span.latest }} length={length}/>
+      for range in away.filter_map(it => it.overlap(needed)) key range.from {
+        <Bar class="clash" range={range} length={length}/>
+      }
     }
   </div>
 }
