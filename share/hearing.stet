@@ -74,19 +74,39 @@ pub fn Hearing.name_of(self, witness: Witness) -> Text {
   "{name} (number {position + 1})"
 }
 
-// An estimate for a witness who has been taken off the list no longer counts.
+pub fn Hearing.has_recorded_time(self) -> Bool { last_timing(@witnesses) is not none }
+
+// An estimate no longer counts once its witness is released, or has been taken off the list.
 pub fn Hearing.longest_total(self, estimates: Estimates) -> Int {
-  @witnesses.sum(witness => estimates.get(witness.id)?.longest else 0)
+  @witnesses.sum(it => if it.is_released() { 0 } else { estimates.get(it.id)?.longest else 0 })
 }
 
 pub fn Hearing.allows(self, side: Side, estimates: Estimates) -> Bool {
   // The store's rule and the mutations both call this, so only a claim would notice a slip in it.
   spec allowed = if side is :claimant { @allowances.claimant } else { @allowances.respondent }
-  spec total =
-    @witnesses.sum(it => if estimates.get(it.id) is some(given) { given.longest } else { 0 })
+  spec total = @witnesses.sum(it => {
+    if it.timing?.outcome != :released and estimates.get(it.id) is some(given) {
+      given.longest
+    } else {
+      0
+    }
+  })
+
   claim result == (total <= allowed.hours * 60 + allowed.minutes)
 
   @longest_total(estimates) <= @allowances.get(side).in_minutes()
+}
+
+pub fn Hearing.used(self, side: Side) -> Int { @witnesses.sum(witness => witness.used(side)) }
+
+// The longest that's still to come from a side.
+pub fn Hearing.planned(self, side: Side, estimates: Estimates) -> Int {
+  @witnesses.sum(witness => witness.still_to_come(side, estimates.get(witness.id)?.longest else 0))
+}
+
+// By how much a side's used and planned time exceed its allowance, or 0 if they don't.
+pub fn Hearing.over_by(self, side: Side, estimates: Estimates) -> Int {
+  max(@used(side) + @planned(side, estimates) - @allowances.get(side).in_minutes(), 0)
 }
 
 // Moves one witness to just before another, or else to the end. If either isn't listed, nobody

@@ -41,8 +41,12 @@ export mutation save(
 ) -> List<SheetLine> {
   team = access.team(db, user, id, side)
   (listed, former) = (team.hearing(db), team.estimates(db, side))
-  entered = read_sheet(listed, change.over(sheet_of(listed, former)))
-  if not listed.allows(side, entered) { fail over_allowance(listed, side, entered) }
+  entered = read_sheet(listed, former, change.over(sheet_of(listed, former)))
+  if listed.over_by(side, entered) > listed.over_by(side, former) {
+    fail over_allowance(listed, side, entered)
+  }
+
+  hearings.check_allowance(listed, side, entered)
 
   changes = describe_changes(listed, former, entered)
   if not changes.is_empty() {
@@ -54,10 +58,15 @@ export mutation save(
 }
 
 // This ignores the line of a witness who is off the list. A form can keep one, with no row to
-// clear.
-fn read_sheet(listed: Hearing, lines: [SheetLine]) -> Estimates {
+// clear. It does the same for one who is released, whose estimate stays as it was.
+fn read_sheet(listed: Hearing, former: Estimates, lines: [SheetLine]) -> Estimates {
   var entered = Estimates()
   for witness in listed.witnesses {
+    if witness.is_released() {
+      if former.get(witness.id) is some(kept) { entered[witness.id] = kept }
+      continue
+    }
+
     line = lines.last_where(it => it.witness_id == witness.id) else continue
     name = listed.name_of(witness)
     if line.shortest is none and line.longest is none { continue }
@@ -73,10 +82,28 @@ fn read_sheet(listed: Hearing, lines: [SheetLine]) -> Estimates {
   entered
 }
 
+// Until time is recorded, to be over is just to have estimated more than the allowance.
 fn over_allowance(listed: Hearing, side: Side, entered: Estimates) -> calls.CallError {
+  if listed.has_recorded_time() { return over_with_time_used(listed, side, entered) }
   (total, allowed) = (listed.longest_total(entered), listed.allowances.get(side).in_minutes())
   calls.invalid(
     "Your longest estimates add up to {wording.duration(total)}, which is {wording.duration(total - allowed)} more than your allowance. Nothing was saved."
+  )
+}
+
+fn cut_too_far(listed: Hearing, side: Side, entered: Estimates) -> calls.CallError {
+  if listed.has_recorded_time() { return over_with_time_used(listed, side, entered) }
+  total = wording.duration(listed.longest_total(entered))
+  calls.invalid(
+    "The {side.name}'s longest estimates already add up to {total}. Its team has to shorten them before you can allow it less."
+  )
+}
+
+fn over_with_time_used(listed: Hearing, side: Side, entered: Estimates) -> calls.CallError {
+  (over, used, planned) =
+    (listed.over_by(side, entered), listed.used(side), listed.planned(side, entered))
+  calls.invalid(
+    "That would put the {side.name} {wording.duration(over)} over its allowance, with {wording.duration(used)} used and {wording.duration(planned)} planned. Nothing was saved."
   )
 }
 
@@ -93,7 +120,6 @@ fn describe_changes(listed: Hearing, former: Estimates, entered: Estimates) -> L
   })
 }
 
-// `hearings.save` refuses an allowance that's below what its side has already estimated.
 export mutation set_allowances(
   user: User,
   edit db: State,
@@ -104,14 +130,16 @@ export mutation set_allowances(
   secretary = access.secretary(db, user, id)
   saved = secretary.hearing(db)
   allowances = change.over(saved.allowances)
+  changed = Hearing { ..saved, allowances }
+  for side in Side.all {
+    entered = secretary.estimates(db, side)
+    if changed.over_by(side, entered) > saved.over_by(side, entered) {
+      fail cut_too_far(changed, side, entered)
+    }
+  }
+
   shares =
     Side.all.map(side => "the {side.name} {wording.duration(allowances.get(side).in_minutes())}")
-  hearings.save(
-    edit db,
-    tx,
-    secretary,
-    Hearing { ..saved, allowances },
-    "Allowed {shares.join(" and ")}.",
-  )
+  hearings.save(edit db, tx, secretary, changed, "Allowed {shares.join(" and ")}.")
   allowances
 }

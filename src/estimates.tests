@@ -2,8 +2,11 @@ import calls { Seen }
 import tasks
 import test_tabs { css }
 import server/scenarios { becomes_true, wait }
+import ../share/samples { part_heard, released }
 import ./account { joined }
-import ./cast { Cast, allowances, estimated_hearing, three_witnesses }
+import ./cast {
+  Cast, allowances, ana_released, estimated_hearing, running_hearing, three_witnesses,
+}
 import ./main { play }
 import ./plans
 import ./witnesses
@@ -115,6 +118,78 @@ test "an estimate is saved and recorded once, even if the server crashes or its 
     _ = same_call.send(saving)
     lines = case.ravi.send(Server.record.newest(case.id, none)).lines
     expect longest_total(case) == 20 and lines.count(line => line.name == "clara") == 1
+  })
+}
+
+// ## Once time is recorded
+
+test "time that's saved on one witness can be spent on another, and then has to be given back" {
+  play(() => {
+    case = ana_released()
+    expect case.estimate(:claimant, "Cho", 80, 226) fails e
+      and e.message
+        == "That would put the claimant 1m over its allowance, with 15m used and 4h 46m planned. Nothing was saved."
+    case.estimate(:claimant, "Cho", 80, 225)
+
+    too_long = "The claimant's longest estimates for the witnesses who aren't released would add up to 5h 15m,"
+    expect case.take_back("Ana") fails e and e.message.starts_with(too_long)
+    expect case.record("Ana", part_heard(8, "11:45", 15, 70)) fails e
+      and e.message.starts_with(too_long)
+    case.estimate(:claimant, "Cho", 80, 210)
+    case.take_back("Ana")
+    expect case.plan().estimate(:claimant, case.witness("Ana"))
+      == Estimate { shortest: 10, longest: 30 }
+  })
+}
+
+fn respondent_over_by(case: Cast) -> Int {
+  saved = case.plan()
+  saved.hearing.over_by(:respondent, saved.estimates.respondent)
+}
+
+test "an overrun is recorded, and no save can then make it worse" {
+  play(() => {
+    case = running_hearing()
+    before = case.plan().estimates
+    case.record("Ana", released(8, "15:00", 10, 225))
+    expect respondent_over_by(case) == 15 and case.plan().estimates == before
+
+    worse = "That would put the respondent 16m over its allowance"
+    expect case.estimate(:respondent, "Cho", 20, 61) fails e and e.message.starts_with(worse)
+    cut = BySide { ..allowances(5, 5), respondent: Allowance { hours: 4, minutes: 59 } }
+    expect case.mei.send(
+      Server.estimates.set_allowances(case.id, Edit.of(allowances(5, 5), cut))
+    ) fails e and e.message.starts_with(worse)
+
+    case.allow(6, 5)
+    case.estimate(:respondent, "Cho", 25, 60)
+    case.estimate(:respondent, "Cho", 20, 50)
+    expect respondent_over_by(case) == 5
+  })
+}
+
+test "a part-heard witness's whole estimate has to fit, even if it puts its side no further over" {
+  play(() => {
+    case = running_hearing()
+    case.record("Ana", part_heard(8, "15:00", 10, 225))
+    expect case.estimate(:respondent, "Ana", 60, 211) fails e
+      and e.message.starts_with("The respondent's longest estimates for the witnesses who aren't")
+    case.estimate(:respondent, "Ana", 60, 210)
+    expect respondent_over_by(case) == 15
+  })
+}
+
+test "a released witness's estimate isn't changed, withdrawn or left out" {
+  play(() => {
+    case = ana_released()
+    before = (case.plan(), case.entries())
+    for (shortest, longest) in [(some(5), some(5)), (none, none), (some(5), none)] {
+      case.estimate(:claimant, "Ana", shortest, longest)
+    }
+
+    sheet = case.clara.send(Server.estimates.my_sheet(case.id))
+    _ = case.clara.send(Server.estimates.save(case.id, :claimant, Edit.of(sheet, sheet[1..])))
+    expect (case.plan(), case.entries()) == before
   })
 }
 

@@ -138,10 +138,11 @@ fn put(edit db: State, tx: Tx, secretary: Viewer, changed: Hearing, description:
   record.add(edit db, tx, secretary, description)
 }
 
-fn check_allowance(changed: Hearing, side: Side, entered: Estimates) {
-  if changed.allows(side, entered) { return }
-  total = wording.duration(changed.longest_total(entered))
+pub fn check_allowance(listed: Hearing, side: Side, entered: Estimates) {
+  if listed.allows(side, entered) { return }
+  total = wording.duration(listed.longest_total(entered))
+  allowed = wording.duration(listed.allowances.get(side).in_minutes())
   fail calls.invalid(
-    "The {side.name}'s longest estimates already add up to {total}. Its team has to shorten them before you can allow it less."
+    "The {side.name}'s longest estimates for the witnesses who aren't released would add up to {total}, which is more than its allowance of {allowed}. Its team has to shorten them."
   )
 }

@@ -48,6 +48,40 @@ fn only_own_estimates(before: State, after: State, user_id: Str) -> Bool {
   })
 }
 
+fn released_keep_estimates(before: State, after: State) -> Bool {
+  after.estimates.all_changes(before.estimates, ((id, _), old_row, row) => {
+    (former, entered) = (estimates_in(old_row), estimates_in(row))
+    witnesses_in(after.hearings.get(id))
+      .all(it => not it.is_released() or entered.get(it.id) == former.get(it.id))
+  })
+}
+
+fn estimates_in(row: Private<Estimates>?) -> Estimates {
+  stored = row else return Estimates()
+  stored.read(private_rows.read_as(stored.owner)) else Estimates()
+}
+
+fn only_time_puts_over(before: State, after: State) -> Bool {
+  hearings_pass = after.hearings.all_changes(before.hearings, (id, old_row, row) => {
+    timings_in(row) != timings_in(old_row)
+      or Side.all.all(side => after.over_by(id, side) <= before.over_by(id, side))
+  })
+
+  hearings_pass and after.estimates.all_changes(before.estimates, ((id, _), _, _) => {
+    Side.all.all(side => after.over_by(id, side) <= before.over_by(id, side))
+  })
+}
+
+fn timings_in(row: Private<Hearing>?) -> List<Timing> {
+  witnesses_in(row).filter_map(it => it.timing)
+}
+
+fn State.over_by(self, hearing_id: Str, side: Side) -> Int {
+  stored = @hearings.get(hearing_id) else return 0
+  listed = stored.read(private_rows.read_as(hearing_id)) else return 0
+  listed.over_by(side, estimates_in(@estimates.get((hearing_id, side.name))))
+}
+
 fn only_own_witnesses(before: State, after: State, user_id: Str) -> Bool {
   own_stays = after.stays.all_changes(before.stays, (key, _, row) => {
     before.acts_for(user_id, key.0, key.1) or (row is none and not after.lists(key))

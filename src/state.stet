@@ -14,6 +14,7 @@ import ../share/parties { Capacity, Side }
 import ../share/singapore
 import ../share/stay { Stay }
 import ../share/timekeeping
+import ../share/timing { Timing }
 import ./roles { Role }
 import ./witness_lists { have_own_ids, keep_sides }
 
@@ -183,6 +184,12 @@ pub State is saved_state.Stored {
       only_own_estimates(before, after, user_id),
     )
     proved require kept_estimates
+
+    tx.guard_rule(
+      "a released witness's estimates don't change",
+      released_keep_estimates(before, after),
+    )
+    tx.guard_rule("only recorded time puts a side further over", only_time_puts_over(before, after))
 
     kept_witnesses = tx.keeps_rule(
       "only a witness's own side can give their days or their address",

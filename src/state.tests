@@ -2,7 +2,7 @@
 // one were weakened or removed.
 import ../share/estimate { Estimate }
 import ../share/hearing { Details }
-import ../share/samples { five_hours, march, released, witness }
+import ../share/samples { five_hours, march, part_heard, released, witness }
 import ../share/sitting_days { SittingDay }
 import ./cast { allowances, details, email_of }
 
@@ -202,6 +202,22 @@ test "only a side can change its estimates" (side: Side) {
 test "a side's longest estimates fit its allowance" (side: Side) {
   expect who_may(db => db.estimates.put(("1", side.name), estimating(61))).is_empty()
   expect who_may(db => db.hearings.put("1", Private("1", allowing(1)))).is_empty()
+
+  // Recording may put a side over, so here no other rule is broken.
+  var resumed = under_way(1)
+  resumed.witnesses[0].timing = part_heard(8, "11:00", 30, 30)
+  expect broken_by_saving(resumed) == "a side's longest estimates fit its allowance"
+
+  // Nor is one by raising estimates to less than has already been used.
+  var overrun = under_way(2)
+  overrun.witnesses[0].timing = part_heard(8, "16:00", 150, 150)
+  var raised = estimates_in(estimating(45))
+  raised["ana"] = Estimate { shortest: 0, longest: 76 }
+  expect broken_under_way(
+    side.team(),
+    overrun,
+    db => db.estimates.put(("1", side.name), Private("1", raised)),
+  ) == "a side's longest estimates fit its allowance"
 }
 
 test "only a witness's own side can give their days" {
@@ -294,9 +310,13 @@ fn under_way(hours: Int) -> Hearing {
 
 // Returns the rule that's broken if someone makes and records this edit of a hearing that's under
 // way.
-fn broken_under_way(capacity: Capacity, make_edit: fn(edit State)) -> Text? {
+fn broken_under_way(
+  capacity: Capacity,
+  from: Hearing = under_way(2),
+  make_edit: fn(edit State),
+) -> Text? {
   var before = sample_state(), tx = saved_state.fake_tx(capacity.name, Moment.epoch(), 0)
-  before.hearings.put("1", Private("1", under_way(2)))
+  before.hearings.put("1", Private("1", from))
   var after = copy before
   make_edit(edit after)
   after.record.insert(("1", 2), entry("Did something.", capacity))
@@ -321,4 +341,28 @@ test "a witness with recorded time keeps their place" {
   expect broken_by_saving(Hearing { ..under_way(2), witnesses: [ana, ben] }) is none
   expect broken_by_saving(Hearing { ..under_way(2), witnesses: [ben, ana] })
     == "a witness with recorded time keeps their place"
+}
+
+// The claimant has estimated 45 minutes for each.
+fn broken_by_estimating(witness_id: Str, longest: Int) -> Text? {
+  var entered = estimates_in(estimating(45))
+  entered[witness_id] = Estimate { shortest: 0, longest }
+  broken_under_way(:claimant_team, db => db.estimates.put(("1", "claimant"), Private("1", entered)))
+}
+
+test "a released witness's estimates don't change" {
+  rule = "a released witness's estimates don't change"
+  expect broken_by_estimating("ana", 44) == rule
+  expect broken_under_way(:claimant_team, db => db.estimates.remove(("1", "claimant"))) == rule
+}
+
+test "only recorded time puts a side further over" {
+  rule = "only recorded time puts a side further over"
+  expect broken_by_estimating("ben", 90) is none
+  expect broken_by_estimating("ben", 91) == rule
+  expect broken_by_saving(under_way(1)) == rule
+
+  var overrun = under_way(2)
+  overrun.witnesses[0].timing = released(8, "13:00", 180, 0)
+  expect broken_by_saving(overrun) is none
 }
