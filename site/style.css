@@ -57,6 +57,8 @@ form .link { width: fit-content }
 .order-row .window { flex: 0 1 17rem; padding-block: 0.25rem }
 .window { display: grid; gap: 0.2rem; justify-items: start; font-size: 0.85rem; font-variant-numeric: tabular-nums }
 .window p { margin: 0 }
+.standing { display: flex; flex-wrap: wrap; gap: 0.2rem 0.3rem; align-items: center }
+.standing > small { flex-basis: 100%; color: var(--muted-foreground) }
 .row-buttons { gap: 0.25rem; display: flex; margin-inline-start: auto }
 
 /* Estimates */

@@ -3,7 +3,10 @@ import test_tabs { css }
 import server/scenarios { becomes_true }
 import ../share/hearing { Details }
 import ./account { joined }
-import ./cast { Cast, clear_hearing, details, email_of, estimated_hearing, three_witnesses }
+import ./cast {
+  Cast, ana_released, cho_part_heard, clear_hearing, details, email_of, estimated_hearing,
+  three_witnesses,
+}
 import ./hearings
 import ./main { play }
 import ./participants
@@ -127,6 +130,40 @@ test "a removed person keeps a window that's shared with them, and the secretary
     office.click("Remove")
     expect case.ravi.send(Server.plans.get(case.id)) fails e and e.kind is :not_found
     expect case.ravi.send(Server.contacts.my_notices(1)).items.map(it => it.name) == ["Cho"]
+  })
+}
+
+test "a released witness sees when that was, and is sent nobody's minutes" with test_tabs {
+  play(() => {
+    _ = ana_released()
+    ana = joined("ana")
+    tab = ana.open_tab("/")
+    expect tab.texts(css(".badge, dt, dd")) == ["Released", "Released at", "Mon 8 Mar, 11:45"]
+    expect ana.post_call(Server.contacts.my_notices(1)).body
+      == [
+        `{"items":[{"title":"Meridian v Halden","venue":"",`,
+        `"dates":["2027-03-08","2027-03-09"],"name":"Ana","side":"claimant",`,
+        `"released_by":{"date":"2027-03-08","minute":705},`,
+        `"outcome":"released","status":"released","is_provisional":false,`,
+        `"days_needed":[],"days_missed":[],`,
+        `"stay":{"days":["2027-03-08","2027-03-09"],"note":""},"sender":"clara@example.com"}],`,
+        `"has_more":false}`,
+      ].join("")
+  })
+}
+
+test "a part-heard witness sees when they resume, and whether they'll have left" with test_tabs {
+  play(() => {
+    case = cho_part_heard()
+    _ = case.ravi.send(case.sharing("Cho", "cho"))
+    tab = joined("cho").open_tab("/")
+    expect tab.texts(css(".badge, dt, dd"))
+      == ["Part-heard", "You resume at", "Tue 9 Mar, 10:00", "Released by", "Tue 9 Mar, 11:55"]
+    case.make_available("Cho", [8])
+    expect becomes_true(
+      15s,
+      () => tab.texts(css(".badge")) == ["Part-heard", "Called after flying home"],
+    )
   })
 }
 

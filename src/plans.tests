@@ -1,9 +1,12 @@
 // These read back the timetable screen. cast.tests has the estimates that the answers come from.
 import test_tabs { BrowserTab, css }
 import server/scenarios { becomes_true, kill, start }
-import ../share/samples { march }
+import ../share/samples { march, released }
 import ./account { joined }
-import ./cast { clear_hearing, details, estimated_hearing, three_witnesses }
+import ./cast {
+  ana_released, cho_part_heard, clear_hearing, details, estimated_hearing, running_hearing,
+  three_witnesses,
+}
 import ./days { weekdays }
 import ./hearings
 import ./main { play }
@@ -211,6 +214,100 @@ test "every key has each mark in just the colors in which it's drawn" with test_
         drawn = by_color(tab, drawing, mark).map(count => count > 0)
         expect drawn.has(true) and by_color(tab, ".key", mark).map(count => count > 0) == drawn
       }
+    }
+  })
+}
+
+// ## Once time is recorded
+
+test "the chart, the table and the totals count on from a release" with test_tabs {
+  play(() => {
+    case = ana_released()
+    tab = case.open(case.clara, "timetable")
+    expect tab.texts(css(".window p"))
+      == ["Released Mon 8 Mar, 11:45", "Mon 8 Mar, 11:45", "Mon 8 Mar, 12:30 to 14:15"]
+    expect tab.texts(css(".window .badge")) == ["Released", "Clear", "Clear"]
+    expect tab.attribute(css(".track .heard"), "style") == "left: 0%; width: 17.5%;"
+    expect bar(tab, "called") == "left: 25%; width: 7.5%;"
+    expect tab.count(css(".track .called")) == 2
+    expect by_color(tab, ".key", "heard") == [1, 0, 0]
+    expect tab.texts(css(".stats dd")) == [
+      "10h", "over 2 days", "1h 45m sat so far", "4h 10m", "5h 50m to spare", "6h 35m",
+      "3h 25m to spare", "2 of 2", "0 flagged", "1 more released",
+    ]
+
+    tab.click("Table")
+    expect tab.texts(css(".length")) == ["Took 1h 25m", "45m to 1h 30m", "1h 40m to 3h 20m"]
+    expect tab.texts(css(".latest")) == ["–", "Mon 8 Mar, 11:45", "Mon 8 Mar, 14:15"]
+    expect tab.texts(css(".released"))
+      == ["Mon 8 Mar, 11:45", "Mon 8 Mar, 14:15", "Tue 9 Mar, 11:35"]
+    for link in ["Estimates", "Availability", "Witness order"] {
+      tab.click(link)
+      expect tab.is_visible("Released Mon 8 Mar, 11:45")
+    }
+  })
+}
+
+test "a late release flags a witness who was clear" with test_tabs {
+  play(() => {
+    case = running_hearing()
+    case.record("Ana", released(8, "15:00", 10, 225))
+    tab = case.open(case.clara, "timetable")
+    expect tab.texts(css(".window p"))[1..]
+      == ["Mon 8 Mar, 15:00", "Mon 8 Mar, 15:45 to Tue 9 Mar, 10:30"]
+    expect tab.texts(css(".window .badge")) == ["Released", "May have to leave part-heard", "Clear"]
+  })
+}
+
+test "a part-heard witness resumes at the next sitting, and is flagged as if called then"
+    with test_tabs {
+  play(() => {
+    case = cho_part_heard()
+    tab = case.open(case.mei, "timetable")
+    expect tab.texts(css(".window p"))[2..]
+      == ["Resumes Tue 9 Mar, 10:00", "Tue 9 Mar, 10:20 to 11:55"]
+    tab.click("Table")
+    expect tab.texts(css(".length"))[2] == "20m to 1h 55m more"
+    expect tab.texts(css(".released"))[2] == "Tue 9 Mar, 11:55"
+    expect tab.texts(css("td .standing .badge"))[2..] == ["Part-heard", "Awaiting available days"]
+
+    case.make_available("Cho", [8])
+    tab.reload()
+    expect tab.texts(css(".flags .badge")) == ["Part-heard", "Called after flying home"]
+    expect tab.count(css(".remedy")) == 0
+  })
+}
+
+test "the spreadsheet has what's recorded, and what's still to come" with test_tabs {
+  play(() => {
+    case = cho_part_heard()
+    tab = case.open(case.clara, "timetable")
+    tab.click("Download")
+    lines = tab.downloads()[0].text().replace("\"", "").lines().map(line => Text(line))
+    expect lines[0].ends_with("Claimant used (min),Respondent used (min),Tribunal used (min)")
+    expect lines[2..] == [
+      "2,Ben,Claimant,,,2027-03-08 14:10,Mon 8 Mar,Released,,15,60,30,30,Released,2027-03-08 14:10,50,30,5",
+      "3,Cho,Respondent,2027-03-09 10:00,2027-03-09 10:00,2027-03-09 11:55,Mon 8 Mar to Tue 9 Mar,"
+        + "Part-heard,Yes,80,140,20,60,Part-heard,2027-03-08 16:00,60,25,25",
+      "4,Dev,Claimant,2027-03-09 10:20,2027-03-09 11:55,2027-03-09 11:55,No days given,"
+        + "Awaiting available days,No,,,,,,,,,",
+    ]
+  })
+}
+
+test "nothing is awaited once everyone is released, even as the last sitting ends" with test_tabs {
+  play(() => {
+    case = three_witnesses()
+    case.mei.send(Server.days.add(case.id, weekdays(march(8), none)))
+    case.allow(5, 5)
+    for name in ["Ana", "Ben", "Cho"] { case.record(name, released(8, "16:00", 0, 0)) }
+    tab = case.open(case.clara, "timetable")
+    expect tab.count(css(".to-do, .flags, .overrun, .called")) == 0
+    for link in ["Table", "Estimates", "Availability", "Witness order"] {
+      tab.click(link)
+      expect ["Awaiting", "Provisional", "still to enter", "No sitting time"].all(
+        it => not tab.screen().contains(it)
+      )
     }
   })
 }

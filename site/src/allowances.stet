@@ -16,7 +16,7 @@ pub view AllowanceMeters(plan: Plan) {
 view AllowanceMeter(plan: Plan, side: Side) {
   live allowed = plan.hearing.allowances.get(side).in_minutes()
   live used = plan.hearing.longest_total(plan.estimates.get(side))
-  live missing = plan.hearing.witnesses.count(witness => plan.estimate(side, witness) is none)
+  live missing = plan.hearing.witnesses.count(witness => plan.awaits_estimate(side, witness))
 
   <div class="card allowance {side.name}" class.over={@used > @allowed}>
     <h3 class="side-name">{side.label}</h3>

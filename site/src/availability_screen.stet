@@ -11,7 +11,7 @@ import ./day_strip { DayStrip, DayStripKey }
 import ./hearing_header { HearingHeader }
 import ./layout { Shell }
 import ./stay_form { StayEditor }
-import ./witness_parts { StatusBadge, StayText, WitnessName }
+import ./witness_parts { Standing, StayText, WitnessName }
 
 view AvailabilityScreen(id: Text) at "/hearings/{id}/availability" in Shell {
   live summary = await Server.hearings.summary(id)
@@ -57,7 +57,7 @@ view StayRow(id: Text, saved: Plan, appearance: Appearance, contact: Contact?) {
   <li class="stay">
     <div>
       <WitnessName witness={appearance.witness}/>
-      <StatusBadge status={appearance.status()}/>
+      <Standing appearance={appearance}/>
     </div>
     <div>
       <DayStrip

@@ -15,9 +15,10 @@ figcaption { margin-top: 0.75rem }
 @container (width < 1.7rem) { .weekday { display: none } }
 @container (width < 0.85rem) { .date { display: none } }
 
-.track > :is(.called, .questioned, .clash) { min-width: 4px; height: 1.1rem; margin-block: auto; border-radius: 3px }
+.track > :is(.heard, .called, .questioned, .clash) { min-width: 4px; height: 1.1rem; margin-block: auto; border-radius: 3px }
 .track > .clash { height: 0.25rem; translate: 0 0.85rem }
 .key i.clash { height: 0.25rem }
+.heard { background: var(--background); box-shadow: inset 0 0 0 2px var(--side, var(--primary-text)) }
 .called { background: var(--side, var(--primary-text)) }
 .questioned { background: color-mix(in srgb, var(--side, var(--primary-text)) 32%, var(--background)) }
 .clash { background: var(--destructive) }

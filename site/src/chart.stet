@@ -2,6 +2,7 @@
 import ../../share/calendar { Calendar }
 import ../../share/parties { Side }
 import ../../share/plan { Plan }
+import ../../share/timekeeping { Stretch }
 import ../../share/timetable { Appearance }
 import ../../share/wording
 import ./chart_ranges { Range, absences, day_ranges }
@@ -31,12 +32,18 @@ pub view Chart(plan: Plan, appearances: List<Appearance>) {
           <span class="ordinal">"{appearance.number}"</span>
           <WitnessName witness={appearance.witness}/>
         </div>
-        <Track appearance={appearance} calendar={@calendar} length={@length}/>
+        heard = timekeeping.stretch(@calendar, plan.hearing.witnesses, appearance.number - 1)
+        <Track appearance={appearance} heard={heard} calendar={@calendar} length={@length}/>
         <WindowAndStatus appearance={appearance}/>
       </div>
     }
     <figcaption class="key">
-      for side in Side.all if appearances.any(it => it.witness.side == side) {
+      for side in Side.all
+          if appearances.any(it => it.witness.side == side and it.witness.timing is not none) {
+        <span class="{side.name}"><i class="heard"></i>"{side.label}'s witness was heard"</span>
+      }
+      for side in Side.all
+          if appearances.any(it => it.witness.side == side and it.span is not none) {
         <span class="{side.name}">
           <i class="called"></i>"{side.label}'s witness could be called"
         </span>
@@ -52,7 +59,7 @@ pub view Chart(plan: Plan, appearances: List<Appearance>) {
 }
 
 // The row's text says the same for a screen reader.
-view Track(appearance: Appearance, calendar: Calendar, length: Int) {
+view Track(appearance: Appearance, heard: Stretch?, calendar: Calendar, length: Int) {
   away = absences(calendar, appearance.stay)
 
   <div class="track" aria-hidden="true">
@@ -63,6 +70,9 @@ view Track(appearance: Appearance, calendar: Calendar, length: Int) {
       <Bar class="overrun" range={Range { from: calendar.minutes, to: length }} length={length}/>
     }
     for range in away key range.from { <Bar class="absent" range={range} length={length}/> }
+    if heard is some(past) {
+      <Bar class="heard" range={Range { from: past.from, to: past.to }} length={length}/>
+    }
     if appearance.span is some(span) {
       needed = Range { from: span.earliest, to: span.last_minute() + 1 }
       <Bar class="questioned" range={needed} length={length}/>

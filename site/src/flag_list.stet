@@ -10,7 +10,7 @@ import ../../share/timetable { Appearance }
 import ../../share/wording
 import ../../src/hearings { Summary }
 import ../../src/witnesses
-import ./witness_parts { StatusBadge }
+import ./witness_parts { StatusBadges }
 
 pub view FlagList(summary: Summary, plan: Plan, appearances: List<Appearance>) {
   flagged = appearances.filter(it => not it.flags.is_empty())
@@ -22,7 +22,10 @@ pub view FlagList(summary: Summary, plan: Plan, appearances: List<Appearance>) {
         <div>
           <div class="row">
             <strong>{appearance.witness.profile.name}</strong>
-            <StatusBadge status={appearance.status()}/>
+            <StatusBadges
+              outcome={appearance.witness.timing?.outcome}
+              status={appearance.status()}
+            />
           </div>
           <p class="reason">{reasons(appearance)}</p>
         </div>

@@ -1,8 +1,10 @@
 // The timetable as a file, for a procedural order or a travel agent.
 import csv
-import ../../share/calendar { LocalTime }
+import ../../share/calendar { Calendar, LocalTime }
+import ../../share/hearing { Witness }
 import ../../share/parties { Side }
 import ../../share/plan { Plan }
+import ../../share/timekeeping
 import ../../share/timetable { Appearance }
 import ../../share/wording
 
@@ -12,10 +14,27 @@ const headings: List<Text> = [
   "Claimant's longest (min)", "Respondent's shortest (min)", "Respondent's longest (min)",
 ]
 
+// These follow once any time is recorded.
+const recorded_headings: List<Text> = [
+  "Recorded as",
+  "Recorded time (Singapore)",
+  "Claimant used (min)",
+  "Respondent used (min)",
+  "Tribunal used (min)",
+]
+
 pub fn download(plan: Plan) {
   var sheet = csv.Writer.for_people(',')
-  sheet.write_row(headings)
-  for appearance in timetable.appearances(plan) { sheet.write_row(cells(plan, appearance)) }
+  (calendar, is_under_way) = (Calendar(plan.hearing.days), plan.hearing.has_recorded_time())
+  sheet.write_row(if is_under_way { headings + recorded_headings } else { headings })
+  for position, appearance in timetable.appearances(plan) {
+    var row = cells(plan, appearance)
+    if is_under_way {
+      row += recorded_cells(calendar, plan.hearing.witnesses, position)
+    }
+
+    sheet.write_row(row)
+  }
 
   // Excel needs this mark to read letters that aren't ASCII.
   text: Text = "\u{feff}{sheet.take_text()}"
@@ -32,7 +51,13 @@ fn cells(plan: Plan, appearance: Appearance) -> List<Text> {
     time_cell(appearance, appearance.released_by),
     wording.availability(appearance.stay),
     appearance.status().label(),
-    if appearance.is_provisional { "No" } else { "Yes" },
+    if appearance.witness.is_released() {
+      ""
+    } else if appearance.is_provisional {
+      "No"
+    } else {
+      "Yes"
+    },
   ]
   for side in Side.all {
     given = plan.estimate(side, appearance.witness)
@@ -43,8 +68,24 @@ fn cells(plan: Plan, appearance: Appearance) -> List<Text> {
   row
 }
 
+fn recorded_cells(calendar: Calendar, order: [Witness], position: Size) -> List<Text> {
+  (some(heard), some(past)) = (
+    order[position].timing,
+    timekeeping.stretch(calendar, order, position),
+  ) else return recorded_headings.map(_ => Text(""))
+  [
+    heard.outcome.label,
+    date_and_time(heard.at()),
+    "{heard.used.claimant}",
+    "{heard.used.respondent}",
+    "{past.tribunal}",
+  ]
+}
+
 fn time_cell(appearance: Appearance, at: LocalTime?) -> Text {
   if appearance.status() is :no_sitting_days { return wording.unknown }
-  known = at else return "After the last sitting"
-  "{known.date} {wording.clock(known.minute)}"
+  if at is some(known) { return date_and_time(known) }
+  if appearance.status() is :released { "" } else { "After the last sitting" }
 }
+
+fn date_and_time(at: LocalTime) -> Text { "{at.date} {wording.clock(at.minute)}" }

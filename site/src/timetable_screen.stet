@@ -4,6 +4,7 @@ import router
 import widgets/tabs
 import ../../share/calendar { Calendar }
 import ../../share/plan { Plan }
+import ../../share/timekeeping
 import ../../share/timetable { Appearance }
 import ../../share/wording
 import ../../src/hearings
@@ -78,9 +79,12 @@ view TimetableScreen(
 }
 
 view Totals(plan: Plan, appearances: List<Appearance>) {
-  live sitting = Calendar(plan.hearing.days).minutes
-  live shortest = plan.hearing.witnesses.sum(witness => plan.shortest(witness))
-  live longest = plan.hearing.witnesses.sum(witness => plan.longest(witness))
+  live calendar = Calendar(plan.hearing.days)
+  live sitting = @calendar.minutes
+  live sat = timekeeping.elapsed(@calendar, plan.hearing.witnesses)
+  live shortest = @sat + plan.hearing.witnesses.sum(witness => plan.shortest(witness))
+  live longest = @sat + plan.hearing.witnesses.sum(witness => plan.longest(witness))
+  live released = appearances.count(it => it.status() is :released)
   live flagged = appearances.count(it => it.status() is :flagged(_))
 
   <dl class="stats">
@@ -88,6 +92,7 @@ view Totals(plan: Plan, appearances: List<Appearance>) {
       <dt>"Sitting time"</dt>
       <dd>{wording.duration(@sitting)}</dd>
       <dd>"over {plan.hearing.days.size.with_noun("day", "days")}"</dd>
+      if plan.hearing.has_recorded_time() { <dd>"{wording.duration(@sat)} sat so far"</dd> }
     </div>
     <div>
       <dt>"At the shortest estimates"</dt>
@@ -101,8 +106,12 @@ view Totals(plan: Plan, appearances: List<Appearance>) {
     </div>
     <div>
       <dt>"Witnesses clear"</dt>
-      <dd>"{appearances.count(it => it.status() is :clear)} of {appearances.size}"</dd>
+      <dd>"{appearances.count(it => it.status() is :clear)} of {appearances.size - @released}"</dd>
       <dd class.danger={@flagged > 0}>"{@flagged} flagged"</dd>
+      if appearances.any(it => it.witness.timing?.outcome == :part_heard) {
+        <dd>"1 part-heard"</dd>
+      }
+      if @released > 0 { <dd>"{@released} more released"</dd> }
     </div>
   </dl>
 }

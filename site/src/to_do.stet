@@ -47,7 +47,7 @@ fn secretary_chores(plan: Plan, seated: [Capacity]) -> List<Chore> {
 
 fn team_chores(plan: Plan, side: Side) -> List<Chore> {
   var chores = List<(Text, Section)>()
-  unestimated = plan.hearing.witnesses.count(it => plan.estimate(side, it) is none)
+  unestimated = plan.hearing.witnesses.count(it => plan.awaits_estimate(side, it))
   if unestimated > 0 {
     chores.push(
       (
@@ -57,7 +57,9 @@ fn team_chores(plan: Plan, side: Side) -> List<Chore> {
     )
   }
 
-  undated = plan.hearing.witnesses.count(it => it.side == side and not plan.stay(it).is_given())
+  undated = plan.hearing.witnesses.count(
+    it => it.side == side and not it.is_released() and not plan.stay(it).is_given()
+  )
   if undated > 0 {
     chores.push(("Give available days for {undated} of the {side.name}'s witnesses", :availability))
   }

@@ -5,6 +5,7 @@ import ../../share/flags { Flag }
 import ../../share/hearing { Witness }
 import ../../share/stay { Stay }
 import ../../share/timetable { Appearance, Status }
+import ../../share/timing { Outcome }
 import ../../share/wording
 
 fn no_time(status: Status) -> Text {
@@ -25,6 +26,8 @@ pub view CallTime(at: LocalTime?, status: Status, ...span) {
   <span ...>
     if at is some(known) {
       {wording.day_and_time(known)}
+    } else if status is :released {
+      <span class="muted">"–"</span>
     } else {
       <span class="muted">{no_time(status)}</span>
     }
@@ -35,8 +38,24 @@ pub view StatusBadge(status: Status) {
   match status {
     :flagged(flag) => <span class="badge danger"><Icon name={icon_for(flag)}/>{flag.label}</span>
     :clear => <span class="badge success"><Icon name={icons.check}/>{status.label()}</span>
+    :released => <span class="badge">{status.label()}</span>
+    :part_heard => <span class="badge primary">{status.label()}</span>
     else => <span class="badge warning">{status.label()}</span>
   }
+}
+
+// A part-heard witness is shown as that, even if they're also flagged or something is awaited.
+pub view StatusBadges(outcome: Outcome?, status: Status) {
+  if outcome == :part_heard and status is not :part_heard { <StatusBadge status={:part_heard}/> }
+  <StatusBadge status={status}/>
+}
+
+// A witness's status, with when they were released or will resume.
+pub view Standing(appearance: Appearance) {
+  <div class="standing">
+    if appearance.witness.timing is not none { <small>{window_text(appearance)}</small> }
+    <StatusBadges outcome={appearance.witness.timing?.outcome} status={appearance.status()}/>
+  </div>
 }
 
 table icon_for(flag: Flag) -> icons.Drawing {
@@ -48,13 +67,20 @@ table icon_for(flag: Flag) -> icons.Drawing {
 pub view WindowAndStatus(appearance: Appearance) {
   <div class="window">
     <p>{window_text(appearance)}</p>
-    <StatusBadge status={appearance.status()}/>
+    <div class="standing">
+      <StatusBadges outcome={appearance.witness.timing?.outcome} status={appearance.status()}/>
+    </div>
   </div>
 }
 
 fn window_text(appearance: Appearance) -> Text {
+  if appearance.witness.timing is some(heard) and heard.outcome is :released {
+    return "Released {wording.day_and_time(heard.at())}"
+  }
+
   earliest = appearance.earliest else return no_time(appearance.status())
   from = wording.day_and_time(earliest)
+  if appearance.witness.timing is not none { return "Resumes {from}" }
   match appearance.latest {
     none => "{from} at the earliest"
     some(latest) if latest == earliest => from

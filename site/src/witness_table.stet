@@ -2,11 +2,11 @@
 import fields
 import extra/data_table { Column, Query }
 import ../../share/estimate { Estimate }
-import ../../share/hearing { max_witnesses }
+import ../../share/hearing { Witness, max_witnesses }
 import ../../share/plan { Plan }
 import ../../share/timetable { Appearance }
 import ../../share/wording
-import ./witness_parts { CallTime, StatusBadge, WitnessName }
+import ./witness_parts { CallTime, Standing, WitnessName }
 
 // The columns that can follow the witness's name.
 pub table Topic | heading: Str {
@@ -60,13 +60,22 @@ pub view WitnessCell(plan: Plan, appearance: Appearance, field: Str) {
     </div>
     some(:claimant) => <EstimateText given={plan.estimate(:claimant, witness)}/>
     some(:respondent) => <EstimateText given={plan.estimate(:respondent, witness)}/>
-    some(:length) => <span class="length">
-      "{wording.duration(plan.shortest(witness))} to {wording.duration(plan.longest(witness))}"
-    </span>
+    some(:length) => <span class="length">{length_text(plan, witness)}</span>
     some(:earliest) => <CallTime at={appearance.earliest} status={status} class="earliest"/>
     some(:latest) => <CallTime at={appearance.latest} status={status} class="latest"/>
     some(:released) => <CallTime at={appearance.released_by} status={status} class="released"/>
-    some(:status) => <StatusBadge status={status}/>
+    some(:status) => <Standing appearance={appearance}/>
+  }
+}
+
+fn length_text(plan: Plan, witness: Witness) -> Text {
+  to_come: Text =
+    "{wording.duration(plan.shortest(witness))} to {wording.duration(plan.longest(witness))}"
+  heard = witness.timing else return to_come
+  if heard.outcome is :released {
+    "Took {wording.duration(heard.both_sides())}"
+  } else {
+    "{to_come} more"
   }
 }
 
