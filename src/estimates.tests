@@ -5,7 +5,8 @@ import server/scenarios { becomes_true, wait }
 import ../share/samples { part_heard, released }
 import ./account { joined }
 import ./cast {
-  Cast, allowances, ana_released, estimated_hearing, running_hearing, three_witnesses,
+  Cast, allowances, ana_released, cho_part_heard, estimated_hearing, running_hearing,
+  three_witnesses,
 }
 import ./main { play }
 import ./plans
@@ -369,5 +370,68 @@ test "whatever others do meanwhile, a team can save the figures that its form sh
       it => saved.estimate(:claimant, it).map(given => Int(given.longest))
     ) == shown
     expect not tab.is_visible("Discard")
+  })
+}
+
+test "the meters have each side's time used, left and planned, and follow a preview"
+    with test_tabs {
+  play(() => {
+    case = ana_released()
+    tab = case.open(case.clara, "estimates")
+    expect tab.texts(css(".allowance small")) == [
+      "15m used · 4h 45m left of 5h · 3h 20m planned",
+      "1h 10m used · 3h 50m left of 5h · 1h 30m planned",
+    ]
+    expect tab.texts(css(".allowance strong")) == ["1h 25m to spare", "2h 20m to spare"]
+    expect tab.count(css("main input")) == 4 and tab.is_visible("10–30 min")
+
+    tab.type("Longest for Ben", "146")
+    expect tab.texts(css(".allowance.over strong")) == ["1m over"]
+    expect tab.texts(css(".latest")) == ["–", "Mon 8 Mar, 11:45", "Mon 8 Mar, 15:41"]
+  })
+}
+
+test "a team can change its estimate for a part-heard witness's whole appearance" with test_tabs {
+  play(() => {
+    case = cho_part_heard()
+    tab = case.open(case.ravi, "estimates")
+    expect tab.texts(css(".allowance strong + * + small")) == [
+      "2h 5m used · 2h 55m left of 5h · 1h 20m planned",
+      "2h 5m used · 2h 55m left of 5h · 35m planned",
+    ]
+    tab.type("Longest for Cho", "70")
+    tab.click("Save estimates")
+    expect case.open(case.mei, "estimates").texts(css(".latest"))[3] == "Tue 9 Mar, 12:05"
+  })
+}
+
+test "a team that was estimating a witness when they were released can save the rest"
+    with test_tabs {
+  (is_stale, longest) = each((true, "5"), (false, "5"), (false, "five"))
+  play(() => {
+    case = running_hearing()
+    case.estimate(:respondent, "Ana", none, none)
+    tab = case.open(case.ravi, "estimates")
+    expect tab.texts(css("td .badge")) == ["Provisional", "Provisional", "Provisional"]
+    for (name, from, to) in [("Ana", "5", longest), ("Cho", "25", "60")] {
+      tab.type("Shortest for {name}", from)
+      tab.type("Longest for {name}", to)
+    }
+
+    if is_stale {
+      tab.set_network(:late_request(5s))
+      tab.click("Save estimates")
+    }
+
+    case.record("Ana", released(8, "11:45", 15, 70))
+    wait(15s)
+    if not is_stale { tab.click("Save estimates") }
+    expect tab.texts(css("td .badge")) == ["Released", "Clear", "Clear"]
+    expect tab.is_visible("Not entered") and not tab.is_visible("Discard")
+
+    saved = case.plan()
+    expect saved.estimate(:respondent, case.witness("Ana")) is none
+    expect saved.estimate(:respondent, case.witness("Cho"))
+      == Estimate { shortest: 25, longest: 60 }
   })
 }

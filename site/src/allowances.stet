@@ -1,4 +1,5 @@
-// How much of its time each side has estimated, and the secretary's form for setting that time.
+// How much of its time each side has used and estimated, and the secretary's form for setting that
+// time.
 import editing { Draft }
 import ../../share/hearing { Allowance }
 import ../../share/parties { BySide, Side }
@@ -15,23 +16,40 @@ pub view AllowanceMeters(plan: Plan) {
 
 view AllowanceMeter(plan: Plan, side: Side) {
   live allowed = plan.hearing.allowances.get(side).in_minutes()
-  live used = plan.hearing.longest_total(plan.estimates.get(side))
+  live used = plan.hearing.used(side)
+  live planned = plan.hearing.planned(side, plan.estimates.get(side))
   live missing = plan.hearing.witnesses.count(witness => plan.awaits_estimate(side, witness))
 
-  <div class="card allowance {side.name}" class.over={@used > @allowed}>
+  <div class="card allowance {side.name}" class.over={@used + @planned > @allowed}>
     <h3 class="side-name">{side.label}</h3>
-    <strong>{time_left(plan, side)}</strong>
-    <div class="gauge"><div style.width="{min(100, @used * 100 / max(@allowed, 1))}%"></div></div>
-    <small>"Longest estimates: {wording.duration(@used)} of {wording.duration(@allowed)}"</small>
+    <strong>{balance(plan, side)}</strong>
+    <div class="gauge">
+      <div style.width="{min(100, (@used + @planned) * 100 / max(@allowed, 1))}%"></div>
+    </div>
+    if plan.hearing.has_recorded_time() {
+      (left, whole) = (wording.duration(max(@allowed - @used, 0)), wording.duration(@allowed))
+      <small>
+        "{wording.duration(@used)} used · {left} left of {whole} · {wording.duration(@planned)} planned"
+      </small>
+    } else {
+      <small>
+        "Longest estimates: {wording.duration(@planned)} of {wording.duration(@allowed)}"
+      </small>
+    }
     if @missing > 0 { <small>"{@missing} still to enter"</small> }
   </div>
 }
 
-pub fn time_left(plan: Plan, side: Side) -> Text {
+// How a side's used and planned time compare with its allowance.
+pub fn balance(plan: Plan, side: Side) -> Text {
   allowed = plan.hearing.allowances.get(side).in_minutes()
-  left = allowed - plan.hearing.longest_total(plan.estimates.get(side))
-  if allowed == 0 { return "No allowance yet" }
-  if left < 0 { "{wording.duration(-left)} over" } else { "{wording.duration(left)} left" }
+  spare = allowed - plan.hearing.used(side) - plan.hearing.planned(side, plan.estimates.get(side))
+  is_under_way = plan.hearing.has_recorded_time()
+  if allowed == 0 and not is_under_way { return "No allowance yet" }
+  if spare < 0 { return "{wording.duration(-spare)} over" }
+
+  // Once time is recorded, "left" means what hasn't been used.
+  "{wording.duration(spare)} {if is_under_way { "to spare" } else { "left" }}"
 }
 
 pub view AllowanceEditor(id: Text, saved: BySide<Allowance>, sitting_minutes: Int, on.close) {

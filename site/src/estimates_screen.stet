@@ -57,6 +57,18 @@ view SheetForm(id: Text, side: Side, saved: Plan, sheet: List<SheetLine>) {
   live appearances = timetable.appearances(@preview)
   live table = data_table.table(rows(saved), row => row.id, columns(topics), one_page)
   live is_edited = @draft.value() != sheet
+  live released = saved.hearing.witnesses.filter(it => it.is_released()).map(it => it.id)
+  live locked = sheet.filter(line => @released.has(line.witness_id))
+
+  // A released witness's line has no fields, so what was typed there could never be cleared.
+  task restore_locked_lines {
+    restart on @locked
+
+    for line in @locked {
+      at = @draft.find_where(it => it.witness_id.value() == line.witness_id) else continue
+      if @draft[at].value() != line { @draft[at].set(line) }
+    }
+  }
 
   <form
     class="sheet"
@@ -70,7 +82,7 @@ view SheetForm(id: Text, side: Side, saved: Plan, sheet: List<SheetLine>) {
     <AllowanceMeters plan={@preview}/>
     <data_table.Table table={@table} label="Estimates">
       view cell(row, field) {
-        if field == side.name {
+        if field == side.name and not @released.has(row.id) {
           at = @draft.find_where(line => line.witness_id.value() == row.id) else return
           <LineFields name={row.name} line={edit @draft[at]}/>
         } else {
@@ -82,10 +94,13 @@ view SheetForm(id: Text, side: Side, saved: Plan, sheet: List<SheetLine>) {
     <footer>
       <p role="status">
         if @is_edited {
-          <strong>"{allowances.time_left(@preview, side)}. "</strong>
+          <strong>"{allowances.balance(@preview, side)}. "</strong>
           "These windows are a preview, which nobody else sees until you save."
         } else {
           "Enter 0 and 0 for a witness whom you won't question."
+          if saved.hearing.witnesses.any(it => it.timing?.outcome == :part_heard) {
+            " An estimate for a part-heard witness includes the time that you've already used."
+          }
         }
       </p>
       if @is_edited {
