@@ -57,16 +57,18 @@ form .link { width: fit-content }
 .order-row .window { flex: 0 1 17rem; padding-block: 0.25rem }
 .window { display: grid; gap: 0.2rem; justify-items: start; font-size: 0.85rem; font-variant-numeric: tabular-nums }
 .window p { margin: 0 }
-.standing { display: flex; flex-wrap: wrap; gap: 0.2rem 0.3rem; align-items: center }
-.standing > small { flex-basis: 100%; color: var(--muted-foreground) }
+.badges { display: flex; flex-wrap: wrap; gap: 0.2rem 0.3rem }
+.standing { display: grid; gap: 0.2rem; justify-items: start }
+.standing > small { color: var(--muted-foreground) }
 .row-buttons { gap: 0.25rem; display: flex; margin-inline-start: auto }
 
 /* Estimates */
 .allowance { display: grid; grid-template-columns: 1fr auto; gap: 0.5rem; align-items: baseline }
 .allowance small { color: var(--muted-foreground) }
+.allowance small span { white-space: nowrap }
 .allowance > :is(strong, small + small) { text-align: end }
 .allowance.over > :is(strong, .gauge) { --side: var(--destructive); color: var(--destructive) }
-.gauge { grid-column: 1 / -1; height: 0.5rem; overflow: hidden; border-radius: 1rem; background: var(--muted) }
+.gauge { print-color-adjust: exact; grid-column: 1 / -1; height: 0.5rem; overflow: hidden; border-radius: 1rem; background: var(--muted) }
 .gauge > div { height: 100%; background: var(--side); transition: width 0.2s }
 
 .sheet { max-width: none; grid-template-columns: minmax(0, 1fr) }
@@ -84,6 +86,7 @@ form .link { width: fit-content }
 .witness-notice .stats { grid-template-columns: repeat(auto-fit, minmax(15rem, 1fr)) }
 
 /* The timetable. Its chart is styled in src/chart.css */
+.record-time { height: auto; max-width: 100%; white-space: normal; overflow-wrap: anywhere }
 .to-do { --gap: 0; padding-block: 1rem 0.25rem }
 .flags { padding-block: 0.25rem; border-inline-start: 3px solid var(--destructive) }
 .flags > li > div { display: grid; flex: 1 1 22rem; gap: 0.25rem }

@@ -1,7 +1,8 @@
 // These start from cast.tests's `running_hearing`. Minutes are the claimant's, then the
 // respondent's.
 import tasks
-import server/scenarios { kill, start }
+import test_tabs { BrowserTab, css }
+import server/scenarios { becomes_true, kill, start, wait }
 import ../share/calendar { Calendar }
 import ../share/samples { five_hours, march, part_heard, released, session }
 import ../share/sitting_days { Sessions, SittingDay }
@@ -168,5 +169,142 @@ test "when secretaries record Ben, move Cho ahead and take back Ana at once, Ben
       expect statuses == if heard.is_empty() { [400, 200, 200] } else { [200, 400, 400] }
       expect heard.is_empty() or heard.map(it => it.profile.name) == ["Ana", "Ben"]
     })
+  })
+}
+
+// ## Through the page
+
+fn fill_in(tab: BrowserTab, at: Str, claimant: Int, respondent: Int) {
+  tab.type("Time", at)
+  tab.type("By the claimant", "{claimant}")
+  tab.type("By the respondent", "{respondent}")
+}
+
+fn figures(tab: BrowserTab) -> List<Text> {
+  tab.texts(css(".witness-minutes td"))
+    .filter(text => text.contains(" at ") or text.ends_with(" min"))
+}
+
+test "the secretary sees the tribunal's share and saves, and every seat sees the time used"
+    with test_tabs {
+  play(() => {
+    (case, judge) = (running_hearing(), joined("judge"))
+    case.seat("judge", :arbitrator)
+    (tab, earlier) = (case.open(case.mei, "timetable"), case.entries())
+    others = [case.open(case.ravi, "timetable"), case.open(judge, "timetable")]
+    expect others.all(it => not it.is_visible("Time used"))
+
+    tab.click("Record time for Ana")
+    fill_in(tab, "11:00", 15, 70)
+    expect tab.has_text(css("dialog"), "Ana's 85 min wouldn't fit in the 60 min")
+    tab.type("Time", "11:45")
+    expect tab.is_visible("That leaves the tribunal 20 min of the 105 min sat.")
+    tab.set_network(:lost_reply(1))
+    tab.click("Save")
+    expect becomes_true(45s, () => tab.is_visible("Record time for Ben"))
+    expect case.entries().size == earlier.size + 1
+
+    for other in others {
+      expect becomes_true(15s, () => other.is_visible("The tribunal has used 20m."))
+      expect other.texts(css(".allowance small")) == [
+        "15m used · 4h 45m left of 5h · 3h 20m planned",
+        "1h 10m used · 3h 50m left of 5h · 1h 30m planned",
+      ]
+      expect figures(other) == ["Released at Mon 8 Mar, 11:45", "15 min", "70 min", "20 min"]
+      expect not other.is_visible("Record time for Ben")
+        and not other.is_visible("Correct Ana's time")
+    }
+  })
+}
+
+test "the secretary carries on from part-heard, corrects an earlier witness and takes one back"
+    with test_tabs {
+  play(() => {
+    case = ana_released()
+    tab = case.open(case.mei, "timetable")
+    tab.click("Record time for Ben")
+    tab.click("Part-heard")
+    fill_in(tab, "16:00", 50, 30)
+    tab.click("Save")
+    expect case.witness("Ben").timing == part_heard(8, "16:00", 50, 30)
+
+    tab.click("Record time for Ben")
+    expect tab.value("By the claimant") == "50" and tab.is_checked("Part-heard")
+    tab.click("Released")
+    tab.type("Day", "Tue 9 Mar")
+    fill_in(tab, "10:10", 60, 30)
+    tab.click("Save")
+    tab.click("Correct Ana's time")
+    tab.type("Time", "11:50")
+    tab.click("Save")
+    expect figures(tab) == [
+      "Released at Mon 8 Mar, 11:50", "15 min", "70 min", "25 min",
+      "Released at Tue 9 Mar, 10:10", "60 min", "30 min", "110 min",
+    ]
+
+    expect not tab.is_visible("Take back Ana's time")
+    for name in ["Ben", "Ana"] {
+      tab.click("Take back {name}'s time")
+      tab.click("Take back")
+    }
+
+    expect tab.texts(css(".window p"))
+      == ["Mon 8 Mar, 10:00", "Mon 8 Mar, 11:10 to 12:30", "Mon 8 Mar, 11:55 to 15:00"]
+  })
+}
+
+test "the timetable says which side is over, even with no allowance" with test_tabs {
+  play(() => {
+    case = running_hearing()
+    case.record("Ana", released(8, "15:00", 10, 225))
+    alerts = case.open(case.clara, "timetable").texts(css(".alert"))
+    expect alerts.size == 1 and alerts[0].starts_with("The respondent is 15m over its allowance")
+
+    for name in ["Ben", "Cho"] { case.estimate(:respondent, name, 0, 0) }
+    case.take_back("Ana")
+    case.estimate(:respondent, "Ana", 0, 0)
+    case.allow(5, 0)
+    case.record("Ana", released(8, "15:00", 10, 225))
+    tab = case.open(case.clara, "timetable")
+    expect tab.texts(css(".over > :is(strong, small)"))
+      == ["3h 45m over", "3h 45m used · 0m left of 0m · 0m planned"]
+  })
+}
+
+test "a form that was opened for Ben records nothing once Cho has been moved ahead" with test_tabs {
+  is_stale = each(true, false)
+  play(() => {
+    (case, sam) = (ana_released(), joined("sam"))
+    case.seat("sam", :secretary)
+    tab = case.open(case.mei, "timetable")
+    tab.click("Record time for Ben")
+    fill_in(tab, "14:10", 50, 30)
+    if is_stale {
+      tab.set_network(:late_request(5s))
+      tab.click("Save")
+    }
+
+    sam.send(Server.witnesses.move(case.id, case.witness("Cho").id, case.witness("Ben").id))
+    wait(15s)
+    if not is_stale { tab.click("Save") }
+    expect tab.has_text(css("dialog .form-error"), "Ben can't have recorded time unless Cho")
+    expect ["Ben", "Cho"].all(name => case.witness(name).timing is none)
+  })
+}
+
+test "a form that's open when another secretary records the same witness doesn't save over them"
+    with test_tabs {
+  play(() => {
+    case = running_hearing()
+    tab = case.open(case.mei, "timetable")
+    tab.click("Record time for Ana")
+    fill_in(tab, "11:50", 15, 70)
+    case.record("Ana", released(8, "11:45", 15, 70))
+    wait(15s)
+    tab.click("Save")
+    expect case.witness("Ana").timing == released(8, "11:45", 15, 70)
+    tab.click("Keep mine")
+    tab.click("Save")
+    expect case.witness("Ana").timing == released(8, "11:50", 15, 70)
   })
 }

@@ -29,7 +29,9 @@ view AllowanceMeter(plan: Plan, side: Side) {
     if plan.hearing.has_recorded_time() {
       (left, whole) = (wording.duration(max(@allowed - @used, 0)), wording.duration(@allowed))
       <small>
-        "{wording.duration(@used)} used · {left} left of {whole} · {wording.duration(@planned)} planned"
+        <span>"{wording.duration(@used)} used ·"</span>" "
+        <span>"{left} left of {whole} ·"</span>" "
+        <span>"{wording.duration(@planned)} planned"</span>
       </small>
     } else {
       <small>

@@ -15,7 +15,7 @@ pub view NoticeCard(notice: Notice) {
         <p>{notice.title}</p>
         <p>{notice.venue}</p>
       </hgroup>
-      <span class="end standing">
+      <span class="end badges">
         <StatusBadges outcome={notice.outcome} status={notice.status}/>
       </span>
     </div>

@@ -14,6 +14,8 @@ import ./flag_list { FlagList }
 import ./hearing_header { HearingHeader }
 import ./layout { Shell }
 import ./spreadsheet
+import ./time_used { TimeUsed, WitnessMinutes }
+import ./timing_form { TimingEditor }
 import ./to_do { ToDoList }
 import ./witness_table { WitnessTable }
 
@@ -36,8 +38,12 @@ view TimetableScreen(
   live saved = await Server.plans.get(id)
   live appearances = timetable.appearances(@saved)
 
+  // The form stays with its witness, even if the order changes while it's open.
+  var timed_id: Text? = none
+
   <HearingHeader summary={@summary} current={:timetable}/>
   if not @appearances.is_empty() { <Totals plan={@saved} appearances={@appearances}/> }
+  <TimeUsed summary={@summary} plan={@saved} on.record={@timed_id = value}/>
   <ToDoList summary={@summary} plan={@saved}/>
   <FlagList summary={@summary} plan={@saved} appearances={@appearances}/>
   <header>
@@ -76,6 +82,10 @@ view TimetableScreen(
       />
     }
   </tabs.Panel>
+  <WitnessMinutes summary={@summary} plan={@saved} on.correct={@timed_id = value}/>
+  if @appearances.first_where(it => it.witness.id == @timed_id) is some(timed) {
+    <TimingEditor id={id} listed={@saved.hearing} appearance={timed} on.close={@timed_id = none}/>
+  }
 }
 
 view Totals(plan: Plan, appearances: List<Appearance>) {

@@ -67,7 +67,7 @@ table icon_for(flag: Flag) -> icons.Drawing {
 pub view WindowAndStatus(appearance: Appearance) {
   <div class="window">
     <p>{window_text(appearance)}</p>
-    <div class="standing">
+    <div class="badges">
       <StatusBadges outcome={appearance.witness.timing?.outcome} status={appearance.status()}/>
     </div>
   </div>

@@ -1,0 +1,94 @@
+// The secretary's form for recording a witness's time, or correcting it.
+import editing { Draft }
+import ../../share/calendar { Calendar }
+import ../../share/hearing { Hearing }
+import ../../share/timekeeping
+import ../../share/timetable { Appearance }
+import ../../share/timing { Outcome, Timing }
+import ../../share/wording
+import ../../src/timings
+import ./layout { Field, FormButtons, FormDialog }
+
+// A first recording starts as a release, on the day on which the witness was due.
+fn begin(edit new: Draft<Timing?>, appearance: Appearance) {
+  if appearance.witness.timing is not none { return }
+  new.outcome.set(:released)
+  if appearance.earliest is some(due) { new.date.set(due.date) }
+}
+
+pub view TimingEditor(id: Text, listed: Hearing, appearance: Appearance, on.close) {
+  var draft = Draft.of(appearance.witness.timing).preset((edit new) => begin(edit new, appearance))
+
+  <FormDialog title="{listed.name_of(appearance.witness)}'s time" on.close={on.close()}>
+    <form
+      edits={edit @draft}
+      key={appearance.witness.id}
+      on.submit={
+        await Server.timings.save(id, appearance.witness.id, form)
+        on.close()
+      }
+    >
+      <fieldset class="row">
+        <legend>"At this time, they were"</legend>
+        for outcome in Outcome.all {
+          <label>
+            <input type="radio" value={outcome.name} checked={edit @draft.outcome}/>{outcome.label}
+          </label>
+        }
+      </fieldset>
+      <div class="field-row">
+        <label class="field">
+          "Day"
+          <select value={edit @draft.date} required>
+            <option value="">"Choose a day"</option>
+            for date in listed.dates() key date {
+              <option value={date}>{wording.day(date)}</option>
+            }
+          </select>
+        </label>
+        <Field label="Time" type="time" value={edit @draft.clock} hint="In Singapore." required/>
+      </div>
+      <fieldset>
+        <legend>"Minutes used on this witness in all"</legend>
+        <div class="field-row">
+          <Field
+            label="By the claimant"
+            inputmode="numeric"
+            value={edit @draft.used.claimant}
+            required
+          />
+          <Field
+            label="By the respondent"
+            inputmode="numeric"
+            value={edit @draft.used.respondent}
+            required
+          />
+        </div>
+      </fieldset>
+      <div role="status">
+        <TribunalShare listed={listed} position={appearance.number - 1} typed={@draft.value()}/>
+      </div>
+      <FormButtons accept="Save" on.cancel={on.close()}/>
+    </form>
+  </FormDialog>
+}
+
+view TribunalShare(listed: Hearing, position: Size, typed: Timing?) {
+  live preview = {
+    var changed = listed
+    changed.witnesses[position].timing = typed
+    changed
+  }
+
+  if timekeeping.stretch(Calendar(listed.days), @preview.witnesses, position) is some(past) {
+    if timekeeping.objection(@preview) is some(reason) {
+      <p class="alert warning">{reason}</p>
+    } else {
+      <p class="alert">
+        "That leaves the tribunal {past.tribunal} min of the {past.to - past.from} min sat."
+      </p>
+    }
+  } else {
+    <p class="alert">"The tribunal's share will show here."</p>
+  }
+}
