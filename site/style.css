@@ -60,6 +60,7 @@ form .link { width: fit-content }
 .badges { display: flex; flex-wrap: wrap; gap: 0.2rem 0.3rem }
 .standing { display: grid; gap: 0.2rem; justify-items: start }
 .standing > small { color: var(--muted-foreground) }
+.heard-order .order-row { max-width: none; padding-inline: 2.55rem 0.9rem }
 .row-buttons { gap: 0.25rem; display: flex; margin-inline-start: auto }
 
 /* Estimates */
@@ -86,7 +87,7 @@ form .link { width: fit-content }
 .witness-notice .stats { grid-template-columns: repeat(auto-fit, minmax(15rem, 1fr)) }
 
 /* The timetable. Its chart is styled in src/chart.css */
-.record-time { height: auto; max-width: 100%; white-space: normal; overflow-wrap: anywhere }
+.record-time { height: auto; padding-block: 0.4rem; max-width: 100%; white-space: normal; overflow-wrap: anywhere }
 .to-do { --gap: 0; padding-block: 1rem 0.25rem }
 .flags { padding-block: 0.25rem; border-inline-start: 3px solid var(--destructive) }
 .flags > li > div { display: grid; flex: 1 1 22rem; gap: 0.25rem }
@@ -131,6 +132,7 @@ form .link { width: fit-content }
   .sheet { --footer-height: 7.25rem }
   .list > .stay { grid-template-columns: minmax(0, 1fr) }
   .order-row :is(.stay-days, .window) { flex-basis: 100% }
+  .heard-order .order-row { padding-inline: 0 }
 }
 
 @media print { .screen-only { display: none } }

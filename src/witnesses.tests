@@ -4,7 +4,9 @@ import server/scenarios { becomes_true, wait }
 import ../share/samples { march }
 import ../share/stay { Stay }
 import ./account { joined }
-import ./cast { Cast, clear_hearing, empty_hearing, estimated_hearing, three_witnesses }
+import ./cast {
+  Cast, cho_part_heard, clear_hearing, empty_hearing, estimated_hearing, three_witnesses,
+}
 import ./contacts
 import ./main { play }
 import ./plans
@@ -100,6 +102,28 @@ test "a suggested move is refused from a team, or once it would flag someone els
 
     case.make_available("Ana", [8])
     expect case.mei.send(moving) fails e and e.message.starts_with("The timetable has changed")
+  })
+}
+
+test "for someone with recorded time, the page only offers to correct their name" with test_tabs {
+  play(() => {
+    case = cho_part_heard()
+    case.list("Eve", :respondent)
+    tab = case.open(case.mei, "witnesses")
+    for name in ["Ana", "Cho"] {
+      expect not tab.is_visible("Move {name}") and tab.is_disabled("Remove {name}")
+    }
+
+    tab.click("Move Eve")
+    for _ in 0..3 { tab.press("arrowup") }
+    tab.press("enter")
+    tab.click("Edit Ana")
+    tab.type("Name", "Anna")
+    expect not tab.is_visible("A substitute")
+    tab.click("The same person")
+    tab.click("Save")
+    expect tab.texts(css(".witness strong")) == ["Anna", "Ben", "Cho", "Eve", "Dev"]
+    expect tab.texts(css(".ordinal")) == ["1", "2", "3", "4", "5"]
   })
 }
 

@@ -37,15 +37,17 @@ pub view TimingEditor(id: Text, listed: Hearing, appearance: Appearance, on.clos
         }
       </fieldset>
       <div class="field-row">
-        <label class="field">
-          "Day"
-          <select value={edit @draft.date} required>
-            <option value="">"Choose a day"</option>
-            for date in listed.dates() key date {
-              <option value={date}>{wording.day(date)}</option>
-            }
-          </select>
-        </label>
+        <div class="field">
+          <label>
+            "Day"
+            <select value={edit @draft.date} required>
+              <option value="">"Choose a day"</option>
+              for date in listed.dates() key date {
+                <option value={date}>{wording.day(date)}</option>
+              }
+            </select>
+          </label>
+        </div>
         <Field label="Time" type="time" value={edit @draft.clock} hint="In Singapore." required/>
       </div>
       <fieldset>

@@ -65,14 +65,18 @@ view RenamingChoice(witness: Witness) {
       </label>
       <small>"Their estimates, days, note and email address are all kept."</small>
     </div>
-    <div>
-      <label>
-        <input type="radio" name="renaming" value="substitute" data-never-store=""/>
-        "A substitute"
-      </label>
-      <small>
-        "This takes {name} off the list, with both sides' estimates for them, their days, their note and their email address, so they'll no longer see a window. The substitute takes their place for the {witness.side.name}, and starts with none of those."
-      </small>
-    </div>
+    if witness.timing is not none {
+      <small class="muted">"{name} has recorded time, so can't be replaced by a substitute."</small>
+    } else {
+      <div>
+        <label>
+          <input type="radio" name="renaming" value="substitute" data-never-store=""/>
+          "A substitute"
+        </label>
+        <small>
+          "This takes {name} off the list, with both sides' estimates for them, their days, their note and their email address, so they'll no longer see a window. The substitute takes their place for the {witness.side.name}, and starts with none of those."
+        </small>
+      </div>
+    }
   </fieldset>
 }

@@ -27,6 +27,7 @@ view WitnessesScreen(id: Text) at "/hearings/{id}/witnesses" in Shell {
       <p>
         if @is_secretary {
           "Drag a witness by the handle, and every window follows."
+          if @saved.hearing.has_recorded_time() { " Those with recorded time stay where they are." }
         } else {
           "The tribunal's secretary sets this order."
         }
@@ -63,8 +64,19 @@ view MovableOrder(id: Text, saved: Plan) {
     timetable.appearances(moved)
   }
 
+  if saved.hearing.has_recorded_time() {
+    <ol class="list heard-order" aria-label="Witnesses with recorded time">
+      for appearance in @shown if appearance.witness.timing is not none key appearance.witness.id {
+        <li>
+          <OrderRow appearance={appearance}>
+            <WitnessButtons id={id} witness={appearance.witness}/>
+          </OrderRow>
+        </li>
+      }
+    </ol>
+  }
   <Sortable
-    items={@shown}
+    items={@shown.filter(it => it.witness.timing is none)}
     id={appearance => appearance.witness.id}
     name={appearance => appearance.witness.profile.name}
     label="Witness order"
@@ -101,6 +113,7 @@ view WitnessButtons(id: Text, witness: Witness) {
     <button
       class="ghost small"
       aria-label="Remove {@name}"
+      disabled={witness.timing is not none}
       on.click={
         detail = "If you list them again, both sides will have to enter their estimates afresh."
         if await dialog.confirm(
