@@ -3,8 +3,8 @@ import server/access_test { Customer }
 import server/request_search
 import server/scenarios { Reply, TestClient, anonymous, checkpoint }
 import server/two_worlds
-import ../share/hearing { Details, Profile }
-import ../share/samples { clock_time, five_hours, march, session }
+import ../share/hearing { Details, Profile, Witness }
+import ../share/samples { clock_time, five_hours, march, part_heard, released, session }
 import ../share/sitting_days { Sessions, SittingDay }
 import ../share/stay { Stay }
 import ../share/suggestion { Suggestion }
@@ -19,6 +19,7 @@ import ./stays
 import ./estimates
 import ./participants
 import ./reset
+import ./timings
 
 // This fails if anyone in one hearing can see or change another, or use what's only for staff. It
 // finds each export by itself.
@@ -106,6 +107,21 @@ test "a witness can't tell anything that leaves their own window as it is" with 
   })
 }
 
+test "a witness can't tell whose minutes they took" with scenarios {
+  set_time_limit(5m)
+  two_worlds.run(play, worlds => {
+    (case, outsiders) = (estimated_hearing(), [joined("ana")])
+    _ = case.clara.send(case.sharing("Ana", "ana"))
+    _ = worlds.secretly_either(
+      owner: case.mei,
+      outsiders: outsiders,
+      () => case.mei.post_call(case.recording("Ana", released(8, "11:45", 15, 70))),
+      () => case.mei.post_call(case.recording("Ana", released(8, "11:45", 40, 3))),
+    )
+    try_writes(outsiders, case, case.id)
+  })
+}
+
 // Ben's time goes to Ana, in other shares, so Cho becomes number 2 and is called at the same times.
 fn change_all_around_cho(case: Cast) -> Reply {
   case.mei.send(Server.witnesses.remove(case.id, Seen.of(case.witness("Ben"))))
@@ -163,6 +179,11 @@ fn try_hearing_writes(outsider: TestClient, case: Cast, id: Str) {
   _ = outsider.post_call(case.estimating(:claimant, "Cho", 0, 0))
   _ = outsider.post_call(Server.days.add(id, weekdays(march(8), none)))
   _ = outsider.post_call(Server.days.set_hours(id, march(8), Edit.of(five_hours(), five_hours())))
+
+  // For the secretary, Cho is now first, and there's a day to be heard on.
+  timing = some(released(8, "11:00", 5, 5))
+  _ = outsider.post_call(Server.timings.save(id, cho.id, Edit.of(none, timing)))
+  _ = outsider.post_call(Server.timings.take_back(id, Seen.of(Witness { ..cho, timing })))
   _ = outsider.post_call(Server.days.remove(id, Seen.of(SittingDay {
     date: march(8),
     sessions: five_hours(),
@@ -246,4 +267,6 @@ fn set_up_witnesses(case: Cast, name: Str) {
   case.mei.send(Server.witnesses.move(case.id, ben.id, none))
   described = Edit.of(ana.profile, Profile { ..ana.profile, description: "Master of the {name}" })
   _ = case.mei.send(Server.witnesses.set_profile(case.id, ana.id, none, described))
+  case.record(ana.profile.name, part_heard(8, "11:00", 20, 20))
+  case.take_back(ana.profile.name)
 }

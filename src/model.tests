@@ -6,21 +6,32 @@ import server/scenarios { Reply, TestClient, kill, start }
 import ../share/estimate { Estimate }
 import ../share/hearing { Profile }
 import ../share/parties { Side }
-import ../share/samples { march }
+import ../share/samples { march, released, session }
 import ../share/stay { Stay }
+import ../share/timing { Outcome, Timing }
 import ./account { joined }
 import ./cast { Cast, allowances, email_of, three_witnesses }
 import ./contacts { Contact }
+import ./days { NewDays }
 import ./estimates
 import ./main { play }
 import ./plans
 import ./record
 import ./stays
+import ./timings
 import ./witnesses { Renaming }
 
 // Small numbers often reach an allowance exactly, or repeat what's already saved.
 type Few = Int where 0 <= it <= 3
 type Person = mei | clara | ravi | judge | cho
+
+// The tribunal sits on one day, from 10:00 to 13:00 and from 15:00 to 22:00.
+type Hour = Int where 9 <= it <= 23
+data Heard { hour: Hour, used: [Few; 2], outcome: Outcome }
+
+fn sat_by(hour: Int) -> Int {
+  [10, 11, 12, 15, 16, 17, 18, 19, 20, 21].count(it => it < hour)
+}
 
 type Change =
   | list(side: Side)
@@ -32,6 +43,8 @@ type Change =
   | estimate(side: Side, hours: (Few, Few)?)
   | give_day(after_monday: Few)
   | share(is_shared: Bool)
+  | record(heard: Heard)
+  | take_back
 
 // With no `sender`, it's sent by whoever may send it. `at` picks a witness by their place.
 data Step { change: Change, at: Few, sender: Person? }
@@ -44,7 +57,10 @@ data Line {
   hours: [(Int, Int)?; 2] = [none, none],
   day: Int? = none,
   is_shared: Bool = false,
+  heard: Heard? = none,
 }
+
+fn Line.is_released(self) -> Bool { @heard?.outcome == :released }
 
 data Model { lines: List<Line>, allowed: [Int; 2] }
 
@@ -58,20 +74,58 @@ fn Model.after(self, change: Change, at: Int, new_name: Str) -> Model {
     :rename(_) => next.lines[at] = Line { ..@lines[at], name: new_name, description: "" }
     :describe => next.lines[at].description = new_name
     :allow(claimant, respondent) => next.allowed = [claimant, respondent]
+    :estimate(_, _) if @lines[at].is_released() => {}
     :estimate(side, hours) =>
       next.lines[at].hours[Int(side)] = hours.map(it => (Int(it.0), Int(it.1)))
     :give_day(after_monday) => next.lines[at].day = 8 + after_monday
     :share(is_shared) => next.lines[at].is_shared = is_shared
+    :record(heard) => next.lines[at].heard = heard
+    :take_back => next.lines[at].heard = none
   }
 
   next
 }
 
 fn Model.is_valid(self) -> Bool {
-  [0, 1].all(side => {
-    given = @lines.filter_map(line => line.hours[side])
+  @has_sound_times() and [0, 1].all(side => {
+    given = @lines.filter(line => not line.is_released()).filter_map(line => line.hours[side])
     given.all(it => it.0 <= it.1) and given.sum(it => it.1) <= @allowed[side]
   })
+}
+
+fn Model.has_sound_times(self) -> Bool {
+  var since = 10, are_all_released = true
+  for line in @lines {
+    if line.heard is some(Heard { hour, used, .. }) {
+      if not are_all_released or hour is 9 | 14 | 23 or hour < since { return false }
+      if used[0] + used[1] > sat_by(hour) - sat_by(since) { return false }
+      since = hour
+    }
+
+    if not line.is_released() { are_all_released = false }
+  }
+
+  true
+}
+
+fn Model.over_by(self, side: Int) -> Int {
+  total = @lines.sum(line => {
+    used: Int = if line.heard is some(heard) { heard.used[side] } else { 0 }
+    if line.is_released() { used } else { max(used, line.hours[side]?.1 else 0) }
+  })
+
+  max(total - @allowed[side], 0)
+}
+
+// Whether a change that leaves valid figures may be made at all.
+fn Model.permits(self, change: Change, at: Int, next: Model) -> Bool {
+  match change {
+    :rename(none) => false
+    :remove | :rename(some(:substitute)) => @lines[at].heard is none
+    :move_last => @lines[at].heard is none or at == @lines.size - 1
+    :allow(_, _) | :estimate(_, _) => [0, 1].all(side => next.over_by(side) <= @over_by(side))
+    else => true
+  }
 }
 
 fn Model.who_may(self, change: Change, at: Int) -> Person {
@@ -116,6 +170,11 @@ fn send(sender: TestClient, case: Cast, change: Change, line: Line, new_name: St
       edited = Edit.of(contact(line.is_shared), contact(is_shared))
       sender.post_call(Server.contacts.save(id, witness.id, edited))
     }
+    :record(Heard { hour, used, outcome }) => {
+      given = released(8, "{hour.zero_pad(2)}:00", 60 * used[0], 60 * used[1])
+      sender.post_call(case.recording(line.name, Timing { ..given, outcome }))
+    }
+    :take_back => sender.post_call(Server.timings.take_back(id, Seen.of(witness)))
   }
 }
 
@@ -136,6 +195,11 @@ fn read_back(case: Cast, judge: TestClient, cho: TestClient) -> Model {
     ],
     day: saved.stay(it).days.first().map(date => Int(date.day)),
     is_shared: notices.any(notice => notice.name == it.profile.name),
+    heard: it.timing.map(given => Heard {
+      hour: given.clock.hour,
+      used: [given.used.claimant / 60, given.used.respondent / 60],
+      outcome: given.outcome,
+    }),
   })
 
   expect notices.size == lines.count(line => line.is_shared)
@@ -150,10 +214,32 @@ fn in_hours(given: Estimate?) -> (Int, Int)? {
 test "the server accepts, saves and records just what a plain model does" (steps: [Step; 12])
     with scenarios {
   set_time_limit(2m)
+  compare(steps)
+}
+
+// Drawn steps seldom get a hearing under way by themselves.
+test "it does so too once a side has saved time, and the other has overrun" (
+  changes: [(Change, Few); 10],
+) with scenarios {
+  set_time_limit(2m)
+  opening: [(Change, Few)] = [
+    (:estimate(:claimant, (1, 2)), 0),
+    (:estimate(:respondent, (0, 1)), 2),
+    (:record(Heard { hour: 12, used: [0, 1], outcome: :released }), 0),
+    (:estimate(:claimant, (1, 2)), 1),
+    (:record(Heard { hour: 18, used: [1, 2], outcome: :part_heard }), 1),
+  ]
+
+  compare((opening + changes).map(((change, at)) => Step { change, at, sender: none }))
+}
+
+fn compare(steps: [Step]) {
   play(() => {
     (case, judge, cho) = (three_witnesses(), joined("judge"), joined("cho"))
     case.seat("judge", :arbitrator)
     case.allow(3, 3)
+    sessions = [session("10:00", "13:00"), session("15:00", "22:00")]
+    case.mei.send(Server.days.add(case.id, NewDays { ..days.weekdays(march(8), none), sessions }))
     clients = [case.mei, case.clara, case.ravi, judge, cho]
     var model = read_back(case, judge, cho)
     var entries = judge.send(Server.record.newest(case.id, none)).lines.size
@@ -163,7 +249,7 @@ test "the server accepts, saves and records just what a plain model does" (steps
       (rightful, wanted) = (model.who_may(step.change, at), model.after(step.change, at, new_name))
       sender = step.sender else rightful
       status = send(clients[Int(sender)], case, step.change, model.lines[at], new_name).status()
-      is_valid = wanted.is_valid() and step.change is not :rename(none)
+      is_valid = wanted.is_valid() and model.permits(step.change, at, wanted)
       expect status == status_for(sender, sender == rightful, is_valid)
 
       if status == 200 and wanted != model {

@@ -4,6 +4,7 @@
 import calls { Edit }
 import test_tabs { css }
 import server/scenarios { TestClient, anonymous, checkpoint, kill, start }
+import ../share/samples { released }
 import ./account { joined, mailed_code, signed_in }
 import ./cast { Cast, email_of }
 import ./contacts { Contact }
@@ -71,5 +72,15 @@ test "earlier data shows an opener or an author just where it saved their accoun
       == ["mei, not recorded", "mei, not recorded"]
     expect case.open(case.ravi, "record").texts(css(".sign-in-address"))[..2]
       == ["clara@example.com", "ravi@example.com"]
+  })
+}
+
+test "time can be recorded in a hearing that an earlier release saved" with test_tabs {
+  play_on_earlier_data(case => {
+    case.record("Ana", released(8, "11:45", 15, 70))
+    kill()
+    start([])
+    expect case.open(case.ravi, "witnesses").texts(css(".window p"))
+      == ["Released Mon 8 Mar, 11:45", "Mon 8 Mar, 11:45", "Mon 8 Mar, 12:30 to 14:15"]
   })
 }

@@ -1,5 +1,6 @@
 // Fills a hearing with 100 days of 8 sessions and 100 witnesses, and checks the last one's window.
 // It puts in a substitute for that one, and then goes on saving until the day's limit is reached.
+// Last, it records every witness's time.
 import assert from "node:assert/strict";
 import { spawn } from "node:child_process";
 import { once } from "node:events";
@@ -119,6 +120,27 @@ async function run() {
   const { lines } = await mei("record/newest", { id });
   console.timeEnd("a page of the record");
   assert.deepEqual(lines.map((line) => line.address), Array(50).fill(address));
+
+  // Each witness is released as a day ends, and the respondent overruns its allowance of nothing.
+  const heard = (n, claimant) => ({
+    date: days[n], clock: "17:45", used: { claimant, respondent: 50 }, outcome: "released",
+  });
+  const record = (witness, was, now) =>
+    mei("timings/save", { id, witness_id: witness.id, change: { was, now } });
+  const order = async () => (await mei("plans/get", { id })).hearing.witnesses;
+  const listed = await order();
+  console.time("recording 100 witnesses");
+  for (const [n, witness] of listed.entries()) await record(witness, null, heard(n, 300));
+  console.timeEnd("recording 100 witnesses");
+  await assert.rejects(record(listed[98], heard(98, 300), heard(98, 311)), /Witness 99's 361 min/);
+  await record(listed[0], heard(0, 300), heard(0, 310));
+  await mei("timings/take_back", { id, seen: (await order())[99] });
+
+  console.time("the timetable with recorded time");
+  const [underWay] = (await mei("hearings/mine", { page: 1 })).items;
+  console.timeEnd("the timetable with recorded time");
+  assert.equal(underWay.flagged, 0);
+  assert.equal((await order()).filter((witness) => witness.timing).length, 99);
 }
 
 const stopped = once(server, "exit");
