@@ -43,6 +43,13 @@ pub fn Witness.still_to_come(self, side: Side, estimated: Minutes) -> Int {
 }
 
 pub fn last_timing(order: [Witness]) -> Timing? {
+  claim (result is none) == order.all(it => it.timing is none)
+  claim every i in 0..order.size {
+    if order[i].timing is not none and every j in i + 1..order.size { order[j].timing is none } {
+      result == order[i].timing
+    }
+  }
+
   order.last_where(witness => witness.timing is not none)?.timing
 }
 
@@ -106,6 +113,18 @@ pub fn Hearing.planned(self, side: Side, estimates: Estimates) -> Int {
 
 // By how much a side's used and planned time exceed its allowance, or 0 if they don't.
 pub fn Hearing.over_by(self, side: Side, estimates: Estimates) -> Int {
+  // A witness counts for the minutes used, or until they're released for the longest, if that's
+  // more.
+  spec allowed = if side is :claimant { @allowances.claimant } else { @allowances.respondent }
+  spec total = @witnesses.sum(it => {
+    longest: Int = estimates.get(it.id)?.longest else 0
+    used: Int =
+      (if side is :claimant { it.timing?.used.claimant } else { it.timing?.used.respondent }) else 0
+    if it.timing?.outcome == :released { used } else { max(used, longest) }
+  })
+
+  claim result == max(total - allowed.hours * 60 - allowed.minutes, 0)
+
   max(@used(side) + @planned(side, estimates) - @allowances.get(side).in_minutes(), 0)
 }
 

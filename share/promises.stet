@@ -57,8 +57,10 @@ pub proof fn is_only_needed_when_told(plan: Plan, taken: [Size], position: Size,
   }
 
   is_called_within_window(plan, clock, taken[..position])
-  runs_forward(clock, elapsed, plan.span(clock, position).earliest)
-  runs_forward(clock, elapsed, plan.span(clock, position).last_minute())
+  if told.span is some(span) {
+    runs_forward(clock, elapsed, span.earliest)
+    runs_forward(clock, elapsed, span.last_minute())
+  }
 }
 
 // Nobody is shown as clear, or as just part-heard, who could still be needed when they aren't
@@ -96,4 +98,19 @@ pub proof fn is_flagged_if_called_after_leaving(
   }
 
   is_called_within_window(plan, clock, taken[..position])
+}
+
+// Nobody is called, or resumes, before any time that has been recorded.
+pub proof fn is_never_called_in_the_past(plan: Plan, position: Size, heard: Size) {
+  require position < plan.hearing.witnesses.size and heard < plan.hearing.witnesses.size
+  require timekeeping.all_stand(Calendar(plan.hearing.days), plan.hearing.witnesses)
+
+  spec clock = Calendar(plan.hearing.days)
+  spec told = appearance(plan, clock, position)
+  claim if plan.hearing.witnesses[heard].timing is some(recorded) {
+    (if told.earliest is some(at) { not at.is_before(recorded.at()) })
+      and (if told.latest is some(at) { not at.is_before(recorded.at()) })
+  }
+
+  timekeeping.none_is_later(clock, plan.hearing.witnesses, heard)
 }

@@ -27,9 +27,7 @@ pub fn tribunal_total(calendar: Calendar, order: [Witness]) -> Int {
 
 // The first witness with recorded time who wouldn't be in the same place in a changed list.
 pub fn displaced(former: [Witness], listed: [Witness]) -> Witness? {
-  claim (result is none) == every i in 0..former.size {
-    if former[i].timing is not none { i < listed.size and listed[i].id == former[i].id }
-  }
+  claim (result is none) == keeps_places(former, listed)
 
   for position, witness in former {
     if witness.timing is not none and listed.get(position)?.id != witness.id { return witness }
@@ -40,6 +38,8 @@ pub fn displaced(former: [Witness], listed: [Witness]) -> Witness? {
 
 // Says whose figures can't stand, and why. It's none if they all can.
 pub fn objection(listed: Hearing) -> Text? {
+  claim (result is none) == is_sound(listed)
+
   calendar = Calendar(listed.days)
   for position in 0..listed.witnesses.size {
     if objection_at(calendar, listed, position) is some(reason) { return reason }
@@ -50,6 +50,7 @@ pub fn objection(listed: Hearing) -> Text? {
 
 fn objection_at(calendar: Calendar, listed: Hearing, position: Size) -> Text? {
   require position < listed.witnesses.size
+  claim (result is none) == stands(calendar, listed.witnesses, position)
 
   witness = listed.witnesses[position]
   own = try witness.timing
@@ -72,4 +73,88 @@ fn objection_at(calendar: Calendar, listed: Hearing, position: Size) -> Text? {
   if tribunal >= 0 { return none }
   since = if position == 0 { "the first sitting began" } else { "the previous release" }
   "{name}'s {own.both_sides()} min wouldn't fit in the {to - from} min of sitting time since {since}."
+}
+
+// ## For the proofs
+
+// These two are opaque, so that a mutation's proof needn't look inside them.
+pub spec fn keeps_places(former: [Witness], listed: [Witness]) -> Bool {
+  opaque
+
+  claim if former.size == 0 { result }
+
+  every i in 0..former.size {
+    if former[i].timing is not none { i < listed.size and listed[i].id == former[i].id }
+  }
+}
+
+pub spec fn is_sound(listed: Hearing) -> Bool {
+  opaque
+  all_stand(Calendar(listed.days), listed.witnesses)
+}
+
+pub spec fn all_stand(calendar: Calendar, order: [Witness]) -> Bool {
+  every position in 0..order.size { stands(calendar, order, position) }
+}
+
+spec fn stands(calendar: Calendar, order: [Witness], position: Int) -> Bool {
+  own = order[position].timing else return true
+  (sat, used) = (calendar.elapsed_by(own.at()), own.used.claimant + own.used.respondent)
+  calendar.is_in_session(own.at())
+    and if position == 0 {
+      used <= sat
+    } else {
+      order[position - 1].timing is some(previous)
+        and previous.outcome is :released
+        and not own.at().is_before(previous.at())
+        and used <= sat - calendar.elapsed_by(previous.at())
+    }
+}
+
+// Up to the last recorded time, every sitting minute counts exactly once, for the claimant, the
+// respondent or the tribunal.
+pub proof fn counts_each_minute_once(calendar: Calendar, order: [Witness]) {
+  require all_stand(calendar, order)
+
+  claim every position in 0..order.size {
+    if stretch(calendar, order, position) is some(own) { own.tribunal >= 0 }
+  }
+
+  claim tribunal_total(calendar, order) == tribunal_shares(calendar, order)
+  claim order.sum(it => it.used(:claimant))
+      + order.sum(it => it.used(:respondent))
+      + tribunal_shares(calendar, order)
+    == elapsed(calendar, order)
+
+  if order.size > 0 { counts_each_minute_once(calendar, order[..order.size - 1]) }
+}
+
+// Adds up the tribunal's share of each witness's stretch.
+spec fn tribunal_shares(calendar: Calendar, order: [Witness]) -> Int {
+  if order.is_empty() { return 0 }
+  last = order.size - 1
+  tribunal_shares(calendar, order[..last]) + (stretch(calendar, order, last)?.tribunal else 0)
+}
+
+// The last recorded time is also the latest.
+pub proof fn none_is_later(calendar: Calendar, order: [Witness], position: Size) {
+  require all_stand(calendar, order) and position < order.size
+  claim if order[position].timing is some(own) {
+    hearing.last_timing(order) is some(last) and not last.at().is_before(own.at())
+  }
+
+  if position + 1 < order.size {
+    if order[position + 1].timing is none {
+      none_follows(calendar, order, position + 1)
+    } else {
+      none_is_later(calendar, order, position + 1)
+    }
+  }
+}
+
+proof fn none_follows(calendar: Calendar, order: [Witness], position: Size) {
+  require all_stand(calendar, order) and position < order.size and order[position].timing is none
+  claim every i in position..order.size { order[i].timing is none }
+
+  if position + 1 < order.size { none_follows(calendar, order, position + 1) }
 }

@@ -39,6 +39,8 @@ export mutation save(
   side: Side,
   change: Edit<List<SheetLine>>,
 ) -> List<SheetLine> {
+  claim if succeeds { db.over_by(id, side) <= (old db).over_by(id, side) }
+
   team = access.team(db, user, id, side)
   (listed, former) = (team.hearing(db), team.estimates(db, side))
   entered = read_sheet(listed, former, change.over(sheet_of(listed, former)))
@@ -127,6 +129,10 @@ export mutation set_allowances(
   id: Text,
   change: Edit<BySide<Allowance>>,
 ) -> BySide<Allowance> {
+  claim if succeeds {
+    every side: Side { db.over_by(id, side) <= (old db).over_by(id, side) }
+  }
+
   secretary = access.secretary(db, user, id)
   saved = secretary.hearing(db)
   allowances = change.over(saved.allowances)

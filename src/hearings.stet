@@ -12,6 +12,7 @@ import ../share/timetable
 import ../share/wording
 import ./access { Viewer }
 import ./record
+import ./rows
 import ./state { Seat, State }
 import ./witness_lists { may_become }
 
@@ -112,13 +113,17 @@ pub fn save(edit db: State, tx: Tx, secretary: Viewer, changed: Hearing, descrip
   )
 
   saved = secretary.hearing(db)
-  if timekeeping.displaced(saved.witnesses, changed.witnesses) is some(heard) {
-    fail calls.invalid(
-      "{saved.name_of(heard)} has recorded time, so can't be moved, removed or replaced, and nobody can be moved ahead of them."
-    )
-  }
-
+  check_places(saved, changed)
   if changed != saved { put(edit db, tx, secretary, changed, description) }
+}
+
+fn check_places(saved: Hearing, changed: Hearing) {
+  claim succeeds == timekeeping.keeps_places(saved.witnesses, changed.witnesses)
+
+  heard = timekeeping.displaced(saved.witnesses, changed.witnesses) else return
+  fail calls.invalid(
+    "{saved.name_of(heard)} has recorded time, so can't be moved, removed or replaced, and nobody can be moved ahead of them."
+  )
 }
 
 fn put(edit db: State, tx: Tx, secretary: Viewer, changed: Hearing, description: Str) {
@@ -126,6 +131,12 @@ fn put(edit db: State, tx: Tx, secretary: Viewer, changed: Hearing, description:
   claim if succeeds { db.is_within_allowance(secretary.hearing_id(), :respondent) }
   claim if succeeds {
     state.witnesses_in(db.hearings.row(secretary.hearing_id())) == changed.witnesses
+  }
+
+  claim if succeeds { db.has_sound_times(secretary.hearing_id()) }
+  claim if succeeds {
+    rows.inside(db.hearings.row(secretary.hearing_id())) is some(saved)
+      and identical(saved, changed)
   }
 
   claim db.hearings.differs_only_at(old db.hearings, secretary.hearing_id())

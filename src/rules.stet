@@ -76,7 +76,7 @@ fn timings_in(row: Private<Hearing>?) -> List<Timing> {
   witnesses_in(row).filter_map(it => it.timing)
 }
 
-fn State.over_by(self, hearing_id: Str, side: Side) -> Int {
+pub fn State.over_by(self, hearing_id: Str, side: Side) -> Int {
   stored = @hearings.get(hearing_id) else return 0
   listed = stored.read(private_rows.read_as(hearing_id)) else return 0
   listed.over_by(side, estimates_in(@estimates.get((hearing_id, side.name))))
@@ -129,12 +129,14 @@ fn rows_have_witnesses(before: State, after: State) -> Bool {
 fn witnesses_take_their_rows(before: State, after: State) -> Bool {
   after.hearings.all_changes(before.hearings, (id, old_row, row) => {
     (former, listed) = (witnesses_in(old_row), witnesses_in(row))
-    row is none
-      or former.all(witness => {
-        listed.any(it => it.id == witness.id) or not after.has_rows_for(id, witness)
-      })
-      or not have_own_ids(former)
+    row is none or after.has_cleared(id, former, listed)
   })
+}
+
+pub fn State.has_cleared(self, hearing_id: Str, former: [Witness], listed: [Witness]) -> Bool {
+  former.all(witness => {
+    listed.any(it => it.id == witness.id) or not @has_rows_for(hearing_id, witness)
+  }) or not have_own_ids(former)
 }
 
 fn State.has_rows_for(self, hearing_id: Str, witness: Witness) -> Bool {
@@ -174,10 +176,13 @@ fn heard_keep_places(before: State, after: State) -> Bool {
 }
 
 fn timings_fit(before: State, after: State) -> Bool {
-  after.hearings.all_changes(before.hearings, (id, _, row) => {
-    stored = row else return true
-    stored.read(private_rows.read_as(id)) is some(listed) and timekeeping.objection(listed) is none
-  })
+  after.hearings.all_changes(before.hearings, (id, _, _) => after.has_sound_times(id))
+}
+
+pub fn State.has_sound_times(self, hearing_id: Str) -> Bool {
+  stored = @hearings.get(hearing_id) else return true
+  stored.read(private_rows.read_as(hearing_id)) is some(listed)
+    and timekeeping.objection(listed) is none
 }
 
 // A release starts with no old rows, so it refuses any hearing that already lists an id twice.

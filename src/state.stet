@@ -185,12 +185,6 @@ pub State is saved_state.Stored {
     )
     proved require kept_estimates
 
-    tx.guard_rule(
-      "a released witness's estimates don't change",
-      released_keep_estimates(before, after),
-    )
-    tx.guard_rule("only recorded time puts a side further over", only_time_puts_over(before, after))
-
     kept_witnesses = tx.keeps_rule(
       "only a witness's own side can give their days or their address",
       only_own_witnesses(before, after, user_id),
@@ -206,12 +200,6 @@ pub State is saved_state.Stored {
     kept_sides =
       tx.keeps_rule("a listed witness keeps their side", witnesses_keep_sides(before, after))
     proved require kept_sides
-
-    kept_places = tx.keeps_rule(
-      "a witness with recorded time keeps their place",
-      heard_keep_places(before, after),
-    )
-    proved require kept_places
 
     kept_cleared = tx.keeps_rule(
       "a witness who is taken off the list leaves no days or address",
@@ -241,6 +229,18 @@ pub State is saved_state.Stored {
       entries_are_genuine(before, after, user_id, tx.now),
     )
     proved require kept_genuine
+
+    kept_places = tx.keeps_rule(
+      "a witness with recorded time keeps their place",
+      heard_keep_places(before, after),
+    )
+    proved require kept_places
+
+    tx.guard_rule(
+      "a released witness's estimates don't change",
+      released_keep_estimates(before, after),
+    )
+    tx.guard_rule("only recorded time puts a side further over", only_time_puts_over(before, after))
 
     used = after.record.sum_by(it => it.daily_bytes, (user_id, singapore.date(tx.now)))
     tx.guard_rule(

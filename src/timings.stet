@@ -6,6 +6,7 @@ import ../share/timing { Timing }
 import ../share/wording
 import ./access { Viewer }
 import ./hearings
+import ./rows
 import ./state { State }
 import ./witness_lists
 import ./witnesses
@@ -19,6 +20,8 @@ export mutation save(
   witness_id: Text,
   change: Edit<Timing?>,
 ) -> Timing? {
+  claim if succeeds { keeps_estimates_and_allowances(old db, db, id) }
+
   secretary = access.secretary(db, user, id)
   entered = change.over(witnesses.find(secretary.hearing(db), witness_id).timing)
   if entered is none { fail calls.invalid("Enter a time, and each side's minutes.") }
@@ -27,9 +30,17 @@ export mutation save(
 }
 
 export mutation take_back(user: User, edit db: State, edit tx: Tx, id: Text, seen: Seen<Witness>) {
+  claim if succeeds { keeps_estimates_and_allowances(old db, db, id) }
+
   secretary = access.secretary(db, user, id)
   seen.check_unchanged(witnesses.find(secretary.hearing(db), seen.value.id))
   set(edit db, tx, secretary, seen.value.id, none)
+}
+
+spec fn keeps_estimates_and_allowances(before: State, after: State, id: Str) -> Bool {
+  identical(after.estimates, before.estimates)
+    and rows.inside(after.hearings.row(id))?.allowances
+      == rows.inside(before.hearings.row(id))?.allowances
 }
 
 // `hearings.save` refuses whatever would leave anyone's figures unable to stand.

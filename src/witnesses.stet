@@ -89,7 +89,9 @@ export mutation set_profile(
     proof witness_lists.may_edit_profiles(listed, changed.witnesses)
   }
 
+  prove db.has_cleared(id, listed, changed.witnesses)
   hearings.save(edit db, tx, secretary, changed, description)
+  prove db.has_cleared(id, listed, state.witnesses_in(db.hearings.row(id)))
   profile
 }
 
@@ -145,9 +147,12 @@ export mutation remove(user: User, edit db: State, edit tx: Tx, id: Text, seen: 
   witness = find(changed, seen.value.id)
   seen.check_unchanged(witness)
   description: Text = "Took {changed.name_of(witness)} off the list."
-  proof witness_lists.may_remove(changed.witnesses, witness.id)
+  spec listed = changed.witnesses
+  proof witness_lists.may_remove(listed, witness.id)
   take_off(edit db, id, edit changed, witness)
+  prove db.has_cleared(id, listed, changed.witnesses)
   hearings.save(edit db, tx, secretary, changed, description)
+  prove db.has_cleared(id, listed, state.witnesses_in(db.hearings.row(id)))
 }
 
 // Only a side may change its estimates, so those stay in its row, and no longer count.
