@@ -7,7 +7,10 @@ import ./sitting_days { Session, SittingDays, minute_of_day }
 // A time in Singapore. `minute` counts from midnight.
 pub data LocalTime { date: time.Date, minute: Int }
 
-pub fn LocalTime.is_before(self, other: LocalTime) -> Bool {
+pub LocalTime is Ordered
+
+// The claims use this, and the code uses `<`, so that they can't share a slip.
+pub spec fn LocalTime.is_before(self, other: LocalTime) -> Bool {
   @date < other.date or (@date == other.date and @minute < other.minute)
 }
 
@@ -129,12 +132,8 @@ pub fn Calendar.elapsed_by(self, at: LocalTime) -> Int {
     if @time_after(elapsed) is some(sat) { sat.is_before(at) == (elapsed < result) }
   }
 
-  next = @sittings.first_where(it => not it.end().is_before(at)) else return @minutes
-  if at.is_before(next.start()) {
-    next.earlier
-  } else {
-    next.earlier + at.minute - next.start().minute
-  }
+  next = @sittings.first_where(it => at <= it.end()) else return @minutes
+  if at < next.start() { next.earlier } else { next.earlier + at.minute - next.start().minute }
 }
 
 // Whether that's in a session, or at either end of one.
@@ -144,7 +143,7 @@ pub fn Calendar.is_in_session(self, at: LocalTime) -> Bool {
       and minute_of_day(it.session.starts) <= at.minute <= minute_of_day(it.session.ends)
   }
 
-  @sittings.any(it => not at.is_before(it.start()) and not it.end().is_before(at))
+  @sittings.any(it => it.start() <= at <= it.end())
 }
 
 // Each minute on the hearing's clock is later in Singapore than the last, so none is counted twice.

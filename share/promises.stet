@@ -112,5 +112,8 @@ pub proof fn is_never_called_in_the_past(plan: Plan, position: Size, heard: Size
       and (if told.latest is some(at) { not at.is_before(recorded.at()) })
   }
 
-  timekeeping.none_is_later(clock, plan.hearing.witnesses, heard)
+  if told.span is some(span) {
+    timekeeping.is_after_recorded(clock, plan.hearing.witnesses, heard, span.earliest)
+    timekeeping.is_after_recorded(clock, plan.hearing.witnesses, heard, span.latest)
+  }
 }

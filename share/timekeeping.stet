@@ -60,7 +60,7 @@ fn objection_at(calendar: Calendar, listed: Hearing, position: Size) -> Text? {
       return "{name} can't have recorded time unless {listed.name_of(previous)}, who comes before them, is released."
     }
 
-    if previous.timing is some(release) and own.at().is_before(release.at()) {
+    if previous.timing is some(release) and own.at() < release.at() {
       return "{name}'s time, {at}, would be before {listed.name_of(previous)}'s release."
     }
   }
@@ -136,8 +136,20 @@ spec fn tribunal_shares(calendar: Calendar, order: [Witness]) -> Int {
   tribunal_shares(calendar, order[..last]) + (stretch(calendar, order, last)?.tribunal else 0)
 }
 
+// A minute that's still to be sat isn't before any recorded time.
+pub proof fn is_after_recorded(calendar: Calendar, order: [Witness], position: Size, minute: Int) {
+  require all_stand(calendar, order)
+    and position < order.size
+    and minute >= elapsed(calendar, order)
+  claim if order[position].timing is some(own) and calendar.time_after(minute) is some(at) {
+    not at.is_before(own.at())
+  }
+
+  none_is_later(calendar, order, position)
+}
+
 // The last recorded time is also the latest.
-pub proof fn none_is_later(calendar: Calendar, order: [Witness], position: Size) {
+proof fn none_is_later(calendar: Calendar, order: [Witness], position: Size) {
   require all_stand(calendar, order) and position < order.size
   claim if order[position].timing is some(own) {
     hearing.last_timing(order) is some(last) and not last.at().is_before(own.at())

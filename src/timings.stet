@@ -59,7 +59,7 @@ fn describe(name: Str, former: Timing?, entered: Timing?) -> Text {
   match (former, entered) {
     (none, none) => ""
     (some(was), none) => "Took back that {name} was {in_words(was)}."
-    (some(was), some(now)) if was.outcome is :released or not was.at().is_before(now.at()) =>
+    (some(was), some(now)) if was.outcome is :released or now.at() <= was.at() =>
       "Corrected {name} to {in_words(now)}."
     (_, some(now)) => "Recorded {name} as {in_words(now)}."
   }
