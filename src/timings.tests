@@ -7,6 +7,7 @@ import ../share/calendar { Calendar }
 import ../share/samples { five_hours, march, part_heard, released, session }
 import ../share/sitting_days { Sessions, SittingDay }
 import ../share/timekeeping
+import ../share/timetable
 import ./account { joined }
 import ./cast { Cast, ana_released, cho_part_heard, running_hearing }
 import ./days
@@ -17,6 +18,13 @@ with scenarios
 fn tribunal_time(case: Cast) -> Int {
   listed = case.plan().hearing
   timekeeping.tribunal_total(Calendar(listed.days), listed.witnesses)
+}
+
+// The earliest and latest call of each witness who isn't released.
+fn windows(case: Cast) -> List<Text> {
+  timetable.appearances(case.plan()).filter_map(it => {
+    Text("{wording.day_and_time(try it.earliest)} to {wording.clock((try it.latest).minute)}")
+  })
 }
 
 test "recording, correcting and taking back each go in the record, and change nothing else" {
@@ -70,6 +78,7 @@ test "figures that don't fit are refused, and so is anyone but the secretary" {
     expect (case.plan(), case.entries()) == before
 
     _ = case.mei.send(recording)
+    expect windows(case)[0] == "Mon 8 Mar, 14:00 to 14:00"
     taking_back = Server.timings.take_back(case.id, Seen.of(case.witness("Ana")))
     expect case.clara.send(taking_back) fails e and e.kind is :forbidden
   })
@@ -135,6 +144,7 @@ test "the sittings can only change so that recorded figures still fit" {
 
     set_monday_morning(case, "10:20", "13:00")
     expect tribunal_time(case) == 0
+    expect windows(case) == ["Mon 8 Mar, 11:45 to 11:45", "Mon 8 Mar, 12:30 to 14:15"]
   })
 }
 
@@ -306,5 +316,17 @@ test "a form that's open when another secretary records the same witness doesn't
     tab.click("Keep mine")
     tab.click("Save")
     expect case.witness("Ana").timing == released(8, "11:50", 15, 70)
+  })
+}
+
+test "a printout has the time used, without the secretary's buttons" with test_tabs {
+  play(() => {
+    case = cho_part_heard()
+    tab = case.open(case.mei, "timetable")
+    tab.set_printing(true)
+    expect tab.is_visible("The tribunal has used 50m.")
+      and tab.is_visible("Resumes Tue 9 Mar, 10:00")
+    expect tab.is_visible("Part-heard at Mon 8 Mar, 16:00")
+    expect not tab.is_visible("Record time for Cho") and not tab.is_visible("Take back Cho's time")
   })
 }
