@@ -10,3 +10,7 @@ pub Estimate is Json
 
 // One side's estimates, by witness id.
 pub type Estimates = Map<Text, Estimate>
+
+// How much longer a side will be with a part-heard witness.
+pub data Answer { fewest: Minutes, most: Minutes }
+  where fewest <= most, "The fewest minutes can't be more than the most."

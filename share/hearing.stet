@@ -1,7 +1,7 @@
 // Everything about a hearing that its secretary decides.
 import json { Json }
 import time
-import ./estimate { Estimates, Minutes }
+import ./estimate { Answer, Estimate, Estimates, Minutes }
 import ./parties { BySide, Side }
 import ./sitting_days { SittingDays }
 import ./timing { Timing }
@@ -34,12 +34,20 @@ pub data Witness { key id: Text, side: Side, profile: Profile, timing: Timing? =
 
 pub fn Witness.is_released(self) -> Bool { @timing?.outcome == :released }
 
+pub fn Witness.is_part_heard(self) -> Bool { @timing?.outcome == :part_heard }
+
 // The minutes that a side has used on them.
 pub fn Witness.used(self, side: Side) -> Int { (@timing else return 0).used.get(side) }
 
 // What's left of the minutes that a side has estimated for their whole appearance.
 pub fn Witness.still_to_come(self, side: Side, estimated: Minutes) -> Int {
   if @is_released() { 0 } else { max(estimated - @used(side), 0) }
+}
+
+// What a side's estimate already says to "How much longer?". It's none if there's no estimate.
+pub fn Witness.standing_answer(self, side: Side, estimated: Estimate?) -> Answer? {
+  Estimate { shortest, longest } = try estimated
+  Answer { fewest: @still_to_come(side, shortest), most: @still_to_come(side, longest) }
 }
 
 pub fn last_timing(order: [Witness]) -> Timing? {

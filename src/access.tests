@@ -3,6 +3,7 @@ import server/access_test { Customer }
 import server/request_search
 import server/scenarios { Reply, TestClient, anonymous, checkpoint }
 import server/two_worlds
+import ../share/estimate { Answer }
 import ../share/hearing { Details, Profile, Witness }
 import ../share/samples { clock_time, five_hours, march, part_heard, released, session }
 import ../share/sitting_days { Sessions, SittingDay }
@@ -64,6 +65,11 @@ test "only a witness's own side can tell what their email address is" with scena
       () => case.ravi.post_call(case.sharing("Cho", "min")),
     )
     try_writes([case.clara, case.mei], case, case.id)
+
+    // Clara's answer only works while someone is part-heard, and Cho is now first.
+    case.mei.send(Server.days.add(case.id, weekdays(march(8), none)))
+    case.record("Cho", part_heard(8, "11:00", 0, 5))
+    case.answer(:claimant, "Cho", 0, 0)
   })
 }
 
@@ -183,6 +189,8 @@ fn try_hearing_writes(outsider: TestClient, case: Cast, id: Str) {
   // For the secretary, Cho is now first, and there's a day to be heard on.
   timing = some(released(8, "11:00", 5, 5))
   _ = outsider.post_call(Server.timings.save(id, cho.id, Edit.of(none, timing)))
+  finished = Edit.of(none, some(Answer { fewest: 0, most: 0 }))
+  _ = outsider.post_call(Server.estimates.answer(id, :claimant, cho.id, Seen.of(timing), finished))
   _ = outsider.post_call(Server.timings.take_back(id, Seen.of(Witness { ..cho, timing })))
   _ = outsider.post_call(Server.days.remove(id, Seen.of(SittingDay {
     date: march(8),
@@ -268,5 +276,6 @@ fn set_up_witnesses(case: Cast, name: Str) {
   described = Edit.of(ana.profile, Profile { ..ana.profile, description: "Master of the {name}" })
   _ = case.mei.send(Server.witnesses.set_profile(case.id, ana.id, none, described))
   case.record(ana.profile.name, part_heard(8, "11:00", 20, 20))
+  case.answer(:claimant, ana.profile.name, 5, 15)
   case.take_back(ana.profile.name)
 }

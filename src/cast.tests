@@ -3,7 +3,7 @@ import calls { Edit, ExportCall, Seen }
 import email { Email }
 import test_tabs { BrowserTab }
 import server/scenarios { TestClient }
-import ../share/estimate { Minutes }
+import ../share/estimate { Answer, Minutes }
 import ../share/hearing { Allowance, Details, Profile, Witness }
 import ../share/parties { BySide, Capacity, Side }
 import ../share/plan { Plan }
@@ -79,6 +79,13 @@ pub fn running_hearing() -> Cast {
 pub fn ana_released() -> Cast {
   case = running_hearing()
   case.record("Ana", released(8, "11:45", 15, 70))
+  case
+}
+
+// The respondent has run 10 minutes past its longest estimate, and the claimant has up to 10 left.
+pub fn ana_part_heard() -> Cast {
+  case = running_hearing()
+  case.record("Ana", part_heard(8, "13:00", 20, 130))
   case
 }
 
@@ -162,6 +169,17 @@ pub fn Cast.estimating(
 
 pub fn Cast.estimate(self, side: Side, name: Str, shortest: Minutes?, longest: Minutes?) {
   _ = @team(side).send(@estimating(side, name, shortest, longest))
+}
+
+// The call that a side's "How much longer?" would send, if it were opened now.
+pub fn Cast.answering(self, side: Side, name: Str, given: Answer?) -> ExportCall<Answer?> {
+  witness = @witness(name)
+  shown = witness.standing_answer(side, @plan().estimate(side, witness))
+  Server.estimates.answer(@id, side, witness.id, Seen.of(witness.timing), Edit.of(shown, given))
+}
+
+pub fn Cast.answer(self, side: Side, name: Str, fewest: Minutes, most: Minutes) {
+  _ = @team(side).send(@answering(side, name, Answer { fewest, most }))
 }
 
 pub fn Cast.make_available(self, name: Str, days_of_march: [Int]) {

@@ -1,15 +1,17 @@
 // Each side's estimates, and the allowances that limit them.
-import calls { Edit }
+import calls { Edit, Seen }
 import server/backend { Tx, User }
 import server/private_rows { Private }
-import ../share/estimate { Estimate, Estimates, Minutes }
+import ../share/estimate { Answer, Estimate, Estimates, Minutes }
 import ../share/hearing { Allowance, Hearing }
 import ../share/parties { BySide, Side }
+import ../share/timing { Timing }
 import ../share/wording
-import ./access
+import ./access { Viewer }
 import ./hearings
 import ./record
 import ./state { State }
+import ./witnesses
 
 // One row of a team's form. Both parts are blank until there's an estimate.
 pub data SheetLine { key witness_id: Text, shortest: Minutes?, longest: Minutes? }
@@ -44,6 +46,46 @@ export mutation save(
   team = access.team(db, user, id, side)
   (listed, former) = (team.hearing(db), team.estimates(db, side))
   entered = read_sheet(listed, former, change.over(sheet_of(listed, former)))
+  put(edit db, tx, team, side, entered)
+  sheet_of(listed, entered)
+}
+
+// A team says how much longer it needs with the part-heard witness. `seen` is the recorded time
+// that its form opened with, since the answer counts on from there.
+export mutation answer(
+  user: User,
+  edit db: State,
+  edit tx: Tx,
+  id: Text,
+  side: Side,
+  witness_id: Text,
+  seen: Seen<Timing?>,
+  change: Edit<Answer?>,
+) -> Answer? {
+  team = access.team(db, user, id, side)
+  listed = team.hearing(db)
+  witness = witnesses.find(listed, witness_id)
+  name = listed.name_of(witness)
+  seen.check_unchanged(
+    witness.timing,
+    message: "{name}'s time has changed since you opened this form, so nothing was saved. Close it, and check the timetable before you answer again.",
+  )
+  if not witness.is_part_heard() { fail calls.invalid("{name} isn't part-heard.") }
+
+  var entered = team.estimates(db, side)
+  given = change.over(witness.standing_answer(side, entered.get(witness_id)))
+    else fail calls.invalid("Give both the fewest and the most minutes.")
+  used = witness.used(side)
+  longest = Minutes.of(used + given.most)
+    else fail calls.invalid("With the time already used, that's more than an estimate can be.")
+  entered[witness_id] = Estimate { shortest: used + given.fewest, longest }
+  put(edit db, tx, team, side, entered)
+  given
+}
+
+// Saves and records a side's estimates, if they fit its allowance and change anything.
+fn put(edit db: State, tx: Tx, team: Viewer, side: Side, entered: Estimates) {
+  (id, listed, former) = (team.hearing_id(), team.hearing(db), team.estimates(db, side))
   if listed.over_by(side, entered) > listed.over_by(side, former) {
     fail over_allowance(listed, side, entered)
   }
@@ -55,8 +97,6 @@ export mutation save(
     db.estimates.put((id, side.name), Private(id, entered))
     record.add(edit db, tx, team, changes.join(" "))
   }
-
-  sheet_of(listed, entered)
 }
 
 // This ignores the line of a witness who is off the list. A form can keep one, with no row to
