@@ -91,6 +91,9 @@ pub fn Hearing.name_of(self, witness: Witness) -> Text {
 
 pub fn Hearing.has_recorded_time(self) -> Bool { last_timing(@witnesses) is not none }
 
+// There's at most one, since everyone before them is released.
+pub fn Hearing.part_heard(self) -> Witness? { @witnesses.first_where(it => it.is_part_heard()) }
+
 // An estimate no longer counts once its witness is released, or has been taken off the list.
 pub fn Hearing.longest_total(self, estimates: Estimates) -> Int {
   @witnesses.sum(it => if it.is_released() { 0 } else { estimates.get(it.id)?.longest else 0 })

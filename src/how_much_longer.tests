@@ -1,7 +1,8 @@
 // A team's answer for a part-heard witness. Most of these start from cast.tests's `ana_part_heard`.
 import calls { Edit, Seen }
 import tasks
-import server/scenarios { kill, start }
+import test_tabs { BrowserTab, css }
+import server/scenarios { becomes_true, kill, start, wait }
 import ../share/estimate { Answer, Estimate }
 import ../share/hearing { Allowance }
 import ../share/parties { BySide, Side }
@@ -137,5 +138,219 @@ test "when two colleagues answer as the secretary corrects, at most one counts, 
 
       expect case.witness("Ana").timing == part_heard(8, "13:00", 20, 135)
     })
+  })
+}
+
+// ## Through the page
+
+fn open_form(case: Cast, side: Side) -> BrowserTab {
+  tab = case.open(case.team(side), "timetable")
+  tab.click("How much longer?")
+  tab
+}
+
+fn shown(tab: BrowserTab) -> (Text, Text) { (tab.value("Fewest"), tab.value("Most")) }
+
+fn fill_in(tab: BrowserTab, fewest: Str, most: Str) {
+  tab.type("Fewest", fewest)
+  tab.type("Most", most)
+}
+
+fn give(tab: BrowserTab, fewest: Str, most: Str) {
+  fill_in(tab, fewest, most)
+  tab.click("Save")
+}
+
+fn windows(tab: BrowserTab) -> List<Text> { tab.texts(css(".window p, .window .badge")) }
+
+const windows_at_first: List<Text> = [
+  "Resumes Mon 8 Mar, 14:00", "Part-heard",
+  "Mon 8 Mar, 14:00 to 14:10", "Clear",
+  "Mon 8 Mar, 14:45 to 15:40", "Clear",
+]
+
+const windows_after_twenty_to_45: List<Text> = [
+  "Resumes Mon 8 Mar, 14:00", "Part-heard",
+  "Mon 8 Mar, 14:20 to 14:55", "May have to leave part-heard",
+  "Mon 8 Mar, 15:05 to Tue 9 Mar, 10:25", "Clear",
+]
+
+test "only the teams have the button, only while a witness is part-heard, and not on paper"
+    with test_tabs {
+  play(() => {
+    (case, judge) = (running_hearing(), joined("judge"))
+    case.seat("judge", :arbitrator)
+    tabs = [case.clara, case.ravi, case.mei, judge].map(person => case.open(person, "timetable"))
+    expect not tabs.any(tab => tab.is_visible("How much longer?"))
+
+    for minutes in [130, 120] {
+      case.record("Ana", part_heard(8, "13:00", 20, minutes))
+      wait(15s)
+      expect tabs.map(tab => tab.is_visible("How much longer?")) == [true, true, false, false]
+    }
+
+    tabs[0].set_printing(true)
+    expect not tabs[0].is_visible("How much longer?")
+    case.record("Ana", released(8, "15:10", 25, 180))
+    wait(15s)
+    expect not tabs.any(tab => tab.is_visible("How much longer?"))
+  })
+}
+
+test "Ravi answers 20 and 45, and everyone's windows and flags follow" with test_tabs {
+  play(() => {
+    case = ana_part_heard()
+    (earlier, theirs, ana) =
+      (case.entries(), case.open(case.clara, "timetable"), joined("ana").open_tab("/"))
+    expect windows(theirs) == windows_at_first and ana.is_visible("Mon 8 Mar, 14:10")
+
+    tab = open_form(case, :respondent)
+    expect tab.is_visible("The respondent has used 130 minutes on Ana.")
+      and shown(tab) == ("0", "0")
+    tab.set_network(:lost_reply(1))
+    give(tab, "20", "45")
+    expect becomes_true(45s, () => tab.count(css("dialog form")) == 0)
+    expect windows(tab) == windows_after_twenty_to_45
+    expect for_ana(case, :respondent) == "150–175 min" and case.entries().size == earlier.size + 1
+    expect becomes_true(15s, () => windows(theirs) == windows_after_twenty_to_45)
+    expect ana.texts(css(".witness-notice dd")) == ["Mon 8 Mar, 14:00", "Mon 8 Mar, 14:55"]
+
+    tab.click("How much longer?")
+    expect shown(tab) == ("20", "45")
+  })
+}
+
+test "0 and 0 is saved, even though the form opened with it, and moves no window" with test_tabs {
+  play(() => {
+    case = ana_part_heard()
+    tab = open_form(case, :respondent)
+    tab.click("Save")
+    expect for_ana(case, :respondent) == "130 min" and windows(tab) == windows_at_first
+  })
+}
+
+test "a side that's within its estimate can answer too" with test_tabs {
+  play(() => {
+    case = ana_part_heard()
+    tab = open_form(case, :claimant)
+    expect tab.is_visible("The claimant has used 20 minutes on Ana.") and shown(tab) == ("0", "10")
+    give(tab, "5", "15")
+    expect for_ana(case, :claimant) == "25–35 min" and for_ana(case, :respondent) == "60–120 min"
+    expect tab.texts(css(".window p"))[1..]
+      == ["Mon 8 Mar, 14:05 to 14:15", "Mon 8 Mar, 14:50 to 15:45"]
+  })
+}
+
+test "an answer that's backward, blank, fractional or negative is refused" with test_tabs {
+  (fewest, most, reason) = each(
+    ("45", "20", "The fewest minutes can't be more than the most."),
+    ("20", "", "This is required."),
+    ("", "", "This is required."),
+    ("1.5", "5", "Enter a whole number."),
+    ("-5", "5", "Enter from 0 to 144,000 minutes."),
+  )
+
+  play(() => {
+    case = ana_part_heard()
+    before = (case.plan(), case.entries())
+    tab = open_form(case, :respondent)
+    give(tab, fewest, most)
+    expect tab.texts(css("dialog :is(.field-error, .form-error)")).first() == reason
+    expect (case.plan(), case.entries()) == before
+
+    // Only what was wrong has to be typed again.
+    tab.type("Fewest", "5")
+    if most.is_empty() { tab.type("Most", "5") }
+    tab.click("Save")
+    expect for_ana(case, :respondent) == if most == "20" { "135–150 min" } else { "135 min" }
+  })
+}
+
+test "a form that was open when Ana's time was corrected has to be opened again" with test_tabs {
+  (minutes, has_heard) = each((135, true), (135, false), (100, true))
+  play(() => {
+    case = ana_part_heard()
+    tab = open_form(case, :respondent)
+    fill_in(tab, "20", "45")
+    if not has_heard {
+      tab.set_network(:late_request(5s))
+      tab.click("Save")
+    }
+
+    case.record("Ana", part_heard(8, "13:00", 20, minutes))
+    wait(15s)
+    tab.set_network(:ok)
+    if has_heard { tab.click("Save") }
+
+    // Pressing again doesn't get it through.
+    for _ in 0..2 {
+      expect tab.has_text(css("dialog .form-error"), "Ana's time has changed")
+      tab.click("Save")
+    }
+
+    expect for_ana(case, :respondent) == "60–120 min"
+    tab.click("Cancel")
+    tab.click("How much longer?")
+    expect tab.is_visible("The respondent has used {minutes} minutes on Ana.")
+    expect shown(tab) == ("0", if minutes == 100 { "20" } else { "0" })
+    give(tab, "20", "45")
+    expect for_ana(case, :respondent) == if minutes == 100 { "120–145 min" } else { "155–180 min" }
+  })
+}
+
+test "a form that's open when Ana is released or taken back stays, and says why it can't save"
+    with test_tabs {
+  is_released = each(true, false)
+  play(() => {
+    case = ana_part_heard()
+    tab = open_form(case, :respondent)
+    fill_in(tab, "20", "45")
+    if is_released {
+      case.record("Ana", released(8, "13:00", 20, 130))
+    } else {
+      case.take_back("Ana")
+    }
+
+    wait(15s)
+    tab.click("Save")
+    expect tab.has_text(css("dialog .form-error"), "Ana's time has changed")
+    expect for_ana(case, :respondent) == "60–120 min"
+  })
+}
+
+test "a form asks before it replaces a colleague's answer, and keeps their other estimates"
+    with test_tabs {
+  play(() => {
+    case = ana_part_heard()
+    tab = open_form(case, :respondent)
+    fill_in(tab, "20", "45")
+    case.answer(:respondent, "Ana", 5, 10)
+    case.estimate(:respondent, "Ben", 31, 32)
+    wait(15s)
+    tab.click("Save")
+    expect for_ana(case, :respondent) == "135–140 min"
+    for place in ["first", "last"] {
+      tab.click(css("dialog .field:{place}-child button", text: "Keep mine"))
+    }
+
+    tab.click("Save")
+    expect case.plan().estimates.respondent.values().map(wording.range)
+      == ["150–175 min", "31–32 min", "20–60 min"]
+  })
+}
+
+test "a side with no estimate gets a blank form, and its answer becomes one" with test_tabs {
+  play(() => {
+    case = ana_part_heard()
+    case.estimate(:respondent, "Ana", none, none)
+    tab = open_form(case, :respondent)
+    expect tab.count(css(".window .badge", text: "Provisional")) == 3 and shown(tab) == ("", "")
+    tab.click("Save")
+    expect tab.count(css("dialog .field-error")) == 2
+
+    give(tab, "20", "45")
+    expect for_ana(case, :respondent) == "150–175 min"
+      and windows(tab) == windows_after_twenty_to_45
+    expect case.entries()[0] == "Estimated 150–175 min for Ana."
   })
 }

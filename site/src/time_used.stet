@@ -15,8 +15,9 @@ import ./allowances { AllowanceMeters }
 import ./witness_parts { WitnessName }
 import ./witness_table { one_page, rows }
 
-// `on.record` is given the id of the witness whose time the secretary wants to enter.
-pub view TimeUsed(summary: Summary, plan: Plan, on.record: Text) {
+// `on.record` is given the id of the witness whose time the secretary wants to enter, and
+// `on.answer` the witness for whom a team wants to say how much longer it needs.
+pub view TimeUsed(summary: Summary, plan: Plan, on.record: Text, on.answer: Witness) {
   order = plan.hearing.witnesses
   last = hearing.last_timing(order)
   may_record = summary.capacity == :secretary and not plan.hearing.days.is_empty()
@@ -35,6 +36,11 @@ pub view TimeUsed(summary: Summary, plan: Plan, on.record: Text) {
     if next is some(witness) {
       <button class="primary screen-only record-time" on.click={on.record(witness.id)}>
         <Icon name={icons.timer}/>"Record time for {plan.hearing.name_of(witness)}"
+      </button>
+    }
+    if summary.capacity.side() is not none and plan.hearing.part_heard() is some(witness) {
+      <button class="primary screen-only" on.click={on.answer(witness)}>
+        <Icon name={icons.timer}/>"How much longer?"
       </button>
     }
   </header>

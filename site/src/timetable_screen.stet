@@ -3,12 +3,14 @@ import icons { Icon }
 import router
 import widgets/tabs
 import ../../share/calendar { Calendar }
+import ../../share/hearing { Witness }
 import ../../share/plan { Plan }
 import ../../share/timekeeping
 import ../../share/timetable { Appearance }
 import ../../share/wording
 import ../../src/hearings
 import ../../src/plans
+import ./answer_form { AnswerEditor }
 import ./chart { Chart }
 import ./flag_list { FlagList }
 import ./hearing_header { HearingHeader }
@@ -41,9 +43,12 @@ view TimetableScreen(
   // The form stays with its witness, even if the order changes while it's open.
   var timed_id: Text? = none
 
+  // This is a copy, so that an answer is sent with the recorded time that its form opened with.
+  var asked_about: Witness? = none
+
   <HearingHeader summary={@summary} current={:timetable}/>
   if not @appearances.is_empty() { <Totals plan={@saved} appearances={@appearances}/> }
-  <TimeUsed summary={@summary} plan={@saved} on.record={@timed_id = value}/>
+  <TimeUsed summary={@summary} plan={@saved} on.record={@timed_id = value} on.answer={@asked_about = value}/>
   <ToDoList summary={@summary} plan={@saved}/>
   <FlagList summary={@summary} plan={@saved} appearances={@appearances}/>
   <header>
@@ -85,6 +90,9 @@ view TimetableScreen(
   <WitnessMinutes summary={@summary} plan={@saved} on.correct={@timed_id = value}/>
   if @appearances.first_where(it => it.witness.id == @timed_id) is some(timed) {
     <TimingEditor id={id} listed={@saved.hearing} appearance={timed} on.close={@timed_id = none}/>
+  }
+  if @asked_about is some(witness) and @summary.capacity.side() is some(side) {
+    <AnswerEditor id={id} side={side} witness={witness} estimated={@saved.estimate(side, witness)} on.close={@asked_about = none}/>
   }
 }
 
