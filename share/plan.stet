@@ -38,6 +38,11 @@ pub fn Plan.awaits_estimate(self, side: Side, witness: Witness) -> Bool {
   not witness.is_released() and @estimate(side, witness) is none
 }
 
+// A side that has given no estimate has none to run past.
+pub fn Plan.has_overrun(self, side: Side, witness: Witness) -> Bool {
+  @estimate(side, witness) is some(given) and witness.used(side) > given.longest
+}
+
 // What's still to come from both sides. An estimate that hasn't been given counts for nothing.
 pub fn Plan.shortest(self, witness: Witness) -> Int {
   witness.still_to_come(:claimant, @estimate(:claimant, witness)?.shortest else 0)

@@ -354,3 +354,78 @@ test "a side with no estimate gets a blank form, and its answer becomes one" wit
     expect case.entries()[0] == "Estimated 150–175 min for Ana."
   })
 }
+
+// ## The line in "Still to do"
+
+const respondents_line = "Say how much longer the respondent needs with Ana"
+
+// What's on a screen that's been open all along.
+fn to_do(tab: BrowserTab) -> List<Text> {
+  wait(15s)
+  tab.texts(css(".to-do p"))
+}
+
+test "every seat sees an overrun's line, which opens the form for that team alone" with test_tabs {
+  (fewest, most) = each(("20", "45"), ("0", "0"))
+  play(() => {
+    (case, judge) = (ana_part_heard(), joined("judge"))
+    case.seat("judge", :arbitrator)
+    tabs = [case.ravi, case.clara, case.mei, judge].map(person => case.open(person, "timetable"))
+    expect tabs.all(tab => to_do(tab) == [respondents_line] and windows(tab) == windows_at_first)
+    expect tabs.all(tab => tab.texts(css(".to-do .badge")) == ["Respondent's team"])
+    expect tabs.map(tab => tab.count(css(".to-do :is(a, button)"))) == [1, 0, 0, 0]
+
+    tabs[0].click(respondents_line)
+    give(tabs[0], fewest, most)
+    expect tabs.all(tab => to_do(tab).is_empty())
+  })
+}
+
+test "the line is there just while a side is past its longest on a witness who is part-heard"
+    with test_tabs {
+  play(() => {
+    case = ana_part_heard()
+    tab = case.open(case.mei, "timetable")
+    case.record("Ana", part_heard(8, "13:00", 20, 120))
+    expect to_do(tab).is_empty()
+    case.record("Ana", part_heard(8, "13:00", 31, 121))
+    expect to_do(tab) == ["Say how much longer the claimant needs with Ana", respondents_line]
+
+    case.record("Ana", part_heard(8, "13:00", 20, 130))
+    case.answer(:claimant, "Ana", 5, 15)
+    expect to_do(tab) == [respondents_line]
+    case.estimate(:respondent, "Ana", 60, 130)
+    expect to_do(tab).is_empty()
+
+    case.answer(:respondent, "Ana", 20, 45)
+    case.record("Ana", part_heard(8, "15:00", 20, 180))
+    expect to_do(tab) == [respondents_line] and for_ana(case, :respondent) == "150–175 min"
+    case.record("Ana", released(8, "15:10", 25, 180))
+    expect to_do(tab).is_empty()
+  })
+}
+
+test "a side with no estimate is only asked for that" with test_tabs {
+  play(() => {
+    case = ana_part_heard()
+    case.estimate(:respondent, "Ana", none, none)
+    tab = case.open(case.ravi, "timetable")
+    expect to_do(tab) == ["Enter the respondent's estimates for 1 witness"]
+    case.answer(:respondent, "Ana", 20, 45)
+    expect to_do(tab).is_empty()
+  })
+}
+
+test "a recalled witness's line and answer are for the appearance that's part-heard"
+    with test_tabs {
+  play(() => {
+    case = ana_part_heard()
+    case.record("Ana", released(8, "13:00", 20, 130))
+    case.record("Ben", part_heard(8, "15:00", 10, 40))
+    _ = case.mei.send(case.renaming("Ben", "Ana", :same_person))
+    tab = case.open(case.ravi, "timetable")
+    tab.click("{respondents_line} (number 2)")
+    give(tab, "5", "10")
+    expect case.entries()[0] == "Changed Ana (number 2) from 30 min to 45–50 min."
+  })
+}

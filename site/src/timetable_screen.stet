@@ -49,7 +49,7 @@ view TimetableScreen(
   <HearingHeader summary={@summary} current={:timetable}/>
   if not @appearances.is_empty() { <Totals plan={@saved} appearances={@appearances}/> }
   <TimeUsed summary={@summary} plan={@saved} on.record={@timed_id = value} on.answer={@asked_about = value}/>
-  <ToDoList summary={@summary} plan={@saved}/>
+  <ToDoList summary={@summary} plan={@saved} on.answer={@asked_about = value}/>
   <FlagList summary={@summary} plan={@saved} appearances={@appearances}/>
   <header>
     <hgroup>

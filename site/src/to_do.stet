@@ -1,12 +1,16 @@
 // What has yet to be entered before a timetable can be relied on, and whose job each thing is.
+import ../../share/hearing { Witness }
 import ../../share/parties { Capacity, Side }
 import ../../share/plan { Plan }
 import ../../src/hearings { Summary }
 import ./hearing_header { Section }
 
-data Chore { key text: Text, whose: Capacity, section: Section }
+// Where a chore is done.
+type Place = screen(Section) | answer_form(Witness)
 
-pub view ToDoList(summary: Summary, plan: Plan) {
+data Chore { key text: Text, whose: Capacity, place: Place }
+
+pub view ToDoList(summary: Summary, plan: Plan, on.answer: Witness) {
   chores =
     secretary_chores(plan, summary.seated) + Side.all.flat_map(side => team_chores(plan, side))
 
@@ -18,7 +22,10 @@ pub view ToDoList(summary: Summary, plan: Plan) {
         <li>
           <p>
             if chore.whose == summary.capacity {
-              <a href="/hearings/{summary.id}/{chore.section.name}">{chore.text}</a>
+              match chore.place {
+                :screen(section) => <a href="/hearings/{summary.id}/{section.name}">{chore.text}</a>
+                :answer_form(witness) => <button class="link" on.click={on.answer(witness)}>{chore.text}</button>
+              }
             } else {
               {chore.text}
             }
@@ -42,17 +49,22 @@ fn secretary_chores(plan: Plan, seated: [Capacity]) -> List<Chore> {
     if not seated.has(side.team()) { chores.push(("Add the {side.name}'s team", :participants)) }
   }
 
-  chores.map(((text, section)) => Chore { text, whose: :secretary, section })
+  chores.map(((text, section)) => Chore { text, whose: :secretary, place: :screen(section) })
 }
 
 fn team_chores(plan: Plan, side: Side) -> List<Chore> {
-  var chores = List<(Text, Section)>()
+  var chores = List<(Text, Place)>()
+  if plan.hearing.part_heard() is some(witness) and plan.has_overrun(side, witness) {
+    name = plan.hearing.name_of(witness)
+    chores.push(("Say how much longer the {side.name} needs with {name}", :answer_form(witness)))
+  }
+
   unestimated = plan.hearing.witnesses.count(it => plan.awaits_estimate(side, it))
   if unestimated > 0 {
     chores.push(
       (
         "Enter the {side.name}'s estimates for {unestimated.with_noun("witness", "witnesses")}",
-        :estimates,
+        :screen(:estimates),
       )
     )
   }
@@ -61,8 +73,8 @@ fn team_chores(plan: Plan, side: Side) -> List<Chore> {
     it => it.side == side and not it.is_released() and not plan.stay(it).is_given()
   )
   if undated > 0 {
-    chores.push(("Give available days for {undated} of the {side.name}'s witnesses", :availability))
+    chores.push(("Give available days for {undated} of the {side.name}'s witnesses", :screen(:availability)))
   }
 
-  chores.map(((text, section)) => Chore { text, whose: side.team(), section })
+  chores.map(((text, place)) => Chore { text, whose: side.team(), place })
 }
