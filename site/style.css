@@ -45,7 +45,7 @@ form .link { width: fit-content }
 .ordinal { color: var(--muted-foreground); font-family: var(--font-heading); font-variant-numeric: lining-nums tabular-nums }
 .days .ordinal { min-width: 3.5rem }
 .renaming label + small { display: block; color: var(--muted-foreground) }
-.form-dialog > h2 { margin-bottom: 1rem }
+.form-dialog > h2 { margin-bottom: 1rem; overflow-wrap: anywhere }
 
 /* A witness, on whichever screen */
 .witness { display: grid; min-width: 0; overflow-wrap: anywhere }
