@@ -3,7 +3,7 @@
 // them.
 import calls { Edit, Seen }
 import server/scenarios { Reply, TestClient, kill, start }
-import ../share/estimate { Estimate }
+import ../share/estimate { Answer, Estimate }
 import ../share/hearing { Profile }
 import ../share/parties { Side }
 import ../share/samples { march, released, session }
@@ -41,6 +41,7 @@ type Change =
   | describe
   | allow(claimant_hours: Few, respondent_hours: Few)
   | estimate(side: Side, hours: (Few, Few)?)
+  | answer(side: Side, fewest_hours: Few, extra_hours: Few)
   | give_day(after_monday: Few)
   | share(is_shared: Bool)
   | record(heard: Heard)
@@ -77,6 +78,10 @@ fn Model.after(self, change: Change, at: Int, new_name: Str) -> Model {
     :estimate(_, _) if @lines[at].is_released() => {}
     :estimate(side, hours) =>
       next.lines[at].hours[Int(side)] = hours.map(it => (Int(it.0), Int(it.1)))
+    :answer(side, fewest, extra) => {
+      used: Int = if @lines[at].heard is some(heard) { heard.used[Int(side)] } else { 0 }
+      next.lines[at].hours[Int(side)] = (used + fewest, used + fewest + extra)
+    }
     :give_day(after_monday) => next.lines[at].day = 8 + after_monday
     :share(is_shared) => next.lines[at].is_shared = is_shared
     :record(heard) => next.lines[at].heard = heard
@@ -123,14 +128,16 @@ fn Model.permits(self, change: Change, at: Int, next: Model) -> Bool {
     :rename(none) => false
     :remove | :rename(some(:substitute)) => @lines[at].heard is none
     :move_last => @lines[at].heard is none or at == @lines.size - 1
-    :allow(_, _) | :estimate(_, _) => [0, 1].all(side => next.over_by(side) <= @over_by(side))
+    :answer(_, _, _) if @lines[at].heard?.outcome != :part_heard => false
+    :allow(_, _) | :estimate(_, _) | :answer(_, _, _) =>
+      [0, 1].all(side => next.over_by(side) <= @over_by(side))
     else => true
   }
 }
 
 fn Model.who_may(self, change: Change, at: Int) -> Person {
   side = match change {
-    :estimate(estimating, _) => estimating
+    :estimate(estimating, _) | :answer(estimating, _, _) => estimating
     :give_day(_) | :share(_) => @lines[at].side
     else => return :mei
   }
@@ -161,6 +168,10 @@ fn send(sender: TestClient, case: Cast, change: Change, line: Line, new_name: St
     :estimate(side, hours) => {
       (shortest, longest) = (hours.map(it => 60 * it.0), hours.map(it => 60 * it.1))
       sender.post_call(case.estimating(side, line.name, shortest, longest))
+    }
+    :answer(side, fewest, extra) => {
+      given = Answer { fewest: 60 * fewest, most: 60 * (fewest + extra) }
+      sender.post_call(case.answering(side, line.name, given))
     }
     :give_day(after_monday) => {
       edited = Edit.of(saved.stay(witness), Stay { days: [march(8 + after_monday)] })
@@ -231,6 +242,24 @@ test "it does so too once a side has saved time, and the other has overrun" (
   ]
 
   compare((opening + changes).map(((change, at)) => Step { change, at, sender: none }))
+}
+
+// Drawn steps seldom answer for the very witness who is part-heard, so each round here does.
+test "it does so too as teams answer how much longer, and the recorded time moves on" (
+  rounds: [(Change, [Few; 2], Side, Few, Few); 4],
+) with scenarios {
+  set_time_limit(2m)
+  changes = rounds.flat_map(((other, used, side, fewest, extra)) => {
+    round: List<(Change, Few)> = [
+      (other, 1),
+      (:record(Heard { hour: 18, used, outcome: :part_heard }), 0),
+      (:answer(side, fewest / 2, extra / 2), 0),
+    ]
+
+    round
+  })
+
+  compare(changes.map(((change, at)) => Step { change, at, sender: none }))
 }
 
 fn compare(steps: [Step]) {

@@ -1,6 +1,6 @@
 // Fills a hearing with 100 days of 8 sessions and 100 witnesses, and checks the last one's window.
 // It puts in a substitute for that one, and then goes on saving until the day's limit is reached.
-// Last, it records every witness's time.
+// Last, it records every witness's time, and has a team say how much longer it needs with the last.
 import assert from "node:assert/strict";
 import { spawn } from "node:child_process";
 import { once } from "node:events";
@@ -141,6 +141,24 @@ async function run() {
   console.timeEnd("the timetable with recorded time");
   assert.equal(underWay.flagged, 0);
   assert.equal((await order()).filter((witness) => witness.timing).length, 99);
+
+  // Clara has used up her day's saves, so a colleague answers, with all the time that's left.
+  const colin = await joined("colin");
+  const seat = { id, name: "Colin", address: "colin@example.com", capacity: "claimant_team" };
+  await mei("participants/add", seat);
+  const seen = { ...heard(99, 300), outcome: "part_heard" };
+  await record(listed[99], null, seen);
+  const left = 600 * 60 - 100 * 300 - 10;
+  const answer = (most) => {
+    const change = { was: { fewest: 0, most: 60 }, now: { fewest: 20, most } };
+    return colin("estimates/answer", { id, side: "claimant", witness_id: listed[99].id, seen, change });
+  };
+  await assert.rejects(answer(left + 1), /1m over its allowance/);
+  console.time("an answer");
+  await answer(left);
+  console.timeEnd("an answer");
+  const answered = sheet.with(99, { witness_id: listed[99].id, shortest: 320, longest: 300 + left });
+  assert.deepEqual(await colin("estimates/my_sheet", { id }), answered);
 }
 
 const stopped = once(server, "exit");
