@@ -10,6 +10,7 @@ import ../share/wording
 import ./access { Viewer }
 import ./hearings
 import ./record
+import ./rows
 import ./state { State }
 import ./witnesses
 
@@ -62,6 +63,36 @@ export mutation answer(
   seen: Seen<Timing?>,
   change: Edit<Answer?>,
 ) -> Answer? {
+  // The witness is part-heard just as the form saw them, and what's still to come from the side is
+  // just what its team entered.
+  claim if succeeds {
+    any heard in state.witnesses_in(db.hearings.row(id)) {
+      heard.id == witness_id
+        and heard.timing == seen.value
+        and heard.timing?.outcome == :part_heard
+        and change.over(
+          heard.standing_answer(side, saved_estimate(old db, id, side, witness_id))
+        ) returns some(typed)
+        and saved_estimate(db, id, side, witness_id) is some(saved)
+        and (saved.shortest, saved.longest)
+          == (heard.used(side) + typed.fewest, heard.used(side) + typed.most)
+        and heard.still_to_come(side, saved.shortest) == typed.fewest
+        and heard.still_to_come(side, saved.longest) == typed.most
+    }
+  }
+
+  // No recorded time changes, and no other estimate.
+  claim identical(db.hearings, (old db).hearings)
+  claim db.estimates.differs_only_at((old db).estimates, (id, side.name))
+  claim if succeeds {
+    every other: Text {
+      other == witness_id
+        or saved_estimate(db, id, side, other) == saved_estimate(old db, id, side, other)
+    }
+  }
+
+  claim if succeeds { db.over_by(id, side) <= (old db).over_by(id, side) }
+
   team = access.team(db, user, id, side)
   listed = team.hearing(db)
   witness = witnesses.find(listed, witness_id)
@@ -83,6 +114,10 @@ export mutation answer(
   given
 }
 
+spec fn saved_estimate(db: State, id: Str, side: Side, witness_id: Str) -> Estimate? {
+  (try rows.inside(db.estimates.row((id, side.name)))).get(witness_id)
+}
+
 // Saves and records a side's estimates, if they fit its allowance and change anything.
 fn put(edit db: State, tx: Tx, team: Viewer, side: Side, entered: Estimates) {
   (id, listed, former) = (team.hearing_id(), team.hearing(db), team.estimates(db, side))
@@ -95,6 +130,7 @@ fn put(edit db: State, tx: Tx, team: Viewer, side: Side, entered: Estimates) {
   changes = describe_changes(listed, former, entered)
   if not changes.is_empty() {
     db.estimates.put((id, side.name), Private(id, entered))
+    prove db.is_within_allowance(id, side)  // for the store's rule on allowances
     record.add(edit db, tx, team, changes.join(" "))
   }
 }
@@ -150,6 +186,8 @@ fn over_with_time_used(listed: Hearing, side: Side, entered: Estimates) -> calls
 }
 
 fn describe_changes(listed: Hearing, former: Estimates, entered: Estimates) -> List<Text> {
+  claim result.is_empty() == listed.witnesses.all(it => former.get(it.id) == entered.get(it.id))
+
   listed.witnesses.filter_map(witness => {
     name = listed.name_of(witness)
     match (former.get(witness.id), entered.get(witness.id)) {

@@ -7,7 +7,7 @@ import ../../share/parties { Side }
 import ../../src/estimates
 import ./layout { Field, FormButtons, FormDialog }
 
-// `witness` is as they were when the form was opened, while `estimated` follows a colleague's saves.
+// `witness` is as they were when the form was opened. `estimated` follows a colleague's saves.
 pub view AnswerEditor(id: Text, side: Side, witness: Witness, estimated: Estimate?, on.close) {
   var draft = Draft.of(witness.standing_answer(side, estimated))
 
@@ -18,12 +18,15 @@ pub view AnswerEditor(id: Text, side: Side, witness: Witness, estimated: Estimat
       key={witness.id}
       data-never-store=""
       on.submit={
+        // allow(unchecked-edit): no refresh changes `witness`, so a second press is refused too
         await Server.estimates.answer(id, side, witness.id, Seen.of(witness.timing), form)
         on.close()
       }
     >
       <p>
-        "The {side.name} has used "<strong>{witness.used(side).with_noun("minute", "minutes")}</strong>" on {witness.profile.name}."
+        "The {side.name} has used "
+        <strong>{witness.used(side).with_noun("minute", "minutes")}</strong>
+        " on {witness.profile.name}."
       </p>
       <fieldset>
         <legend>"Minutes still needed"</legend>

@@ -48,7 +48,12 @@ view TimetableScreen(
 
   <HearingHeader summary={@summary} current={:timetable}/>
   if not @appearances.is_empty() { <Totals plan={@saved} appearances={@appearances}/> }
-  <TimeUsed summary={@summary} plan={@saved} on.record={@timed_id = value} on.answer={@asked_about = value}/>
+  <TimeUsed
+    summary={@summary}
+    plan={@saved}
+    on.record={@timed_id = value}
+    on.answer={@asked_about = value}
+  />
   <ToDoList summary={@summary} plan={@saved} on.answer={@asked_about = value}/>
   <FlagList summary={@summary} plan={@saved} appearances={@appearances}/>
   <header>
@@ -92,7 +97,13 @@ view TimetableScreen(
     <TimingEditor id={id} listed={@saved.hearing} appearance={timed} on.close={@timed_id = none}/>
   }
   if @asked_about is some(witness) and @summary.capacity.side() is some(side) {
-    <AnswerEditor id={id} side={side} witness={witness} estimated={@saved.estimate(side, witness)} on.close={@asked_about = none}/>
+    <AnswerEditor
+      id={id}
+      side={side}
+      witness={witness}
+      estimated={@saved.estimate(side, witness)}
+      on.close={@asked_about = none}
+    />
   }
 }
 

@@ -24,7 +24,9 @@ pub view ToDoList(summary: Summary, plan: Plan, on.answer: Witness) {
             if chore.whose == summary.capacity {
               match chore.place {
                 :screen(section) => <a href="/hearings/{summary.id}/{section.name}">{chore.text}</a>
-                :answer_form(witness) => <button class="link" on.click={on.answer(witness)}>{chore.text}</button>
+                :answer_form(witness) => <button class="link" on.click={on.answer(witness)}>
+                  {chore.text}
+                </button>
               }
             } else {
               {chore.text}
@@ -73,7 +75,9 @@ fn team_chores(plan: Plan, side: Side) -> List<Chore> {
     it => it.side == side and not it.is_released() and not plan.stay(it).is_given()
   )
   if undated > 0 {
-    chores.push(("Give available days for {undated} of the {side.name}'s witnesses", :screen(:availability)))
+    chores.push(
+      ("Give available days for {undated} of the {side.name}'s witnesses", :screen(:availability))
+    )
   }
 
   chores.map(((text, place)) => Chore { text, whose: side.team(), place })
