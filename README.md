@@ -3,7 +3,7 @@
 A hearing timetable for a Singapore arbitration, built from both sides' estimates. It gives each witness the earliest and latest time they could be called, and flags anyone who might be called after flying home. Once the hearing is running, the windows count on from what has really happened.
 
 - **The secretary** sets the sitting hours, the witness order and each side's allowance, and can put in a substitute or lift a flag with a suggested move. From the timetable, they record when each witness is released or part-heard, and each side's minutes.
-- **Each team** enters its estimates, previewing the windows as it types, and gives its own witnesses' days.
+- **Each team** enters its estimates, previewing the windows as it types, and gives its own witnesses' days. While a witness is part-heard, it says from the timetable how much longer it needs, and is reminded if it has run past its estimate.
 - **Arbitrators,** like everyone above, follow the timetable and each side's time as they change, print or download it, and read the record of who changed what.
 - **A witness** can sign in to see their own window or release, and who sent it.
 
@@ -11,6 +11,7 @@ NOTES.md has the rules.
 
 ## What it can't check
 - **It takes the secretary's word on times, and doesn't consult its own clock.** A time in the future is accepted if it fits the sittings, and the windows stand still until the next one is recorded.
+- **It doesn't guess how much longer a side will be.** One that has run past its estimate counts for nothing more until its team answers, and the witness isn't told that an answer is awaited.
 - **It forecasts no tribunal time.** Openings, the tribunal's own questions and delays only move the windows once they're recorded, so they can make a witness later than their window.
 - **It takes the secretary's word on whether a new name is the same person or a substitute.** If they call a substitute the same person, the substitute keeps the first witness's estimates, days and shared window. The record gives both names either way.
 - **A false hearing can still be sent, and the address is how to tell.** Anyone can open a hearing under a real one's name, and add any address to it or share a window with one. Each window shows its sender's sign-in address, and each hearing on the first screen its opener's. Compare that with the address that you know for them.
@@ -45,7 +46,10 @@ A proof says nothing of a call that panics. Stet's store and its sign-in are tak
 **Of time and allowances** (share/timekeeping.stet, share/hearing.stet, src/timings.stet and src/estimates.stet).
 - Up to the last recorded time, the claimant's, the respondent's and the tribunal's minutes add up to just the minutes sat, and the tribunal's share of each witness is never below 0.
 - Recording, correcting or taking back time changes no estimate or allowance.
-- A side is over by however much its used and planned time exceed its allowance, and no save of its estimates or of the allowances makes that more. That an overrun is always accepted is only tested.
+- A side is over by however much its used and planned time exceed its allowance, and no save of its estimates, of an answer or of the allowances makes that more. That an overrun is always accepted is only tested.
+- Once an answer to "How much longer?" is saved, the side's estimates for that witness are its minutes used plus each figure, so what's still to come from it is just what was sent. That an answer which fits is accepted is only tested.
+- An answer is only saved if the witness is part-heard, with just the recorded time that was sent with it. That the form sends the time that it opened with is only tested.
+- An answer changes no recorded time, and no other estimate of either side.
 
 **Of every timetable** (share/promises.stet, and the claims beside the code). These stop at the values that the page is given to draw.
 - A released witness has no window, flags or needed days, and their estimates count for nothing, even if missing. The rest of this list is about the others. For one who is part-heard, being called means resuming, and what's to come from each side is its estimate less its minutes used, and never below 0.
@@ -67,7 +71,7 @@ A proof says nothing of a call that panics. Stet's store and its sign-in are tak
 - Apart from the store's rules, only two functions can open a hearing's private rows, and both check who's asking. Its list of participants isn't among those rows.
 
 ## What's checked as it runs
-- Types refuse a shortest estimate that's over its longest, a date that's listed twice, and sessions that overlap.
+- Types refuse a shortest estimate that's over its longest, an answer whose fewest minutes are over its most, a date that's listed twice, and sessions that overlap.
 - The store refuses to save an address for a person unless it's the one that they sign in with, or to change it afterward, and lets only staff set someone else's name.
 - The store refuses to add a witness to the list if their id already has estimates, days or an address. That's how a substitute is known to start with none.
 - The store refuses to change a released witness's estimates, and refuses any change but one to recorded time that would put a side further over.
@@ -82,7 +86,7 @@ A proof says nothing of a call that panics. Stet's store and its sign-in are tak
 - That data from earlier releases opens, and shows "not recorded" where it should. src/upgrade.tests starts on files that two of them saved.
 - Which flag a witness gets, if they can't be called after flying home.
 - The suggested moves, which are compared with trying every place, and that none moves or passes someone with recorded time.
-- Everything on the page, including the chart and the preview of a change, and the spreadsheet.
+- Everything on the page, including the chart, "Still to do" and the preview of a change, and the spreadsheet.
 
 ## Stet's parts
 The page uses the starter's look, data_table, sortable, dialog, menus, tabs, toasts, avatar and icons. It leaves these:
