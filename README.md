@@ -26,49 +26,60 @@ Create an account, with the code that the server prints, and open a hearing. Its
 share/ works out the timetable, for both the page and the server. Start reading at share/timetable.stet. src/ is the server, with its rules in state.stet and access.stet, and site/ is the page.
 
 ## What's proved
-A proof says nothing of a call that panics. Stet's store and its sign-in are taken on trust.
+The proofs have the same limits throughout.
+- They say what's true of a change that's saved. That a good change is accepted is only tested, and so is that it's saved as it was typed, unless a rule below says so.
+- They stop at the values that the server sends and the page is given to draw. The forms, the screens and the spreadsheet are only tested.
+- They say nothing of a call that panics, and take Stet's store and its sign-in on trust.
 
-**Of every mutation** (src/state.stet). These are also checked at each save.
-- Only a side's own team changes its estimates, or its witnesses' days and email addresses. The secretary can only take a witness off the list, with or without a substitute, which removes their days and address, or delete the whole hearing, which leaves none of its rows in the app's tables. A team is whichever addresses the secretary has seated on it, so this doesn't stop a dishonest secretary.
-- A listed witness keeps their side, no two have the same id, and days and addresses are only saved under the witness's own side.
-- A witness's email address is always saved with the account that set it.
-- A side's longest estimates for the listed witnesses who aren't released never add up to more than its allowance.
-- A witness only has recorded time if everyone before them is released. It's in a session or at either end of one, it isn't before the previous release, and the two sides' minutes fit in the sitting time since then.
-- A witness with recorded time keeps their place in the order, so they aren't removed, replaced or overtaken.
+**Who can change what** (src/state.stet). These are also checked at each save.
+- Only a side's own team changes its estimates, or its witnesses' days and email addresses. The secretary can still remove or replace a witness, whose days and address then go, or delete the whole hearing. A team is whoever the secretary has put on it, so this doesn't stop a dishonest secretary.
 - Only the secretary changes the sitting hours, the witness list and order, the recorded times, the allowances or who takes part, except that a person may leave.
-- A hearing always has a secretary's seat. That doesn't show that its holder can still sign in.
-- Each change to a hearing adds to its record. A new entry takes the next number, with its author's account, name and role and the time of the change, and no entry is altered while the hearing exists. What an entry says is only tested.
+- A hearing always has a secretary, though that doesn't show that they can still sign in.
+- A witness never changes sides, and their days and address are saved for them alone. Their address is always saved with the account that set it.
+- Each change to a hearing adds an entry to the end of its record, with the true account, role and time. No entry is altered while the hearing exists. What an entry says is only tested.
+- A deleted hearing leaves nothing in the app's tables.
 
-**Of editing a witness** (src/witnesses.stet). Estimates, days and addresses are saved under a witness's id.
-- An edit only gives an id a new name if the secretary said that it's the same person.
-- A substitute is listed in the first witness's place and for their side, under an id that nobody on the list had, and the first is no longer listed. That the others stay as they were is only tested.
+**Substitutes** (src/witnesses.stet).
+- A witness's estimates, days and address only pass to a new name if the secretary says that it's the same person.
+- A substitute is a new witness, in the first one's place and for their side, and the first is taken off the list. That they start with nothing is checked at each save. That the other witnesses stay as they were is only tested.
 
-**Of time and allowances** (share/timekeeping.stet, share/hearing.stet, src/timings.stet and src/estimates.stet).
-- Up to the last recorded time, the claimant's, the respondent's and the tribunal's minutes add up to just the minutes sat, and the tribunal's share of each witness is never below 0.
+**Time and allowances** (src/state.stet, timings.stet and estimates.stet, and share/timekeeping.stet and hearing.stet).
+- A side's longest estimates for the witnesses who aren't released never add up to more than its allowance.
+- No save of estimates, an answer or allowances takes a side's used and planned time over its allowance, or further over.
+- A witness only has recorded time if everyone before them is released. It's in a session or at either end of one, it isn't before the previous release, and the two sides' minutes fit in the sitting time since then.
+- A witness with recorded time isn't moved, removed, replaced or overtaken.
+- Up to the last recorded time, the claimant's, the respondent's and the tribunal's minutes add up to just the minutes sat, and the tribunal's share of a witness is never below 0.
 - Recording, correcting or taking back time changes no estimate or allowance.
-- A side is over by however much its used and planned time exceed its allowance, and no save of its estimates, of an answer or of the allowances makes that more. That an overrun is always accepted is only tested.
-- Once an answer to "How much longer?" is saved, the side's estimates for that witness are its minutes used plus each figure, so what's still to come from it is just what was sent. That an answer which fits is accepted is only tested.
-- An answer is only saved if the witness is part-heard, with just the recorded time that was sent with it. That the form sends the time that it opened with is only tested.
-- An answer changes no recorded time, and no other estimate of either side.
 
-**Of every timetable** (share/promises.stet, and the claims beside the code). These stop at the values that the page is given to draw.
-- A released witness has no window, flags or needed days, and their estimates count for nothing, even if missing. The rest of this list is about the others. For one who is part-heard, being called means resuming, and what's to come from each side is its estimate less its minutes used, and never below 0.
-- A witness's earliest and latest times fall in a session, after exactly as much sitting time since the last recorded time, or the start, as the shortest and longest still to come for the earlier witnesses add up to. There's no time only if the sittings run out first. No sitting minute is skipped or counted twice.
+**"How much longer?"** (src/estimates.stet).
+- An answer makes the side's estimates for that witness its minutes used plus each figure. So what's still to come is just what was sent, until the estimate or the recorded time changes again.
+- It changes no recorded time, and no other estimate of either side.
+- It's only saved if the witness is part-heard, and their recorded time is still the one that the form sent. That the form sends the time that it opened with is only tested.
+
+**How the windows are worked out** (share/timetable.stet, calendar.stet and flags.stet). A part-heard witness counts as called when they resume.
+- A released witness has no window, flags or needed days, and their estimates count for nothing.
+- What's still to come from a side is its estimate less its minutes used, and never below 0. A missing estimate counts as 0.
+- A witness's earliest time adds up the shortest that's still to come for the earlier witnesses, and their latest time the longest. Both count on from the last recorded time, or else the start, and count each sitting minute once. There's no time only if the sittings run out first.
 - Nobody is called before a time that has been recorded.
-- "Released by" is when their questioning ends if everyone takes their longest. The days marked as needed are just those with a minute in which they could be called or questioned, and once their days are given, those marked as away are just the ones on which they'd miss such a minute.
-- If everyone keeps to the estimates, with a missing one counted as 0, and the tribunal takes no more time, a witness is called within their window, and isn't needed after their release or on an unmarked day. If they could be called after flying home, that's the status that they get.
-- A witness who is "Clear", or just "Part-heard", is there for every minute in which those estimates could have them called or questioned, and the tribunal is still sitting. That holds however long a side takes where it has entered no estimate.
-- Nobody is flagged unless they'd miss such a minute, or the sittings could end first.
-- Working out a witness's flags takes at most 50 steps for each session, plus a cost that depends only on how many days they've given. The time for a whole timetable and its suggestions isn't proved.
+- "Released by" is when their questioning ends if everyone takes their longest.
+- A day is marked as needed just if they could be called or questioned on it. Once their days are given, it's marked as away just if they'd miss some of that time.
+- Nobody is flagged unless they'd miss some of that time, or the sittings could end first.
+- The work of finding one witness's flags grows no faster than the number of sessions. The time for a whole timetable and its suggestions isn't proved.
 
-**Of what's sent** (src/rows.stet, access.stet, contacts.stet, hearings.stet, record.stet and privacy.stet). These stop at what a query returns, before it's turned into JSON.
-- Everyone with a seat gets the hearing's plan, with each side's own estimates and each witness's own days.
-- A notice only goes to the address that's saved for that witness, and has the times, days and status that the saved plan gives for them.
-- A window's sender and an entry's author are the address of the account that was saved with it, and a hearing's opener is the author of its first entry. Where no account was saved, no address is sent.
-- The first screen is sent at most a page of hearings and a page of notices. That the pages leave none out is only tested.
-- Each query that takes a hearing's id gives anyone without a seat the same refusal, whether or not the hearing exists.
-- None of those queries tells anyone outside a witness's side their email address. privacy.stet lists the queries by hand, so until a new one is added there, it's only tested, by src/access.tests.
-- Apart from the store's rules, only two functions can open a hearing's private rows, and both check who's asking. Its list of participants isn't among those rows.
+**What a witness can rely on** (share/promises.stet). These only hold if each side keeps to what's still to come from it, and the tribunal takes no more time of its own. **A side that has run past its estimate is taken to have finished, so until its team answers, a later witness can be shown as "Clear" and still miss their flight.**
+- They're called within their window, and aren't needed after their release or on an unmarked day.
+- If they could be called after flying home, that's the status that they get.
+- If they're "Clear", or just "Part-heard", they're there for every minute in which they could be called or questioned, and the tribunal is still sitting. Nobody gets either status while an estimate is missing for them, or for an earlier witness who isn't released.
+
+**Who is sent what** (src/access.stet, rows.stet, contacts.stet, hearings.stet, record.stet and privacy.stet).
+- Everyone who takes part is sent the hearing as it's saved, with both sides' estimates and every witness's days.
+- A witness's own window only goes to the address that their team gave, and has the same times, days and status as the timetable.
+- The address that's shown for a window's sender, a hearing's opener or an entry's author is that of the account that was saved with it. Where none was saved, no address is sent.
+- The first screen is sent at most 12 hearings and 12 windows at a time. That the pages leave none out is only tested.
+- Anyone who asks to read a hearing that they aren't in gets the same refusal, whether or not it exists.
+- When someone reads a hearing, a witness's saved email address only goes to that witness's own side. That saving one doesn't also copy it elsewhere, such as into the record, is only tested.
+- Those last two cover the six queries that privacy.stet lists by hand, which are all that take a hearing's id today. A new one is only tested, by src/access.tests, until it's added there.
+- Apart from the store's own rules, the server can only get at a hearing's saved data through two functions, and both check who's asking. That doesn't cover its list of participants.
 
 ## What's checked as it runs
 - Types refuse a shortest estimate that's over its longest, an answer whose fewest minutes are over its most, a date that's listed twice, and sessions that overlap.
