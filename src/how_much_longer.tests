@@ -429,3 +429,79 @@ test "a recalled witness's line and answer are for the appearance that's part-he
     expect case.entries()[0] == "Changed Ana (number 2) from 30 min to 45–50 min."
   })
 }
+
+// ## Until a side that has overrun answers
+
+const warning = "Some estimates have yet to be entered, so expect these times to move later."
+
+// Ana's own screen and Ben's.
+fn own_screens(case: Cast) -> List<BrowserTab> {
+  _ = case.clara.send(case.sharing("Ben", "ben"))
+  ["ana", "ben"].map(name => joined(name).open_tab("/"))
+}
+
+fn statuses(tab: BrowserTab) -> List<Text> {
+  wait(15s)
+  tab.texts(css(".badges .badge"))
+}
+
+test "an overrun makes everyone provisional, even once an answer has been refused" with test_tabs {
+  play(() => {
+    case = ana_part_heard()
+    (own, tab) = (own_screens(case), open_form(case, :respondent))
+    give(tab, "60", "90")
+    expect tab.has_text(css("dialog .form-error"), "10m over its allowance")
+    tab.click("Cancel")
+
+    expect statuses(tab) == ["Part-heard", "Provisional", "Provisional", "Provisional"]
+    expect tab.texts(css(".window p"))
+      == ["Resumes Mon 8 Mar, 14:00", "Mon 8 Mar, 14:00 to 14:10", "Mon 8 Mar, 14:45 to 15:40"]
+    expect to_do(tab) == [respondents_line]
+    expect own.map(statuses) == [["Part-heard", "Provisional"], ["Provisional"]]
+    expect own.all(it => it.is_visible(warning)) and own[0].is_visible("Mon 8 Mar, 14:10")
+
+    tab.click("Download")
+    expect tab.downloads()[0]
+        .text()
+        .replace("\"", "")
+        .lines()[1..]
+        .map(line => line.split(',').list()[7..9].join(", "))
+      == ["Provisional, No", "Provisional, No", "Provisional, No"]
+  })
+}
+
+type Settling = answered | corrected | released
+
+test "an answer, a correction or a release makes the later witnesses clear again" with test_tabs {
+  settling = each(Settling.all)
+  play(() => {
+    case = ana_part_heard()
+    (own, tab) = (own_screens(case), case.open(case.clara, "timetable"))
+    match settling {
+      :answered => case.answer(:respondent, "Ana", 0, 0)
+      :corrected => case.record("Ana", part_heard(8, "13:00", 20, 120))
+      :released => case.record("Ana", released(8, "14:05", 20, 135))
+    }
+
+    expect statuses(tab)
+      == [if settling is :released { "Released" } else { "Part-heard" }, "Clear", "Clear"]
+    expect statuses(own[1]) == ["Clear"] and not own.any(it => it.is_visible(warning))
+  })
+}
+
+test "a second overrun makes them provisional again, and a flagged witness is warned too"
+    with test_tabs {
+  play(() => {
+    case = ana_part_heard()
+    (own, tab) = (own_screens(case), case.open(case.clara, "timetable"))
+    case.answer(:respondent, "Ana", 20, 45)
+    expect statuses(tab) == ["Part-heard", "May have to leave part-heard", "Clear"]
+    expect not own.any(it => it.is_visible(warning))
+
+    case.record("Ana", part_heard(8, "15:00", 20, 180))
+    expect statuses(tab)
+      == ["Part-heard", "Provisional", "May have to leave part-heard", "Provisional"]
+    expect statuses(own[1]) == ["May have to leave part-heard"]
+    expect own.all(it => it.is_visible(warning))
+  })
+}
