@@ -11,14 +11,13 @@ spec fn keeps_to_estimates(plan: Plan, taken: [Size]) -> Bool {
   }
 }
 
-// The same, except that a side which has yet to enter an estimate could take any time at all, until
-// that witness is released.
+// The same, except that a side which has yet to enter an estimate, or has already run past it,
+// could take any time at all until that witness is released.
 spec fn could_happen(plan: Plan, taken: [Size]) -> Bool {
   taken.size <= plan.hearing.witnesses.size and every i in 0..taken.size {
     witness = plan.hearing.witnesses[i]
-    has_both = plan.estimates.claimant.has(witness.id) and plan.estimates.respondent.has(witness.id)
     taken[i] >= fewest_to_come(plan, witness)
-      and if has_both or witness.timing?.outcome == :released {
+      and if estimates_hold(plan, witness) or witness.timing?.outcome == :released {
         taken[i] <= most_to_come(plan, witness)
       }
   }
@@ -78,6 +77,26 @@ pub proof fn is_there_if_clear(plan: Plan, taken: [Size], position: Size, elapse
 
   if not appearance(plan, clock, position).is_provisional {
     is_called_within_window(plan, clock, taken[..position])
+  }
+}
+
+// Nobody at all is shown as clear, or as just part-heard, while a side has used more than its
+// longest estimate on the part-heard witness. Everyone who isn't released is provisional.
+pub proof fn nobody_is_clear_during_overrun(plan: Plan, position: Size, heard: Size, side: Side) {
+  require position < plan.hearing.witnesses.size and heard < plan.hearing.witnesses.size
+  require timekeeping.all_stand(Calendar(plan.hearing.days), plan.hearing.witnesses)
+
+  spec told = appearance(plan, Calendar(plan.hearing.days), position)
+  claim if plan.hearing.witnesses[heard].timing is some(recorded)
+      and recorded.outcome is :part_heard
+      and plan.estimates.get(side).get(plan.hearing.witnesses[heard].id) is some(estimated)
+      and recorded.used.get(side) > estimated.longest {
+    told.status() is not :clear | :part_heard
+      and (told.is_provisional or told.status() is :released)
+  }
+
+  if position < heard and plan.hearing.witnesses[position + 1].timing is none {
+    timekeeping.none_follows(Calendar(plan.hearing.days), plan.hearing.witnesses, position + 1)
   }
 }
 

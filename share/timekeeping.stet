@@ -164,7 +164,7 @@ proof fn none_is_later(calendar: Calendar, order: [Witness], position: Size) {
   }
 }
 
-proof fn none_follows(calendar: Calendar, order: [Witness], position: Size) {
+pub proof fn none_follows(calendar: Calendar, order: [Witness], position: Size) {
   require all_stand(calendar, order) and position < order.size and order[position].timing is none
   claim every i in position..order.size { order[i].timing is none }
 

@@ -6,6 +6,7 @@ import ./calendar { Calendar, LocalTime, runs_forward }
 import ./estimate { Estimate, Estimates }
 import ./flags { Flag }
 import ./hearing { Witness }
+import ./parties { Side }
 import ./plan { Plan, Span, is_called_within_window }
 import ./stay { Stay }
 import ./timekeeping
@@ -109,9 +110,7 @@ pub fn appearance(plan: Plan, calendar: Calendar, position: Size) -> Appearance 
 
   claim result.is_provisional
     == (result.span is not none and any it in plan.hearing.witnesses[..position + 1] {
-      it.timing?.outcome != :released
-        and (plan.estimates.claimant.get(it.id) is none
-          or plan.estimates.respondent.get(it.id) is none)
+      it.timing?.outcome != :released and not estimates_hold(plan, it)
     })
 
   witness = plan.hearing.witnesses[position]
@@ -163,6 +162,15 @@ spec fn less_used(witness: Witness, claimant: Int, respondent: Int) -> Int {
 
 spec fn given(estimates: Estimates, witness: Witness) -> Estimate {
   estimates.get(witness.id) else Estimate { shortest: 0, longest: 0 }
+}
+
+// Each side has estimated the witness, and has used no more than its longest on them.
+spec fn estimates_hold(plan: Plan, witness: Witness) -> Bool {
+  plan.estimates.claimant.get(witness.id) is some(ours)
+    and plan.estimates.respondent.get(witness.id) is some(theirs)
+    and if witness.timing is some(heard) {
+      heard.used.claimant <= ours.longest and heard.used.respondent <= theirs.longest
+    }
 }
 
 // Someone who finishes just as the tribunal rises is released then, and not at its next sitting.

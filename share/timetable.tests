@@ -159,7 +159,7 @@ test "windows and flags agree with going through the hearing a minute at a time"
   minutes = every_sitting_minute()
   sat = hear(edit plan, if each(false, true) { history } else { [] }, last)
   expect timekeeping.objection(plan.hearing) is none
-  var quickest = sat, slowest = sat
+  var quickest = sat, slowest = sat, has_overrun = false
   for index, found in appearances(plan) {
     (traveler, heard) = (travelers[index], plan.hearing.witnesses[index].timing)
     if heard?.outcome == :released {
@@ -180,7 +180,14 @@ test "windows and flags agree with going through the hearing a minute at a time"
       minutes.get(i) is some(at) and traveler.is_there(at)
     }
 
-    expect (found.status() == if heard is none { :clear } else { :part_heard }) == is_always_there
+    if heard?.used is some(used)
+        and max(used.claimant, used.respondent) > 5 * (traveler.shortest + traveler.extra) {
+      has_overrun = true
+    }
+
+    expect found.is_provisional == has_overrun
+    expect (found.status() == if heard is none { :clear } else { :part_heard })
+      == (is_always_there and not has_overrun)
 
     needed = minutes[min(quickest, minutes.size)..min(slowest + max(longest, 1), minutes.size)]
     missed = needed.filter(at => not traveler.days.is_empty() and not traveler.is_there(at))
