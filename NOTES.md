@@ -1,7 +1,7 @@
 # Notes
 
 ## Open questions about the spec
-- **Should a side that has overrun its allowance be able to say that it has finished?** An answer to "How much longer?" puts the minutes used into the side's estimate, so even 0 and 0 can break rule 2, which the ticket doesn't lift. With 5 hours allowed, 225 minutes used on Ana and 90 estimated for the others, it would make the longest estimates 5h 15m. Such an answer is refused, and the line in "Still to do" stays, until the team shortens another estimate or the secretary allows it more.
+None.
 
 ## Rules that always hold
 Each address has at most one of the first three roles in a hearing, and may have another in a different hearing. A team can share a window with any address, even one that has a role.
@@ -34,6 +34,7 @@ Each address has at most one of the first three roles in a hearing, and may have
 18. No save of estimates or allowances puts a side over, or further over. A side is over by however much its used and planned time exceed its allowance, where its planned time is the longest that's still to come from it. An overrun is always recorded.
 19. Once a team's answer to "How much longer?" is saved, what's still to come from its side for that witness is just what it entered, until the estimate or the recorded time changes again.
 20. An answer changes no recorded time, and no other estimate.
+21. Nobody is shown as clear while a side has used more than its longest estimate on the part-heard witness.
 
 ## Other rules that a user would notice
 - All dates and times are Singapore's, wherever the reader is.
@@ -52,9 +53,9 @@ Each address has at most one of the first three roles in a hearing, and may have
 - For the first witness who isn't released, the secretary records a date and time, each side's whole minutes on them in all, and whether they're released or part-heard. They can correct anyone's figures, and take back the last witness's, which clears them even if that witness was part-heard before.
 - A released witness has no window or flags, and nothing is awaited for them. Their estimates count for nothing, even if missing. One that a team was still typing for them is dropped when it saves the rest.
 - A part-heard witness resumes at the first sitting minute from their recorded time, and is flagged as if called then. They're never shown as clear: "Part-heard" stands alone if nothing is flagged or awaited. What's still to come from a side is each of its estimates less its minutes used, and never below 0. On Estimates, a team's figures are for the whole appearance.
-- While a witness is part-heard, each team has "How much longer?" on the timetable. Its form gives the side's minutes used, and opens with what's still to come, or blank if the side has no estimate for them. It takes the fewest and the most whole minutes still needed, both required and in that order, and 0 and 0 means finished. The side's estimates become its minutes used plus each figure. That's limited and recorded like any other change to an estimate, so rules 2 and 18 can refuse it.
+- While a witness is part-heard, each team has "How much longer?" on the timetable. Its form gives the side's minutes used, and opens with what's still to come, or blank if the side has no estimate for them. It takes the fewest and the most whole minutes still needed, both required and in that order, and 0 and 0 means finished. The side's estimates become its minutes used plus each figure. That's limited and recorded like any other change to an estimate, so rules 2 and 18 can refuse it, even if it's 0 and 0.
 - An answer is refused if any part of the witness's recorded time differs from when the form was opened, even the other side's minutes, and the form has to be opened again. If a colleague has changed what's still to come, the form shows that before it saves.
-- While a side has used more than its longest estimate on the part-heard witness, "Still to do" asks its team how much longer it needs. Everyone with a seat sees that line, and for that team it opens the form. It changes no window or status. A side with no estimate for them is only asked for the estimate.
+- While a side has used more than its longest estimate on the part-heard witness, "Still to do" asks its team how much longer it needs. Everyone with a seat sees that line, and for that team it opens the form. Until then that witness and all later ones are provisional, just as if an estimate were missing: their own screens warn that the times may move later, and the spreadsheet has "No" under "All estimates in". It changes no window or flag. A side with no estimate for them is only asked for the estimate.
 - Once time is recorded, a side's time left is its allowance less its time used, and never below 0. The totals at the shortest and longest estimates include the time already sat, and the spreadsheet gains columns for what's recorded.
 - Taking a witness off the list frees the time that both sides had estimated for them, and removes their days and email address. An estimate that a team was still typing for them is dropped when it saves the rest.
 - To change a witness's name at all, the secretary has to say whether it's the same person, who keeps everything, or a substitute. A substitute takes the first witness's place and side, with the description that's in the form, and the first is taken off the list. That's one entry in the record, and works on a full list. For someone with recorded time, the only answer is the same person. To recall them, the secretary lists them again.

@@ -11,7 +11,7 @@ NOTES.md has the rules.
 
 ## What it can't check
 - **It takes the secretary's word on times, and doesn't consult its own clock.** A time in the future is accepted if it fits the sittings, and the windows stand still until the next one is recorded.
-- **It doesn't guess how much longer a side will be.** One that has run past its estimate counts for nothing more until its team answers, and the witness isn't told that an answer is awaited.
+- **It doesn't guess how much longer a side will be.** One that has run past its estimate counts for nothing more until its team answers. Meanwhile the windows are provisional, and may be too early.
 - **It forecasts no tribunal time.** Openings, the tribunal's own questions and delays only move the windows once they're recorded, so they can make a witness later than their window.
 - **It takes the secretary's word on whether a new name is the same person or a substitute.** If they call a substitute the same person, the substitute keeps the first witness's estimates, days and shared window. The record gives both names either way.
 - **A false hearing can still be sent, and the address is how to tell.** Anyone can open a hearing under a real one's name, and add any address to it or share a window with one. Each window shows its sender's sign-in address, and each hearing on the first screen its opener's. Compare that with the address that you know for them.
@@ -66,10 +66,11 @@ The proofs have the same limits throughout.
 - Nobody is flagged unless they'd miss some of that time, or the sittings could end first.
 - The work of finding one witness's flags grows no faster than the number of sessions. The time for a whole timetable and its suggestions isn't proved.
 
-**What a witness can rely on** (share/promises.stet). These only hold if each side keeps to what's still to come from it, and the tribunal takes no more time of its own. **A side that has run past its estimate is taken to have finished, so until its team answers, a later witness can be shown as "Clear" and still miss their flight.**
+**What a witness can rely on** (share/promises.stet). These only hold if each side keeps to what's still to come from it, and the tribunal takes no more time of its own. A side that has run past its estimate has nothing still to come, so until its team answers, a window can be too early and a flag can be missing.
 - They're called within their window, and aren't needed after their release or on an unmarked day.
 - If they could be called after flying home, that's the status that they get.
-- If they're "Clear", or just "Part-heard", they're there for every minute in which they could be called or questioned, and the tribunal is still sitting. Nobody gets either status while an estimate is missing for them, or for an earlier witness who isn't released.
+- If they're "Clear", or just "Part-heard", they're there for every minute in which they could be called or questioned, and the tribunal is still sitting. That holds however long a side takes if its estimate is missing, or it has already run past it.
+- Nobody gets either status while an estimate is missing for them, or for an earlier witness who isn't released, or while a side has used more than its longest estimate on the part-heard witness. They're provisional just in those cases.
 
 **Who is sent what** (src/access.stet, rows.stet, contacts.stet, hearings.stet, record.stet and privacy.stet).
 - Everyone who takes part is sent the hearing as it's saved, with both sides' estimates and every witness's days.

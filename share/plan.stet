@@ -38,9 +38,16 @@ pub fn Plan.awaits_estimate(self, side: Side, witness: Witness) -> Bool {
   not witness.is_released() and @estimate(side, witness) is none
 }
 
-// A side that has given no estimate has none to run past.
+// A side that has given no estimate has none to run past, and an overrun ends with the release.
 pub fn Plan.has_overrun(self, side: Side, witness: Witness) -> Bool {
-  @estimate(side, witness) is some(given) and witness.used(side) > given.longest
+  witness.is_part_heard()
+    and @estimate(side, witness) is some(given)
+    and witness.used(side) > given.longest
+}
+
+// Whether a side has yet to say how long it will be with a witness.
+pub fn Plan.is_open_ended(self, side: Side, witness: Witness) -> Bool {
+  @awaits_estimate(side, witness) or @has_overrun(side, witness)
 }
 
 // What's still to come from both sides. An estimate that hasn't been given counts for nothing.

@@ -21,7 +21,7 @@ pub data Appearance {
   earliest: LocalTime? = none,
   latest: LocalTime? = none,
   released_by: LocalTime?,
-  is_provisional: Bool = false,  // An estimate is awaited, for this witness or an earlier one.
+  is_provisional: Bool = false,  // An estimate is missing or overrun, for them or someone earlier.
   days_needed: List<time.Date> = [],
   days_missed: List<time.Date> = [],
   stay: Stay,
@@ -129,7 +129,7 @@ pub fn appearance(plan: Plan, calendar: Calendar, position: Size) -> Appearance 
     latest: calendar.time_after(span.latest),
     released_by: released_by(calendar, span),
     is_provisional: so_far.any(
-      it => plan.awaits_estimate(:claimant, it) or plan.awaits_estimate(:respondent, it)
+      it => plan.is_open_ended(:claimant, it) or plan.is_open_ended(:respondent, it)
     ),
     days_needed: flags.days_needed(calendar, span),
     days_missed: flags.days_missed(calendar, span, stay),

@@ -89,7 +89,6 @@ test "an answer can use up the allowance, and not a minute more" {
   })
 }
 
-// NOTES.md asks the owner about this.
 test "a side whose overrun wouldn't fit its allowance has to make room before it answers 0 and 0" {
   play(() => {
     case = running_hearing()
@@ -164,6 +163,12 @@ fn give(tab: BrowserTab, fewest: Str, most: Str) {
 fn windows(tab: BrowserTab) -> List<Text> { tab.texts(css(".window p, .window .badge")) }
 
 const windows_at_first: List<Text> = [
+  "Resumes Mon 8 Mar, 14:00", "Part-heard", "Provisional",
+  "Mon 8 Mar, 14:00 to 14:10", "Provisional",
+  "Mon 8 Mar, 14:45 to 15:40", "Provisional",
+]
+
+const windows_once_finished: List<Text> = [
   "Resumes Mon 8 Mar, 14:00", "Part-heard",
   "Mon 8 Mar, 14:00 to 14:10", "Clear",
   "Mon 8 Mar, 14:45 to 15:40", "Clear",
@@ -225,7 +230,7 @@ test "0 and 0 is saved, even though the form opened with it, and moves no window
     case = ana_part_heard()
     tab = open_form(case, :respondent)
     tab.click("Save")
-    expect for_ana(case, :respondent) == "130 min" and windows(tab) == windows_at_first
+    expect for_ana(case, :respondent) == "130 min" and windows(tab) == windows_once_finished
   })
 }
 
