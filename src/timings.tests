@@ -330,3 +330,55 @@ test "a printout has the time used, without the secretary's buttons" with test_t
     expect not tab.is_visible("Record time for Cho") and not tab.is_visible("Take back Cho's time")
   })
 }
+
+// ## Carrying on with a part-heard witness
+
+// Mei's timetable, once she has recorded Ana as part-heard with 20 and 40 minutes.
+fn after_break(case: Cast, day: Int, at: Str) -> BrowserTab {
+  case.record("Ana", part_heard(day, at, 20, 40))
+  case.open(case.mei, "timetable")
+}
+
+fn shown(tab: BrowserTab) -> List<Text> {
+  ["Day", "Time", "By the claimant", "By the respondent"].map(label => tab.value(label))
+}
+
+fn warnings(tab: BrowserTab) -> List<Text> { tab.texts(css("dialog .warning")) }
+
+test "after a night's break, Record time opens on the new day, and Correct on the old"
+    with test_tabs {
+  play(() => {
+    case = running_hearing()
+    tab = after_break(case, 8, "16:00")
+    tab.click("Correct Ana's time")
+    expect shown(tab) == ["2027-03-08", "16:00", "20", "40"]
+    tab.click("Cancel")
+
+    tab.click("Record time for Ana")
+    expect shown(tab) == ["2027-03-09", "", "20", "40"] and tab.is_checked("Part-heard")
+    tab.click("Released")
+    tab.click("Save")
+    expect tab.texts(css("dialog .field-error")) == ["This is required."]
+    fill_in(tab, "12:00", 20, 90)
+    expect warnings(tab).is_empty()
+    tab.click("Save")
+    expect case.witness("Ana").timing == released(9, "12:00", 20, 90)
+    expect tab.texts(css(".window .badge"))[1] == "Called after flying home"
+  })
+}
+
+test "Record time says that a time is before the recorded one, and still saves it" with test_tabs {
+  play(() => {
+    case = running_hearing()
+    tab = after_break(case, 8, "16:00")
+    tab.click("Record time for Ana")
+    tab.click("Released")
+    tab.type("Day", "Mon 8 Mar")
+    fill_in(tab, "12:00", 20, 90)
+    expect warnings(tab)
+      == ["This is before the recorded time, Mon 8 Mar, 16:00. Saving will correct that."]
+    tab.click("Save")
+    expect case.witness("Ana").timing == released(8, "12:00", 20, 90)
+    expect case.entries()[0].starts_with("Corrected Ana to released at Mon 8 Mar, 12:00")
+  })
+}
