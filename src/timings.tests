@@ -382,3 +382,29 @@ test "Record time says that a time is before the recorded one, and still saves i
     expect case.entries()[0].starts_with("Corrected Ana to released at Mon 8 Mar, 12:00")
   })
 }
+
+// Both ends and the middle of each session, with the day on which a witness would resume from
+// there. After the last, no sitting is left.
+const breaks: [(Int, Str, Int)] = [
+  (8, "11:00", 8), (8, "13:00", 8), (8, "14:00", 8), (8, "15:59", 8), (8, "16:00", 9),
+  (9, "10:00", 9), (9, "13:00", 9), (9, "15:00", 9), (9, "16:00", 9),
+]
+
+test "wherever the break is, Record time opens where it ends, and never goes back unannounced"
+    with test_tabs {
+  (day, at, resumes) = each(breaks)
+  play(() => {
+    tab = after_break(running_hearing(), day, at)
+    tab.click("Record time for Ana")
+    expect shown(tab) == ["{march(resumes)}", "", "20", "40"] and warnings(tab).is_empty()
+
+    // It doesn't wait for the minutes before it says so.
+    tab.type("By the claimant", "")
+    for (typed_day, typed_at, _) in breaks {
+      tab.type("Day", wording.day(march(typed_day)))
+      tab.type("Time", typed_at)
+      expect warnings(tab).any(it => it.contains("before the recorded time"))
+        == ((typed_day, typed_at) < (day, at))
+    }
+  })
+}
