@@ -51,6 +51,7 @@ Each address has at most one of the first three roles in a hearing, and may have
 - Estimates are whole minutes, and may be 0 for a witness whom a side won't question. An allowance is 0 until the secretary sets it.
 - An estimate that hasn't been entered counts for nothing. The timetable says whose are missing, and neither that witness nor any later one is shown as clear.
 - For the first witness who isn't released, the secretary records a date and time, each side's whole minutes on them in all, and whether they're released or part-heard. They can correct anyone's figures, and take back the last witness's, which clears them even if that witness was part-heard before.
+- For a part-heard witness, "Record time" opens on the day on which they resume, or the recorded day if no sitting is left, with the time blank and the rest as recorded. If the time that's entered is before the recorded one, the form says so, and saves it as a correction. "Correct" opens with everything as recorded, and gives no such warning.
 - A released witness has no window or flags, and nothing is awaited for them. Their estimates count for nothing, even if missing. One that a team was still typing for them is dropped when it saves the rest.
 - A part-heard witness resumes at the first sitting minute from their recorded time, and is flagged as if called then. They're never shown as clear: "Part-heard" stands alone if nothing is flagged or awaited. What's still to come from a side is each of its estimates less its minutes used, and never below 0. On Estimates, a team's figures are for the whole appearance.
 - While a witness is part-heard, each team has "How much longer?" on the timetable. Its form gives the side's minutes used, and opens with what's still to come, or blank if the side has no estimate for them. It takes the fewest and the most whole minutes still needed, both required and in that order, and 0 and 0 means finished. The side's estimates become its minutes used plus each figure. That's limited and recorded like any other change to an estimate, so rules 2 and 18 can refuse it, even if it's 0 and 0.

@@ -408,3 +408,36 @@ test "wherever the break is, Record time opens where it ends, and never goes bac
     }
   })
 }
+
+test "typing that's left in Correct doesn't come back in Record time" with test_tabs {
+  play(() => {
+    tab = after_break(running_hearing(), 8, "16:00")
+    tab.click("Correct Ana's time")
+    tab.type("Time", "15:00")
+    tab.reload()
+    tab.click("Record time for Ana")
+    expect shown(tab) == ["2027-03-09", "", "20", "40"]
+  })
+}
+
+test "Record time stays on the new day when another secretary corrects the minutes" with test_tabs {
+  has_begun = each(false, true)
+  play(() => {
+    case = running_hearing()
+    tab = after_break(case, 8, "16:00")
+    tab.click("Record time for Ana")
+    if has_begun { tab.type("Time", "12:00") }
+    case.record("Ana", part_heard(8, "16:00", 25, 40))
+    wait(15s)
+    expect shown(tab) == ["2027-03-09", if has_begun { "12:00" } else { "" }, "25", "40"]
+
+    tab.type("Time", "12:00")
+    tab.click("Save")
+    if has_begun {
+      expect case.witness("Ana").timing == part_heard(8, "16:00", 25, 40)
+      tab.click("Save")
+    }
+
+    expect case.witness("Ana").timing == part_heard(9, "12:00", 25, 40)
+  })
+}

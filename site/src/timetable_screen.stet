@@ -17,7 +17,7 @@ import ./hearing_header { HearingHeader }
 import ./layout { Shell }
 import ./spreadsheet
 import ./time_used { TimeUsed, WitnessMinutes }
-import ./timing_form { TimingEditor }
+import ./timing_form { Purpose, TimingEditor }
 import ./to_do { ToDoList }
 import ./witness_table { WitnessTable }
 
@@ -41,7 +41,7 @@ view TimetableScreen(
   live appearances = timetable.appearances(@saved)
 
   // The form stays with its witness, even if the order changes while it's open.
-  var timed_id: Text? = none
+  var timed: (Text, Purpose)? = none
 
   // This is a copy, so that an answer is sent with the recorded time that its form opened with.
   var asked_about: Witness? = none
@@ -51,7 +51,7 @@ view TimetableScreen(
   <TimeUsed
     summary={@summary}
     plan={@saved}
-    on.record={@timed_id = value}
+    on.record={@timed = (value, :record)}
     on.answer={@asked_about = value}
   />
   <ToDoList summary={@summary} plan={@saved} on.answer={@asked_about = value}/>
@@ -92,9 +92,10 @@ view TimetableScreen(
       />
     }
   </tabs.Panel>
-  <WitnessMinutes summary={@summary} plan={@saved} on.correct={@timed_id = value}/>
-  if @appearances.first_where(it => it.witness.id == @timed_id) is some(timed) {
-    <TimingEditor id={id} listed={@saved.hearing} appearance={timed} on.close={@timed_id = none}/>
+  <WitnessMinutes summary={@summary} plan={@saved} on.correct={@timed = (value, :correct)}/>
+  if @timed is some((witness_id, purpose))
+      and @appearances.first_where(it => it.witness.id == witness_id) is some(appearance) {
+    <TimingEditor id={id} listed={@saved.hearing} appearance={appearance} purpose={purpose} on.close={@timed = none}/>
   }
   if @asked_about is some(witness) and @summary.capacity.side() is some(side) {
     <AnswerEditor

@@ -1,7 +1,8 @@
 // The secretary's form for recording a witness's time, or correcting it.
 import editing { Draft }
-import ../../share/calendar { Calendar }
+import ../../share/calendar { Calendar, LocalTime }
 import ../../share/hearing { Hearing }
+import ../../share/sitting_days { minute_of_day }
 import ../../share/timekeeping
 import ../../share/timetable { Appearance }
 import ../../share/timing { Outcome, Timing }
@@ -9,20 +10,30 @@ import ../../share/wording
 import ../../src/timings
 import ./layout { Field, FormButtons, FormDialog }
 
-// A first recording starts as a release, on the day on which the witness was due.
-fn begin(edit new: Draft<Timing?>, appearance: Appearance) {
-  if appearance.witness.timing is not none { return }
-  new.outcome.set(:released)
+// Which button opened the form.
+pub type Purpose = record | correct
+
+// A new time starts blank, on the day on which the witness is due or resumes. Their first starts as
+// a release.
+fn begin(edit new: Draft<Timing?>, appearance: Appearance, purpose: Purpose) {
+  if appearance.witness.timing is none {
+    new.outcome.set(:released)
+  } else if purpose is :record and appearance.witness.is_part_heard() {
+    editing.enter(edit new.clock, "")
+  } else {
+    return
+  }
+
   if appearance.earliest is some(due) { new.date.set(due.date) }
 }
 
-pub view TimingEditor(id: Text, listed: Hearing, appearance: Appearance, on.close) {
-  var draft = Draft.of(appearance.witness.timing).preset((edit new) => begin(edit new, appearance))
+pub view TimingEditor(id: Text, listed: Hearing, appearance: Appearance, purpose: Purpose, on.close) {
+  var draft = Draft.of(appearance.witness.timing).preset((edit new) => begin(edit new, appearance, purpose))
 
   <FormDialog title="{listed.name_of(appearance.witness)}'s time" on.close={on.close()}>
     <form
       edits={edit @draft}
-      key={appearance.witness.id}
+      key={"{purpose.name} {appearance.witness.id}"}
       on.submit={
         await Server.timings.save(id, appearance.witness.id, form)
         on.close()
@@ -67,7 +78,16 @@ pub view TimingEditor(id: Text, listed: Hearing, appearance: Appearance, on.clos
           />
         </div>
       </fieldset>
-      <div role="status">
+      <div role="status" class="stack">
+        if purpose is :record
+            and appearance.witness.timing is some(recorded)
+            and @draft.date.value() is some(date)
+            and @draft.clock.value() is some(clock)
+            and (LocalTime { date, minute: minute_of_day(clock) }) < recorded.at() {
+          <p class="alert warning">
+            "This is before the recorded time, {wording.day_and_time(recorded.at())}. Saving will correct that."
+          </p>
+        }
         <TribunalShare listed={listed} position={appearance.number - 1} typed={@draft.value()}/>
       </div>
       <FormButtons accept="Save" on.cancel={on.close()}/>
