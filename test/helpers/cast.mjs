@@ -35,5 +35,5 @@ export async function smallHearing(details, profile, note) {
   const sections =
     ["timetable", "estimates", "availability", "witnesses", "days", "participants", "record"];
   const screens = sections.map((section) => [clara, `/hearings/${id}/${section}`]);
-  return { id, clara, ana, screens: [[ana, "/"], [clara, "/"], ...screens] };
+  return { screens: [[ana, "/"], [clara, "/"], ...screens] };
 }

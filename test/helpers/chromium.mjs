@@ -30,7 +30,7 @@ export async function browsing(run) {
     for (const reply of messages.map((it) => JSON.parse(it))) waiting[reply.id]?.(reply);
   });
 
-  let sessionId;
+  let targetId, sessionId;
   async function send(method, params) {
     const replied = new Promise((resolve) => waiting.push(resolve));
     const message = { id: waiting.length - 1, method, params, sessionId };
@@ -48,9 +48,12 @@ export async function browsing(run) {
     return reply.result.value;
   }
 
-  // Opens a screen as someone who has joined, and waits until it's drawn.
+  // Opens a screen in a new tab, as someone who has joined, and waits until it's drawn.
   async function open(person, path) {
-    await send("Page.navigate", { url: "about:blank" });
+    sessionId = undefined;
+    if (targetId) await send("Target.closeTarget", { targetId });
+    ({ targetId } = await send("Target.createTarget", { url: "about:blank" }));
+    ({ sessionId } = await send("Target.attachToTarget", { targetId, flatten: true }));
     for (const [, name, value] of person.cookie.matchAll(/([^=; ]+)=([^;]*)/g)) {
       await send("Network.setCookie", { name, value, url: origin });
     }
@@ -60,8 +63,6 @@ export async function browsing(run) {
   }
 
   try {
-    const { targetId } = await send("Target.createTarget", { url: "about:blank" });
-    ({ sessionId } = await send("Target.attachToTarget", { targetId, flatten: true }));
     await run({ send, evaluate, open });
   } finally {
     // If it were killed, its helpers would go on writing to the profile.

@@ -20,9 +20,16 @@ async function printed(tab, printBackground) {
   });
 }
 
-// This runs in the page.
+// This runs in the page, and returns how many marks it has. A mark is any picture but an avatar,
+// or whatever has a background and no words to say what that means.
 function showOnlyMarks() {
-  const marks = document.querySelectorAll(".day-strip > *, .key i");
+  const marks = [...document.querySelectorAll("main *")].filter((it) => {
+    const { backgroundColor, backgroundImage } = getComputedStyle(it);
+    const isPainted = backgroundColor !== "rgba(0, 0, 0, 0)" || backgroundImage !== "none";
+    const isWordless = !it.textContent && !it.matches("input, select, button");
+    return it.checkVisibility() && (it.matches("[role=img]:not(.avatar), .key i") || (isPainted && isWordless));
+  });
+
   for (const sheet of [document.documentElement, document.body]) {
     Object.assign(sheet.style, { visibility: "hidden", background: "none" });
   }
@@ -33,13 +40,17 @@ function showOnlyMarks() {
 
 await serving(() => browsing(async (tab) => {
   const details = { claimant: "Meridian", respondent: "Halden", reference: "", venue: "" };
-  const { id, ana, clara } = await smallHearing(details, { name: "Ana", description: "" }, "");
-  await tab.send("Emulation.setEmulatedMedia", { media: "print" });
-  for (const [person, path] of [[ana, "/"], [clara, `/hearings/${id}/availability`]]) {
+  const { screens } = await smallHearing(details, { name: "Ana", description: "" }, "");
+  const marked = [];
+  for (const [person, path] of screens) {
     await tab.open(person, path);
-    assert.equal(await tab.evaluate(showOnlyMarks), 2 + 5);
+    await tab.send("Emulation.setEmulatedMedia", { media: "print" });
+    const count = await tab.evaluate(showOnlyMarks);
     const inFull = await printed(tab, true);
-    assert.ok(inFull.length >= 2 + 5);
-    assert.deepEqual(await printed(tab, false), inFull);
+    assert.deepEqual(await printed(tab, false), inFull, `${path} loses its marks on paper`);
+    if (inFull.length > 0) marked.push([path.split("/").pop(), count]);
   }
+
+  // Ana's window and Availability each have two days, and the key's five marks.
+  assert.deepEqual(marked, [["", 7], ["timetable", 6], ["estimates", 4], ["availability", 7]]);
 }));
