@@ -65,6 +65,7 @@ Each address has at most one of the first three roles in a hearing, and may have
 - A witness's window comes with their name and side, their time of release, their worst flag, the days on which they could be needed, and their side's note on their days. They aren't sent the case's number, their place in the order or the estimates, though one who knows the sitting hours can work out the totals.
 - A witness is also flagged if they could have to leave part-heard, could be needed on an earlier day when they're away, or might not be reached or finish before the last sitting ends.
 - A sitting day that's added later counts as unavailable for every witness, until their side ticks it.
+- A witness's days, the chart and their keys keep their colors on paper, even without background graphics.
 - For a flagged witness, the app suggests the nearest place in the order that lifts their flags and gives nobody a new one. It only tries moving that one witness, suggests no move that rule 16 forbids, and ignores which side calls whom.
 - Each entry shows its author's sign-in address beside their name, even after they've been removed. It says "not recorded" for an entry that was saved without its author's account.
 - The record gives each new value, including a side's note on a witness, but never a witness's email address. A note stays there after it's cleared.

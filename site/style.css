@@ -69,7 +69,7 @@ form .link { width: fit-content }
 .allowance small span { white-space: nowrap }
 .allowance > :is(strong, small + small) { text-align: end }
 .allowance.over > :is(strong, .gauge) { --side: var(--destructive); color: var(--destructive) }
-.gauge { print-color-adjust: exact; grid-column: 1 / -1; height: 0.5rem; overflow: hidden; border-radius: 1rem; background: var(--muted) }
+.gauge { grid-column: 1 / -1; height: 0.5rem; overflow: hidden; border-radius: 1rem; background: var(--muted) }
 .gauge > div { height: 100%; background: var(--side); transition: width 0.2s }
 
 .sheet { max-width: none; grid-template-columns: minmax(0, 1fr) }
@@ -135,7 +135,13 @@ form .link { width: fit-content }
   .heard-order .order-row { padding-inline: 0 }
 }
 
-@media print { .screen-only { display: none } }
+@media print {
+  .screen-only { display: none }
+
+  /* A browser leaves backgrounds out by default, and the palest wouldn't show on paper anyway. */
+  .day-strip, .key, .chart, .gauge { -webkit-print-color-adjust: exact; print-color-adjust: exact }
+  .mark-unknown { outline: 1px solid var(--input); outline-offset: -1px }
+}
 
 .sign-in { width: 100%; max-width: 24rem; margin-inline: auto }
 .signed-out { visibility: hidden }

@@ -1,4 +1,4 @@
-.chart { display: grid; margin: 0; print-color-adjust: exact }
+.chart { display: grid; margin: 0 }
 .chart-row { display: grid; grid-template-columns: 15rem minmax(0, 1fr) 16.5rem; column-gap: 1rem; align-items: center; border-bottom: 1px solid var(--border); break-inside: avoid }
 .chart-row > :global(:not(.track)) { padding-block: 0.5rem }
 figcaption { margin-top: 0.75rem }
