@@ -1,14 +1,17 @@
 // How the screens show whatever people type.
 import calls { Edit }
 import test_tabs { BrowserTab, css }
-import server/scenarios
-import ../share/hearing { Details }
+import server/scenarios { TestClient, anonymous, as_user, checkpoint, wait }
+import ../share/hearing { Details, Profile }
+import ../share/samples { part_heard }
 import ../share/stay { Stay }
-import ./account { joined }
-import ./cast { Cast, ana_part_heard, details }
+import ./account { joined, mailed_code, signed_in }
+import ./cast { Cast, ana_part_heard, details, email_of, running_hearing }
 import ./hearings
 import ./main { play }
+import ./participants
 import ./stays
+import ./witnesses
 
 with scenarios
 
@@ -24,7 +27,131 @@ fn set_note(case: Cast, name: Str, note: Str) {
 }
 
 fn set_details(case: Cast, typed: Details) {
-  _ = case.mei.send(Server.hearings.set_details(case.id, Edit.of(details, typed)))
+  _ = case.mei.send(
+    Server.hearings.set_details(case.id, Edit.of(case.plan().hearing.details, typed))
+  )
+}
+
+// ## A tour of all that shows typed text
+
+// The longest that an address can have before its @.
+const long_login = "w".repeat(64)
+
+fn joined_as(login: Str, name: Str) -> TestClient {
+  (since, address) = (checkpoint(), Text("{login}@example.com"))
+  _ = anonymous().post_call(Server.account.join(name, address, "a-password", none))
+  joining = Server.account.join(name, address, "a-password", mailed_code(login, since))
+  as_user(login).with_login(anonymous().post_call(joining))
+}
+
+// Every field is full of `filling`, after a letter that tells the witnesses apart. The first is
+// part-heard with an overrun, and the last is flagged, with a move suggested. It returns the
+// claimant's team as someone whose own name is like that, and who is also shown a window.
+fn filled_hearing(filling: Str) -> Cast {
+  remark = Text(filling.repeat(200 / filling.char_count()))
+  [name, ana, ben, cho] = ["N", "A", "B", "C"].map(
+    letter => Text(letter + filling.repeat(99 / filling.char_count()))
+  ) else panic("there are four")
+
+  case = Cast { ..running_hearing(), clara: joined_as(long_login, name) }
+  case.mei.send(Server.participants.add(case.id, name, email_of(long_login), :claimant_team))
+  set_details(case, Details { claimant: name, respondent: name, reference: remark, venue: remark })
+  for (was, now) in [("Ana", ana), ("Ben", ben), ("Cho", cho)] {
+    witness = case.witness(was)
+    change = Edit.of(witness.profile, Profile { name: now, description: remark })
+    _ = case.mei.send(Server.witnesses.set_profile(case.id, witness.id, :same_person, change))
+  }
+
+  case.make_available(ben, [8, 9])
+  case.make_available(cho, [8])
+  case.estimate(:claimant, cho, 10, 20)
+  set_note(case, ben, remark)
+  _ = case.clara.send(case.sharing(ben, long_login))
+  case.record(ana, part_heard(8, "13:00", 20, 130))
+  case.mei.send(Server.witnesses.add(case.id, Profile { name, description: remark }, :claimant))
+  case
+}
+
+// Has `look` see each screen, form, question and refusal that can show typed text.
+fn tour(case: Cast, width: Int, look: fn(BrowserTab)) {
+  (mei, clara, ravi) =
+    (case.open(case.mei, "timetable"), case.clara.open_tab("/"), case.open(case.ravi, "timetable"))
+  admin = signed_in("admin").open_tab("/people")
+  for tab in [mei, clara, ravi, admin] {
+    tab.resize(width, 800)
+    look(tab)
+  }
+
+  expect mei.count(css(".remedy")) == 1 and clara.count(css(".witness-notice")) == 1
+  ravi.click("Table")
+  look(ravi)
+  look_at_dialog(ravi, css(".to-do button"), look)
+
+  mei.click(css(".record-time"))
+  mei.type("Time", "10:30")
+  mei.click("Save")
+  expect mei.has_text(css("dialog .form-error"), "wouldn't fit")
+  look(mei)
+  mei.click("Cancel")
+  look_at_dialog(mei, css("button", text: "Take back"), look)
+  mei.click("Hearing settings")
+  look_at_dialog(mei, "Delete this hearing", look)
+
+  // The form quotes what another secretary has saved meanwhile.
+  mei.click("Hearing settings")
+  mei.click("Edit name and venue")
+  mei.type("Venue", "Online")
+  saved = case.plan().hearing.details
+  set_details(case, Details { ..saved, venue: saved.claimant })
+  wait(15s)
+  mei.click("Save")
+  expect mei.is_visible("Keep mine")
+  look(mei)
+  mei.click("Cancel")
+
+  for section in sections {
+    for tab in [mei, clara] {
+      tab.visit("/hearings/{case.id}/{section}")
+      look(tab)
+    }
+  }
+
+  clara.click("Availability")
+  for button in ["Set days", "Share with witness"] {
+    look_at_dialog(clara, css(".claimant .stay:first-child button", text: button), look)
+  }
+
+  clara.click("Estimates")
+  clara.type(css("tr:first-child input:first-child"), "99")
+  clara.click("Save estimates")
+  expect clara.has_text(css(".form-error"), "is more than your longest")
+  look(clara)
+
+  mei.click("Witness order")
+  look_at_dialog(mei, css("ul > li:last-child button", text: "Remove"), look)
+  for list in [".heard-order", "ul"] {
+    mei.click(css("{list} > li:last-child button", text: "Edit"))
+    mei.type("Name", "Eve")
+    look(mei)
+    mei.click("Cancel")
+  }
+
+  mei.click("Participants")
+  look_at_dialog(mei, css(".claimant_team li:last-child button"), look)
+  mei.click("Add a person")
+  mei.type("Name", "Eve")
+  mei.type("Email", "{long_login}@example.com")
+  mei.type("Role", "Arbitrator")
+  mei.click("Add")
+  expect mei.has_text(css("dialog .field-error"), "already has that address")
+  look(mei)
+}
+
+fn look_at_dialog(tab: BrowserTab, button: Str, look: fn(BrowserTab)) {
+  tab.click(button)
+  expect tab.count(css("dialog[open]")) == 1
+  look(tab)
+  tab.click("Cancel")
 }
 
 // ## On a phone
@@ -60,5 +187,19 @@ test "a link as the venue and in a note fits a phone" with test_tabs {
     expect form.x >= 0.0 and form.x + form.width <= 390.0
     expect form.y >= 0.0 and form.y + form.height <= 800.0
     expect not tab.overflows_horizontally(css("dialog[open]"))
+  })
+}
+
+test "the longest text fits wherever it's shown, with nowhere to break" with test_tabs {
+  set_time_limit(3m)
+  width = each(390, 800)
+  play(() => {
+    tour(filled_hearing("W"), width, tab => {
+      expect not is_too_wide(tab)
+
+      // Nor does it spill out of its own box, or get cut off.
+      boxes = ":is(dialog[open], .card, li, .witness, h1, h2, p, small, button, .list li > div)"
+      expect not tab.overflows_horizontally(css(boxes))
+    })
   })
 }
