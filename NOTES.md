@@ -38,6 +38,7 @@ Each address has at most one of the first three roles in a hearing, and may have
 
 ## Other rules that a user would notice
 - All dates and times are Singapore's, wherever the reader is.
+- Any text that's accepted wraps to fit the screen, even a link with nowhere to break.
 - Anyone with an account can open a hearing, and is then its secretary.
 - A role is given to an email address, in any mix of capitals, and is held by whoever has shown that the address is theirs. They needn't have an account yet. Only ADMIN_EMAIL is taken on the operator's word.
 - The app sends no mail about a hearing. Whoever adds a person tells them.

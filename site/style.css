@@ -8,6 +8,9 @@
   --radius: 6px;
 }
 
+/* Any text can be typed, such as a link with nowhere to break. */
+body { overflow-wrap: anywhere }
+
 /* Each side keeps its color on every screen. Red, amber and green are left for a witness's status. */
 .claimant, .claimant_team { --side: light-dark(#17648c, #72bde6) }
 .respondent, .respondent_team { --side: light-dark(#77459b, #c9a2e8) }
@@ -29,8 +32,10 @@
 
 .pairs { display: grid; gap: 1rem; grid-template-columns: repeat(auto-fit, minmax(min(26rem, 100%), 1fr)) }
 .list small { white-space: normal }
-.account { color: inherit; text-decoration: none }
-.sign-in-address { padding: 0.1rem 0.4rem; border-radius: 4px; background: var(--muted); color: var(--foreground); font-family: ui-monospace, monospace; overflow-wrap: anywhere; box-decoration-break: clone }
+.shell > header { height: auto; min-height: 3.25rem }
+.account { flex-wrap: nowrap; color: inherit; text-decoration: none }
+.account .wide-only { max-width: 30vw; white-space: normal }
+.sign-in-address { padding: 0.1rem 0.4rem; border-radius: 4px; background: var(--muted); color: var(--foreground); font-family: ui-monospace, monospace }
 .sign-in-address svg { display: inline; width: 1em; height: 1em; margin-inline-end: 0.35em; vertical-align: -0.15em }
 .origin { color: var(--muted-foreground); font-size: 0.85rem }
 
@@ -45,10 +50,10 @@ form .link { width: fit-content }
 .ordinal { color: var(--muted-foreground); font-family: var(--font-heading); font-variant-numeric: lining-nums tabular-nums }
 .days .ordinal { min-width: 3.5rem }
 .renaming label + small { display: block; color: var(--muted-foreground) }
-.form-dialog > h2 { margin-bottom: 1rem; overflow-wrap: anywhere }
+.form-dialog > h2 { margin-bottom: 1rem }
 
 /* A witness, on whichever screen */
-.witness { display: grid; min-width: 0; overflow-wrap: anywhere }
+.witness { display: grid; min-width: 0 }
 .witness small { color: var(--muted-foreground) }
 .order-row { display: flex; flex: 1; flex-wrap: wrap; gap: 0.25rem 1rem; align-items: center }
 .order-row .ordinal { min-width: 1.25rem; text-align: end }
@@ -87,7 +92,7 @@ form .link { width: fit-content }
 .witness-notice .stats { grid-template-columns: repeat(auto-fit, minmax(15rem, 1fr)) }
 
 /* The timetable. Its chart is styled in src/chart.css */
-.record-time { height: auto; padding-block: 0.4rem; max-width: 100%; white-space: normal; overflow-wrap: anywhere }
+.record-time { height: auto; padding-block: 0.4rem; max-width: 100%; white-space: normal }
 .to-do { --gap: 0; padding-block: 1rem 0.25rem }
 .flags { padding-block: 0.25rem; border-inline-start: 3px solid var(--destructive) }
 .flags > li > div { display: grid; flex: 1 1 22rem; gap: 0.25rem }

@@ -95,7 +95,13 @@ view TimetableScreen(
   <WitnessMinutes summary={@summary} plan={@saved} on.correct={@timed = (value, :correct)}/>
   if @timed is some((witness_id, purpose))
       and @appearances.first_where(it => it.witness.id == witness_id) is some(appearance) {
-    <TimingEditor id={id} listed={@saved.hearing} appearance={appearance} purpose={purpose} on.close={@timed = none}/>
+    <TimingEditor
+      id={id}
+      listed={@saved.hearing}
+      appearance={appearance}
+      purpose={purpose}
+      on.close={@timed = none}
+    />
   }
   if @asked_about is some(witness) and @summary.capacity.side() is some(side) {
     <AnswerEditor

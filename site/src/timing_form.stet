@@ -27,8 +27,15 @@ fn begin(edit new: Draft<Timing?>, appearance: Appearance, purpose: Purpose) {
   if appearance.earliest is some(due) { new.date.set(due.date) }
 }
 
-pub view TimingEditor(id: Text, listed: Hearing, appearance: Appearance, purpose: Purpose, on.close) {
-  var draft = Draft.of(appearance.witness.timing).preset((edit new) => begin(edit new, appearance, purpose))
+pub view TimingEditor(
+  id: Text,
+  listed: Hearing,
+  appearance: Appearance,
+  purpose: Purpose,
+  on.close,
+) {
+  var draft =
+    Draft.of(appearance.witness.timing).preset((edit new) => begin(edit new, appearance, purpose))
 
   <FormDialog title="{listed.name_of(appearance.witness)}'s time" on.close={on.close()}>
     <form
