@@ -109,6 +109,29 @@ test "the record gives a side's note, a new venue, and which of two appearances 
   })
 }
 
+test "the record gives a hearing's first details, and each listing's number and description" {
+  play(() => {
+    mei = joined("mei")
+    first = Details { ..details, reference: "ARB 123/27", venue: "Maxwell Chambers" }
+    id = mei.send(Server.hearings.open(first))
+    for description in ["Chief engineer", "Recalled on quantum"] {
+      mei.send(Server.witnesses.add(id, Profile { name: "Ana", description }, :claimant))
+    }
+
+    _ = mei.send(Server.hearings.set_details(id, Edit.of(first, Details {
+      ..first,
+      venue: "Online",
+    })))
+
+    expect mei.send(Server.record.newest(id, none)).lines.map(line => line.text) == [
+      "Changed the venue to “Online”.",
+      "Listed number 2, “Ana, Recalled on quantum”, for the claimant.",
+      "Listed number 1, “Ana, Chief engineer”, for the claimant.",
+      "Opened the hearing, with the claimant “Meridian”, the respondent “Halden”, the case number “ARB 123/27” and the venue “Maxwell Chambers”.",
+    ]
+  })
+}
+
 test "ticking the same days in another order isn't recorded as a change" {
   play(() => {
     case = estimated_hearing()
