@@ -13,7 +13,7 @@ import ./days { weekdays }
 import ./estimates { SheetLine }
 import ./main { play }
 import ./participants { Participant }
-import ./witnesses
+import ./witnesses { Renaming }
 import ./stays
 import ./hearings
 import ./plans
@@ -268,5 +268,62 @@ test "different changes to the same hearing are recorded in different words" {
     }
 
     expect Set.of(recorded).keys() == recorded
+  })
+}
+
+// ## The record loses nothing that was typed
+
+// Each of these gives all of its fields new values, and returns them.
+type Typing = hearing | details | listing | profile | substitute | participant | note
+
+fn type_in(edit case: Cast, typing: Typing, number: Int) -> List<Text> {
+  typed = List.filled_by(4, field => Text("Text {number}.{field}"))
+  (mei, saved) = (case.mei, case.plan())
+  named = Details { claimant: typed[0], respondent: typed[1], reference: typed[2], venue: typed[3] }
+  profile = Profile { name: typed[0], description: typed[1] }
+  match (typing, saved.hearing.witnesses.last()) {
+    (:hearing, _) => {
+      case.id = mei.send(Server.hearings.open(named))
+      typed
+    }
+    (:details, _) => {
+      _ = mei.send(Server.hearings.set_details(case.id, Edit.of(saved.hearing.details, named)))
+      typed
+    }
+    (:participant, _) => {
+      mei.send(Server.participants.add(case.id, typed[0], email_of("p{number}"), :arbitrator))
+      [typed[0], "p{number}@example.com"]
+    }
+    (:listing, _) | (_, none) => {
+      mei.send(Server.witnesses.add(case.id, profile, :claimant))
+      [typed[0], typed[1], "number {saved.hearing.witnesses.size + 1}"]
+    }
+    (:note, some(witness)) => {
+      _ = mei.post_call(
+        Server.participants.add(case.id, "clara", email_of("clara"), :claimant_team)
+      )
+      noted = Edit.of(saved.stay(witness), Stay { note: typed[0] })
+      _ = case.clara.send(Server.stays.save(case.id, witness.id, noted))
+      [typed[0]]
+    }
+    (_, some(witness)) => {
+      answer: Renaming = if typing is :profile { :same_person } else { :substitute }
+      edited = Edit.of(witness.profile, profile)
+      _ = mei.send(Server.witnesses.set_profile(case.id, witness.id, answer, edited))
+      [typed[0], typed[1], "number {saved.hearing.witnesses.size}"]
+    }
+  }
+}
+
+test "an entry gives every value that its change saved, whether or not it's the first" (
+  steps: [Typing; 8],
+) {
+  play(() => {
+    var case = empty_hearing()
+    for number, typing in steps {
+      typed = type_in(edit case, typing, number)
+      entry = case.mei.send(Server.record.newest(case.id, none)).lines[0].text
+      expect typed.filter(text => not entry.contains(text)) == []
+    }
   })
 }
