@@ -69,7 +69,7 @@ Each address has at most one of the first three roles in a hearing, and may have
 - A witness's days, the chart and their keys keep their colors on paper, even without background graphics.
 - For a flagged witness, the app suggests the nearest place in the order that lifts their flags and gives nobody a new one. It only tries moving that one witness, suggests no move that rule 16 forbids, and ignores which side calls whom.
 - Each entry shows its author's sign-in address beside their name, even after they've been removed. It says "not recorded" for an entry that was saved without its author's account.
-- The record gives each new value, including a side's note on a witness, but never a witness's email address. A note stays there after it's cleared.
+- The record gives each new value, including a side's note on a witness, but never a witness's email address. A note stays there after it's cleared. The opening entry gives each detail that was filled in, and a listing gives the witness's number and any description.
 - Nobody has to accept a hearing or a window. Each hearing on the first screen shows the sign-in address of whoever opened it, and each window that of the team member who last set the address that it's shared with, even after they've left. Either says "not recorded" if it was saved without that. Saving the same address again changes nothing, so to put their own name to a window, a lawyer clears the address and shares it again.
 - A sender's, opener's or author's address is marked if it has any letter outside ASCII, since some look just like ordinary ones.
 - The first screen shows 12 hearings at a time, newest first, and 12 of a witness's windows, oldest hearing first.

@@ -65,8 +65,24 @@ export mutation open(user: User, edit db: State, edit tx: Tx, details: Details) 
   if db.hearings.has(id) { panic("a new id is never in use") }
   name = db.names.get(user.id) else panic("a name is saved with each account")
   db.seats.insert((id, access.address_of(db, user)), Seat { name, capacity: :secretary })
-  put(edit db, tx, access.viewer(db, user, id), Hearing { details }, "Opened the hearing.")
+  put(edit db, tx, access.viewer(db, user, id), Hearing { details }, describe_opening(details))
   id
+}
+
+fn describe_opening(details: Details) -> Text {
+  // A new field won't compile until it's listed here.
+  Details { claimant, respondent, reference, venue } = details
+  fields: List<(Str, Str)> = [
+    ("the claimant", claimant),
+    ("the respondent", respondent),
+    ("the case number", reference),
+    ("the venue", venue),
+  ]
+  given = fields
+    .filter(((_, typed)) => not typed.is_blank())
+    .map(((what, typed)) => Text("{what} “{typed}”"))
+  last = given.size - 1
+  "Opened the hearing, with {given[..last].join(", ")} and {given[last]}."
 }
 
 export mutation set_details(

@@ -20,6 +20,8 @@ import ./plans
 
 with scenarios
 
+const opening = "Opened the hearing, with the claimant “Meridian” and the respondent “Halden”."
+
 test "the record says who did what, newest first, in Singapore time" with test_tabs {
   play(() => {
     case = empty_hearing()
@@ -31,7 +33,7 @@ test "the record says who did what, newest first, in Singapore time" with test_t
       "Removed ravi (ravi@example.com).",
       "Added ravi (ravi@example.com): Respondent's team.",
       "Added clara (clara@example.com): Claimant's team.",
-      "Opened the hearing.",
+      opening,
     ]
     expect tab.texts(css("li small"))[..2] == [
       "ravi, ravi@example.com · Tue 2 Mar 2027, 01:05",
@@ -71,7 +73,7 @@ test "the second page of the record starts where the first ends" with test_tabs 
     tab = case.open(case.clara, "record")
     expect tab.count(css("li p")) == 50
     tab.click("Older changes")
-    expect tab.texts(css("li p")) == ["Opened the hearing."]
+    expect tab.texts(css("li p")) == [opening]
   })
 }
 
@@ -101,7 +103,7 @@ test "the record gives a side's note, a new venue, and which of two appearances 
     case.estimate(:claimant, "Ana", 10, 40)
     expect entries(case)[..5] == [
       "Changed Ana (number 1) from 10–30 min to 10–40 min.",
-      "Listed Ana for the claimant.",
+      "Listed number 4, “Ana”, for the claimant.",
       "Changed the venue to “Maxwell Chambers”.",
       "Set Cho's days: Mon 8 Mar. Cleared the note for Cho.",
       "Changed the note for Cho to “Can't come”.",

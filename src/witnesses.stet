@@ -27,7 +27,9 @@ export mutation add(
   if changed.witnesses.any(it => it.id == added.id) { panic("a new id is never in use") }
   proof witness_lists.may_add(changed.witnesses, added)
   changed.witnesses.push(added)
-  hearings.save(edit db, tx, secretary, changed, "Listed {profile.name} for the {side.name}.")
+  description =
+    "Listed number {changed.witnesses.size}, “{profile.in_full()}”, for the {side.name}."
+  hearings.save(edit db, tx, secretary, changed, description)
 }
 
 // What the secretary says that a new name is.
