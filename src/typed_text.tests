@@ -203,3 +203,62 @@ test "the longest text fits wherever it's shown, with nowhere to break" with tes
     })
   })
 }
+
+// ## Text that runs from right to left
+
+const refusal = "This has an invisible character that changes the direction of text. Type it in instead of pasting it."
+
+test "U+202E is refused at the field that has it, and nothing is saved" with test_tabs {
+  (section, button, field, accept) = each(
+    ("witnesses", "Add a witness", "Name", "Add"),
+    ("witnesses", "Add a witness", "Description", "Add"),
+    ("witnesses", "Edit Ana", "Name", "Save"),
+    ("witnesses", "Edit Ana", "Description", "Save"),
+    ("participants", "Add a person", "Name", "Add"),
+    ("availability", "Set days for Ana", "Note", "Save"),
+    ("days", "Edit name and venue", "Claimant", "Save"),
+    ("days", "Edit name and venue", "Respondent", "Save"),
+    ("days", "Edit name and venue", "Case number", "Save"),
+    ("days", "Edit name and venue", "Venue", "Save"),
+  )
+
+  play(() => {
+    case = running_hearing()
+    before = (case.plan(), case.entries())
+    tab = case.open(if field == "Note" { case.clara } else { case.mei }, section)
+    if section == "days" { tab.click("Hearing settings") }
+    tab.click(button)
+    for (label, text) in [
+      ("Name", "Ana"), ("Called by", "Claimant"), ("Email", "dev@example.com"),
+      ("Role", "Arbitrator"),
+    ] {
+      if accept == "Add" and tab.is_visible(label) { tab.type(label, text) }
+    }
+
+    tab.type(field, "Dev\u{202e}")
+    tab.click(accept)
+    expect tab.texts(css("dialog .field-error")) == [refusal] and tab.is_focused(field)
+    expect (case.plan(), case.entries()) == before
+  })
+}
+
+test "a hearing can't be opened with U+202E either" {
+  play(() => {
+    mei = joined("mei")
+    expect mei.send(Server.hearings.open(Details { ..details, venue: "Online\u{202e}" })) fails e
+      and e.message == refusal
+    expect mei.send(Server.hearings.mine(1)).items.is_empty()
+  })
+}
+
+test "an Arabic or Hebrew name is saved as it was typed, and set apart in a sentence" {
+  name = each("محمد علي", "דוד כהן")
+  play(() => {
+    case = running_hearing()
+    case.list(name, :claimant)
+    case.estimate(:claimant, name, 10, 25)
+    case.estimate(:claimant, name, 12, 31)
+    expect case.witness(name).profile.name == name
+    expect case.entries()[0] == "Changed \u{2068}{name}\u{2069} from 10–25 min to 12–31 min."
+  })
+}

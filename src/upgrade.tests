@@ -4,13 +4,16 @@
 import calls { Edit }
 import test_tabs { css }
 import server/scenarios { TestClient, anonymous, checkpoint, kill, start }
+import ../share/hearing { Profile }
 import ../share/samples { released }
 import ./account { joined, mailed_code, signed_in }
 import ./cast { Cast, email_of }
 import ./contacts { Contact }
 import ./hearings
 import ./main { play_on }
+import ./record
 import ./reset
+import ./witnesses
 
 with scenarios
 
@@ -18,11 +21,13 @@ const journal: [u8] = embed "../test/earlier_data/state.1"
 const first_file: [u8] = embed "../test/earlier_data/state.0"
 const journal_end: [u8] = embed "../test/earlier_data/state.end"
 
-fn play_on_earlier_data(scene: fn(Cast)) {
+fn play_on_earlier_data(scene: fn(Cast)) { play_on_saved(first_file, journal, journal_end, scene) }
+
+fn play_on_saved(first: [u8], second: [u8], end: [u8], scene: fn(Cast)) {
   files: [(Str, [u8])] = [
-    ("data/state.0", first_file),
-    ("data/state.1", journal),
-    ("data/state.end", journal_end),
+    ("data/state.0", first),
+    ("data/state.1", second),
+    ("data/state.end", end),
   ]
   play_on(files, () => {
     (mei, clara, ravi) = (returning("mei"), returning("clara"), returning("ravi"))
@@ -82,5 +87,49 @@ test "time can be recorded in a hearing that an earlier release saved" with test
     start([])
     expect case.open(case.ravi, "witnesses").texts(css(".window p"))
       == ["Released Mon 8 Mar, 11:45", "Mon 8 Mar, 11:45", "Mon 8 Mar, 12:30 to 14:15"]
+  })
+}
+
+// ## Text that turns round what follows it
+
+// The last release that accepted U+202E saved these. It ends both parties' names, the case number,
+// the venue, Clara's name, and Dev's name, description and note. Ana is listed after Dev.
+const turned_first_file: [u8] = embed "../test/turned_data/state.0"
+const turned_journal: [u8] = embed "../test/turned_data/state.1"
+const turned_journal_end: [u8] = embed "../test/turned_data/state.end"
+
+test "a hearing that was saved with U+202E reads the right way round, and can be changed"
+    with test_tabs {
+  play_on_saved(turned_first_file, turned_journal, turned_journal_end, case => {
+    tab = case.open(case.clara, "record")
+    expect tab.texts(css("li p"))[0] == "Changed Dev from 10–25 min to 12–31 min."
+    for link in [
+      "Timetable",
+      "Estimates",
+      "Availability",
+      "Witness order",
+      "Participants",
+      "Record",
+      "When the Witness Is Needed",
+    ] {
+      tab.click(link)
+      expect not tab.screen().contains("\u{202e}") and not tab.title().contains("\u{202e}")
+    }
+
+    earlier = case.entries()
+    expect earlier[0] == "Changed Dev\u{202e} from 10–25 min to 12–31 min."
+    _ = case.mei.send(case.renaming("Ana", "Anna", :same_person))
+    case.estimate(:claimant, "Anna", 5, 10)
+
+    // So can Dev, without his name being typed again.
+    dev = case.witness("Dev\u{202e}")
+    described = Edit.of(dev.profile, Profile { ..dev.profile, description: "Valuer" })
+    _ = case.mei.send(Server.witnesses.set_profile(case.id, dev.id, none, described))
+    expect case.entries()
+      == [
+        "Changed number 1 from “Dev, Surveyor” to “Dev, Valuer”.",
+        "Estimated 5–10 min for Anna.",
+        "Changed number 2 from “Ana” to “Anna”.",
+      ] + earlier
   })
 }

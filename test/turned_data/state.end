@@ -1,0 +1,2 @@
+
+2857281184 14981 28 2 5542
