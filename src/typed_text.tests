@@ -1,6 +1,7 @@
 // How the screens show whatever people type.
-import calls { Edit }
+import calls { Edit, Seen }
 import test_tabs { BrowserTab, css }
+import unicode
 import server/scenarios { TestClient, anonymous, as_user, checkpoint, wait }
 import ../share/hearing { Details, Profile }
 import ../share/samples { part_heard }
@@ -68,7 +69,15 @@ fn filled_hearing(filling: Str) -> Cast {
   set_note(case, ben, remark)
   _ = case.clara.send(case.sharing(ben, long_login))
   case.record(ana, part_heard(8, "13:00", 20, 130))
+
+  // The other changes that the record gives with typed text.
   case.mei.send(Server.witnesses.add(case.id, Profile { name, description: remark }, :claimant))
+  case.mei.send(Server.witnesses.move(case.id, case.witness(name).id, case.witness(cho).id))
+  _ = case.mei.send(case.renaming(name, name, :substitute))
+  case.mei.send(Server.witnesses.remove(case.id, Seen.of(case.witness(name))))
+  case.mei.send(Server.participants.add(case.id, ana, email_of("judge"), :arbitrator))
+  case.mei.send(Server.participants.remove(case.id, Seen.of(case.participant(ana))))
+  _ = case.clara.send(Server.hearings.open(case.plan().hearing.details))
   case
 }
 
@@ -83,6 +92,9 @@ fn tour(case: Cast, width: Int, look: fn(BrowserTab)) {
   }
 
   expect mei.count(css(".remedy")) == 1 and clara.count(css(".witness-notice")) == 1
+  clara.click(css(".cards li:first-child a"))
+  clara.click("Record")
+  look(clara)
   ravi.click("Table")
   look(ravi)
   look_at_dialog(ravi, css(".to-do button"), look)
@@ -260,5 +272,35 @@ test "an Arabic or Hebrew name is saved as it was typed, and set apart in a sent
     case.estimate(:claimant, name, 12, 31)
     expect case.witness(name).profile.name == name
     expect case.entries()[0] == "Changed \u{2068}{name}\u{2069} from 10–25 min to 12–31 min."
+  })
+}
+
+// The letters from right to left that aren't between the two marks that set text apart. Any of them
+// would pull a figure or another such letter beside it the other way.
+fn loose_letters(text: Str) -> Text {
+  var depth = 0, loose = ""
+  for letter in text.chars {
+    if letter == '\u{2068}' { depth += 1 }
+    if letter == '\u{2069}' { depth -= 1 }
+    if depth <= 0 and unicode.script(letter) is :arabic | :hebrew { loose.push_char(letter) }
+  }
+
+  expect depth == 0
+  loose
+}
+
+test "text from right to left is set apart wherever it's shown" with test_tabs {
+  set_time_limit(3m)
+  filling = each("علي", "כהן")
+  play(() => {
+    case = filled_hearing(filling)
+
+    // Stet quotes another person's save by itself, with words on both sides that don't move.
+    quoted: Text = "This changed to “{case.plan().hearing.details.claimant}” while"
+    tour(case, 1280, tab => {
+      for text in tab.texts(css("body")) + [tab.title()] {
+        expect loose_letters(text.replace(quoted, "")) == ""
+      }
+    })
   })
 }
