@@ -35,10 +35,12 @@ Each address has at most one of the first three roles in a hearing, and may have
 19. Once a team's answer to "How much longer?" is saved, what's still to come from its side for that witness is just what it entered, until the estimate or the recorded time changes again.
 20. An answer changes no recorded time, and no other estimate.
 21. Nobody is shown as clear while a side has used more than its longest estimate on the part-heard witness.
+22. No typed text turns round the words or figures beside it, on any screen. Arabic and Hebrew are accepted, and run from right to left within their own place.
 
 ## Other rules that a user would notice
 - All dates and times are Singapore's, wherever the reader is.
 - Any text that's accepted wraps to fit the screen, even a link with nowhere to break.
+- A party's, witness's or participant's name, a case number, a venue, a description or a note is refused if it has an invisible character that sets the direction of text: U+202A to U+202E, or U+2066 to U+2069. Text that was saved with one can stay as it is. It's shown without them, even in an earlier entry of the record, and so is an account's name. The spreadsheet's cells have names as they were saved.
 - Anyone with an account can open a hearing, and is then its secretary.
 - A role is given to an email address, in any mix of capitals, and is held by whoever has shown that the address is theirs. They needn't have an account yet. Only ADMIN_EMAIL is taken on the operator's word.
 - The app sends no mail about a hearing. Whoever adds a person tells them.

@@ -1,6 +1,7 @@
 // Everything about a hearing that its secretary decides.
 import json { Json }
 import time
+import ./direction { isolated }
 import ./estimate { Answer, Estimate, Estimates, Minutes }
 import ./parties { BySide, Side }
 import ./sitting_days { SittingDays }
@@ -16,21 +17,27 @@ pub type Remark = Text where it.char_count() <= 200, "Keep this to 200 character
 
 pub data Details { claimant: Name, respondent: Name, reference: Remark, venue: Remark }
 
-pub fn Details.title(self) -> Text { "{@claimant} v {@respondent}" }
+pub fn Details.title(self) -> Text { "{isolated(@claimant)} v {isolated(@respondent)}" }
 
 pub fn Details.subtitle(self) -> Text {
   parts: List<Text> = [@reference, @venue]
-  parts.filter(part => not part.is_blank()).join(" · ")
+  parts.filter(part => not part.is_blank()).map(part => isolated(part)).join(" · ")
 }
 
 pub data Profile { name: Name, description: Remark }
 
 pub fn Profile.in_full(self) -> Text {
-  if @description.is_blank() { @name } else { "{@name}, {@description}" }
+  if @description.is_blank() {
+    isolated(@name)
+  } else {
+    "{isolated(@name)}, {isolated(@description)}"
+  }
 }
 
 // One appearance. Someone who gives evidence twice is listed twice.
 pub data Witness { key id: Text, side: Side, profile: Profile, timing: Timing? = none }
+
+pub fn Witness.shown_name(self) -> Text { isolated(@profile.name) }
 
 pub fn Witness.is_released(self) -> Bool { @timing?.outcome == :released }
 
@@ -83,8 +90,8 @@ pub fn Hearing.dates(self) -> List<time.Date> { @days.map(day => day.date) }
 
 // Names an appearance, with its place in the order if another has the same name.
 pub fn Hearing.name_of(self, witness: Witness) -> Text {
-  name = witness.profile.name
-  if @witnesses.count(it => it.profile.name == name) <= 1 { return name }
+  name = witness.shown_name()
+  if @witnesses.count(it => it.profile.name == witness.profile.name) <= 1 { return name }
   position = @witnesses.find_where(it => it.id == witness.id) else panic("the witness is listed")
   "{name} (number {position + 1})"
 }

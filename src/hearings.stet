@@ -3,6 +3,7 @@ import calls { Edit, Seen }
 import time
 import server/backend { Tx, User }
 import server/private_rows { Private }
+import ../share/direction { isolated }
 import ../share/estimate { Estimates }
 import ../share/hearing { Details, Hearing }
 import ../share/paging { PageNumber, Paged }
@@ -14,6 +15,7 @@ import ./access { Viewer }
 import ./record
 import ./rows
 import ./state { Seat, State }
+import ./typed_text
 import ./witness_lists { may_become }
 
 // `capacity` and `address` are the user's own, and `seated` has the capacities that anyone holds.
@@ -61,12 +63,22 @@ export query summary(user: User, db: State, id: Text) -> Summary {
 
 // Makes the user the secretary of a new hearing, and returns its id.
 export mutation open(user: User, edit db: State, edit tx: Tx, details: Details) -> Text {
+  check_details(details, none)
   id = tx.new_id()
   if db.hearings.has(id) { panic("a new id is never in use") }
   name = db.names.get(user.id) else panic("a name is saved with each account")
   db.seats.insert((id, access.address_of(db, user)), Seat { name, capacity: :secretary })
   put(edit db, tx, access.viewer(db, user, id), Hearing { details }, describe_opening(details))
   id
+}
+
+fn check_details(details: Details, former: Details?) {
+  // A new field won't compile until it's listed here.
+  Details { claimant, respondent, reference, venue } = details
+  typed_text.check("claimant", claimant, former: former?.claimant else "")
+  typed_text.check("respondent", respondent, former: former?.respondent else "")
+  typed_text.check("reference", reference, former: former?.reference else "")
+  typed_text.check("venue", venue, former: former?.venue else "")
 }
 
 fn describe_opening(details: Details) -> Text {
@@ -80,7 +92,7 @@ fn describe_opening(details: Details) -> Text {
   ]
   given = fields
     .filter(((_, typed)) => not typed.is_blank())
-    .map(((what, typed)) => Text("{what} “{typed}”"))
+    .map(((what, typed)) => Text("{what} “{isolated(typed)}”"))
   last = given.size - 1
   "Opened the hearing, with {given[..last].join(", ")} and {given[last]}."
 }
@@ -95,6 +107,7 @@ export mutation set_details(
   secretary = access.secretary(db, user, id)
   saved = secretary.hearing(db)
   details = change.over(saved.details)
+  check_details(details, saved.details)
   description = describe_changes(saved.details, details)
   save(edit db, tx, secretary, Hearing { ..saved, details }, description)
   details

@@ -2,11 +2,13 @@
 import calls { Seen }
 import email { Email }
 import server/backend { Tx, User }
+import ../share/direction { isolated }
 import ../share/hearing { Name }
 import ../share/parties { Capacity }
 import ./access
 import ./record
 import ./state { Seat, State }
+import ./typed_text
 
 pub data Participant { key address: Text, name: Text, capacity: Capacity }
 
@@ -28,16 +30,17 @@ export mutation add(
   capacity: Capacity,
 ) {
   secretary = access.secretary(db, user, id)
+  typed_text.check("name", name)
   key = (copy id, state.address_from("{address}"))
   if db.seats.get(key) is some(taken) {
     fail calls.invalid(
-      "{taken.name} already has that address, and nobody can have two roles.",
+      "{isolated(taken.name)} already has that address, and nobody can have two roles.",
       field: "address",
     )
   }
 
   db.seats.insert(key, Seat { name, capacity })
-  record.add(edit db, tx, secretary, "Added {name} ({key.1}): {capacity.label}.")
+  record.add(edit db, tx, secretary, "Added {isolated(name)} ({key.1}): {capacity.label}.")
 }
 
 export mutation remove(user: User, edit db: State, edit tx: Tx, id: Text, seen: Seen<Participant>) {
@@ -46,7 +49,8 @@ export mutation remove(user: User, edit db: State, edit tx: Tx, id: Text, seen: 
   address = seen.value.address
   seat = access.seat_to_remove(db, user, id, address)
   seen.check_unchanged(Participant(address, seat))
-  record.add(edit db, tx, access.viewer(db, user, id), "Removed {seat.name} ({address}).")
+  description = "Removed {isolated(seat.name)} ({isolated(address)})."
+  record.add(edit db, tx, access.viewer(db, user, id), description)
   db.seats.remove((id, address))
 
   // Only another secretary can remove one.

@@ -1,6 +1,7 @@
 // The record of changes, from which each side can tell who moved a window, and when.
 import server/backend { Tx, User }
 import server/private_rows { Private }
+import ../share/direction { isolated }
 import ../share/parties { Capacity }
 import ./access { Viewer }
 import ./rows
@@ -70,7 +71,7 @@ pub fn add(edit db: State, tx: Tx, viewer: Viewer, text: Str) {
 // What an entry says of a text that someone typed, or none if they left it as it was.
 pub fn describe_text(what: Str, former: Str, entered: Str) -> Text? {
   if entered == former { return none }
-  if entered.is_empty() { "Cleared {what}." } else { "Changed {what} to “{entered}”." }
+  if entered.is_empty() { "Cleared {what}." } else { "Changed {what} to “{isolated(entered)}”." }
 }
 
 pub fn sentences(parts: [Text?]) -> Text { parts.filter_map(part => part).join(" ") }

@@ -7,6 +7,7 @@ import ../share/wording
 import ./access
 import ./record
 import ./state { State }
+import ./typed_text
 
 // allow(mass-assignment): Every part of a Stay is the team's to set.
 export mutation save(
@@ -20,6 +21,7 @@ export mutation save(
   (team, witness) = access.own_witness(db, user, id, witness_id)
   former = team.stay(db, witness)
   entered = change.over(former)
+  typed_text.check("note", entered.note, former: former.note)
   if entered.leaves_at is not none and not entered.is_given() {
     fail calls.invalid("Tick the day on which they leave, or clear the time.")
   }

@@ -1,5 +1,6 @@
 // How the screens show whatever people type.
 import calls { Edit, Seen }
+import email { Email }
 import test_tabs { BrowserTab, css }
 import unicode
 import server/scenarios { TestClient, anonymous, as_user, checkpoint, wait }
@@ -262,6 +263,9 @@ test "a hearing can't be opened with U+202E either" {
     expect mei.send(Server.hearings.mine(1)).items.is_empty()
   })
 }
+
+// So a participant's or a witness's address can be shown as it is.
+expect Email.read("dev\u{202e}@example.com") is none and Email.read("علي@example.com") is none
 
 test "an Arabic or Hebrew name is saved as it was typed, and set apart in a sentence" {
   name = each("محمد علي", "דוד כהן")

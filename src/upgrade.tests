@@ -11,7 +11,6 @@ import ./cast { Cast, email_of }
 import ./contacts { Contact }
 import ./hearings
 import ./main { play_on }
-import ./record
 import ./reset
 import ./witnesses
 

@@ -7,6 +7,7 @@ import ../share/suggestion { Suggestion }
 import ./access { Viewer }
 import ./hearings
 import ./state { State }
+import ./typed_text
 import ./witness_lists
 
 export mutation add(
@@ -23,6 +24,7 @@ export mutation add(
     fail calls.invalid("A hearing can have up to {max_witnesses} witnesses.")
   }
 
+  check_profile(profile, none)
   added = Witness { id: tx.new_id(), side, profile }
   if changed.witnesses.any(it => it.id == added.id) { panic("a new id is never in use") }
   proof witness_lists.may_add(changed.witnesses, added)
@@ -30,6 +32,11 @@ export mutation add(
   description =
     "Listed number {changed.witnesses.size}, “{profile.in_full()}”, for the {side.name}."
   hearings.save(edit db, tx, secretary, changed, description)
+}
+
+fn check_profile(profile: Profile, former: Profile?) {
+  typed_text.check("name", profile.name, former: former?.name else "")
+  typed_text.check("description", profile.description, former: former?.description else "")
 }
 
 // What the secretary says that a new name is.
@@ -71,6 +78,7 @@ export mutation set_profile(
   at = position_of(changed, witness_id)
   former = copy changed.witnesses[at]
   profile = change.over(former.profile)
+  check_profile(profile, former.profile)
   if profile.name != former.profile.name and renaming is none {
     fail calls.invalid("Say whether this is the same person or a substitute.", field: "renaming")
   }
@@ -121,7 +129,7 @@ fn save_move(edit db: State, tx: Tx, secretary: Viewer, witness_id: Str, before_
 
   to = position_of(changed, witness_id)
   description =
-    "Moved {saved.witnesses[from].profile.name} from number {from + 1} to number {to + 1}."
+    "Moved {saved.witnesses[from].shown_name()} from number {from + 1} to number {to + 1}."
   hearings.save(edit db, tx, secretary, changed, description)
 }
 

@@ -11,7 +11,7 @@ import ./layout { Field, FormButtons, FormDialog }
 pub view AnswerEditor(id: Text, side: Side, witness: Witness, estimated: Estimate?, on.close) {
   var draft = Draft.of(witness.standing_answer(side, estimated))
 
-  <FormDialog title="How much longer with {witness.profile.name}?" on.close={on.close()}>
+  <FormDialog title="How much longer with {witness.shown_name()}?" on.close={on.close()}>
     // Typing isn't put back after a reload, since by then it might count from another time.
     <form
       edits={edit @draft}
@@ -26,7 +26,7 @@ pub view AnswerEditor(id: Text, side: Side, witness: Witness, estimated: Estimat
       <p>
         "The {side.name} has used "
         <strong>{witness.used(side).with_noun("minute", "minutes")}</strong>
-        " on {witness.profile.name}."
+        " on {witness.shown_name()}."
       </p>
       <fieldset>
         <legend>"Minutes still needed"</legend>

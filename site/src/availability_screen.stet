@@ -76,7 +76,7 @@ view StayRow(id: Text, saved: Plan, appearance: Appearance, contact: Contact?) {
 }
 
 view OwnButtons(id: Text, saved: Plan, appearance: Appearance, contact: Contact) {
-  live name = appearance.witness.profile.name
+  live name = appearance.witness.shown_name()
   var is_editing = false
   var is_sharing = false
 

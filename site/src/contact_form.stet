@@ -7,7 +7,7 @@ import ./layout { Field, FormButtons, FormDialog }
 pub view ContactEditor(id: Text, witness: Witness, contact: Contact, on.close) {
   var draft = Draft.of(contact)
 
-  <FormDialog title="Share with {witness.profile.name}" on.close={on.close()}>
+  <FormDialog title="Share with {witness.shown_name()}" on.close={on.close()}>
     <form
       edits={edit @draft}
       key={witness.id}

@@ -21,7 +21,7 @@ pub view FlagList(summary: Summary, plan: Plan, appearances: List<Appearance>) {
       <li>
         <div>
           <div class="row">
-            <strong>{appearance.witness.profile.name}</strong>
+            <strong>{appearance.witness.shown_name()}</strong>
             <StatusBadges
               outcome={appearance.witness.timing?.outcome}
               status={appearance.status()}
@@ -46,7 +46,7 @@ view Remedy(summary: Summary, plan: Plan, witness: Witness) {
   if summary.capacity == :secretary {
     <button
       class="small screen-only"
-      aria-label="Move {witness.profile.name} to number {suggested.number}"
+      aria-label="Move {witness.shown_name()} to number {suggested.number}"
       on.click={await Server.witnesses.move_as_suggested(summary.id, suggested)}
     >
       "Move to number {suggested.number}"

@@ -3,6 +3,7 @@ import avatar { Avatar }
 import icons { Icon }
 import widgets/dialog
 import widgets/toasts
+import ../../share/direction { isolated, without_controls }
 import ../../src/account
 import ./sign_in { SignInAgain }
 
@@ -32,8 +33,8 @@ pub view Shell(children: view()) in Layout {
       <a class="brand" href="/"><Icon name={icons.scale}/>"When the Witness Is Needed"</a>
       <div class="row end screen-only">
         <a class="row account" href="/account" aria-label="Your account">
-          <Avatar name={@name}/>
-          <span class="wide-only">{@name}</span>
+          <Avatar name={without_controls(@name)}/>
+          <span class="wide-only">{isolated(@name)}</span>
         </a>
         <button class="ghost small" aria-label="Sign out" on.click={Server.sign_out("/")}>
           <Icon name={icons.log_out}/>

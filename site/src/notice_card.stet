@@ -1,5 +1,6 @@
 // What a witness sees of their own appearance.
 import ../../share/calendar { LocalTime }
+import ../../share/direction { isolated }
 import ../../share/notice { Notice }
 import ../../share/timetable { Status }
 import ./day_strip { DayStrip, DayStripKey }
@@ -11,9 +12,9 @@ pub view NoticeCard(notice: Notice) {
     <p class="origin">"Sender: "<SignInAddress address={notice.sender}/></p>
     <div class="row">
       <hgroup>
-        <h2>"{notice.name}, for the {notice.side.name}"</h2>
+        <h2>"{isolated(notice.name)}, for the {notice.side.name}"</h2>
         <p>{notice.title}</p>
-        <p>{notice.venue}</p>
+        <p>{isolated(notice.venue)}</p>
       </hgroup>
       <span class="end badges">
         <StatusBadges outcome={notice.outcome} status={notice.status}/>

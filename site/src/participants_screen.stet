@@ -4,6 +4,7 @@ import calls
 import icons { Icon }
 import router
 import widgets/dialog
+import ../../share/direction { isolated, without_controls }
 import ../../share/parties { Capacity }
 import ../../src/hearings
 import ../../src/participants { Participant }
@@ -43,8 +44,8 @@ view ParticipantsScreen(id: Text) at "/hearings/{id}/participants" in Shell {
           for person in seated {
             is_me = person.address == @summary.address
             <li>
-              <Avatar name={person.name}/>
-              <div>{person.name}<small>{person.address}</small></div>
+              <Avatar name={without_controls(person.name)}/>
+              <div>{isolated(person.name)}<small>{isolated(person.address)}</small></div>
               if @is_secretary and not is_me { <RemoveButton id={id} person={person}/> }
               if is_me and not @is_secretary { <LeaveButton id={id} person={person}/> }
             </li>
@@ -61,11 +62,11 @@ view RemoveButton(id: Text, person: Participant) {
 
   <button
     class="ghost small"
-    aria-label="Remove {person.name}"
+    aria-label="Remove {isolated(person.name)}"
     on.click={
       detail = "They'll no longer see this hearing, apart from any witness's window that a team has shared with them. What they've entered will stay."
       if await dialog.confirm(
-        "Remove {person.name}?",
+        "Remove {isolated(person.name)}?",
         detail,
         accept: "Remove",
         is_destructive: true,

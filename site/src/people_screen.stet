@@ -1,4 +1,5 @@
 // The staff's list of accounts. For anyone else the query is refused, and they get the error page.
+import ../../share/direction { isolated }
 import ../../src/account
 import ../../src/people { Person }
 import ../../src/roles { Role }
@@ -42,7 +43,7 @@ view PeopleScreen() at "/people" in Narrow {
 view PersonRow(person: Person, is_admin: Bool) {
   <li tabindex="-1">
     <div>
-      "{person.name} ({person.email})"
+      "{isolated(person.name)} ({isolated(person.email)})"
       <small>
         {person.role.name}
         if person.is_invited { ", invited" }

@@ -1,4 +1,5 @@
 // Every change to a hearing, newest first.
+import ../../share/direction
 import ../../share/wording
 import ../../src/hearings
 import ../../src/record { Line }
@@ -29,9 +30,9 @@ view RecordScreen(id: Text, before: Text? = none) at "/hearings/{id}/record" in 
 view RecordLine(line: Line) {
   <li>
     <div>
-      <p>{line.text}</p>
+      <p>{direction.tidied(line.text)}</p>
       <small>
-        <bdi>{line.name}</bdi>", "
+        "{direction.isolated(line.name)}, "
         <SignInAddress address={line.address}/>
         " · {wording.moment(line.at)}"
       </small>

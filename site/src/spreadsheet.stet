@@ -1,6 +1,7 @@
 // The timetable as a file, for a procedural order or a travel agent.
 import csv
 import ../../share/calendar { Calendar, LocalTime }
+import ../../share/direction
 import ../../share/hearing { Witness }
 import ../../share/parties { Side }
 import ../../share/plan { Plan }
@@ -38,7 +39,10 @@ pub fn download(plan: Plan) {
 
   // Excel needs this mark to read letters that aren't ASCII.
   text: Text = "\u{feff}{sheet.take_text()}"
-  Files.download(Files.from_bytes("{plan.hearing.details.title()}.csv", "text/csv", text))
+
+  // A browser would put an underscore in a file's name for each mark that isolates a party's.
+  name = direction.without_controls(plan.hearing.details.title())
+  Files.download(Files.from_bytes("{name}.csv", "text/csv", text))
 }
 
 fn cells(plan: Plan, appearance: Appearance) -> List<Text> {

@@ -24,7 +24,7 @@ pub view StayEditor(id: Text, saved: Plan, appearance: Appearance, on.close) {
     @draft.days.set(AvailableDays.of(days) else fail calls.invalid("That's too many days."))
   }
 
-  <FormDialog title="When can {appearance.witness.profile.name} attend?" on.close={on.close()}>
+  <FormDialog title="When can {appearance.witness.shown_name()} attend?" on.close={on.close()}>
     <form
       edits={edit @draft}
       key={appearance.witness.id}

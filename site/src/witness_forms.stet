@@ -54,7 +54,7 @@ pub view ProfileEditor(id: Text, witness: Witness, on.close) {
 
 // Neither answer is chosen beforehand, or put back from an earlier visit.
 view RenamingChoice(witness: Witness) {
-  name = witness.profile.name
+  name = witness.shown_name()
 
   <fieldset name="renaming" class="renaming">
     <legend>"You've changed the name. Who is this?"</legend>

@@ -1,6 +1,7 @@
 // How a witness is shown, on whichever screen.
 import icons { Icon }
 import ../../share/calendar { LocalTime }
+import ../../share/direction { isolated }
 import ../../share/flags { Flag }
 import ../../share/hearing { Witness }
 import ../../share/stay { Stay }
@@ -14,10 +15,10 @@ fn no_time(status: Status) -> Text {
 
 pub view WitnessName(witness: Witness) {
   <div class="witness {witness.side.name}">
-    <strong>{witness.profile.name}</strong>
+    <strong>{witness.shown_name()}</strong>
     <small>
       <span class="side-name">{witness.side.label}</span>
-      if not witness.profile.description.is_blank() { " · {witness.profile.description}" }
+      if not witness.profile.description.is_blank() { " · {isolated(witness.profile.description)}" }
     </small>
   </div>
 }
@@ -93,6 +94,6 @@ pub view StayText(stay: Stay) {
   <small class="stay-days">
     if stay.is_given() { "Available " }
     {wording.availability(stay)}
-    if not stay.note.is_blank() { " · {stay.note}" }
+    if not stay.note.is_blank() { " · {isolated(stay.note)}" }
   </small>
 }

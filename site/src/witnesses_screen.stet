@@ -78,7 +78,7 @@ view MovableOrder(id: Text, saved: Plan) {
   <Sortable
     items={@shown.filter(it => it.witness.timing is none)}
     id={appearance => appearance.witness.id}
-    name={appearance => appearance.witness.profile.name}
+    name={appearance => appearance.witness.shown_name()}
     label="Witness order"
     by_handle_only={true}
     on.move={Server.witnesses.move(id, value.id, value.before)}
@@ -103,7 +103,7 @@ view OrderRow(appearance: Appearance, children: view()) {
 
 view WitnessButtons(id: Text, witness: Witness) {
   live decision = calls.deciding_on(witness)
-  live name = witness.profile.name
+  live name = witness.shown_name()
   var is_editing = false
 
   <div class="row-buttons">
