@@ -99,6 +99,7 @@ export mutation set_profile(
     proof witness_lists.may_edit_profiles(listed, changed.witnesses)
   }
 
+  prove db.seat_of(user.id, id) == secretary.seat  // for the store's rule on an entry's author
   prove db.has_cleared(id, listed, changed.witnesses)
   hearings.save(edit db, tx, secretary, changed, description)
   prove db.has_cleared(id, listed, state.witnesses_in(db.hearings.row(id)))
