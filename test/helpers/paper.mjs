@@ -39,10 +39,8 @@ function showOnlyMarks() {
 }
 
 await serving(() => browsing(async (tab) => {
-  const details = { claimant: "Meridian", respondent: "Halden", reference: "", venue: "" };
-  const { screens } = await smallHearing(details, { name: "Ana", description: "" }, "");
   const marked = [];
-  for (const [person, path] of screens) {
+  for (const [person, path] of await smallHearing()) {
     await tab.open(person, path);
     await tab.send("Emulation.setEmulatedMedia", { media: "print" });
     const count = await tab.evaluate(showOnlyMarks);
