@@ -10,7 +10,7 @@ A hearing timetable for a Singapore arbitration, built from both sides' estimate
 NOTES.md has the rules.
 
 ## What it can't check
-- **It takes the secretary's word on times, and doesn't consult its own clock.** A time in the future is accepted if it fits the sittings, and the windows stand still until the next one is recorded.
+- **It takes the secretary's word on times, and doesn't consult its own clock.** A time in the future is accepted if it fits the sittings, and the windows stand still until the next one is recorded. "Record time" warns of a time that's before a part-heard witness's recorded one, but saves it.
 - **It doesn't guess how much longer a side will be.** One that has run past its estimate counts for nothing more until its team answers. Meanwhile the windows are provisional, and may be too early.
 - **It forecasts no tribunal time.** Openings, the tribunal's own questions and delays only move the windows once they're recorded, so they can make a witness later than their window.
 - **It takes the secretary's word on whether a new name is the same person or a substitute.** If they call a substitute the same person, the substitute keeps the first witness's estimates, days and shared window. The record gives both names either way.
@@ -66,11 +66,11 @@ The proofs have the same limits throughout.
 - Nobody is flagged unless they'd miss some of that time, or the sittings could end first.
 - The work of finding one witness's flags grows no faster than the number of sessions. The time for a whole timetable and its suggestions isn't proved.
 
-**What a witness can rely on** (share/promises.stet). These only hold if each side keeps to what's still to come from it, and the tribunal takes no more time of its own. A side that has run past its estimate has nothing still to come, so until its team answers, a window can be too early and a flag can be missing.
+**What a witness can rely on** (share/promises.stet). Except where they say otherwise, these only hold if each side keeps to what's still to come from it, and the tribunal takes no more time of its own. A side that has run past its estimate has nothing still to come, so until its team answers, a window can be too early and a flag can be missing.
 - They're called within their window, and aren't needed after their release or on an unmarked day.
 - If they could be called after flying home, that's the status that they get.
 - If they're "Clear", or just "Part-heard", they're there for every minute in which they could be called or questioned, and the tribunal is still sitting. That holds however long a side takes if its estimate is missing, or it has already run past it.
-- Nobody gets either status while an estimate is missing for them, or for an earlier witness who isn't released, or while a side has used more than its longest estimate on the part-heard witness. They're provisional just in those cases.
+- Nobody gets either status while an estimate is missing for them, or for an earlier witness who isn't released, or while a side has used more than its longest estimate on the part-heard witness. Those are just the cases in which a witness who isn't released has a provisional window.
 
 **Who is sent what** (src/access.stet, rows.stet, contacts.stet, hearings.stet, record.stet and privacy.stet).
 - Everyone who takes part is sent the hearing as it's saved, with both sides' estimates and every witness's days.
@@ -95,10 +95,12 @@ The proofs have the same limits throughout.
 - That a witness is sent only what NOTES.md lists, with nobody's minutes, and every notice that's been shared with them.
 - That a mutation accepts and saves what it should, and what its entry in the record says. src/model.tests compares the server with a plain model, and scenes cover stale screens, races, lost replies and crashes.
 - That a window's sender only changes when its address does.
-- That data from earlier releases opens, and shows "not recorded" where it should. src/upgrade.tests starts on files that two of them saved.
+- That data from earlier releases opens, and shows "not recorded" where it should. src/upgrade.tests starts on files that three of them saved.
 - Which flag a witness gets, if they can't be called after flying home.
 - The suggested moves, which are compared with trying every place, and that none moves or passes someone with recorded time.
 - Everything on the page, including the chart, "Still to do" and the preview of a change, and the spreadsheet.
+- That typed text fits the screen, and doesn't turn round what's beside it. src/typed_text.tests tours the screens and forms, which it lists by hand, with the longest text and with Arabic and Hebrew. An entry from an earlier release doesn't mark where its typed text ends, so there an Arabic or Hebrew name can still change places with the start of its own description.
+- That the marks on days, charts and keys are printed without background graphics. test/paper.sh prints from Chromium, and no other browser has been tried.
 
 ## Stet's parts
 The page uses the starter's look, data_table, sortable, dialog, menus, tabs, toasts, avatar and icons. It leaves these:

@@ -1,6 +1,6 @@
-// Starts the server on data that two earlier releases saved, so those files can't be made again.
-// One whose entries had no author's id opened Orion v Tasman, as Mei, and seated Ravi. Then the
-// last that saved no senders set up cast.tests's `clear_hearing`.
+// Starts the server on data that earlier releases saved, so those files can't be made again. In
+// test/earlier_data, one whose entries had no author's id opened Orion v Tasman, as Mei, and seated
+// Ravi. Then the last that saved no senders set up cast.tests's `clear_hearing`.
 import calls { Edit }
 import test_tabs { css }
 import server/scenarios { TestClient, anonymous, checkpoint, kill, start }
