@@ -21,16 +21,21 @@ export async function browsing(run) {
   const browser = spawn(chromium, flags, { stdio, timeout: 120_000 });
   const stopped = once(browser, "exit");
 
+  let targetId, sessionId;
+
   // Each message is JSON, and ends with a zero byte.
   const waiting = [];
-  let unread = "";
+  let unread = "", isLive = false;
   browser.stdio[4].setEncoding("utf8").on("data", (text) => {
     const messages = (unread + text).split("\0");
     unread = messages.pop();
-    for (const reply of messages.map((it) => JSON.parse(it))) waiting[reply.id]?.(reply);
+    for (const message of messages.map((it) => JSON.parse(it))) {
+      waiting[message.id]?.(message);
+      const isFollowing = message.params?.request?.url === `${origin}/_calls/live`;
+      if (isFollowing && message.sessionId === sessionId) isLive = true;
+    }
   });
 
-  let targetId, sessionId;
   async function send(method, params) {
     const replied = new Promise((resolve) => waiting.push(resolve));
     const message = { id: waiting.length - 1, method, params, sessionId };
@@ -58,8 +63,11 @@ export async function browsing(run) {
       await send("Network.setCookie", { name, value, url: origin });
     }
 
+    // The server draws it first, and the script has replaced that once it follows changes.
+    isLive = false;
+    await send("Network.enable");
     await send("Page.navigate", { url: origin + path });
-    await until(() => evaluate(() => document.querySelector(".shell h1") !== null));
+    await until(() => isLive && evaluate(() => document.querySelector(".shell h1") !== null));
   }
 
   try {
