@@ -1,37 +1,76 @@
-// Sets up a small hearing on the built server. Mei is its secretary, and Clara acts for the
-// claimant. It sits on two days. Its one witness is available on both and needed on the first, and
-// her window is shared with her. This returns each screen, with someone who can see it.
+// The people and the hearings that scripts set up on the built server.
 import { joined } from "./server.mjs";
 
-export async function smallHearing() {
-  const [mei, clara, ana] = [await joined("mei"), await joined("clara"), await joined("ana")];
-  const details = { claimant: "Meridian", respondent: "Halden", reference: "", venue: "" };
+// Mei is the secretary, Clara acts for the claimant and Ravi for the respondent. Ana is a witness.
+export async function people() {
+  const cast = {};
+  for (const name of ["mei", "clara", "ravi", "ana"]) cast[name] = await joined(name);
+  return cast;
+}
+
+// The server refuses a day that has passed, so this is in the next year whose 8 March is a Monday.
+export function march(day) {
+  let year = new Date().getUTCFullYear() + 1;
+  while (new Date(Date.UTC(year, 2, 8)).getUTCDay() !== 1) year++;
+  return new Date(Date.UTC(year, 2, day)).toISOString().slice(0, 10);
+}
+
+// Opens a hearing in which each side is allowed `hours`. A witness has a `name` and a `side`, and
+// may have a `description`, a `stay`, an `address`, and each side's `[shortest, longest]`.
+export async function opened({ mei, clara, ravi }, { details, days, sessions, hours, witnesses }) {
+  details = { claimant: "Meridian", respondent: "Halden", reference: "", venue: "", ...details };
   const id = await mei("hearings/open", { details });
-  const seat = { id, name: "Clara", address: "clara@example.com", capacity: "claimant_team" };
-  await mei("participants/add", seat);
+  for (const [name, capacity] of [["Clara", "claimant_team"], ["Ravi", "respondent_team"]]) {
+    await mei("participants/add", { id, name, address: `${name.toLowerCase()}@example.com`, capacity });
+  }
 
-  const days = [7, 8].map((n) => new Date(Date.now() + n * 86_400_000).toISOString().slice(0, 10));
-  const sessions = [{ starts: "10:00", ends: "13:00" }];
-  const wanted = { first: days[0], last: days[1], sits_at_weekends: true, sessions };
-  await mei("days/add", { id, wanted });
-  await mei("witnesses/add", { id, profile: { name: "Ana", description: "" }, side: "claimant" });
+  const wanted = { first: days[0], last: days.at(-1), sits_at_weekends: true, sessions };
+  if (days.length > 0) await mei("days/add", { id, wanted });
+  for (const { name, description = "", side } of witnesses) {
+    await mei("witnesses/add", { id, profile: { name, description }, side });
+  }
 
-  const was = (await mei("plans/get", { id })).hearing.allowances;
-  const now = { ...was, claimant: { hours: 5, minutes: 0 } };
-  await mei("estimates/set_allowances", { id, change: { was, now } });
+  const saved = async () => (await mei("plans/get", { id })).hearing;
+  const { allowances, witnesses: listed } = await saved();
+  const allowed = { claimant: { hours, minutes: 0 }, respondent: { hours, minutes: 0 } };
+  await mei("estimates/set_allowances", { id, change: { was: allowances, now: allowed } });
 
-  const blank = await clara("estimates/my_sheet", { id });
-  const [{ witness_id }] = blank;
-  const change = { was: blank, now: [{ witness_id, shortest: 10, longest: 30 }] };
-  await clara("estimates/save", { id, side: "claimant", change });
+  const teams = { claimant: clara, respondent: ravi };
+  for (const [side, team] of Object.entries(teams)) {
+    const was = await team("estimates/my_sheet", { id });
+    const now = was.map(({ witness_id }, n) => {
+      const [shortest, longest] = witnesses[n][side] ?? [];
+      return { witness_id, shortest, longest };
+    });
+    await team("estimates/save", { id, side, change: { was, now } });
+  }
 
-  const stay = { was: { days: [], note: "" }, now: { days, note: "" } };
-  await clara("stays/save", { id, witness_id, change: stay });
-  const contact = { was: {}, now: { address: "ana@example.com" } };
-  await clara("contacts/save", { id, witness_id, change: contact });
+  for (const [n, { side, stay, address }] of witnesses.entries()) {
+    const save = (path, was, now) =>
+      teams[side](path, { id, witness_id: listed[n].id, change: { was, now: { ...was, ...now } } });
+    if (stay) await save("stays/save", { days: [], note: "" }, stay);
+    if (address) await save("contacts/save", {}, { address });
+  }
+
+  return { path: (section) => `/hearings/${id}/${section}` };
+}
+
+// It sits on two days. Its one witness is available on both and needed on the first, and her window
+// is shared with her. This returns each screen, with someone who can see it.
+export async function smallHearing() {
+  const cast = await people();
+  const days = [march(8), march(9)];
+  const hearing = await opened(cast, {
+    days,
+    sessions: [{ starts: "10:00", ends: "13:00" }],
+    hours: 5,
+    witnesses: [
+      { name: "Ana", side: "claimant", claimant: [10, 30], stay: { days }, address: "ana@example.com" },
+    ],
+  });
 
   const sections =
     ["timetable", "estimates", "availability", "witnesses", "days", "participants", "record"];
-  const screens = sections.map((section) => [clara, `/hearings/${id}/${section}`]);
-  return [[ana, "/"], [clara, "/"], ...screens];
+  const screens = sections.map((section) => [cast.clara, hearing.path(section)]);
+  return [[cast.ana, "/"], [cast.clara, "/"], ...screens];
 }
