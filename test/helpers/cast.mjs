@@ -52,7 +52,19 @@ export async function opened({ mei, clara, ravi }, { details, days, sessions, ho
     if (address) await save("contacts/save", {}, { address });
   }
 
-  return { path: (section) => `/hearings/${id}/${section}` };
+  // These two take a witness's place in the order, from 0.
+  async function describe(n, typed) {
+    const { id: witness_id, profile } = (await saved()).witnesses[n];
+    const change = { was: profile, now: { ...profile, ...typed } };
+    await mei("witnesses/set_profile", { id, witness_id, renaming: "same_person", change });
+  }
+
+  function record(n, outcome, date, clock, [claimant, respondent]) {
+    const now = { outcome, date, clock, used: { claimant, respondent } };
+    return mei("timings/save", { id, witness_id: listed[n].id, change: { was: null, now } });
+  }
+
+  return { path: (section) => `/hearings/${id}/${section}`, describe, record };
 }
 
 // It sits on two days. Its one witness is available on both and needed on the first, and her window
