@@ -64,7 +64,7 @@ export async function opened({ mei, clara, ravi }, { details, days, sessions, ho
     return mei("timings/save", { id, witness_id: listed[n].id, change: { was: null, now } });
   }
 
-  return { path: (section) => `/hearings/${id}/${section}`, describe, record };
+  return { id, path: (section) => `/hearings/${id}/${section}`, describe, record };
 }
 
 // It sits on two days. Its one witness is available on both and needed on the first, and her window
