@@ -36,10 +36,11 @@ Each address has at most one of the first three roles in a hearing, and may have
 20. An answer changes no recorded time, and no other estimate.
 21. Nobody is shown as clear while a side has used more than its longest estimate on the part-heard witness.
 22. No typed text turns round the words or figures beside it, on any screen. Arabic and Hebrew are accepted, and run from right to left within their own place.
+23. On A4 portrait, none of the app's own words, clock times or numbers is split across lines, whatever has been typed. A line may end at a space, or after a hyphen or a dash. Every column is on the page, with nothing cut off or overlapping.
+24. Any text that's accepted wraps to fit the paper and the screen, on a phone too, even a link with nowhere to break. On paper, a typed word is only split if it's too long for its column.
 
 ## Other rules that a user would notice
 - All dates and times are Singapore's, wherever the reader is.
-- Any text that's accepted wraps to fit the screen, even a link with nowhere to break.
 - A party's, witness's or participant's name, a case number, a venue, a description or a note is refused if it has an invisible character that sets the direction of text: U+202A to U+202E, or U+2066 to U+2069. Text that was saved with one can stay as it is. It's shown without them, even in an earlier entry of the record, and so is an account's name. The spreadsheet's cells have names as they were saved.
 - Anyone with an account can open a hearing, and is then its secretary.
 - A role is given to an email address, in any mix of capitals, and is held by whoever has shown that the address is theirs. They needn't have an account yet. Only ADMIN_EMAIL is taken on the operator's word.
@@ -69,6 +70,7 @@ Each address has at most one of the first three roles in a hearing, and may have
 - A witness is also flagged if they could have to leave part-heard, could be needed on an earlier day when they're away, or might not be reached or finish before the last sitting ends.
 - A sitting day that's added later counts as unavailable for every witness, until their side ticks it.
 - A witness's days, the chart and their keys keep their colors on paper, even without background graphics.
+- On paper, a team's own estimates are plain figures, like the other side's. If it has typed changes that aren't saved, they're the figures that the previewed windows follow, and the sheet says that it's a preview.
 - For a flagged witness, the app suggests the nearest place in the order that lifts their flags and gives nobody a new one. It only tries moving that one witness, suggests no move that rule 16 forbids, and ignores which side calls whom.
 - Each entry shows its author's sign-in address beside their name, even after they've been removed. It says "not recorded" for an entry that was saved without its author's account.
 - The record gives each new value, including a side's note on a witness, but never a witness's email address. A note stays there after it's cleared. The opening entry gives each detail that was filled in, and a listing gives the witness's number and any description.

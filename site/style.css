@@ -140,8 +140,23 @@ form .link { width: fit-content }
   .heard-order .order-row { padding-inline: 0 }
 }
 
+@media screen {
+  .print-only { display: none }
+}
+
 @media print {
   .screen-only { display: none }
+
+  /* A table can't scroll on paper. Only typed text may break within a word, so every other column is
+     at least as wide as its longest word. The witness's column has the same share whatever is typed,
+     and a time's has room for its date on one line. */
+  .data-table { overflow-wrap: normal }
+  .data-table .witness { overflow-wrap: anywhere }
+  .data-table th { width: auto }
+  .data-table th:first-child { width: 30% }
+  .data-table td:has(> .earliest, > .latest, > .released) { width: 6.6em }
+  .data-table .badge { white-space: normal }
+  .sheet > :is(footer, .form-error) { position: static }
 
   /* A browser leaves backgrounds out by default, and the palest wouldn't show on paper anyway. */
   .day-strip, .key, .chart, .gauge { -webkit-print-color-adjust: exact; print-color-adjust: exact }

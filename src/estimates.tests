@@ -216,6 +216,25 @@ test "the secretary sets the allowances, and is warned if they're more than the 
   })
 }
 
+test "a team's printout has the figures that its windows follow, in place of its fields"
+    with test_tabs {
+  play(() => {
+    case = estimated_hearing()
+    tab = case.open(case.ravi, "estimates")
+    tab.type("Longest for Ana", "180")
+    tab.type("Shortest for Cho", "")
+    tab.type("Longest for Cho", "")
+    expect tab.texts(css(".estimate")) == ["10–30 min", "15–60 min", "80–140 min"]
+
+    tab.set_printing(true)
+    expect tab.texts(css(".estimate"))
+      == ["10–30 min", "60–180 min", "15–60 min", "30 min", "80–140 min"]
+    expect tab.is_visible("Not entered") and not tab.is_visible("Longest for Ana")
+    expect tab.texts(css(".latest")) == ["Mon 8 Mar, 10:00", "Mon 8 Mar, 14:30", "Tue 9 Mar, 10:00"]
+    expect tab.has_text(css(".sheet footer"), "These windows are a preview")
+  })
+}
+
 test "a team previews its change, which the other side sees once it's saved" with test_tabs {
   play(() => {
     case = estimated_hearing()

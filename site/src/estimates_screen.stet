@@ -82,11 +82,16 @@ view SheetForm(id: Text, side: Side, saved: Plan, sheet: List<SheetLine>) {
     <AllowanceMeters plan={@preview}/>
     <data_table.Table table={@table} label="Estimates">
       view cell(row, field) {
+        appearance = @appearances.first_where(it => it.witness.id == row.id) else return
         if field == side.name and not @released.has(row.id) {
           at = @draft.find_where(line => line.witness_id.value() == row.id) else return
           <LineFields name={row.name} line={edit @draft[at]}/>
+
+          // The fields would crowd the other columns on paper, and cut off a long figure.
+          <span class="print-only">
+            <WitnessCell plan={@preview} appearance={appearance} field={field}/>
+          </span>
         } else {
-          appearance = @appearances.first_where(it => it.witness.id == row.id) else return
           <WitnessCell plan={saved} appearance={appearance} field={field}/>
         }
       }
@@ -123,7 +128,7 @@ fn typed_estimates(lines: [SheetLine]) -> Estimates {
 }
 
 view LineFields(name: Str, edit line: Draft<SheetLine>) {
-  <span class="minutes">
+  <span class="minutes screen-only">
     <input inputmode="numeric" aria-label="Shortest for {name}" value={edit @line.shortest}/>
     "to"
     <input inputmode="numeric" aria-label="Longest for {name}" value={edit @line.longest}/>
