@@ -67,7 +67,7 @@ test "only a witness's own side can tell what their email address is" with scena
     try_writes([case.clara, case.mei], case, case.id)
 
     // Clara's answer only works while someone is part-heard, and Cho is now first.
-    case.mei.send(Server.days.add(case.id, weekdays(march(8), none)))
+    case.add_days(8)
     case.record("Cho", part_heard(8, "11:00", 0, 5))
     case.answer(:claimant, "Cho", 0, 0)
   })
@@ -130,7 +130,7 @@ test "a witness can't tell whose minutes they took" with scenarios {
 
 // Ben's time goes to Ana, in other shares, so Cho becomes number 2 and is called at the same times.
 fn change_all_around_cho(case: Cast) -> Reply {
-  case.mei.send(Server.witnesses.remove(case.id, Seen.of(case.witness("Ben"))))
+  case.take_off("Ben")
   case.allow(9, 8)
   case.estimate(:claimant, "Ana", 100, 200)
   case.estimate(:respondent, "Ana", 15, 40)
@@ -138,12 +138,8 @@ fn change_all_around_cho(case: Cast) -> Reply {
   case.make_available("Ana", [5])
   _ = case.clara.send(case.sharing("Ana", "ana"))
   case.seat("judge", :arbitrator)
-
-  cho = case.witness("Cho")
-  described = Edit.of(cho.profile, Profile { ..cho.profile, description: "Hostile" })
-  _ = case.mei.send(Server.witnesses.set_profile(case.id, cho.id, none, described))
-  numbered = Edit.of(details, Details { ..details, reference: "ARB 14/27" })
-  case.mei.post_call(Server.hearings.set_details(case.id, numbered))
+  case.describe("Cho", "Hostile")
+  case.mei.post_call(case.setting_details(Details { ..details, reference: "ARB 14/27" }))
 }
 
 // The tests above can't make up these calls by themselves. They're sent to the hearing `id`.
@@ -251,10 +247,9 @@ fn set_up_hearing(secretary: TestClient, witness: TestClient, name: Str) -> Cast
   expect witness.send(Server.contacts.my_notices(1)).items.size == 1
   expect case.clara.send(Server.contacts.ours(id)).size == 2
 
-  secretary.send(Server.days.add(id, weekdays(march(8), march(10))))
-  morning: Sessions = [session("10:00", "12:00")]
-  _ = secretary.send(Server.days.set_hours(id, march(10), Edit.of(five_hours(), morning)))
-  secretary.send(Server.days.remove(id, Seen.of(SittingDay { date: march(10), sessions: morning })))
+  case.add_days(8, through: 10)
+  case.set_hours(10, [session("10:00", "12:00")])
+  case.remove_day(10)
   set_up_witnesses(case, name)
   case
 }
@@ -263,8 +258,7 @@ fn set_up_witnesses(case: Cast, name: Str) {
   (ana, ben) = (case.witness("Ana {name}"), case.witness("Ben {name}"))
   case.allow(9, 9)
   case.estimate(:claimant, ana.profile.name, 10, 300)
-  monday = Stay { days: [march(8)], leaves_at: clock_time("15:00") }
-  _ = case.clara.send(Server.stays.save(case.id, ben.id, Edit.of(Stay {}, monday)))
+  case.set_stay(ben.profile.name, Stay { days: [march(8)], leaves_at: clock_time("15:00") })
 
   case.mei.send(Server.witnesses.move_as_suggested(case.id, Suggestion {
     witness_id: ben.id,
@@ -273,8 +267,7 @@ fn set_up_witnesses(case: Cast, name: Str) {
   }))
 
   case.mei.send(Server.witnesses.move(case.id, ben.id, none))
-  described = Edit.of(ana.profile, Profile { ..ana.profile, description: "Master of the {name}" })
-  _ = case.mei.send(Server.witnesses.set_profile(case.id, ana.id, none, described))
+  case.describe(ana.profile.name, "Master of the {name}")
   case.record(ana.profile.name, part_heard(8, "11:00", 20, 20))
   case.answer(:claimant, ana.profile.name, 5, 15)
   case.take_back(ana.profile.name)

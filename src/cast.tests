@@ -8,6 +8,7 @@ import ../share/hearing { Allowance, Details, Profile, Witness }
 import ../share/parties { BySide, Capacity, Side }
 import ../share/plan { Plan }
 import ../share/samples { march, part_heard, released }
+import ../share/sitting_days { Sessions, SittingDay }
 import ../share/stay { Stay }
 import ../share/timing { Timing }
 import ./account { joined }
@@ -48,7 +49,7 @@ pub fn three_witnesses() -> Cast {
 // Between the two sides, Ana takes 70 to 150 minutes, Ben 45 to 90, and Cho 100 to 200.
 pub fn estimated_hearing() -> Cast {
   case = three_witnesses()
-  case.mei.send(Server.days.add(case.id, weekdays(march(8), march(9))))
+  case.add_days(8, through: 9)
   case.allow(5, 5)
   case.estimate(:claimant, "Ana", 10, 30)
   case.estimate(:respondent, "Ana", 60, 120)
@@ -67,8 +68,9 @@ pub fn clear_hearing() -> Cast {
   case
 }
 
-// Ben is only available on Monday, and everyone is clear. Clara has shared Ana's window with her.
-pub fn running_hearing() -> Cast {
+// It's ready to begin, with no time recorded. Ben is only available on Monday, and everyone is
+// clear. Clara has shared Ana's window with her.
+pub fn ready_hearing() -> Cast {
   case = estimated_hearing()
   for name in ["Ana", "Cho"] { case.make_available(name, [8, 9]) }
   case.make_available("Ben", [8])
@@ -77,14 +79,14 @@ pub fn running_hearing() -> Cast {
 }
 
 pub fn ana_released() -> Cast {
-  case = running_hearing()
+  case = ready_hearing()
   case.record("Ana", released(8, "11:45", 15, 70))
   case
 }
 
 // The respondent has run 10 minutes past its longest estimate, and the claimant has up to 10 left.
 pub fn ana_part_heard() -> Cast {
-  case = running_hearing()
+  case = ready_hearing()
   case.record("Ana", part_heard(8, "13:00", 20, 130))
   case
 }
@@ -120,20 +122,63 @@ pub fn Cast.open(self, person: TestClient, section: Str) -> BrowserTab {
   person.open_tab("/hearings/{@id}/{section}")
 }
 
+// The call that would change the hearing's details, as they are now.
+pub fn Cast.setting_details(self, typed: Details) -> ExportCall<Details> {
+  Server.hearings.set_details(@id, Edit.of(@plan().hearing.details, typed))
+}
+
+pub fn Cast.set_details(self, typed: Details) { _ = @mei.send(@setting_details(typed)) }
+
+// Adds a day of March, or the weekdays from that to another, with five hours on each.
+pub fn Cast.add_days(self, first: Int, through: Int? = none) {
+  @mei.send(Server.days.add(@id, weekdays(march(first), through.map(march))))
+}
+
+fn Cast.sitting_day(self, day_of_march: Int) -> SittingDay {
+  @plan().hearing.days.first_where(day => day.date == march(day_of_march))
+    else panic("not a sitting day")
+}
+
+pub fn Cast.set_hours(self, day_of_march: Int, sessions: Sessions) {
+  day = @sitting_day(day_of_march)
+  _ = @mei.send(Server.days.set_hours(@id, day.date, Edit.of(day.sessions, sessions)))
+}
+
+pub fn Cast.remove_day(self, day_of_march: Int) {
+  @mei.send(Server.days.remove(@id, Seen.of(@sitting_day(day_of_march))))
+}
+
 pub fn Cast.list(self, name: Str, side: Side) {
   @mei.send(Server.witnesses.add(@id, Profile { name, description: "" }, side))
 }
 
 pub fn Cast.witness(self, name: Str) -> Witness {
-  listed = @mei.send(Server.plans.get(@id)).hearing.witnesses
-  listed.first_where(witness => witness.profile.name == name) else panic("not a witness")
+  @plan().hearing.witnesses.first_where(witness => witness.profile.name == name)
+    else panic("not a witness")
+}
+
+pub fn Cast.take_off(self, name: Str) {
+  @mei.send(Server.witnesses.remove(@id, Seen.of(@witness(name))))
+}
+
+// The call that would change a witness's name and description, as those are now.
+pub fn Cast.setting_profile(
+  self,
+  name: Str,
+  typed: Profile,
+  answer: Renaming?,
+) -> ExportCall<Profile> {
+  witness = @witness(name)
+  Server.witnesses.set_profile(@id, witness.id, answer, Edit.of(witness.profile, typed))
 }
 
 // The call that would give a witness a new name.
 pub fn Cast.renaming(self, name: Str, new_name: Str, answer: Renaming?) -> ExportCall<Profile> {
-  witness = @witness(name)
-  change = Edit.of(witness.profile, Profile { ..witness.profile, name: new_name })
-  Server.witnesses.set_profile(@id, witness.id, answer, change)
+  @setting_profile(name, Profile { ..@witness(name).profile, name: new_name }, answer)
+}
+
+pub fn Cast.describe(self, name: Str, description: Str) {
+  _ = @mei.send(@setting_profile(name, Profile { name, description }, none))
 }
 
 pub fn Cast.team(self, side: Side) -> TestClient {
@@ -147,10 +192,13 @@ pub fn allowances(claimant_hours: Int, respondent_hours: Int) -> BySide<Allowanc
   }
 }
 
+// The call that would change the allowances, as they are now.
+pub fn Cast.allowing(self, typed: BySide<Allowance>) -> ExportCall<BySide<Allowance>> {
+  Server.estimates.set_allowances(@id, Edit.of(@plan().hearing.allowances, typed))
+}
+
 pub fn Cast.allow(self, claimant_hours: Int, respondent_hours: Int) {
-  former = @mei.send(Server.plans.get(@id)).hearing.allowances
-  change = Edit.of(former, allowances(claimant_hours, respondent_hours))
-  _ = @mei.send(Server.estimates.set_allowances(@id, change))
+  _ = @mei.send(@allowing(allowances(claimant_hours, respondent_hours)))
 }
 
 // The call that would change one line of a side's sheet, as that is now.
@@ -182,12 +230,22 @@ pub fn Cast.answer(self, side: Side, name: Str, fewest: Minutes, most: Minutes) 
   _ = @team(side).send(@answering(side, name, Answer { fewest, most }))
 }
 
-pub fn Cast.make_available(self, name: Str, days_of_march: [Int]) {
-  witness = @witness(name)
-  former = @mei.send(Server.plans.get(@id)).stay(witness)
-  change = Edit.of(former, Stay { days: days_of_march.map(march) })
-  _ = @team(witness.side).send(Server.stays.save(@id, witness.id, change))
+pub fn Cast.stay(self, name: Str) -> Stay { @plan().stay(@witness(name)) }
+
+// The call that would change a witness's days and note, as those are now.
+pub fn Cast.setting_stay(self, name: Str, typed: Stay) -> ExportCall<Stay> {
+  Server.stays.save(@id, @witness(name).id, Edit.of(@stay(name), typed))
 }
+
+pub fn Cast.set_stay(self, name: Str, typed: Stay) {
+  _ = @team(@witness(name).side).send(@setting_stay(name, typed))
+}
+
+pub fn Cast.make_available(self, name: Str, days_of_march: [Int]) {
+  @set_stay(name, Stay { days: days_of_march.map(march) })
+}
+
+pub fn Cast.set_note(self, name: Str, note: Str) { @set_stay(name, Stay { ..@stay(name), note }) }
 
 // The call that would first share a witness's window, with `account`@example.com.
 pub fn Cast.sharing(self, name: Str, account: Str) -> ExportCall<Contact> {

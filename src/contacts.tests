@@ -50,7 +50,7 @@ test "a witness is sent nothing of the others, and nothing at all once they're o
     expect rest.contains("Cho") and ["Ana", "ravi", "clara", "mei"].all(it => not rest.contains(it))
     expect cho.send(Server.plans.get(case.id)) fails e and e.kind is :not_found
 
-    case.mei.send(Server.witnesses.remove(case.id, Seen.of(case.witness("Cho"))))
+    case.take_off("Cho")
     expect cho.send(Server.contacts.my_notices(1)).items.is_empty()
   })
 }
@@ -81,8 +81,7 @@ test "each witness is sent only their own window, and a stranger none" {
 test "a witness is sent what NOTES.md lists, and nothing more" {
   play(() => {
     case = estimated_hearing()
-    named = Details { ..details, reference: "ARB 14/27", venue: "Maxwell Chambers" }
-    _ = case.mei.send(Server.hearings.set_details(case.id, Edit.of(details, named)))
+    case.set_details(Details { ..details, reference: "ARB 14/27", venue: "Maxwell Chambers" })
     case.make_available("Cho", [8])
     _ = case.ravi.send(case.sharing("Cho", "cho"))
     expect joined("cho").post_call(Server.contacts.my_notices(1)).body

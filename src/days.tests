@@ -3,7 +3,6 @@ import server/scenarios { wait }
 import ../share/samples { five_hours, march, session }
 import ./cast { empty_hearing }
 import ./main { play }
-import ./plans
 
 with scenarios
 
@@ -45,16 +44,14 @@ test "sessions that overlap or run backward are explained" with test_tabs {
     tab.type("Session 1 ends", "11:16")
     tab.click("Add")
     expect tab.has_text(css("dialog"), "no earlier than the one before it ends")
-    expect case.mei.send(Server.plans.get(case.id)).hearing.days.is_empty()
+    expect case.plan().hearing.days.is_empty()
   })
 }
 
 test "days are kept in order, and dates that make no sense are refused" {
   play(() => {
     case = empty_hearing()
-    for day in [10, 8] {
-      case.mei.send(Server.days.add(case.id, weekdays(march(day), none)))
-    }
+    for day in [10, 8] { case.add_days(day) }
 
     for (wanted, reason) in [
       (weekdays(march(9), march(10)), "Wed 10 Mar is already a sitting day."),
@@ -67,29 +64,28 @@ test "days are kept in order, and dates that make no sense are refused" {
         and e.message.starts_with(reason)
     }
 
-    expect case.mei.send(Server.plans.get(case.id)).hearing.days.map(day => day.date)
-      == [march(8), march(10)]
+    expect case.plan().hearing.days.map(day => day.date) == [march(8), march(10)]
   })
 }
 
 test "a day that has passed in Singapore can't be added, but its hours can be corrected" {
   play(() => {
     case = empty_hearing()
-    case.mei.send(Server.days.add(case.id, weekdays(march(1), none)))
+    case.add_days(1)
     wait(31h)  // It's still the 2nd in UTC.
-    expect case.mei.send(Server.days.add(case.id, weekdays(march(2), none))) fails e
+    expect case.add_days(2) fails e
       and e.message == "Tue 2 Mar 2027 has already passed in Singapore."
 
     sat_late: Sessions = [session("10:00", "19:00")]
-    _ = case.mei.send(Server.days.set_hours(case.id, march(1), Edit.of(five_hours(), sat_late)))
-    expect case.mei.send(Server.plans.get(case.id)).hearing.days[0].sessions == sat_late
+    case.set_hours(1, sat_late)
+    expect case.plan().hearing.days[0].sessions == sat_late
   })
 }
 
 test "a team sees the sitting hours, but can't change them" with test_tabs {
   play(() => {
     case = empty_hearing()
-    case.mei.send(Server.days.add(case.id, weekdays(march(8), none)))
+    case.add_days(8)
     tab = case.open(case.ravi, "days")
     expect tab.is_visible("10:00–13:00, 14:00–16:00") and tab.count(css("main button")) == 0
 

@@ -5,8 +5,7 @@ import server/scenarios { becomes_true, wait }
 import ../share/samples { part_heard, released }
 import ./account { joined }
 import ./cast {
-  Cast, allowances, ana_released, cho_part_heard, estimated_hearing, running_hearing,
-  three_witnesses,
+  Cast, allowances, ana_released, cho_part_heard, estimated_hearing, ready_hearing, three_witnesses,
 }
 import ./main { play }
 import ./plans
@@ -65,7 +64,7 @@ test "an allowance can't be cut below its side's estimates, until a witness's ti
     case.estimate(:respondent, "Ben", 60, 120)
     expect case.allow(3, 2) fails e
       and e.message.starts_with("The respondent's longest estimates already add up to 2h 30m.")
-    case.mei.send(Server.witnesses.remove(case.id, Seen.of(case.witness("Ana"))))
+    case.take_off("Ana")
     case.allow(3, 2)
   })
 }
@@ -76,13 +75,12 @@ test "the record has each change to an estimate, but not a save that changes not
     case.allow(3, 4)
     for longest in [20, 90, 90] { case.estimate(:claimant, "Ana", 10, longest) }
     case.estimate(:claimant, "Ana", none, none)
-    expect case.ravi.send(Server.record.newest(case.id, none)).lines[..4].map(line => line.text)
-      == [
-        "Withdrew the estimate for Ana.",
-        "Changed Ana from 10–20 min to 10–90 min.",
-        "Estimated 10–20 min for Ana.",
-        "Allowed the claimant 3h and the respondent 4h.",
-      ]
+    expect case.entries()[..4] == [
+      "Withdrew the estimate for Ana.",
+      "Changed Ana from 10–20 min to 10–90 min.",
+      "Estimated 10–20 min for Ana.",
+      "Allowed the claimant 3h and the respondent 4h.",
+    ]
   })
 }
 
@@ -94,7 +92,7 @@ test "when two colleagues and the secretary all go for the same hours, just one 
     colin = joined("colin")
     (first, second) =
       (case.estimating(:claimant, "Ana", 0, 120), case.estimating(:claimant, "Ben", 0, 120))
-    cut = Server.estimates.set_allowances(case.id, Edit.of(allowances(3, 3), allowances(1, 3)))
+    cut = case.allowing(allowances(1, 3))
     simulate(only: [], () => {
       replies = tasks.map_index(3, i => match i {
         0 => case.clara.post_call(first)
@@ -150,7 +148,7 @@ fn respondent_over_by(case: Cast) -> Int {
 
 test "an overrun is recorded, and no save can then make it worse" {
   play(() => {
-    case = running_hearing()
+    case = ready_hearing()
     before = case.plan().estimates
     case.record("Ana", released(8, "15:00", 10, 225))
     expect respondent_over_by(case) == 15 and case.plan().estimates == before
@@ -158,9 +156,7 @@ test "an overrun is recorded, and no save can then make it worse" {
     worse = "That would put the respondent 16m over its allowance"
     expect case.estimate(:respondent, "Cho", 20, 61) fails e and e.message.starts_with(worse)
     cut = BySide { ..allowances(5, 5), respondent: Allowance { hours: 4, minutes: 59 } }
-    expect case.mei.send(
-      Server.estimates.set_allowances(case.id, Edit.of(allowances(5, 5), cut))
-    ) fails e and e.message.starts_with(worse)
+    expect case.mei.send(case.allowing(cut)) fails e and e.message.starts_with(worse)
 
     case.allow(6, 5)
     case.estimate(:respondent, "Cho", 25, 60)
@@ -171,7 +167,7 @@ test "an overrun is recorded, and no save can then make it worse" {
 
 test "a part-heard witness's whole estimate has to fit, even if it puts its side no further over" {
   play(() => {
-    case = running_hearing()
+    case = ready_hearing()
     case.record("Ana", part_heard(8, "15:00", 10, 225))
     expect case.estimate(:respondent, "Ana", 60, 211) fails e
       and e.message.starts_with("The respondent's longest estimates for the witnesses who aren't")
@@ -295,8 +291,7 @@ test "a team can't set the allowances" with test_tabs {
   play(() => {
     case = estimated_hearing()
     expect not case.open(case.clara, "estimates").is_visible("Set allowances")
-    raising = Server.estimates.set_allowances(case.id, Edit.of(allowances(5, 5), allowances(9, 5)))
-    expect case.clara.send(raising) fails e and e.kind is :forbidden
+    expect case.clara.send(case.allowing(allowances(9, 5))) fails e and e.kind is :forbidden
   })
 }
 
@@ -305,7 +300,7 @@ test "a team keeps its typing while the secretary swaps one witness for another"
     case = estimated_hearing()
     tab = case.open(case.clara, "estimates")
     tab.type("Longest for Ana", "35")
-    case.mei.send(Server.witnesses.remove(case.id, Seen.of(case.witness("Ben"))))
+    case.take_off("Ben")
     case.list("Dev", :respondent)
     expect becomes_true(15s, () => tab.texts(css(".witness strong")) == ["Ana", "Cho", "Dev"])
     expect tab.count(css(".allowance small", text: "1 still to enter")) == 2
@@ -329,7 +324,7 @@ test "a team can still save if a witness whom it was estimating is taken off the
     tab = case.open(case.clara, "estimates")
     tab.type("Longest for Ana", "35")
     tab.type("Longest for Ben", "65")
-    case.mei.send(Server.witnesses.remove(case.id, Seen.of(case.witness("Ben"))))
+    case.take_off("Ben")
     expect becomes_true(15s, () => tab.texts(css(".witness strong")) == ["Ana", "Cho"])
 
     tab.click("Save estimates")
@@ -347,7 +342,7 @@ fn interfere(case: Cast, name: Str, meanwhile: Meanwhile) {
   witness = case.witness(name)
   match meanwhile {
     :nothing => {}
-    :removed | :relisted => case.mei.send(Server.witnesses.remove(case.id, Seen.of(witness)))
+    :removed | :relisted => case.take_off(name)
     :moved => case.mei.send(Server.witnesses.move(case.id, witness.id, none))
     :estimated_by_colleague => case.estimate(:claimant, name, 1, 2)
   }
@@ -428,7 +423,7 @@ test "a team that was estimating a witness when they were released can save the 
     with test_tabs {
   (is_stale, longest) = each((true, "5"), (false, "5"), (false, "five"))
   play(() => {
-    case = running_hearing()
+    case = ready_hearing()
     case.estimate(:respondent, "Ana", none, none)
     tab = case.open(case.ravi, "estimates")
     expect tab.texts(css("td .badge")) == ["Provisional", "Provisional", "Provisional"]

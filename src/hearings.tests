@@ -75,8 +75,7 @@ test "a team can't rename or delete a hearing" with test_tabs {
   play(() => {
     case = empty_hearing()
     expect not case.open(case.ravi, "timetable").is_visible("Hearing settings")
-    change = Edit.of(details, Details { ..details, venue: "Oslo" })
-    expect case.ravi.send(Server.hearings.set_details(case.id, change)) fails e
+    expect case.ravi.send(case.setting_details(Details { ..details, venue: "Oslo" })) fails e
       and e.kind is :forbidden
     expect case.ravi.send(Server.hearings.delete(case.id, Seen.of(details))) fails e
       and e.kind is :forbidden

@@ -8,8 +8,7 @@ import ../share/hearing { Allowance }
 import ../share/parties { BySide, Side }
 import ../share/samples { part_heard, released }
 import ./account { joined }
-import ./cast { Cast, allowances, ana_part_heard, running_hearing }
-import ./estimates
+import ./cast { Cast, allowances, ana_part_heard, ready_hearing }
 import ./main { play }
 import ../share/wording
 import ./record
@@ -91,7 +90,7 @@ test "an answer can use up the allowance, and not a minute more" {
 
 test "a side whose overrun wouldn't fit its allowance has to make room before it answers 0 and 0" {
   play(() => {
-    case = running_hearing()
+    case = ready_hearing()
     case.record("Ana", part_heard(8, "15:00", 10, 225))
     expect case.answer(:respondent, "Ana", 0, 0) fails e
       and e.message.contains("would add up to 5h 15m, which is more than its allowance of 5h.")
@@ -105,7 +104,7 @@ test "the largest allowance doesn't let an answer make an estimate that's over t
   play(() => {
     case = ana_part_heard()
     largest = BySide { ..allowances(5, 5), respondent: Allowance { hours: 2_400, minutes: 59 } }
-    _ = case.mei.send(Server.estimates.set_allowances(case.id, Edit.of(allowances(5, 5), largest)))
+    _ = case.mei.send(case.allowing(largest))
     for name in ["Ben", "Cho"] { case.estimate(:respondent, name, 0, 0) }
     expect case.answer(:respondent, "Ana", 0, 143_871) fails e
       and e.message.ends_with("that's more than an estimate can be.")
@@ -183,7 +182,7 @@ const windows_after_twenty_to_45: List<Text> = [
 test "only the teams have the button, only while a witness is part-heard, and not on paper"
     with test_tabs {
   play(() => {
-    (case, judge) = (running_hearing(), joined("judge"))
+    (case, judge) = (ready_hearing(), joined("judge"))
     case.seat("judge", :arbitrator)
     tabs = [case.clara, case.ravi, case.mei, judge].map(person => case.open(person, "timetable"))
     expect not tabs.any(tab => tab.is_visible("How much longer?"))

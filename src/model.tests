@@ -13,11 +13,9 @@ import ./account { joined }
 import ./cast { Cast, allowances, email_of, three_witnesses }
 import ./contacts { Contact }
 import ./days { NewDays }
-import ./estimates
 import ./main { play }
 import ./plans
 import ./record
-import ./stays
 import ./timings
 import ./witnesses { Renaming }
 
@@ -146,25 +144,22 @@ fn Model.who_may(self, change: Change, at: Int) -> Person {
 }
 
 fn send(sender: TestClient, case: Cast, change: Change, line: Line, new_name: Str) -> Reply {
-  (id, saved, witness) =
-    (case.id, case.mei.send(Server.plans.get(case.id)), case.witness(line.name))
+  (id, witness) = (case.id, case.witness(line.name))
   match change {
     :list(side) =>
       sender.post_call(Server.witnesses.add(id, Profile { name: new_name, description: "" }, side))
     :remove => sender.post_call(Server.witnesses.remove(id, Seen.of(witness)))
     :move_last => sender.post_call(Server.witnesses.move(id, witness.id, none))
     :rename(answer) => {
-      edited = Edit.of(witness.profile, Profile { name: new_name, description: "" })
-      sender.post_call(Server.witnesses.set_profile(id, witness.id, answer, edited))
+      typed = Profile { name: new_name, description: "" }
+      sender.post_call(case.setting_profile(line.name, typed, answer))
     }
     :describe => {
-      edited = Edit.of(witness.profile, Profile { name: line.name, description: new_name })
-      sender.post_call(Server.witnesses.set_profile(id, witness.id, none, edited))
+      typed = Profile { name: line.name, description: new_name }
+      sender.post_call(case.setting_profile(line.name, typed, none))
     }
-    :allow(claimant, respondent) => {
-      edited = Edit.of(saved.hearing.allowances, allowances(claimant, respondent))
-      sender.post_call(Server.estimates.set_allowances(id, edited))
-    }
+    :allow(claimant, respondent) =>
+      sender.post_call(case.allowing(allowances(claimant, respondent)))
     :estimate(side, hours) => {
       (shortest, longest) = (hours.map(it => 60 * it.0), hours.map(it => 60 * it.1))
       sender.post_call(case.estimating(side, line.name, shortest, longest))
@@ -173,10 +168,8 @@ fn send(sender: TestClient, case: Cast, change: Change, line: Line, new_name: St
       given = Answer { fewest: 60 * fewest, most: 60 * (fewest + extra) }
       sender.post_call(case.answering(side, line.name, given))
     }
-    :give_day(after_monday) => {
-      edited = Edit.of(saved.stay(witness), Stay { days: [march(8 + after_monday)] })
-      sender.post_call(Server.stays.save(id, witness.id, edited))
-    }
+    :give_day(after_monday) =>
+      sender.post_call(case.setting_stay(line.name, Stay { days: [march(8 + after_monday)] }))
     :share(is_shared) => {
       edited = Edit.of(contact(line.is_shared), contact(is_shared))
       sender.post_call(Server.contacts.save(id, witness.id, edited))

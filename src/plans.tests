@@ -4,10 +4,9 @@ import server/scenarios { becomes_true, kill, start }
 import ../share/samples { march, released }
 import ./account { joined }
 import ./cast {
-  ana_released, cho_part_heard, clear_hearing, details, estimated_hearing, running_hearing,
+  ana_released, cho_part_heard, clear_hearing, details, estimated_hearing, ready_hearing,
   three_witnesses,
 }
-import ./days { weekdays }
 import ./hearings
 import ./main { play }
 
@@ -158,9 +157,7 @@ test "every screen says that time has run out, or a witness is away, just when t
     case = three_witnesses()
     _ = case.ravi.send(case.sharing("Cho", "cho"))
     case.allow(10, 10)
-    if has_sittings {
-      case.mei.send(Server.days.add(case.id, weekdays(march(8), march(9))))
-    }
+    if has_sittings { case.add_days(8, through: 9) }
 
     if has_estimate { case.estimate(:claimant, "Ana", 600, 600) }
     if has_days { case.make_available("Cho", [8]) }
@@ -203,7 +200,7 @@ test "every key has each mark in just the colors in which it's drawn" with test_
   play(() => {
     case = clear_hearing()
     case.make_available("Cho", [8, 9, 10])
-    case.mei.send(Server.days.add(case.id, weekdays(march(10), none)))
+    case.add_days(10)
     strip = ["mark-needed", "mark-spare"]
     for (tab, drawing, marks) in [
       (case.open(case.mei, "timetable"), ".track", ["called", "questioned"]),
@@ -250,7 +247,7 @@ test "the chart, the table and the totals count on from a release" with test_tab
 
 test "a late release flags a witness who was clear" with test_tabs {
   play(() => {
-    case = running_hearing()
+    case = ready_hearing()
     case.record("Ana", released(8, "15:00", 10, 225))
     tab = case.open(case.clara, "timetable")
     expect tab.texts(css(".window p"))[1..]
@@ -298,7 +295,7 @@ test "the spreadsheet has what's recorded, and what's still to come" with test_t
 test "nothing is awaited once everyone is released, even as the last sitting ends" with test_tabs {
   play(() => {
     case = three_witnesses()
-    case.mei.send(Server.days.add(case.id, weekdays(march(8), none)))
+    case.add_days(8)
     case.allow(5, 5)
     for name in ["Ana", "Ben", "Cho"] { case.record(name, released(8, "16:00", 0, 0)) }
     tab = case.open(case.clara, "timetable")

@@ -4,19 +4,16 @@ import server/scenarios { kill, start, wait }
 import ../share/hearing { Details, Profile }
 import ../share/parties { Side }
 import ../share/samples { clock_time, five_hours, march, session }
-import ../share/sitting_days { Sessions }
 import ../share/stay { Stay }
 import ./account { joined }
 import ./cast { Cast, allowances, details, email_of, empty_hearing, estimated_hearing }
 import ./contacts { Contact }
-import ./days { weekdays }
 import ./estimates { SheetLine }
 import ./main { play }
 import ./participants { Participant }
 import ./witnesses { Renaming }
 import ./stays
 import ./hearings
-import ./plans
 
 with scenarios
 
@@ -82,26 +79,20 @@ test "the record gives a witness's new place and days" {
     case = estimated_hearing()
     case.make_available("Cho", [9, 8])
     case.mei.send(Server.witnesses.move(case.id, case.witness("Ana").id, none))
-    expect case.clara.send(Server.record.newest(case.id, none)).lines[..2].map(line => line.text)
+    expect case.entries()[..2]
       == ["Moved Ana from number 1 to number 3.", "Set Cho's days: Mon 8 Mar to Tue 9 Mar."]
   })
-}
-
-fn entries(case: Cast) -> List<Text> {
-  case.clara.send(Server.record.newest(case.id, none)).lines.map(line => line.text)
 }
 
 test "the record gives a side's note, a new venue, and which of two appearances was changed" {
   play(() => {
     case = estimated_hearing()
-    (cho, noted) = (case.witness("Cho").id, Stay { note: "Can't come" })
-    _ = case.ravi.send(Server.stays.save(case.id, cho, Edit.of(Stay {}, noted)))
-    _ = case.ravi.send(Server.stays.save(case.id, cho, Edit.of(noted, Stay { days: [march(8)] })))
-    moved = Edit.of(details, Details { ..details, venue: "Maxwell Chambers" })
-    _ = case.mei.send(Server.hearings.set_details(case.id, moved))
+    case.set_note("Cho", "Can't come")
+    case.set_stay("Cho", Stay { days: [march(8)] })
+    case.set_details(Details { ..details, venue: "Maxwell Chambers" })
     case.list("Ana", :claimant)
     case.estimate(:claimant, "Ana", 10, 40)
-    expect entries(case)[..5] == [
+    expect case.entries()[..5] == [
       "Changed Ana (number 1) from 10–30 min to 10–40 min.",
       "Listed number 4, “Ana”, for the claimant.",
       "Changed the venue to “Maxwell Chambers”.",
@@ -138,9 +129,9 @@ test "ticking the same days in another order isn't recorded as a change" {
   play(() => {
     case = estimated_hearing()
     case.make_available("Cho", [9, 8])
-    before = entries(case)
+    before = case.entries()
     case.make_available("Cho", [8, 9])
-    expect entries(case) == before
+    expect case.entries() == before
   })
 }
 
@@ -199,15 +190,17 @@ type Bit = Int where 0 <= it <= 1
 fn another_hearing(people: Cast) -> Cast {
   case = Cast { ..people, id: people.mei.send(Server.hearings.open(details)) }
   case.seat("clara", :claimant_team)
+  case.seat("ravi", :respondent_team)
   for name in ["Ana", "Ana", "Ben", "Cho"] { case.list(name, :claimant) }
-  case.mei.send(Server.days.add(case.id, weekdays(march(8), march(9))))
+  case.add_days(8, through: 9)
   case.allow(5, 5)
   case
 }
 
+// The two Anas can't be told apart by name, so this makes its own calls about a witness.
 fn change(case: Cast, topic: Topic, which: Bit, value: Bit) {
-  (id, mei, saved) = (case.id, case.mei, case.mei.send(Server.plans.get(case.id)).hearing)
-  (witness, day, text) = (saved.witnesses[which], saved.days[which], Text("Text {value}"))
+  (id, mei, saved) = (case.id, case.mei, case.plan().hearing)
+  (witness, text) = (saved.witnesses[which], Text("Text {value}"))
   match topic {
     :party | :label => {
       var typed = details
@@ -218,15 +211,12 @@ fn change(case: Cast, topic: Topic, which: Bit, value: Bit) {
         else => typed.venue = text
       }
 
-      _ = mei.send(Server.hearings.set_details(id, Edit.of(details, typed)))
+      case.set_details(typed)
     }
     :allowance => case.allow(6 + which, 6 + value)
-    :new_day => mei.send(Server.days.add(id, weekdays(march(15 + which), march(17 + value))))
-    :hours => {
-      shorter = Edit<Sessions>.of(five_hours(), [session("09:00", "1{value}:00")])
-      _ = mei.send(Server.days.set_hours(id, day.date, shorter))
-    }
-    :lost_day => mei.send(Server.days.remove(id, Seen.of(day)))
+    :new_day => case.add_days(15 + which, through: 17 + value)
+    :hours => case.set_hours(8 + which, [session("09:00", "1{value}:00")])
+    :lost_day => case.remove_day(8 + which)
     :listing => case.list(text, if which == 0 { :claimant } else { :respondent })
     :profile => {
       described = Edit.of(witness.profile, Profile { ..witness.profile, description: text })
@@ -265,7 +255,7 @@ test "different changes to the same hearing are recorded in different words" {
       for value in 0..values {
         case = another_hearing(people)
         change(case, topic, which, value)
-        recorded.push(entries(case)[0])
+        recorded.push(case.entries()[0])
       }
     }
 
@@ -289,7 +279,7 @@ fn type_in(edit case: Cast, typing: Typing, number: Int) -> List<Text> {
       typed
     }
     (:details, _) => {
-      _ = mei.send(Server.hearings.set_details(case.id, Edit.of(saved.hearing.details, named)))
+      case.set_details(named)
       typed
     }
     (:participant, _) => {
@@ -304,14 +294,12 @@ fn type_in(edit case: Cast, typing: Typing, number: Int) -> List<Text> {
       _ = mei.post_call(
         Server.participants.add(case.id, "clara", email_of("clara"), :claimant_team)
       )
-      noted = Edit.of(saved.stay(witness), Stay { note: typed[0] })
-      _ = case.clara.send(Server.stays.save(case.id, witness.id, noted))
+      case.set_note(witness.profile.name, typed[0])
       [typed[0]]
     }
     (_, some(witness)) => {
       answer: Renaming = if typing is :profile { :same_person } else { :substitute }
-      edited = Edit.of(witness.profile, profile)
-      _ = mei.send(Server.witnesses.set_profile(case.id, witness.id, answer, edited))
+      _ = mei.send(case.setting_profile(witness.profile.name, profile, answer))
       [typed[0], typed[1], "number {saved.hearing.witnesses.size}"]
     }
   }

@@ -1,12 +1,8 @@
-import calls { Seen }
 import test_tabs { css }
 import server/scenarios
 import ../share/samples { clock_time, five_hours, march }
-import ../share/sitting_days { SittingDay }
 import ./cast { estimated_hearing }
-import ./days
 import ./main { play }
-import ./plans
 
 with scenarios
 
@@ -44,11 +40,7 @@ test "a team gives a witness's days, and each change moves their flag" with test
 test "only a witness's own side can give their days" with test_tabs {
   play(() => {
     case = estimated_hearing()
-    saving = Server.stays.save(
-      case.id,
-      case.witness("Ana").id,
-      Edit.of(Stay {}, Stay { days: [march(8)] }),
-    )
+    saving = case.setting_stay("Ana", Stay { days: [march(8)] })
     for other in [case.ravi, case.mei] {
       expect not case.open(other, "availability").is_visible("Set days for Ana")
       expect other.send(saving) fails e and e.message == "Only the claimant's team can do that."
@@ -59,15 +51,12 @@ test "only a witness's own side can give their days" with test_tabs {
 test "a time of leaving needs a day, and a colleague's days aren't overwritten unseen" {
   play(() => {
     case = estimated_hearing()
-    ana = case.witness("Ana").id
-    only_a_time = Edit.of(Stay {}, Stay { leaves_at: clock_time("12:00") })
-    expect case.clara.send(Server.stays.save(case.id, ana, only_a_time)) fails e
+    expect case.set_stay("Ana", Stay { leaves_at: clock_time("12:00") }) fails e
       and e.message == "Tick the day on which they leave, or clear the time."
 
+    late = case.setting_stay("Ana", Stay { days: [march(9)] })
     case.make_available("Ana", [8])
-    expect case.clara.send(
-      Server.stays.save(case.id, ana, Edit.of(Stay {}, Stay { days: [march(9)] }))
-    ) fails e and e.code == "changed_elsewhere"
+    expect case.clara.send(late) fails e and e.code == "changed_elsewhere"
   })
 }
 
@@ -75,10 +64,7 @@ test "a day that's no longer a sitting day can still be unticked" with test_tabs
   play(() => {
     case = estimated_hearing()
     case.make_available("Ana", [8, 9])
-    case.mei.send(Server.days.remove(case.id, Seen.of(SittingDay {
-      date: march(9),
-      sessions: five_hours(),
-    })))
+    case.remove_day(9)
 
     tab = case.open(case.clara, "availability")
     tab.click("Set days for Ana")
@@ -100,10 +86,7 @@ test "a day on which a witness is available but not needed is marked as spare" w
 test "ticking every day doesn't bring a witness's flight forward" with test_tabs {
   play(() => {
     case = estimated_hearing()
-    wednesday = Stay { days: [march(9), march(10)], leaves_at: clock_time("10:00") }
-    _ = case.ravi.send(
-      Server.stays.save(case.id, case.witness("Cho").id, Edit.of(Stay {}, wednesday))
-    )
+    case.set_stay("Cho", Stay { days: [march(9), march(10)], leaves_at: clock_time("10:00") })
 
     tab = case.open(case.ravi, "availability")
     for button in ["Set days for Cho", "Tick every day", "Save"] { tab.click(button) }
@@ -143,8 +126,7 @@ test "the form changes only the days that the team asks it to" (
     }
 
     tab.click("Save")
-    saved = case.mei.send(Server.plans.get(case.id)).stay(case.witness("Cho"))
-    expect saved.days.sorted() == wanted.keys().sorted()
+    expect case.stay("Cho").days.sorted() == wanted.keys().sorted()
   })
 }
 

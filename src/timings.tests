@@ -1,16 +1,14 @@
-// These start from cast.tests's `running_hearing`. Minutes are the claimant's, then the
+// These start from cast.tests's `ready_hearing`. Minutes are the claimant's, then the
 // respondent's.
 import tasks
 import test_tabs { BrowserTab, css }
 import server/scenarios { becomes_true, kill, start, wait }
 import ../share/calendar { Calendar }
 import ../share/samples { five_hours, march, part_heard, released, session }
-import ../share/sitting_days { Sessions, SittingDay }
 import ../share/timekeeping
 import ../share/timetable
 import ./account { joined }
-import ./cast { Cast, ana_released, cho_part_heard, running_hearing }
-import ./days
+import ./cast { Cast, ana_released, cho_part_heard, ready_hearing }
 import ./main { play }
 
 with scenarios
@@ -29,7 +27,7 @@ fn windows(case: Cast) -> List<Text> {
 
 test "recording, correcting and taking back each go in the record, and change nothing else" {
   play(() => {
-    case = running_hearing()
+    case = ready_hearing()
     (before, earlier) = (case.plan(), case.entries())
     case.record("Ana", part_heard(8, "11:00", 15, 30))
     for _ in 0..2 { case.record("Ana", released(8, "11:45", 15, 70)) }
@@ -54,7 +52,7 @@ test "recording, correcting and taking back each go in the record, and change no
 
 test "figures that don't fit are refused, and so is anyone but the secretary" {
   play(() => {
-    case = running_hearing()
+    case = ready_hearing()
     case.seat("judge", :arbitrator)
     before = (case.plan(), case.entries())
     for (name, given, reason) in [
@@ -128,16 +126,14 @@ test "nobody with recorded time is moved, removed, replaced or overtaken" {
 }
 
 fn set_monday_morning(case: Cast, starts: Str, ends: Str) {
-  hours: Sessions = [session(starts, ends), session("14:00", "16:00")]
-  _ = case.mei.send(Server.days.set_hours(case.id, march(8), Edit.of(five_hours(), hours)))
+  case.set_hours(8, [session(starts, ends), session("14:00", "16:00")])
 }
 
 test "the sittings can only change so that recorded figures still fit" {
   play(() => {
     case = ana_released()
-    monday = Seen.of(SittingDay { date: march(8), sessions: five_hours() })
     outside = "Ana's time, Mon 8 Mar, 11:45, wouldn't be in a session."
-    expect case.mei.send(Server.days.remove(case.id, monday)) fails e and e.message == outside
+    expect case.remove_day(8) fails e and e.message == outside
     expect set_monday_morning(case, "10:00", "11:30") fails e and e.message == outside
     expect set_monday_morning(case, "10:21", "13:00") fails e
       and e.message.starts_with("Ana's 85 min wouldn't fit in the 84 min")
@@ -150,7 +146,7 @@ test "the sittings can only change so that recorded figures still fit" {
 
 test "a late save or taking back doesn't undo another secretary's figures" {
   play(() => {
-    case = running_hearing()
+    case = ready_hearing()
     late_save = case.recording("Ana", released(8, "11:00", 5, 5))
     case.record("Ana", part_heard(8, "11:30", 15, 60))
     late_undo = Server.timings.take_back(case.id, Seen.of(case.witness("Ana")))
@@ -198,7 +194,7 @@ fn figures(tab: BrowserTab) -> List<Text> {
 test "the secretary sees the tribunal's share and saves, and every seat sees the time used"
     with test_tabs {
   play(() => {
-    (case, judge) = (running_hearing(), joined("judge"))
+    (case, judge) = (ready_hearing(), joined("judge"))
     case.seat("judge", :arbitrator)
     (tab, earlier) = (case.open(case.mei, "timetable"), case.entries())
     others = [case.open(case.ravi, "timetable"), case.open(judge, "timetable")]
@@ -265,7 +261,7 @@ test "the secretary carries on from part-heard, corrects an earlier witness and 
 
 test "the timetable says which side is over, even with no allowance" with test_tabs {
   play(() => {
-    case = running_hearing()
+    case = ready_hearing()
     case.record("Ana", released(8, "15:00", 10, 225))
     alerts = case.open(case.clara, "timetable").texts(css(".alert"))
     expect alerts.size == 1 and alerts[0].starts_with("The respondent is 15m over its allowance")
@@ -305,7 +301,7 @@ test "a form that was opened for Ben records nothing once Cho has been moved ahe
 test "a form that's open when another secretary records the same witness doesn't save over them"
     with test_tabs {
   play(() => {
-    case = running_hearing()
+    case = ready_hearing()
     tab = case.open(case.mei, "timetable")
     tab.click("Record time for Ana")
     fill_in(tab, "11:50", 15, 70)
@@ -348,7 +344,7 @@ fn warnings(tab: BrowserTab) -> List<Text> { tab.texts(css("dialog .warning")) }
 test "after a night's break, Record time opens on the new day, and Correct on the old"
     with test_tabs {
   play(() => {
-    case = running_hearing()
+    case = ready_hearing()
     tab = after_break(case, 8, "16:00")
     tab.click("Correct Ana's time")
     expect shown(tab) == ["2027-03-08", "16:00", "20", "40"]
@@ -369,7 +365,7 @@ test "after a night's break, Record time opens on the new day, and Correct on th
 
 test "Record time says that a time is before the recorded one, and still saves it" with test_tabs {
   play(() => {
-    case = running_hearing()
+    case = ready_hearing()
     tab = after_break(case, 8, "16:00")
     tab.click("Record time for Ana")
     tab.click("Released")
@@ -394,7 +390,7 @@ test "wherever the break is, Record time opens where it ends, and never goes bac
     with test_tabs {
   (day, at, resumes) = each(breaks)
   play(() => {
-    tab = after_break(running_hearing(), day, at)
+    tab = after_break(ready_hearing(), day, at)
     tab.click("Record time for Ana")
     expect shown(tab) == ["{march(resumes)}", "", "20", "40"] and warnings(tab).is_empty()
 
@@ -411,7 +407,7 @@ test "wherever the break is, Record time opens where it ends, and never goes bac
 
 test "typing that's left in Correct doesn't come back in Record time" with test_tabs {
   play(() => {
-    tab = after_break(running_hearing(), 8, "16:00")
+    tab = after_break(ready_hearing(), 8, "16:00")
     tab.click("Correct Ana's time")
     tab.type("Time", "15:00")
     tab.reload()
@@ -423,7 +419,7 @@ test "typing that's left in Correct doesn't come back in Record time" with test_
 test "Record time stays on the new day when another secretary corrects the minutes" with test_tabs {
   has_begun = each(false, true)
   play(() => {
-    case = running_hearing()
+    case = ready_hearing()
     tab = after_break(case, 8, "16:00")
     tab.click("Record time for Ana")
     if has_begun { tab.type("Time", "12:00") }

@@ -6,13 +6,11 @@ import unicode
 import server/scenarios { TestClient, anonymous, as_user, checkpoint, wait }
 import ../share/hearing { Details, Profile }
 import ../share/samples { part_heard }
-import ../share/stay { Stay }
 import ./account { joined, mailed_code, signed_in }
-import ./cast { Cast, ana_part_heard, details, email_of, running_hearing }
+import ./cast { Cast, ana_part_heard, details, email_of, ready_hearing }
 import ./hearings
 import ./main { play }
 import ./participants
-import ./stays
 import ./witnesses
 
 with scenarios
@@ -21,30 +19,10 @@ const sections: [Str] = [
   "timetable", "estimates", "availability", "witnesses", "days", "participants", "record",
 ]
 
-fn set_note(case: Cast, name: Str, note: Str) {
-  witness = case.witness(name)
-  former = case.plan().stay(witness)
-  change = Edit.of(former, Stay { ..former, note })
-  _ = case.team(witness.side).send(Server.stays.save(case.id, witness.id, change))
-}
-
-fn set_details(case: Cast, typed: Details) {
-  _ = case.mei.send(
-    Server.hearings.set_details(case.id, Edit.of(case.plan().hearing.details, typed))
-  )
-}
-
 // ## A tour of all that shows typed text
 
 // The longest that an address can have before its @.
 const long_login = "w".repeat(64)
-
-fn joined_as(login: Str, name: Str) -> TestClient {
-  (since, address) = (checkpoint(), Text("{login}@example.com"))
-  _ = anonymous().post_call(Server.account.join(name, address, "a-password", none))
-  joining = Server.account.join(name, address, "a-password", mailed_code(login, since))
-  as_user(login).with_login(anonymous().post_call(joining))
-}
 
 // Every field is full of `filling`, after a letter that tells the witnesses apart. The first is
 // part-heard with an overrun, and the last is flagged, with a move suggested. It returns the
@@ -55,19 +33,18 @@ fn filled_hearing(filling: Str) -> Cast {
     letter => Text(letter + filling.repeat(99 / filling.char_count()))
   ) else panic("there are four")
 
-  case = Cast { ..running_hearing(), clara: joined_as(long_login, name) }
+  case = Cast { ..ready_hearing(), clara: joined(long_login, called: name) }
   case.mei.send(Server.participants.add(case.id, name, email_of(long_login), :claimant_team))
-  set_details(case, Details { claimant: name, respondent: name, reference: remark, venue: remark })
+  case.set_details(Details { claimant: name, respondent: name, reference: remark, venue: remark })
   for (was, now) in [("Ana", ana), ("Ben", ben), ("Cho", cho)] {
-    witness = case.witness(was)
-    change = Edit.of(witness.profile, Profile { name: now, description: remark })
-    _ = case.mei.send(Server.witnesses.set_profile(case.id, witness.id, :same_person, change))
+    typed = Profile { name: now, description: remark }
+    _ = case.mei.send(case.setting_profile(was, typed, :same_person))
   }
 
   case.make_available(ben, [8, 9])
   case.make_available(cho, [8])
   case.estimate(:claimant, cho, 10, 20)
-  set_note(case, ben, remark)
+  case.set_note(ben, remark)
   _ = case.clara.send(case.sharing(ben, long_login))
   case.record(ana, part_heard(8, "13:00", 20, 130))
 
@@ -75,7 +52,7 @@ fn filled_hearing(filling: Str) -> Cast {
   case.mei.send(Server.witnesses.add(case.id, Profile { name, description: remark }, :claimant))
   case.mei.send(Server.witnesses.move(case.id, case.witness(name).id, case.witness(cho).id))
   _ = case.mei.send(case.renaming(name, name, :substitute))
-  case.mei.send(Server.witnesses.remove(case.id, Seen.of(case.witness(name))))
+  case.take_off(name)
   case.mei.send(Server.participants.add(case.id, ana, email_of("judge"), :arbitrator))
   case.mei.send(Server.participants.remove(case.id, Seen.of(case.participant(ana))))
   _ = case.clara.send(Server.hearings.open(case.plan().hearing.details))
@@ -115,7 +92,7 @@ fn tour(case: Cast, width: Int, look: fn(BrowserTab)) {
   mei.click("Edit name and venue")
   mei.type("Venue", "Online")
   saved = case.plan().hearing.details
-  set_details(case, Details { ..saved, venue: saved.claimant })
+  case.set_details(Details { ..saved, venue: saved.claimant })
   wait(15s)
   mei.click("Save")
   expect mei.is_visible("Keep mine")
@@ -182,8 +159,8 @@ test "a link as the venue and in a note fits a phone" with test_tabs {
   set_time_limit(2m)
   play(() => {
     case = ana_part_heard()
-    set_details(case, Details { ..details, venue: link })
-    set_note(case, "Ben", link)
+    case.set_details(Details { ..details, venue: link })
+    case.set_note("Ben", link)
     _ = case.clara.send(case.sharing("Ben", "ben"))
     expect not is_too_wide(on_phone(joined("ben").open_tab("/")))
 
@@ -236,7 +213,7 @@ test "U+202E is refused at the field that has it, and nothing is saved" with tes
   )
 
   play(() => {
-    case = running_hearing()
+    case = ready_hearing()
     before = (case.plan(), case.entries())
     tab = case.open(if field == "Note" { case.clara } else { case.mei }, section)
     if section == "days" { tab.click("Hearing settings") }
@@ -270,7 +247,7 @@ expect Email.read("dev\u{202e}@example.com") is none and Email.read("علي@exam
 test "an Arabic or Hebrew name is saved as it was typed, and set apart in a sentence" {
   name = each("محمد علي", "דוד כהן")
   play(() => {
-    case = running_hearing()
+    case = ready_hearing()
     case.list(name, :claimant)
     case.estimate(:claimant, name, 10, 25)
     case.estimate(:claimant, name, 12, 31)

@@ -4,7 +4,6 @@
 import calls { Edit }
 import test_tabs { css }
 import server/scenarios { TestClient, anonymous, checkpoint, kill, start }
-import ../share/hearing { Profile }
 import ../share/samples { released }
 import ./account { joined, mailed_code, signed_in }
 import ./cast { Cast, email_of }
@@ -12,7 +11,6 @@ import ./contacts { Contact }
 import ./hearings
 import ./main { play_on }
 import ./reset
-import ./witnesses
 
 with scenarios
 
@@ -121,9 +119,7 @@ test "a hearing that was saved with U+202E reads the right way round, and can be
     case.estimate(:claimant, "Anna", 5, 10)
 
     // So can Dev, without his name being typed again.
-    dev = case.witness("Dev\u{202e}")
-    described = Edit.of(dev.profile, Profile { ..dev.profile, description: "Valuer" })
-    _ = case.mei.send(Server.witnesses.set_profile(case.id, dev.id, none, described))
+    case.describe("Dev\u{202e}", "Valuer")
     expect case.entries()
       == [
         "Changed number 1 from “Dev, Surveyor” to “Dev, Valuer”.",

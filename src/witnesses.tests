@@ -1,7 +1,6 @@
 import tasks
 import test_tabs { BrowserTab, css }
 import server/scenarios { becomes_true, wait }
-import ../share/samples { march }
 import ../share/stay { Stay }
 import ./account { joined }
 import ./cast {
@@ -9,8 +8,6 @@ import ./cast {
 }
 import ./contacts
 import ./main { play }
-import ./plans
-import ./stays
 
 with scenarios
 
@@ -53,7 +50,7 @@ test "a move next to a witness who has since been removed is refused" {
   play(() => {
     case = three_witnesses()
     (ana, cho) = (case.witness("Ana"), case.witness("Cho"))
-    case.mei.send(Server.witnesses.remove(case.id, Seen.of(ana)))
+    case.take_off("Ana")
     expect case.mei.send(Server.witnesses.move(case.id, cho.id, ana.id)) fails e
       and e.message == "That witness has been taken off the list."
   })
@@ -68,8 +65,8 @@ test "a team can't change the list, even for its own witnesses" {
     expect case.clara.send(Server.witnesses.move(id, ana.id, none)) fails e and e.kind is :forbidden
     expect case.clara.send(Server.witnesses.remove(id, Seen.of(ana))) fails e
       and e.kind is :forbidden
-    renaming = Server.witnesses.set_profile(id, ana.id, none, Edit.of(ana.profile, other))
-    expect case.clara.send(renaming) fails e and e.kind is :forbidden
+    expect case.clara.send(case.setting_profile("Ana", other, none)) fails e
+      and e.kind is :forbidden
   })
 }
 
@@ -211,7 +208,7 @@ test "a substitute takes a witness's place and side, and nothing else" with test
     expect case.entries() == ["Replaced number 2, “Ben”, with a substitute, “Dev”."] + before
     expect joined("ben").send(Server.contacts.my_notices(1)).items.is_empty()
 
-    saved = case.mei.send(Server.plans.get(case.id))
+    saved = case.plan()
     expect Side.all.map(side => saved.hearing.longest_total(saved.estimates.get(side)))
       == [170, 180]
 
@@ -238,7 +235,7 @@ test "only the secretary can put in a substitute, and can on a full list" {
     }
 
     _ = case.mei.send(replacing)
-    listed = case.mei.send(Server.plans.get(case.id)).hearing.witnesses
+    listed = case.plan().hearing.witnesses
     expect listed.size == 100 and listed[1].profile.name == "Dev"
   })
 }
@@ -246,7 +243,7 @@ test "only the secretary can put in a substitute, and can on a full list" {
 // ## A substitute, and screens that were opened earlier
 
 fn expect_nothing_for(case: Cast, name: Str) {
-  (saved, witness) = (case.mei.send(Server.plans.get(case.id)), case.witness(name))
+  (saved, witness) = (case.plan(), case.witness(name))
   expect saved.stay(witness) == Stay {}
   expect Side.all.all(side => saved.estimate(side, witness) is none)
   expect case.clara.send(Server.contacts.ours(case.id))[witness.id].address is none
@@ -305,7 +302,7 @@ test "a team that was estimating a witness can save the rest, and the substitute
       tab.click("Save estimates")
     }
 
-    given = case.mei.send(Server.plans.get(case.id)).estimate(:respondent, case.witness("Cho"))
+    given = case.plan().estimate(:respondent, case.witness("Cho"))
     expect given?.shortest == 25 and given?.longest == 60
     expect_nothing_for(case, "Dev")
   })
@@ -324,9 +321,7 @@ test "another secretary's late correction doesn't rename the substitute" {
 test "whatever is saved for a witness just as they're replaced, the substitute gets none of it" {
   play(() => {
     case = clear_hearing()
-    (ben, both_days) = (case.witness("Ben").id, Stay { days: [march(8), march(9)] })
-    noting =
-      Server.stays.save(case.id, ben, Edit.of(both_days, Stay { ..both_days, note: "SQ608" }))
+    noting = case.setting_stay("Ben", Stay { ..case.stay("Ben"), note: "SQ608" })
     estimating = case.estimating(:respondent, "Ben", 40, 40)
     replacing = case.renaming("Ben", "Dev", :substitute)
     simulate(only: [], () => {
