@@ -7,11 +7,12 @@ import ../share/estimate { Answer, Estimate }
 import ../share/hearing { Allowance }
 import ../share/parties { BySide, Side }
 import ../share/samples { part_heard, released }
+import ../share/wording
 import ./account { joined }
 import ./cast { Cast, allowances, ana_part_heard, ready_hearing }
 import ./main { play }
-import ../share/wording
 import ./record
+import ./screens { spreadsheet, windows }
 
 with scenarios
 
@@ -159,24 +160,22 @@ fn give(tab: BrowserTab, fewest: Str, most: Str) {
   tab.click("Save")
 }
 
-fn windows(tab: BrowserTab) -> List<Text> { tab.texts(css(".window p, .window .badge")) }
-
 const windows_at_first: List<Text> = [
-  "Resumes Mon 8 Mar, 14:00", "Part-heard", "Provisional",
-  "Mon 8 Mar, 14:00 to 14:10", "Provisional",
-  "Mon 8 Mar, 14:45 to 15:40", "Provisional",
+  "Ana: Resumes Mon 8 Mar, 14:00, Part-heard Provisional",
+  "Ben: Mon 8 Mar, 14:00 to 14:10, Provisional",
+  "Cho: Mon 8 Mar, 14:45 to 15:40, Provisional",
 ]
 
 const windows_once_finished: List<Text> = [
-  "Resumes Mon 8 Mar, 14:00", "Part-heard",
-  "Mon 8 Mar, 14:00 to 14:10", "Clear",
-  "Mon 8 Mar, 14:45 to 15:40", "Clear",
+  "Ana: Resumes Mon 8 Mar, 14:00, Part-heard",
+  "Ben: Mon 8 Mar, 14:00 to 14:10, Clear",
+  "Cho: Mon 8 Mar, 14:45 to 15:40, Clear",
 ]
 
 const windows_after_twenty_to_45: List<Text> = [
-  "Resumes Mon 8 Mar, 14:00", "Part-heard",
-  "Mon 8 Mar, 14:20 to 14:55", "May have to leave part-heard",
-  "Mon 8 Mar, 15:05 to Tue 9 Mar, 10:25", "Clear",
+  "Ana: Resumes Mon 8 Mar, 14:00, Part-heard",
+  "Ben: Mon 8 Mar, 14:20 to 14:55, May have to leave part-heard",
+  "Cho: Mon 8 Mar, 15:05 to Tue 9 Mar, 10:25, Clear",
 ]
 
 test "only the teams have the button, only while a witness is part-heard, and not on paper"
@@ -464,12 +463,7 @@ test "an overrun makes everyone provisional, even once an answer has been refuse
     expect own.map(statuses) == [["Part-heard", "Provisional"], ["Provisional"]]
     expect own.all(it => it.is_visible(warning)) and own[0].is_visible("Mon 8 Mar, 14:10")
 
-    tab.click("Download")
-    expect tab.downloads()[0]
-        .text()
-        .replace("\"", "")
-        .lines()[1..]
-        .map(line => line.split(',').list()[7..9].join(", "))
+    expect spreadsheet(tab)[1..].map(line => line.split(',').list()[7..9].join(", "))
       == ["Provisional, No", "Provisional, No", "Provisional, No"]
   })
 }

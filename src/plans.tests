@@ -9,6 +9,7 @@ import ./cast {
 }
 import ./hearings
 import ./main { play }
+import ./screens { spreadsheet }
 
 with scenarios
 
@@ -128,8 +129,7 @@ test "the spreadsheet has each witness's window and estimates" with test_tabs {
     case = estimated_hearing()
     case.make_available("Cho", [8])
     tab = case.open(case.clara, "timetable")
-    tab.click("Download")
-    lines = tab.downloads()[0].text().replace("\"", "").lines().map(line => Text(line))
+    lines = spreadsheet(tab)
     expect lines.size == 4 and tab.downloads()[0].name == "Meridian v Halden.csv"
     expect lines[3]
       == "3,Cho,Respondent,2027-03-08 11:55,2027-03-08 15:00,2027-03-09 12:20,"
@@ -165,8 +165,7 @@ test "every screen says that time has run out, or a witness is away, just when t
     card = joined("cho").open_tab("/")
     var shown: List<Text> = [card.screen()]
     tab = case.open(case.clara, "timetable")
-    tab.click("Download")
-    shown.push(tab.downloads()[0].text())
+    shown.push(spreadsheet(tab).join("\n"))
     for link in ["Chart", "Table", "Estimates", "Witness order"] {
       tab.click(link)
       shown.push(tab.screen())
@@ -212,6 +211,11 @@ test "every key has each mark in just the colors in which it's drawn" with test_
         expect drawn.has(true) and by_color(tab, ".key", mark).map(count => count > 0) == drawn
       }
     }
+
+    // A day gets its color from the side's class around it.
+    availability = case.open(case.mei, "availability")
+    expect by_color(availability, ".day-strip", "mark-needed") == [2, 2, 0]
+    expect by_color(availability, ".key", "mark-needed") == [1, 1, 0]
   })
 }
 
@@ -279,8 +283,7 @@ test "the spreadsheet has what's recorded, and what's still to come" with test_t
   play(() => {
     case = cho_part_heard()
     tab = case.open(case.clara, "timetable")
-    tab.click("Download")
-    lines = tab.downloads()[0].text().replace("\"", "").lines().map(line => Text(line))
+    lines = spreadsheet(tab)
     expect lines[0].ends_with("Claimant used (min),Respondent used (min),Tribunal used (min)")
     expect lines[2..] == [
       "2,Ben,Claimant,,,2027-03-08 14:10,Mon 8 Mar,Released,,15,60,30,30,Released,2027-03-08 14:10,50,30,5",

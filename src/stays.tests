@@ -139,15 +139,8 @@ test "a witness isn't shown as unavailable before their side has given any days"
     // Neither Ana nor Ben is needed on Tuesday, but only Ana is known to be away then.
     expect tab.texts(css(".stay .mark-off")) == ["Tue 9"]
     expect tab.attribute(css(".stay .mark-unknown"), "aria-label") == "Tue 9 Mar: Not known yet"
-  })
-}
 
-// A day gets its color from the side's class around it.
-test "the key shows a day that could be needed in its side's color" with test_tabs {
-  play(() => {
-    case = estimated_hearing()
-    tab = case.open(case.mei, "availability")
-    expect tab.count(css(".respondent .day-strip .mark-needed")) == 2
-    expect tab.count(css(".respondent .key .mark-needed")) == 1
+    // Cho has no days either, and is still marked on the two that could be needed.
+    expect tab.texts(css(".respondent .stay .mark-needed")) == ["Mon 8", "Tue 9"]
   })
 }

@@ -10,19 +10,13 @@ import ../share/timetable
 import ./account { joined }
 import ./cast { Cast, ana_released, cho_part_heard, ready_hearing }
 import ./main { play }
+import ./screens { windows }
 
 with scenarios
 
 fn tribunal_time(case: Cast) -> Int {
   listed = case.plan().hearing
   timekeeping.tribunal_total(Calendar(listed.days), listed.witnesses)
-}
-
-// The earliest and latest call of each witness who isn't released.
-fn windows(case: Cast) -> List<Text> {
-  timetable.appearances(case.plan()).filter_map(it => {
-    Text("{wording.day_and_time(try it.earliest)} to {wording.clock((try it.latest).minute)}")
-  })
 }
 
 test "recording, correcting and taking back each go in the record, and change nothing else" {
@@ -50,7 +44,7 @@ test "recording, correcting and taking back each go in the record, and change no
   })
 }
 
-test "figures that don't fit are refused, and so is anyone but the secretary" {
+test "figures that don't fit are refused, and so is anyone but the secretary" with test_tabs {
   play(() => {
     case = ready_hearing()
     case.seat("judge", :arbitrator)
@@ -76,7 +70,7 @@ test "figures that don't fit are refused, and so is anyone but the secretary" {
     expect (case.plan(), case.entries()) == before
 
     _ = case.mei.send(recording)
-    expect windows(case)[0] == "Mon 8 Mar, 14:00 to 14:00"
+    expect windows(case.open(case.mei, "timetable"))[1] == "Ben: Mon 8 Mar, 14:00, Clear"
     taking_back = Server.timings.take_back(case.id, Seen.of(case.witness("Ana")))
     expect case.clara.send(taking_back) fails e and e.kind is :forbidden
   })
@@ -129,7 +123,7 @@ fn set_monday_morning(case: Cast, starts: Str, ends: Str) {
   case.set_hours(8, [session(starts, ends), session("14:00", "16:00")])
 }
 
-test "the sittings can only change so that recorded figures still fit" {
+test "the sittings can only change so that recorded figures still fit" with test_tabs {
   play(() => {
     case = ana_released()
     outside = "Ana's time, Mon 8 Mar, 11:45, wouldn't be in a session."
@@ -140,7 +134,11 @@ test "the sittings can only change so that recorded figures still fit" {
 
     set_monday_morning(case, "10:20", "13:00")
     expect tribunal_time(case) == 0
-    expect windows(case) == ["Mon 8 Mar, 11:45 to 11:45", "Mon 8 Mar, 12:30 to 14:15"]
+    expect windows(case.open(case.mei, "timetable")) == [
+      "Ana: Released Mon 8 Mar, 11:45, Released",
+      "Ben: Mon 8 Mar, 11:45, Clear",
+      "Cho: Mon 8 Mar, 12:30 to 14:15, Clear",
+    ]
   })
 }
 

@@ -8,6 +8,7 @@ import ./cast {
 }
 import ./contacts
 import ./main { play }
+import ./screens { windows }
 
 with scenarios
 
@@ -136,13 +137,6 @@ test "typing over a name doesn't by itself hand on a witness's days and window" 
     expect joined("ben").send(Server.contacts.my_notices(1)).items.map(it => it.name) == ["Ben"]
     expect case.open(case.ravi, "witnesses").texts(css(".witness strong")) == ["Ana", "Ben", "Cho"]
   })
-}
-
-// Each witness's name, window and status.
-fn windows(tab: BrowserTab) -> List<Text> {
-  (names, times) = (tab.texts(css(".witness strong")), tab.texts(css(".window p")))
-  statuses = tab.texts(css(".window .badge"))
-  List.filled_by(names.size, at => Text("{names[at]}: {times[at]}, {statuses[at]}"))
 }
 
 test "a new name isn't saved without an answer, and the same person keeps everything"
