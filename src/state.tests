@@ -20,9 +20,10 @@ fn estimating(longest: Int) -> Private<Estimates> {
 }
 
 // Hearing "1" has a person in each capacity, whose id is its name. The stranger runs hearing "2".
-fn sample_state() -> State {
+fn sample_state(first: Hearing = allowing(2)) -> State {
   var sample = State {}
-  for id in ["1", "2"] { sample.hearings.insert(id, Private(id, allowing(2))) }
+  sample.hearings.insert("1", Private("1", first))
+  sample.hearings.insert("2", Private("2", allowing(2)))
   for side in Side.all { sample.estimates.insert(("1", side.name), estimating(45)) }
   for capacity in Capacity.all {
     sample.addresses.insert(capacity.name, "{capacity.name}@example.com")
@@ -56,23 +57,40 @@ fn seat(edit db: State, hearing_id: Str, user_id: Str, capacity: Capacity) {
 }
 
 // Returns the name of a rule that `user_id` would break by making this edit.
-fn broken_by(user_id: Str, role: Int = 0, make_edit: fn(edit State)) -> Text? {
-  before = sample_state()
+fn broken_by(
+  user_id: Str,
+  role: Int = 0,
+  before: State = sample_state(),
+  make_edit: fn(edit State),
+) -> Text? {
   var after = copy before, tx = saved_state.fake_tx(user_id, Moment.epoch(), role)
   make_edit(edit after)
   saved_state.run_rules(before, after, edit tx)
   tx.broken_rule.map(rule => "{rule.text()}")
 }
 
+// The same, if they also add an entry for it to the record of hearing "1".
+fn broken_with_entry(
+  user_id: Str,
+  before: State = sample_state(),
+  make_edit: fn(edit State),
+) -> Text? {
+  broken_by(user_id, before: before, db => {
+    make_edit(edit db)
+    db.record.insert(("1", 2), entry("Did something.", Capacity.from_name(user_id) else :secretary))
+  })
+}
+
+// The same, if the secretary makes hearing "1" this.
+fn broken_by_saving(changed: Hearing, before: State = sample_state()) -> Text? {
+  broken_with_entry("secretary", before: before, db => db.hearings.put("1", Private("1", changed)))
+}
+
 // Returns everyone whom the rules would let make this edit to hearing "1", if they recorded it.
 // The stranger can't write a true entry, but that mustn't be all that stops them.
 fn who_may(make_edit: fn(edit State)) -> List<Text> {
   sample_state().addresses.all().keys().filter(id => {
-    broken = broken_by(id, db => {
-      make_edit(edit db)
-      db.record.insert(("1", 2), entry("Did something.", Capacity.from_name(id) else :secretary))
-    })
-
+    broken = broken_with_entry(id, make_edit)
     broken is none or (id == "stranger" and broken == true_entries)
   })
 }
@@ -206,16 +224,17 @@ test "a side's longest estimates fit its allowance" (side: Side) {
   // Recording may put a side over, so here no other rule is broken.
   var resumed = under_way(1)
   resumed.witnesses[0].timing = part_heard(8, "11:00", 30, 30)
-  expect broken_by_saving(resumed) == "a side's longest estimates fit its allowance"
+  expect broken_by_saving(resumed, before: begun())
+    == "a side's longest estimates fit its allowance"
 
   // Nor is one by raising estimates to less than has already been used.
   var overrun = under_way(2)
   overrun.witnesses[0].timing = part_heard(8, "16:00", 150, 150)
   var raised = estimates_in(estimating(45))
   raised["ana"] = Estimate { shortest: 0, longest: 76 }
-  expect broken_under_way(
-    side.team(),
-    overrun,
+  expect broken_with_entry(
+    side.team().name,
+    before: sample_state(first: overrun),
     db => db.estimates.put(("1", side.name), Private("1", raised)),
   ) == "a side's longest estimates fit its allowance"
 }
@@ -241,12 +260,8 @@ test "a window is shared in its true sender's name" {
     == "a window is shared in its true sender's name"
 }
 
-// Gives hearing "1" this list, as its secretary, and returns the rule that's broken.
 fn broken_by_listing(witnesses: List<Witness>) -> Text? {
-  broken_by("secretary", db => {
-    db.hearings.put("1", Private("1", Hearing { ..allowing(9), witnesses }))
-    db.record.insert(("1", 2), entry("Changed the list."))
-  })
+  broken_by_saving(Hearing { ..allowing(9), witnesses })
 }
 
 test "a listed witness keeps their side" {
@@ -277,7 +292,7 @@ test "a witness who is taken off the list leaves no days or address" {
 
 test "a witness joins the list with no estimates, days or address" (side: Side) {
   table_name = each("estimates", "stays", "contacts")
-  var before = sample_state(), tx = saved_state.fake_tx("secretary", Moment.epoch(), 0)
+  var before = sample_state()
   key: WitnessKey = ("1", "claimant", "dev")
   left_over = Map.of(["dev"], id => (Text(id), Estimate { shortest: 0, longest: 5 }))
   match table_name {
@@ -286,13 +301,19 @@ test "a witness joins the list with no estimates, days or address" (side: Side) 
     else => before.contacts.put(key, shared("ben", by: "claimant_team"))
   }
 
-  var after = copy before
   witnesses: List<Witness> = [witness("ana"), witness("dev")]
-  after.hearings.put("1", Private("1", Hearing { ..allowing(2), witnesses }))
-  after.record.insert(("1", 2), entry("Put in a substitute."))
-  saved_state.run_rules(before, after, edit tx)
-  expect tx.broken_rule.map(rule => "{rule.text()}")
+  expect broken_by_saving(Hearing { ..allowing(2), witnesses }, before: before)
     == "a witness joins the list with no estimates, days or address"
+}
+
+test "a row can't be saved under one hearing, and belong to another" {
+  expect who_may(db => db.hearings.put("1", Private("2", allowing(2)))).is_empty()
+  expect who_may(db => db.estimates.put(("1", "claimant"), Private("2", Estimates()))).is_empty()
+
+  sharing = Private("2", Sharing { address: email_of("ana"), sender_id: "claimant_team" })
+  expect who_may(db => db.contacts.put(("1", "claimant", "ana"), sharing)).is_empty()
+  expect broken_by("secretary", db => db.record.insert(("1", 2), entry("Hid.", hearing_id: "2")))
+    == true_entries
 }
 
 // ## Recorded time
@@ -308,38 +329,22 @@ fn under_way(hours: Int) -> Hearing {
   listed
 }
 
-// Returns the rule that's broken if someone makes and records this edit of a hearing that's under
-// way.
-fn broken_under_way(
-  capacity: Capacity,
-  from: Hearing = under_way(2),
-  make_edit: fn(edit State),
-) -> Text? {
-  var before = sample_state(), tx = saved_state.fake_tx(capacity.name, Moment.epoch(), 0)
-  before.hearings.put("1", Private("1", from))
-  var after = copy before
-  make_edit(edit after)
-  after.record.insert(("1", 2), entry("Did something.", capacity))
-  saved_state.run_rules(before, after, edit tx)
-  tx.broken_rule.map(rule => "{rule.text()}")
-}
-
-fn broken_by_saving(changed: Hearing) -> Text? {
-  broken_under_way(:secretary, db => db.hearings.put("1", Private("1", changed)))
-}
+fn begun() -> State { sample_state(first: under_way(2)) }
 
 test "only its secretary records a hearing's time" {
   expect who_may(db => db.hearings.put("1", Private("1", under_way(2)))) == ["secretary"]
 }
 
 test "recorded times fit the sittings" {
-  expect broken_by_saving(Hearing { ..under_way(2), days: [] }) == "recorded times fit the sittings"
+  expect broken_by_saving(Hearing { ..under_way(2), days: [] }, before: begun())
+    == "recorded times fit the sittings"
 }
 
 test "a witness with recorded time keeps their place" {
   (ana, ben) = (witness("ana"), witness("ben"))
-  expect broken_by_saving(Hearing { ..under_way(2), witnesses: [ana, ben] }) is none
-  expect broken_by_saving(Hearing { ..under_way(2), witnesses: [ben, ana] })
+  expect broken_by_saving(Hearing { ..under_way(2), witnesses: [ana, ben] }, before: begun())
+    is none
+  expect broken_by_saving(Hearing { ..under_way(2), witnesses: [ben, ana] }, before: begun())
     == "a witness with recorded time keeps their place"
 }
 
@@ -347,22 +352,30 @@ test "a witness with recorded time keeps their place" {
 fn broken_by_estimating(witness_id: Str, longest: Int) -> Text? {
   var entered = estimates_in(estimating(45))
   entered[witness_id] = Estimate { shortest: 0, longest }
-  broken_under_way(:claimant_team, db => db.estimates.put(("1", "claimant"), Private("1", entered)))
+  broken_with_entry(
+    "claimant_team",
+    before: begun(),
+    db => db.estimates.put(("1", "claimant"), Private("1", entered)),
+  )
 }
 
 test "a released witness's estimates don't change" {
   rule = "a released witness's estimates don't change"
   expect broken_by_estimating("ana", 44) == rule
-  expect broken_under_way(:claimant_team, db => db.estimates.remove(("1", "claimant"))) == rule
+  expect broken_with_entry(
+    "claimant_team",
+    before: begun(),
+    db => db.estimates.remove(("1", "claimant")),
+  ) == rule
 }
 
 test "only recorded time puts a side further over" {
   rule = "only recorded time puts a side further over"
   expect broken_by_estimating("ben", 90) is none
   expect broken_by_estimating("ben", 91) == rule
-  expect broken_by_saving(under_way(1)) == rule
+  expect broken_by_saving(under_way(1), before: begun()) == rule
 
   var overrun = under_way(2)
   overrun.witnesses[0].timing = released(8, "13:00", 180, 0)
-  expect broken_by_saving(overrun) is none
+  expect broken_by_saving(overrun, before: begun()) is none
 }
