@@ -141,6 +141,23 @@ test "time that's saved on one witness can be spent on another, and then has to 
   })
 }
 
+test "a cut that's too deep for both sides is refused for the claimant, with any time that it used"
+    with test_tabs {
+  play(() => {
+    case = ready_hearing()
+    expect case.allow(3, 3) fails e
+      and e.message
+        == "The claimant's longest estimates already add up to 3h 50m. Its team has to shorten them before you can allow it less."
+    case.record("Ana", released(8, "11:45", 15, 70))
+    expect case.allow(3, 3) fails e
+      and e.message
+        == "That would put the claimant 35m over its allowance, with 15m used and 3h 20m planned. Nothing was saved."
+    case.allow(4, 3)
+    expect case.open(case.mei, "estimates").texts(css(".allowance strong"))
+      == ["25m to spare", "20m to spare"]
+  })
+}
+
 fn respondent_over_by(case: Cast) -> Int {
   saved = case.plan()
   saved.hearing.over_by(:respondent, saved.estimates.respondent)
@@ -209,6 +226,20 @@ test "the secretary sets the allowances, and is warned if they're more than the 
     expect tab.texts(css(".allowance strong")) == ["1h 10m left", "2h 45m left"]
     expect tab.texts(css(".allowance small"))
       == ["Longest estimates: 3h 50m of 5h", "Longest estimates: 3h 30m of 6h 15m"]
+  })
+}
+
+test "a side that's allowed nothing is shown that, and can't estimate a minute" with test_tabs {
+  play(() => {
+    case = ready_hearing()
+    for name in ["Ana", "Ben", "Cho"] { case.estimate(:respondent, name, none, none) }
+    case.allow(5, 0)
+    tab = case.open(case.ravi, "estimates")
+    expect tab.texts(css(".allowance.respondent > :is(strong, small)"))
+      == ["No allowance yet", "Longest estimates: 0m of 0m", "3 still to enter"]
+    expect case.estimate(:respondent, "Ana", 0, 1) fails e
+      and e.message
+        == "Your longest estimates add up to 1m, which is 1m more than your allowance. Nothing was saved."
   })
 }
 

@@ -468,6 +468,27 @@ test "an overrun makes everyone provisional, even once an answer has been refuse
   })
 }
 
+test "a minute's overrun by the claimant alone does so too, and only it is asked" with test_tabs {
+  play(() => {
+    case = ready_hearing()
+    case.record("Ana", part_heard(8, "13:00", 31, 100))
+    tab = case.open(case.mei, "timetable")
+    expect windows(tab) == [
+      "Ana: Resumes Mon 8 Mar, 14:00, Part-heard Provisional",
+      "Ben: Mon 8 Mar, 14:00 to 14:20, Provisional",
+      "Cho: Mon 8 Mar, 14:45 to 15:50, Provisional",
+    ]
+    expect to_do(tab) == ["Say how much longer the claimant needs with Ana"]
+    expect tab.texts(css(".stats dd")) == [
+      "10h", "over 2 days", "3h sat so far", "5h 25m", "4h 35m to spare", "8h 10m",
+      "1h 50m to spare", "0 of 3", "0 flagged", "1 part-heard",
+    ]
+
+    tab.click("Table")
+    expect tab.texts(css(".released"))[0] == "Mon 8 Mar, 14:20"
+  })
+}
+
 type Settling = answered | corrected | released
 
 test "an answer, a correction or a release makes the later witnesses clear again" with test_tabs {

@@ -1,11 +1,12 @@
 // These read back the timetable screen. cast.tests has the estimates that the answers come from.
 import test_tabs { BrowserTab, css }
 import server/scenarios { becomes_true, kill, start }
-import ../share/samples { march, released }
+import ../share/samples { clock_time, march, released }
+import ../share/stay { Stay }
 import ./account { joined }
 import ./cast {
-  ana_released, cho_part_heard, clear_hearing, details, estimated_hearing, ready_hearing,
-  three_witnesses,
+  ana_released, cho_part_heard, clear_hearing, details, empty_hearing, estimated_hearing,
+  ready_hearing, three_witnesses,
 }
 import ./hearings
 import ./main { play }
@@ -68,6 +69,30 @@ test "each flag gives the day or the time that's at stake" with test_tabs {
       "Leaves after Fri 5 Mar, but can't be called until Mon 8 Mar, 11:10.",
       "Leaves after Mon 8 Mar, but might not be released until Tue 9 Mar, 12:20.",
     ]
+  })
+}
+
+test "a flag follows the very minute of leaving, and a move is only suggested if it would lift it"
+    with test_tabs {
+  (leaves, flag, reason, can_be_lifted) = each(
+    (
+      "12:30",
+      "May be called after flying home",
+      "might not be called until Mon 8 Mar, 12:30",
+      true,
+    ),
+    ("12:31", "May have to leave part-heard", "might not be released until Mon 8 Mar, 15:00", true),
+    ("11:10", "Called after flying home", "can't be called until Mon 8 Mar, 11:10", false),
+  )
+
+  play(() => {
+    case = ready_hearing()
+    case.set_stay("Ben", Stay { days: [march(8)], leaves_at: clock_time(leaves) })
+    tab = case.open(case.mei, "timetable")
+    expect tab.texts(css(".flags :is(strong, .badge, .reason)"))
+      == ["Ben", flag, "Leaves on Mon 8 Mar at {leaves}, but {reason}."]
+    remedy = "Calling them before Ana would lift this, and raise no other flag."
+    expect tab.texts(css(".remedy")).join("") == if can_be_lifted { remedy } else { "" }
   })
 }
 
@@ -134,6 +159,16 @@ test "the spreadsheet has each witness's window and estimates" with test_tabs {
     expect lines[3]
       == "3,Cho,Respondent,2027-03-08 11:55,2027-03-08 15:00,2027-03-09 12:20,"
         + "Mon 8 Mar,May have to leave part-heard,Yes,80,140,20,60"
+  })
+}
+
+test "the spreadsheet says what isn't known yet" with test_tabs {
+  play(() => {
+    case = empty_hearing()
+    case.list("Ana", :claimant)
+    expect spreadsheet(case.open(case.mei, "timetable"))[1..] == [
+      "1,Ana,Claimant,Not known yet,Not known yet,Not known yet,No days given,Awaiting sitting days,No,,,,",
+    ]
   })
 }
 

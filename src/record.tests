@@ -6,7 +6,9 @@ import ../share/parties { Side }
 import ../share/samples { clock_time, five_hours, march, session }
 import ../share/stay { Stay }
 import ./account { joined }
-import ./cast { Cast, allowances, details, email_of, empty_hearing, estimated_hearing }
+import ./cast {
+  Cast, allowances, details, email_of, empty_hearing, estimated_hearing, ready_hearing,
+}
 import ./contacts { Contact }
 import ./estimates { SheetLine }
 import ./main { play }
@@ -121,6 +123,21 @@ test "the record gives a hearing's first details, and each listing's number and 
       "Listed number 2, “Ana, Recalled on quantum”, for the claimant.",
       "Listed number 1, “Ana, Chief engineer”, for the claimant.",
       "Opened the hearing, with the claimant “Meridian”, the respondent “Halden”, the case number “ARB 123/27” and the venue “Maxwell Chambers”.",
+    ]
+  })
+}
+
+test "one entry has all the details that a save changed or cleared, and another a cleared address" {
+  play(() => {
+    case = ready_hearing()
+    case.set_details(Details { ..details, venue: "Maxwell Chambers" })
+    case.set_details(Details { ..details, respondent: "Halden AS", reference: "ARB 123/27" })
+    cleared = Edit.of(Contact { address: email_of("ana") }, Contact { address: none })
+    _ = case.clara.send(Server.contacts.save(case.id, case.witness("Ana").id, cleared))
+    expect case.entries()[..3] == [
+      "Stopped sharing Ana's window with them.",
+      "Changed the respondent's name to “Halden AS”. Changed the case number to “ARB 123/27”. Cleared the venue.",
+      "Changed the venue to “Maxwell Chambers”.",
     ]
   })
 }

@@ -10,7 +10,7 @@ import ../share/timetable
 import ./account { joined }
 import ./cast { Cast, ana_released, cho_part_heard, ready_hearing }
 import ./main { play }
-import ./screens { windows }
+import ./screens { spreadsheet, windows }
 
 with scenarios
 
@@ -254,6 +254,46 @@ test "the secretary carries on from part-heard, corrects an earlier witness and 
 
     expect tab.texts(css(".window p"))
       == ["Mon 8 Mar, 10:00", "Mon 8 Mar, 11:10 to 12:30", "Mon 8 Mar, 11:55 to 15:00"]
+  })
+}
+
+test "a change to a part-heard witness is a correction, unless it moves their time on"
+    with test_tabs {
+  play(() => {
+    case = ready_hearing()
+    case.record("Ana", part_heard(8, "11:00", 20, 30))
+    tab = case.open(case.mei, "timetable")
+    for (field, typed, entry) in [
+      ("By the respondent", "35", "Corrected Ana to part-heard at Mon 8 Mar, 11:00"),
+      ("Time", "11:10", "Recorded Ana as part-heard at Mon 8 Mar, 11:10"),
+    ] {
+      tab.click("Correct Ana's time")
+      tab.type(field, typed)
+      tab.click("Save")
+      expect case.entries()[0].starts_with(entry)
+    }
+  })
+}
+
+test "a release as the last sitting ends leaves the others no time, and Record time no day"
+    with test_tabs {
+  play(() => {
+    case = ready_hearing()
+    case.record("Ana", released(9, "16:00", 20, 130))
+    tab = case.open(case.mei, "timetable")
+    expect windows(tab)[1..] == [
+      "Ben: No sitting time left, May not be reached",
+      "Cho: No sitting time left, May not be reached",
+    ]
+
+    rows = spreadsheet(tab)[1..]
+    too_late = "After the last sitting,".repeat(3)
+    expect rows[0].ends_with(",20,130,450")
+    expect rows[1].starts_with("2,Ben,Claimant,{too_late}")
+    expect rows[2].starts_with("3,Cho,Respondent,{too_late}")
+
+    tab.click("Record time for Ben")
+    expect tab.is_checked("Released") and shown(tab) == ["", "", "", ""]
   })
 }
 
