@@ -122,11 +122,23 @@ pub fn Hearing.allows(self, side: Side, estimates: Estimates) -> Bool {
   @longest_total(estimates) <= @allowances.get(side).in_minutes()
 }
 
-pub fn Hearing.used(self, side: Side) -> Int { @witnesses.sum(witness => witness.used(side)) }
+// How a side's time stands, in minutes. `planned` is the longest that's still to come from it.
+pub data Budget { allowed: Int, used: Int, planned: Int }
 
-// The longest that's still to come from a side.
-pub fn Hearing.planned(self, side: Side, estimates: Estimates) -> Int {
-  @witnesses.sum(witness => witness.still_to_come(side, estimates.get(witness.id)?.longest else 0))
+pub fn Budget.unused(self) -> Int { max(@allowed - @used, 0) }
+
+pub fn Budget.committed(self) -> Int { @used + @planned }
+
+pub fn Budget.over_by(self) -> Int { max(@committed() - @allowed, 0) }
+
+pub fn Budget.spare(self) -> Int { max(@allowed - @committed(), 0) }
+
+pub fn Hearing.budget(self, side: Side, estimates: Estimates) -> Budget {
+  Budget {
+    allowed: @allowances.get(side).in_minutes(),
+    used: @witnesses.sum(it => it.used(side)),
+    planned: @witnesses.sum(it => it.still_to_come(side, estimates.get(it.id)?.longest else 0)),
+  }
 }
 
 // By how much a side's used and planned time exceed its allowance, or 0 if they don't.
@@ -143,7 +155,7 @@ pub fn Hearing.over_by(self, side: Side, estimates: Estimates) -> Int {
 
   claim result == max(total - allowed.hours * 60 - allowed.minutes, 0)
 
-  max(@used(side) + @planned(side, estimates) - @allowances.get(side).in_minutes(), 0)
+  @budget(side, estimates).over_by()
 }
 
 // Moves one witness to just before another, or else to the end. If either isn't listed, nobody

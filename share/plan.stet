@@ -1,7 +1,7 @@
 // All that a timetable is made from, and where that puts each witness on the hearing's own clock.
 import ./calendar { Calendar }
 import ./estimate { Estimate, Estimates }
-import ./hearing { Hearing, Witness }
+import ./hearing { Budget, Hearing, Witness }
 import ./parties { BySide, Side }
 import ./stay { Stay }
 import ./timekeeping
@@ -17,6 +17,8 @@ pub fn Plan.stay(self, witness: Witness) -> Stay { @stays.get(witness.id) else S
 pub fn Plan.estimate(self, side: Side, witness: Witness) -> Estimate? {
   @estimates.get(side).get(witness.id)
 }
+
+pub fn Plan.budget(self, side: Side) -> Budget { @hearing.budget(side, @estimates.get(side)) }
 
 pub fn Plan.with_estimates(self, side: Side, entered: Estimates) -> Plan {
   var changed = self

@@ -8,6 +8,7 @@ import ../share/parties { BySide, Side }
 import ../share/timing { Timing }
 import ../share/wording
 import ./access { Viewer }
+import ./allowance_limits
 import ./hearings
 import ./record
 import ./rows
@@ -121,11 +122,7 @@ spec fn saved_estimate(db: State, id: Str, side: Side, witness_id: Str) -> Estim
 // Saves and records a side's estimates, if they fit its allowance and change anything.
 fn put(edit db: State, tx: Tx, team: Viewer, side: Side, entered: Estimates) {
   (id, listed, former) = (team.hearing_id(), team.hearing(db), team.estimates(db, side))
-  if listed.over_by(side, entered) > listed.over_by(side, former) {
-    fail over_allowance(listed, side, entered)
-  }
-
-  hearings.check_allowance(listed, side, entered)
+  allowance_limits.check_estimates(listed, side, former, entered)
 
   changes = describe_changes(listed, former, entered)
   if not changes.is_empty() {
@@ -160,31 +157,6 @@ fn read_sheet(listed: Hearing, former: Estimates, lines: [SheetLine]) -> Estimat
   entered
 }
 
-// Until time is recorded, to be over is just to have estimated more than the allowance.
-fn over_allowance(listed: Hearing, side: Side, entered: Estimates) -> calls.CallError {
-  if listed.has_recorded_time() { return over_with_time_used(listed, side, entered) }
-  (total, allowed) = (listed.longest_total(entered), listed.allowances.get(side).in_minutes())
-  calls.invalid(
-    "Your longest estimates add up to {wording.duration(total)}, which is {wording.duration(total - allowed)} more than your allowance. Nothing was saved."
-  )
-}
-
-fn cut_too_far(listed: Hearing, side: Side, entered: Estimates) -> calls.CallError {
-  if listed.has_recorded_time() { return over_with_time_used(listed, side, entered) }
-  total = wording.duration(listed.longest_total(entered))
-  calls.invalid(
-    "The {side.name}'s longest estimates already add up to {total}. Its team has to shorten them before you can allow it less."
-  )
-}
-
-fn over_with_time_used(listed: Hearing, side: Side, entered: Estimates) -> calls.CallError {
-  (over, used, planned) =
-    (listed.over_by(side, entered), listed.used(side), listed.planned(side, entered))
-  calls.invalid(
-    "That would put the {side.name} {wording.duration(over)} over its allowance, with {wording.duration(used)} used and {wording.duration(planned)} planned. Nothing was saved."
-  )
-}
-
 fn describe_changes(listed: Hearing, former: Estimates, entered: Estimates) -> List<Text> {
   claim result.is_empty() == listed.witnesses.all(it => former.get(it.id) == entered.get(it.id))
 
@@ -216,10 +188,7 @@ export mutation set_allowances(
   allowances = change.over(saved.allowances)
   changed = Hearing { ..saved, allowances }
   for side in Side.all {
-    entered = secretary.estimates(db, side)
-    if changed.over_by(side, entered) > saved.over_by(side, entered) {
-      fail cut_too_far(changed, side, entered)
-    }
+    allowance_limits.check_allowance(saved, changed, side, secretary.estimates(db, side))
   }
 
   shares =

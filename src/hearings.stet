@@ -4,7 +4,6 @@ import time
 import server/backend { Tx, User }
 import server/private_rows { Private }
 import ../share/direction { isolated }
-import ../share/estimate { Estimates }
 import ../share/hearing { Details, Hearing }
 import ../share/paging { PageNumber, Paged }
 import ../share/parties { Capacity, Side }
@@ -12,6 +11,7 @@ import ../share/timekeeping
 import ../share/timetable
 import ../share/wording
 import ./access { Viewer }
+import ./allowance_limits
 import ./record
 import ./rows
 import ./state { Seat, State }
@@ -171,18 +171,9 @@ fn put(edit db: State, tx: Tx, secretary: Viewer, changed: Hearing, description:
   claim db.hearings.differs_only_at(old db.hearings, secretary.hearing_id())
 
   if timekeeping.objection(changed) is some(reason) { fail calls.invalid(reason) }
-  check_allowance(changed, :claimant, secretary.estimates(db, :claimant))
-  check_allowance(changed, :respondent, secretary.estimates(db, :respondent))
+  allowance_limits.check_longest_fit(changed, :claimant, secretary.estimates(db, :claimant))
+  allowance_limits.check_longest_fit(changed, :respondent, secretary.estimates(db, :respondent))
   id = secretary.hearing_id()
   db.hearings.put(id, Private(id, changed))
   record.add(edit db, tx, secretary, description)
-}
-
-pub fn check_allowance(listed: Hearing, side: Side, entered: Estimates) {
-  if listed.allows(side, entered) { return }
-  total = wording.duration(listed.longest_total(entered))
-  allowed = wording.duration(listed.allowances.get(side).in_minutes())
-  fail calls.invalid(
-    "The {side.name}'s longest estimates for the witnesses who aren't released would add up to {total}, which is more than its allowance of {allowed}. Its team has to shorten them."
-  )
 }

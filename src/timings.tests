@@ -6,7 +6,6 @@ import server/scenarios { becomes_true, kill, start, wait }
 import ../share/calendar { Calendar }
 import ../share/samples { five_hours, march, part_heard, released, session }
 import ../share/timekeeping
-import ../share/timetable
 import ./account { joined }
 import ./cast { Cast, ana_released, cho_part_heard, ready_hearing }
 import ./main { play }

@@ -15,27 +15,25 @@ pub view AllowanceMeters(plan: Plan) {
 }
 
 view AllowanceMeter(plan: Plan, side: Side) {
-  live allowed = plan.hearing.allowances.get(side).in_minutes()
-  live used = plan.hearing.used(side)
-  live planned = plan.hearing.planned(side, plan.estimates.get(side))
+  live budget = plan.budget(side)
   live missing = plan.hearing.witnesses.count(witness => plan.awaits_estimate(side, witness))
 
-  <div class="card allowance {side.name}" class.over={@used + @planned > @allowed}>
+  <div class="card allowance {side.name}" class.over={@budget.over_by() > 0}>
     <h3 class="side-name">{side.label}</h3>
     <strong>{balance(plan, side)}</strong>
     <div class="gauge">
-      <div style.width="{min(100, (@used + @planned) * 100 / max(@allowed, 1))}%"></div>
+      <div style.width="{min(100, @budget.committed() * 100 / max(@budget.allowed, 1))}%"></div>
     </div>
     if plan.hearing.has_recorded_time() {
-      (left, whole) = (wording.duration(max(@allowed - @used, 0)), wording.duration(@allowed))
+      (left, whole) = (wording.duration(@budget.unused()), wording.duration(@budget.allowed))
       <small>
-        <span>"{wording.duration(@used)} used ·"</span>" "
+        <span>"{wording.duration(@budget.used)} used ·"</span>" "
         <span>"{left} left of {whole} ·"</span>" "
-        <span>"{wording.duration(@planned)} planned"</span>
+        <span>"{wording.duration(@budget.planned)} planned"</span>
       </small>
     } else {
       <small>
-        "Longest estimates: {wording.duration(@planned)} of {wording.duration(@allowed)}"
+        "Longest estimates: {wording.duration(@budget.planned)} of {wording.duration(@budget.allowed)}"
       </small>
     }
     if @missing > 0 { <small>"{@missing} still to enter"</small> }
@@ -44,14 +42,12 @@ view AllowanceMeter(plan: Plan, side: Side) {
 
 // How a side's used and planned time compare with its allowance.
 pub fn balance(plan: Plan, side: Side) -> Text {
-  allowed = plan.hearing.allowances.get(side).in_minutes()
-  spare = allowed - plan.hearing.used(side) - plan.hearing.planned(side, plan.estimates.get(side))
-  is_under_way = plan.hearing.has_recorded_time()
-  if allowed == 0 and not is_under_way { return "No allowance yet" }
-  if spare < 0 { return "{wording.duration(-spare)} over" }
+  (budget, is_under_way) = (plan.budget(side), plan.hearing.has_recorded_time())
+  if budget.allowed == 0 and not is_under_way { return "No allowance yet" }
+  if budget.over_by() > 0 { return "{wording.duration(budget.over_by())} over" }
 
   // Once time is recorded, "left" means what hasn't been used.
-  "{wording.duration(spare)} {if is_under_way { "to spare" } else { "left" }}"
+  "{wording.duration(budget.spare())} {if is_under_way { "to spare" } else { "left" }}"
 }
 
 pub view AllowanceEditor(id: Text, saved: BySide<Allowance>, sitting_minutes: Int, on.close) {

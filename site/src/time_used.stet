@@ -46,7 +46,7 @@ pub view TimeUsed(summary: Summary, plan: Plan, on.record: Text, on.answer: Witn
   </header>
   if last is none { return }
   for side in Side.all {
-    over = plan.hearing.over_by(side, plan.estimates.get(side))
+    over = plan.budget(side).over_by()
     if over > 0 {
       <p class="alert danger">
         "The {side.name} is {wording.duration(over)} over its allowance, with the time that it has used and planned. The windows use its estimates as they stand."
