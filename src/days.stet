@@ -7,7 +7,7 @@ import ../share/singapore
 import ../share/sitting_days { Sessions, SittingDay, max_days }
 import ../share/wording
 import ./access
-import ./hearings
+import ./hearing_changes
 import ./state { State }
 
 // A run of days that have the same hours. With no `last`, it's one day.
@@ -30,7 +30,7 @@ export mutation add(user: User, edit db: State, edit tx: Tx, id: Text, wanted: N
 
   days.sort_by(day => day.date)
   description = "Added sittings on {wording.days(dates)}: {wording.sessions(wanted.sessions)}."
-  hearings.save(edit db, tx, secretary, Hearing { ..saved, days }, description)
+  hearing_changes.save(edit db, tx, secretary, Hearing { ..saved, days }, description)
 }
 
 fn NewDays.dates(self, today: time.Date) -> List<time.Date> {
@@ -71,7 +71,7 @@ export mutation set_hours(
   sessions = change.over(sitting_day(saved, date).sessions)
   days = saved.days.map(day => if day.date == date { SittingDay { date, sessions } } else { day })
   description = "Changed the hours on {wording.day(date)} to {wording.sessions(sessions)}."
-  hearings.save(edit db, tx, secretary, Hearing { ..saved, days }, description)
+  hearing_changes.save(edit db, tx, secretary, Hearing { ..saved, days }, description)
   sessions
 }
 
@@ -82,7 +82,7 @@ export mutation remove(user: User, edit db: State, edit tx: Tx, id: Text, seen: 
   seen.check_unchanged(sitting_day(saved, date))
   days = saved.days.filter(day => day.date != date)
   description = "Removed the sitting on {wording.day(date)}."
-  hearings.save(edit db, tx, secretary, Hearing { ..saved, days }, description)
+  hearing_changes.save(edit db, tx, secretary, Hearing { ..saved, days }, description)
 }
 
 fn sitting_day(saved: Hearing, date: time.Date) -> SittingDay {

@@ -9,7 +9,7 @@ import ../share/timing { Timing }
 import ../share/wording
 import ./access { Viewer }
 import ./allowance_limits
-import ./hearings
+import ./hearing_changes
 import ./record
 import ./rows
 import ./state { State }
@@ -193,6 +193,6 @@ export mutation set_allowances(
 
   shares =
     Side.all.map(side => "the {side.name} {wording.duration(allowances.get(side).in_minutes())}")
-  hearings.save(edit db, tx, secretary, changed, "Allowed {shares.join(" and ")}.")
+  hearing_changes.save(edit db, tx, secretary, changed, "Allowed {shares.join(" and ")}.")
   allowances
 }

@@ -1,22 +1,16 @@
-// Opening a hearing, and finding the ones that someone takes part in.
+// Finding the hearings that someone takes part in, and opening, renaming and deleting one.
 import calls { Edit, Seen }
 import time
 import server/backend { Tx, User }
-import server/private_rows { Private }
-import ../share/direction { isolated }
 import ../share/hearing { Details, Hearing }
 import ../share/paging { PageNumber, Paged }
-import ../share/parties { Capacity, Side }
-import ../share/timekeeping
+import ../share/parties { Capacity }
 import ../share/timetable
-import ../share/wording
-import ./access { Viewer }
-import ./allowance_limits
+import ./access
+import ./hearing_changes
+import ./hearing_details
 import ./record
-import ./rows
 import ./state { Seat, State }
-import ./typed_text
-import ./witness_lists { may_become }
 
 // `capacity` and `address` are the user's own, and `seated` has the capacities that anyone holds.
 pub data Summary {
@@ -63,38 +57,14 @@ export query summary(user: User, db: State, id: Text) -> Summary {
 
 // Makes the user the secretary of a new hearing, and returns its id.
 export mutation open(user: User, edit db: State, edit tx: Tx, details: Details) -> Text {
-  check_details(details, none)
+  hearing_details.check(none, details)
   id = tx.new_id()
   if db.hearings.has(id) { panic("a new id is never in use") }
   name = db.names.get(user.id) else panic("a name is saved with each account")
   db.seats.insert((id, access.address_of(db, user)), Seat { name, capacity: :secretary })
-  put(edit db, tx, access.viewer(db, user, id), Hearing { details }, describe_opening(details))
+  description = hearing_details.describe_opening(details)
+  hearing_changes.put(edit db, tx, access.viewer(db, user, id), Hearing { details }, description)
   id
-}
-
-fn check_details(details: Details, former: Details?) {
-  // A new field won't compile until it's listed here.
-  Details { claimant, respondent, reference, venue } = details
-  typed_text.check("claimant", claimant, former: former?.claimant else "")
-  typed_text.check("respondent", respondent, former: former?.respondent else "")
-  typed_text.check("reference", reference, former: former?.reference else "")
-  typed_text.check("venue", venue, former: former?.venue else "")
-}
-
-fn describe_opening(details: Details) -> Text {
-  // A new field won't compile until it's listed here.
-  Details { claimant, respondent, reference, venue } = details
-  fields: List<(Str, Str)> = [
-    ("the claimant", claimant),
-    ("the respondent", respondent),
-    ("the case number", reference),
-    ("the venue", venue),
-  ]
-  given = fields
-    .filter(((_, typed)) => not typed.is_blank())
-    .map(((what, typed)) => Text("{what} “{isolated(typed)}”"))
-  last = given.size - 1
-  "Opened the hearing, with {given[..last].join(", ")} and {given[last]}."
 }
 
 export mutation set_details(
@@ -107,21 +77,10 @@ export mutation set_details(
   secretary = access.secretary(db, user, id)
   saved = secretary.hearing(db)
   details = change.over(saved.details)
-  check_details(details, saved.details)
-  description = describe_changes(saved.details, details)
-  save(edit db, tx, secretary, Hearing { ..saved, details }, description)
+  hearing_details.check(saved.details, details)
+  description = hearing_details.describe_changes(saved.details, details)
+  hearing_changes.save(edit db, tx, secretary, Hearing { ..saved, details }, description)
   details
-}
-
-fn describe_changes(former: Details, details: Details) -> Text {
-  // A new field won't compile until it's listed here.
-  Details { claimant, respondent, reference, venue } = details
-  record.sentences([
-    record.describe_text("the claimant's name", former.claimant, claimant),
-    record.describe_text("the respondent's name", former.respondent, respondent),
-    record.describe_text("the case number", former.reference, reference),
-    record.describe_text("the venue", former.venue, venue),
-  ])
 }
 
 export mutation delete(user: User, edit db: State, id: Text, seen: Seen<Details>) {
@@ -132,48 +91,4 @@ export mutation delete(user: User, edit db: State, id: Text, seen: Seen<Details>
   _ = db.stays.remove_range(:under(id))
   _ = db.contacts.remove_range(:under(id))
   _ = db.record.remove_range(:under(id))
-}
-
-// Saves and records what a secretary has done, unless it changes nothing.
-pub fn save(edit db: State, tx: Tx, secretary: Viewer, changed: Hearing, description: Str) {
-  proved require may_become(
-    state.witnesses_in(db.hearings.row(secretary.hearing_id())),
-    changed.witnesses,
-  )
-
-  saved = secretary.hearing(db)
-  check_places(saved, changed)
-  if changed != saved { put(edit db, tx, secretary, changed, description) }
-}
-
-fn check_places(saved: Hearing, changed: Hearing) {
-  claim succeeds == timekeeping.keeps_places(saved.witnesses, changed.witnesses)
-
-  heard = timekeeping.displaced(saved.witnesses, changed.witnesses) else return
-  fail calls.invalid(
-    "{saved.name_of(heard)} has recorded time, so can't be moved, removed or replaced, and nobody can be moved ahead of them."
-  )
-}
-
-fn put(edit db: State, tx: Tx, secretary: Viewer, changed: Hearing, description: Str) {
-  claim if succeeds { db.is_within_allowance(secretary.hearing_id(), :claimant) }
-  claim if succeeds { db.is_within_allowance(secretary.hearing_id(), :respondent) }
-  claim if succeeds {
-    state.witnesses_in(db.hearings.row(secretary.hearing_id())) == changed.witnesses
-  }
-
-  claim if succeeds { db.has_sound_times(secretary.hearing_id()) }
-  claim if succeeds {
-    rows.inside(db.hearings.row(secretary.hearing_id())) is some(saved)
-      and identical(saved, changed)
-  }
-
-  claim db.hearings.differs_only_at(old db.hearings, secretary.hearing_id())
-
-  if timekeeping.objection(changed) is some(reason) { fail calls.invalid(reason) }
-  allowance_limits.check_longest_fit(changed, :claimant, secretary.estimates(db, :claimant))
-  allowance_limits.check_longest_fit(changed, :respondent, secretary.estimates(db, :respondent))
-  id = secretary.hearing_id()
-  db.hearings.put(id, Private(id, changed))
-  record.add(edit db, tx, secretary, description)
 }

@@ -5,7 +5,7 @@ import ../share/hearing { Witness }
 import ../share/timing { Timing }
 import ../share/wording
 import ./access { Viewer }
-import ./hearings
+import ./hearing_changes
 import ./rows
 import ./state { State }
 import ./witness_lists
@@ -43,7 +43,7 @@ spec fn keeps_estimates_and_allowances(before: State, after: State, id: Str) -> 
       == rows.inside(before.hearings.row(id))?.allowances
 }
 
-// `hearings.save` refuses whatever would leave anyone's figures unable to stand.
+// `hearing_changes.save` refuses whatever would leave anyone's figures unable to stand.
 fn set(edit db: State, tx: Tx, secretary: Viewer, witness_id: Str, entered: Timing?) {
   saved = secretary.hearing(db)
   at = witnesses.position_of(saved, witness_id)
@@ -52,7 +52,7 @@ fn set(edit db: State, tx: Tx, secretary: Viewer, witness_id: Str, entered: Timi
   proof witness_lists.may_edit_profiles(saved.witnesses, changed.witnesses)
 
   description = describe(saved.name_of(saved.witnesses[at]), saved.witnesses[at].timing, entered)
-  hearings.save(edit db, tx, secretary, changed, description)
+  hearing_changes.save(edit db, tx, secretary, changed, description)
 }
 
 fn describe(name: Str, former: Timing?, entered: Timing?) -> Text {

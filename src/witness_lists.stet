@@ -33,7 +33,7 @@ pub spec fn ids_differ(listed: [Witness]) -> Bool {
   every witness in listed { listed.count(it => it.id == witness.id) <= 1 }
 }
 
-// What `hearings.save` asks of a changed list.
+// What `hearing_changes.save` asks of a changed list.
 pub spec fn may_become(former: [Witness], listed: [Witness]) -> Bool {
   claim if former == listed { result }
 

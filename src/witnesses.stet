@@ -5,7 +5,7 @@ import ../share/hearing { Hearing, Profile, Witness, max_witnesses }
 import ../share/parties { Side }
 import ../share/suggestion { Suggestion }
 import ./access { Viewer }
-import ./hearings
+import ./hearing_changes
 import ./state { State }
 import ./typed_text
 import ./witness_lists
@@ -31,7 +31,7 @@ export mutation add(
   changed.witnesses.push(added)
   description =
     "Listed number {changed.witnesses.size}, “{profile.in_full()}”, for the {side.name}."
-  hearings.save(edit db, tx, secretary, changed, description)
+  hearing_changes.save(edit db, tx, secretary, changed, description)
 }
 
 fn check_profile(profile: Profile, former: Profile?) {
@@ -101,7 +101,7 @@ export mutation set_profile(
 
   prove db.seat_of(user.id, id) == secretary.seat  // for the store's rule on an entry's author
   prove db.has_cleared(id, listed, changed.witnesses)
-  hearings.save(edit db, tx, secretary, changed, description)
+  hearing_changes.save(edit db, tx, secretary, changed, description)
   prove db.has_cleared(id, listed, state.witnesses_in(db.hearings.row(id)))
   profile
 }
@@ -131,7 +131,7 @@ fn save_move(edit db: State, tx: Tx, secretary: Viewer, witness_id: Str, before_
   to = position_of(changed, witness_id)
   description =
     "Moved {saved.witnesses[from].shown_name()} from number {from + 1} to number {to + 1}."
-  hearings.save(edit db, tx, secretary, changed, description)
+  hearing_changes.save(edit db, tx, secretary, changed, description)
 }
 
 // An estimate may have changed since the move was suggested, so that it would now do harm.
@@ -162,7 +162,7 @@ export mutation remove(user: User, edit db: State, edit tx: Tx, id: Text, seen: 
   proof witness_lists.may_remove(listed, witness.id)
   take_off(edit db, id, edit changed, witness)
   prove db.has_cleared(id, listed, changed.witnesses)
-  hearings.save(edit db, tx, secretary, changed, description)
+  hearing_changes.save(edit db, tx, secretary, changed, description)
   prove db.has_cleared(id, listed, state.witnesses_in(db.hearings.row(id)))
 }
 
