@@ -4,9 +4,9 @@ import server/request_search
 import server/scenarios { Reply, TestClient, anonymous, checkpoint }
 import server/two_worlds
 import ../share/estimate { Answer }
-import ../share/hearing { Details, Profile, Witness }
+import ../share/hearing { Details, Witness }
 import ../share/samples { clock_time, five_hours, march, part_heard, released, session }
-import ../share/sitting_days { Sessions, SittingDay }
+import ../share/sitting_days { SittingDay }
 import ../share/stay { Stay }
 import ../share/suggestion { Suggestion }
 import ./account { joined, mailed_code, signed_in }

@@ -1,5 +1,4 @@
 // A team's answer for a part-heard witness. Most of these start from cast.tests's `ana_part_heard`.
-import calls { Edit, Seen }
 import tasks
 import test_tabs { BrowserTab, css }
 import server/scenarios { becomes_true, kill, start, wait }

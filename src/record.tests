@@ -3,12 +3,10 @@ import test_tabs { css }
 import server/scenarios { kill, start, wait }
 import ../share/hearing { Details, Profile }
 import ../share/parties { Side }
-import ../share/samples { clock_time, five_hours, march, session }
+import ../share/samples { clock_time, march, session }
 import ../share/stay { Stay }
 import ./account { joined }
-import ./cast {
-  Cast, allowances, details, email_of, empty_hearing, estimated_hearing, ready_hearing,
-}
+import ./cast { Cast, details, email_of, empty_hearing, estimated_hearing, ready_hearing }
 import ./contacts { Contact }
 import ./estimates { SheetLine }
 import ./main { play }

@@ -1,6 +1,6 @@
 import test_tabs { css }
 import server/scenarios
-import ../share/samples { clock_time, five_hours, march }
+import ../share/samples { clock_time, march }
 import ./cast { estimated_hearing }
 import ./main { play }
 

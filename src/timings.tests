@@ -4,7 +4,7 @@ import tasks
 import test_tabs { BrowserTab, css }
 import server/scenarios { becomes_true, kill, start, wait }
 import ../share/calendar { Calendar }
-import ../share/samples { five_hours, march, part_heard, released, session }
+import ../share/samples { march, part_heard, released, session }
 import ../share/timekeeping
 import ./account { joined }
 import ./cast { Cast, ana_released, cho_part_heard, ready_hearing }

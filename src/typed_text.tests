@@ -3,10 +3,10 @@ import calls { Edit, Seen }
 import email { Email }
 import test_tabs { BrowserTab, css }
 import unicode
-import server/scenarios { TestClient, anonymous, as_user, checkpoint, wait }
+import server/scenarios { wait }
 import ../share/hearing { Details, Profile }
 import ../share/samples { part_heard }
-import ./account { joined, mailed_code, signed_in }
+import ./account { joined, signed_in }
 import ./cast { Cast, ana_part_heard, details, email_of, ready_hearing }
 import ./hearings
 import ./main { play }
