@@ -49,7 +49,7 @@ fn set(edit db: State, tx: Tx, secretary: Viewer, witness_id: Str, entered: Timi
   at = witnesses.position_of(saved, witness_id)
   var changed = copy saved
   changed.witnesses[at].timing = entered
-  proof witness_lists.may_edit_profiles(saved.witnesses, changed.witnesses)
+  proof witness_lists.may_edit_in_place(saved.witnesses, changed.witnesses)
 
   description = describe(saved.name_of(saved.witnesses[at]), saved.witnesses[at].timing, entered)
   hearing_changes.save(edit db, tx, secretary, changed, description)

@@ -46,6 +46,10 @@ pub spec fn keeps_ids(former: [Witness], listed: [Witness]) -> Bool {
   }
 }
 
+pub spec fn loses_only(former: [Witness], gone: Witness, listed: [Witness]) -> Bool {
+  former.has(gone) and keeps_ids(former.filter(it => it.id != gone.id), listed)
+}
+
 pub proof fn may_add(former: [Witness], added: Witness) {
   require every it in former { it.id != added.id }
   claim may_become(former, former + [added]) and keeps_ids(former, former + [added])
@@ -56,7 +60,8 @@ pub proof fn may_reorder(former: [Witness], listed: [Witness]) {
   claim may_become(former, listed) and keeps_ids(former, listed)
 }
 
-pub proof fn may_edit_profiles(former: [Witness], listed: [Witness]) {
+// For a change to a witness's name, description or recorded time.
+pub proof fn may_edit_in_place(former: [Witness], listed: [Witness]) {
   require listed.size == former.size
   require every i in 0..former.size {
     listed[i].id == former[i].id and listed[i].side == former[i].side

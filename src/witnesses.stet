@@ -8,7 +8,7 @@ import ./access { Viewer }
 import ./hearing_changes
 import ./state { State }
 import ./typed_text
-import ./witness_lists
+import ./witness_lists { loses_only, may_become }
 
 export mutation add(
   user: User,
@@ -25,13 +25,18 @@ export mutation add(
   }
 
   check_profile(profile, none)
-  added = Witness { id: tx.new_id(), side, profile }
-  if changed.witnesses.any(it => it.id == added.id) { panic("a new id is never in use") }
+  added = Witness { id: new_id(edit tx, changed), side, profile }
   proof witness_lists.may_add(changed.witnesses, added)
   changed.witnesses.push(added)
   description =
     "Listed number {changed.witnesses.size}, “{profile.in_full()}”, for the {side.name}."
   hearing_changes.save(edit db, tx, secretary, changed, description)
+}
+
+fn new_id(edit tx: Tx, saved: Hearing) -> Text {
+  id = tx.new_id()
+  if saved.witnesses.any(it => it.id == id) { panic("a new id is never in use") }
+  id
 }
 
 fn check_profile(profile: Profile, former: Profile?) {
@@ -74,36 +79,53 @@ export mutation set_profile(
   }
 
   secretary = access.secretary(db, user, id)
-  var changed = secretary.hearing(db)
-  at = position_of(changed, witness_id)
-  former = copy changed.witnesses[at]
-  profile = change.over(former.profile)
-  check_profile(profile, former.profile)
-  if profile.name != former.profile.name and renaming is none {
+  former = find(secretary.hearing(db), witness_id).profile
+  profile = change.over(former)
+  check_profile(profile, former)
+  if profile.name != former.name and renaming is none {
     fail calls.invalid("Say whether this is the same person or a substitute.", field: "renaming")
   }
 
-  spec listed = changed.witnesses
-  (was, now) = (former.profile.in_full(), profile.in_full())
-  var description: Text = "Changed number {at + 1} from “{was}” to “{now}”."
   if renaming == :substitute {
-    // With an id of their own, they get nothing that was entered for the first, even if it's late.
-    added = Witness { id: tx.new_id(), side: former.side, profile, timing: none }
-    if changed.witnesses.any(it => it.id == added.id) { panic("a new id is never in use") }
-    take_off(edit db, id, edit changed, former)
-    changed.witnesses.insert(at, added)
-    proof witness_lists.may_replace(listed, former.id, changed.witnesses[at], changed.witnesses)
-    description = "Replaced number {at + 1}, “{was}”, with a substitute, “{now}”."
+    substitute(edit db, edit tx, secretary, witness_id, profile)
   } else {
-    changed.witnesses[at].profile = profile
-    proof witness_lists.may_edit_profiles(listed, changed.witnesses)
+    correct(edit db, tx, secretary, witness_id, profile)
   }
 
   prove db.seat_of(user.id, id) == secretary.seat  // for the store's rule on an entry's author
-  prove db.has_cleared(id, listed, changed.witnesses)
-  hearing_changes.save(edit db, tx, secretary, changed, description)
-  prove db.has_cleared(id, listed, state.witnesses_in(db.hearings.row(id)))
   profile
+}
+
+fn correct(edit db: State, tx: Tx, secretary: Viewer, witness_id: Str, profile: Profile) {
+  var changed = secretary.hearing(db)
+  at = position_of(changed, witness_id)
+  (was, now) = (changed.witnesses[at].profile.in_full(), profile.in_full())
+  spec was_listed = changed.witnesses
+  changed.witnesses[at].profile = profile
+  proof witness_lists.may_edit_in_place(was_listed, changed.witnesses)
+
+  description = "Changed number {at + 1} from “{was}” to “{now}”."
+  hearing_changes.save(edit db, tx, secretary, changed, description)
+}
+
+// With an id of their own, they get nothing that was entered for the first, even if it's late.
+fn substitute(edit db: State, edit tx: Tx, secretary: Viewer, witness_id: Str, profile: Profile) {
+  saved = secretary.hearing(db)
+  at = position_of(saved, witness_id)
+  first = saved.witnesses[at]
+  second = Witness { id: new_id(edit tx, saved), side: first.side, profile, timing: none }
+  var changed = without(saved, first)
+  changed.witnesses.insert(at, second)
+  proof witness_lists.may_replace(
+    saved.witnesses,
+    first.id,
+    changed.witnesses[at],
+    changed.witnesses,
+  )
+
+  (was, now) = (first.profile.in_full(), profile.in_full())
+  description = "Replaced number {at + 1}, “{was}”, with a substitute, “{now}”."
+  save_departure(edit db, tx, secretary, first, changed, description)
 }
 
 // Puts a witness just before another, or else last. Unlike a position, that still means the same
@@ -154,23 +176,41 @@ export mutation move_as_suggested(
 
 export mutation remove(user: User, edit db: State, edit tx: Tx, id: Text, seen: Seen<Witness>) {
   secretary = access.secretary(db, user, id)
-  var changed = secretary.hearing(db)
-  witness = find(changed, seen.value.id)
+  saved = secretary.hearing(db)
+  witness = find(saved, seen.value.id)
   seen.check_unchanged(witness)
-  description: Text = "Took {changed.name_of(witness)} off the list."
-  spec listed = changed.witnesses
-  proof witness_lists.may_remove(listed, witness.id)
-  take_off(edit db, id, edit changed, witness)
-  prove db.has_cleared(id, listed, changed.witnesses)
-  hearing_changes.save(edit db, tx, secretary, changed, description)
-  prove db.has_cleared(id, listed, state.witnesses_in(db.hearings.row(id)))
+  proof witness_lists.may_remove(saved.witnesses, witness.id)
+  description = "Took {saved.name_of(witness)} off the list."
+  save_departure(edit db, tx, secretary, witness, without(saved, witness), description)
 }
 
-// Only a side may change its estimates, so those stay in its row, and no longer count.
-fn take_off(edit db: State, hearing_id: Str, edit changed: Hearing, witness: Witness) {
-  changed.witnesses.retain(other => other.id != witness.id)
-  db.stays.remove(state.witness_key(hearing_id, witness))
-  db.contacts.remove(state.witness_key(hearing_id, witness))
+fn without(saved: Hearing, witness: Witness) -> Hearing {
+  Hearing { ..saved, witnesses: saved.witnesses.filter(it => it.id != witness.id) }
+}
+
+// Saves a list that a witness has left, and removes their days and address. Only a side may change
+// its estimates, so those stay in its row, and no longer count.
+fn save_departure(
+  edit db: State,
+  tx: Tx,
+  secretary: Viewer,
+  gone: Witness,
+  changed: Hearing,
+  description: Str,
+) {
+  spec was_listed = state.witnesses_in((old db).hearings.row(secretary.hearing_id()))
+  proved require may_become(was_listed, changed.witnesses)
+  proved require loses_only(was_listed, gone, changed.witnesses)
+
+  id = secretary.hearing_id()
+  db.stays.remove(state.witness_key(id, gone))
+  db.contacts.remove(state.witness_key(id, gone))
+
+  // The store's rule is that whoever leaves the list has no days or address left. The prover needs
+  // that in two steps: first of the list that's about to be saved, and then of the saved row.
+  prove db.has_cleared(id, was_listed, changed.witnesses)
+  hearing_changes.save(edit db, tx, secretary, changed, description)
+  prove db.has_cleared(id, was_listed, state.witnesses_in(db.hearings.row(id)))
 }
 
 pub fn find(saved: Hearing, witness_id: Str) -> Witness {
