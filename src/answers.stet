@@ -15,7 +15,7 @@ export mutation answer(
   // The witness is part-heard just as the form saw them, and what's still to come from the side is
   // just what its team entered.
   claim if succeeds {
-    any heard in state.witnesses_in(db.hearings.row(id)) {
+    any heard in db.witnesses_of(id) {
       heard.id == witness_id
         and heard.timing == seen.value
         and heard.timing?.outcome == :part_heard

@@ -14,10 +14,7 @@ import ./witness_lists { may_become }
 
 // Saves and records what a secretary has done, unless it changes nothing.
 pub fn save(edit db: State, tx: Tx, secretary: Viewer, changed: Hearing, description: Str) {
-  proved require may_become(
-    state.witnesses_in(db.hearings.row(secretary.hearing_id())),
-    changed.witnesses,
-  )
+  proved require may_become(db.witnesses_of(secretary.hearing_id()), changed.witnesses)
 
   saved = secretary.hearing(db)
   check_places(saved, changed)
@@ -37,10 +34,7 @@ fn check_places(saved: Hearing, changed: Hearing) {
 pub fn put(edit db: State, tx: Tx, secretary: Viewer, changed: Hearing, description: Str) {
   claim if succeeds { db.is_within_allowance(secretary.hearing_id(), :claimant) }
   claim if succeeds { db.is_within_allowance(secretary.hearing_id(), :respondent) }
-  claim if succeeds {
-    state.witnesses_in(db.hearings.row(secretary.hearing_id())) == changed.witnesses
-  }
-
+  claim if succeeds { db.witnesses_of(secretary.hearing_id()) == changed.witnesses }
   claim if succeeds { db.has_sound_times(secretary.hearing_id()) }
   claim if succeeds {
     rows.inside(db.hearings.row(secretary.hearing_id())) is some(saved)

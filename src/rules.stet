@@ -2,8 +2,39 @@
 // touched.
 part of state
 
+// ## Reading a private row
+
+// Every rule opens a row with this, as the hearing that's named in its key. It's none if there's no
+// row, or if the row belongs to another hearing. The next two take such a row as empty, and leave
+// it to `timings_fit` and `estimates_fit` to refuse.
+fn inside<T>(hearing_id: Str, row: Private<T>?) -> read T? {
+  from row
+
+  stored = try row
+  stored.read(private_rows.read_as(hearing_id))
+}
+
+fn witnesses_in(hearing_id: Str, row: Private<Hearing>?) -> List<Witness> {
+  inside(hearing_id, row)?.witnesses else []
+}
+
+fn estimates_in(hearing_id: Str, row: Private<Estimates>?) -> Estimates {
+  inside(hearing_id, row) else Estimates()
+}
+
+pub spec fn State.witnesses_of(self, hearing_id: Str) -> List<Witness> {
+  witnesses_in(hearing_id, @hearings.row(hearing_id))
+}
+
+// ## Who may change what
+
 fn only_secretary_runs(before: State, after: State, user_id: Str) -> Bool {
   after.hearings.all_changes(before.hearings, (id, _, _) => before.may_run(user_id, id))
+}
+
+// Anyone may open a new hearing, and from then on it's run by its secretaries.
+fn State.may_run(self, user_id: Str, hearing_id: Str) -> Bool {
+  not @hearings.has(hearing_id) or @seat_of(user_id, hearing_id)?.capacity == :secretary
 }
 
 fn only_secretary_seats(before: State, after: State, user_id: Str) -> Bool {
@@ -12,11 +43,6 @@ fn only_secretary_seats(before: State, after: State, user_id: Str) -> Bool {
     is_opening = not before.hearings.has(id) and after.hearings.has(id)
     is_leaving or is_opening or before.seat_of(user_id, id)?.capacity == :secretary
   })
-}
-
-// Anyone may open a new hearing, and from then on it's run by its secretaries.
-fn State.may_run(self, user_id: Str, hearing_id: Str) -> Bool {
-  not @hearings.has(hearing_id) or @seat_of(user_id, hearing_id)?.capacity == :secretary
 }
 
 // A hearing could be opened without a secretary, or could lose its last one.
@@ -48,40 +74,6 @@ fn only_own_estimates(before: State, after: State, user_id: Str) -> Bool {
   })
 }
 
-fn released_keep_estimates(before: State, after: State) -> Bool {
-  after.estimates.all_changes(before.estimates, ((id, _), old_row, row) => {
-    (former, entered) = (estimates_in(old_row), estimates_in(row))
-    witnesses_in(after.hearings.get(id))
-      .all(it => not it.is_released() or entered.get(it.id) == former.get(it.id))
-  })
-}
-
-fn estimates_in(row: Private<Estimates>?) -> Estimates {
-  stored = row else return Estimates()
-  stored.read(private_rows.read_as(stored.owner)) else Estimates()
-}
-
-fn only_time_puts_over(before: State, after: State) -> Bool {
-  hearings_pass = after.hearings.all_changes(before.hearings, (id, old_row, row) => {
-    timings_in(row) != timings_in(old_row)
-      or Side.all.all(side => after.over_by(id, side) <= before.over_by(id, side))
-  })
-
-  hearings_pass and after.estimates.all_changes(before.estimates, ((id, _), _, _) => {
-    Side.all.all(side => after.over_by(id, side) <= before.over_by(id, side))
-  })
-}
-
-fn timings_in(row: Private<Hearing>?) -> List<Timing> {
-  witnesses_in(row).filter_map(it => it.timing)
-}
-
-pub fn State.over_by(self, hearing_id: Str, side: Side) -> Int {
-  stored = @hearings.get(hearing_id) else return 0
-  listed = stored.read(private_rows.read_as(hearing_id)) else return 0
-  listed.over_by(side, estimates_in(@estimates.get((hearing_id, side.name))))
-}
-
 fn only_own_witnesses(before: State, after: State, user_id: Str) -> Bool {
   own_stays = after.stays.all_changes(before.stays, (key, _, row) => {
     before.acts_for(user_id, key.0, key.1) or (row is none and not after.lists(key))
@@ -96,8 +88,7 @@ fn only_own_witnesses(before: State, after: State, user_id: Str) -> Bool {
 
 fn senders_are_genuine(before: State, after: State, user_id: Str) -> Bool {
   after.contacts.all_changes(before.contacts, (key, _, row) => {
-    stored = row else return true
-    stored.read(private_rows.read_as(key.0)) is some(sharing) and sharing.sender_id == user_id
+    row is none or (inside(key.0, row) is some(sharing) and sharing.sender_id == user_id)
   })
 }
 
@@ -110,14 +101,11 @@ fn State.acts_for(self, user_id: Str, hearing_id: Str, side_name: Str) -> Bool {
   }
 }
 
-fn State.lists(self, key: WitnessKey) -> Bool {
-  (hearing_id, _, witness_id) = key
-  stored = @hearings.get(hearing_id) else return false
-  stored.read(private_rows.read_as(hearing_id)) is some(listed)
-    and listed.witnesses.any(witness => witness.id == witness_id)
-}
+// ## Whose days and address a row holds
 
-// `only_own_witnesses` goes by the side in a row's key. The next four make that the witness's own.
+// `only_own_witnesses` goes by the side in a row's key. Four rules make that the witness's own:
+// `rows_have_witnesses`, `witnesses_keep_sides`, `ids_are_unique` and `witnesses_take_their_rows`.
+
 fn rows_have_witnesses(before: State, after: State) -> Bool {
   after.stays.all_changes(before.stays, (key, _, row) => row is none or after.lists_for_side(key))
     and after.contacts.all_changes(before.contacts, (key, _, row) => {
@@ -125,14 +113,41 @@ fn rows_have_witnesses(before: State, after: State) -> Bool {
     })
 }
 
-// `ids_are_unique` sees to it that no list has an id twice, but a proof starts from any rows.
+pub fn State.lists_for_side(self, key: WitnessKey) -> Bool {
+  (hearing_id, side_name, witness_id) = key
+  witnesses_in(hearing_id, @hearings.get(hearing_id))
+    .any(it => it.id == witness_id and it.side.name == side_name)
+}
+
+// This ignores the side, so that only leaving the list lets anyone else remove a witness's rows.
+fn State.lists(self, key: WitnessKey) -> Bool {
+  (hearing_id, _, witness_id) = key
+  inside(hearing_id, @hearings.get(hearing_id)) is some(listed)
+    and listed.witnesses.any(it => it.id == witness_id)
+}
+
+fn witnesses_keep_sides(before: State, after: State) -> Bool {
+  after.hearings.all_changes(before.hearings, (id, old_row, row) => {
+    keep_sides(witnesses_in(id, old_row), witnesses_in(id, row))
+  })
+}
+
+// A release starts with no old rows, so it refuses any hearing that already lists an id twice.
+fn ids_are_unique(before: State, after: State) -> Bool {
+  after.hearings.all_changes(before.hearings, (id, old_row, row) => {
+    have_own_ids(witnesses_in(id, row)) or not have_own_ids(witnesses_in(id, old_row))
+  })
+}
+
 fn witnesses_take_their_rows(before: State, after: State) -> Bool {
   after.hearings.all_changes(before.hearings, (id, old_row, row) => {
-    (former, listed) = (witnesses_in(old_row), witnesses_in(row))
+    (former, listed) = (witnesses_in(id, old_row), witnesses_in(id, row))
     row is none or after.has_cleared(id, former, listed)
   })
 }
 
+// Whether those who have left a list have no days or address. A list that had an id twice is let
+// off: `ids_are_unique` sees to it that there's none, but a proof starts from any rows.
 pub fn State.has_cleared(self, hearing_id: Str, former: [Witness], listed: [Witness]) -> Bool {
   former.all(witness => {
     listed.any(it => it.id == witness.id) or not @has_rows_for(hearing_id, witness)
@@ -147,8 +162,8 @@ fn State.has_rows_for(self, hearing_id: Str, witness: Witness) -> Bool {
 // A side's row can still have an estimate for someone who has left the list, under their id.
 fn newcomers_have_nothing(before: State, after: State) -> Bool {
   after.hearings.all_changes(before.hearings, (id, old_row, row) => {
-    former = witnesses_in(old_row)
-    witnesses_in(row).all(witness => {
+    former = witnesses_in(id, old_row)
+    witnesses_in(id, row).all(witness => {
       former.any(it => it.id == witness.id)
         or not (after.has_rows_for(id, witness) or after.has_estimate_for(id, witness))
     })
@@ -157,51 +172,81 @@ fn newcomers_have_nothing(before: State, after: State) -> Bool {
 
 fn State.has_estimate_for(self, hearing_id: Str, witness: Witness) -> Bool {
   Side.all.any(side => {
-    @estimates.get((hearing_id, side.name)) is some(stored)
-      and stored.read(private_rows.read_as(hearing_id)) is some(entered)
+    inside(hearing_id, @estimates.get((hearing_id, side.name))) is some(entered)
       and entered.has(witness.id)
   })
 }
 
-fn witnesses_keep_sides(before: State, after: State) -> Bool {
-  after.hearings.all_changes(before.hearings, (_, old_row, row) => {
-    keep_sides(witnesses_in(old_row), witnesses_in(row))
+// ## Allowances
+
+// A side could go over by raising an estimate, or the secretary could put it over by a cut.
+fn estimates_fit(before: State, after: State) -> Bool {
+  cuts_fit = after.hearings.all_changes(before.hearings, (id, _, _) => {
+    after.is_within_allowance(id, :claimant) and after.is_within_allowance(id, :respondent)
+  })
+
+  raises_fit = after.estimates.all_changes(before.estimates, ((id, side_name), _, row) => {
+    row is none or (Side.from_name(side_name) is some(side) and after.is_within_allowance(id, side))
+  })
+
+  cuts_fit and raises_fit
+}
+
+pub fn State.is_within_allowance(self, hearing_id: Str, side: Side) -> Bool {
+  (hearing_row, estimates_row) =
+    (@hearings.get(hearing_id), @estimates.get((hearing_id, side.name)))
+  if hearing_row is none or estimates_row is none { return true }
+  inside(hearing_id, hearing_row) is some(listed)
+    and inside(hearing_id, estimates_row) is some(entered)
+    and listed.allows(side, entered)
+}
+
+fn only_time_puts_over(before: State, after: State) -> Bool {
+  hearings_pass = after.hearings.all_changes(before.hearings, (id, old_row, row) => {
+    timings_in(id, row) != timings_in(id, old_row)
+      or Side.all.all(side => after.over_by(id, side) <= before.over_by(id, side))
+  })
+
+  hearings_pass and after.estimates.all_changes(before.estimates, ((id, _), _, _) => {
+    Side.all.all(side => after.over_by(id, side) <= before.over_by(id, side))
   })
 }
 
-fn heard_keep_places(before: State, after: State) -> Bool {
-  after.hearings.all_changes(before.hearings, (_, old_row, row) => {
-    row is none or timekeeping.displaced(witnesses_in(old_row), witnesses_in(row)) is none
-  })
+fn timings_in(id: Str, row: Private<Hearing>?) -> List<Timing> {
+  witnesses_in(id, row).filter_map(it => it.timing)
 }
+
+pub fn State.over_by(self, hearing_id: Str, side: Side) -> Int {
+  listed = inside(hearing_id, @hearings.get(hearing_id)) else return 0
+  listed.over_by(side, estimates_in(hearing_id, @estimates.get((hearing_id, side.name))))
+}
+
+// ## Recorded time
 
 fn timings_fit(before: State, after: State) -> Bool {
   after.hearings.all_changes(before.hearings, (id, _, _) => after.has_sound_times(id))
 }
 
 pub fn State.has_sound_times(self, hearing_id: Str) -> Bool {
-  stored = @hearings.get(hearing_id) else return true
-  stored.read(private_rows.read_as(hearing_id)) is some(listed)
-    and timekeeping.objection(listed) is none
+  row = @hearings.get(hearing_id)
+  row is none or (inside(hearing_id, row) is some(listed) and timekeeping.objection(listed) is none)
 }
 
-// A release starts with no old rows, so it refuses any hearing that already lists an id twice.
-fn ids_are_unique(before: State, after: State) -> Bool {
-  after.hearings.all_changes(before.hearings, (_, old_row, row) => {
-    have_own_ids(witnesses_in(row)) or not have_own_ids(witnesses_in(old_row))
+fn heard_keep_places(before: State, after: State) -> Bool {
+  after.hearings.all_changes(before.hearings, (id, old_row, row) => {
+    row is none or timekeeping.displaced(witnesses_in(id, old_row), witnesses_in(id, row)) is none
   })
 }
 
-pub fn State.lists_for_side(self, key: WitnessKey) -> Bool {
-  (hearing_id, side_name, witness_id) = key
-  witnesses_in(@hearings.get(hearing_id))
-    .any(it => it.id == witness_id and it.side.name == side_name)
+fn released_keep_estimates(before: State, after: State) -> Bool {
+  after.estimates.all_changes(before.estimates, ((id, _), old_row, row) => {
+    (former, entered) = (estimates_in(id, old_row), estimates_in(id, row))
+    witnesses_in(id, after.hearings.get(id))
+      .all(it => not it.is_released() or entered.get(it.id) == former.get(it.id))
+  })
 }
 
-pub fn witnesses_in(row: Private<Hearing>?) -> List<Witness> {
-  stored = row else return []
-  stored.read(private_rows.read_as(stored.owner))?.witnesses else []
-}
+// ## The record, and deleting a hearing
 
 fn is_recorded(before: State, after: State) -> Bool {
   State { hearings, seats, estimates, stays, contacts, .. } = after
@@ -229,8 +274,8 @@ fn record_only_grows(before: State, after: State) -> Bool {
 // afterward.
 fn entries_are_genuine(before: State, after: State, user_id: Str, now: Moment) -> Bool {
   after.record.all_changes(before.record, ((id, number), _, row) => {
-    stored = row else return true
-    entry = stored.read(private_rows.read_as(id)) else return false
+    if row is none { return true }
+    entry = inside(id, row) else return false
     has_own_seat =
       before.seat_of(user_id, id) == entry.seat or after.seat_of(user_id, id) == entry.seat
     has_own_seat
@@ -250,26 +295,4 @@ fn leaves_nothing_behind(before: State, after: State) -> Bool {
         and contacts.count_under(id) == 0
         and record.count_under(id) == 0)
   })
-}
-
-// A side could go over by raising an estimate, or the secretary could put it over by a cut.
-fn estimates_fit(before: State, after: State) -> Bool {
-  cuts_fit = after.hearings.all_changes(before.hearings, (id, _, _) => {
-    after.is_within_allowance(id, :claimant) and after.is_within_allowance(id, :respondent)
-  })
-
-  raises_fit = after.estimates.all_changes(before.estimates, ((id, side_name), _, row) => {
-    row is none or (Side.from_name(side_name) is some(side) and after.is_within_allowance(id, side))
-  })
-
-  cuts_fit and raises_fit
-}
-
-pub fn State.is_within_allowance(self, hearing_id: Str, side: Side) -> Bool {
-  stored_hearing = @hearings.get(hearing_id) else return true
-  stored_estimates = @estimates.get((hearing_id, side.name)) else return true
-  reader = private_rows.read_as(hearing_id)
-  stored_hearing.read(reader) is some(listed)
-    and stored_estimates.read(reader) is some(entered)
-    and listed.allows(side, entered)
 }

@@ -230,7 +230,7 @@ test "a side's longest estimates fit its allowance" (side: Side) {
   // Nor is one by raising estimates to less than has already been used.
   var overrun = under_way(2)
   overrun.witnesses[0].timing = part_heard(8, "16:00", 150, 150)
-  var raised = estimates_in(estimating(45))
+  var raised = estimates_in("1", estimating(45))
   raised["ana"] = Estimate { shortest: 0, longest: 76 }
   expect broken_with_entry(
     side.team().name,
@@ -350,7 +350,7 @@ test "a witness with recorded time keeps their place" {
 
 // The claimant has estimated 45 minutes for each.
 fn broken_by_estimating(witness_id: Str, longest: Int) -> Text? {
-  var entered = estimates_in(estimating(45))
+  var entered = estimates_in("1", estimating(45))
   entered[witness_id] = Estimate { shortest: 0, longest }
   broken_with_entry(
     "claimant_team",

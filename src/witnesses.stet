@@ -59,9 +59,9 @@ export mutation set_profile(
 ) -> Profile {
   // Estimates, days and addresses are saved under a witness's id. So an id only goes to another
   // name on the secretary's word that it's the same person.
-  spec was_listed = state.witnesses_in((old db).hearings.row(id))
+  spec was_listed = (old db).witnesses_of(id)
   claim if succeeds and renaming != :same_person {
-    every witness in state.witnesses_in(db.hearings.row(id)) {
+    every witness in db.witnesses_of(id) {
       was_listed.all(it => it.id != witness.id)
         or was_listed.any(it => it.id == witness.id and it.profile.name == witness.profile.name)
     }
@@ -69,7 +69,7 @@ export mutation set_profile(
 
   // A substitute has the first witness's place and side, under an id that nobody on the list had.
   claim if succeeds and renaming == :substitute {
-    is_listed = state.witnesses_in(db.hearings.row(id))
+    is_listed = db.witnesses_of(id)
     is_listed.all(it => it.id != witness_id) and any place in 0..was_listed.size {
       was_listed[place].id == witness_id
         and is_listed.get(place) is some(second)
@@ -198,7 +198,7 @@ fn save_departure(
   changed: Hearing,
   description: Str,
 ) {
-  spec was_listed = state.witnesses_in((old db).hearings.row(secretary.hearing_id()))
+  spec was_listed = (old db).witnesses_of(secretary.hearing_id())
   proved require may_become(was_listed, changed.witnesses)
   proved require loses_only(was_listed, gone, changed.witnesses)
 
@@ -210,7 +210,7 @@ fn save_departure(
   // that in two steps: first of the list that's about to be saved, and then of the saved row.
   prove db.has_cleared(id, was_listed, changed.witnesses)
   hearing_changes.save(edit db, tx, secretary, changed, description)
-  prove db.has_cleared(id, was_listed, state.witnesses_in(db.hearings.row(id)))
+  prove db.has_cleared(id, was_listed, db.witnesses_of(id))
 }
 
 pub fn find(saved: Hearing, witness_id: Str) -> Witness {
