@@ -39,6 +39,19 @@ pub data Witness { key id: Text, side: Side, profile: Profile, timing: Timing? =
 
 pub fn Witness.shown_name(self) -> Text { isolated(@profile.name) }
 
+// How far their evidence has got, with what was recorded.
+pub type Stage = unheard | part_heard(Timing) | released(Timing)
+
+pub fn Witness.stage(self) -> Stage {
+  recorded = @timing else return :unheard
+  match recorded.outcome {
+    :part_heard => :part_heard(recorded)
+    :released => :released(recorded)
+  }
+}
+
+pub fn Witness.has_recorded_time(self) -> Bool { @timing is not none }
+
 pub fn Witness.is_released(self) -> Bool { @timing?.outcome == :released }
 
 pub fn Witness.is_part_heard(self) -> Bool { @timing?.outcome == :part_heard }

@@ -6,7 +6,7 @@ import ../../share/timekeeping { Stretch }
 import ../../share/timetable { Appearance }
 import ../../share/wording
 import ./chart_ranges { Range, absences, day_ranges }
-import ./witness_parts { WindowAndStatus, WitnessName }
+import ./witness_parts { NumberedWitness, WindowAndStatus }
 
 pub view Chart(plan: Plan, appearances: List<Appearance>) {
   live calendar = Calendar(plan.hearing.days)
@@ -28,10 +28,7 @@ pub view Chart(plan: Plan, appearances: List<Appearance>) {
     </div>
     for appearance in appearances key appearance.witness.id {
       <div class="chart-row {appearance.witness.side.name}">
-        <div class="order-row">
-          <span class="ordinal">"{appearance.number}"</span>
-          <WitnessName witness={appearance.witness}/>
-        </div>
+        <NumberedWitness number={appearance.number} witness={appearance.witness}/>
         heard = timekeeping.stretch(@calendar, plan.hearing.witnesses, appearance.number - 1)
         <Track appearance={appearance} heard={heard} calendar={@calendar} length={@length}/>
         <WindowAndStatus appearance={appearance}/>
@@ -39,7 +36,7 @@ pub view Chart(plan: Plan, appearances: List<Appearance>) {
     }
     <figcaption class="key">
       for side in Side.all
-          if appearances.any(it => it.witness.side == side and it.witness.timing is not none) {
+          if appearances.any(it => it.witness.side == side and it.witness.has_recorded_time()) {
         <span class="{side.name}"><i class="heard"></i>"{side.label}'s witness was heard"</span>
       }
       for side in Side.all

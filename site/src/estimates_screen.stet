@@ -103,7 +103,7 @@ view SheetForm(id: Text, side: Side, saved: Plan, sheet: List<SheetLine>) {
           "These windows are a preview, which nobody else sees until you save."
         } else {
           "Enter 0 and 0 for a witness whom you won't question."
-          if saved.hearing.witnesses.any(it => it.timing?.outcome == :part_heard) {
+          if saved.hearing.part_heard() is not none {
             " An estimate for a part-heard witness includes the time that you've already used."
           }
         }

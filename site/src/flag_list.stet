@@ -23,7 +23,7 @@ pub view FlagList(summary: Summary, plan: Plan, appearances: List<Appearance>) {
           <div class="row">
             <strong>{appearance.witness.shown_name()}</strong>
             <StatusBadges
-              outcome={appearance.witness.timing?.outcome}
+              is_part_heard={appearance.witness.is_part_heard()}
               status={appearance.status()}
             />
           </div>

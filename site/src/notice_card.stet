@@ -17,7 +17,7 @@ pub view NoticeCard(notice: Notice) {
         <p>{isolated(notice.venue)}</p>
       </hgroup>
       <span class="end badges">
-        <StatusBadges outcome={notice.outcome} status={notice.status}/>
+        <StatusBadges is_part_heard={notice.outcome == :part_heard} status={notice.status}/>
       </span>
     </div>
     if notice.outcome == :released {

@@ -12,7 +12,7 @@ import ../../share/wording
 import ../../src/hearings { Summary }
 import ../../src/timings
 import ./allowances { AllowanceMeters }
-import ./witness_parts { WitnessName }
+import ./witness_parts { NumberedWitness }
 import ./witness_table { one_page, rows }
 
 // `on.record` is given the id of the witness whose time the secretary wants to enter, and
@@ -72,7 +72,9 @@ table Figure | heading: Str {
 pub view WitnessMinutes(summary: Summary, plan: Plan, on.correct: Text) {
   live order = plan.hearing.witnesses
   live calendar = Calendar(plan.hearing.days)
-  live heard = rows(plan)[..@order.count(it => it.timing is not none)].list()
+
+  // Nobody has recorded time unless everyone before them is released, so those who do come first.
+  live heard = rows(plan)[..@order.count(it => it.has_recorded_time())].list()
   live columns = witness_table.columns([])
     + Figure.all.map(
       it => data_table.column(it.name, it.heading, numeric: it != :outcome, has_data: false)
@@ -103,10 +105,7 @@ pub view WitnessMinutes(summary: Summary, plan: Plan, on.correct: Text) {
         some(:claimant) => "{own.used.claimant} min"
         some(:respondent) => "{own.used.respondent} min"
         some(:tribunal) => "{past.tribunal} min"
-        none if field == "name" => <div class="order-row">
-          <span class="ordinal">"{position + 1}"</span>
-          <WitnessName witness={witness}/>
-        </div>
+        none if field == "name" => <NumberedWitness number={position + 1} witness={witness}/>
         none => <TimingButtons
           id={summary.id}
           witness={witness}

@@ -144,9 +144,7 @@ view Totals(plan: Plan, appearances: List<Appearance>) {
       <dt>"Witnesses clear"</dt>
       <dd>"{appearances.count(it => it.status() is :clear)} of {appearances.size - @released}"</dd>
       <dd class.danger={@flagged > 0}>"{@flagged} flagged"</dd>
-      if appearances.any(it => it.witness.timing?.outcome == :part_heard) {
-        <dd>"1 part-heard"</dd>
-      }
+      if plan.hearing.part_heard() is not none { <dd>"1 part-heard"</dd> }
       if @released > 0 { <dd>"{@released} more released"</dd> }
     </div>
   </dl>

@@ -13,17 +13,26 @@ import ./layout { Field, FormButtons, FormDialog }
 // Which button opened the form.
 pub type Purpose = record | correct
 
-// A new time starts blank, on the day on which the witness is due or resumes. Their first starts as
-// a release.
+// What the form opens with, where that isn't what's recorded.
 fn begin(edit new: Draft<Timing?>, appearance: Appearance, purpose: Purpose) {
-  if appearance.witness.timing is none {
-    new.outcome.set(:released)
-  } else if purpose is :record and appearance.witness.is_part_heard() {
-    editing.enter(edit new.clock, "")
-  } else {
-    return
+  match (appearance.witness.stage(), purpose) {
+    // A first time starts as a release.
+    (:unheard, _) => {
+      new.outcome.set(:released)
+      set_due_day(edit new, appearance)
+    }
+    // Carrying on keeps the outcome and the minutes so far.
+    (:part_heard(_), :record) => {
+      editing.enter(edit new.clock, "")
+      set_due_day(edit new, appearance)
+    }
+    // A correction starts from just what's recorded.
+    (:part_heard(_), :correct) | (:released(_), _) => {}
   }
+}
 
+// That's the day on which they're due or resume, unless no sitting is left.
+fn set_due_day(edit new: Draft<Timing?>, appearance: Appearance) {
   if appearance.earliest is some(due) { new.date.set(due.date) }
 }
 

@@ -65,7 +65,7 @@ view RenamingChoice(witness: Witness) {
       </label>
       <small>"Their estimates, days, note and email address are all kept."</small>
     </div>
-    if witness.timing is not none {
+    if witness.has_recorded_time() {
       <small class="muted">"{name} has recorded time, so can't be replaced by a substitute."</small>
     } else {
       <div>

@@ -6,7 +6,6 @@ import ../../share/flags { Flag }
 import ../../share/hearing { Witness }
 import ../../share/stay { Stay }
 import ../../share/timetable { Appearance, Status }
-import ../../share/timing { Outcome }
 import ../../share/wording
 
 fn no_time(status: Status) -> Text {
@@ -20,6 +19,15 @@ pub view WitnessName(witness: Witness) {
       <span class="side-name">{witness.side.label}</span>
       if not witness.profile.description.is_blank() { " · {isolated(witness.profile.description)}" }
     </small>
+  </div>
+}
+
+// A witness's number in the order, and their name. Any `children` follow on the same row.
+pub view NumberedWitness(number: Int, witness: Witness, children: view()) {
+  <div class="order-row">
+    <span class="ordinal">"{number}"</span>
+    <WitnessName witness={witness}/>
+    children()
   </div>
 }
 
@@ -46,16 +54,16 @@ pub view StatusBadge(status: Status) {
 }
 
 // A part-heard witness is shown as that, even if they're also flagged or something is awaited.
-pub view StatusBadges(outcome: Outcome?, status: Status) {
-  if outcome == :part_heard and status is not :part_heard { <StatusBadge status={:part_heard}/> }
+pub view StatusBadges(is_part_heard: Bool, status: Status) {
+  if is_part_heard and status is not :part_heard { <StatusBadge status={:part_heard}/> }
   <StatusBadge status={status}/>
 }
 
 // A witness's status, with when they were released or will resume.
 pub view Standing(appearance: Appearance) {
   <div class="standing">
-    if appearance.witness.timing is not none { <small>{window_text(appearance)}</small> }
-    <StatusBadges outcome={appearance.witness.timing?.outcome} status={appearance.status()}/>
+    if appearance.witness.has_recorded_time() { <small>{window_text(appearance)}</small> }
+    <StatusBadges is_part_heard={appearance.witness.is_part_heard()} status={appearance.status()}/>
   </div>
 }
 
@@ -69,24 +77,30 @@ pub view WindowAndStatus(appearance: Appearance) {
   <div class="window">
     <p>{window_text(appearance)}</p>
     <div class="badges">
-      <StatusBadges outcome={appearance.witness.timing?.outcome} status={appearance.status()}/>
+      <StatusBadges
+        is_part_heard={appearance.witness.is_part_heard()}
+        status={appearance.status()}
+      />
     </div>
   </div>
 }
 
 fn window_text(appearance: Appearance) -> Text {
-  if appearance.witness.timing is some(heard) and heard.outcome is :released {
-    return "Released {wording.day_and_time(heard.at())}"
+  match (appearance.witness.stage(), appearance.earliest) {
+    (:released(recorded), _) => "Released {wording.day_and_time(recorded.at())}"
+    (_, none) => no_time(appearance.status())
+    (:part_heard(_), some(resumes)) => "Resumes {wording.day_and_time(resumes)}"
+    (:unheard, some(earliest)) => range_text(earliest, appearance.latest)
   }
+}
 
-  earliest = appearance.earliest else return no_time(appearance.status())
+fn range_text(earliest: LocalTime, latest: LocalTime?) -> Text {
   from = wording.day_and_time(earliest)
-  if appearance.witness.timing is not none { return "Resumes {from}" }
-  match appearance.latest {
+  match latest {
     none => "{from} at the earliest"
-    some(latest) if latest == earliest => from
-    some(latest) if latest.date == earliest.date => "{from} to {wording.clock(latest.minute)}"
-    some(latest) => "{from} to {wording.day_and_time(latest)}"
+    some(to) if to == earliest => from
+    some(to) if to.date == earliest.date => "{from} to {wording.clock(to.minute)}"
+    some(to) => "{from} to {wording.day_and_time(to)}"
   }
 }
 

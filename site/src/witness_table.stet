@@ -6,7 +6,7 @@ import ../../share/hearing { Witness, max_witnesses }
 import ../../share/plan { Plan }
 import ../../share/timetable { Appearance }
 import ../../share/wording
-import ./witness_parts { CallTime, Standing, WitnessName }
+import ./witness_parts { CallTime, NumberedWitness, Standing }
 
 // The columns that can follow the witness's name.
 pub table Topic | heading: Str {
@@ -54,10 +54,7 @@ pub view WitnessCell(plan: Plan, appearance: Appearance, field: Str) {
   (witness, status) = (appearance.witness, appearance.status())
 
   match Topic.from_name(field) {
-    none => <div class="order-row">
-      <span class="ordinal">"{appearance.number}"</span>
-      <WitnessName witness={witness}/>
-    </div>
+    none => <NumberedWitness number={appearance.number} witness={witness}/>
     some(:claimant) => <EstimateText given={plan.estimate(:claimant, witness)}/>
     some(:respondent) => <EstimateText given={plan.estimate(:respondent, witness)}/>
     some(:length) => <span class="length">{length_text(plan, witness)}</span>
@@ -71,11 +68,10 @@ pub view WitnessCell(plan: Plan, appearance: Appearance, field: Str) {
 fn length_text(plan: Plan, witness: Witness) -> Text {
   to_come: Text =
     "{wording.duration(plan.shortest(witness))} to {wording.duration(plan.longest(witness))}"
-  heard = witness.timing else return to_come
-  if heard.outcome is :released {
-    "Took {wording.duration(heard.both_sides())}"
-  } else {
-    "{to_come} more"
+  match witness.stage() {
+    :unheard => to_come
+    :part_heard(_) => "{to_come} more"
+    :released(recorded) => "Took {wording.duration(recorded.both_sides())}"
   }
 }
 

@@ -12,7 +12,7 @@ import ../../src/witnesses
 import ./hearing_header { HearingHeader }
 import ./layout { Shell }
 import ./witness_forms { NewWitness, ProfileEditor }
-import ./witness_parts { StayText, WindowAndStatus, WitnessName }
+import ./witness_parts { NumberedWitness, StayText, WindowAndStatus }
 
 view WitnessesScreen(id: Text) at "/hearings/{id}/witnesses" in Shell {
   live summary = await Server.hearings.summary(id)
@@ -66,7 +66,7 @@ view MovableOrder(id: Text, saved: Plan) {
 
   if saved.hearing.has_recorded_time() {
     <ol class="list heard-order" aria-label="Witnesses with recorded time">
-      for appearance in @shown if appearance.witness.timing is not none key appearance.witness.id {
+      for appearance in @shown if appearance.witness.has_recorded_time() key appearance.witness.id {
         <li>
           <OrderRow appearance={appearance}>
             <WitnessButtons id={id} witness={appearance.witness}/>
@@ -76,7 +76,7 @@ view MovableOrder(id: Text, saved: Plan) {
     </ol>
   }
   <Sortable
-    items={@shown.filter(it => it.witness.timing is none)}
+    items={@shown.filter(it => not it.witness.has_recorded_time())}
     id={appearance => appearance.witness.id}
     name={appearance => appearance.witness.shown_name()}
     label="Witness order"
@@ -92,13 +92,11 @@ view MovableOrder(id: Text, saved: Plan) {
 }
 
 view OrderRow(appearance: Appearance, children: view()) {
-  <div class="order-row">
-    <span class="ordinal">"{appearance.number}"</span>
-    <WitnessName witness={appearance.witness}/>
+  <NumberedWitness number={appearance.number} witness={appearance.witness}>
     <StayText stay={appearance.stay}/>
     <WindowAndStatus appearance={appearance}/>
     children()
-  </div>
+  </NumberedWitness>
 }
 
 view WitnessButtons(id: Text, witness: Witness) {
@@ -113,7 +111,7 @@ view WitnessButtons(id: Text, witness: Witness) {
     <button
       class="ghost small"
       aria-label="Remove {@name}"
-      disabled={witness.timing is not none}
+      disabled={witness.has_recorded_time()}
       on.click={
         detail = "If you list them again, both sides will have to enter their estimates afresh."
         if await dialog.confirm(
