@@ -100,8 +100,8 @@ The proofs have the same limits throughout.
 - The suggested moves, which are compared with trying every place, and that none moves or passes someone with recorded time.
 - Everything on the page, including the chart, "Still to do" and the preview of a change, and the spreadsheet.
 - That typed text fits the screen, and doesn't turn round what's beside it. src/typed_text.tests tours the screens and forms, which it lists by hand, with the longest text and with Arabic and Hebrew. An entry from an earlier release doesn't mark where its typed text ends, so there an Arabic or Hebrew name can still change places with the start of its own description.
-- That the marks on days, charts and keys are printed without background graphics. test/paper.sh prints from Chromium, and no other browser has been tried.
-- That words, times and numbers are whole on paper, and every column fits. test/tables.sh reads back one hearing's tables, and test/sheets.sh checks the screens, which it lists by hand, of hearings that it draws. Both measure Chromium's print layout at the width of A4 portrait inside 1 cm margins, so they don't see where a sheet ends.
+- That the marks on days, charts and keys are printed without background graphics. test/printed_marks.sh prints from Chromium, and no other browser has been tried.
+- That words, times and numbers are whole on paper, and every column fits. test/printed_tables.sh reads back one hearing's tables, and test/printed_words.sh checks the screens, which it lists by hand, of hearings that it draws. Both measure Chromium's print layout at the width of A4 portrait inside 1 cm margins, so they don't see where a sheet ends.
 
 ## Stet's parts
 The page uses the starter's look, data_table, sortable, dialog, menus, tabs, toasts, avatar and icons. It leaves these:

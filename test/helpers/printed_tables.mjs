@@ -1,9 +1,9 @@
 // Prints one hearing's tables, as its text gets longer and its time is recorded.
 import assert from "node:assert/strict";
+import { onPaper } from "./a4_layout.mjs";
 import { march, opened, people } from "./cast.mjs";
 import { browsing } from "./chromium.mjs";
 import { serving } from "./server.mjs";
-import { onPaper } from "./sheet.mjs";
 
 const expert = "Expert on delay and disruption, by video link from London";
 const link = "https://meet.example.com/l/meetup-join/19%3ameeting_NjQ4ZWQ3MTAtYzE2Ny00ZDQ5LWI4ZTMtZDk1YjE0ZTc3OWQx%40thread.v2/0";

@@ -1,10 +1,10 @@
 // Prints every screen of hearings that are drawn at random, with the same draws on each run. No word
 // may be cut off or printed on another, and only a typed one that's too long for a column is split.
 import assert from "node:assert/strict";
+import { onPaper } from "./a4_layout.mjs";
 import { march, opened, people } from "./cast.mjs";
 import { browsing } from "./chromium.mjs";
 import { serving } from "./server.mjs";
-import { onPaper } from "./sheet.mjs";
 
 let seed = 1;
 const below = (n) => (seed = (seed * 48_271) % 2_147_483_647) % n;

@@ -30,8 +30,8 @@ function showOnlyMarks() {
     return it.checkVisibility() && (it.matches("[role=img]:not(.avatar), .key i") || (isPainted && isWordless));
   });
 
-  for (const sheet of [document.documentElement, document.body]) {
-    Object.assign(sheet.style, { visibility: "hidden", background: "none" });
+  for (const root of [document.documentElement, document.body]) {
+    Object.assign(root.style, { visibility: "hidden", background: "none" });
   }
 
   for (const mark of marks) mark.style.visibility = "visible";

@@ -2,9 +2,9 @@
 
 // Lays out the tab's screen on A4 portrait, inside margins of 1 cm.
 export async function onPaper(tab) {
-  const sheet = { width: 718, height: 1047, deviceScaleFactor: 1, mobile: false };
+  const paper = { width: 718, height: 1047, deviceScaleFactor: 1, mobile: false };
   await tab.send("Emulation.setScrollbarsHidden", { hidden: true });
-  await tab.send("Emulation.setDeviceMetricsOverride", sheet);
+  await tab.send("Emulation.setDeviceMetricsOverride", paper);
   await tab.send("Emulation.setEmulatedMedia", { media: "print" });
   return tab.evaluate(read);
 }
@@ -12,7 +12,7 @@ export async function onPaper(tab) {
 // This runs in the page. A word ends at a space, or after a hyphen or a dash.
 // - `tables` has the text of each table's cells, under its label.
 // - `split` has the words that are on more than one line.
-// - `cutOff` has those that leave the sheet, their own cell or a box that would hide them.
+// - `cutOff` has those that leave the paper, their own cell or a box that would hide them.
 // - `overlapping` has those that are printed on another.
 function read() {
   const words = [];
