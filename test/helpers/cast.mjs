@@ -15,24 +15,33 @@ export function march(day) {
   return new Date(Date.UTC(year, 2, day)).toISOString().slice(0, 10);
 }
 
-// Opens a hearing in which each side is allowed `hours`. A witness has a `name` and a `side`, and
-// may have a `description`, a `stay`, an `address`, and each side's `[shortest, longest]`.
+// The last part of the address of each of a hearing's screens.
+export const sections = [
+  "timetable", "timetable?display=list", "estimates", "availability", "witnesses", "days",
+  "participants", "record",
+];
+
+// Opens a hearing. `hours` has the claimant's allowance and then the respondent's. A witness has a
+// `name` and a `side`, and may have a `description`, a `stay`, an `address`, and each side's
+// `[shortest, longest]`.
 export async function opened({ mei, clara, ravi }, { details, days, sessions, hours, witnesses }) {
   details = { claimant: "Meridian", respondent: "Halden", reference: "", venue: "", ...details };
   const id = await mei("hearings/open", { details });
-  for (const [name, capacity] of [["Clara", "claimant_team"], ["Ravi", "respondent_team"]]) {
-    await mei("participants/add", { id, name, address: `${name.toLowerCase()}@example.com`, capacity });
-  }
+  const saved = async () => (await mei("plans/get", { id })).hearing;
+  const seat = (name, capacity, address = `${name.toLowerCase()}@example.com`) =>
+    mei("participants/add", { id, name, address, capacity });
+  const list = ({ name, description = "", side }) =>
+    mei("witnesses/add", { id, profile: { name, description }, side });
+
+  await seat("Clara", "claimant_team");
+  await seat("Ravi", "respondent_team");
 
   const wanted = { first: days[0], last: days.at(-1), sits_at_weekends: true, sessions };
   if (days.length > 0) await mei("days/add", { id, wanted });
-  for (const { name, description = "", side } of witnesses) {
-    await mei("witnesses/add", { id, profile: { name, description }, side });
-  }
+  for (const witness of witnesses) await list(witness);
 
-  const saved = async () => (await mei("plans/get", { id })).hearing;
   const { allowances, witnesses: listed } = await saved();
-  const allowed = { claimant: { hours, minutes: 0 }, respondent: { hours, minutes: 0 } };
+  const allowed = { claimant: { hours: hours[0], minutes: 0 }, respondent: { hours: hours[1], minutes: 0 } };
   await mei("estimates/set_allowances", { id, change: { was: allowances, now: allowed } });
 
   const teams = { claimant: clara, respondent: ravi };
@@ -53,36 +62,17 @@ export async function opened({ mei, clara, ravi }, { details, days, sessions, ho
   }
 
   // These two take a witness's place in the order, from 0.
-  async function describe(n, typed) {
+  async function setProfile(n, typed, renaming = "same_person") {
     const { id: witness_id, profile } = (await saved()).witnesses[n];
     const change = { was: profile, now: { ...profile, ...typed } };
-    await mei("witnesses/set_profile", { id, witness_id, renaming: "same_person", change });
+    await mei("witnesses/set_profile", { id, witness_id, renaming, change });
   }
 
-  function record(n, outcome, date, clock, [claimant, respondent]) {
+  async function record(n, outcome, date, clock, [claimant, respondent]) {
+    const { id: witness_id, timing: was = null } = (await saved()).witnesses[n];
     const now = { outcome, date, clock, used: { claimant, respondent } };
-    return mei("timings/save", { id, witness_id: listed[n].id, change: { was: null, now } });
+    return mei("timings/save", { id, witness_id, change: { was, now } });
   }
 
-  return { id, path: (section) => `/hearings/${id}/${section}`, describe, record };
-}
-
-// It sits on two days. Its one witness is available on both and needed on the first, and her window
-// is shared with her. This returns each screen, with someone who can see it.
-export async function smallHearing() {
-  const cast = await people();
-  const days = [march(8), march(9)];
-  const hearing = await opened(cast, {
-    days,
-    sessions: [{ starts: "10:00", ends: "13:00" }],
-    hours: 5,
-    witnesses: [
-      { name: "Ana", side: "claimant", claimant: [10, 30], stay: { days }, address: "ana@example.com" },
-    ],
-  });
-
-  const sections =
-    ["timetable", "estimates", "availability", "witnesses", "days", "participants", "record"];
-  const screens = sections.map((section) => [cast.clara, hearing.path(section)]);
-  return [[cast.ana, "/"], [cast.clara, "/"], ...screens];
+  return { id, path: (section) => `/hearings/${id}/${section}`, saved, seat, list, setProfile, record };
 }

@@ -2,58 +2,46 @@
 // It puts in a substitute for that one, and then goes on saving until the day's limit is reached.
 // Last, it records every witness's time, and has a team say how much longer it needs with the last.
 import assert from "node:assert/strict";
+import { march, opened, people } from "./cast.mjs";
 import { joined, serving } from "./server.mjs";
 
-async function run() {
-  const [mei, clara] = [await joined("mei"), await joined("clara")];
-  const details = { claimant: "Meridian", respondent: "Halden", reference: "", venue: "" };
-  const id = await mei("hearings/open", { details });
-  const address = "clara@example.com";
-  await mei("participants/add", { id, name: "Clara", address, capacity: "claimant_team" });
-
-  const day = (n) => new Date(Date.now() + (n + 7) * 86_400_000).toISOString().slice(0, 10);
-  const days = Array.from({ length: 100 }, (_, n) => day(n));
-  const hours = [10, 11, 12, 13, 14, 15, 16, 17];
-  const sessions = hours.map((hour) => ({ starts: `${hour}:00`, ends: `${hour}:45` }));
-  const wanted = { first: days[0], last: days[99], sits_at_weekends: true, sessions };
-  await mei("days/add", { id, wanted });
-
-  const list = (name) =>
-    mei("witnesses/add", { id, profile: { name, description: "" }, side: "claimant" });
-  for (let n = 1; n <= 100; n++) await list(`Witness ${n}`);
-  await assert.rejects(list("One too many"), /up to 100 witnesses/);
-
-  const was = (await mei("plans/get", { id })).hearing.allowances;
-  const now = { ...was, claimant: { hours: 600, minutes: 0 } };
-  await mei("estimates/set_allowances", { id, change: { was, now } });
+const days = Array.from({ length: 100 }, (_, n) => march(8 + n));
+const largest = {
+  days,
+  sessions: [10, 11, 12, 13, 14, 15, 16, 17].map((hour) => ({ starts: `${hour}:00`, ends: `${hour}:45` })),
+  hours: [600, 0],
 
   // Each witness takes from a minute to a whole day, so the windows are as wide as they can be.
-  const blank = await clara("estimates/my_sheet", { id });
-  const filled = blank.map((line) => ({ ...line, shortest: 1, longest: 360 }));
-  await clara("estimates/save", { id, side: "claimant", change: { was: blank, now: filled } });
-  for (const { witness_id } of blank) {
-    const change = { was: { days: [], note: "" }, now: { days: days.slice(0, 50), note: "" } };
-    await clara("stays/save", { id, witness_id, change });
-  }
+  witnesses: Array.from({ length: 100 }, (_, n) => ({
+    name: `Witness ${n + 1}`,
+    side: "claimant",
+    claimant: [1, 360],
+    stay: { days: days.slice(0, 50) },
+    address: n === 99 ? "ana@example.com" : undefined,
+  })),
+};
 
-  const { witness_id } = blank[99];
-  await clara("contacts/save", { id, witness_id, change: { was: {}, now: { address } } });
-  const [notice] = (await clara("contacts/my_notices", { page: 1 })).items;
+async function run() {
+  const cast = await people();
+  const { mei, clara, ana } = cast;
+  const hearing = await opened(cast, largest);
+  const { id } = hearing;
+  await assert.rejects(hearing.list({ name: "One too many", side: "claimant" }), /up to 100 witnesses/);
+
+  const [notice] = (await ana("contacts/my_notices", { page: 1 })).items;
   assert.deepEqual(notice.earliest, { date: days[0], minute: 12 * 60 + 9 });
   assert.deepEqual(notice.latest, { date: days[99], minute: 10 * 60 });
-  assert.equal(notice.sender, address);
+  assert.equal(notice.sender, "clara@example.com");
 
   console.time("the whole timetable");
   const [listing] = (await mei("hearings/mine", { page: 1 })).items;
   console.timeEnd("the whole timetable");
   assert.deepEqual([listing.flagged, listing.opener], [50, "mei@example.com"]);
 
-  const profile = (name) => ({ name, description: "" });
-  const change = { was: profile("Witness 100"), now: profile("Dev") };
   console.time("a substitute");
-  await mei("witnesses/set_profile", { id, witness_id, renaming: "substitute", change });
+  await hearing.setProfile(99, { name: "Dev" }, "substitute");
   console.timeEnd("a substitute");
-  assert.deepEqual((await clara("contacts/my_notices", { page: 1 })).items, []);
+  assert.deepEqual((await ana("contacts/my_notices", { page: 1 })).items, []);
   const before = await clara("estimates/my_sheet", { id });
   assert.deepEqual([before.length, before.filter((line) => line.longest).length], [100, 99]);
 
@@ -70,21 +58,16 @@ async function run() {
   console.time("a page of the record");
   const { lines } = await mei("record/newest", { id });
   console.timeEnd("a page of the record");
-  assert.deepEqual(lines.map((line) => line.address), Array(50).fill(address));
+  assert.deepEqual(lines.map((line) => line.address), Array(50).fill("clara@example.com"));
 
   // Each witness is released as a day ends, and the respondent overruns its allowance of nothing.
-  const heard = (n, claimant) => ({
-    date: days[n], clock: "17:45", used: { claimant, respondent: 50 }, outcome: "released",
-  });
-  const record = (witness, was, now) =>
-    mei("timings/save", { id, witness_id: witness.id, change: { was, now } });
-  const order = async () => (await mei("plans/get", { id })).hearing.witnesses;
-  const listed = await order();
+  const record = (n, outcome, claimant) => hearing.record(n, outcome, days[n], "17:45", [claimant, 50]);
+  const order = async () => (await hearing.saved()).witnesses;
   console.time("recording 100 witnesses");
-  for (const [n, witness] of listed.entries()) await record(witness, null, heard(n, 300));
+  for (let n = 0; n < 100; n++) await record(n, "released", 300);
   console.timeEnd("recording 100 witnesses");
-  await assert.rejects(record(listed[98], heard(98, 300), heard(98, 311)), /Witness 99's 361 min/);
-  await record(listed[0], heard(0, 300), heard(0, 310));
+  await assert.rejects(record(98, "released", 311), /Witness 99's 361 min/);
+  await record(0, "released", 310);
   await mei("timings/take_back", { id, seen: (await order())[99] });
 
   console.time("the timetable with recorded time");
@@ -95,20 +78,19 @@ async function run() {
 
   // Clara has used up her day's saves, so a colleague answers, with all the time that's left.
   const colin = await joined("colin");
-  const seat = { id, name: "Colin", address: "colin@example.com", capacity: "claimant_team" };
-  await mei("participants/add", seat);
-  const seen = { ...heard(99, 300), outcome: "part_heard" };
-  await record(listed[99], null, seen);
+  await hearing.seat("Colin", "claimant_team");
+  await record(99, "part_heard", 300);
+  const { id: witness_id, timing: seen } = (await order())[99];
   const left = 600 * 60 - 100 * 300 - 10;
   const answer = (most) => {
     const change = { was: { fewest: 0, most: 60 }, now: { fewest: 20, most } };
-    return colin("estimates/answer", { id, side: "claimant", witness_id: listed[99].id, seen, change });
+    return colin("estimates/answer", { id, side: "claimant", witness_id, seen, change });
   };
   await assert.rejects(answer(left + 1), /1m over its allowance/);
   console.time("an answer");
   await answer(left);
   console.timeEnd("an answer");
-  const answered = sheet.with(99, { witness_id: listed[99].id, shortest: 320, longest: 300 + left });
+  const answered = sheet.with(99, { witness_id, shortest: 320, longest: 300 + left });
   assert.deepEqual(await colin("estimates/my_sheet", { id }), answered);
 }
 

@@ -1,7 +1,7 @@
 // Prints screens with and without "Background graphics", which a browser leaves off by default.
 import assert from "node:assert/strict";
 import { inflateSync } from "node:zlib";
-import { smallHearing } from "./cast.mjs";
+import { march, opened, people, sections } from "./cast.mjs";
 import { browsing } from "./chromium.mjs";
 import { serving } from "./server.mjs";
 
@@ -38,9 +38,24 @@ function showOnlyMarks() {
   return marks.length;
 }
 
+// It sits on two days. Its one witness is available on both and needed on the first, and her window
+// is shared with her.
+const days = [march(8), march(9)];
+const small = {
+  days,
+  sessions: [{ starts: "10:00", ends: "13:00" }],
+  hours: [5, 5],
+  witnesses: [
+    { name: "Ana", side: "claimant", claimant: [10, 30], stay: { days }, address: "ana@example.com" },
+  ],
+};
+
 await serving(() => browsing(async (tab) => {
+  const cast = await people();
+  const hearing = await opened(cast, small);
+  const ofHearing = sections.map((section) => [cast.clara, hearing.path(section)]);
   const marked = [];
-  for (const [person, path] of await smallHearing()) {
+  for (const [person, path] of [[cast.ana, "/"], [cast.clara, "/"], ...ofHearing]) {
     await tab.open(person, path);
     await tab.send("Emulation.setEmulatedMedia", { media: "print" });
     const count = await tab.evaluate(showOnlyMarks);

@@ -11,7 +11,7 @@ const [monday, both] = [{ days: [march(8)] }, { days: [march(8), march(9)] }];
 const estimated = {
   days: both.days,
   sessions: [{ starts: "10:00", ends: "13:00" }, { starts: "14:00", ends: "16:00" }],
-  hours: 5,
+  hours: [5, 5],
   witnesses: [
     { name: "Ana", side: "claimant", claimant: [10, 30], respondent: [60, 120], stay: both, description: expert },
     { name: "Ben", side: "claimant", claimant: [15, 60], respondent: [30, 30], stay: monday },
@@ -76,7 +76,7 @@ await serving(() => browsing(async (tab) => {
     assert.deepEqual(await printed(person, "estimates"), estimates(ben));
   }
 
-  await hearing.describe(1, { description: link });
+  await hearing.setProfile(1, { description: link });
   const pieces = link.split(/(?<=-)/);
   assert.deepEqual(await printed(mei, table, pieces), windows(`${ben} · ${link}`));
   assert.deepEqual(await printed(clara, "estimates", pieces), estimates(`${ben} · ${link}`));
@@ -87,7 +87,7 @@ await serving(() => browsing(async (tab) => {
   assert.deepEqual(await printed(mei, table), underWay(ana));
 
   const [name, description] = ["W".repeat(100), "W".repeat(200)];
-  await hearing.describe(0, { name, description });
+  await hearing.setProfile(0, { name, description });
   const filled = underWay(`1 ${name} Claimant · ${description}`);
   assert.deepEqual(await printed(mei, table, [name, description]), filled);
   for (const person of [mei, clara]) {

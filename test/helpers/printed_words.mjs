@@ -2,7 +2,7 @@
 // may be cut off or printed on another, and only a typed one that's too long for a column is split.
 import assert from "node:assert/strict";
 import { onPaper } from "./a4_layout.mjs";
-import { march, opened, people } from "./cast.mjs";
+import { march, opened, people, sections } from "./cast.mjs";
 import { browsing } from "./chromium.mjs";
 import { serving } from "./server.mjs";
 
@@ -45,9 +45,8 @@ async function drawn(cast, { dayCount, witnessCount, minutes, heardCount = 0, un
 
   const details = { claimant: typed(100), respondent: typed(100), reference: typed(200), venue: typed(200) };
   const sessions = [{ starts: "08:00", ends: "12:00" }, { starts: "13:00", ends: "20:00" }];
-  const hearing = await opened(cast, { details, days, sessions, hours: 2_400, witnesses });
-  const seat = { name: typed(100), address: `${"w".repeat(64)}@example.com`, capacity: "arbitrator" };
-  await cast.mei("participants/add", { id: hearing.id, ...seat });
+  const hearing = await opened(cast, { details, days, sessions, hours: [2_400, 2_400], witnesses });
+  await hearing.seat(typed(100), "arbitrator", `${"w".repeat(64)}@example.com`);
   for (let n = 0; n < heardCount; n++) {
     const outcome = n === heardCount - 1 ? "part_heard" : "released";
     await hearing.record(n, outcome, days[n], "12:00", [below(120), below(120)]);
@@ -91,9 +90,9 @@ await serving(() => browsing(async (tab) => {
 
   for (const size of sizes) {
     const { path } = await drawn(cast, size);
-    const sections =
-      ["timetable", "timetable?display=list", "estimates", "witnesses", "days", "participants", "record"];
     for (const section of sections) await print(mei, path(section));
+
+    // A team has fields and buttons of its own on these.
     for (const section of ["estimates", "availability"]) await print(clara, path(section));
   }
 
