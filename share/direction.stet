@@ -45,9 +45,10 @@ pub fn isolated(typed: Str) -> Text {
   "{isolate}{line}{end_isolate}"
 }
 
-// A saved sentence, without any control but those that `isolated` adds. Earlier releases put typed
-// text into the record as it was.
-pub fn tidied(sentence: Str) -> Text {
+// Makes an entry of the record safe to show. Earlier releases put typed text there as it was, so it
+// could turn the rest of the sentence round. This drops every control but those that `isolated`
+// adds.
+pub fn without_stray_controls(sentence: Str) -> Text {
   var shown = ""
   for index, piece in sentence.split_text(isolate).list() {
     shown += match piece.cut_text(end_isolate) {

@@ -4,7 +4,9 @@ expect isolated("Dev\u{202e}") == "Dev"
 expect isolated("Zoë 李") == "Zoë 李"
 expect isolated("\u{202b}דוד כהן\u{202c}") == "\u{2068}דוד כהן\u{2069}"
 expect isolated("علي\u{2069}\u{2029}12") == "\u{2068}علي 12\u{2069}"
-expect tidied("Changed Dev\u{2068} from 1 to \u{202e}2.") == "Changed Dev from 1 to 2."
+
+expect without_stray_controls("Changed Dev\u{2068} from 1 to \u{202e}2.")
+  == "Changed Dev from 1 to 2."
 
 test "every letter of a script that runs from right to left is set apart, and so is each mark" {
   for script in ["Arabic", "Hebrew", "Syriac", "Thaana", "Nko", "Adlam", "Phoenician"] {
@@ -50,7 +52,7 @@ test "whatever is typed, nothing in it reaches past its ends, and no letter is l
 
   // A new entry is shown as it was saved, and an old one has no control that's left open.
   entry: Text = "Moved {isolated(typed)} before {isolated(typed)}."
-  expect tidied(entry) == entry
-  earlier = tidied("Changed {typed} from 10 to 12.")
+  expect without_stray_controls(entry) == entry
+  earlier = without_stray_controls("Changed {typed} from 10 to 12.")
   expect not has_controls(earlier.cut_last_text("\u{2069}").1 else earlier)
 }

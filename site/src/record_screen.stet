@@ -30,7 +30,7 @@ view RecordScreen(id: Text, before: Text? = none) at "/hearings/{id}/record" in 
 view RecordLine(line: Line) {
   <li>
     <div>
-      <p>{direction.tidied(line.text)}</p>
+      <p>{direction.without_stray_controls(line.text)}</p>
       <small>
         "{direction.isolated(line.name)}, "
         <SignInAddress address={line.address}/>
