@@ -16,12 +16,17 @@ import ../share/wording { duration }
 
 // For a team's change to its estimates.
 pub fn check_estimates(listed: Hearing, side: Side, former: Estimates, entered: Estimates) {
+  spec is_further_over = listed.over_by(side, entered) > listed.over_by(side, former)
+  claim succeeds == (not is_further_over and listed.allows(side, entered))
+
   check_no_further_over(:estimates, listed, side, entered, was_over: listed.over_by(side, former))
   check_longest_fit(listed, side, entered)
 }
 
 // For the secretary's change to a side's allowance. Saving the hearing then checks the other limit.
 pub fn check_allowance(saved: Hearing, changed: Hearing, side: Side, entered: Estimates) {
+  claim fails == (changed.over_by(side, entered) > saved.over_by(side, entered))
+
   check_no_further_over(:allowance, changed, side, entered, was_over: saved.over_by(side, entered))
 }
 
@@ -50,6 +55,8 @@ fn further_over(saving: Saving, listed: Hearing, side: Side, entered: Estimates)
 }
 
 pub fn check_longest_fit(listed: Hearing, side: Side, entered: Estimates) {
+  claim succeeds == listed.allows(side, entered)
+
   if listed.allows(side, entered) { return }
   total = duration(listed.longest_total(entered))
   allowed = duration(listed.allowances.get(side).in_minutes())

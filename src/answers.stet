@@ -62,7 +62,3 @@ export mutation answer(
   put(edit db, tx, team, side, entered)
   given
 }
-
-spec fn saved_estimate(db: State, id: Str, side: Side, witness_id: Str) -> Estimate? {
-  (try rows.inside(db.estimates.row((id, side.name)))).get(witness_id)
-}

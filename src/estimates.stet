@@ -57,8 +57,24 @@ export mutation save(
   sheet_of(listed, entered)
 }
 
+spec fn saved_estimate(db: State, id: Str, side: Side, witness_id: Str) -> Estimate? {
+  (try rows.inside(db.estimates.row((id, side.name)))).get(witness_id)
+}
+
 // Saves and records a side's estimates, if they fit its allowance and change anything.
 fn put(edit db: State, tx: Tx, team: Viewer, side: Side, entered: Estimates) {
+  spec hearing_id = team.hearing_id()
+  claim if succeeds { record.adds_only_own(old db, db, tx, team) }
+  claim if succeeds {
+    db.over_by(hearing_id, side) <= (old db).over_by(hearing_id, side)
+  }
+
+  claim if succeeds {
+    every it in db.witnesses_of(hearing_id) {
+      saved_estimate(db, hearing_id, side, it.id) == entered.get(it.id)
+    }
+  }
+
   (id, listed, former) = (team.hearing_id(), team.hearing(db), team.estimates(db, side))
   allowance_limits.check_estimates(listed, side, former, entered)
 

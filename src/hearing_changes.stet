@@ -15,6 +15,7 @@ import ./witness_lists { may_become }
 // Saves and records what a secretary has done, unless it changes nothing.
 pub fn save(edit db: State, tx: Tx, secretary: Viewer, changed: Hearing, description: Str) {
   proved require may_become(db.witnesses_of(secretary.hearing_id()), changed.witnesses)
+  claim if succeeds { record.adds_only_own(old db, db, tx, secretary) }
 
   saved = secretary.hearing(db)
   check_places(saved, changed)
@@ -41,6 +42,7 @@ pub fn put(edit db: State, tx: Tx, secretary: Viewer, changed: Hearing, descript
       and identical(saved, changed)
   }
 
+  claim if succeeds { record.adds_only_own(old db, db, tx, secretary) }
   claim db.hearings.differs_only_at(old db.hearings, secretary.hearing_id())
 
   if timekeeping.objection(changed) is some(reason) { fail calls.invalid(reason) }

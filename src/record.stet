@@ -62,7 +62,25 @@ pub fn last_change(db: State, viewer: Viewer) -> Moment {
   viewer.entry(newest_entry).at
 }
 
+// Whether every entry is as it was, or else is new, comes last, and is the viewer's own. A function
+// that saves and records claims this, since the proof of the store's rule would lose its way there.
+pub spec fn adds_only_own(before: State, after: State, tx: Tx, viewer: Viewer) -> Bool {
+  id = viewer.hearing_id()
+  every key: (Text, Int) {
+    identical(after.record.row(key), before.record.row(key))
+      or (key.0 == id
+        and before.record.count_in(:under(id)) < key.1 <= after.record.count_in(:under(id))
+        and after.record.row(key) is some(stored)
+        and stored.read(private_rows.read_as(id)) is some(entry)
+        and entry.seat == viewer.seat
+        and entry.at == tx.now
+        and entry.author_id == tx.user_id)
+  }
+}
+
 pub fn add(edit db: State, tx: Tx, viewer: Viewer, text: Str) {
+  claim adds_only_own(old db, db, tx, viewer)
+
   id = viewer.hearing_id()
   entry = Entry { at: tx.now, seat: viewer.seat, text, author_id: tx.user_id }
   db.record.insert((id, db.record.count_under(id) + 1), Private(id, entry))

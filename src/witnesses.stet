@@ -92,7 +92,6 @@ export mutation set_profile(
     correct(edit db, tx, secretary, witness_id, profile)
   }
 
-  prove db.seat_of(user.id, id) == secretary.seat  // for the store's rule on an entry's author
   profile
 }
 
