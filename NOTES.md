@@ -20,7 +20,7 @@ None.
    - No save of estimates, an answer or allowances puts a side over, or further over. A side is over by however much its used and planned time exceed its allowance, where its planned time is the longest that's still to come from it. An overrun is always recorded.
    - A side's longest estimates for the witnesses who aren't released never add up to more than its allowance. So the secretary can't cut one below those, or undo a release that would bring them over it, until the side shortens them.
 5. Windows count on from the last recorded time, or else from the first sitting, and nobody is called or resumes before it. They count what's still to come from each side, which is its estimate less its minutes used, and never below 0. A missing estimate counts for nothing, and so does a released witness's.
-6. Anyone who might be called after flying home is flagged, and nobody is shown as clear who could still be needed when they aren't there. So nobody is clear while an estimate is missing for them or for an earlier witness who isn't released, or while a side has used more than its longest estimate on the part-heard witness.
+6. Anyone who might be called after flying home is flagged, and nobody is shown as clear who could still be needed when they aren't there. So a window is provisional, and its witness isn't clear, while an estimate is missing for them or for an earlier witness who isn't released, or while a side has used more than its longest estimate on the part-heard witness.
 7. No minute is counted twice: a date is listed once, and its sessions don't overlap. Up to the last recorded time, every sitting minute counts exactly once, for the claimant, the respondent or, if neither used it, the tribunal.
 8. A witness only has recorded time if everyone before them is released. That time is in a session or at either end of one, and isn't before the previous release. The two sides' minutes fit in the sitting time since then, or since the first sitting began. Any change that would break this is refused, and says whose figures it would break. Recording never changes an estimate or an allowance.
 9. Nobody with recorded time is moved, removed or replaced by a substitute, and nobody is moved ahead of them.
@@ -40,7 +40,7 @@ None.
 - Removing someone doesn't end a witness's window that's shared with them, even one that they shared themselves. Only the team can clear that.
 - A window's sender is the team member who last set the address that it's shared with. Saving the same address again changes nothing, so to put their own name to a window, a lawyer clears the address and shares it again.
 - A sender's, opener's or author's address is still shown after they've left, and is "not recorded" if their account wasn't saved. It's marked if it has any letter outside ASCII, since some look just like ordinary ones.
-- The first screen has hearings newest first, and a witness's windows oldest hearing first.
+- The first screen has the newest hearing first, and a witness's windows in the opposite order.
 
 ### Sittings and the witness list
 - All dates and times are Singapore's, wherever the reader is.

@@ -1,107 +1,81 @@
 # When the Witness Is Needed
 
-A hearing timetable for a Singapore arbitration, built from both sides' estimates. It gives each witness the earliest and latest time they could be called, and flags anyone who might be called after flying home. Once the hearing is running, the windows count on from what has really happened.
+This web app keeps the timetable of a Singapore arbitration. It works out the earliest and latest time that each witness could be called, from both sides' estimates, and flags anyone who might be called after flying home.
 
-- **The secretary** sets the sitting hours, the witness order and each side's allowance, and can put in a substitute or lift a flag with a suggested move. From the timetable, they record when each witness is released or part-heard, and each side's minutes.
-- **Each team** enters its estimates, previewing the windows as it types, and gives its own witnesses' days. While a witness is part-heard, it says from the timetable how much longer it needs, and is reminded if it has run past its estimate.
-- **Arbitrators,** like everyone above, follow the timetable and each side's time as they change, print or download it, and read the record of who changed what.
-- **A witness** can sign in to see their own window or release, and who sent it.
+The tribunal's secretary sets the sitting hours, the witness order and each side's allowance of time. Each side's team enters its shortest and longest estimate for every witness, and gives its own witnesses' days. Once the hearing is running, the secretary records when each witness is released or part-heard, a team says how much longer it needs, and the windows count on from there. The teams and the arbitrators can follow, print or download the timetable, and read a record of who changed what. A witness can sign in to see just their own window.
 
-NOTES.md has the rules.
+## Try it
+Start the server with this command, which needs Node 22.15 or later.
 
-## What it can't check
-- **It takes the secretary's word on times, and doesn't consult its own clock.** A time in the future is accepted if it fits the sittings, and the windows stand still until the next one is recorded. "Record time" warns of a time that's before a part-heard witness's recorded one, but saves it.
-- **It doesn't guess how much longer a side will be.** One that has run past its estimate counts for nothing more until its team answers. Meanwhile the windows are provisional, and may be too early.
-- **It forecasts no tribunal time.** Openings, the tribunal's own questions and delays only move the windows once they're recorded, so they can make a witness later than their window.
-- **It takes the secretary's word on whether a new name is the same person or a substitute.** If they call a substitute the same person, the substitute keeps the first witness's estimates, days and shared window. The record gives both names either way.
-- **A false hearing can still be sent, and the address is how to tell.** Anyone can open a hearing under a real one's name, and add any address to it or share a window with one. Each window shows its sender's sign-in address, and each hearing on the first screen its opener's. Compare that with the address that you know for them.
-- **The secretary alone decides who is on a team,** and types their names. So they can seat a second address of their own under a lawyer's name. The record shows the sign-in address of each entry's author.
+    stet run --watch
 
-## Starting it
-    stet run --watch    # serves it at http://127.0.0.1:8081, and needs Node 22.15 or later
+1. Open http://127.0.0.1:8081, and create an account for Mei, as mei@example.com. No mail is sent, so use the code that the server prints.
+2. Press "New hearing", and name the parties Meridian and Halden. Whoever opens a hearing is its secretary.
+3. Under "Sitting hours", press "Add days", and add next Monday with the usual sessions, which start at 09:30.
+4. Under "Witness order", add Ana and then Ben, both called by the claimant.
+5. Under "Estimates", press "Set allowances", and give the claimant 2 hours.
+6. Under "Participants", add Clara, as clara@example.com, to the claimant's team.
+7. In a private window, create Clara's account with that address, and open the hearing. Under "Estimates", enter 30 to 60 minutes for Ana and 15 to 30 for Ben, and save them.
+8. Under "Availability", press "Set days" for Ben, tick the Monday, and say that he has to leave by 10:15.
+
+The timetable now gives Ben a window from 10:00 to 10:30, flags him as "May be called after flying home", and suggests calling him before Ana. "Still to do" lists what's missing, such as the respondent's estimates.
+
+## Finding your way
+share/ works out the timetable for both the server, in src/, and the page, in site/. Start reading at share/timetable.stet. NOTES.md has the rules, and AGENTS.md says how to make a change. This command checks everything, in about 15 minutes.
+
     stet prove --thorough && stet test --thorough --scripts
 
-Create an account, with the code that the server prints, and open a hearing. Its timetable lists what to do next. To play a team, add a second address under Participants, and join with that in another browser.
+## Limits
+A window is only as good as what people enter.
+- The app doesn't consult its own clock. It accepts a recorded time in the future, and the windows stand still until the next one is recorded.
+- It counts all the sitting time that's still to come as the two sides'. So openings, the tribunal's own questions and delays can make a witness later than their window.
+- A side that has run past its estimate counts for nothing more until its team answers "How much longer?". Meanwhile a window can be too early, and a flag can be missing.
+- Correcting a side's minutes downward undoes its answer to that question.
+- Someone who is listed twice has separate days for each appearance.
+- No move is suggested if it leaves someone a milder flag.
 
-share/ works out the timetable, for both the page and the server. Start reading at share/timetable.stet. src/ is the server, with its rules in state.stet and access.stet, and site/ is the page.
+Some things are taken on trust.
+- The secretary alone decides who is on a team, and types their names, so they could seat a second address of their own as a lawyer. They also decide whether a witness's new name is the same person, who keeps the estimates, days and shared window.
+- Anyone can open a hearing under a real one's name, and add any address to it or share a window with one, without asking. To tell a false one, check the sign-in address that's shown for each hearing's opener, each window's sender and each entry's author.
+
+The page has three known gaps.
+- A witness isn't shown the year.
+- The list of flags doesn't tell namesakes apart.
+- Download can fail if the parties' names pass about 80 Chinese characters.
 
 ## What's proved
-The proofs have the same limits throughout.
-- They say what's true of a change that's saved. That a good change is accepted is only tested, and so is that it's saved as it was typed, unless a rule below says so.
-- They stop at the values that the server sends and the page is given to draw. The forms, the screens and the spreadsheet are only tested.
-- They say nothing of a call that panics, and take Stet's store and its sign-in on trust.
+The proofs say what's true of a change that's saved, and of the values that the page is given to draw. They say nothing of a call that panics, and take Stet's store and its sign-in on trust. `stet prove --list-claims` prints each claim in full.
 
-**Who can change what** (src/state.stet). These are also checked at each save.
-- Only a side's own team changes its estimates, or its witnesses' days and email addresses. The secretary can still remove or replace a witness, whose days and address then go, or delete the whole hearing. A team is whoever the secretary has put on it, so this doesn't stop a dishonest secretary.
-- Only the secretary changes the sitting hours, the witness list and order, the recorded times, the allowances or who takes part, except that a person may leave.
-- A hearing always has a secretary, though that doesn't show that they can still sign in.
-- A witness never changes sides, and their days and address are saved for them alone. Their address is always saved with the account that set it.
-- Each change to a hearing adds an entry to the end of its record, with the true account, role and time. No entry is altered while the hearing exists. What an entry says is only tested.
-- A deleted hearing leaves nothing in the app's tables.
-
-**Substitutes** (src/witnesses.stet).
-- A witness's estimates, days and address only pass to a new name if the secretary says that it's the same person.
-- A substitute is a new witness, in the first one's place and for their side, and the first is taken off the list. That they start with nothing is checked at each save. That the other witnesses stay as they were is only tested.
-
-**Time and allowances** (src/state.stet, timings.stet and estimates.stet, and share/timekeeping.stet and hearing.stet).
-- A side's longest estimates for the witnesses who aren't released never add up to more than its allowance.
-- No save of estimates, an answer or allowances takes a side's used and planned time over its allowance, or further over.
-- A witness only has recorded time if everyone before them is released. It's in a session or at either end of one, it isn't before the previous release, and the two sides' minutes fit in the sitting time since then.
-- A witness with recorded time isn't moved, removed, replaced or overtaken.
-- Up to the last recorded time, the claimant's, the respondent's and the tribunal's minutes add up to just the minutes sat, and the tribunal's share of a witness is never below 0.
-- Recording, correcting or taking back time changes no estimate or allowance.
-
-**"How much longer?"** (src/estimates.stet).
-- An answer makes the side's estimates for that witness its minutes used plus each figure. So what's still to come is just what was sent, until the estimate or the recorded time changes again.
-- It changes no recorded time, and no other estimate of either side.
-- It's only saved if the witness is part-heard, and their recorded time is still the one that the form sent. That the form sends the time that it opened with is only tested.
-
-**How the windows are worked out** (share/timetable.stet, calendar.stet and flags.stet). A part-heard witness counts as called when they resume.
-- A released witness has no window, flags or needed days, and their estimates count for nothing.
-- What's still to come from a side is its estimate less its minutes used, and never below 0. A missing estimate counts as 0.
-- A witness's earliest time adds up the shortest that's still to come for the earlier witnesses, and their latest time the longest. Both count on from the last recorded time, or else the start, and count each sitting minute once. There's no time only if the sittings run out first.
-- Nobody is called before a time that has been recorded.
-- "Released by" is when their questioning ends if everyone takes their longest.
-- A day is marked as needed just if they could be called or questioned on it. Once their days are given, it's marked as away just if they'd miss some of that time.
-- Nobody is flagged unless they'd miss some of that time, or the sittings could end first.
-- The work of finding one witness's flags grows no faster than the number of sessions. The time for a whole timetable and its suggestions isn't proved.
-
-**What a witness can rely on** (share/promises.stet). Except where they say otherwise, these only hold if each side keeps to what's still to come from it, and the tribunal takes no more time of its own. A side that has run past its estimate has nothing still to come, so until its team answers, a window can be too early and a flag can be missing.
-- They're called within their window, and aren't needed after their release or on an unmarked day.
-- If they could be called after flying home, that's the status that they get.
-- If they're "Clear", or just "Part-heard", they're there for every minute in which they could be called or questioned, and the tribunal is still sitting. That holds however long a side takes if its estimate is missing, or it has already run past it.
-- Nobody gets either status while an estimate is missing for them, or for an earlier witness who isn't released, or while a side has used more than its longest estimate on the part-heard witness. Those are just the cases in which a witness who isn't released has a provisional window.
-
-**Who is sent what** (src/access.stet, rows.stet, contacts.stet, hearings.stet, record.stet and privacy.stet).
-- Everyone who takes part is sent the hearing as it's saved, with both sides' estimates and every witness's days.
-- A witness's own window only goes to the address that their team gave, and has the same times, days and status as the timetable.
-- The address that's shown for a window's sender, a hearing's opener or an entry's author is that of the account that was saved with it. Where none was saved, no address is sent.
-- The first screen is sent at most 12 hearings and 12 windows at a time. That the pages leave none out is only tested.
-- Anyone who asks to read a hearing that they aren't in gets the same refusal, whether or not it exists.
-- When someone reads a hearing, a witness's saved email address only goes to that witness's own side. That saving one doesn't also copy it elsewhere, such as into the record, is only tested.
-- Those last two cover the six queries that privacy.stet lists by hand, which are all that take a hearing's id today. A new one is only tested, by src/access.tests, until it's added there.
-- Apart from the store's own rules, the server can only get at a hearing's saved data through two functions, and both check who's asking. That doesn't cover its list of participants.
+- **Only the right person changes a hearing.** Only a side's own team changes its estimates, or its witnesses' days and addresses, and only the secretary changes the rest. A person may leave, and the secretary can still remove or replace a witness, whose days and address then go, or delete the hearing, which leaves nothing in the app's tables. A team is whoever the secretary has put on it, so this doesn't stop a dishonest secretary. A hearing always has a secretary, though they may no longer be able to sign in.
+- **Each change is added to the record,** with its true account, role and time, and no entry is altered while the hearing exists.
+- **A witness keeps their side,** and their estimates, days and address only pass to a new name if the secretary says that it's the same person. A substitute is a new witness, in the first one's place and for their side.
+- **Both limits on an allowance hold.** A side's longest estimates for the witnesses who aren't released always fit. No save of estimates, an answer or allowances takes its used and planned time over, or further over.
+- **Recorded times fit the sittings and the order,** and each minute up to the last of them counts once, for a side or the tribunal. A witness with recorded time keeps their place, and recording changes no estimate or allowance.
+- **An answer to "How much longer?" becomes just what's still to come,** and changes no recorded time or other estimate. It's only saved if the witness is part-heard, with the recorded time that the form sent.
+- **A window adds up what's still to come for the earlier witnesses,** from the last recorded time, in sitting minutes. A released witness has no window or flags. The time of release and the days that are marked as needed or away follow from the window. Nobody is flagged unless they'd miss some of that time, or the sittings could end first.
+- **A witness can rely on their window, if each side keeps to what's still to come from it, and the tribunal takes no more time of its own.** They're then called within it, aren't needed after their release or on an unmarked day, and are flagged if they could be called after flying home. If they're "Clear" or just "Part-heard", they're there whenever they could be needed. Nobody gets either status while an estimate is missing or overrun for them, or for an earlier witness who isn't released.
+- **Only those who take part can read a hearing,** which they're sent as it's saved. Anyone else gets the same refusal whether or not it exists, and a witness's email address only goes to their own side. Those two claims cover the six queries that src/privacy.stet lists by hand, so a new one is only tested until it's added there. Apart from the store's rules, only two functions can open a hearing's rows, and both check who's asking, but that doesn't cover its list of participants.
+- **A witness's own window only goes to the address that their team gave,** and agrees with the timetable. A sender's, opener's or author's address is that of the account that was saved, and none is sent if none was.
+- **Two costs are bounded.** The first screen is sent at most 12 hearings and 12 windows at a time, and the work of finding one witness's flags grows no faster than the number of sessions. The time for a whole timetable and its suggestions isn't proved.
 
 ## What's checked as it runs
-- Types refuse a shortest estimate that's over its longest, an answer whose fewest minutes are over its most, a date that's listed twice, and sessions that overlap.
-- The store refuses to save an address for a person unless it's the one that they sign in with, or to change it afterward, and lets only staff set someone else's name.
-- The store refuses to add a witness to the list if their id already has estimates, days or an address. That's how a substitute is known to start with none.
-- The store refuses to change a released witness's estimates, and refuses any change but one to recorded time that would put a side further over.
-- The store refuses a change that would take its author over the day's limit on the record.
-- A new release doesn't start on saved rows whose longest estimates or recorded times don't fit, or that lack a secretary, list an id twice, or have days or an address under the wrong side.
+Types refuse an estimate or an answer that's backward, a date that's listed twice, and sessions that overlap. The store checks its proved rules again at each save. It also refuses these changes, which no proof rules out:
+- It won't save an address for a person but the one that they sign in with, change it afterward, or let anyone but staff set someone else's name.
+- It won't list a witness whose id already has estimates, days or an address, which is how a substitute starts with none.
+- It won't change a released witness's estimates, or let any change but one to recorded time put a side further over.
+- It won't take an author over the day's limit on the record.
+
+A new release doesn't start on saved rows whose longest estimates or recorded times don't fit, or that lack a secretary, list an id twice, or have days or an address under the wrong side.
 
 ## What's only tested
-- That the list of someone's hearings, and the mutations' replies and refusals, give nothing away, and that saving a witness's address doesn't copy it to where others can read it. src/access.tests plays a scene with and without each secret, and compares all that an outsider is sent. Nothing checks how long a reply takes.
-- That a witness is sent only what NOTES.md lists, with nobody's minutes, and every notice that's been shared with them.
-- That a mutation accepts and saves what it should, and what its entry in the record says. src/model.tests compares the server with a plain model, and scenes cover stale screens, races, lost replies and crashes.
-- That a window's sender only changes when its address does.
-- That data from earlier releases opens, and shows "not recorded" where it should. src/upgrade.tests starts on files that three of them saved.
-- Which flag a witness gets, if they can't be called after flying home.
-- The suggested moves, which are compared with trying every place, and that none moves or passes someone with recorded time.
-- Everything on the page, including the chart, "Still to do" and the preview of a change, and the spreadsheet.
-- That typed text fits the screen, and doesn't turn round what's beside it. src/typed_text.tests tours the screens and forms, which it lists by hand, with the longest text and with Arabic and Hebrew. An entry from an earlier release doesn't mark where its typed text ends, so there an Arabic or Hebrew name can still change places with the start of its own description.
-- That the marks on days, charts and keys are printed without background graphics. test/printed_marks.sh prints from Chromium, and no other browser has been tried.
-- That words, times and numbers are whole on paper, and every column fits. test/printed_tables.sh reads back one hearing's tables, and test/printed_words.sh checks the screens, which it lists by hand, of hearings that it draws. Both measure Chromium's print layout at the width of A4 portrait inside 1 cm margins, so they don't see where a sheet ends.
+- It's only tested that a good change is accepted, is saved as it was typed, and is described rightly in the record. That includes that a substitute leaves the other witnesses as they were, and that a window's sender only changes with its address. src/model.tests compares the server with a plain model, and scenes cover stale screens, races, lost replies and crashes.
+- src/access.tests checks that nothing is given away by the list of someone's hearings, by a mutation's reply, or by a copy of a witness's address, as in the record. Nothing checks how long a reply takes.
+- Scenes check that a witness is sent every window that's shared with them, and only what NOTES.md lists.
+- Tests check which flag a witness gets if they can't be called after flying home, and compare the suggested moves with trying every place.
+- src/upgrade.tests opens data that three earlier releases saved.
+- The whole page is only tested, with its forms, chart, previews, paging and spreadsheet. So is that "How much longer?" sends the recorded time that it opened with.
+- src/typed_text.tests tours the screens and forms, which it lists by hand, with the longest text and with Arabic and Hebrew. In an entry from an earlier release, such a name can still change places with the start of its own description.
+- The scripts test/printed_*.sh check the marks, tables and words on paper, for screens that are listed by hand. They only use Chromium, and measure words at the width of A4 portrait inside 1 cm margins, so they don't see where a page ends.
 
 ## Stet's parts
 The page uses the starter's look, data_table, sortable, dialog, menus, tabs, toasts, avatar and icons. It leaves these:
